@@ -1,0 +1,79 @@
+// Most tracks are timed to the frames of a video. Counting frames and not milliseconds saves about
+// five bits on every time, and hides the rounding that a change of frame rate leaves.
+
+import ./cue { Cue, Time }
+
+// `ticks` ticks last `millis` milliseconds. The coarsest comes first.
+pub table Rate | millis: Int | ticks: Int {
+  fps_23_976   | 1001        | 24
+  fps_24       | 125         | 3
+  fps_25       | 40          | 1
+  fps_29_97    | 1001        | 30
+  fps_30       | 100         | 3
+  centiseconds | 10          | 1
+  milliseconds | 1           | 1
+}
+
+// Tick k is at (k * millis + phase) / ticks, rounded down. The phase covers both a constant offset
+// and the way that the track's author rounded.
+pub data Grid { rate: Rate, phase: Phase }
+pub type Phase = Int where 0 <= it <= 1000
+
+// Every time is on this grid.
+pub const finest = Grid { rate: :milliseconds, phase: 0 }
+
+// A guess at a time. One that comes from a corrupt archive may be far outside the film.
+pub type Guess = Int where -(1 << 40) <= it <= 1 << 40
+
+// How far a time is from the tick that's nearest to a guess: whole ticks, and then milliseconds if
+// the time is off the grid.
+pub data Distance { ticks: Int, millis: Int }
+
+pub fn Grid.distance(self, guess: Guess, time: Time) -> Distance {
+  // No millisecond is lost, whatever the grid and however bad the guess.
+  claim @locate(guess, result.ticks, result.millis) == time
+
+  tick = @nearest_tick(time)
+  Distance { ticks: tick - @nearest_tick(guess), millis: time - @time_of(tick) }
+}
+
+// Returns none if that isn't a possible time.
+pub fn Grid.locate(self, guess: Guess, ticks: Guess, millis: Guess) -> Time? {
+  Time.of(@time_of(@nearest_tick(guess) + ticks) + millis)
+}
+
+inline fn Grid.time_of(self, tick: Int) -> Int {
+  (tick * @rate.millis + @phase).floor_div(@rate.ticks)
+}
+
+inline fn Grid.nearest_tick(self, time: Guess) -> Int {
+  (time * @rate.ticks - @phase + (@rate.millis + @rate.ticks - 1) / 2).floor_div(@rate.millis)
+}
+
+// Returns the coarsest grid that most of the times are on.
+pub fn detect(cues: [Cue]) -> Grid {
+  for rate in Rate.all {
+    (phase, hits) = best_phase(rate, cues)
+    if hits > cues.size { return Grid { rate, phase } }
+  }
+
+  finest
+}
+
+// Returns the phase that puts the most times on a tick, and how many that is.
+fn best_phase(rate: Rate, cues: [Cue]) -> (Phase, Int) {
+  var counts = List.filled(rate.millis, 0)
+  for cue in cues {
+    for time in [cue.start, cue.end] { counts[time * rate.ticks % rate.millis] += 1 }
+  }
+
+  // A time is on a tick if its remainder is the phase, or less than `ticks` below it.
+  var best = 0, best_hits = 0
+  for phase in 0..rate.millis {
+    var hits = 0
+    for below in 0..rate.ticks { hits += counts[(phase - below + rate.millis) % rate.millis] }
+    if hits > best_hits { (best, best_hits) = (phase, hits) }
+  }
+
+  (best, best_hits)
+}

@@ -1,0 +1,41 @@
+// Stores a track's timings with no help from another track, as each cue's gap and duration.
+
+import ./cue { Cue, Time }
+import ./grid { Grid }
+import ./models { Numbers }
+import ./range_coder { Corrupt, Decoder, Encoder }
+import ./time_model { TimeModel }
+import ./timeline { Timeline }
+
+pub fn encode(timeline: Timeline, grid: Grid) -> List<u8> {
+  var encoder = Encoder(), counts = Numbers()
+  var times = TimeModel.put_header(edit encoder, grid)
+  counts.put(edit encoder, timeline.cues.size)
+
+  var last_end: Time = 0
+  for cue in timeline.cues {
+    times.put(edit encoder, :gap, last_end, cue.start)
+    times.put(edit encoder, :duration, cue.start, cue.end)
+    last_end = cue.end
+  }
+
+  timeline.put_order(edit encoder)
+  encoder.finish()
+}
+
+pub fn decode(coded: [u8]) -> Timeline fails Corrupt {
+  var decoder = Decoder(coded), counts = Numbers()
+  var times = TimeModel.get_header(edit decoder)
+  count = Size.of(counts.get(edit decoder)) else fail Corrupt {}
+
+  var cues = List<Cue>(), last_end: Time = 0
+  for _ in 0..count {
+    start = times.get(edit decoder, :gap, last_end)
+    last_end = times.get(edit decoder, :duration, start)
+    cues.push(Cue { start, end: last_end })
+  }
+
+  timeline = Timeline.get_order(cues, edit decoder)
+  decoder.finish()
+  timeline
+}

@@ -1,0 +1,19 @@
+// Made-up tracks for the other tests.
+import random
+import ./cue { Cue }
+
+// Cues of one to five seconds, in runs of speech with pauses between them.
+pub fn dialogue(seed: Int, count: Size) -> List<Cue> {
+  var rng = random.new(seed), cues = List<Cue>(), time = 30_000
+  for _ in 0..count {
+    start = time + if rng.chance(0.5) { 80 } else { 200 + rng.below(1 + rng.below(10_000)) }
+    time = start + 1000 + rng.below(4000)
+    cues.push(Cue { start, end: time })
+  }
+
+  cues
+}
+
+pub fn retimed(cues: [Cue], change: fn(Int) -> Int) -> List<Cue> {
+  cues.map(cue => Cue { start: change(cue.start), end: change(cue.end) })
+}
