@@ -1,0 +1,126 @@
+// The file that holds one film's tracks.
+//
+//   5 bytes    "SUBS", and the format's version
+//   4 bytes    the directory's size
+//   4 bytes    the directory's CRC-32
+//   directory  for each track, in order of name:
+//                its name, after the name's size
+//                the size and CRC-32 of the original file, of its coded timings and of its coded words
+//   the rest   each track's timings and then its words, in the same order
+//
+// Fixed-size numbers are little-endian, and sizes in the directory are LEB128. Every section has
+// its own checksum, so that reading one never takes reading another.
+
+import crc
+import cursor
+import leb128
+
+pub const magic = "SUBS"
+const version = u8(1)
+const header_size = 13
+
+pub table Damage | message: Str {
+  not_an_archive | "it isn't a subtitle archive"
+  other_version  | "it's in a version of the format that this program doesn't know"
+  directory      | "its directory is damaged"
+  timings        | "its timings are damaged"
+  words          | "its words are damaged"
+  mismatch       | "it doesn't decode to the file that was packed"
+}
+
+// One name in a folder, which can't lead to any other folder.
+pub type Name = Text
+  where not (it.is_empty() or it == "." or it == ".." or it.has('/') or it.has(0))
+
+pub data Fingerprint { size: Size, checksum: u32 }
+
+pub fn Fingerprint.of(bytes: [u8]) -> Fingerprint {
+  Fingerprint { size: bytes.size, checksum: crc.crc32(0, bytes) }
+}
+
+pub data Track { name: Name, original: Fingerprint, timings: List<u8>, words: List<u8> }
+
+// A track as the directory describes it.
+pub data Entry { name: Name, original: Fingerprint, timings: Section, words: Section }
+pub data Section { offset: Size, fingerprint: Fingerprint }
+
+pub fn write(tracks: [Track]) -> List<u8> {
+  require every i in 1..tracks.size { tracks[i - 1].name < tracks[i].name }
+
+  var directory = List<u8>()
+  for track in tracks {
+    cursor.put_length_prefixed(edit directory, track.name)
+    for part in [track.original, Fingerprint.of(track.timings), Fingerprint.of(track.words)] {
+      leb128.put(edit directory, u64(part.size))
+      directory.put_le32(part.checksum)
+    }
+  }
+
+  var archive = concat([magic, [version]])
+  archive.put_le32(u32(directory.size))
+  archive.put_le32(crc.crc32(0, directory))
+  archive.extend(directory)
+  for track in tracks {
+    archive.extend(track.timings)
+    archive.extend(track.words)
+  }
+
+  archive
+}
+
+// Here and below, `fetch(offset, size)` returns that part of the archive, or none if it ends first.
+pub fn read_directory<E>(fetch: fn(Size, Size) -> List<u8>? fails E) -> List<Entry> {
+  header = fetch(0, header_size) else fail Damage.not_an_archive
+  if header.size != header_size or not header.starts_with(magic) { fail Damage.not_an_archive }
+  if header[4] != version { fail Damage.other_version }
+
+  fingerprint = Fingerprint { size: header.load_le32(5), checksum: header.load_le32(9) }
+  section = Section { offset: header_size, fingerprint }
+  directory = section.read(fetch) else fail Damage.directory
+  parse_directory(directory) catch _ { fail Damage.directory }
+}
+
+pub fn Entry.read_track<E>(self, fetch: fn(Size, Size) -> List<u8>? fails E) -> Track {
+  timings = @timings.read(fetch) else fail Damage.timings
+  words = @words.read(fetch) else fail Damage.words
+  Track { name: @name, original: @original, timings, words }
+}
+
+// Returns none if the section is missing or has changed.
+pub fn Section.read<E>(self, fetch: fn(Size, Size) -> List<u8>? fails E) -> List<u8>? {
+  bytes = try fetch(@offset, @fingerprint.size)
+  if Fingerprint.of(bytes) == @fingerprint { bytes } else { none }
+}
+
+// The `fetch` of an archive that's in memory.
+pub fn part_of(archive: [u8], offset: Size, size: Size) -> List<u8>? {
+  copy (try archive.slice(offset, offset + size))
+}
+
+fn parse_directory(directory: [u8]) -> List<Entry> {
+  var fields = cursor.new(directory), entries = List<Entry>()
+  var offset = header_size + directory.size
+  while not fields.is_at_end() {
+    text = fields.length_prefixed().utf8() else fail Damage.directory
+    name = Name.of(text) else fail Damage.directory
+    if entries.last() is some(previous) and previous.name >= name { fail Damage.directory }
+    original = read_fingerprint(edit fields)
+    timings = read_section(edit fields, offset)
+    words = read_section(edit fields, timings.offset + timings.fingerprint.size)
+    offset = words.offset + words.fingerprint.size
+    entries.push(Entry { name, original, timings, words })
+  }
+
+  entries
+}
+
+fn read_section(edit fields: cursor.Cursor, offset: Int) -> Section {
+  Section {
+    offset: Size.of(offset) else fail Damage.directory,
+    fingerprint: read_fingerprint(edit fields),
+  }
+}
+
+fn read_fingerprint(edit fields: cursor.Cursor) -> Fingerprint {
+  Fingerprint { size: fields.varint_size(), checksum: fields.le32() }
+}

@@ -1,0 +1,55 @@
+fn sample(name: Name) -> Track {
+  Track { name, original: Fingerprint.of(name), timings: [1, 2], words: [3, 4, 5] }
+}
+
+fn read_all(archive: [u8]) -> List<Track> {
+  entries = read_directory((offset, size) => part_of(archive, offset, size))
+  entries.map(entry => entry.read_track((offset, size) => part_of(archive, offset, size)))
+}
+
+test "tracks come back" (parts: List<(Fingerprint, List<u8>, List<u8>)>) {
+  var tracks = List<Track>()
+  for i, (original, timings, words) in parts {
+    tracks.push(Track { name: "{i.zero_pad(6)}.srt", original, timings, words })
+  }
+
+  expect read_all(write(tracks)) == tracks
+}
+
+test "any byte that's changed or cut off is noticed" {
+  archive = write([sample("de.srt"), sample("en.srt")])
+  for at in 0..archive.size {
+    var changed = copy archive
+    changed[at] ^= 0x10
+    expect read_all(changed) fails _
+    expect read_all(archive[..at]) fails _
+  }
+}
+
+// The directory's checksum is right, as it would be in an archive that was made to do harm.
+fn with_names(names: [Str]) -> List<u8> {
+  var directory = List<u8>()
+  for name in names {
+    cursor.put_length_prefixed(edit directory, name)
+    directory.extend([u8(0); 15])
+  }
+
+  concat([
+    magic,
+    [version],
+    u32(directory.size).le_bytes(),
+    crc.crc32(0, directory).le_bytes(),
+    directory,
+  ])
+}
+
+test "a name that could leave the folder or replace another track is refused" {
+  expect read_all(with_names(["a", "b"])).size == 2
+  expect read_all(with_names([each("", ".", "..", "../a", "/a", "a\u{0}")])) fails :directory
+  expect read_all(with_names(["a", "a"])) fails :directory
+}
+
+test "other files and other versions are told apart" {
+  expect read_all("1\n00:00:01,000 --> 00:00:02,000\n") fails :not_an_archive
+  expect read_all(concat([magic, [2], [u8(0); 8]])) fails :other_version
+}
