@@ -1,0 +1,40 @@
+// How a track's cues follow from the master's. A plan only supplies guesses, and the corrections
+// are stored beside it, so a poor plan costs space and never changes a time.
+
+import ./cue { Time, latest_time }
+
+// What the master's times are multiplied by, as when a film is played at another frame rate. It's
+// at most 2, so that every correction fits in a Number.
+pub data Ratio { numerator: Term, denominator: Term } where numerator <= 2 * denominator
+pub type Term = Int where 1 <= it <= 2000
+
+pub const same_speed = Ratio { numerator: 1, denominator: 1 }
+
+pub fn Ratio.scale(self, time: Time) -> Scaled {
+  (time * @numerator + @denominator / 2) / @denominator
+}
+
+pub type Scaled = Int where 0 <= it <= 2 * latest_time
+
+// Each step uses up some of the master's cues, and accounts for some of the track's own.
+pub table Step      | master_cues: Size | own_cues: Size {
+  kept              | 1                 | 1
+  dropped           | 1                 | 0
+  new               | 0                 | 1
+  split_in_two      | 1                 | 2
+  merged_from_two   | 2                 | 1
+  split_in_three    | 1                 | 3
+  merged_from_three | 3                 | 1
+}
+
+// A stretch of the track that's a fixed number of milliseconds after the master, once that has been
+// scaled. Its steps begin at the master's cue `first`, so scenes can be cut, repeated or reordered.
+pub data Scene { offset: Offset, first: Size, steps: List<Step> }
+pub type Offset = Int where -(1 << 30) < it < 1 << 30
+
+pub data Plan { ratio: Ratio, scenes: List<Scene> }
+
+// Returns how many of the track's cues are accounted for by steps of some kinds.
+pub fn Plan.own_cues(self, is_counted: fn(Step) -> Bool) -> Int {
+  @scenes.sum(scene => scene.steps.sum(step => if is_counted(step) { step.own_cues } else { 0 }))
+}
