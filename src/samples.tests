@@ -17,3 +17,21 @@ pub fn dialogue(seed: Int, count: Size) -> List<Cue> {
 pub fn retimed(cues: [Cue], change: fn(Int) -> Int) -> List<Cue> {
   cues.map(cue => Cue { start: change(cue.start), end: change(cue.end) })
 }
+
+// What a translator makes of a template. About one cue in five is split, merged or left out, and
+// each time moves by up to `jitter` milliseconds.
+pub fn reworked(template: [Cue], seed: Int, jitter: Int = 0) -> List<Cue> {
+  var rng = random.stream(seed, 1), cues = List<Cue>()
+  for cue in template {
+    start = cue.start + rng.between(-jitter, jitter)
+    end = cue.end + rng.between(-jitter, jitter)
+    match rng.below(15) {
+      0 => {}
+      1 => cues.extend([Cue { start, end: start + 400 }, Cue { start: start + 480, end }])
+      2 if not cues.is_empty() => cues[cues.size - 1].end = end
+      else => cues.push(Cue { start, end })
+    }
+  }
+
+  cues
+}
