@@ -16,7 +16,7 @@ pub const narrow_band = 3
 // Costs are rough counts of bits.
 const unreachable = 1 << 60
 
-table base_cost(step: Step) -> Int {
+pub table base_cost(step: Step) -> Int {
   :kept              => 0
   :dropped           => 2
   :new               => 28
