@@ -1,0 +1,47 @@
+import ./samples { dialogue, retimed, reworked }
+
+fn timelines(tracks: [List<Cue>]) -> List<Timeline> { tracks.map(cues => Timeline.of(cues)) }
+
+test "the template is selected as the master, wherever it stands" {
+  at = each(0, 3, 7)
+  template = dialogue(1, 150)
+  var tracks = List.filled_by(
+    7,
+    seed => reworked(retimed(template, time => time + 1000 * seed), seed, jitter: 10 * seed),
+  )
+  tracks.insert(at, template)
+  expect encode(timelines(tracks)).map(coded => coded.storage)
+    == List.filled_by(8, i => if i == at { Storage.master } else { Storage.leaning })
+}
+
+test "the master is within a twentieth of the best that trying every track finds" (seed: u8) {
+  template = dialogue(seed, 100)
+  tracks =
+    timelines(List.filled_by(6, i => reworked(template, seed + 256 * i, jitter: 30 * (i % 3))))
+  alone = tracks.map(track => encode_alone(track))
+  best = List.filled_by(6, master => total_size(encode_around(master, tracks, alone))).min()
+  expect 20 * total_size(encode(tracks)) <= 21 * (try best)
+}
+
+test "a track from another film, or with no cues, is stored independently" {
+  template = dialogue(2, 200)
+  coded = encode(timelines([template, reworked(template, 1), template, dialogue(3, 200), []]))
+  expect coded.map(track => track.storage)
+    == [:master, :leaning, :leaning, :independent, :independent]
+}
+
+test "a film has one master, and each track decodes from it" (tracks: List<List<Cue>>) {
+  coded = encode(timelines(tracks))
+  expect coded.count(track => track.storage is :master) == min(tracks.size, 1)
+  master = coded.find_where(track => track.storage is :master) else return
+  master_cues = independent.decode(coded[master].bytes).cues
+  for i, track in coded {
+    timeline = if track.storage is :leaning {
+      leaning.decode(track.bytes, master_cues)
+    } else {
+      independent.decode(track.bytes)
+    }
+
+    expect timeline.in_file_order() == tracks[i]
+  }
+}
