@@ -5,6 +5,7 @@
 //   4 bytes    the directory's CRC-32
 //   directory  for each track, in order of name:
 //                its name, after the name's size
+//                a byte for how its timings are stored
 //                the size and CRC-32 of the original file, of its coded timings and of its coded words
 //   the rest   each track's timings and then its words, in the same order
 //
@@ -24,6 +25,7 @@ pub table Damage | message: Str {
   other_version  | "it's in a version of the format that this program doesn't know"
   directory      | "its directory is damaged"
   timings        | "its timings are damaged"
+  master         | "the master's timings, which it leans on, are damaged"
   words          | "its words are damaged"
   mismatch       | "it doesn't decode to the file that was packed"
 }
@@ -32,16 +34,32 @@ pub table Damage | message: Str {
 pub type Name = Text
   where not (it.is_empty() or it == "." or it == ".." or it.has('/') or it.has(0))
 
+// The master's timings are stored just as an independent track's are.
+pub type Storage = master | leaning | independent
+
 pub data Fingerprint { size: Size, checksum: u32 }
 
 pub fn Fingerprint.of(bytes: [u8]) -> Fingerprint {
   Fingerprint { size: bytes.size, checksum: crc.crc32(0, bytes) }
 }
 
-pub data Track { name: Name, original: Fingerprint, timings: List<u8>, words: List<u8> }
+pub data Track {
+  name: Name,
+  storage: Storage,
+  original: Fingerprint,
+  timings: List<u8>,
+  words: List<u8>,
+}
 
 // A track as the directory describes it.
-pub data Entry { name: Name, original: Fingerprint, timings: Section, words: Section }
+pub data Entry {
+  name: Name,
+  storage: Storage,
+  original: Fingerprint,
+  timings: Section,
+  words: Section,
+}
+
 pub data Section { offset: Size, fingerprint: Fingerprint }
 
 pub fn write(tracks: [Track]) -> List<u8> {
@@ -50,6 +68,7 @@ pub fn write(tracks: [Track]) -> List<u8> {
   var directory = List<u8>()
   for track in tracks {
     cursor.put_length_prefixed(edit directory, track.name)
+    directory.push(u8(Int(track.storage)))
     for part in [track.original, Fingerprint.of(track.timings), Fingerprint.of(track.words)] {
       leb128.put(edit directory, u64(part.size))
       directory.put_le32(part.checksum)
@@ -83,7 +102,7 @@ pub fn read_directory<E>(fetch: fn(Size, Size) -> List<u8>? fails E) -> List<Ent
 pub fn Entry.read_track<E>(self, fetch: fn(Size, Size) -> List<u8>? fails E) -> Track {
   timings = @timings.read(fetch) else fail Damage.timings
   words = @words.read(fetch) else fail Damage.words
-  Track { name: @name, original: @original, timings, words }
+  Track { name: @name, storage: @storage, original: @original, timings, words }
 }
 
 // Returns none if the section is missing or has changed.
@@ -104,11 +123,12 @@ fn parse_directory(directory: [u8]) -> List<Entry> {
     text = fields.length_prefixed().utf8() else fail Damage.directory
     name = Name.of(text) else fail Damage.directory
     if entries.last() is some(previous) and previous.name >= name { fail Damage.directory }
+    storage = Storage.all.get(fields.u8()) else fail Damage.directory
     original = read_fingerprint(edit fields)
     timings = read_section(edit fields, offset)
     words = read_section(edit fields, timings.offset + timings.fingerprint.size)
     offset = words.offset + words.fingerprint.size
-    entries.push(Entry { name, original, timings, words })
+    entries.push(Entry { name, storage, original, timings, words })
   }
 
   entries

@@ -1,5 +1,11 @@
 fn sample(name: Name) -> Track {
-  Track { name, original: Fingerprint.of(name), timings: [1, 2], words: [3, 4, 5] }
+  Track {
+    name,
+    storage: :leaning,
+    original: Fingerprint.of(name),
+    timings: [1, 2],
+    words: [3, 4, 5],
+  }
 }
 
 fn read_all(archive: [u8]) -> List<Track> {
@@ -7,10 +13,10 @@ fn read_all(archive: [u8]) -> List<Track> {
   entries.map(entry => entry.read_track((offset, size) => part_of(archive, offset, size)))
 }
 
-test "tracks come back" (parts: List<(Fingerprint, List<u8>, List<u8>)>) {
+test "tracks come back" (parts: List<(Storage, Fingerprint, List<u8>, List<u8>)>) {
   var tracks = List<Track>()
-  for i, (original, timings, words) in parts {
-    tracks.push(Track { name: "{i.zero_pad(6)}.srt", original, timings, words })
+  for i, (storage, original, timings, words) in parts {
+    tracks.push(Track { name: "{i.zero_pad(6)}.srt", storage, original, timings, words })
   }
 
   expect read_all(write(tracks)) == tracks
@@ -31,7 +37,7 @@ fn with_names(names: [Str]) -> List<u8> {
   var directory = List<u8>()
   for name in names {
     cursor.put_length_prefixed(edit directory, name)
-    directory.extend([u8(0); 15])
+    directory.extend([u8(0); 16])
   }
 
   concat([

@@ -2,8 +2,10 @@
 
 import parallel
 import ./archive { Damage, Entry, Fingerprint, Name, Track }
-import ./grid
+import ./cue { Cue }
 import ./independent
+import ./leaning
+import ./sharing
 import ./subtitles
 import ./text_coder
 import ./timeline { Timeline }
@@ -18,17 +20,28 @@ pub fn pack(files: [File]) -> List<u8> {
   // No archive is handed out unless it gives back every file exactly.
   claim restores(result, files)
 
-  packed = archive.write(parallel.map(files, file => encode(file)))
+  parts = parallel.map(files, file => subtitles.separate(file.contents))
+  timings = sharing.encode(parallel.map(parts, part => Timeline.of(part.cues)))
+  tracks = parallel.filled_by(files.size, i => Track {
+    name: files[i].name,
+    storage: timings[i].storage,
+    original: Fingerprint.of(files[i].contents),
+    timings: timings[i].bytes,
+    words: text_coder.encode(parts[i].words),
+  })
+
+  packed = archive.write(tracks)
   if not restores(packed, files) { panic("the new archive doesn't decode to its files") }
   packed
 }
 
 pub fn unpack(packed: [u8]) -> List<Outcome> fails Damage {
   entries = archive.read_directory((offset, size) => archive.part_of(packed, offset, size))
+  master = read_master(entries, (offset, size) => archive.part_of(packed, offset, size))
   parallel.map(entries, entry => {
     contents = restore(
-      entry,
-      (offset, size) => archive.part_of(packed, offset, size),
+      entry.read_track((offset, size) => archive.part_of(packed, offset, size)),
+      master,
     ) catch damage {
       return Outcome.damaged(entry.name, damage)
     }
@@ -42,24 +55,28 @@ fn restores(packed: [u8], files: [File]) -> Bool {
   outcomes == files.map(file => Outcome.restored(file))
 }
 
-fn encode(file: File) -> Track {
-  parts = subtitles.separate(file.contents)
-  Track {
-    name: file.name,
-    original: Fingerprint.of(file.contents),
-    timings: independent.encode(Timeline.of(parts.cues), grid.detect(parts.cues)),
-    words: text_coder.encode(parts.words),
-  }
+// Returns the master's cues in order of time, or none if they're damaged.
+fn read_master<E>(entries: [Entry], fetch: fn(Size, Size) -> List<u8>? fails E) -> List<Cue>? {
+  master = try entries.first_where(entry => entry.storage is :master)
+  coded = try master.timings.read(fetch)
+  timeline = independent.decode(coded) catch _ { return none }
+  timeline.cues
 }
 
-fn restore<E>(entry: Entry, fetch: fn(Size, Size) -> List<u8>? fails E) -> List<u8> {
+// This is given nothing of any other track but the master's cues.
+fn restore(track: Track, master: List<Cue>?) -> List<u8> fails Damage {
   // What doesn't have the original's size and checksum is never returned.
-  claim if succeeds { Fingerprint.of(result) == entry.original }
+  claim if succeeds { Fingerprint.of(result) == track.original }
 
-  track = entry.read_track(fetch)
-  timeline = independent.decode(track.timings) catch _ { fail Damage.timings }
-  words = text_coder.decode(track.words) catch _ { fail Damage.words }
-  contents = subtitles.join(timeline.in_file_order(), words) catch _ { fail Damage.mismatch }
-  if Fingerprint.of(contents) != entry.original { fail Damage.mismatch }
+  timeline = if track.storage is :leaning {
+    cues = master else fail :master
+    leaning.decode(track.timings, cues) catch _ { fail :timings }
+  } else {
+    independent.decode(track.timings) catch _ { fail :timings }
+  }
+
+  words = text_coder.decode(track.words) catch _ { fail :words }
+  contents = subtitles.join(timeline.in_file_order(), words) catch _ { fail :mismatch }
+  if Fingerprint.of(contents) != track.original { fail :mismatch }
   contents
 }

@@ -1,3 +1,5 @@
+import ./samples { dialogue, retimed, reworked, subrip }
+
 fn expect_round_trip(files: [File]) {
   expect unpack(pack(files)) == files.map(file => Outcome.restored(file))
 }
@@ -7,4 +9,75 @@ test "any files come back exactly" (contents: List<List<u8>>) {
     name: i.zero_pad(6),
     contents: contents[i],
   }))
+}
+
+test "any cues come back exactly, when tracks have some in common" (
+  common: List<Cue>,
+  own: List<List<Cue>>,
+) {
+  expect_round_trip(List.filled_by(own.size, i => File {
+    name: i.zero_pad(6),
+    contents: subrip(own[i] + common, "Hi"),
+  }))
+}
+
+// It has a master, two tracks that lean on it, and one from another film. The French has cues that
+// overlap, repeat, run backward and are out of order.
+fn sample_film() -> List<File> {
+  template = dialogue(1, 60)
+  pal = retimed(
+    template,
+    time => time * 24 / 25 + if time > template[29].end { 90_000 } else { 500 },
+  )
+  odd = [Cue { start: 0, end: 359_999_999 }, template[5], Cue { start: 50_000, end: 40_000 }]
+  [
+    File { name: "de.srt", contents: subrip(reworked(pal, 1), "Hallo") },
+    File { name: "en.srt", contents: subrip(template, "Hello") },
+    File { name: "fr.srt", contents: subrip(reworked(template, 2) + odd, "Allô") },
+    File { name: "other.srt", contents: subrip(dialogue(2, 30), "Hi") },
+  ]
+}
+
+fn directory_of(packed: [u8]) -> List<Entry> {
+  archive.read_directory((offset, size) => archive.part_of(packed, offset, size))
+}
+
+test "retimed, reworked and odd tracks lean on the master, and come back exactly" {
+  expect directory_of(pack(sample_film())).map(entry => entry.storage)
+    == [:leaning, :master, :leaning, :independent]
+  expect_round_trip(sample_film())
+}
+
+test "damage to the master's timings only costs the tracks that need them" {
+  files = sample_film()
+  var packed = pack(files)
+  packed[directory_of(packed)[1].timings.offset] ^= 1
+  expect unpack(packed) == [
+    :damaged("de.srt", :master),
+    :damaged("en.srt", :timings),
+    :damaged("fr.srt", :master),
+    :restored(files[3]),
+  ]
+}
+
+// An archive that was made to do harm has the right checksums, so its bytes reach the decoders.
+test "a forged track is refused or comes out right, and never panics" {
+  files = sample_film()
+  packed = pack(files)
+  entries = directory_of(packed)
+  master = read_master(entries, (offset, size) => archive.part_of(packed, offset, size))
+  i = each(0, 1)
+  track = entries[i].read_track((offset, size) => archive.part_of(packed, offset, size))
+  for at in 0..track.timings.size + track.words.size {
+    var forged = copy track
+    flip = u8(1) << (at % 8)
+    if at < track.timings.size {
+      forged.timings[at] ^= flip
+    } else {
+      forged.words[at - track.timings.size] ^= flip
+    }
+
+    contents = restore(forged, master) catch _ { continue }
+    expect contents == files[i].contents
+  }
 }

@@ -35,3 +35,17 @@ pub fn reworked(template: [Cue], seed: Int, jitter: Int = 0) -> List<Cue> {
 
   cues
 }
+
+pub fn subrip(cues: [Cue], word: Str) -> List<u8> {
+  var file = ""
+  for i, cue in cues {
+    file.add("{i + 1}\n{timestamp(cue.start)} --> {timestamp(cue.end)}\n{word} {i % 7}\n\n")
+  }
+
+  file.into_bytes()
+}
+
+pub fn timestamp(time: Int) -> Text {
+  clock = [time / 3_600_000, time / 60_000 % 60, time / 1000 % 60]
+  "{clock.map(part => part.zero_pad(2)).join(":")},{(time % 1000).zero_pad(3)}"
+}

@@ -2,14 +2,13 @@
 
 import parallel
 import ./alignment
+import ./archive { Storage }
 import ./cue { Cue }
 import ./grid { Grid }
 import ./independent
 import ./leaning
 import ./timeline { Timeline }
 
-// The master's timings are stored just as an independent track's are.
-pub type Storage = master | leaning | independent
 pub data Coded { storage: Storage, bytes: List<u8> }
 
 // How many of the likeliest masters are tried on the whole film.

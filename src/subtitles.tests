@@ -1,3 +1,5 @@
+import ./samples { timestamp }
+
 fn times_in(file: [u8]) -> List<(Int, Int)> {
   separate(file).cues.map(cue => (Int(cue.start), Int(cue.end)))
 }
@@ -36,14 +38,9 @@ test "times that wouldn't be spelled the same way again aren't cues" {
 }
 
 test "times are read and written as plain formatting gives them" (cue: Cue) {
-  file = "{plain_time(cue.start)} --> {plain_time(cue.end)}"
+  file = "{timestamp(cue.start)} --> {timestamp(cue.end)}"
   expect separate(file).cues == [cue]
   expect round_trip(file) == file.bytes
-}
-
-fn plain_time(time: Int) -> Text {
-  clock = [time / 3_600_000, time / 60_000 % 60, time / 1000 % 60]
-  "{clock.map(part => part.zero_pad(2)).join(":")},{(time % 1000).zero_pad(3)}"
 }
 
 // Random bytes seldom look like subtitles, so files are also made from these pieces.
