@@ -1,7 +1,7 @@
 // What each command reads and writes.
 
 import io
-import ./archive { Damage, Name }
+import ./archive { Damage, Entry }
 import ./film { File }
 
 // Something that stopped a command, in the user's words.
@@ -20,11 +20,39 @@ pub fn unpack(source: Path, folder: Path) -> List<Text> {
   for outcome in outcomes {
     match outcome {
       :restored(file) => save_unless_taken(output, file) catch e { problems.push(e.unquoted()) }
-      :damaged(name, damage) => problems.push("{source.display()}: {name}: {damage.message}")
+      :damaged(name, damage) => problems.push(damaged_track(source, name, damage))
     }
   }
 
   problems
+}
+
+// Prints one track, reading only as much of the archive as that needs.
+pub fn get(source: Path, name: Str) {
+  file = io.open(source)
+  entries = read_directory(file, source)
+  entry = entries.first_where(entry => entry.name == name)
+    else fail Problem { message: "{source.display()}: it has no track named {name}" }
+  contents = film.extract(
+    entry,
+    entries,
+    (offset, size) => read_part(file, offset, size),
+  ) catch Damage(damage) {
+    fail Problem { message: damaged_track(source, name, damage) }
+  }
+
+  io.with_stdout(print => print(contents))
+}
+
+fn read_directory(file: io.File, source: Path) -> List<Entry> {
+  archive.read_directory((offset, size) => read_part(file, offset, size)) catch Damage(damage) {
+    fail unreadable(source, damage)
+  }
+}
+
+// The size comes from the archive, so it's tested before any memory is set aside for it.
+fn read_part(file: io.File, offset: Size, size: Size) -> List<u8>? {
+  if offset + size > file.size() { none } else { file.read_exact(offset, size) }
 }
 
 // Anything that can't be packed is refused and not skipped, since the user may delete the folder
@@ -70,4 +98,8 @@ fn save_unless_taken(folder: io.Folder, file: File) {
 
 fn unreadable(source: Path, damage: Damage) -> Problem {
   Problem { message: "{source.display()}: {damage.message}" }
+}
+
+fn damaged_track(source: Path, name: Str, damage: Damage) -> Text {
+  "{source.display()}: {name}: {damage.message}"
 }

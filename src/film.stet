@@ -50,6 +50,17 @@ pub fn unpack(packed: [u8]) -> List<Outcome> fails Damage {
   })
 }
 
+// Restores one track. It fetches that track's sections, and the master's timings if it leans on
+// them.
+pub fn extract<E>(
+  entry: Entry,
+  entries: [Entry],
+  fetch: fn(Size, Size) -> List<u8>? fails E,
+) -> List<u8> {
+  master = if entry.storage is :leaning { read_master(entries, fetch) } else { none }
+  restore(entry.read_track(fetch), master)
+}
+
 fn restores(packed: [u8], files: [File]) -> Bool {
   outcomes = unpack(packed) catch _ { return false }
   outcomes == files.map(file => Outcome.restored(file))

@@ -48,6 +48,24 @@ test "retimed, reworked and odd tracks lean on the master, and come back exactly
   expect_round_trip(sample_film())
 }
 
+test "a track is decoded from its own sections and the master's timings alone" {
+  files = sample_film()
+  packed = pack(files)
+  entries = directory_of(packed)
+  for i, entry in entries {
+    var fetched = List<Int>()
+    contents = extract(entry, entries, (offset, size) => {
+      fetched.push(offset)
+      archive.part_of(packed, offset, size)
+    })
+
+    expect contents == files[i].contents
+    own: List<Int> = [entry.timings.offset, entry.words.offset]
+    shared: List<Int> = if entry.storage is :leaning { [entries[1].timings.offset] } else { [] }
+    expect fetched == shared + own
+  }
+}
+
 test "damage to the master's timings only costs the tracks that need them" {
   files = sample_film()
   var packed = pack(files)

@@ -9,6 +9,7 @@ import ./commands { Problem }
 type Command =
   | pack(folder: cli.File, archive: cli.File)    // pack the tracks in a film's folder
   | unpack(archive: cli.File, folder: cli.File)  // restore all of an archive's tracks
+  | get(archive: cli.File, track: Text)          // print one track
 
 Command is cli.Cli
 
@@ -17,6 +18,7 @@ fn run(command: Command) -> List<Text> {
   match command {
     :pack(folder, archive) => commands.pack(folder.path(), archive.path())
     :unpack(archive, folder) => return commands.unpack(archive.path(), folder.path())
+    :get(archive, track) => commands.get(archive.path(), track)
   }
 
   []

@@ -48,6 +48,15 @@ test "a film comes back exactly, with its overlapping and misplaced cues" with s
   })
 }
 
+test "one track can be printed" with scenarios {
+  with_archive(() => {
+    expect run_command("get film.subs fr.vtt") == CommandResult { stdout: french }
+    expect run_command("get film.subs de.srt") == failure("film.subs: it has no track named de.srt")
+    expect run_command("get film/en.srt en.srt")
+      == failure("film/en.srt: it isn't a subtitle archive")
+  })
+}
+
 test "a damaged track is reported, and the others are restored" with scenarios {
   with_archive(() => {
     packed = read_file_bytes("film.subs") else panic("no archive")
@@ -55,6 +64,9 @@ test "a damaged track is reported, and the others are restored" with scenarios {
     expect run_command("unpack film.subs out")
       == failure("film.subs: fr.vtt: its words are damaged")
     expect read_file("out/en.srt") == english and read_file("out/fr.vtt") is none
+    expect run_command("get film.subs fr.vtt")
+      == failure("film.subs: fr.vtt: its words are damaged")
+    expect run_command("get film.subs en.srt") == CommandResult { stdout: english }
   })
 }
 
