@@ -3,6 +3,7 @@
 import io
 import ./archive { Damage, Entry }
 import ./film { File }
+import ./listing
 
 // Something that stopped a command, in the user's words.
 pub data Problem { message: Text }
@@ -42,6 +43,22 @@ pub fn get(source: Path, name: Str) {
   }
 
   io.with_stdout(print => print(contents))
+}
+
+// Prints a line for each track whose timings are whole, and returns a message for each of the
+// others.
+pub fn list(source: Path) -> List<Text> {
+  file = io.open(source)
+  var rows = List<List<Text>>(), problems = List<Text>()
+  for entry in read_directory(file, source) {
+    match listing.row(entry, (offset, size) => read_part(file, offset, size)) {
+      some(row) => rows.push(row)
+      none => problems.push(damaged_track(source, entry.name, :timings))
+    }
+  }
+
+  io.with_stdout(print => print(listing.format(rows)))
+  problems
 }
 
 fn read_directory(file: io.File, source: Path) -> List<Entry> {

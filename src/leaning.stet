@@ -43,6 +43,13 @@ pub fn decode(coded: [u8], master: [Cue]) -> Timeline fails Corrupt {
   timeline
 }
 
+// The plan comes before the corrections, so reading it doesn't take the master.
+pub fn plan_of(coded: [u8]) -> Plan fails Corrupt {
+  var decoder = Decoder(coded)
+  _ = TimeModel.get_header(edit decoder)
+  get_plan(edit decoder)
+}
+
 // Guesses each start and end in turn, and has `correct` give the true time. The encoder and the
 // decoder both go through here, so their guesses can't differ.
 inline fn replay(

@@ -10,6 +10,7 @@ type Command =
   | pack(folder: cli.File, archive: cli.File)    // pack the tracks in a film's folder
   | unpack(archive: cli.File, folder: cli.File)  // restore all of an archive's tracks
   | get(archive: cli.File, track: Text)          // print one track
+  | list(archive: cli.File)                      // show how each track is stored
 
 Command is cli.Cli
 
@@ -19,6 +20,7 @@ fn run(command: Command) -> List<Text> {
     :pack(folder, archive) => commands.pack(folder.path(), archive.path())
     :unpack(archive, folder) => return commands.unpack(archive.path(), folder.path())
     :get(archive, track) => commands.get(archive.path(), track)
+    :list(archive) => return commands.list(archive.path())
   }
 
   []

@@ -3,6 +3,7 @@ import server/scenarios {
   CommandResult, check_all_or_nothing, check_concurrent, read_file, read_file_bytes, run_command,
   write_file,
 }
+import ./samples { dialogue, retimed, reworked, subrip }
 
 const english = """
   1
@@ -54,6 +55,28 @@ test "one track can be printed" with scenarios {
     expect run_command("get film.subs de.srt") == failure("film.subs: it has no track named de.srt")
     expect run_command("get film/en.srt en.srt")
       == failure("film/en.srt: it isn't a subtitle archive")
+  })
+}
+
+test "the list says how each track follows the master" with scenarios {
+  template = dialogue(1, 100)
+  pal = retimed(
+    template,
+    time => (time * 24 + 12) / 25 + if time > template[49].end { 90_000 } else { 500 },
+  )
+  with_film(() => {
+    write_file("film/en.srt", subrip(template, "Hello"))
+    write_file("film/de.srt", subrip(pal, "Hallo"))
+    write_file("film/es.srt", subrip(reworked(template, 1), "Hola"))
+    expect run_command("pack film film.subs") == success
+    expect run_command("list film.subs").stdout == """
+      track   stored       file  words  timings  cues  kept  split  merged  new  scenes  ratio  offset
+      de.srt  leaning      4192     94       16   100   100      0       0    0       2  24/25     500
+      en.srt  master       4192     94      279   100
+      es.srt  leaning      3968     90       42    97    75     16       6    0       1    1/1       0
+      fr.vtt  independent    57     37        6     1
+
+      """
   })
 }
 
