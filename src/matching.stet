@@ -20,9 +20,9 @@ pub table base_cost(step: Step) -> Int {
   :kept              => 0
   :dropped           => 2
   :new               => 28
-  :split_in_two      => 14
+  :split_in_two      => 24
   :merged_from_two   => 5
-  :split_in_three    => 28
+  :split_in_three    => 48
   :merged_from_three => 8
 }
 

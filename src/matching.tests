@@ -27,6 +27,17 @@ test "each kind of step is recognized" {
   ]
 }
 
+test "loosely timed cues are kept, and not taken for splits" {
+  master = dialogue(1, 200)
+  var rng = random.new(1)
+  cues = master.map(cue => Span {
+    start: cue.start + rng.between(-200, 200),
+    end: cue.end + rng.between(-200, 200),
+  })
+
+  expect match_scene(cues, spans(master), 0).steps == List.filled(200, :kept)
+}
+
 test "a scene starts where it matches the master" {
   master = spans(dialogue(1, 100))
   cues = master[60..70].map(span => Span { start: span.start + 700, end: span.end + 700 })
@@ -88,15 +99,12 @@ fn cost_with_band(cues: [Span], master: [Span], band: Size) -> Int {
   cost
 }
 
-// The cheapest steps can leave a narrow band. With seed 993 they save 2 bits that way, by calling
-// three cues a split of one that's long over.
-test "a full band finds the cheapest steps, and a narrow one comes within a new cue's cost" (
-  seed: u16,
-) {
+// The cheapest steps can leave a narrow band. That happens for 150 of the 65,536 seeds.
+test "a full band finds the cheapest steps, and a narrow one comes within 10 bits" (seed: u16) {
   template = dialogue(seed, 40)
   (cues, master) =
     (spans(reworked(template, seed, jitter: random.new(seed).below(200))), spans(template))
   least = least_cost(cues, master)
   expect cost_with_band(cues, master, master.size) == least
-  expect cost_with_band(cues, master, narrow_band) <= least + base_cost(:new)
+  expect cost_with_band(cues, master, narrow_band) <= least + 10
 }
