@@ -8,8 +8,19 @@ import ./listing
 // Something that stopped a command, in the user's words.
 pub data Problem { message: Text }
 
+// Runs a command that returns the problems it carried on after, or else fails with one.
+pub inline fn problems_of(command: fn() -> List<Text> fails Problem | io.Error) -> List<Text> {
+  command() catch e {
+    match e {
+      Problem(problem) => [problem.message]
+      io.Error(error) => [error.unquoted()]
+    }
+  }
+}
+
 pub fn pack(folder: Path, target: Path) {
-  check_target(target, folder)
+  check_apart(folder, target)
+  check_replaceable(target)
   io.save(target, film.pack(read_film(folder)))
 }
 
@@ -88,12 +99,14 @@ fn read_film(folder: Path) -> List<File> {
   files
 }
 
-// A slip on the command line mustn't replace a subtitle file with an archive.
-fn check_target(target: Path, folder: Path) {
-  if io.is_within(target, folder) {
-    fail Problem { message: "{target.display()}: the output can't be inside the input" }
+pub fn check_apart(input: Path, output: Path) {
+  if io.is_within(output, input) {
+    fail Problem { message: "{output.display()}: the output can't be inside the input" }
   }
+}
 
+// A slip on the command line mustn't replace a subtitle file with an archive.
+fn check_replaceable(target: Path) {
   stat = io.stat(target) else return
   if stat.kind is :file and stat.size == 0 { return }
   if stat.kind is not :file

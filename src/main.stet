@@ -3,14 +3,17 @@
 import cli
 import io
 import system
-import ./commands { Problem }
+import ./catalog
+import ./commands
 
 // Compresses a film's subtitle tracks by sharing their timings.
 type Command =
-  | pack(folder: cli.File, archive: cli.File)    // pack the tracks in a film's folder
-  | unpack(archive: cli.File, folder: cli.File)  // restore all of an archive's tracks
-  | get(archive: cli.File, track: Text)          // print one track
-  | list(archive: cli.File)                      // show how each track is stored
+  | pack(folder: cli.File, archive: cli.File)            // pack the tracks in a film's folder
+  | unpack(archive: cli.File, folder: cli.File)          // restore all of an archive's tracks
+  | get(archive: cli.File, track: Text)                  // print one track
+  | list(archive: cli.File)                              // show how each track is stored
+  | pack_catalog(films: cli.File, archives: cli.File)    // pack each folder in FILMS
+  | unpack_catalog(archives: cli.File, films: cli.File)  // unpack each archive in ARCHIVES
 
 Command is cli.Cli
 
@@ -21,6 +24,8 @@ fn run(command: Command) -> List<Text> {
     :unpack(archive, folder) => return commands.unpack(archive.path(), folder.path())
     :get(archive, track) => commands.get(archive.path(), track)
     :list(archive) => return commands.list(archive.path())
+    :pack_catalog(films, archives) => return catalog.pack(films.path(), archives.path())
+    :unpack_catalog(archives, films) => return catalog.unpack(archives.path(), films.path())
   }
 
   []
@@ -28,13 +33,7 @@ fn run(command: Command) -> List<Text> {
 
 fn main() -> u8 {
   command = cli.read<Command>("subshare") catch e { return cli.report(e) }
-  problems = run(command) catch e {
-    match e {
-      Problem(problem) => [problem.message]
-      io.Error(error) => [error.unquoted()]
-    }
-  }
-
+  problems = commands.problems_of(() => run(command))
   for problem in problems {
     _ = io.report(1, "subshare: {system.unquoted_line(problem)}")
   }

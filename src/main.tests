@@ -106,6 +106,20 @@ test "no subtitle file is replaced" with scenarios {
   })
 }
 
+test "a catalog comes back, and one bad entry doesn't stop the rest" with scenarios {
+  with_film(() => {
+    for name in ["a", "b", "d"] { write_file("films/{name}/en.srt", "{english}{name}") }
+    write_file("films/c", "")
+    expect run_command("pack-catalog films packed") == failure("films/c: it isn't a folder")
+    write_file("packed/notes", "")
+    expect run_command("unpack-catalog packed out")
+      == failure("packed/notes: its name doesn't end with .subs")
+    for name in ["a", "b", "d"] { expect read_file("out/{name}/en.srt") == "{english}{name}" }
+    expect run_command("pack-catalog films films/packed")
+      == failure("films/packed: the output can't be inside the input")
+  })
+}
+
 test "wrong inputs are refused" with scenarios {
   with_film(() => {
     expect run_command("pack none film.subs") == failure("none: no such file or folder")
