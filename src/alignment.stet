@@ -105,11 +105,14 @@ fn find_cuts(cues: [Span], master: [Span]) -> List<Cut> {
 
   cuts.push(current)
 
-  // A whole scene gives a better offset than its first window did.
-  List.filled_by(cuts.size, i => Cut {
+  // A whole scene gives a better offset than its first window did, and that may be its neighbor's.
+  var refined = List.filled_by(cuts.size, i => Cut {
     at: cuts[i].at,
     offset: anchors.measure(scene_cues(cues, cuts, i), master, cuts[i].offset).offset,
   })
+
+  refined.dedup_by(cut => cut.offset)
+  refined
 }
 
 // Returns the cue from which the later offset saves the most, or none if it isn't worth a scene.
