@@ -2,6 +2,7 @@
 // five bits on every time, and hides the rounding that a change of frame rate leaves.
 
 import ./cue { Cue, Time }
+import ./models { Number }
 
 // `ticks` ticks last `millis` milliseconds. The coarsest comes first.
 pub table Rate | millis: Int | ticks: Int {
@@ -23,23 +24,23 @@ pub type Phase = Int where 0 <= it <= 1000
 pub const finest = Grid { rate: :milliseconds, phase: 0 }
 
 // A guess at a time. One that comes from a corrupt archive may be far outside the film.
-pub type Guess = Int where -(1 << 40) <= it <= 1 << 40
+pub type Guess = Int where -(1 << 31) < it < 1 << 31
 
 // How far a time is from the tick that's nearest to a guess: whole ticks, and then milliseconds if
 // the time is off the grid.
-pub data Distance { ticks: Int, millis: Int }
+pub data Distance { ticks: Number, millis: Number }
 
 pub fn Grid.distance(self, guess: Guess, time: Time) -> Distance {
   // No millisecond is lost, whatever the grid and however bad the guess.
-  claim @locate(guess, result.ticks, result.millis) == time
+  claim @locate(guess, result) == time
 
   tick = @nearest_tick(time)
   Distance { ticks: tick - @nearest_tick(guess), millis: time - @time_of(tick) }
 }
 
 // Returns none if that isn't a possible time.
-pub fn Grid.locate(self, guess: Guess, ticks: Guess, millis: Guess) -> Time? {
-  Time.of(@time_of(@nearest_tick(guess) + ticks) + millis)
+pub fn Grid.locate(self, guess: Guess, distance: Distance) -> Time? {
+  Time.of(@time_of(@nearest_tick(guess) + distance.ticks) + distance.millis)
 }
 
 inline fn Grid.time_of(self, tick: Int) -> Int {

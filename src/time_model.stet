@@ -1,7 +1,7 @@
 // Codes a time as its distance from a guess, in ticks of the track's grid.
 
 import ./cue { Time }
-import ./grid { Grid, Guess, Phase, Rate }
+import ./grid { Distance, Grid, Guess, Phase, Rate }
 import ./models { Flag, Number, Numbers }
 import ./range_coder { Corrupt, Decoder, Encoder }
 
@@ -78,7 +78,7 @@ pub fn TimeModel.get(edit self, edit decoder: Decoder, role: Role, guess: Guess)
 
   if role.is_correction { @last_correction = ticks }
   millis = @off_grid.get(edit decoder)
-  @grid.locate(guess, ticks, millis) else fail Corrupt {}
+  @grid.locate(guess, Distance { ticks, millis }) else fail Corrupt {}
 }
 
 fn TimeModel.may_repeat(self, role: Role) -> Bool { role.is_correction and @last_correction != 0 }
