@@ -117,6 +117,8 @@ pub fn part_of(archive: [u8], offset: Size, size: Size) -> List<u8>? {
 }
 
 fn parse_directory(directory: [u8]) -> List<Entry> {
+  claim never panics
+
   var fields = cursor.new(directory), entries = List<Entry>()
   var offset = header_size + directory.size
   while not fields.is_at_end() {

@@ -18,7 +18,7 @@ const max_count_width = 24
 // The turns from the root to a leaf, with the first as the highest of `count` bits.
 pub data Route { turns: u64, count: Size }
 
-pub data CodeTree { children: [[Node; 2]; first_leaf], routes: [Route; 256] }
+pub data CodeTree { children: [[Node; 2]; first_leaf], fork_count: Size }
 
 pub fn Census.of(text: [u8]) -> Census {
   var counts = [0; 256]
@@ -55,17 +55,22 @@ pub fn CodeTree.new(census: Census) -> CodeTree {
   // Bytes 0 and 1 always get a leaf, so that there's a fork, and every byte costs something.
   var subtrees = List<Subtree>()
   for byte, width in census.widths {
+    invariant subtrees.sum(subtree => subtree.weight) <= byte << max_count_width
+
     if width > 0 or byte < 2 {
       subtrees.push(Subtree { root: first_leaf + byte, weight: 1 << width })
     }
   }
 
   // The heaviest forks are made last and get the lowest numbers, so the text coder's busiest
-  // counters share a cache line.
+  // votes share a cache line.
   subtrees.sort_by(subtree => -subtree.weight)
   fork_count = subtrees.size - 1
   var children: [[Node; 2]; first_leaf] = [[0; 2]; first_leaf]
   for fork in reverse 0..fork_count {
+    invariant subtrees.size == fork + 1
+    invariant subtrees.sum(subtree => subtree.weight) <= 256 << max_count_width
+
     (left, right) = (subtrees[fork], subtrees[fork + 1])
     children[fork] = [left.root, right.root]
     weight = left.weight + right.weight
@@ -76,9 +81,14 @@ pub fn CodeTree.new(census: Census) -> CodeTree {
     })
   }
 
+  CodeTree { children, fork_count }
+}
+
+// Returns the route to each byte.
+pub fn CodeTree.routes(self) -> List<Route> {
   var routes = [Route { turns: 0, count: 0 }; first_leaf + 256]
-  for fork in 0..fork_count {
-    for turn, child in children[fork] {
+  for fork in 0..@fork_count {
+    for turn, child in @children[fork] {
       routes[child] = Route {
         turns: 2 * routes[fork].turns + u64(turn),
         count: routes[fork].count + 1,
@@ -86,7 +96,5 @@ pub fn CodeTree.new(census: Census) -> CodeTree {
     }
   }
 
-  var tree = CodeTree { children, routes: [Route { turns: 0, count: 0 }; 256] }
-  tree.routes.copy_from(routes[first_leaf..])
-  tree
+  copy routes[first_leaf..]
 }

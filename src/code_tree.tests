@@ -1,8 +1,9 @@
 fn expect_routes_reach_their_bytes(census: Census) {
   tree = CodeTree(census)
+  routes = tree.routes()
   for byte, width in census.widths {
     if width == 0 { continue }
-    route = tree.routes[byte]
+    route = routes[byte]
     var node = 0
     for place in reverse 0..route.count {
       node = tree.children[node][Int((route.turns >> place) & 1)]
@@ -26,7 +27,7 @@ test "so it does in the most lopsided trees" {
 
 test "commoner bytes take fewer turns" {
   tree = CodeTree(Census.of("e".repeat(64) + "t".repeat(16) + "q"))
-  expect ['e', 't', 'q'].map(byte => tree.routes[u8(byte)].count) == [1, 2, 3]
+  expect ['e', 't', 'q'].map(byte => tree.routes()[u8(byte)].count) == [1, 2, 3]
 }
 
 test "a census comes back" (text: List<u8>) {

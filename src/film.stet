@@ -79,6 +79,9 @@ fn restore(track: Track, master: List<Cue>?) -> List<u8> fails Damage {
   // What doesn't have the original's size and checksum is never returned.
   claim if succeeds { Fingerprint.of(result) == track.original }
 
+  // No bytes can crash the decoders, even if they were forged to have the right checksums.
+  claim never panics
+
   timeline = if track.storage is :leaning {
     cues = master else fail :master
     leaning.decode(track.timings, cues) catch _ { fail :timings }

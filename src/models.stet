@@ -77,7 +77,12 @@ pub fn Numbers.get(edit self, edit decoder: Decoder) -> Number {
   width = get_tree(edit @widths[Int(is_negative)], edit decoder, width_bits) - (1 << width_bits)
   plain_digits = max(width - learned_digits, 0)
   var magnitude = get_tree(edit @leading_digits[width], edit decoder, width - plain_digits)
-  for _ in 0..plain_digits { magnitude = 2 * magnitude + decoder.get(even_chance) }
+  for done in 0..plain_digits {
+    invariant 0 <= magnitude < 2 << (learned_digits + done)
+
+    magnitude = 2 * magnitude + decoder.get(even_chance)
+  }
+
   if is_negative { -magnitude } else { magnitude }
 }
 
@@ -93,7 +98,15 @@ fn put_tree(edit flags: [Flag], edit encoder: Encoder, digits: Size, count: Size
 
 // Returns the digits, with a 1 before them.
 fn get_tree(edit flags: [Flag], edit decoder: Decoder, count: Size) -> Size {
+  require count <= width_bits, 1 << count <= flags.size
+  claim 1 << count <= result < 2 << count
+
   var node = 1
-  for _ in 0..count { node = 2 * node + Int(flags[node].get(edit decoder)) }
+  for done in 0..count {
+    invariant 1 << done <= node < 2 << done
+
+    node = 2 * node + Int(flags[node].get(edit decoder))
+  }
+
   node
 }

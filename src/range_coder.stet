@@ -13,31 +13,37 @@ pub data Corrupt {}
 // The decoder looks this many bytes past the encoder's last, and sees zeros there.
 const lookahead = 3
 
-type Range { low: u32 = 0, high: u32 = 0xffff_ffff } where low <= high
+type Range { low: u32 = 0, high: u32 = 0xffff_ffff } where low < high
 
 // Codes up to this one stand for a 1, and those above it for a 0.
 inline fn Range.middle(self, chance: Chance) -> u32 {
+  // Both bits always have a code, however unlikely one of them is.
+  claim @low <= result < @high
+
   @low + u32((Int(@high - @low) * chance) >> 16)
 }
 
-inline fn Range.narrow(edit self, middle: u32, bit: Bit) {
-  (@low, @high) = (if bit == 1 { @low } else { middle + 1 }, if bit == 1 { middle } else { @high })
+// Keeps the bit's side of the middle, and passes on each leading byte that this settles.
+inline fn Range.narrowed(self, middle: u32, bit: Bit, settled: fn(u8)) -> Range {
+  proved require @low <= middle < @high
+
+  var low = if bit == 1 { @low } else { middle + 1 }, high = if bit == 1 { middle } else { @high }
+  while low >> 24 == high >> 24 {
+    invariant low <= high
+
+    settled(u8(low >> 24))
+    (low, high) = ((low & 0xff_ffff) << 8, ((high & 0xff_ffff) << 8) + 0xff)
+  }
+
+  Range { low, high }
 }
-
-inline fn Range.has_settled_byte(self) -> Bool { (@low ^ @high) >> 24 == 0 }
-
-inline fn Range.drop_byte(edit self) { (@low, @high) = (@low <<% 8, (@high <<% 8) | 0xff) }
 
 pub type Encoder { range: Range, output: List<u8> }
 
 pub fn Encoder.new() -> Encoder { Encoder { range: Range {}, output: [] } }
 
 pub inline fn Encoder.put(edit self, bit: Bit, chance: Chance) {
-  @range.narrow(@range.middle(chance), bit)
-  while @range.has_settled_byte() {
-    @output.push(u8(@range.low >> 24))
-    @range.drop_byte()
-  }
+  @range = @range.narrowed(@range.middle(chance), bit, byte => @output.push(byte))
 }
 
 pub fn Encoder.finish(take self) -> List<u8> {
@@ -59,12 +65,8 @@ pub fn Decoder.new(input: [u8]) -> Decoder {
 pub inline fn Decoder.get(edit self, chance: Chance) -> Bit {
   middle = @range.middle(chance)
   bit = Int(@code <= middle)
-  @range.narrow(middle, bit)
-  while @range.has_settled_byte() {
-    @range.drop_byte()
-    @read_byte()
-  }
-
+  range = @range
+  @range = range.narrowed(middle, bit, _ => @read_byte())
   bit
 }
 
@@ -79,5 +81,7 @@ pub fn Decoder.finish(self) fails Corrupt {
 
 inline fn Decoder.read_byte(edit self) {
   @code = (@code <<% 8) | u32(@input.get(@position) else 0)
-  @position += 1
+
+  // One byte too far is enough to tell that the input has run out.
+  if @position <= @input.size + lookahead { @position += 1 }
 }

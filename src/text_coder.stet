@@ -34,9 +34,10 @@ fn encode_modeled(words: [u8]) -> List<u8> {
   census.put(edit encoder)
 
   tree = CodeTree(census)
+  routes = tree.routes()
   var model = Model(words.size)
   for byte in words {
-    route = tree.routes[byte]
+    route = routes[byte]
     var node = 0
     for place in reverse 0..route.count {
       turn = Int((route.turns >> place) & 1)
@@ -102,10 +103,12 @@ type Model {
   characters: u64 = 0,
   // The bytes so far of a UTF-8 character, and how many are still to come.
   partial: u64 = 0,
-  awaited: Int = 0,
+  awaited: u8 = 0,
   // Corrections are rounded at a point that keeps moving, so that even tiny ones add up.
   rounding: u16 = 0,
 }
+  where votes.size == Int(row_mask) + 1 + first_leaf,
+    every k in 0..order_count { rows[k] <= row_mask }
 
 fn Model.new(text_size: Size) -> Model {
   row_count = 1 << (text_size.bit_width() + 3).clamp(10, 22)
@@ -116,6 +119,8 @@ fn Model.new(text_size: Size) -> Model {
 
 // Passes the chance of a right turn to `code`, and learns from the turn that it returns.
 inline fn Model.code_turn(edit self, fork: Size, code: fn(Chance) -> Bit) -> Bit {
+  require fork < first_leaf
+
   var votes: [Vote; order_count] = [0; order_count], log_odds = 0
   for k in 0..order_count {
     votes[k] = @votes[Int(@rows[k]) + fork]
@@ -145,14 +150,16 @@ inline fn Model.follow(edit self, byte: u8) {
   @partial = (@partial <<% 8) | u64(byte)
   @awaited = match byte {
     0..=0x7f => 0
-    0x80..=0xbf => @awaited - 1
-    else => (~byte).leading_zeros() - 1
+    0x80..=0xbf => if @awaited > 0 { @awaited - 1 } else { 0 }
+    0xc0..=0xdf => 1
+    0xe0..=0xef => 2
+    else => 3
   }
 
-  if @awaited <= 0 {
+  if @awaited == 0 {
     @characters =
       (@characters <<% character_hash_bits) | (hash(@partial) >> (64 - character_hash_bits))
-    (@partial, @awaited) = (0, 0)
+    @partial = 0
   }
 
   for k in 0..order_count {

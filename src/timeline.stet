@@ -6,7 +6,7 @@ import ./range_coder { Corrupt, Decoder, Encoder }
 
 // `places[i]` is where `cues[i]` stands in the file.
 pub type Timeline { pub readonly cues: List<Cue>, places: List<Size> }
-  where places.size == cues.size
+  where places.size == cues.size, places.all(place => place < cues.size)
 
 pub fn Timeline.of(in_file_order: [Cue]) -> Timeline {
   var places: List<Size> = List.filled_by(in_file_order.size, place => place)
