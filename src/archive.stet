@@ -16,8 +16,9 @@ import crc
 import cursor
 import leb128
 
-pub const magic = "SUBS"
+const magic = "SUBS"
 const version = u8(1)
+pub const signature: List<u8> = concat([magic, [version]])
 const header_size = 13
 
 pub table Damage | message: Str {
@@ -75,7 +76,7 @@ pub fn write(tracks: [Track]) -> List<u8> {
     }
   }
 
-  var archive = concat([magic, [version]])
+  var archive = copy signature
   archive.put_le32(u32(directory.size))
   archive.put_le32(crc.crc32(0, directory))
   archive.extend(directory)

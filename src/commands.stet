@@ -19,6 +19,10 @@ pub inline fn problems_of(command: fn() -> List<Text> fails Problem | io.Error) 
 }
 
 pub fn pack(folder: Path, target: Path) {
+  // It writes nothing but the archive, and only once it has looked at what's there.
+  claim before io.save(path, _, _) { check_replaceable(path) returned _ }
+  claim never uses files except [files.read, io.save]
+
   check_apart(folder, target)
   check_replaceable(target)
   io.save(target, film.pack(read_film(folder)))
@@ -26,6 +30,14 @@ pub fn pack(folder: Path, target: Path) {
 
 // Restores every track that it can, and returns a message for each of the others.
 pub fn unpack(source: Path, folder: Path) -> List<Text> {
+  // It only adds files, and can't replace or remove one.
+  claim never uses files except [
+    files.read,
+    io.Folder.open_or_create,
+    io.Folder.save_new,
+    io.Folder.sync,
+  ]
+
   outcomes = film.unpack(io.read(source)) catch Damage(damage) { fail unreadable(source, damage) }
   output = io.Folder.open_or_create(folder)
   var problems = List<Text>()
@@ -109,12 +121,15 @@ pub fn check_apart(input: Path, output: Path) {
 fn check_replaceable(target: Path) {
   stat = io.stat(target) else return
   if stat.kind is :file and stat.size == 0 { return }
-  if stat.kind is not :file
-      or io.open(target).read_exact(0, archive.magic.size) != some(copy archive.magic.bytes) {
+  if stat.kind is not :file or not has_signature(io.open(target)) {
     fail Problem {
       message: "{target.display()}: it exists and isn't an archive, so it wasn't replaced",
     }
   }
+}
+
+fn has_signature(file: io.File) -> Bool {
+  file.read_exact(0, archive.signature.size) is some(start) and start == archive.signature
 }
 
 // A file that's already just right is no obstacle, so an unpack that was cut short can be run

@@ -96,13 +96,13 @@ test "a damaged track is reported, and the others are restored" with scenarios {
 test "no subtitle file is replaced" with scenarios {
   with_archive(() => {
     expect run_command("unpack film.subs film") == success
-    write_file("out/en.srt", "edited")
+    write_file("out/en.srt", "SUBS, edited")
     expect run_command("unpack film.subs out") == failure("out/en.srt: it already exists")
     expect run_command("pack film out/en.srt")
       == failure("out/en.srt: it exists and isn't an archive, so it wasn't replaced")
     expect run_command("pack film film/film.subs")
       == failure("film/film.subs: the output can't be inside the input")
-    expect read_file("out/en.srt") == "edited" and read_file("out/fr.vtt") == french
+    expect read_file("out/en.srt") == "SUBS, edited" and read_file("out/fr.vtt") == french
   })
 }
 
@@ -137,6 +137,14 @@ test "whatever fails, the archive is the old one or the new one" with scenarios 
   with_archive(() => {
     write_file("film/de.srt", english)
     check_all_or_nothing("pack film film.subs")
+  })
+}
+
+test "an unpack that's cut short leaves no partial track, and can be run again" with scenarios {
+  with_film(() => {
+    write_file("single/en.srt", english)
+    expect run_command("pack single single.subs") == success
+    check_all_or_nothing("unpack single.subs out")
   })
 }
 
