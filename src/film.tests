@@ -99,3 +99,16 @@ test "a forged track is refused or comes out right, and never panics" {
     expect contents == files[i].contents
   }
 }
+
+// The coders' tables and models are all part of the format. A change that breaks this test needs a
+// new version number. The archive holds the demo's first film, with 8 tracks of 50 cues.
+const version_1: [u8] = embed "../test/golden/version-1.subs"
+
+test "an archive from the first release still unpacks" {
+  var everything = List<u8>()
+  for outcome in unpack(version_1) {
+    if outcome is :restored(file) { everything.extend(file.contents) }
+  }
+
+  expect Fingerprint.of(everything) == Fingerprint { size: 39431, checksum: 270295699 }
+}
