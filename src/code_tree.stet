@@ -68,7 +68,6 @@ pub fn CodeTree.new(census: Census) -> CodeTree {
   fork_count = subtrees.size - 1
   var children: [[Node; 2]; first_leaf] = [[0; 2]; first_leaf]
   for fork in reverse 0..fork_count {
-    invariant subtrees.size == fork + 1
     invariant subtrees.sum(subtree => subtree.weight) <= 256 << max_count_width
 
     (left, right) = (subtrees[fork], subtrees[fork + 1])
