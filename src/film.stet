@@ -15,8 +15,9 @@ pub data File { name: Name, contents: List<u8> }
 // One damaged track doesn't stop the others from being restored.
 pub type Outcome = restored(File) | damaged(Name, Damage)
 
-// The files have to be in order of name.
 pub fn pack(files: [File]) -> List<u8> {
+  require every i in 1..files.size { files[i - 1].name < files[i].name }
+
   // No archive is handed out unless it gives back every file exactly.
   claim restores(result, files)
 

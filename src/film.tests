@@ -48,6 +48,15 @@ test "retimed, reworked and odd tracks lean on the master, and come back exactly
   expect_round_trip(sample_film())
 }
 
+test "no track takes more room in a film than in an archive of its own" (extra: List<Cue>) {
+  files = sample_film() + [File { name: "sv.srt", contents: subrip(extra, "Hej") }]
+  for i, entry in directory_of(pack(files)) {
+    alone = directory_of(pack([files[i]]))[0]
+    expect entry.timings.fingerprint.size <= alone.timings.fingerprint.size
+    expect entry.words.fingerprint == alone.words.fingerprint
+  }
+}
+
 test "a track is decoded from its own sections and the master's timings alone" {
   files = sample_film()
   packed = pack(files)
