@@ -9,7 +9,18 @@ import sys
 from pathlib import Path
 
 FRAME = 1001 / 24
-ALPHABETS = [("tnsrhldcmpbg", "eaoiu"), ("тнсрвлкмдпзб", "оеаиуя"), ("τνσρκπμλδγθχ", "αοειηυ")]
+
+# Each script's consonants and vowels, and what it puts between words.
+LATIN = ("tnsrhldcmpbg", "eaoiu", " ")
+ACCENTED = ("tnsrhldcmpšž", "eaoiuéá", " ")
+CYRILLIC = ("тнсрвлкмдпзб", "оеаиуя", " ")
+GREEK = ("τνσρκπμλδγθχ", "αοειηυ", " ")
+ARABIC = ("لمنربتدسكعهف", "اويةأ", " ")
+DEVANAGARI = ("करनसतमहलपयदब", "ािीेोु", " ")
+THAI = ("นรกมงยวดทสลค", "าอิีัุ", "")
+CHINESE = ([chr(0x4E00 + 7 * i) for i in range(1500)], [""], "")
+SCRIPTS = [LATIN, ACCENTED, LATIN, CYRILLIC, GREEK, LATIN, ACCENTED, LATIN, LATIN, CYRILLIC]
+SCRIPTS += [LATIN, ARABIC, ACCENTED, DEVANAGARI, LATIN, THAI, LATIN, CHINESE, ACCENTED, LATIN]
 KINDS = ["copy", "reworked", "shifted", "pal", "extended", "loose", "pal-extended", "forced"]
 
 
@@ -66,14 +77,14 @@ def timings(rng, cues, kind):
 
 
 def language(seed):
-    """Returns a vocabulary, and cumulative weights that follow Zipf's law."""
+    """Returns a vocabulary, cumulative weights that follow Zipf's law, and the space between words."""
     rng = random.Random(seed)
-    consonants, vowels = ALPHABETS[max(seed % 5 - 2, 0)]
+    consonants, vowels, space = SCRIPTS[seed % len(SCRIPTS)]
     words = [
         "".join(rng.choice(consonants) + rng.choice(vowels) for _ in range(1 + len(str(rank)) * 2 // 3))
         for rank in range(5000)
     ]
-    return words, list(itertools.accumulate(1 / rank for rank in range(1, 5001)))
+    return words, list(itertools.accumulate(1 / rank for rank in range(1, 5001))), space
 
 
 def clock(time, mark):
@@ -81,13 +92,15 @@ def clock(time, mark):
 
 
 def render(rng, cues, vocabulary, is_webvtt):
-    words, weights = vocabulary
+    words, weights, space = vocabulary
     mark = "." if is_webvtt else ","
     blocks = ["WEBVTT\n"] if is_webvtt else []
     for number, (start, end) in enumerate(cues, 1):
-        line = " ".join(rng.choices(words, cum_weights=weights, k=rng.randint(2, 11)))
+        said = rng.choices(words, cum_weights=weights, k=rng.randint(2, 11))
+        lines = [said] if len(said) < 8 else [said[: len(said) // 2], said[len(said) // 2 :]]
+        text = "\n".join(space.join(line) for line in lines).capitalize()
         label = "" if is_webvtt else f"{number}\n"
-        blocks.append(f"{label}{clock(start, mark)} --> {clock(end, mark)}\n{line.capitalize()}.\n")
+        blocks.append(f"{label}{clock(start, mark)} --> {clock(end, mark)}\n{text}.\n")
     return "\n".join(blocks).encode()
 
 
