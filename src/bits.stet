@@ -1,0 +1,110 @@
+// Streams of bits, with the highest bit of each byte first.
+
+import hint
+
+// The bytes aren't anything that an encoder wrote.
+pub data Corrupt {}
+
+// How many bits can be written or read at once.
+pub const max_width = 56
+pub type Width = Int where 0 <= it <= max_width
+
+// The last `pending_width` bits of `pending` belong in the byte `at`, which isn't full yet.
+pub type Writer { bytes: List<u8>, at: Size = 0, pending: u64 = 0, pending_width: Leftover = 0 }
+type Leftover = Int where 0 <= it < 8
+
+pub fn Writer.new() -> Writer { Writer { bytes: [] } }
+
+pub fn Writer.bit_count(self) -> Int { 8 * @at + @pending_width }
+
+// Each write stores eight bytes, however few of them it fills.
+pub inline fn Writer.make_room(edit self, bit_count: Size) {
+  needed = @at + bit_count / 8 + 16
+  if needed > @bytes.size { @bytes.grow_to(needed + 256, 0) }
+}
+
+// This is for hot loops, which call `make_room` before they start. The value has to fit the width.
+pub inline fn Writer.put_in_room(edit self, value: u64, width: Width) {
+  filled = @pending_width + width
+  @pending = (@pending <<% width) | value
+  @bytes.store_be64(@at, @pending.rotate_right(filled) & ~(u64.max_value() >> filled))
+  @at += filled >> 3
+  @pending_width = filled & 7
+}
+
+pub inline fn Writer.put(edit self, value: Size, width: Width) {
+  require value >> width == 0
+
+  @make_room(width)
+  @put_in_room(u64(value), width)
+}
+
+// Writes Elias's gamma code, in which 0 takes one bit, 1 and 2 take three, and so on.
+pub fn Writer.put_size(edit self, size: Size) {
+  width = (size + 1).bit_width()
+  @put(0, width - 1)
+  @put(size + 1, width)
+}
+
+pub fn Writer.put_signed(edit self, number: Int) { @put_size(2 * number.abs() - Int(number < 0)) }
+
+// Fills the last byte with zeros.
+pub fn Writer.finish(take self) -> List<u8> { copy @bytes[..@at + Int(@pending_width > 0)] }
+
+// Returns at least `max_width` bits from a position, as the highest of a u64. There are zeros past
+// the end, which `Reader.move_to` notices afterward.
+pub inline fn peek(bytes: [u8], position: Size) -> u64 {
+  at = position >> 3
+  word = if at + 8 <= bytes.size { bytes.load_be64(at) } else { last_bytes(bytes, at) }
+  word <<% (position & 7)
+}
+
+inline fn last_bytes(bytes: [u8], at: Size) -> u64 {
+  hint.cold_path()
+  var word = u64(0)
+  for i in at..bytes.size { word |= u64(bytes[i]) <<% ((56 - 8 * (i - at)) & 63) }
+  word
+}
+
+// Returns the highest bits of what `peek` gave.
+pub inline fn leading(word: u64, width: Width) -> Size { Int(word >> 8 >> (max_width - width)) }
+
+pub type Reader { pub readonly bytes: [u8], pub readonly position: Size }
+
+pub fn Reader.new(bytes: [u8]) -> Reader { Reader { bytes, position: 0 } }
+
+// Goes on from where a hot loop that called `peek` has got to.
+pub inline fn Reader.move_to(edit self, position: Int) fails Corrupt {
+  if position > 8 * @bytes.size { fail Corrupt {} }
+  @position = Size.of(position) else fail Corrupt {}
+}
+
+pub inline fn Reader.get(edit self, width: Width) -> Size fails Corrupt {
+  value = leading(peek(@bytes, @position), width)
+  @move_to(@position + width)
+  value
+}
+
+// Fails if the size is above `most`.
+pub fn Reader.get_size(edit self, most: Int = 1 << 40) -> Size fails Corrupt {
+  claim if succeeds { result <= most }
+
+  zeros = peek(@bytes, @position).leading_zeros()
+  if zeros >= max_width { fail Corrupt {} }
+  @move_to(@position + zeros)
+  size = @get(zeros + 1) - 1
+  if not (0 <= size <= most) { fail Corrupt {} }
+  size
+}
+
+pub fn Reader.get_signed(edit self) -> Int fails Corrupt {
+  claim if succeeds { -(1 << 40) <= result <= 1 << 40 }
+
+  size = @get_size()
+  if size % 2 == 0 { size / 2 } else { -(size / 2) - 1 }
+}
+
+// Fails unless the reader is in the last byte that the writer wrote.
+pub fn Reader.finish(self) fails Corrupt {
+  if (@position + 7) / 8 != @bytes.size { fail Corrupt {} }
+}
