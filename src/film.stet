@@ -3,12 +3,12 @@
 import parallel
 import ./archive { Damage, Entry, Fingerprint, Name, Track }
 import ./cue { Cue }
-import ./independent
-import ./leaning
 import ./sharing
 import ./subtitles
-import ./text_coder
 import ./timeline { Timeline }
+import ./version_1/independent
+import ./version_1/leaning
+import ./version_1/text_coder
 
 pub data File { name: Name, contents: List<u8> }
 

@@ -1,8 +1,7 @@
 // Most tracks are timed to the frames of a video. Counting frames and not milliseconds saves about
 // five bits on every time, and hides the rounding that a change of frame rate leaves.
 
-import ./cue { Cue, Time }
-import ./models { Number }
+import ./cue { Cue }
 
 // `ticks` ticks last `millis` milliseconds. The coarsest comes first.
 pub table Rate | millis: Int | ticks: Int {
@@ -22,34 +21,6 @@ pub type Phase = Int where 0 <= it <= 1000
 
 // Every time is on this grid.
 pub const finest = Grid { rate: :milliseconds, phase: 0 }
-
-// A guess at a time. One that comes from a corrupt archive may be far outside the film.
-pub type Guess = Int where -(1 << 31) < it < 1 << 31
-
-// How far a time is from the tick that's nearest to a guess: whole ticks, and then milliseconds if
-// the time is off the grid.
-pub data Distance { ticks: Number, millis: Number }
-
-pub fn Grid.distance(self, guess: Guess, time: Time) -> Distance {
-  // No millisecond is lost, whatever the grid and however bad the guess.
-  claim @locate(guess, result) == time
-
-  tick = @nearest_tick(time)
-  Distance { ticks: tick - @nearest_tick(guess), millis: time - @time_of(tick) }
-}
-
-// Returns none if that isn't a possible time.
-pub fn Grid.locate(self, guess: Guess, distance: Distance) -> Time? {
-  Time.of(@time_of(@nearest_tick(guess) + distance.ticks) + distance.millis)
-}
-
-inline fn Grid.time_of(self, tick: Int) -> Int {
-  (tick * @rate.millis + @phase).floor_div(@rate.ticks)
-}
-
-inline fn Grid.nearest_tick(self, time: Guess) -> Int {
-  (time * @rate.ticks - @phase + (@rate.millis + @rate.ticks - 1) / 2).floor_div(@rate.millis)
-}
 
 // Returns the coarsest grid that most of the times are on.
 pub fn detect(cues: [Cue]) -> Grid {

@@ -1,3 +1,5 @@
+import ./version_1/distances { Distance }
+
 test "a track's frame rate is found, however it was rounded and shifted" {
   rate = each(Rate.all)
   (rounding, offset) = (each(0.0, 0.5), each(0, 1234))
@@ -9,7 +11,8 @@ test "a track's frame rate is found, however it was rounded and shifted" {
   found = detect(List.filled_by(100, i => Cue { start: times[2 * i], end: times[2 * i + 1] }))
   expect found.rate == rate
   for i, time in times {
-    expect found.distance(times[0], time) == Distance { ticks: i * (i + 1) / 2, millis: 0 }
+    expect distances.between(found, times[0], time)
+      == Distance { ticks: i * (i + 1) / 2, millis: 0 }
   }
 }
 
@@ -17,11 +20,4 @@ test "a few times that were edited by hand don't hide the grid" {
   cues =
     List.filled_by(100, i => Cue { start: 4000 * i + 40, end: 4000 * i + 2000 + Int(i % 5 == 0) })
   expect detect(cues) == Grid { rate: :fps_25, phase: 0 }
-}
-
-test "a time is measured from the tick that's nearest to the guess" {
-  pal = Grid { rate: :fps_25, phase: 0 }
-  expect pal.distance(1019, 1000) == Distance { ticks: 0, millis: 0 }
-  expect pal.distance(1021, 963) == Distance { ticks: -2, millis: 3 }
-  expect pal.locate(0, Distance { ticks: -1, millis: 0 }) is none
 }

@@ -2,10 +2,10 @@
 
 import unicode
 import ./archive { Entry }
-import ./independent
-import ./leaning
+import ./bits { Corrupt }
 import ./plan { Plan }
-import ./range_coder { Corrupt }
+import ./version_1/independent
+import ./version_1/leaning
 
 const headings = "track stored file words timings cues kept split merged new scenes ratio offset"
 

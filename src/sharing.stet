@@ -5,9 +5,9 @@ import ./alignment
 import ./archive { Storage }
 import ./cue { Cue }
 import ./grid { Grid }
-import ./independent
-import ./leaning
 import ./timeline { Timeline }
+import ./version_1/independent
+import ./version_1/leaning
 
 pub data Coded { storage: Storage, bytes: List<u8> }
 

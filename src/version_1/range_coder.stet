@@ -3,12 +3,11 @@
 // Both sides keep a range of 32-bit codes. Each bit narrows it in proportion to the bit's chance,
 // and a leading byte is written as soon as the range's ends agree on it.
 
+import /src/bits { Corrupt }
+
 // The chance that a bit is 1, in 65,536ths.
 pub type Chance = Int where 0 < it < 65_536
 pub type Bit = Int where 0 <= it <= 1
-
-// The bytes aren't anything that an encoder wrote.
-pub data Corrupt {}
 
 // The decoder looks this many bytes past the encoder's last, and sees zeros there.
 const lookahead = 3

@@ -1,11 +1,13 @@
 // Stores a track's timings with no help from another track, as each cue's gap and duration.
 
-import ./cue { Cue, Time }
-import ./grid { Grid }
+import /src/bits { Corrupt }
+import /src/cue { Cue, Time }
+import /src/grid { Grid }
+import /src/timeline { Timeline }
 import ./models { Numbers }
-import ./range_coder { Corrupt, Decoder, Encoder }
+import ./order
+import ./range_coder { Decoder, Encoder }
 import ./time_model { TimeModel }
-import ./timeline { Timeline }
 
 pub fn encode(timeline: Timeline, grid: Grid) -> List<u8> {
   var encoder = Encoder(), counts = Numbers()
@@ -19,7 +21,7 @@ pub fn encode(timeline: Timeline, grid: Grid) -> List<u8> {
     last_end = cue.end
   }
 
-  timeline.put_order(edit encoder)
+  order.put(edit encoder, timeline)
   encoder.finish()
 }
 
@@ -35,7 +37,7 @@ pub fn decode(coded: [u8]) -> Timeline fails Corrupt {
     cues.push(Cue { start, end: last_end })
   }
 
-  timeline = Timeline.get_order(cues, edit decoder)
+  timeline = order.get(edit decoder, cues)
   decoder.finish()
   timeline
 }

@@ -1,12 +1,15 @@
 // Stores a track's timings as a plan, and the corrections to the times that it guesses.
 
-import ./cue { Cue, Time }
-import ./grid { Grid, Guess }
+import /src/bits { Corrupt }
+import /src/cue { Cue, Time }
+import /src/grid { Grid }
+import /src/plan { Offset, Plan, Ratio, Scene, Step, Term }
+import /src/timeline { Timeline }
+import ./distances { Guess }
 import ./models { Flag, Numbers }
-import ./plan { Offset, Plan, Ratio, Scene, Step, Term }
-import ./range_coder { Corrupt, Decoder, Encoder }
+import ./order
+import ./range_coder { Decoder, Encoder }
 import ./time_model { Role, TimeModel }
-import ./timeline { Timeline }
 
 // A cue that starts this soon after the last one ends is usually moved along with it.
 const chain_gap = 200
@@ -29,7 +32,7 @@ pub fn encode(timeline: Timeline, grid: Grid, plan: Plan, master: [Cue]) -> List
     panic("the plan runs past the master's last cue")
   }
 
-  timeline.put_order(edit encoder)
+  order.put(edit encoder, timeline)
   encoder.finish()
 }
 
@@ -38,7 +41,7 @@ pub fn decode(coded: [u8], master: [Cue]) -> Timeline fails Corrupt {
   var times = TimeModel.get_header(edit decoder)
   plan = get_plan(edit decoder)
   cues = replay(plan, master, (role, guess) => times.get(edit decoder, role, guess))
-  timeline = Timeline.get_order(cues, edit decoder)
+  timeline = order.get(edit decoder, cues)
   decoder.finish()
   timeline
 }

@@ -3,8 +3,9 @@
 // The text coder predicts one turn at a time. Common bytes take about four turns and not eight, so
 // the tree is there for speed.
 
+import /src/bits { Corrupt }
 import ./models { Numbers }
-import ./range_coder { Corrupt, Decoder, Encoder }
+import ./range_coder { Decoder, Encoder }
 
 // A fork is numbered from 0, which is the root. The leaf of byte b is `first_leaf + b`.
 pub const first_leaf = 256

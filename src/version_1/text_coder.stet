@@ -4,9 +4,10 @@
 // no earlier character, the last one, the last two and the last four. The votes add up to the odds
 // that drive the arithmetic coder, and then each moves toward the turn that was taken.
 
+import /src/bits { Corrupt }
 import ./code_tree { Census, CodeTree, first_leaf }
 import ./models { Numbers }
-import ./range_coder { Bit, Chance, Corrupt, Decoder, Encoder }
+import ./range_coder { Bit, Chance, Decoder, Encoder }
 
 // The first byte says how the rest is coded. Noise and very short texts are smaller as they are.
 const verbatim = u8(0)

@@ -1,5 +1,5 @@
-import ./grid
-import ./samples { dialogue, retimed }
+import /src/grid
+import /src/samples { dialogue, retimed }
 
 test "cues come back in the file's order, on any grid" (cues: List<Cue>, on: Grid) {
   expect decode(encode(Timeline.of(cues), on)).in_file_order() == cues

@@ -1,6 +1,6 @@
-import ./grid
-import ./plan { same_speed }
-import ./samples { dialogue, retimed }
+import /src/grid
+import /src/plan { same_speed }
+import /src/samples { dialogue, retimed }
 
 fn one_scene(ratio: Ratio, offset: Offset, steps: List<Step>) -> Plan {
   Plan { ratio, scenes: [Scene { offset, first: 0, steps }] }

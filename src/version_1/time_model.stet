@@ -1,9 +1,11 @@
 // Codes a time as its distance from a guess, in ticks of the track's grid.
 
-import ./cue { Time }
-import ./grid { Distance, Grid, Guess, Phase, Rate }
+import /src/bits { Corrupt }
+import /src/cue { Time }
+import /src/grid { Grid, Phase, Rate }
+import ./distances { Distance, Guess }
 import ./models { Flag, Number, Numbers }
-import ./range_coder { Corrupt, Decoder, Encoder }
+import ./range_coder { Decoder, Encoder }
 
 // What a distance measures. Each has sizes of its own, which are learned separately.
 pub table Role  | is_correction: Bool {
@@ -53,7 +55,7 @@ pub fn TimeModel.get_header(edit decoder: Decoder) -> TimeModel fails Corrupt {
 }
 
 pub fn TimeModel.put(edit self, edit encoder: Encoder, role: Role, guess: Guess, time: Time) {
-  distance = @grid.distance(guess, time)
+  distance = distances.between(@grid, guess, time)
   may_repeat = @may_repeat(role)
   is_repeat = may_repeat and distance.ticks == @last_correction
   if may_repeat { @repeats[Int(role)].put(edit encoder, is_repeat) }
@@ -78,7 +80,7 @@ pub fn TimeModel.get(edit self, edit decoder: Decoder, role: Role, guess: Guess)
 
   if role.is_correction { @last_correction = ticks }
   millis = @off_grid.get(edit decoder)
-  @grid.locate(guess, Distance { ticks, millis }) else fail Corrupt {}
+  distances.locate(@grid, guess, Distance { ticks, millis }) else fail Corrupt {}
 }
 
 fn TimeModel.may_repeat(self, role: Role) -> Bool { role.is_correction and @last_correction != 0 }
