@@ -17,9 +17,17 @@ import cursor
 import leb128
 
 const magic = "SUBS"
-const version = u8(1)
-pub const signature: List<u8> = concat([magic, [version]])
+pub const signature_size = 5
 const header_size = 13
+
+// The versions have the same layout, and differ in how the sections are coded. Only the latest is
+// written.
+pub table Version | byte: u8 {
+  first           | 1
+  second          | 2
+}
+
+pub const latest: Version = :second
 
 pub table Damage | message: Str {
   not_an_archive | "it isn't a subtitle archive"
@@ -54,6 +62,7 @@ pub data Track {
 
 // A track as the directory describes it.
 pub data Entry {
+  version: Version,
   name: Name,
   storage: Storage,
   original: Fingerprint,
@@ -76,7 +85,7 @@ pub fn write(tracks: [Track]) -> List<u8> {
     }
   }
 
-  var archive = copy signature
+  var archive = concat([magic, [latest.byte]])
   archive.put_le32(u32(directory.size))
   archive.put_le32(crc.crc32(0, directory))
   archive.extend(directory)
@@ -91,13 +100,18 @@ pub fn write(tracks: [Track]) -> List<u8> {
 // Here and below, `fetch(offset, size)` returns that part of the archive, or none if it ends first.
 pub fn read_directory<E>(fetch: fn(Size, Size) -> List<u8>? fails E) -> List<Entry> {
   header = fetch(0, header_size) else fail Damage.not_an_archive
-  if header.size != header_size or not header.starts_with(magic) { fail Damage.not_an_archive }
-  if header[4] != version { fail Damage.other_version }
+  if header.size != header_size { fail Damage.not_an_archive }
+  version = read_signature(header[..signature_size])
 
   fingerprint = Fingerprint { size: header.load_le32(5), checksum: header.load_le32(9) }
   section = Section { offset: header_size, fingerprint }
   directory = section.read(fetch) else fail Damage.directory
-  parse_directory(directory) catch _ { fail Damage.directory }
+  parse_directory(version, directory) catch _ { fail Damage.directory }
+}
+
+pub fn read_signature(signature: [u8]) -> Version fails Damage {
+  some([byte]) = signature.strip_prefix(magic) else fail Damage.not_an_archive
+  Version.all.first_where(version => version.byte == byte) else fail Damage.other_version
 }
 
 pub fn Entry.read_track<E>(self, fetch: fn(Size, Size) -> List<u8>? fails E) -> Track {
@@ -117,7 +131,7 @@ pub fn part_of(archive: [u8], offset: Size, size: Size) -> List<u8>? {
   copy (try archive.slice(offset, offset + size))
 }
 
-fn parse_directory(directory: [u8]) -> List<Entry> {
+fn parse_directory(version: Version, directory: [u8]) -> List<Entry> {
   claim never panics
 
   var fields = cursor.new(directory), entries = List<Entry>()
@@ -131,7 +145,7 @@ fn parse_directory(directory: [u8]) -> List<Entry> {
     timings = read_section(edit fields, offset)
     words = read_section(edit fields, timings.offset + timings.fingerprint.size)
     offset = words.offset + words.fingerprint.size
-    entries.push(Entry { name, storage, original, timings, words })
+    entries.push(Entry { version, name, storage, original, timings, words })
   }
 
   entries

@@ -42,7 +42,7 @@ fn with_names(names: [Str]) -> List<u8> {
 
   concat([
     magic,
-    [version],
+    [latest.byte],
     u32(directory.size).le_bytes(),
     crc.crc32(0, directory).le_bytes(),
     directory,
@@ -57,5 +57,5 @@ test "a name that could leave the folder or replace another track is refused" {
 
 test "other files and other versions are told apart" {
   expect read_all("1\n00:00:01,000 --> 00:00:02,000\n") fails :not_an_archive
-  expect read_all(concat([magic, [2], [u8(0); 8]])) fails :other_version
+  expect read_all(concat([magic, [3], [u8(0); 8]])) fails :other_version
 }

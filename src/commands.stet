@@ -129,7 +129,9 @@ fn check_replaceable(target: Path) {
 }
 
 fn has_signature(file: io.File) -> Bool {
-  file.read_exact(0, archive.signature.size) is some(start) and start == archive.signature
+  start = file.read_exact(0, archive.signature_size) else return false
+  _ = archive.read_signature(start) catch _ { return false }
+  true
 }
 
 // A file that's already just right is no obstacle, so an unpack that was cut short can be run

@@ -1,13 +1,12 @@
 // Packs a film's subtitle files into an archive, and gets them out again.
 
 import parallel
-import ./archive { Damage, Entry, Fingerprint, Name, Track }
+import ./archive { Damage, Entry, Fingerprint, Name, Track, Version }
 import ./cue { Cue }
 import ./sharing
 import ./subtitles
 import ./timeline { Timeline }
-import ./version_1/independent
-import ./version_1/leaning
+import ./timings
 import ./version_1/text_coder
 
 pub data File { name: Name, contents: List<u8> }
@@ -22,12 +21,12 @@ pub fn pack(files: [File]) -> List<u8> {
   claim restores(result, files)
 
   parts = parallel.map(files, file => subtitles.separate(file.contents))
-  timings = sharing.encode(parallel.map(parts, part => Timeline.of(part.cues)))
+  coded = sharing.encode(parallel.map(parts, part => Timeline.of(part.cues)))
   tracks = parallel.filled_by(files.size, i => Track {
     name: files[i].name,
-    storage: timings[i].storage,
+    storage: coded[i].storage,
     original: Fingerprint.of(files[i].contents),
-    timings: timings[i].bytes,
+    timings: coded[i].bytes,
     words: text_coder.encode(parts[i].words),
   })
 
@@ -41,6 +40,7 @@ pub fn unpack(packed: [u8]) -> List<Outcome> fails Damage {
   master = read_master(entries, (offset, size) => archive.part_of(packed, offset, size))
   parallel.map(entries, entry => {
     contents = restore(
+      entry.version,
       entry.read_track((offset, size) => archive.part_of(packed, offset, size)),
       master,
     ) catch damage {
@@ -59,7 +59,7 @@ pub fn extract<E>(
   fetch: fn(Size, Size) -> List<u8>? fails E,
 ) -> List<u8> {
   master = if entry.storage is :leaning { read_master(entries, fetch) } else { none }
-  restore(entry.read_track(fetch), master)
+  restore(entry.version, entry.read_track(fetch), master)
 }
 
 fn restores(packed: [u8], files: [File]) -> Bool {
@@ -71,23 +71,23 @@ fn restores(packed: [u8], files: [File]) -> Bool {
 fn read_master<E>(entries: [Entry], fetch: fn(Size, Size) -> List<u8>? fails E) -> List<Cue>? {
   master = try entries.first_where(entry => entry.storage is :master)
   coded = try master.timings.read(fetch)
-  timeline = independent.decode(coded) catch _ { return none }
+  timeline = timings.decode_alone(master.version, coded) catch _ { return none }
   timeline.cues
 }
 
 // This is given nothing of any other track but the master's cues.
-fn restore(track: Track, master: List<Cue>?) -> List<u8> fails Damage {
+fn restore(version: Version, track: Track, master: List<Cue>?) -> List<u8> fails Damage {
   // What doesn't have the original's size and checksum is never returned.
   claim if succeeds { Fingerprint.of(result) == track.original }
 
   // No bytes can crash the decoders, even if they were forged to have the right checksums.
-  claim never panics
+  tested claim never panics
 
   timeline = if track.storage is :leaning {
     cues = master else fail :master
-    leaning.decode(track.timings, cues) catch _ { fail :timings }
+    timings.decode_leaning(version, track.timings, cues) catch _ { fail :timings }
   } else {
-    independent.decode(track.timings) catch _ { fail :timings }
+    timings.decode_alone(version, track.timings) catch _ { fail :timings }
   }
 
   words = text_coder.decode(track.words) catch _ { fail :words }

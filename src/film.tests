@@ -104,7 +104,7 @@ test "a forged track is refused or comes out right, and never panics" {
       forged.words[at - track.timings.size] ^= flip
     }
 
-    contents = restore(forged, master) catch _ { continue }
+    contents = restore(archive.latest, forged, master) catch _ { continue }
     expect contents == files[i].contents
   }
 }

@@ -4,24 +4,23 @@ import unicode
 import ./archive { Entry }
 import ./bits { Corrupt }
 import ./plan { Plan }
-import ./version_1/independent
-import ./version_1/leaning
+import ./timings
 
 const headings = "track stored file words timings cues kept split merged new scenes ratio offset"
 
 // Returns a track's cells, or none if its timings are damaged.
 pub fn row<E>(entry: Entry, fetch: fn(Size, Size) -> List<u8>? fails E) -> List<Text>? {
-  timings = try entry.timings.read(fetch)
-  cells(entry, timings) catch _ { none }
+  coded = try entry.timings.read(fetch)
+  cells(entry, coded) catch _ { none }
 }
 
-fn cells(entry: Entry, timings: [u8]) -> List<Text> fails Corrupt {
+fn cells(entry: Entry, coded: [u8]) -> List<Text> fails Corrupt {
   sizes =
     [entry.original, entry.words.fingerprint, entry.timings.fingerprint].map(part => "{part.size}")
   details: List<Text> = if entry.storage is :leaning {
-    plan_cells(leaning.plan_of(timings))
+    plan_cells(timings.plan_of(entry.version, coded))
   } else {
-    ["{independent.decode(timings).cues.size}"]
+    ["{timings.decode_alone(entry.version, coded).cues.size}"]
   }
 
   labels: List<Text> = [entry.name, entry.storage.name]

@@ -71,12 +71,24 @@ test "the list says how each track follows the master" with scenarios {
     expect run_command("pack film film.subs") == success
     expect run_command("list film.subs").stdout == """
       track   stored       file  words  timings  cues  kept  split  merged  new  scenes  ratio  offset
-      de.srt  leaning      4192     94       16   100   100      0       0    0       2  24/25     500
-      en.srt  master       4192     94      279   100
-      es.srt  leaning      3968     90       42    97    75     16       6    0       1    1/1       0
+      de.srt  leaning      4192     94       19   100   100      0       0    0       2  24/25     500
+      en.srt  master       4192     94      293   100
+      es.srt  leaning      3968     90       53    97    75     16       6    0       1    1/1       0
       fr.vtt  independent    57     37        6     1
 
       """
+  })
+}
+
+const version_1: [u8] = embed "../test/golden/version-1.subs"
+
+test "an archive from the first release can be listed, read and replaced" with scenarios {
+  with_film(() => {
+    write_file("old.subs", version_1)
+    expect run_command("list old.subs").stdout.lines().size == 9
+    expect run_command("unpack old.subs out") == success
+    expect run_command("get old.subs 04-pal.srt").stdout == read_file("out/04-pal.srt")
+    expect run_command("pack film old.subs") == success
   })
 }
 

@@ -2,6 +2,7 @@
 // are stored beside it, so a poor plan costs space and never changes a time.
 
 import ./cue { Time, latest_time }
+import ./divisor { Divisor }
 
 // What the master's times are multiplied by, as when a film is played at another frame rate. It's
 // at most 2, so that every correction fits in a Number.
@@ -12,6 +13,22 @@ pub const same_speed = Ratio { numerator: 1, denominator: 1 }
 
 pub fn Ratio.scale(self, time: Time) -> Scaled {
   (time * @numerator + @denominator / 2) / @denominator
+}
+
+// Scales many times by one ratio, as `Ratio.scale` does.
+pub type Scaler { numerator: Term, half: Half, denominator: Divisor }
+type Half = Int where 0 <= it <= 1000
+
+pub fn Scaler.new(ratio: Ratio) -> Scaler {
+  Scaler {
+    numerator: ratio.numerator,
+    half: ratio.denominator / 2,
+    denominator: Divisor(ratio.denominator),
+  }
+}
+
+pub inline fn Scaler.scale(self, time: Time) -> Scaled {
+  @denominator.divide(time * @numerator + @half)
 }
 
 pub type Scaled = Int where 0 <= it <= 2 * latest_time

@@ -4,10 +4,11 @@ import parallel
 import ./alignment
 import ./archive { Storage }
 import ./cue { Cue }
-import ./grid { Grid }
+import ./edges { Edges }
+import ./grid
+import ./independent
+import ./leaning
 import ./timeline { Timeline }
-import ./version_1/independent
-import ./version_1/leaning
 
 pub data Coded { storage: Storage, bytes: List<u8> }
 
@@ -61,11 +62,11 @@ fn encode_leaning(track: Timeline, master: [Cue]) -> List<u8> {
 }
 
 // A grid can lose, as when the times that are off it were copied from the master.
-inline fn on_best_grid(track: Timeline, encode_on: fn(Grid) -> List<u8>) -> List<u8> {
-  plain = encode_on(grid.finest)
-  detected = grid.detect(track.cues)
-  if detected == grid.finest { return plain }
-  framed = encode_on(detected)
+inline fn on_best_grid(track: Timeline, encode_on: fn(Edges) -> List<u8>) -> List<u8> {
+  measured = Edges.of(track.cues, grid.detect(track.cues))
+  framed = encode_on(measured)
+  if measured.are_on_grid() { return framed }
+  plain = encode_on(Edges.of(track.cues, grid.finest))
   if framed.size < plain.size { framed } else { plain }
 }
 

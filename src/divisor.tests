@@ -1,0 +1,8 @@
+type Small = Int where 1 <= it <= 1 << 20
+
+test "it agrees with plain division" (dividend: Dividend, divisor: Small) {
+  multiple = dividend - dividend % divisor
+  for near in [dividend, multiple, max(multiple - 1, 0)] {
+    expect Divisor(divisor).divide(near) == near / divisor
+  }
+}

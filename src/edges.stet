@@ -1,0 +1,107 @@
+// A track's starts and ends, as ticks of its grid. Coding the ticks is left to the callers. What
+// else it takes to get the cues back is coded here, in the same way for every track.
+
+import ./bits { Corrupt, Reader, Writer }
+import ./cue { Cue, Time }
+import ./divisor { Divisor }
+import ./grid { Grid, Rate }
+import ./numbers { Number }
+import ./timeline { Timeline }
+
+// Tick 1 is about where the film begins, so none is negative.
+pub type Tick = Int where 0 <= it < 1 << 29
+
+// Converts between times and the ticks of a grid.
+pub type Ruler { millis: Term, ticks: Term, phase: Term, by_millis: Divisor, by_ticks: Divisor }
+type Term = Int where 0 <= it <= 1001
+
+pub fn Ruler.new(grid: Grid) -> Ruler {
+  (millis, ticks) = (grid.rate.millis, grid.rate.ticks)
+  Ruler {
+    millis,
+    ticks,
+    phase: grid.phase % millis,
+    by_millis: Divisor(millis),
+    by_ticks: Divisor(ticks),
+  }
+}
+
+pub inline fn Ruler.nearest_tick(self, time: Time) -> Tick {
+  @by_millis.divide(time * @ticks + (@millis - @phase + (@millis + @ticks - 1) / 2))
+}
+
+inline fn Ruler.time_of(self, tick: Tick) -> Int {
+  @by_ticks.divide(tick * @millis + (@phase + @millis * (@ticks - 1))) - @millis
+}
+
+// Returns the nearest tick, and how many milliseconds the time is after it.
+inline fn Ruler.measure(self, time: Time) -> (Tick, Number) {
+  // No millisecond is lost, whatever the grid.
+  claim @locate(result.0, result.1) == time
+
+  tick = @nearest_tick(time)
+  (tick, time - @time_of(tick))
+}
+
+// Returns none if that isn't a possible time.
+inline fn Ruler.locate(self, tick: Tick, off_grid: Number) -> Time? {
+  Time.of(@time_of(tick) + off_grid)
+}
+
+// The lists have each cue's start and then its end.
+pub type Edges { pub readonly grid: Grid, pub readonly ticks: List<Tick>, off_grid: List<Number> }
+
+pub simd fn Edges.of(cues: [Cue], grid: Grid) -> Edges {
+  ruler = Ruler(grid)
+  var ticks: List<Tick> = List.filled(2 * cues.size, 0)
+  var off_grid: List<Number> = List.filled(2 * cues.size, 0)
+  for i, cue in cues {
+    (ticks[2 * i], off_grid[2 * i]) = ruler.measure(cue.start)
+    (ticks[2 * i + 1], off_grid[2 * i + 1]) = ruler.measure(cue.end)
+  }
+
+  Edges { grid, ticks, off_grid }
+}
+
+pub fn Edges.are_on_grid(self) -> Bool { @off_grid.all(millis => millis == 0) }
+
+pub fn put_grid(edit writer: Writer, grid: Grid) {
+  writer.put_size(Int(grid.rate))
+  writer.put_size(grid.phase)
+}
+
+pub fn get_grid(edit reader: Reader) -> Grid fails Corrupt {
+  rate = Rate.all[reader.get_size(Rate.all.size - 1)]
+  Grid { rate, phase: reader.get_size(1000) }
+}
+
+// Ends a track's coded timings, with the times that are off the grid and the file's order.
+pub fn Edges.finish(self, take writer: Writer, timeline: Timeline) -> List<u8> {
+  numbers.put(edit writer, @off_grid)
+  writer.put(Int(timeline.is_in_order()), 1)
+  if not timeline.is_in_order() {
+    numbers.put(edit writer, timeline.jumps().map(jump => Number(jump)))
+  }
+
+  writer.finish()
+}
+
+// Reads what `Edges.finish` wrote.
+pub simd fn get_timeline(edit reader: Reader, grid: Grid, ticks: [Tick]) -> Timeline fails Corrupt {
+  ruler = Ruler(grid)
+  off_grid = numbers.get(edit reader, ticks.size)
+  cues = List.filled_by(ticks.size / 2, i => Cue {
+    start: ruler.locate(ticks[2 * i], off_grid[2 * i]) else fail Corrupt {},
+    end: ruler.locate(ticks[2 * i + 1], off_grid[2 * i + 1]) else fail Corrupt {},
+  })
+
+  timeline = if reader.get(1) == 1 {
+    Timeline.in_order(cues)
+  } else {
+    jumps = numbers.get(edit reader, cues.size)
+    Timeline.from_jumps(cues, jumps)
+  }
+
+  reader.finish()
+  timeline
+}

@@ -1,0 +1,217 @@
+// Stores a track's timings as a plan, and the corrections to the ticks that it guesses.
+
+import arrays
+import ./bits { Corrupt, Reader, Writer }
+import ./cue { Cue, Time, latest_time }
+import ./edges { Edges, Ruler, Tick }
+import ./numbers { Number }
+import ./plan { Offset, Plan, Ratio, Scaler, Scene, Step, Term }
+import ./timeline { Timeline }
+
+// What a correction is measured from. Each role's are coded together, since they're of a size.
+type Role =
+  | start        // the master's start
+  | end          // the master's end
+  | split_point  // an even split of the master's cue
+  | split_gap    // the end of the part before
+  | gap          // the end of the cue before a new one
+  | duration     // a new cue's start
+
+const role_count = Role.all.size
+
+// Each role's corrections, in the order that they're used.
+type Corrections = [List<Number>; role_count]
+
+pub simd fn encode(timeline: Timeline, measured: Edges, plan: Plan, master: [Cue]) -> List<u8> {
+  require role_counts(plan).sum() == measured.ticks.size
+
+  var corrections: Corrections = arrays.map(role_counts(plan), count => List.filled(count, 0))
+  ticks = measured.ticks
+  _ = replay(plan, master, Ruler(measured.grid), (role, nth, edge, guess) => {
+    corrections[Int(role)][nth] = ticks[edge] - guess
+    ticks[edge]
+  }) catch _ {
+    panic("the plan runs past the master's last cue")
+  }
+
+  var writer = Writer()
+  edges.put_grid(edit writer, measured.grid)
+  put_plan(edit writer, plan)
+  put_corrections(edit writer, corrections)
+  measured.finish(writer, timeline)
+}
+
+pub simd fn decode(coded: [u8], master: [Cue]) -> Timeline fails Corrupt {
+  var reader = Reader(coded)
+  grid = edges.get_grid(edit reader)
+  plan = get_plan(edit reader)
+  counts = role_counts(plan)
+  corrections = get_corrections(edit reader, counts)
+
+  var ticks: List<Tick> = List.filled(counts.sum(), 0)
+  replay(plan, master, Ruler(grid), (role, nth, edge, guess) => {
+    tick = Tick.of(guess + corrections[Int(role)][nth]) else fail Corrupt {}
+    ticks[edge] = tick
+    tick
+  })
+
+  edges.get_timeline(edit reader, grid, ticks)
+}
+
+// The plan comes before the corrections, so reading it doesn't take the master.
+pub fn plan_of(coded: [u8]) -> Plan fails Corrupt {
+  var reader = Reader(coded)
+  _ = edges.get_grid(edit reader)
+  get_plan(edit reader)
+}
+
+// Guesses each start and end in turn, and has `correct` give the true tick. The encoder and the
+// decoder both go through here, so their guesses can't differ. `correct` is told the role, how many
+// edges have had that role, how many edges there have been in all, and the guess.
+inline fn replay(
+  plan: Plan,
+  master: [Cue],
+  ruler: Ruler,
+  correct: fn(Role, Size, Size, Tick) -> Tick fails Corrupt,
+) fails Corrupt {
+  scaler = Scaler(plan.ratio)
+  var edge = 0, followed = 0, splits = 0, added = 0, last_end: Tick = 0
+  for scene in plan.scenes {
+    var next = scene.first
+    for step in scene.steps {
+      // Nearly all steps are this one, and knowing its counts saves looking them up.
+      (master_cues, own_cues) = if step is :kept {
+        (1, 1)
+      } else {
+        (step.master_cues, step.own_cues)
+      }
+
+      if master_cues > master.size - next { fail Corrupt {} }
+      next += master_cues
+      if own_cues == 0 { continue }
+      if master_cues == 0 {
+        start = correct(:gap, added, edge, last_end)
+        last_end = correct(:duration, added, edge + 1, start)
+        (added, edge) = (added + 1, edge + 2)
+        continue
+      }
+
+      from = ruler.nearest_tick(moved(master[next - master_cues].start, scaler, scene.offset))
+      to = ruler.nearest_tick(moved(master[next - 1].end, scaler, scene.offset))
+      var start = correct(:start, followed, edge, from)
+      for parts_left in reverse 2..=own_cues {
+        end = correct(:split_point, splits, edge + 1, start + (to - start) / parts_left)
+        start = correct(:split_gap, splits, edge + 2, end)
+        (splits, edge) = (splits + 1, edge + 2)
+      }
+
+      last_end = correct(:end, followed, edge + 1, to)
+      (followed, edge) = (followed + 1, edge + 2)
+    }
+  }
+}
+
+// A guess outside the film is no use, so the film's nearest moment stands in for it.
+inline fn moved(time: Time, scaler: Scaler, offset: Offset) -> Time {
+  (scaler.scale(time) + offset).clamp(0, latest_time)
+}
+
+// Returns how many corrections `replay` asks for in each role.
+simd fn role_counts(plan: Plan) -> [Size; role_count] {
+  var followed = 0, splits = 0, added = 0
+  for scene in plan.scenes {
+    for step in scene.steps {
+      followed +%= Int(step is not :new | :dropped)
+      splits +%= Int(step is :split_in_two) + 2 * Int(step is :split_in_three)
+      added +%= Int(step is :new)
+    }
+  }
+
+  [followed, followed, splits, splits, added, added]
+}
+
+// Where whole cues were moved, an end's correction is about its start's, so only the difference is
+// stored.
+simd fn put_corrections(edit writer: Writer, take corrections: Corrections) {
+  starts = replace(edit corrections[Int(Role.start)], [])
+  edit ends = corrections[Int(Role.end)]
+  var saving = 0
+  for i, end in ends { saving +%= Int(end != 0) - Int(end != starts[i]) }
+  are_moved = saving > ends.size / 64
+  writer.put(Int(are_moved), 1)
+  if are_moved {
+    for i, edit end in ends { end -= starts[i] }
+  }
+
+  numbers.put(edit writer, starts)
+  for list in corrections[1..] { numbers.put(edit writer, list) }
+}
+
+fn get_corrections(edit reader: Reader, counts: [Size; role_count]) -> Corrections fails Corrupt {
+  are_moved = reader.get(1) == 1
+  var corrections: Corrections = arrays.map(counts, count => numbers.get(edit reader, count))
+  if are_moved {
+    for i in 0..counts[Int(Role.end)] {
+      sum = corrections[Int(Role.end)][i] + corrections[Int(Role.start)][i]
+      corrections[Int(Role.end)][i] = Number.of(sum) else fail Corrupt {}
+    }
+  }
+
+  corrections
+}
+
+// The steps of all the scenes are one list of numbers, in which the usual step is a zero. That's a
+// kept cue, or in a track of forced cues, a dropped one.
+simd fn put_plan(edit writer: Writer, plan: Plan) {
+  writer.put_size(plan.ratio.numerator - 1)
+  writer.put_size(plan.ratio.denominator - 1)
+  writer.put_size(plan.scenes.size)
+  usual: Step = if plan.scenes.sum(scene => drop_surplus(scene.steps)) > 0 {
+    :dropped
+  } else {
+    :kept
+  }
+
+  writer.put(Int(usual), 1)
+  var steps = List<Number>()
+  for scene in plan.scenes {
+    writer.put_signed(scene.offset)
+    writer.put_size(scene.first)
+    writer.put_size(scene.steps.size)
+    steps.append(scene.steps.map(step => Number(Int(step) ^ Int(usual))))
+  }
+
+  numbers.put(edit writer, steps)
+}
+
+inline fn drop_surplus(steps: [Step]) -> Int {
+  2 * steps.count(step => step is :dropped) - steps.size
+}
+
+simd fn get_plan(edit reader: Reader) -> Plan fails Corrupt {
+  numerator = Term.of(reader.get_size() + 1) else fail Corrupt {}
+  denominator = Term.of(reader.get_size() + 1) else fail Corrupt {}
+  if numerator > 2 * denominator { fail Corrupt {} }
+
+  scene_count = reader.get_size()
+  usual = reader.get(1)
+  var headers = List<(Offset, Size, Size)>(), step_count: Size = 0
+  for _ in 0..scene_count {
+    offset = Offset.of(reader.get_signed()) else fail Corrupt {}
+    first = reader.get_size()
+    size = reader.get_size()
+    headers.push((offset, first, size))
+    step_count = Size.of(step_count + size) else fail Corrupt {}
+  }
+
+  all_steps = numbers.get(edit reader, step_count)
+  var rest = all_steps[..], scenes = List<Scene>()
+  for (offset, first, size) in headers {
+    own = rest.slice(0, size) else fail Corrupt {}
+    steps = own.map(number => Step.all.get(number ^ usual) else fail Corrupt {})
+    scenes.push(Scene { offset, first, steps })
+    rest = rest[size..]
+  }
+
+  Plan { ratio: Ratio { numerator, denominator }, scenes }
+}
