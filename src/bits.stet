@@ -48,6 +48,17 @@ pub fn Writer.put_size(edit self, size: Size) {
 
 pub fn Writer.put_signed(edit self, number: Int) { @put_size(2 * number.abs() - Int(number < 0)) }
 
+// Adds another writer's bits, so that a reader can pass over them or read them side by side with
+// others.
+pub fn Writer.put_section(edit self, section: Writer) {
+  @put_size(section.bit_count())
+  @put(0, (8 - @pending_width) % 8)
+  @make_room(section.bit_count())
+  @bytes[@at..@at + section.at].copy_from(section.bytes[..section.at])
+  @at += section.at
+  @put(Int(section.pending & 0xff) % (1 << section.pending_width), section.pending_width)
+}
+
 // Fills the last byte with zeros.
 pub fn Writer.finish(take self) -> List<u8> { copy @bytes[..@at + Int(@pending_width > 0)] }
 
@@ -102,6 +113,17 @@ pub fn Reader.get_signed(edit self) -> Int fails Corrupt {
 
   size = @get_size()
   if size % 2 == 0 { size / 2 } else { -(size / 2) - 1 }
+}
+
+// The positions of a section's first bit, and of the one after its last.
+pub data Section { start: Size, end: Size }
+
+pub fn Reader.skip_section(edit self) -> Section fails Corrupt {
+  size = @get_size()
+  @move_to(@position.round_up(8))
+  start = @position
+  @move_to(start + size)
+  Section { start, end: @position }
 }
 
 // Fails unless the reader is in the last byte that the writer wrote.

@@ -23,6 +23,22 @@ test "sizes and signed numbers come back" (numbers: List<(u32, i32)>) {
   }
 }
 
+test "a section can be passed over, and read later" (before: u32, inside: u32, after: u32) {
+  var writer = Writer(), section = Writer()
+  section.put_size(inside)
+  writer.put_size(before)
+  writer.put_section(section)
+  writer.put_size(after)
+  coded = writer.finish()
+
+  var reader = Reader(coded)
+  expect reader.get_size() == before
+  found = reader.skip_section()
+  expect reader.get_size() == after
+  reader.move_to(found.start)
+  expect reader.get_size() == inside and reader.position == found.end
+}
+
 test "reading too much or too little is noticed" {
   var reader = Reader([0x20, 0])
   expect reader.finish() fails Corrupt {}

@@ -1,0 +1,273 @@
+// Codes a list of symbols, each with a prefix code that's picked by the symbol before it.
+//
+// Decoding one symbol has to wait for the last. So a long list is cut into four lanes, which the
+// decoder reads side by side.
+
+import arrays
+import ./bits { Corrupt, Reader, Section, Writer }
+import ./prefix_code { Code, Codeword }
+
+pub const alphabet_size = 514
+pub type Symbol = u16 where it < alphabet_size
+
+const max_contexts = 64
+type Context = Int where 0 <= it < max_contexts
+
+const lane_count = 4
+const least_size_for_lanes = 1024
+
+// How many codewords are written or read at once.
+const burst = bits.max_width / prefix_code.max_length
+
+// A symbol that's in the list, and the context of those after it. A lane begins in context 0.
+data Member { symbol: Symbol, context: Context }
+
+// Symbols that `key` gives the same number share a context. It's told how common each one is.
+pub inline fn put(edit writer: Writer, symbols: [Symbol], key: fn(Symbol, Size) -> Int) {
+  writer.put_size(symbols.size)
+  if symbols.is_empty() { return }
+
+  var members = List<Member>(), keys = List<Int>()
+  for i, count in count_each(symbols) {
+    if count == 0 { continue }
+    own = key(Symbol(i), count)
+    if keys.size < max_contexts { keys.push_unique(own) }
+    members.push(Member { symbol: Symbol(i), context: keys.find(own) else 0 })
+  }
+
+  put_members(edit writer, members)
+  put_lanes(edit writer, symbols, members, keys.size)
+}
+
+// Fails if there are more than `most` symbols.
+pub fn get(edit reader: Reader, most: Size) -> List<Symbol> fails Corrupt {
+  var symbols: List<Symbol> = List.filled(reader.get_size(most), 0)
+  if symbols.is_empty() { return symbols }
+
+  (table, first) = get_table(edit reader, get_members(edit reader))
+  if symbols.size < least_size_for_lanes {
+    section = reader.skip_section()
+    finish_lane(reader.bytes, table, Lane.at(section, first), edit symbols)
+  } else {
+    sections = arrays.map([0; lane_count], _ => reader.skip_section())
+    get_lanes(
+      reader.bytes,
+      table,
+      arrays.map(sections, section => Lane.at(section, first)),
+      edit symbols,
+    )
+  }
+
+  symbols
+}
+
+fn count_each(symbols: [Symbol]) -> [u32; alphabet_size] {
+  // With two tallies, a common symbol waits less for its last count to be stored.
+  var even = [u32(0); alphabet_size], odd = [u32(0); alphabet_size]
+  for i in 0..symbols.size / 2 {
+    even[symbols[2 * i]] += 1
+    odd[symbols[2 * i + 1]] += 1
+  }
+
+  if symbols.size % 2 == 1 { even[symbols[symbols.size - 1]] += 1 }
+  for i in 0..alphabet_size { even[i] += odd[i] }
+  even
+}
+
+// A context is written as how many were opened after it, so 0 opens a new one.
+fn put_members(edit writer: Writer, members: [Member]) {
+  writer.put_size(members.size - 1)
+  var next = 0, opened = 0
+  for member in members {
+    writer.put_size(member.symbol - next)
+    next = member.symbol + 1
+    writer.put(Int(member.context == 0), 1)
+    if member.context == 0 { continue }
+    writer.put_size(opened + 1 - member.context)
+    opened = max(opened, member.context)
+  }
+}
+
+fn get_members(edit reader: Reader) -> List<Member> fails Corrupt {
+  var members = List<Member>(), next: Size = 0, opened: Context = 0
+  for _ in 0..=reader.get_size(alphabet_size - 1) {
+    symbol = next + reader.get_size(alphabet_size - 1 - next)
+    next = symbol + 1
+    context = if reader.get(1) == 1 { 0 } else { opened + 1 - reader.get_size(opened) }
+    if context >= max_contexts { fail Corrupt {} }
+    opened = max(opened, context)
+    members.push(Member { symbol: Symbol(symbol), context })
+  }
+
+  members
+}
+
+// The codes are a table with a row for each context, and a column for each member.
+simd fn put_lanes(edit writer: Writer, symbols: [Symbol], members: [Member], context_count: Size) {
+  var rows = [u16(0); alphabet_size], columns = [u16(0); alphabet_size]
+  for column, member in members {
+    rows[member.symbol] = u16(member.context * members.size)
+    columns[member.symbol] = u16(column)
+  }
+
+  lanes = if symbols.size < least_size_for_lanes { 1 } else { lane_count }
+  var cells = List.filled(symbols.size, u16(0))
+  var counts = List.filled(context_count * members.size, u32(0))
+  for lane in 0..lanes {
+    (from, to) = lane_bounds(symbols.size, lane, lanes)
+    count_cells(symbols[from..to], rows, columns, edit cells[from..to], edit counts)
+  }
+
+  var codewords = List.filled(counts.size, Codeword { bits: 0, length: 0 })
+  for context in 0..context_count {
+    code = Code.of(counts.chunk(context, members.size))
+    code.put(edit writer)
+    code.fill_codewords(edit codewords.chunk(context, members.size))
+  }
+
+  for lane in 0..lanes {
+    (from, to) = lane_bounds(symbols.size, lane, lanes)
+    writer.put_section(write_lane(cells[from..to], codewords))
+  }
+}
+
+// The last lane also has the symbols that are left over.
+fn lane_bounds(size: Size, lane: Size, lanes: Size) -> (Size, Size) {
+  (size / lanes * lane, if lane + 1 == lanes { size } else { size / lanes * (lane + 1) })
+}
+
+inline fn count_cells(
+  symbols: [Symbol],
+  rows: [u16; alphabet_size],
+  columns: [u16; alphabet_size],
+  edit cells: [u16],
+  edit counts: [u32],
+) {
+  require cells.size == symbols.size
+
+  var row = u16(0)
+  for i, symbol in symbols {
+    cell = row + columns[symbol]
+    cells[i] = cell
+    counts[cell] += 1
+    row = rows[symbol]
+  }
+}
+
+simd fn write_lane(cells: [u16], codewords: [Codeword]) -> Writer {
+  var writer = Writer(), at = 0
+  writer.make_room(cells.size * prefix_code.max_length)
+  while at + burst <= cells.size {
+    var value = u64(0), width = 0
+    for k in 0..burst {
+      codeword = codewords[cells[at + k]]
+      value = (value << codeword.length) | codeword.bits
+      width += codeword.length
+    }
+
+    writer.put_in_room(value, width)
+    at += burst
+  }
+
+  for cell in cells[at..] {
+    writer.put_in_room(codewords[cell].bits, codewords[cell].length)
+  }
+
+  writer
+}
+
+// An entry of the decoder's table has a symbol, its codeword's length, and the place and width of
+// the part of the table for the next symbol. It's one number, so that it takes one register.
+type Entry { packed: u64 }
+
+inline fn Entry.new(symbol: Symbol, length: prefix_code.Length, next: Entry) -> Entry {
+  Entry { packed: next.packed | (u64(symbol) << 16) | u64(length) }
+}
+
+// Makes an entry that only leads to a part of the table.
+fn Entry.before(place: u32, width: Int) -> Entry {
+  require 1 <= width <= prefix_code.max_length
+
+  Entry { packed: (u64(place) << 32) | (u64(64 - width) << 8) }
+}
+
+inline fn Entry.length(self) -> Int { Int(@packed & 63) }
+
+inline fn Entry.symbol(self) -> u16 { u16.wrap(@packed >> 16) }
+
+// Returns where the next symbol's entry is, given the bits that follow this one's codeword.
+inline fn Entry.next(self, word: u64) -> u64 {
+  (@packed >> 32) +% (word >> Int((@packed >> 8) & 63))
+}
+
+// Also returns the entry that a lane begins after.
+simd fn get_table(edit reader: Reader, members: [Member]) -> (List<Entry>, Entry) fails Corrupt {
+  var codes = List<Code>(), before = List<Entry>(), size = 0
+  for _ in 0..=(members.map(member => member.context).max() else 0) {
+    code = Code.get(edit reader, members.size)
+    before.push(Entry.before(u32(size), table_width(code)))
+    size += 1 << table_width(code)
+    codes.push(code)
+  }
+
+  var table = List.filled(size, Entry { packed: 0 }), place = 0
+  for code in codes {
+    end = place + (1 << table_width(code))
+    code.fill_table(edit table[place..end], (column, length) => {
+      Entry(members[column].symbol, length, before[members[column].context])
+    })
+
+    place = end
+  }
+
+  (table, before[0])
+}
+
+fn table_width(code: Code) -> Int { max(code.longest, 1) }
+
+data Lane { position: Size, end: Size, last: Entry }
+
+fn Lane.at(section: Section, first: Entry) -> Lane {
+  Lane { position: section.start, end: section.end, last: first }
+}
+
+simd fn get_lanes(
+  bytes: [u8],
+  table: [Entry],
+  take lanes: [Lane; lane_count],
+  edit symbols: [Symbol],
+) fails Corrupt {
+  lane_size = symbols.size / lane_count
+  var at = 0, lasts = arrays.map(lanes, lane => lane.last)
+  while at + burst <= lane_size {
+    // The lowest bit of each word is a marker, which shows how far the word has been shifted.
+    var words = [u64(0); lane_count]
+    for k in 0..lane_count { words[k] = bits.peek(bytes, lanes[k].position) | 1 }
+    for i in 0..burst {
+      for k in 0..lane_count {
+        lasts[k] = table[Int(lasts[k].next(words[k]))]
+        words[k] = words[k] <<% lasts[k].length()
+        symbols[k * lane_size + at + i] = lasts[k].symbol()
+      }
+    }
+
+    for k in 0..lane_count { lanes[k].position += words[k].trailing_zeros() }
+    at += burst
+  }
+
+  for k, lane in lanes {
+    (from, to) = lane_bounds(symbols.size, k, lane_count)
+    finish_lane(bytes, table, Lane { ..lane, last: lasts[k] }, edit symbols[from + at..to])
+  }
+}
+
+simd fn finish_lane(bytes: [u8], table: [Entry], lane: Lane, edit symbols: [Symbol]) fails Corrupt {
+  var position = lane.position, last = lane.last
+  for edit symbol in symbols {
+    last = table[Int(last.next(bits.peek(bytes, position)))]
+    symbol = last.symbol()
+    position += last.length()
+  }
+
+  if position != lane.end { fail Corrupt {} }
+}
