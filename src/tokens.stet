@@ -1,0 +1,261 @@
+// Cuts a text into tokens, and finds the ones that are the same word.
+//
+// A token is a run of letters, a run of anything else, or one character of a script that has no
+// spaces, such as Chinese or Thai. Runs of letters are *spaced*: a space is implied between two of
+// them, and isn't a token. The decoder is told which words are spaced, so none of these choices is
+// part of the format.
+
+import hint
+import masks
+
+pub const max_text_size = 1 << 20
+pub const max_word_size = 32
+const max_words = 1 << 15
+
+// A word's first place in the padded text. It's one number, so that it's quick to store.
+pub type Word { packed: u32 }
+
+inline fn Word.new(start: Size, size: Size, is_glued: Bool) -> Word {
+  Word { packed: u32.wrap((start << 7) | (Int(is_glued) << 6) | size) }
+}
+
+pub inline fn Word.start(self) -> Size { Int(@packed >> 7) }
+
+pub inline fn Word.size(self) -> Size { Int(@packed & 63) }
+
+// A piece from inside a long run is never spaced, whatever its bytes.
+inline fn Word.is_glued(self) -> Bool { @packed & 64 != 0 }
+
+// A token is its word's position. Words are numbered in the order that they first appear.
+pub data Tokenized { padded: List<u8>, words: List<Word>, tokens: List<u16> }
+
+// Each window of 64 bytes decides for the 56 in its middle. The text has zeros around it, so that
+// any window or word can be loaded whole.
+const margin = 4
+const stride = 56
+const windows_at_once = 64
+
+// Returns none if there are too many different words.
+pub fn cut(text: [u8]) -> Tokenized? {
+  require text.size <= max_text_size
+
+  var padded = List<u8>()
+  padded.reserve(margin + text.size + 64)
+  padded.grow_by(margin, 0)
+  padded.extend(text)
+  padded.grow_by(64, 0)
+
+  var index = Index(text.size), tokens = List<u16>()
+  var starts = List.filled(windows_at_once * stride + 64, u32(margin))
+  for at in 0..text.size by windows_at_once * stride {
+    to = min(at + windows_at_once * stride, text.size)
+    var count = find_starts(padded, at, to, edit starts)
+    if to == text.size {
+      starts[count] = u32(margin + text.size)
+      count += 1
+    }
+
+    index.add_all(padded, starts[..count], edit tokens)
+    if index.count > max_words { return none }
+
+    // The last token may go on in the next batch.
+    starts[0] = starts[count - 1]
+  }
+
+  Tokenized { padded, words: copy index.words[..index.count], tokens }
+}
+
+pub inline fn Tokenized.is_spaced(self, word: Word) -> Bool {
+  bytes = @padded.load_le32(word.start())
+  (lead, second, third) = (u8.wrap(bytes), u8.wrap(bytes >> 8), u8.wrap(bytes >> 16))
+  stands_alone = is_unspaced_script(lead, second) & is_continuation(second) & is_continuation(third)
+  letters[lead] & (not stands_alone) & (not word.is_glued())
+}
+
+inline fn is_letter(byte: u8) -> Bool {
+  (byte >= 0x80) | ((byte | 0x20) -% 'a' < 26) | (byte -% '0' < 10) | (byte == '\'')
+}
+
+const letters: List<Bool> = List.filled_by(256, byte => is_letter(u8(byte)))
+
+inline fn is_continuation(byte: u8) -> Bool { byte & 0xc0 == 0x80 }
+
+// These begin Japanese, Chinese and full-width characters in UTF-8, and Thai, Lao and Tibetan.
+inline fn is_unspaced_script(lead: u8, second: u8) -> Bool {
+  (lead -% 0xe3 < 7) | (lead == 0xef) | ((lead == 0xe0) & (second >= 0xb8))
+}
+
+// Stores where tokens start among the text's bytes `from..to`, after the start that's already
+// first. Returns how many there are in all.
+simd fn find_starts(padded: [u8], from: Size, to: Size, edit starts: [u32]) -> Size {
+  var count = 1
+  for at in from..to by stride {
+    var mask = starts_in(padded[at..at + 65]) & ((u64(1) << (margin + min(to - at, stride))) - 1)
+    if at == 0 { mask &= ~(u64(1) << margin) }
+
+    // Storing a fixed number, whether or not they're there, keeps the branches predictable.
+    end = count + mask.count_ones()
+    while count < end {
+      edit batch = starts[count..count + 12]
+      for k in 0..12 {
+        batch[k] = u32.wrap(at +% mask.trailing_zeros())
+        mask = masks.clear_first_set_bit(mask)
+      }
+
+      count += 12
+    }
+
+    count = end
+  }
+
+  count
+}
+
+// Returns a bit for each byte that starts a token, apart from those in the window's margins.
+inline fn starts_in(window: [u8]) -> u64 {
+  require window.size == 65
+
+  // The byte after a 1 says how a cue's times were spelled, and belongs with the line breaks.
+  marks = masks.bitmask_x64(k => window[k] == 1)
+  var spaced = masks.bitmask_x64(k => is_letter(window[k])) & ~(marks <<% 1)
+  var alone = u64(0)
+  if masks.bitmask_x64(k => window[k] >= 0xe0) != 0 {
+    continued = masks.bitmask_x64(k => is_continuation(window[k]))
+    alone = masks.bitmask_x64(k => is_unspaced_script(window[k], window[k + 1]))
+      & (continued >> 1)
+      & (continued >> 2)
+    spaced &= ~(alone | (alone <<% 1) | (alone <<% 2))
+  }
+
+  implied = masks.bitmask_x64(k => window[k] == ' ') & (spaced <<% 1) & (spaced >> 1)
+  changes = (spaced ^ (spaced <<% 1)) | alone | (alone <<% 3)
+  changes & ~implied & (u64.max_value() <<% margin)
+}
+
+// A hash table of words. A slot holds a word's position plus one, or 0 if it's free.
+type Index { slots: List<u16>, words: List<Word>, count: Size }
+
+// A word that isn't found in this many slots is added again, so no text can make the search slow.
+const max_probes = 16
+
+fn Index.new(text_size: Size) -> Index {
+  Index { slots: List.filled(1 << text_size.bit_width().clamp(4, 16), 0), words: [], count: 0 }
+}
+
+// Adds a token for each start but the last.
+simd fn Index.add_all(edit self, padded: [u8], starts: [u32], edit tokens: List<u16>) {
+  var first = 0
+  while first + 1 < starts.size {
+    @words.grow_to(@count + starts.size, Word { packed: 0 })
+    done = tokens.size
+    tokens.grow_by(starts.size - first - 1, 0)
+    added =
+      add_short(padded, starts[first..], edit @slots, edit @words, edit @count, edit tokens[done..])
+    tokens.truncate(done + added)
+    first += added
+    if first + 1 < starts.size {
+      @add_long(
+        padded,
+        starts[first],
+        size_of(padded, starts[first], starts[first + 1]),
+        edit tokens,
+      )
+      first += 1
+    }
+  }
+}
+
+// A run of letters ends with a space just if that space is implied.
+inline fn size_of(padded: [u8], start: u32, next: u32) -> Int {
+  Int(next) - Int(start) - Int(letters[padded[start]] & (padded[Int(next) - 1] == ' '))
+}
+
+// Stops at a token that's too long for one word. Returns how many it added.
+simd fn add_short(
+  padded: [u8],
+  starts: [u32],
+  edit slots: [u16],
+  edit words: [Word],
+  edit count: Size,
+  edit tokens: [u16],
+) -> Size {
+  require tokens.size + 1 == starts.size
+
+  var word_count = count, done = 0
+  while done < tokens.size {
+    size = size_of(padded, starts[done], starts[done + 1])
+    if not (0 <= size <= max_word_size) { break }
+    position =
+      find_or_add(padded, Word(starts[done], size, false), edit slots, edit words, word_count)
+    word_count +%= Int(position == word_count)
+    tokens[done] = u16.wrap(position)
+    done += 1
+  }
+
+  count = word_count
+  done
+}
+
+// A long run of letters is spaced at its ends, and glued together between them.
+fn Index.add_long(edit self, padded: [u8], start: Size, size: Size, edit tokens: List<u16>) {
+  require size > max_word_size
+
+  is_spaced = letters[padded[start]]
+  last = start + (size - 1) / max_word_size * max_word_size
+  for at in start..=last by max_word_size {
+    if @count > max_words { return }
+    if at == last and is_spaced { @add(padded, Word(at, 0, true), edit tokens) }
+    is_glued = not is_spaced or start < at < last
+    @add(padded, Word(at, min(start + size - at, max_word_size), is_glued), edit tokens)
+  }
+}
+
+fn Index.add(edit self, padded: [u8], word: Word, edit tokens: List<u16>) {
+  @words.grow_to(@count + 1, word)
+  position = find_or_add(padded, word, edit @slots, edit @words, @count)
+  @count += Int(position == @count)
+  tokens.push(u16(position))
+}
+
+// Returns the word's position, which is `count` if it's new. A new word is stored first and then
+// found like any other, since a branch on whether it's new would often be mispredicted.
+inline fn find_or_add(
+  padded: [u8],
+  word: Word,
+  edit slots: [u16],
+  edit words: [Word],
+  count: Size,
+) -> Size {
+  words[count] = word
+  bytes = padded[word.start()..word.start() + max_word_size]
+  var slot = hash(bytes, word.size()) & (slots.size - 1)
+  for _ in 0..max_probes {
+    held = slots[slot]
+    position = if held == 0 { count } else { Int(held) - 1 }
+    other = words[position]
+    theirs = padded[other.start()..other.start() + max_word_size]
+    differences = u64(masks.bitmask_x32(k => bytes[k] != theirs[k])) & ((u64(1) << word.size()) - 1)
+    if differences | u64((other.packed ^ word.packed) & 127) == 0 {
+      slots[slot] = u16.wrap(position +% 1)
+      return position
+    }
+
+    hint.cold_path()
+    slot = (slot + 1) & (slots.size - 1)
+  }
+
+  count
+}
+
+// Hashes a word's first eight bytes and its last eight.
+inline fn hash(bytes: [u8], size: Size) -> Int {
+  require bytes.size == max_word_size, size <= max_word_size
+
+  first = bytes.load_le64(0) & first_bytes[size]
+  last = bytes.load_le64(max(size - 8, 0)) & first_bytes[size]
+  Int((first *% 0x9e37_79b9_7f4a_7c15 +% last *% 0xc2b2_ae3d_27d4_eb4f) >> 48)
+}
+
+const first_bytes: List<u64> = List.filled_by(max_word_size + 1, size => {
+  if size >= 8 { u64.max_value() } else { (u64(1) << (8 * size)) - 1 }
+})
