@@ -5,9 +5,10 @@ import ./archive { Damage, Entry, Fingerprint, Name, Track, Version }
 import ./cue { Cue }
 import ./sharing
 import ./subtitles
+import ./text_coder
 import ./timeline { Timeline }
 import ./timings
-import ./version_1/text_coder
+import ./version_1/text_coder as old_text_coder
 
 pub data File { name: Name, contents: List<u8> }
 
@@ -90,8 +91,15 @@ fn restore(version: Version, track: Track, master: List<Cue>?) -> List<u8> fails
     timings.decode_alone(version, track.timings) catch _ { fail :timings }
   }
 
-  words = text_coder.decode(track.words) catch _ { fail :words }
+  words = decode_words(version, track.words) catch _ { fail :words }
   contents = subtitles.join(timeline.in_file_order(), words) catch _ { fail :mismatch }
   if Fingerprint.of(contents) != track.original { fail :mismatch }
   contents
+}
+
+fn decode_words(version: Version, coded: [u8]) -> List<u8> {
+  match version {
+    :first => old_text_coder.decode(coded)
+    :second => text_coder.decode(coded)
+  }
 }

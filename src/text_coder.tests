@@ -1,0 +1,54 @@
+import random
+
+test "any bytes come back" (words: List<u8>) {
+  expect decode(encode(words)) == words
+  expect decode(encode_blocks(words)) == words
+}
+
+test "any text comes back" (words: Text) { expect decode(encode_blocks(words)) == words.bytes }
+
+test "noise comes back, and hardly grows" {
+  var rng = random.new(1)
+  noise = rng.bytes(20_000)
+  coded = encode(noise)
+  expect decode(coded) == noise
+  expect coded.size == noise.size + 1
+}
+
+test "a text with too many words for one block comes back" {
+  words = List.filled_by(40_000, i => "{i}").join(" ")
+  expect decode(encode_blocks(words)) == words.bytes
+}
+
+test "words are learned as well in any script" {
+  vocabulary = each(
+    "where are you going tonight never mind darling",
+    "куда ты идёшь сегодня вечером неважно моя дорогая",
+  )
+    .words()
+    .list()
+  var rng = random.new(2), words = ""
+  for _ in 0..2000 { words.add("{vocabulary[rng.below(8)]} ") }
+
+  // Choosing one word of eight takes 3 bits, so nothing could do better than 750 bytes. The
+  // codes, and spelling the words, come on top of that.
+  coded = encode(words)
+  expect decode(coded) == words.bytes
+  expect coded.size < 750 * 3 / 2
+}
+
+test "bytes that no encoder wrote don't panic or fill the memory" (coded: List<u8>) {
+  words = decode(concat([[in_blocks], coded])) catch _ { [] }
+  expect words.size <= 100_000 * coded.size
+}
+
+test "a size that the words don't add up to is refused" {
+  text = try tokens.cut("to be or not to be")
+  var writer = Writer()
+  writer.put(in_blocks, 8)
+  writer.put_size(each(0, 17, 19, 4_000_000_000))
+  spelling.put(edit writer, text)
+  references.put(edit writer, text)
+  writer.put(0, 1)
+  expect decode(writer.finish()) fails Corrupt {}
+}
