@@ -71,9 +71,9 @@ test "the list says how each track follows the master" with scenarios {
     expect run_command("pack film film.subs") == success
     expect run_command("list film.subs").stdout == """
       track   stored       file  words  timings  cues  kept  split  merged  new  scenes  ratio  offset
-      de.srt  leaning      4192    160       19   100   100      0       0    0       2  24/25     500
-      en.srt  master       4192    160      293   100
-      es.srt  leaning      3968    158       53    97    75     16       6    0       1    1/1       0
+      de.srt  leaning      4192    147       19   100   100      0       0    0       2  24/25     500
+      en.srt  master       4192    147      293   100
+      es.srt  leaning      3968    146       53    97    75     16       6    0       1    1/1       0
       fr.vtt  independent    57     37        6     1
 
       """

@@ -3,10 +3,12 @@
 // Words that are about as common share a bucket. A token is its bucket's symbol, and then its
 // word's place in the bucket as plain bits. A word's first token is just the symbol `next_word`,
 // since the words were spelled in that order, so a word that comes only once needs no bucket.
+// Phrases and their parts come in no such order, and are *listed*: every token names their bucket.
 
 import arrays
 import sorted/numbers as sorting
 import ./bits { Corrupt, Reader, Writer }
+import ./phrases { Phrase }
 import ./spelling { Piece, Spelled }
 import ./symbols { Symbol }
 import ./tokens { Tokenized, Word }
@@ -21,19 +23,32 @@ const bucket_count = Kind.all.size * buckets_per_kind
 const next_word = u16(bucket_count)
 const no_bucket = u16(bucket_count)
 
+// This is added to a listed word's bucket.
+const listed = u16(128)
+
 // A separator that's this common, as the break between two cues is, has a code of its own for what
 // follows it.
 const least_for_context = 200
 
 // How a word's next token is written.
-data Reference { symbol: u8, width: u8, place: u16 }
+data Reference { bucket: u8, width: u8, place: u16 }
 
-pub fn put(edit writer: Writer, text: Tokenized) {
-  var counts = List.filled(text.words.size, u32(0))
-  for token in text.tokens { counts[token] += 1 }
-  buckets = choose_buckets(counts, word => kind_of(text, text.words[word]))
+// `counts` has how many tokens each word and phrase has.
+pub fn put(edit writer: Writer, text: Tokenized, phrases: [Phrase], counts: [u32]) {
+  var buckets: List<Symbol> = List.filled(text.words.size, no_bucket)
+  buckets.grow_by(phrases.size, no_bucket + listed)
+  for phrase in phrases {
+    buckets[phrase.first] |= listed
+    buckets[phrase.second] |= listed
+  }
+
+  choose_buckets(edit buckets, counts, number => {
+    var last = number
+    while last >= text.words.size { last = phrases[last - text.words.size].second }
+    kind_of(text, text.words[last])
+  })
+
   symbols.put(edit writer, buckets, (_, _) => 0)
-
   (heads, places) = write_tokens(text.tokens, references_to(buckets))
   symbols.put(edit writer, heads, (symbol, count) => {
     if symbol >= buckets_per_kind { -1 } else if count >= least_for_context { symbol } else { -2 }
@@ -49,40 +64,42 @@ inline fn kind_of(text: Tokenized, word: Word) -> Kind {
   if not text.is_spaced(word) { :separator } else if is_capital { :capitalized } else { :plain }
 }
 
-inline fn choose_buckets(counts: [u32], kind: fn(Size) -> Kind) -> List<Symbol> {
+inline fn choose_buckets(edit buckets: [Symbol], counts: [u32], kind: fn(Size) -> Kind) {
   // A key sorts by rarity, and holds the word too. Beyond 16 bits, all counts are alike.
-  var keys = List.filled(counts.size + 1, u32(0)), repeated = 0
+  var keys = List.filled(counts.size + 1, u32(0)), needed = 0
   for word, count in counts {
-    keys[repeated] = ((0xffff - min(count, 0xffff)) << 16) | u32(word)
-    repeated += Int(count > 1)
+    uses = count - u32(buckets[word] < listed)
+    keys[needed] = ((0xffff - min(uses, 0xffff)) << 16) | u32(word)
+    needed += Int(uses > 0)
   }
 
-  sorting.sort_u32s(edit keys[..repeated])
-  var buckets: List<Symbol> = List.filled(counts.size, no_bucket), ranks = [0; Kind.all.size]
-  for key in keys[..repeated] {
+  sorting.sort_u32s(edit keys[..needed])
+  var ranks = [0; Kind.all.size]
+  for key in keys[..needed] {
     own = Int(kind(key & 0xffff))
     halvings = max(ranks[own].bit_width() - 2, 0)
-    buckets[key & 0xffff] = u16(own * buckets_per_kind + 2 * halvings + (ranks[own] >> halvings))
+    edit bucket = buckets[key & 0xffff]
+    bucket =
+      (bucket & listed) | u16(own * buckets_per_kind + 2 * halvings + (ranks[own] >> halvings))
     ranks[own] += 1
   }
-
-  buckets
 }
 
 // Returns how many bits a place takes in each bucket.
-fn widths_of(buckets: [Symbol]) -> [u8; bucket_count + 1] {
-  var sizes = [u32(0); bucket_count + 1]
-  for bucket in buckets { sizes[bucket] += 1 }
+fn widths_of(buckets: [Symbol]) -> [u8; 128] {
+  var sizes = [u32(0); 128]
+  for bucket in buckets { sizes[bucket % listed] +%= 1 }
   sizes[no_bucket] = 0
   arrays.map(sizes, size => u8((max(size, 1) - 1).bit_width()))
 }
 
 fn references_to(buckets: [Symbol]) -> List<Reference> {
   widths = widths_of(buckets)
-  var filled = [u16(0); bucket_count + 1]
+  var filled = [u16(0); 128]
   buckets.map(bucket => {
-    filled[bucket] += 1
-    Reference { symbol: u8(bucket), width: widths[bucket], place: filled[bucket] - 1 }
+    edit count = filled[bucket % listed]
+    count += 1
+    Reference { bucket: u8(bucket), width: widths[bucket % listed], place: count - 1 }
   })
 }
 
@@ -92,10 +109,10 @@ simd fn write_tokens(all: [u16], references: [Reference]) -> (List<Symbol>, Writ
   places.make_room(16 * all.size)
   for i, token in all {
     reference = references[token]
-    is_new = token == unseen
-    unseen +%= u16(is_new)
+    is_new = (token >= unseen) & (reference.bucket < listed)
     keep = u16(is_new) -% 1
-    heads[i] = next_word ^ ((u16(reference.symbol) ^ next_word) & keep)
+    unseen = max(unseen, (token +% 1) & ~keep)
+    heads[i] = next_word ^ (((reference.bucket % listed) ^ next_word) & keep)
     places.put_in_room(reference.place & keep, reference.width & keep & 31)
   }
 
@@ -108,14 +125,14 @@ data Shelf { first: u32, width: u32 }
 // Fails unless the text has just this size.
 pub fn get(edit reader: Reader, take words: Spelled, size: Size) -> List<u8> fails Corrupt {
   buckets = symbols.get(edit reader, words.pieces.size)
-  if buckets.size != words.pieces.size or buckets.any(bucket => bucket > no_bucket) {
+  if buckets.size != words.pieces.size or buckets.any(bucket => bucket % listed > no_bucket) {
     fail Corrupt {}
   }
 
   heads = symbols.get(edit reader, size)
   places = reader.skip_section()
 
-  // The slots have the words in order, for `next_word`, and then each bucket's.
+  // The slots have the words that aren't listed, for `next_word`, and then each bucket's.
   var shelves = [Shelf { first: 0, width: 0 }; bucket_count + 1], slots = take words.pieces
   var slot_count = slots.size
   for bucket, width in widths_of(buckets)[..bucket_count] {
@@ -124,12 +141,15 @@ pub fn get(edit reader: Reader, take words: Spelled, size: Size) -> List<u8> fai
   }
 
   slots.grow_to(slot_count, Piece { start: 0, size: 0, starts_spaced: false, ends_spaced: false })
-  var free = arrays.map(shelves, shelf => shelf.first)
+  var free = arrays.map(shelves, shelf => shelf.first), unlisted = 0
   for word, bucket in buckets {
     // A word with no bucket is copied to where it already is.
+    piece = slots[word]
     free[no_bucket] = u32(word)
-    slots[free[bucket]] = slots[word]
-    free[bucket] += 1
+    slots[free[bucket % listed]] = piece
+    free[bucket % listed] += 1
+    slots[unlisted] = piece
+    unlisted += Int(bucket < listed)
   }
 
   var bytes = take words.bytes

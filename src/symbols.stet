@@ -22,17 +22,24 @@ const burst = bits.max_width / prefix_code.max_length
 // A symbol that's in the list, and the context of those after it. A lane begins in context 0.
 data Member { symbol: Symbol, context: Context }
 
-// Symbols that `key` gives the same number share a context. It's told how common each one is.
+// Symbols that `key` gives the same number share a context. It's told how common each one is, or
+// less than that if there would be too many contexts.
 pub inline fn put(edit writer: Writer, symbols: [Symbol], key: fn(Symbol, Size) -> Int) {
   writer.put_size(symbols.size)
   if symbols.is_empty() { return }
 
+  counts = count_each(symbols)
   var members = List<Member>(), keys = List<Int>()
-  for i, count in count_each(symbols) {
-    if count == 0 { continue }
-    own = key(Symbol(i), count)
-    if keys.size < max_contexts { keys.push_unique(own) }
-    members.push(Member { symbol: Symbol(i), context: keys.find(own) else 0 })
+  for halvings in 0..8 {
+    (members, keys) = ([], [])
+    for i, count in counts {
+      if count == 0 { continue }
+      own = key(Symbol(i), count >> halvings)
+      if keys.size < max_contexts { keys.push_unique(own) }
+      members.push(Member { symbol: Symbol(i), context: keys.find(own) else 0 })
+    }
+
+    if keys.size < max_contexts { break }
   }
 
   put_members(edit writer, members)

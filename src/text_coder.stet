@@ -4,6 +4,7 @@
 // the work is done once for a word, and not for each of its bytes.
 
 import ./bits { Corrupt, Reader, Writer }
+import ./phrases
 import ./references
 import ./spelling
 import ./tokens { max_text_size }
@@ -38,14 +39,16 @@ fn encode_blocks(words: [u8]) -> List<u8> {
   writer.put(in_blocks, 8)
   loop {
     block = rest.first_items(limit)
-    text = tokens.cut(block) else {
+    var text = tokens.cut(block) else {
       limit = block.size / 2
       continue
     }
 
     writer.put_size(block.size)
     spelling.put(edit writer, text)
-    references.put(edit writer, text)
+    (joined, counts) = phrases.join(edit text)
+    phrases.put(edit writer, joined)
+    references.put(edit writer, text, joined, counts)
     rest = rest[block.size..]
     writer.put(Int(not rest.is_empty()), 1)
     if rest.is_empty() { return writer.finish() }
@@ -54,5 +57,7 @@ fn encode_blocks(words: [u8]) -> List<u8> {
 
 fn get_block(edit reader: Reader) -> List<u8> fails Corrupt {
   size = reader.get_size(max_text_size)
-  references.get(edit reader, spelling.get(edit reader, 2 * size), size)
+  var vocabulary = spelling.get(edit reader, 2 * size)
+  phrases.get(edit reader, edit vocabulary)
+  references.get(edit reader, vocabulary, size)
 }

@@ -15,6 +15,28 @@ test "noise comes back, and hardly grows" {
   expect coded.size == noise.size + 1
 }
 
+test "a long run comes back, and takes almost nothing" {
+  run = List.filled(50_000, u8(each(0, 0x80, 0xff)))
+  coded = encode(run)
+  expect decode(coded) == run
+  expect coded.size < 100
+}
+
+test "any mix of sayings comes back" (choices: List<u8>) {
+  sayings = [
+    "Good night ",
+    "good ",
+    "night, night ",
+    "a a a ",
+    "今夜は",
+    "<i>",
+    "\n\u{1}k\n",
+    "да ",
+  ]
+  words = choices.map(choice => sayings[choice % 8]).join("").repeat(5)
+  expect decode(encode_blocks(words)) == words.bytes
+}
+
 test "a text with too many words for one block comes back" {
   words = List.filled_by(40_000, i => "{i}").join(" ")
   expect decode(encode_blocks(words)) == words.bytes
@@ -24,6 +46,7 @@ test "words are learned as well in any script" {
   vocabulary = each(
     "where are you going tonight never mind darling",
     "куда ты идёшь сегодня вечером неважно моя дорогая",
+    "今夜は どこへ 行くの 気に しないで ねえ あなた 本当に",
   )
     .words()
     .list()
@@ -43,12 +66,13 @@ test "bytes that no encoder wrote don't panic or fill the memory" (coded: List<u
 }
 
 test "a size that the words don't add up to is refused" {
-  text = try tokens.cut("to be or not to be")
-  var writer = Writer()
+  var text = try tokens.cut("to be or not to be"), writer = Writer()
   writer.put(in_blocks, 8)
   writer.put_size(each(0, 17, 19, 4_000_000_000))
   spelling.put(edit writer, text)
-  references.put(edit writer, text)
+  (joined, counts) = phrases.join(edit text)
+  phrases.put(edit writer, joined)
+  references.put(edit writer, text, joined, counts)
   writer.put(0, 1)
   expect decode(writer.finish()) fails Corrupt {}
 }
