@@ -1,13 +1,10 @@
 // Finds where short windows of a track lie in the master, from the rhythm of their cues alone.
 
-import ./matching { Span }
+import ./matching { Span, tolerance }
 import ./plan { Offset }
 
 // Enough cues that a chance match is rare, and few enough to fit inside most scenes.
 pub const window_size = 24
-
-// Two people who time the same line are seldom more milliseconds apart than this.
-const tolerance = 250
 
 // A window that has lost the master looks this many cues to each side, which is about an hour.
 const search_band = 1024

@@ -1,14 +1,19 @@
 // Decides which of a scene's cues are kept, split, merged or new, by finding the cheapest steps.
 //
-// It's an edit distance. Row i of the table is for the scene's first i cues, and column j for the
-// master's first j. Only a narrow band of each row is filled, around the master's cue that's on
-// screen at that moment, so the work grows with the number of cues and not with its square.
+// Most cues begin and end about where some of the master's do, and there the step is plain to see.
+// Between those, it's an edit distance. Row i of the table is for the stretch's first i cues, and
+// column j for the master's first j. Only a narrow band of each row is filled, around the master's
+// cue that's on screen at that moment, so the work grows with the number of cues and not with its
+// square.
 
 import ./plan { Offset, Scene, Step }
 
 // A cue's start and end. A master's have been scaled to the track's speed.
 pub data Span { start: Edge, end: Edge }
 pub type Edge = Int where -(1 << 32) < it < 1 << 32
+
+// Two people who time the same line are seldom more milliseconds apart than this.
+pub const tolerance = 250
 
 // How many columns a row has on each side of the master's cue.
 pub const narrow_band = 3
@@ -28,26 +33,122 @@ pub table base_cost(step: Step) -> Int {
 
 pub inline fn correction_cost(error: Int) -> Int { error.abs().bit_width() * 3 / 2 }
 
-// The columns `low..=high`, which are kept in the table from `at` on.
-data Row { low: Size, high: Size, at: Size }
-
 // Both lists have to be in order of their starts.
-pub fn match_scene(
-  cues: [Span],
-  master: [Span],
-  offset: Offset,
-  band: Size = narrow_band,
-) -> Scene {
+pub simd fn match_scene(cues: [Span], master: [Span], offset: Offset) -> Scene {
   // Every cue is accounted for once, and only by cues that the master has.
   tested claim result.steps.sum(step => step.own_cues) == cues.size
   tested claim result.first + result.steps.sum(step => step.master_cues) <= master.size
 
-  rows = band_rows(cues, master, offset, band)
+  var steps = List<Step>(), i = 0, j = 0, first = 0
+  steps.reserve(cues.size + cues.size / 8)
+  if cues.first() is some(cue) {
+    first = max(master.partition_point(other => other.start < cue.start - offset) - narrow_band, 0)
+    j = first
+  }
+
+  while i < cues.size {
+    run = kept_run(cues[i..], master[j..], offset)
+    steps.grow_by(run, :kept)
+    (i, j) = (i + run, j + run)
+    if i == cues.size { break }
+
+    next = catch_up(master, j, cues[i].start - offset)
+    if plain_step(cues[i..], master[next..], offset) is some(step) {
+      if next > j { steps.grow_by(next - j, :dropped) }
+      steps.push(step)
+      (i, j) = (i + step.own_cues, next + step.master_cues)
+      continue
+    }
+
+    (own_end, master_end) = next_kept(cues, master, offset, i, next)
+    ends = Ends { is_first: i == 0, is_last: own_end == cues.size }
+    found = search_band(cues[i..own_end], master[j..master_end], offset, ends)
+    steps.grow_by(found.first, :dropped)
+    steps.extend(found.steps)
+    j += found.first + found.steps.sum(step => step.master_cues)
+    i = own_end
+  }
+
+  // A scene may begin anywhere in the master.
+  skipped = steps.find_where(step => step is not :dropped) else 0
+  steps.remove_range(0, skipped)
+  Scene { offset, first: first + skipped, steps }
+}
+
+inline fn is_close(own: Edge, theirs: Edge, offset: Offset) -> Bool {
+  u64.wrap(own - offset - theirs + tolerance) <= 2 * tolerance
+}
+
+pub inline fn is_kept(cue: Span, other: Span, offset: Offset) -> Bool {
+  is_close(cue.start, other.start, offset) & is_close(cue.end, other.end, offset)
+}
+
+// Returns how many cues at the front are each close to the master's.
+inline fn kept_run(cues: [Span], master: [Span], offset: Offset) -> Size {
+  most = min(cues.size, master.size)
+  var run = 0
+  while run < most and is_kept(cues[run], master[run], offset) { run += 1 }
+  run
+}
+
+// Returns the first of the master's cues from `from` on that doesn't start well before a time.
+inline fn catch_up(master: [Span], from: Size, time: Int) -> Size {
+  var next = from
+  while next < master.size and master[next].start < time - tolerance { next += 1 }
+  next
+}
+
+// Returns the step that the first cue takes from the master's first, if that takes no search.
+inline fn plain_step(cues: [Span], master: [Span], offset: Offset) -> Step? {
+  if cues.is_empty() or master.is_empty() { return none }
+  if not is_close(cues[0].start, master[0].start, offset) { return none }
+  if is_close(cues[0].end, master[0].end, offset) { return :kept }
+
+  // An end was moved if the cues after it are in step.
+  if cues.size > 1 and master.size > 1 and is_close(cues[1].start, master[1].start, offset) {
+    return :kept
+  }
+
+  if cues.size > 1 and is_close(cues[1].end, master[0].end, offset) { return :split_in_two }
+  if master.size > 1 and is_close(cues[0].end, master[1].end, offset) { return :merged_from_two }
+  none
+}
+
+// Returns the next cue after cue i that's plainly kept, and the master's cue for it. If there's
+// none, it returns the ends of both lists.
+fn next_kept(cues: [Span], master: [Span], offset: Offset, i: Size, j: Size) -> (Size, Size) {
+  var next = j
+  for later in i + 1..cues.size {
+    next = catch_up(master, next, cues[later].start - offset)
+    if next < master.size and is_kept(cues[later], master[next], offset) { return (later, next) }
+  }
+
+  (cues.size, master.size)
+}
+
+// Whether a stretch is at an end of its scene, where the master's cues are skipped for nothing.
+data Ends { is_first: Bool = true, is_last: Bool = true }
+
+// The columns `low..=high`, which are kept in the table from `at` on.
+data Row { low: Size, high: Size, at: Size }
+
+simd fn search_band(
+  cues: [Span],
+  master: [Span],
+  offset: Offset,
+  ends: Ends,
+  band: Size = narrow_band,
+) -> Scene {
+  var rows = band_rows(cues, master, offset, band)
+  if not ends.is_last { rows[cues.size].high = master.size }
   last = rows[cues.size]
   cell_count = last.at + last.high - last.low + 1
   var costs = List.filled(cell_count, 0), choices = List.filled(cell_count, Step.new)
 
-  // Row 0 costs nothing, since a scene may begin anywhere in the master.
+  for j in rows[0].low..=rows[0].high {
+    costs[j - rows[0].low] = if ends.is_first { 0 } else { j * base_cost(:dropped) }
+  }
+
   for i in 1..=cues.size {
     row = rows[i]
     for j in row.low..=row.high {
@@ -70,6 +171,10 @@ pub fn match_scene(
       costs[row.at + j - row.low] = best
       choices[row.at + j - row.low] = choice
     }
+  }
+
+  if not ends.is_last {
+    for column, edit cost in costs[last.at..] { cost -= column * base_cost(:dropped) }
   }
 
   var steps = List<Step>(), i = cues.size

@@ -88,8 +88,7 @@ fn least_cost(cues: [Span], master: [Span]) -> Int {
   to_finish[0].min() else panic("a row is empty")
 }
 
-fn cost_with_band(cues: [Span], master: [Span], band: Size) -> Int {
-  scene = match_scene(cues, master, 0, band)
+fn cost_of(scene: Scene, cues: [Span], master: [Span]) -> Int {
   var cost = 0, i = 0, j = scene.first
   for step in scene.steps {
     cost += plain_cost(step, cues, master, i, j)
@@ -105,6 +104,7 @@ test "a full band finds the cheapest steps, and a narrow one comes within 10 bit
   (cues, master) =
     (spans(reworked(template, seed, jitter: random.new(seed).below(200))), spans(template))
   least = least_cost(cues, master)
-  expect cost_with_band(cues, master, master.size) == least
-  expect cost_with_band(cues, master, narrow_band) <= least + 10
+  expect cost_of(search_band(cues, master, 0, Ends {}, master.size), cues, master) == least
+  expect cost_of(search_band(cues, master, 0, Ends {}), cues, master) <= least + 10
+  expect cost_of(match_scene(cues, master, 0), cues, master) <= least + 10
 }
