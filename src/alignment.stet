@@ -4,8 +4,9 @@
 
 import ./anchors
 import ./cue { Cue }
+import ./master { Master, Scaled, scale }
 import ./matching { Span, correction_cost }
-import ./plan { Offset, Plan, Ratio, Scene, Step, same_speed }
+import ./plan { Offset, Plan, Scene, Step, same_speed }
 import ./speed
 
 // In the same rough bits as a step's cost.
@@ -19,51 +20,43 @@ const luck = 2
 const loose_fit = 22
 const least_evidence = 24
 
-// A scene begins at this cue of the track.
-data Cut { at: Size, offset: Offset }
+// Once cues have fit this much better than that, the rest of them aren't looked at.
+const enough_fit = 128
 
-// The scenes that a ratio leads to, before their cues are matched.
-data Sketch { ratio: Ratio, master: List<Span>, cuts: List<Cut>, cost: Int }
+// A scene begins at this cue of the track. Its offset is exact if most cues of a window had it.
+data Cut { at: Size, offset: Offset, is_exact: Bool }
 
-// Both lists have to be in order of their starts.
-pub fn align(track: [Cue], master: [Cue]) -> Plan {
+// The track has to be in order of its starts.
+pub fn align(track: [Cue], master: Master) -> Plan {
   tested claim result.own_cues(_ => true) == track.size
 
-  if master.is_empty() {
+  if master.cues.is_empty() {
     return Plan {
       ratio: same_speed,
       scenes: [Scene { offset: 0, first: 0, steps: List.filled(track.size, :new) }],
     }
   }
 
-  cues = speed.scale(track, same_speed)
-  sketches = speed.likely_ratios(cues, master).map(ratio => sketch(cues, master, ratio))
-  best = sketches.min_by(candidate => candidate.cost) else panic("no ratio is close to itself")
-  scenes = List.filled_by(
-    best.cuts.size,
-    i => plan_scene(scene_cues(cues, best.cuts, i), best.master, best.cuts[i].offset),
-  )
-  Plan { ratio: best.ratio, scenes }
-}
+  cues = scale(track, same_speed)
+  ratio =
+    speed.find_ratio(cues, master, (part, spans, offset) => misfits(part, spans, offset).sum())
+  scenes = master.at_speed(ratio, scaled => {
+    cuts = find_cuts(cues, scaled)
+    List.filled_by(
+      cuts.size,
+      i => plan_scene(scene_cues(cues, cuts, i), scaled.spans, cuts[i].offset),
+    )
+  })
 
-// A ratio that's slightly wrong shows up here, as drift that takes more scenes and corrections.
-fn sketch(cues: [Span], master: [Cue], ratio: Ratio) -> Sketch {
-  scaled = speed.scale(master, ratio)
-  cuts = find_cuts(cues, scaled)
-  var cost = scene_cost * cuts.size
-  for i, cut in cuts {
-    cost += misfits(scene_cues(cues, cuts, i), scaled, cut.offset).sum()
-  }
-
-  Sketch { ratio, master: scaled, cuts, cost }
+  Plan { ratio, scenes }
 }
 
 // The cues of an inserted scene lie at one end of the scene beside it. Each would find some cue of
 // the master to lean on, but its corrections would cost more than its own times do.
 fn plan_scene(cues: [Span], master: [Span], offset: Offset) -> Scene {
-  costs = misfits(cues, master, offset)
-  to = cues.size - unrelated_run(costs.reversed())
-  from = unrelated_run(costs[..to])
+  to = cues.size
+    - unrelated_run(cues.size, count => misfits(cues.last_items(count), master, offset).reversed())
+  from = unrelated_run(to, count => misfits(cues[..count], master, offset))
   scene = matching.match_scene(cues[from..to], master, offset)
   Scene {
     ..scene,
@@ -71,15 +64,20 @@ fn plan_scene(cues: [Span], master: [Span], offset: Offset) -> Scene {
   }
 }
 
-// Returns how many cues at the front fit the master no better than chance would have them.
-fn unrelated_run(costs: [Int]) -> Size {
-  var longest = 0, most = least_evidence, evidence = 0
-  for i, cost in costs {
-    evidence += cost - loose_fit
-    if evidence > most { (longest, most) = (i + 1, evidence) }
-  }
+// Returns how many of the cues at one end fit the master no better than chance would have them.
+// `costs(count)` gives the misfits of that many, from the end inward.
+inline fn unrelated_run(size: Size, costs: fn(Size) -> List<Int>) -> Size {
+  var count = min(16, size)
+  loop {
+    var longest = 0, most = least_evidence, evidence = 0
+    for i, cost in costs(count) {
+      evidence += cost - loose_fit
+      if evidence > most { (longest, most) = (i + 1, evidence) }
+    }
 
-  longest
+    if count == size or evidence < most - enough_fit { return longest }
+    count = min(4 * count, size)
+  }
 }
 
 fn scene_cues(cues: [Span], cuts: [Cut], scene: Size) -> [Span] {
@@ -90,25 +88,32 @@ fn scene_cues(cues: [Span], cuts: [Cut], scene: Size) -> [Span] {
 
 // An anchor with a new offset only starts a scene if that saves more than a scene costs. So one
 // frame is enough in a track that copies the master exactly, while a loosely timed one can wander.
-fn find_cuts(cues: [Span], master: [Span]) -> List<Cut> {
-  found = anchors.find(cues, master)
-  var cuts = List<Cut>(), current = Cut { at: 0, offset: found.first()?.offset else 0 }
-  for i in 1..found.size {
-    anchor = found[i]
-    if anchor.offset == current.offset { continue }
+fn find_cuts(cues: [Span], scaled: Scaled) -> List<Cut> {
+  (found, master) = (anchors.find(cues, scaled), scaled.spans)
+  var cuts = List<Cut>()
+  var current = Cut { at: 0, offset: found.first()?.fit.offset else 0, is_exact: false }
+  for i, anchor in found {
+    fit = anchor.fit
+    if fit.offset == current.offset and fit.spread == 0 { current.is_exact = true }
+
+    // A change that's within the window's own spread is just chance.
+    if 2 * (fit.offset - current.offset).abs() <= fit.spread + 1 { continue }
     from = max(current.at, found[i - 1].from)
     at = from
-      + (best_change(cues[from..anchor.to], master, current.offset, anchor.offset) else continue)
+      + (best_change(cues[from..anchor.to], master, current.offset, fit.offset) else continue)
     if at > current.at { cuts.push(current) }
-    current = Cut { at, offset: anchor.offset }
+    current = Cut { at, offset: fit.offset, is_exact: fit.spread == 0 }
   }
 
   cuts.push(current)
 
-  // A whole scene gives a better offset than its first window did, and that may be its neighbor's.
-  var refined = List.filled_by(cuts.size, i => Cut {
-    at: cuts[i].at,
-    offset: anchors.measure(scene_cues(cues, cuts, i), master, cuts[i].offset).offset,
+  // A whole scene gives a better offset than a loose window did, and that may be its neighbor's.
+  var refined = List.filled_by(cuts.size, i => {
+    if cuts[i].is_exact { return cuts[i] }
+    Cut {
+      ..cuts[i],
+      offset: anchors.measure(scene_cues(cues, cuts, i), master, cuts[i].offset).offset,
+    }
   })
 
   refined.dedup_by(cut => cut.offset)
@@ -128,8 +133,9 @@ fn best_change(cues: [Span], master: [Span], earlier: Offset, later: Offset) -> 
 }
 
 // Estimates what each cue would cost at an offset, as a kept cue or a new one.
-fn misfits(cues: [Span], master: [Span], offset: Offset) -> List<Int> {
+simd fn misfits(cues: [Span], master: [Span], offset: Offset) -> List<Int> {
   var costs = List<Int>()
+  costs.reserve(cues.size)
   anchors.each_nearest(cues, master, offset, (cue, nearest) => {
     kept = correction_cost(cue.start - offset - nearest.start)
       + correction_cost(cue.end - offset - nearest.end)

@@ -1,5 +1,7 @@
 import ./samples { dialogue, retimed, reworked }
 
+fn plan_for(track: [Cue], master: [Cue]) -> Plan { align(track, Master.of(master)) }
+
 // Each scene's offset, and how many of the track's cues it has.
 fn outline(plan: Plan) -> List<(Int, Int)> {
   plan.scenes.map(scene => (Int(scene.offset), scene.steps.sum(step => step.own_cues)))
@@ -10,7 +12,7 @@ fn kept(plan: Plan) -> Int { plan.own_cues(step => step is :kept) }
 test "a constant offset is found, from one millisecond to ten hours" {
   offset = each(0, 1, -29_000, 3_600_000, 36_000_000)
   master = dialogue(1, 200)
-  found = align(retimed(master, time => time + offset), master)
+  found = plan_for(retimed(master, time => time + offset), master)
   expect outline(found) == [(offset, 200)] and kept(found) == 200
 }
 
@@ -19,7 +21,7 @@ test "an inserted scene's cues are new, and the rest are kept" {
   master = dialogue(2, 200)
   inserted = retimed(dialogue(3, 40), time => time + master[at - 1].end)
   length = inserted[39].end + 1500 - master[at - 1].end
-  found = align(master[..at] + inserted + retimed(master[at..], time => time + length), master)
+  found = plan_for(master[..at] + inserted + retimed(master[at..], time => time + length), master)
   expect found.scenes.map(scene => Int(scene.offset)) == [0, length]
   expect found.scenes[0].steps[..at + 39] == List.filled(at, Step.kept) + List.filled(39, Step.new)
 
@@ -30,14 +32,14 @@ test "an inserted scene's cues are new, and the rest are kept" {
 test "a scene that was cut is jumped over" {
   master = dialogue(4, 300)
   length = master[200].start - master[100].start
-  found = align(master[..100] + retimed(master[200..], time => time - length), master)
+  found = plan_for(master[..100] + retimed(master[200..], time => time - length), master)
   expect outline(found) == [(0, 100), (-length, 100)] and kept(found) == 200
 }
 
 test "scenes that changed places are both found" {
   master = dialogue(5, 200)
   (half, whole) = (master[99].end, master[199].end)
-  found = align(
+  found = plan_for(
     retimed(master[100..], time => time - half)
       + retimed(master[..100], time => time + whole - half),
     master,
@@ -47,7 +49,7 @@ test "scenes that changed places are both found" {
 
 test "a slip of one frame starts a scene" {
   master = dialogue(6, 200)
-  found = align(master[..77] + retimed(master[77..], time => time + 40), master)
+  found = plan_for(master[..77] + retimed(master[77..], time => time + 40), master)
   expect outline(found) == [(0, 77), (40, 123)]
 }
 
@@ -55,7 +57,7 @@ test "a loosely timed track has just the scenes that it really has" (seed: u8) {
   master = dialogue(seed, 240)
   shifted =
     retimed(master[..120], time => time + 7000) + retimed(master[120..], time => time + 95_000)
-  found = outline(align(reworked(shifted, seed, jitter: 150), master))
+  found = outline(plan_for(reworked(shifted, seed, jitter: 150), master))
   expect found.size == 2
   expect (found[0].0 - 7000).abs() < 60 and (found[1].0 - 95_000).abs() < 60
 }
@@ -67,7 +69,7 @@ test "every change of frame rate is found, along with an offset and an inserted 
   converted = retimed(master, time => (time * from + to / 2) / to)
   track =
     retimed(converted[..70], time => time + 2500) + retimed(converted[70..], time => time + 64_000)
-  found = align(track, master)
+  found = plan_for(track, master)
   expect found.ratio.numerator * to == found.ratio.denominator * from
   expect outline(found) == [(2500, 70), (64_000, 90)] and kept(found) == 160
 }
@@ -76,18 +78,18 @@ test "a loosely timed track's ratio is told from its near neighbors" (seed: u8) 
   ratio = speed.ratios[seed % 17]
   master = dialogue(seed, 400)
   track = reworked(retimed(master, time => ratio.scale(time) + 900), seed, jitter: 150)
-  expect align(track, master).ratio == ratio
+  expect plan_for(track, master).ratio == ratio
 }
 
 test "a track with only the forced cues is aligned too" {
   master = dialogue(8, 1200)
   track = retimed(List.filled_by(30, i => master[40 * i]), time => (time * 960 + 500) / 1001 + 800)
-  found = align(track, master)
-  expect found.ratio == Ratio { numerator: 960, denominator: 1001 }
+  found = plan_for(track, master)
+  expect found.ratio == plan.Ratio { numerator: 960, denominator: 1001 }
   expect outline(found) == [(800, 30)] and kept(found) == 30
 }
 
 test "any cues get a plan" (track: List<Cue>, master: List<Cue>) {
-  found = align(track.sorted_by(cue => cue.start), master.sorted_by(cue => cue.start))
+  found = plan_for(track.sorted_by(cue => cue.start), master.sorted_by(cue => cue.start))
   expect found.own_cues(_ => true) == track.size
 }

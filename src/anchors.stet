@@ -1,97 +1,173 @@
 // Finds where short windows of a track lie in the master, from the rhythm of their cues alone.
 
+import masks
+import sorted/numbers as sorting
+import ./master { Beat, Scaled, beat, beats_at_once }
 import ./matching { Span, tolerance }
 import ./plan { Offset }
 
 // Enough cues that a chance match is rare, and few enough to fit inside most scenes.
 pub const window_size = 24
 
-// A window that has lost the master looks this many cues to each side, which is about an hour.
-const search_band = 1024
+// A window that has lost the master looks this many cues to each side. That's first a few minutes,
+// and then about an hour.
+const near_band = 60
+const wide_band = 1024
 
-// Votes are counted in bins of 128 ms. Offsets that are 140 minutes apart share a bin.
+// Votes are counted in bins of 128 ms. Offsets that are 35 minutes apart share a bin in the near
+// band, and 140 minutes in the wide one.
 const bin_bits = 7
-const bin_count = 1 << 16
+const near_bins = 1 << 14
+const wide_bins = 1 << 16
 
-// How many cues have both times within the tolerance, and the offset that's typical of them.
-pub data Fit { offset: Offset, matches: Size }
+// How many cues have both times within the tolerance, and the offset that's typical of them. The
+// middle half of their own offsets are within `spread` of each other.
+pub data Fit { offset: Offset, matches: Size, spread: Size }
 
-// The window of cues `from..to` follows the master at this offset.
-pub data Anchor { from: Size, to: Size, offset: Offset }
+pub fn Fit.holds_for(self, cue_count: Size) -> Bool { 2 * @matches > cue_count }
 
-// Here and below, both lists have to be in order of their starts, and the master can't be empty.
-pub fn find(cues: [Span], master: [Span]) -> List<Anchor> {
+// The window of cues `from..to` follows the master like this.
+pub data Anchor { from: Size, to: Size, fit: Fit }
+
+// Here and below, the cues have to be in order of their starts, and the master can't be empty.
+pub fn find(cues: [Span], scaled: Scaled) -> List<Anchor> {
   var anchors = List<Anchor>()
   for start in 0..cues.size by window_size {
     // The last window reaches back, so that it's as long as the others.
     to = min(start + window_size, cues.size)
     from = max(to - window_size, 0)
-    fit = locate(cues, from, to, master, anchors.last()?.offset)
-    if 3 * fit.matches >= to - from { anchors.push(Anchor { from, to, offset: fit.offset }) }
+    fit = locate(cues, from, to, scaled, anchors.last()?.fit.offset)
+    if 3 * fit.matches >= to - from { anchors.push(Anchor { from, to, fit }) }
   }
 
   anchors
 }
 
 // Tries the last offset that worked, and only searches if that doesn't fit.
-pub fn locate(cues: [Span], from: Size, to: Size, master: [Span], last_offset: Offset?) -> Fit {
+pub fn locate(cues: [Span], from: Size, to: Size, scaled: Scaled, last_offset: Offset?) -> Fit {
   window = cues[from..to]
-  held = measure(window, master, last_offset else 0)
-  if 2 * held.matches > window.size { return held }
+  near = locate_near(window, scaled, last_offset else 0)
+  if near.holds_for(window.size) { return near }
 
-  voted = vote(window, master, i => match last_offset {
-    some(offset) => master.partition_point(other => other.start < window[i].start - offset)
-    none => (from + i) * master.size / cues.size
-  })
+  centers = match last_offset {
+    some(offset) => places_of(window, scaled.spans, offset)
+    none => List.filled_by(window.size, i => (from + i) * scaled.spans.size / cues.size)
+  }
 
-  found = measure(window, master, voted)
-  if found.matches > held.matches { found } else { held }
+  better(near, measure(window, scaled.spans, vote(window, scaled, centers, wide_band, wide_bins)))
+}
+
+pub fn locate_near(window: [Span], scaled: Scaled, offset: Offset) -> Fit {
+  held = measure(window, scaled.spans, offset)
+  if held.holds_for(window.size) { return held }
+  voted = vote(window, scaled, places_of(window, scaled.spans, offset), near_band, near_bins)
+  better(held, measure(window, scaled.spans, voted))
+}
+
+fn better(first: Fit, second: Fit) -> Fit {
+  if second.matches > first.matches { second } else { first }
+}
+
+// Returns where each cue would stand among the master's.
+fn places_of(window: [Span], spans: [Span], offset: Offset) -> List<Int> {
+  window.map(cue => spans.partition_point(other => other.start < cue.start - offset))
 }
 
 // The median is exact when most of the cues were copied from the master.
-pub fn measure(cues: [Span], master: [Span], offset: Offset) -> Fit {
-  var offsets = List<Int>()
-  each_nearest(cues, master, offset, (cue, nearest) => {
-    error = max((cue.start - offset - nearest.start).abs(), (cue.end - offset - nearest.end).abs())
-    if error <= tolerance { offsets.push(cue.start - nearest.start) }
+pub simd fn measure(cues: [Span], spans: [Span], offset: Offset) -> Fit {
+  var errors = List.filled(cues.size + 1, 0), matches = 0, exact = 0
+  each_nearest(cues, spans, offset, (cue, nearest) => {
+    error = cue.start - offset - nearest.start
+    is_match = matching.is_kept(cue, nearest, offset)
+    errors[matches] = error
+    matches +%= Int(is_match)
+    exact +%= Int(is_match & (error == 0))
   })
 
-  offsets.sort()
-  Fit { offset: offsets.get(offsets.size / 2) else offset, matches: offsets.size }
-}
-
-// Passes each cue to `visit`, with the master's cue that starts nearest to it.
-pub inline fn each_nearest(cues: [Span], master: [Span], offset: Offset, visit: fn(Span, Span)) {
-  require not master.is_empty()
-
-  first = cues.first() else return
-  var after = master.partition_point(other => other.start < first.start - offset)
-  for cue in cues {
-    start = cue.start - offset
-    while after < master.size and master[after].start < start { after += 1 }
-    (early, late) = (master[max(after - 1, 0)], master[min(after, master.size - 1)])
-    visit(cue, if start - early.start < late.start - start { early } else { late })
+  if 4 * exact >= 3 * matches { return Fit { offset, matches, spread: 0 } }
+  sorting.sort_ints(edit errors[..matches])
+  Fit {
+    offset: offset + errors[matches / 2],
+    matches,
+    spread: errors[3 * matches / 4] - errors[matches / 4],
   }
 }
 
-// Each pair of cues that last about as long votes for the offset that would line them up.
-// `expected(i)` is the position in the master to search around for cue i.
-fn vote(window: [Span], master: [Span], expected: fn(Int) -> Int) -> Offset {
-  var bins = List.filled(bin_count, u16(0)), winner = 0, most = u16(0)
-  for i, cue in window {
-    center = expected(i)
-    for other in master[max(center - search_band, 0)..min(center + search_band, master.size)] {
-      if (cue.end - cue.start - (other.end - other.start)).abs() > tolerance { continue }
+// Passes each cue to `visit`, with the master's cue that starts nearest to it.
+pub inline fn each_nearest(cues: [Span], spans: [Span], offset: Offset, visit: fn(Span, Span)) {
+  require not spans.is_empty()
 
-      // The neighboring bins count too, so that a bin's edge can't divide the true offset's votes.
-      offset = cue.start - other.start
-      for side in -1..=1 {
-        edit votes = bins[((offset >> bin_bits) + side) & (bin_count - 1)]
-        votes += 1
-        if votes > most { (winner, most) = (offset + side * (1 << bin_bits), votes) }
+  first = cues.first() else return
+  var after = spans.partition_point(other => other.start < first.start - offset)
+  for cue in cues {
+    start = cue.start - offset
+
+    // It usually moves by up to three cues, and a branch on how many would be mispredicted.
+    if after + 3 <= spans.size {
+      ahead = spans[after..after + 3]
+      after += Int(ahead[0].start < start)
+        + Int(ahead[1].start < start)
+        + Int(ahead[2].start < start)
+    }
+
+    while after < spans.size and spans[after].start < start { after += 1 }
+    (early, late) = (max(after - 1, 0), min(after, spans.size - 1))
+    visit(
+      cue,
+      spans[late - Int(start - spans[early].start < spans[late].start - start) * (late - early)],
+    )
+  }
+}
+
+// Each pair of cues with about the same beats votes for the offset that would line them up. Cue i
+// looks around the master's cue `centers[i]`.
+simd fn vote(
+  window: [Span],
+  scaled: Scaled,
+  centers: [Int],
+  band: Size,
+  bin_count: Size,
+) -> Offset {
+  (spans, ratio) = (scaled.spans, scaled.ratio)
+
+  // Where a track skips most of the master's cues, the time until its next one says nothing.
+  time_taken = (window.last()?.start else 0) - (window.first()?.start else 0)
+  is_sparse =
+    time_taken * spans.size > 2 * window.size * (spans[spans.size - 1].start - spans[0].start)
+
+  var bins = List.filled(bin_count, u8(0)), winner = 0, most = u8(0)
+  for i, cue in window {
+    duration = beat((cue.end - cue.start) * ratio.denominator / ratio.numerator)
+    next = window.get(i + 1)?.start else cue.start
+    interval = beat((next - cue.start) * ratio.denominator / ratio.numerator)
+    end = min(centers[i] + band, spans.size)
+    for at in max(centers[i] - band, 0)..end by beats_at_once {
+      var alike = close_beats(scaled.master.durations[at..at + beats_at_once], duration)
+      if not is_sparse and i + 1 < window.size {
+        alike &= close_beats(scaled.master.intervals[at..at + beats_at_once], interval)
+      }
+
+      alike &= u64.max_value() >> max(at + beats_at_once - end, 0)
+      while alike != 0 {
+        offset = cue.start - spans[at + masks.first_set_bit(alike)].start
+        alike = masks.clear_first_set_bit(alike)
+
+        // The neighboring bins count too, so that a bin's edge can't divide the true offset's
+        // votes.
+        for side in -1..=1 {
+          edit votes = bins[((offset >> bin_bits) + side) & (bin_count - 1)]
+          votes = votes.saturating_add(1)
+          if votes > most { (winner, most) = (offset + side * (1 << bin_bits), votes) }
+        }
       }
     }
   }
 
   winner
+}
+
+inline fn close_beats(beats: [Beat], own: Beat) -> u64 {
+  require beats.size == beats_at_once
+
+  masks.bitmask_x64(k => max(beats[k], own) - min(beats[k], own) <= beat(tolerance) + 1)
 }

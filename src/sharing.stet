@@ -8,6 +8,7 @@ import ./edges { Edges }
 import ./grid
 import ./independent
 import ./leaning
+import ./master { Master }
 import ./timeline { Timeline }
 
 pub data Coded { storage: Storage, bytes: List<u8> }
@@ -38,9 +39,10 @@ spec fn is_no_worse(coded: Coded, alone: [u8]) -> Bool {
 fn total_size(film: [Coded]) -> Int { film.sum(coded => coded.bytes.size) }
 
 fn encode_around(master: Size, tracks: [Timeline], alone: [List<u8>]) -> List<Coded> {
+  ready = Master.of(tracks[master].cues)
   parallel.filled_by(tracks.size, i => {
     if i == master { return Coded { storage: :master, bytes: alone[i] } }
-    smaller_of(alone[i], encode_leaning(tracks[i], tracks[master].cues))
+    smaller_of(alone[i], encode_leaning(tracks[i], ready))
   })
 }
 
@@ -56,9 +58,9 @@ fn encode_alone(track: Timeline) -> List<u8> {
   on_best_grid(track, on => independent.encode(track, on))
 }
 
-fn encode_leaning(track: Timeline, master: [Cue]) -> List<u8> {
+fn encode_leaning(track: Timeline, master: Master) -> List<u8> {
   plan = alignment.align(track.cues, master)
-  on_best_grid(track, on => leaning.encode(track, on, plan, master))
+  on_best_grid(track, on => leaning.encode(track, on, plan, master.cues))
 }
 
 // A grid can lose, as when the times that are off it were copied from the master.

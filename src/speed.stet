@@ -1,10 +1,10 @@
-// Finds the frame rate ratios that could lie between a track and the master.
+// Finds the frame rate ratio between a track and the master.
 
-import ./anchors { window_size }
-import ./cue { Cue }
+import ./anchors { Fit, window_size }
 import ./grid { Rate }
-import ./matching { Span }
-import ./plan { Ratio, same_speed }
+import ./master { Master }
+import ./matching { Span, tolerance }
+import ./plan { Offset, Ratio, same_speed }
 
 const frame_rates: List<Rate> = [:fps_23_976, :fps_24, :fps_25, :fps_29_97, :fps_30]
 
@@ -14,29 +14,86 @@ pub const ratios: List<Ratio> = list_ratios()
 // How many windows of a track each ratio is tried on.
 const probe_count = 5
 
-pub fn scale(cues: [Cue], ratio: Ratio) -> List<Span> {
-  cues.map(cue => Span { start: ratio.scale(cue.start), end: ratio.scale(cue.end) })
+// A window is too short to tell 23.976 frames a second from 24. Ratios within this many millionths
+// are compared on the cues around it, this many to each side.
+const near = 3000
+const excerpt_reach = 72
+
+// A window, beginning at cue `from`, and how it fits at a ratio.
+data Probe { ratio: Ratio, from: Size, fit: Fit }
+
+// `misfit(cues, master, offset)` estimates what some cues cost.
+pub inline fn find_ratio(
+  cues: [Span],
+  master: Master,
+  misfit: fn([Span], [Span], Offset) -> Int,
+) -> Ratio {
+  probe = best_probe(cues, master)
+  size = min(window_size, cues.size)
+  if probe.fit.holds_for(window_size) and probe.fit.spread == 0 { return probe.ratio }
+
+  excerpt =
+    cues[max(probe.from - excerpt_reach, 0)..min(probe.from + size + excerpt_reach, cues.size)]
+  close = ratios.filter(ratio => (in_millionths(ratio) - in_millionths(probe.ratio)).abs() < near)
+  best = close.min_by(ratio => master.at_speed(ratio, scaled => {
+    // This is the offset that keeps the window where it was found.
+    time = cues.get(probe.from + size / 2)?.start else 0
+    drift = (time - probe.fit.offset) * (in_millionths(ratio) - in_millionths(probe.ratio))
+    guess = Offset.of(probe.fit.offset - drift / in_millionths(probe.ratio)) else probe.fit.offset
+    misfit(excerpt, scaled.spans, anchors.measure(excerpt, scaled.spans, guess).offset)
+  }))
+
+  best else panic("no ratio is close to itself")
 }
 
-// Returns the ratio that fits a few windows best. A window is too short to tell 23.976 frames a
-// second from 24, so it also returns the ratios that are as close as that.
-pub fn likely_ratios(cues: [Span], master: [Cue]) -> List<Ratio> {
+// Returns the first window that fits at some ratio, or else the best of the ratio that fits most.
+fn best_probe(cues: [Span], master: Master) -> Probe {
   size = min(window_size, cues.size)
-  probes = min(probe_count, cues.size.ceil_div(window_size))
-  var best = same_speed, most = 0
-  for ratio in ratios {
-    scaled = scale(master, ratio)
-    var matches = 0
-    for probe in 0..probes {
-      from = (cues.size - size) * (2 * probe + 1) / (2 * probes)
-      matches += anchors.locate(cues, from, from + size, scaled, none).matches
-    }
+  count = min(probe_count, cues.size.ceil_div(window_size))
+  froms = List.filled_by(count, probe => Size((cues.size - size) * (2 * probe + 1) / (2 * count)))
 
-    if matches > most { (best, most) = (ratio, matches) }
-    if 2 * matches > probes * size { break }
+  // Most tracks are within a few minutes of the master, where looking takes little time.
+  for from in froms.first_items(2) {
+    window = cues[from..from + size]
+    for ratio in distinct_over(window) {
+      fit = master.at_speed(ratio, scaled => anchors.locate_near(window, scaled, 0))
+      if fit.holds_for(size) { return Probe { ratio, from, fit } }
+    }
   }
 
-  ratios.filter(ratio => (in_millionths(ratio) - in_millionths(best)).abs() < 3000)
+  var best = Probe { ratio: same_speed, from: 0, fit: Fit { offset: 0, matches: 0, spread: 0 } }
+  var most = 0
+  for ratio in ratios {
+    probes = master.at_speed(ratio, scaled => froms.map(from => Probe {
+      ratio,
+      from,
+      fit: anchors.locate(cues, from, from + size, scaled, none),
+    }))
+
+    matches = probes.sum(probe => probe.fit.matches)
+    if matches > most {
+      (best, most) = (probes.max_by(probe => probe.fit.matches) else best, matches)
+    }
+
+    if 2 * matches > count * size { break }
+  }
+
+  best
+}
+
+// Leaves out each ratio that an earlier one would drift from too little to lose the window.
+fn distinct_over(window: [Span]) -> List<Ratio> {
+  time_taken = (window.last()?.start else 0) - (window.first()?.start else 0)
+  var distinct = List<Ratio>(), kept = List<Int>()
+  for ratio in ratios {
+    own = in_millionths(ratio)
+    gaps = kept.map(other => (own - other).abs())
+    if gaps.any(gap => gap < near and gap * time_taken < tolerance * 1_000_000) { continue }
+    distinct.push(ratio)
+    kept.push(own)
+  }
+
+  distinct
 }
 
 fn in_millionths(ratio: Ratio) -> Int { 1_000_000 * ratio.numerator / ratio.denominator }
