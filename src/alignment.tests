@@ -1,3 +1,4 @@
+import ./plan { Ratio }
 import ./samples { dialogue, retimed, reworked }
 
 fn plan_for(track: [Cue], master: [Cue]) -> Plan { align(track, Master.of(master)) }
@@ -85,7 +86,7 @@ test "a track with only the forced cues is aligned too" {
   master = dialogue(8, 1200)
   track = retimed(List.filled_by(30, i => master[40 * i]), time => (time * 960 + 500) / 1001 + 800)
   found = plan_for(track, master)
-  expect found.ratio == plan.Ratio { numerator: 960, denominator: 1001 }
+  expect found.ratio == Ratio { numerator: 960, denominator: 1001 }
   expect outline(found) == [(800, 30)] and kept(found) == 30
 }
 

@@ -2,6 +2,7 @@
 // five bits on every time, and hides the rounding that a change of frame rate leaves.
 
 import ./cue { Cue }
+import ./divisor { Divisor }
 
 // `ticks` ticks last `millis` milliseconds. The coarsest comes first.
 pub table Rate | millis: Int | ticks: Int {
@@ -22,11 +23,17 @@ pub type Phase = Int where 0 <= it <= 1000
 // Every time is on this grid.
 pub const finest = Grid { rate: :milliseconds, phase: 0 }
 
+// A grid is found from this many cues, spread over the track.
+const sample_size = 192
+
 // Returns the coarsest grid that most of the times are on.
 pub fn detect(cues: [Cue]) -> Grid {
+  count = min(cues.size, sample_size)
+  step = (cues.size << 16) / max(count, 1)
+  sample = List.filled_by(count, i => cues[(i * step) >> 16])
   for rate in Rate.all {
-    (phase, hits) = best_phase(rate, cues)
-    if hits > cues.size { return Grid { rate, phase } }
+    (phase, hits) = best_phase(rate, sample)
+    if hits > sample.size { return Grid { rate, phase } }
   }
 
   finest
@@ -34,16 +41,18 @@ pub fn detect(cues: [Cue]) -> Grid {
 
 // Returns the phase that puts the most times on a tick, and how many that is.
 fn best_phase(rate: Rate, cues: [Cue]) -> (Phase, Int) {
-  var counts = List.filled(rate.millis, 0)
+  (millis, ticks, by_millis) = (rate.millis, rate.ticks, Divisor(rate.millis))
+  var counts = List.filled(millis, u16(0))
   for cue in cues {
-    for time in [cue.start, cue.end] { counts[time * rate.ticks % rate.millis] += 1 }
+    for time in [cue.start, cue.end] {
+      counts[time * ticks - by_millis.divide(time * ticks) * millis] += 1
+    }
   }
 
   // A time is on a tick if its remainder is the phase, or less than `ticks` below it.
-  var best = 0, best_hits = 0
-  for phase in 0..rate.millis {
-    var hits = 0
-    for below in 0..rate.ticks { hits += counts[(phase - below + rate.millis) % rate.millis] }
+  var best = 0, best_hits = 0, hits = counts[millis - ticks..].sum(count => Int(count))
+  for phase in 0..millis {
+    hits += Int(counts[phase]) - counts[phase - ticks + if phase < ticks { millis } else { 0 }]
     if hits > best_hits { (best, best_hits) = (phase, hits) }
   }
 

@@ -19,6 +19,19 @@ pub fn encode(timeline: Timeline, measured: Edges) -> List<u8> {
   measured.finish(writer, timeline)
 }
 
+// Returns true if `encode` needs more bytes than this on any grid, which is quicker to tell than
+// how many it needs. No tick is as long as 43 ms, so a duration has at least as many digits in
+// ticks.
+pub simd fn surely_exceeds(cues: [Cue], size: Size) -> Bool {
+  var bit_count = 0
+  for cue in cues {
+    bit_count += numbers.plain_digits((cue.end - cue.start).abs() / 43)
+    if bit_count > 8 * size { return true }
+  }
+
+  false
+}
+
 pub fn decode(coded: [u8]) -> Timeline fails Corrupt {
   var reader = Reader(coded)
   grid = edges.get_grid(edit reader)

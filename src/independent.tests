@@ -22,3 +22,13 @@ test "coded timings that are cut short or run on are refused" {
   expect decode(coded[..coded.size / 2]) fails Corrupt {}
   expect decode(concat([coded, [0]])) fails Corrupt {}
 }
+
+test "a size that's surely exceeded is exceeded" (cues: List<Cue>, on: Grid) {
+  expect not surely_exceeds(cues, encoded(cues, on).size)
+}
+
+test "so it is when the digits of durations are all that there is to code" (on: Grid, power: u8) {
+  duration = 43 << (power % 12)
+  cues = List.filled_by(500, i => Cue { start: duration * i, end: duration * (i + 1) })
+  expect not surely_exceeds(cues, encoded(cues, on).size)
+}

@@ -1,6 +1,9 @@
 import ./samples { dialogue, retimed, reworked }
+import ./cue { Cue }
 
 fn timelines(tracks: [List<Cue>]) -> List<Timeline> { tracks.map(cues => Timeline.of(cues)) }
+
+fn total_size(film: [Coded]) -> Int { film.sum(coded => coded.bytes.size) }
 
 test "the template is selected as the master, wherever it stands" {
   at = each(0, 3, 7)
@@ -18,8 +21,7 @@ test "the master is within a twentieth of the best that trying every track finds
   template = dialogue(seed, 100)
   tracks =
     timelines(List.filled_by(6, i => reworked(template, seed + 256 * i, jitter: 30 * (i % 3))))
-  alone = tracks.map(track => encode_alone(track))
-  best = List.filled_by(6, master => total_size(encode_around(master, tracks, alone))).min()
+  best = List.filled_by(6, master => total_size(encode_around(master, tracks))).min()
   expect 20 * total_size(encode(tracks)) <= 21 * (try best)
 }
 
@@ -44,4 +46,11 @@ test "a film has one master, and each track decodes from it" (tracks: List<List<
 
     expect timeline.in_file_order() == tracks[i]
   }
+}
+
+test "so it is among long tracks, of which only some are looked at" {
+  template = dialogue(3, 600)
+  var tracks = List.filled_by(11, seed => reworked(template, seed, jitter: 20 * (seed % 4)))
+  tracks.insert(9, template)
+  expect select_master(timelines(tracks)) == 9
 }
