@@ -4,6 +4,7 @@
 // mark says how they were spelled. Whatever isn't recognized simply stays among the words, so any
 // file comes back exactly, even if it isn't subtitles.
 
+import masks
 import ./cue { Cue, Time }
 
 // A mark is this byte, and then either a Layout or `literal_escape`.
@@ -11,7 +12,15 @@ const escape = u8(1)
 const literal_escape = u8(0xff)
 
 const arrow = " --> "
+const arrow_bytes = arrow.bytes.load_le64_padded()
+const zero_clock = "00:00:00".bytes.load_le64_padded()
 const max_number_digits = 9
+
+// The numbers up to this one are written and compared as one u64.
+const quick_numbers = 999_999
+
+// The most that a cue's number and times can take.
+const max_cue_size = 41
 
 // The cues are in the file's order, and the words have a mark for each.
 pub data Subtitles { cues: List<Cue>, words: List<u8> }
@@ -36,66 +45,177 @@ data Layout { numbering: Numbering, start: Spelling, end: Spelling }
 
 data Timestamp { time: Time, spelling: Spelling, size: Size }
 
-pub fn separate(file: [u8]) -> Subtitles {
-  var cues = List<Cue>(), words = List<u8>()
-  var copied = 0, line = 0, number: CueNumber = 0
-  while line < file.size {
-    if read_times(file[line..]) is some((start, end)) {
-      (numbering, number_size) = find_numbering(file[copied..line], number + 1)
-      put_escaped(file[copied..line - number_size], edit words)
-      layout = Layout { numbering, start: start.spelling, end: end.spelling }
-      words.extend([escape, layout.to_byte()])
-      cues.push(Cue { start: start.time, end: end.time })
-      number = last_line_number(file[..line]) else number
-      copied = line + start.size + arrow.size + end.size
-    }
+// Text is searched and copied this many bytes at once, which is more than most cues have.
+const window = 128
 
-    line += file[line..].find_or_end('\n') + 1
+pub simd fn separate(file: [u8]) -> Subtitles {
+  has_escapes = file.has(escape)
+  var words = List.filled(file.size * (1 + Int(has_escapes)) + window, u8(0)), at = 0
+  var cues = List<Cue>(), copied = 0, searched = 0, number: CueNumber = 0
+  cues.reserve(file.size / 64)
+  while find_from(file, searched, '>') is some(tip) {
+    searched = tip + 1
+    (line, start, end) = times_around(file, tip) else continue
+    (numbering, number_size, last_number) =
+      quick_numbering(file, copied, line, number) else any_numbering(file, copied, line, number)
+    at = put_plain(file, copied, line - number_size, has_escapes, edit words, at)
+    layout = Layout { numbering, start: start.spelling, end: end.spelling }
+    words.store_le16(at, u16(escape) | (u16(layout.to_byte()) << 8))
+    at += 2
+    cues.push(Cue { start: start.time, end: end.time })
+    number = last_number
+    copied = line + start.size + arrow.size + end.size
   }
 
-  put_escaped(file[copied..], edit words)
+  words.truncate(put_plain(file, copied, file.size, has_escapes, edit words, at))
   Subtitles { cues, words }
 }
 
-pub fn join(cues: [Cue], words: [u8]) -> List<u8> fails BadMarks {
-  var file = List<u8>(), rest = words, cues_left = cues, number: CueNumber = 0
+pub simd fn join(cues: [Cue], words: [u8]) -> List<u8> fails BadMarks {
+  if cues.size > words.size / 2 { fail BadMarks {} }
+  var file = List.filled(words.size + cues.size * max_cue_size + window, u8(0)), at = 0
+  var copied = 0, done = 0, number: CueNumber = 0
   loop {
-    (plain, after) = rest.cut(escape)
-    file.extend(plain)
-    marked = after else break
-    mark = marked.first() else fail BadMarks {}
-    rest = marked[1..]
+    mark_at = find_from(words, copied, escape) else words.size
+    at = put_plain(words, copied, mark_at, false, edit file, at)
+    if mark_at == words.size { break }
+    mark = words.get(mark_at + 1) else fail BadMarks {}
+    copied = mark_at + 2
     if mark == literal_escape {
-      file.push(escape)
+      file[at] = escape
+      at += 1
       continue
     }
 
-    layout = Layout.from_byte(mark) else fail BadMarks {}
-    cue = cues_left.first() else fail BadMarks {}
-    cues_left = cues_left[1..]
-    if layout.numbering is not :unnumbered {
-      file.extend("{number + 1}{layout.numbering.line_end}")
-    }
-
-    number = last_line_number(file) else number
-    put_time(cue.start, layout.start, edit file)
-    file.extend(arrow)
-    put_time(cue.end, layout.end, edit file)
+    layout = layouts.get(mark) else fail BadMarks {}
+    cue = cues.get(done) else fail BadMarks {}
+    done += 1
+    (at, number) = put_number(layout.numbering, number, edit file, at)
+    edit times = file[at..at + 32]
+    start_size = put_time(cue.start, layout.start, edit times[..12])
+    times.store_le64(start_size, arrow_bytes)
+    end_at = start_size + arrow.size
+    at += end_at + put_time(cue.end, layout.end, edit times[end_at..end_at + 12])
   }
 
-  if not cues_left.is_empty() { fail BadMarks {} }
+  if done != cues.size { fail BadMarks {} }
+  file.truncate(at)
   file
 }
 
-fn put_escaped(plain: [u8], edit words: List<u8>) {
-  var rest = plain
-  loop {
-    (before, after) = rest.cut(escape)
-    words.extend(before)
-    rest = after else return
-    words.extend([escape, literal_escape])
+inline fn find_from(bytes: [u8], from: Size, wanted: u8) -> Size? {
+  var at = from
+  while at + window <= bytes.size {
+    part = bytes[at..at + window]
+    first = masks.bitmask_x64(k => part[k] == wanted)
+    second = masks.bitmask_x64(k => part[64 + k] == wanted)
+    if first | second != 0 {
+      return at + first.trailing_zeros() + Int(first == 0) * second.trailing_zeros()
+    }
+
+    at += window
   }
+
+  at + try bytes[at..].find(wanted)
 }
+
+// Copies `source[from..to]` to `at`, and returns where it ends. It may write a window beyond that.
+inline fn put_plain(
+  source: [u8],
+  from: Size,
+  to: Size,
+  has_escapes: Bool,
+  edit target: [u8],
+  at: Size,
+) -> Size {
+  if has_escapes { return at + put_escaped(source[from..to], edit target[at..]) }
+  if to - from <= window and from + window <= source.size {
+    target[at..at + window].copy_from(source[from..from + window])
+  } else {
+    target[at..at + to - from].copy_from(source[from..to])
+  }
+
+  at + to - from
+}
+
+// Returns how many bytes it wrote.
+fn put_escaped(plain: [u8], edit words: [u8]) -> Size {
+  var at = 0
+  for byte in plain {
+    words.store_le16(at, u16(byte) | (u16(literal_escape) << 8))
+    at += 1 + Int(byte == escape)
+  }
+
+  at
+}
+
+// Both of these look at the line before `line`. They return its numbering, how many bytes that
+// takes, and the number to count on from. This one returns none unless the line is just the next
+// number, or doesn't end with a digit.
+inline fn quick_numbering(
+  file: [u8],
+  copied: Size,
+  line: Size,
+  number: CueNumber,
+) -> (Numbering, Size, CueNumber)? {
+  if line < 10 or number >= quick_numbers { return none }
+  is_crlf = file[line - 2] == '\r'
+  before = file.load_le64(line - 9 - Int(is_crlf))
+  if not u8(before >> 56).is_digit() { return (:unnumbered, 0, number) }
+
+  (digits, count) = decimal(number + 1)
+  size = count + 1 + Int(is_crlf)
+  if before >> (56 - 8 * count) != (digits <<% 8) | '\n' or line - size < copied { return none }
+  (if is_crlf { :with_crlf } else { :with_lf }, size, number + 1)
+}
+
+fn any_numbering(
+  file: [u8],
+  copied: Size,
+  line: Size,
+  number: CueNumber,
+) -> (Numbering, Size, CueNumber) {
+  (numbering, size) = find_numbering(file[copied..line], number + 1)
+  (numbering, size, last_line_number(file[..line]) else number)
+}
+
+// Writes the next number at `at`, if the cue has one. Returns where it ends, and the number to
+// count on from.
+inline fn put_number(
+  numbering: Numbering,
+  number: CueNumber,
+  edit file: [u8],
+  at: Size,
+) -> (Size, CueNumber) {
+  var end = at
+  if numbering is :unnumbered {
+    if at >= 3 and not file[at - 2 - Int(file[at - 2] == '\r')].is_digit() { return (at, number) }
+  } else if number < quick_numbers and at > 0 and not file[at - 1].is_digit() {
+    (digits, count) = decimal(number + 1)
+    file.store_le64(at, digits)
+    file.store_le16(at + count, if numbering is :with_crlf { 0x0a0d } else { 0x0a })
+    return (at + count + 1 + Int(numbering is :with_crlf), number + 1)
+  } else {
+    line = "{number + 1}{numbering.line_end}"
+    end += line.size
+    file[at..end].copy_from(line)
+  }
+
+  (end, last_line_number(file[..end]) else number)
+}
+
+// Returns a number's digits, with the first as the lowest byte, and how many there are.
+inline fn decimal(number: Int) -> (u64, Size) {
+  require 0 < number <= quick_numbers
+
+  padded = u64(three_digits[number / 1000]) | (u64(three_digits[number % 1000]) << 24)
+  zeros = min((padded & 0x0f0f_0f0f_0f0f).trailing_zeros() / 8, 5)
+  (padded >> (8 * zeros), 6 - zeros)
+}
+
+// The digits of 000 to 999, with the first as the lowest byte.
+const three_digits: List<u32> =
+  List.filled_by(1000, n => u32(n.zero_pad(3).bytes.load_le64_padded()))
 
 // Looks for a last line with the expected number, and also returns how many bytes it takes.
 fn find_numbering(above: [u8], expected: Int) -> (Numbering, Size) {
@@ -118,52 +238,79 @@ fn last_line_number(above: [u8]) -> CueNumber? {
   CueNumber.of(try tail[first_digit..].parse_digits(10))
 }
 
-// Reads "START --> END" at the beginning of a line. Anything may follow.
-fn read_times(line: [u8]) -> (Timestamp, Timestamp)? {
-  start = try read_time(line)
-  end = try read_time(try line[start.size..].strip_prefix(arrow))
-  (start, end)
-}
-
-fn read_time(text: [u8]) -> Timestamp? {
-  claim if result is some(timestamp) { timestamp.size <= text.size }
-
-  if text.size < 9 or not text[0].is_digit() { return none }
-  hour_digits: HourDigits = if text[1] == ':' { 1 } else if text[5] == ':' { 2 } else { 0 }
-  var hours = 0, at = 0
-  if hour_digits > 0 {
-    if text[hour_digits] != ':' { return none }
-    hours = try text[..hour_digits].parse_digits(10)
-    at = hour_digits + 1
+// Reads "START --> END" at the beginning of a line, given the arrow's tip. Anything may follow.
+// Also returns where the line begins.
+inline fn times_around(file: [u8], tip: Size) -> (Size, Timestamp, Timestamp)? {
+  if tip < 3 or file.le32(tip - 3) != u32.wrap(arrow_bytes) or file.get(tip + 1) != ' ' {
+    return none
   }
 
-  clock = try text.slice(at, at + 9)
-  if clock[2] != ':' or clock[5] is not ',' | '.' { return none }
-  minutes = try clock[..2].parse_digits(10)
-  seconds = try clock[3..5].parse_digits(10)
-  millis = try clock[6..].parse_digits(10)
+  end = try read_time(file, tip + 2)
+  for size in [12, 9, 11] {
+    line = tip - 3 - size
+    if line < 0 or (line > 0 and file[line - 1] != '\n') { continue }
+    if read_time(file, line) is some(start) and start.size == size { return (line, start, end) }
+  }
 
+  none
+}
+
+inline fn read_time(file: [u8], at: Size) -> Timestamp? {
+  if at + 9 > file.size { return none }
+  first = file.load_le64(at)
+
+  // Hours that aren't spelled are filled in, which always gives HH:MM:SS.
+  (hour_digits, clock, clock_size): (HourDigits, u64, Size) = if u8.wrap(first >> 8) == ':' {
+    (1, (first <<% 8) | '0', 7)
+  } else if u8.wrap(first >> 40) == ':' {
+    (2, first, 8)
+  } else {
+    (0, (first <<% 24) | (zero_clock & 0xff_ffff), 5)
+  }
+
+  fraction = try file.le32(at + clock_size)
+  has_comma = u8.wrap(fraction) == ','
+  digits = clock ^ zero_clock
+  millis = (fraction ^ 0x3030_3000) >> 8
+
+  // What's added to each byte sets its highest bit if it's above the greatest digit allowed there.
   // 00:75 would come back as 01:15, so it's left among the words.
-  if minutes > 59 or seconds > 59 { return none }
+  excess = digits | (digits +% 0x767a_7f76_7a7f_7676) | u64(millis | (millis +% 0x76_7676))
+  if excess & 0x8080_8080_8080_8080 != 0 or not (has_comma or u8.wrap(fraction) == '.') {
+    return none
+  }
+
+  pairs = digits *% 10 +% (digits >> 8)
+  seconds = (Int(pairs & 0xff) * 60 + Int((pairs >> 24) & 0xff)) * 60 + Int((pairs >> 48) & 0xff)
   Timestamp {
-    time: ((hours * 60 + minutes) * 60 + seconds) * 1000 + millis,
-    spelling: Spelling { hour_digits, has_comma: clock[5] == ',' },
-    size: at + 9,
+    time: seconds * 1000
+      + Int(millis & 0xf) * 100
+      + Int((millis >> 8) & 0xf) * 10
+      + Int(millis >> 16),
+    spelling: Spelling { hour_digits, has_comma },
+    size: clock_size + 4,
   }
 }
 
-fn put_time(time: Time, spelling: Spelling, edit file: List<u8>) {
-  seconds = time / 1000
-  if spelling.hour_digits == 2 { file.push(digit(seconds / 36_000)) }
-  if spelling.hour_digits > 0 { file.extend([digit(seconds / 3600), ':']) }
-  file.extend([digit(seconds / 600 % 6), digit(seconds / 60), ':'])
-  file.extend([digit(seconds / 10 % 6), digit(seconds)])
-  file.push(if spelling.has_comma { ',' } else { '.' })
-  file.extend([digit(time / 100), digit(time / 10), digit(time)])
+// Returns how many bytes it takes.
+inline fn put_time(time: Time, spelling: Spelling, edit text: [u8]) -> Size {
+  require text.size == 12
+  claim result <= 12
+
+  (seconds, minutes, hours) = (time / 1000, time / 60_000, time / 3_600_000)
+  clock = u64(three_digits[hours] >> 8)
+    | (u64(three_digits[minutes - 60 * hours]) << 16)
+    | (u64(three_digits[seconds - 60 * minutes]) << 40)
+    | zero_clock
+  clock_size = if spelling.hour_digits == 0 { 5 } else { 6 + spelling.hour_digits }
+  text.store_le64(0, clock >> (64 - 8 * clock_size))
+  mark: u32 = if spelling.has_comma { ',' } else { '.' }
+  text.store_le32(clock_size, mark | (three_digits[time - 1000 * seconds] <<% 8))
+  clock_size + 4
 }
 
-// Returns the last decimal digit.
-fn digit(number: Size) -> u8 { '0' + u8(number % 10) }
+const layouts: List<Layout> =
+  List.filled_by(256, byte => u8(byte)).filter_map(byte => Layout.from_byte(byte))
 
 fn Layout.to_byte(self) -> u8 {
   // Every layout reads back, and none is taken for a literal escape.
