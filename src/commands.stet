@@ -1,12 +1,15 @@
 // What each command reads and writes.
 
 import io
+import parallel
 import ./archive { Damage, Entry }
-import ./film { File }
+import ./film { File, Prepared }
 import ./listing
 
 // Something that stopped a command, in the user's words.
 pub data Problem { message: Text }
+
+pub type Workers = Int where it > 0
 
 // Runs a command that returns the problems it carried on after, or else fails with one.
 pub inline fn problems_of(command: fn() -> List<Text> fails Problem | io.Error) -> List<Text> {
@@ -18,18 +21,19 @@ pub inline fn problems_of(command: fn() -> List<Text> fails Problem | io.Error) 
   }
 }
 
-pub fn pack(folder: Path, target: Path) {
+// Here and in `unpack`, `at_once` tracks are in memory, and each can have a core.
+pub fn pack(folder: Path, target: Path, at_once: Workers) {
   // It writes nothing but the archive, and only once it has looked at what's there.
   claim before io.save(path, _, _) { check_replaceable(path) returned _ }
   claim never uses files except [files.read, io.save]
 
   check_apart(folder, target)
   check_replaceable(target)
-  io.save(target, film.pack(read_film(folder)))
+  io.save(target, film.pack(read_film(folder, at_once)))
 }
 
 // Restores every track that it can, and returns a message for each of the others.
-pub fn unpack(source: Path, folder: Path) -> List<Text> {
+pub fn unpack(source: Path, folder: Path, at_once: Workers) -> List<Text> {
   // It only adds files, and can't replace or remove one.
   claim never uses files except [
     files.read,
@@ -38,29 +42,35 @@ pub fn unpack(source: Path, folder: Path) -> List<Text> {
     io.Folder.sync,
   ]
 
-  outcomes = film.unpack(io.read(source)) catch Damage(damage) { fail unreadable(source, damage) }
+  input = Source.open(source)
+  entries = input.read_directory(source)
   output = io.Folder.open_or_create(folder)
   var problems = List<Text>()
-  for outcome in outcomes {
-    match outcome {
-      :restored(file) => save_unless_taken(output, file) catch e { problems.push(e.unquoted()) }
-      :damaged(name, damage) => problems.push(damaged_track(source, name, damage))
-    }
-  }
+  film.unpack(
+    entries,
+    at_once,
+    (offset, size) => input.read_part(offset, size),
+    outcome => {
+      match outcome {
+        :restored(file) => save_unless_taken(output, file) catch e { problems.push(e.unquoted()) }
+        :damaged(name, damage) => problems.push(damaged_track(source, name, damage))
+      }
+    },
+  )
 
   problems
 }
 
 // Prints one track, reading only as much of the archive as that needs.
 pub fn get(source: Path, name: Str) {
-  file = io.open(source)
-  entries = read_directory(file, source)
+  input = Source.of(io.open(source))
+  entries = input.read_directory(source)
   entry = entries.first_where(entry => entry.name == name)
     else fail Problem { message: "{source.display()}: it has no track named {name}" }
   contents = film.extract(
     entry,
     entries,
-    (offset, size) => read_part(file, offset, size),
+    (offset, size) => input.read_part(offset, size),
   ) catch Damage(damage) {
     fail Problem { message: damaged_track(source, name, damage) }
   }
@@ -71,10 +81,10 @@ pub fn get(source: Path, name: Str) {
 // Prints a line for each track whose timings are whole, and returns a message for each of the
 // others.
 pub fn list(source: Path) -> List<Text> {
-  file = io.open(source)
+  input = Source.of(io.open(source))
   var rows = List<List<Text>>(), problems = List<Text>()
-  for entry in read_directory(file, source) {
-    match listing.row(entry, (offset, size) => read_part(file, offset, size)) {
+  for entry in input.read_directory(source) {
+    match listing.row(entry, (offset, size) => input.read_part(offset, size)) {
       some(row) => rows.push(row)
       none => problems.push(damaged_track(source, entry.name, :timings))
     }
@@ -84,31 +94,55 @@ pub fn list(source: Path) -> List<Text> {
   problems
 }
 
-fn read_directory(file: io.File, source: Path) -> List<Entry> {
-  archive.read_directory((offset, size) => read_part(file, offset, size)) catch Damage(damage) {
-    fail unreadable(source, damage)
+// An archive in a file, with its size, or one that came through a pipe.
+type Source = file(io.File, Size) | piped(List<u8>)
+
+fn Source.of(take file: io.File) -> Source {
+  size = file.size()
+  :file(file, size)
+}
+
+fn Source.open(path: Path) -> Source {
+  if io.stat(path)?.kind is some(:file) { Source.of(io.open(path)) } else { :piped(io.read(path)) }
+}
+
+fn Source.read_directory(self, path: Path) -> List<Entry> {
+  archive.read_directory((offset, size) => @read_part(offset, size)) catch Damage(damage) {
+    fail unreadable(path, damage)
   }
 }
 
 // The size comes from the archive, so it's tested before any memory is set aside for it.
-fn read_part(file: io.File, offset: Size, size: Size) -> List<u8>? {
-  if offset + size > file.size() { none } else { file.read_exact(offset, size) }
+fn Source.read_part(self, offset: Size, size: Size) -> List<u8>? {
+  match self {
+    :file(file, file_size) => if offset + size > file_size {
+      none
+    } else {
+      file.read_exact(offset, size)
+    }
+    :piped(bytes) => archive.part_of(bytes, offset, size)
+  }
+}
+
+fn read_film(folder: Path, at_once: Workers) -> List<Prepared> {
+  var tracks = List<Prepared>()
+  for names in io.list_names(folder).chunks(at_once) {
+    files = names.map(name => read_track(folder, name))
+    tracks.append(parallel.map(files, file => film.prepare(file)))
+  }
+
+  tracks
 }
 
 // Anything that can't be packed is refused and not skipped, since the user may delete the folder
 // next.
-fn read_film(folder: Path) -> List<File> {
-  var files = List<File>()
-  for name in io.list_names(folder) {
-    path: Path = "{folder}/{name}"
-    if io.stat(path)?.kind is not some(:file) {
-      fail Problem { message: "{path.display()}: a film's folder may only hold files" }
-    }
-
-    files.push(File { name, contents: io.read(path) })
+fn read_track(folder: Path, name: Str) -> File {
+  path: Path = "{folder}/{name}"
+  if io.stat(path)?.kind is not some(:file) {
+    fail Problem { message: "{path.display()}: a film's folder may only hold files" }
   }
 
-  files
+  File { name, contents: io.read(path) }
 }
 
 pub fn check_apart(input: Path, output: Path) {

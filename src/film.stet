@@ -4,7 +4,7 @@ import parallel
 import ./archive { Damage, Entry, Fingerprint, Name, Track, Version }
 import ./cue { Cue }
 import ./sharing
-import ./subtitles
+import ./subtitles { Subtitles }
 import ./text_coder
 import ./timeline { Timeline }
 import ./timings
@@ -15,41 +15,66 @@ pub data File { name: Name, contents: List<u8> }
 // One damaged track doesn't stop the others from being restored.
 pub type Outcome = restored(File) | damaged(Name, Damage)
 
-pub fn pack(files: [File]) -> List<u8> {
-  require every i in 1..files.size { files[i - 1].name < files[i].name }
+// A track whose words have been coded, so that its file needn't stay in memory. Its timings wait
+// for the film's other tracks.
+pub type Prepared {
+  pub readonly name: Name,
+  original: Fingerprint,
+  timeline: Timeline,
+  words: List<u8>,
+}
 
-  // No archive is handed out unless it gives back every file exactly.
-  claim restores(result, files)
+pub fn prepare(file: File) -> Prepared {
+  // No track is handed on unless it gives back its file exactly.
+  claim gives_back(result, file)
 
-  parts = parallel.map(files, file => subtitles.separate(file.contents))
-  coded = sharing.encode(parallel.map(parts, part => Timeline.of(part.cues)))
-  tracks = parallel.filled_by(files.size, i => Track {
-    name: files[i].name,
+  Subtitles { cues, words } = take subtitles.separate(file.contents)
+  track = Prepared {
+    name: file.name,
+    original: Fingerprint.of(file.contents),
+    timeline: Timeline.of(cues),
+    words: text_coder.encode(words),
+  }
+
+  if not gives_back(track, file) { panic("a coded track doesn't decode to its file") }
+  track
+}
+
+pub fn pack(tracks: [Prepared]) -> List<u8> {
+  require every i in 1..tracks.size { tracks[i - 1].name < tracks[i].name }
+
+  // No archive is handed out unless it gives back every prepared track exactly.
+  claim holds(result, tracks)
+
+  coded = sharing.encode(tracks.map(track => track.timeline))
+  packed = archive.write(List.filled_by(tracks.size, i => Track {
+    name: tracks[i].name,
     storage: coded[i].storage,
-    original: Fingerprint.of(files[i].contents),
+    original: tracks[i].original,
     timings: coded[i].bytes,
-    words: text_coder.encode(parts[i].words),
-  })
+    words: tracks[i].words,
+  }))
 
-  packed = archive.write(tracks)
-  if not restores(packed, files) { panic("the new archive doesn't decode to its files") }
+  if not holds(packed, tracks) { panic("the new archive doesn't decode to its tracks") }
   packed
 }
 
-pub fn unpack(packed: [u8]) -> List<Outcome> fails Damage {
-  entries = archive.read_directory((offset, size) => archive.part_of(packed, offset, size))
-  master = read_master(entries, (offset, size) => archive.part_of(packed, offset, size))
-  parallel.map(entries, entry => {
-    contents = restore(
-      entry.version,
-      entry.read_track((offset, size) => archive.part_of(packed, offset, size)),
-      master,
-    ) catch damage {
-      return Outcome.damaged(entry.name, damage)
-    }
+// Passes on each track in turn. Only `at_once` of them are in memory, and are decoded in parallel.
+pub inline fn unpack<E>(
+  entries: [Entry],
+  at_once: Int,
+  fetch: fn(Size, Size) -> List<u8>? fails E,
+  handle: fn(Outcome) fails E,
+) {
+  require at_once > 0
 
-    Outcome.restored(File { name: entry.name, contents })
-  })
+  master = read_master(entries, fetch)
+  for group in entries.chunks(at_once) {
+    tracks = group.map(entry => fetch_track(entry, fetch))
+    for outcome in parallel.filled_by(group.size, i => outcome_of(group[i], tracks[i], master)) {
+      handle(outcome)
+    }
+  }
 }
 
 // Restores one track. It fetches that track's sections, and the master's timings if it leans on
@@ -63,9 +88,52 @@ pub fn extract<E>(
   restore(entry.version, entry.read_track(fetch), master)
 }
 
-fn restores(packed: [u8], files: [File]) -> Bool {
-  outcomes = unpack(packed) catch _ { return false }
-  outcomes == files.map(file => Outcome.restored(file))
+type Fetched = whole(Track) | damaged(Damage)
+
+fn fetch_track<E>(entry: Entry, fetch: fn(Size, Size) -> List<u8>? fails E) -> Fetched fails E {
+  :whole(entry.read_track(fetch) catch Damage(damage) { return :damaged(damage) })
+}
+
+fn outcome_of(entry: Entry, fetched: Fetched, master: List<Cue>?) -> Outcome {
+  contents = match fetched {
+    :whole(track) => restore(entry.version, track, master) catch damage {
+      return :damaged(entry.name, damage)
+    }
+    :damaged(damage) => return :damaged(entry.name, damage)
+  }
+
+  :restored(File { name: entry.name, contents })
+}
+
+fn gives_back(track: Prepared, file: File) -> Bool {
+  contents = rebuild(archive.latest, track.timeline, track.words) catch _ { return false }
+  contents == file.contents
+}
+
+fn holds(packed: [u8], tracks: [Prepared]) -> Bool {
+  entries = archive.read_directory(
+    (offset, size) => archive.part_of(packed, offset, size)
+  ) catch _ {
+    return false
+  }
+
+  master = read_master(entries, (offset, size) => archive.part_of(packed, offset, size))
+  entries.size == tracks.size
+    and parallel
+      .filled_by(tracks.size, i => {
+        (entry, wanted) = (entries[i], tracks[i])
+        track = entry.read_track((offset, size) => archive.part_of(packed, offset, size)) catch _ {
+          return false
+        }
+
+        timeline = decode_timeline(entry.version, track, master) catch _ { return false }
+        entry.version == archive.latest
+          and track.name == wanted.name
+          and track.original == wanted.original
+          and track.words == wanted.words
+          and timeline == wanted.timeline
+      })
+      .all(is_held => is_held)
 }
 
 // Returns the master's cues in order of time, or none if they're damaged.
@@ -84,22 +152,25 @@ fn restore(version: Version, track: Track, master: List<Cue>?) -> List<u8> fails
   // No bytes can crash the decoders, even if they were forged to have the right checksums.
   tested claim never panics
 
-  timeline = if track.storage is :leaning {
+  contents = rebuild(version, decode_timeline(version, track, master), track.words)
+  if Fingerprint.of(contents) != track.original { fail :mismatch }
+  contents
+}
+
+fn decode_timeline(version: Version, track: Track, master: List<Cue>?) -> Timeline fails Damage {
+  if track.storage is :leaning {
     cues = master else fail :master
     timings.decode_leaning(version, track.timings, cues) catch _ { fail :timings }
   } else {
     timings.decode_alone(version, track.timings) catch _ { fail :timings }
   }
-
-  words = decode_words(version, track.words) catch _ { fail :words }
-  contents = subtitles.join(timeline.in_file_order(), words) catch _ { fail :mismatch }
-  if Fingerprint.of(contents) != track.original { fail :mismatch }
-  contents
 }
 
-fn decode_words(version: Version, coded: [u8]) -> List<u8> {
-  match version {
-    :first => old_text_coder.decode(coded)
-    :second => text_coder.decode(coded)
+fn rebuild(version: Version, timeline: Timeline, coded_words: [u8]) -> List<u8> fails Damage {
+  words = match version {
+    :first => old_text_coder.decode(coded_words) catch _ { fail :words }
+    :second => text_coder.decode(coded_words) catch _ { fail :words }
   }
+
+  subtitles.join(timeline.in_file_order(), words) catch _ { fail :mismatch }
 }

@@ -1,7 +1,21 @@
 import ./samples { dialogue, retimed, reworked, subrip }
 
+fn packed_from(files: [File]) -> List<u8> { pack(files.map(file => prepare(file))) }
+
+fn unpacked(packed: [u8]) -> List<Outcome> {
+  var outcomes = List<Outcome>()
+  unpack(
+    directory_of(packed),
+    3,
+    (offset, size) => archive.part_of(packed, offset, size),
+    outcome => { outcomes.push(outcome) },
+  )
+
+  outcomes
+}
+
 fn expect_round_trip(files: [File]) {
-  expect unpack(pack(files)) == files.map(file => Outcome.restored(file))
+  expect unpacked(packed_from(files)) == files.map(file => Outcome.restored(file))
 }
 
 test "any files come back exactly" (contents: List<List<u8>>) {
@@ -43,15 +57,30 @@ fn directory_of(packed: [u8]) -> List<Entry> {
 }
 
 test "retimed, reworked and odd tracks lean on the master, and come back exactly" {
-  expect directory_of(pack(sample_film())).map(entry => entry.storage)
+  expect directory_of(packed_from(sample_film())).map(entry => entry.storage)
     == [:leaning, :master, :leaning, :independent]
   expect_round_trip(sample_film())
 }
 
+test "the checks before saving notice a track that wouldn't come back" {
+  files = sample_film()
+  tracks = files.map(file => prepare(file))
+  expect not gives_back(tracks[0], files[1])
+  var changed = copy tracks
+  match each(0..4) {
+    0 => changed[0].timeline = tracks[1].timeline
+    1 => changed[0].words = tracks[1].words
+    2 => changed[0].original = tracks[1].original
+    else => changed.truncate(3)
+  }
+
+  expect not holds(pack(tracks), changed)
+}
+
 test "no track takes more room in a film than in an archive of its own" (extra: List<Cue>) {
   files = sample_film() + [File { name: "sv.srt", contents: subrip(extra, "Hej") }]
-  for i, entry in directory_of(pack(files)) {
-    alone = directory_of(pack([files[i]]))[0]
+  for i, entry in directory_of(packed_from(files)) {
+    alone = directory_of(packed_from([files[i]]))[0]
     expect entry.timings.fingerprint.size <= alone.timings.fingerprint.size
     expect entry.words.fingerprint == alone.words.fingerprint
   }
@@ -59,7 +88,7 @@ test "no track takes more room in a film than in an archive of its own" (extra: 
 
 test "a track is decoded from its own sections and the master's timings alone" {
   files = sample_film()
-  packed = pack(files)
+  packed = packed_from(files)
   entries = directory_of(packed)
   for i, entry in entries {
     var fetched = List<Int>()
@@ -77,9 +106,9 @@ test "a track is decoded from its own sections and the master's timings alone" {
 
 test "damage to the master's timings only costs the tracks that need them" {
   files = sample_film()
-  var packed = pack(files)
+  var packed = packed_from(files)
   packed[directory_of(packed)[1].timings.offset] ^= 1
-  expect unpack(packed) == [
+  expect unpacked(packed) == [
     :damaged("de.srt", :master),
     :damaged("en.srt", :timings),
     :damaged("fr.srt", :master),
@@ -90,7 +119,7 @@ test "damage to the master's timings only costs the tracks that need them" {
 // An archive that was made to do harm has the right checksums, so its bytes reach the decoders.
 test "a forged track is refused or comes out right, and never panics" {
   files = sample_film()
-  packed = pack(files)
+  packed = packed_from(files)
   entries = directory_of(packed)
   master = read_master(entries, (offset, size) => archive.part_of(packed, offset, size))
   i = each(0, 1)
@@ -115,7 +144,7 @@ const version_1: [u8] = embed "../test/golden/version-1.subs"
 
 test "an archive from the first release still unpacks" {
   var everything = List<u8>()
-  for outcome in unpack(version_1) {
+  for outcome in unpacked(version_1) {
     if outcome is :restored(file) { everything.extend(file.contents) }
   }
 

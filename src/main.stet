@@ -1,6 +1,7 @@
 // The command line of subshare. It exits with 0 if all went well, 2 if the arguments are wrong, and
 // 1 for any other problem.
 import cli
+import cores
 import io
 import system
 import ./catalog
@@ -20,8 +21,8 @@ Command is cli.Cli
 // Returns the problems that the command carried on after.
 fn run(command: Command) -> List<Text> {
   match command {
-    :pack(folder, archive) => commands.pack(folder.path(), archive.path())
-    :unpack(archive, folder) => return commands.unpack(archive.path(), folder.path())
+    :pack(folder, archive) => commands.pack(folder.path(), archive.path(), cores.count())
+    :unpack(archive, folder) => return commands.unpack(archive.path(), folder.path(), cores.count())
     :get(archive, track) => commands.get(archive.path(), track)
     :list(archive) => return commands.list(archive.path())
     :pack_catalog(films, archives) => return catalog.pack(films.path(), archives.path())
