@@ -1,5 +1,6 @@
 // What each command reads and writes.
 
+import file_changes { SaveBatch, SaveOptions }
 import io
 import parallel
 import ./archive { Damage, Entry }
@@ -35,30 +36,58 @@ pub fn pack(folder: Path, target: Path, at_once: Workers) {
 // Restores every track that it can, and returns a message for each of the others.
 pub fn unpack(source: Path, folder: Path, at_once: Workers) -> List<Text> {
   // It only adds files, and can't replace or remove one.
+  claim before SaveBatch.stage(_, _, _, options, _) { options.overwrite is :nothing }
   claim never uses files except [
     files.read,
     io.Folder.open_or_create,
     io.Folder.save_new,
     io.Folder.sync,
+    file_changes.save_many,
+    SaveBatch.stage,
   ]
 
   input = Source.open(source)
   entries = input.read_directory(source)
   output = io.Folder.open_or_create(folder)
-  var problems = List<Text>()
-  film.unpack(
-    entries,
-    at_once,
-    (offset, size) => input.read_part(offset, size),
-    outcome => {
-      match outcome {
-        :restored(file) => save_unless_taken(output, file) catch e { problems.push(e.unquoted()) }
-        :damaged(name, damage) => problems.push(damaged_track(source, name, damage))
-      }
-    },
-  )
 
-  problems
+  // The tracks of a batch share their syncs. If a name is taken meanwhile, the batch only says that
+  // one was, so they're all gone through again.
+  restore_all(source, input, entries, output, at_once) catch io.Error { reason: :exists, .. } {
+    restore_all(source, input, entries, output, at_once)
+  }
+}
+
+fn restore_all(
+  source: Path,
+  input: Source,
+  entries: [Entry],
+  output: io.Folder,
+  at_once: Workers,
+) -> List<Text> {
+  file_changes.save_many((edit batch) => {
+    var problems = List<Text>()
+    film.unpack(
+      entries,
+      at_once,
+      (offset, size) => input.read_part(offset, size),
+      outcome => {
+        match outcome {
+          :restored(file) => add_track(edit batch, output, file) catch e {
+            problems.push(e.unquoted())
+          }
+          :damaged(name, damage) => problems.push(damaged_track(source, name, damage))
+        }
+      },
+    )
+
+    problems
+  })
+}
+
+fn add_track(edit batch: SaveBatch, folder: io.Folder, file: File) {
+  if folder.exists(file.name) { return save_unless_taken(folder, file) }
+  options = SaveOptions { mode: 0o666, overwrite: :nothing }
+  batch.stage(folder, file.name, options, add => add(file.contents))
 }
 
 // Prints one track, reading only as much of the archive as that needs.

@@ -160,6 +160,13 @@ test "an unpack that's cut short leaves no partial track, and can be run again" 
   })
 }
 
+test "two unpacks at once leave every track whole" with scenarios {
+  with_archive(() => {
+    // A track that the other is in the middle of saving is reported as busy.
+    check_concurrent("unpack film.subs out", "unpack film.subs out", busy: ["busy"])
+  })
+}
+
 test "two packs at once act as if one ran after the other" with scenarios {
   with_archive(() => {
     write_file("other/de.srt", english)
