@@ -9,14 +9,14 @@ import ./commands { Problem, Workers }
 const extension = ".subs"
 
 pub fn pack(catalog: Path, output: Path) -> List<Text> {
-  for_each_entry(catalog, output, (name, at_once) => {
+  for_each_entry(catalog, output, threads_with(cores.count().ceil_div(4)), (name, at_once) => {
     commands.pack("{catalog}/{name}", "{output}/{name}{extension}", at_once)
     []
   })
 }
 
 pub fn unpack(archives: Path, output: Path) -> List<Text> {
-  for_each_entry(archives, output, (name, at_once) => {
+  for_each_entry(archives, output, threads_with(cores.count()), (name, at_once) => {
     source: Path = "{archives}/{name}"
     film = name.strip_suffix(extension)
       else return ["{source.display()}: its name doesn't end with {extension}"]
@@ -24,9 +24,13 @@ pub fn unpack(archives: Path, output: Path) -> List<Text> {
   })
 }
 
+// Spare threads give the cores work while others wait for the disk, as unpacking often does.
+fn threads_with(spare: Int) -> Int { min(cores.count() + min(spare, 8), 256) }
+
 inline fn for_each_entry(
   input: Path,
   output: Path,
+  threads: Int,
   convert: concurrent fn(Str, Workers) -> List<Text> fails Problem | io.Error,
 ) -> List<Text> {
   commands.check_apart(input, output)
@@ -35,7 +39,29 @@ inline fn for_each_entry(
 
   // With fewer films than cores, a film's tracks share out the rest.
   at_once = cores.count().ceil_div(max(names.size, 1))
-  cores
-    .map(names, name => commands.problems_of(() => convert(name, at_once)))
-    .flat_map(problems => problems)
+  if at_once == 1 { cores.at_most(1) }
+  with Queue = Progress { problems: List.filled(names.size, []) } {
+    cores.each(min(names.size, threads), _ => {
+      while Queue.take_next() is some(i) {
+        Queue.report(i, commands.problems_of(() => convert(names[i], at_once)))
+      }
+    })
+
+    Queue.all_problems()
+  }
 }
+
+// How many films have been started, and each one's problems.
+type Progress { started: Size = 0, problems: List<List<Text>> }
+
+locked port Queue = Progress { take_next, report, all_problems }
+
+fn Progress.take_next(edit self) -> Size? {
+  if @started >= @problems.size { return none }
+  @started += 1
+  @started - 1
+}
+
+fn Progress.report(edit self, film: Size, take problems: List<Text>) { @problems[film] = problems }
+
+fn Progress.all_problems(self) -> List<Text> { @problems.flatten() }
