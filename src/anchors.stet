@@ -1,5 +1,6 @@
 // Finds where short windows of a track lie in the master, from the rhythm of their cues alone.
 
+import arrays
 import masks
 import sorted/numbers as sorting
 import ./master { Beat, Scaled, beat, beats_at_once }
@@ -130,21 +131,24 @@ simd fn vote(
 ) -> Offset {
   (spans, ratio) = (scaled.spans, scaled.ratio)
 
-  // Where a track skips most of the master's cues, the time until its next one says nothing.
+  // Where a track skips most of the master's cues, its next one says nothing.
   time_taken = (window.last()?.start else 0) - (window.first()?.start else 0)
   is_sparse =
     time_taken * spans.size > 2 * window.size * (spans[spans.size - 1].start - spans[0].start)
 
   var bins = List.filled(bin_count, u8(0)), winner = 0, most = u8(0)
   for i, cue in window {
-    duration = beat((cue.end - cue.start) * ratio.denominator / ratio.numerator)
-    next = window.get(i + 1)?.start else cue.start
-    interval = beat((next - cue.start) * ratio.denominator / ratio.numerator)
+    next = window.get(i + 1) else cue
+    [duration, interval, next_duration] = arrays.map(
+      [cue.end - cue.start, next.start - cue.start, next.end - next.start],
+      millis => beat(millis * ratio.denominator / ratio.numerator),
+    )
     end = min(centers[i] + band, spans.size)
     for at in max(centers[i] - band, 0)..end by beats_at_once {
       var alike = close_beats(scaled.master.durations[at..at + beats_at_once], duration)
       if not is_sparse and i + 1 < window.size {
         alike &= close_beats(scaled.master.intervals[at..at + beats_at_once], interval)
+          & close_beats(scaled.master.durations[at + 1..at + 1 + beats_at_once], next_duration)
       }
 
       alike &= u64.max_value() >> max(at + beats_at_once - end, 0)

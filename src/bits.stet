@@ -24,10 +24,11 @@ pub inline fn Writer.make_room(edit self, bit_count: Size) {
 }
 
 // This is for hot loops, which call `make_room` before they start. The value has to fit the width.
+// If no bits are pending, what's stored is rubbish, but it's beyond the end.
 pub inline fn Writer.put_in_room(edit self, value: u64, width: Width) {
   filled = @pending_width + width
   @pending = (@pending <<% width) | value
-  @bytes.store_be64(@at, @pending.rotate_right(filled) & ~(u64.max_value() >> filled))
+  @bytes.store_be64(@at, @pending <<% (-filled & 63))
   @at += filled >> 3
   @pending_width = filled & 7
 }

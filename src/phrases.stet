@@ -28,6 +28,7 @@ const margin = 20
 pub fn join(edit text: Tokenized) -> (List<Phrase>, List<u32>) {
   var phrases = List<Phrase>(), counts = count_each(text.tokens, text.words.size)
   var sizes = text.words.map(word => u16(word.size() + 1))
+  if not looks_promising(text.tokens, sizes) { return (phrases, counts) }
   for round in 0..max_rounds {
     hasher = Hasher(text.tokens.size, round)
     found = find_pairs(text.tokens, counts, sizes, hasher, max_phrases - phrases.size)
@@ -43,6 +44,15 @@ pub fn join(edit text: Tokenized) -> (List<Phrase>, List<u32>) {
 
   blank_unused(edit phrases, counts)
   (phrases, counts)
+}
+
+// Most texts with spaces have no phrases that are worth the time, and a quarter of one shows that.
+fn looks_promising(all: [u16], sizes: [u16]) -> Bool {
+  if all.size < 4096 { return true }
+  sample = all[all.size * 3 / 8..][..all.size / 4]
+  found =
+    find_pairs(sample, count_each(sample, sizes.size), sizes, Hasher(sample.size, 0), max_phrases)
+  2 * found.sum(pair => pair.saving) > least_saving * sample.size
 }
 
 fn count_each(all: [u16], size: Size) -> List<u32> {

@@ -9,7 +9,8 @@ pub const max_length = 10
 pub const max_symbols = 1 << max_length
 pub type Length = Int where 0 <= it <= max_length
 
-pub data Codeword { bits: u16, length: u8 }
+pub data Codeword { bits: u16, length: ShortLength }
+type ShortLength = u8 where it <= max_length
 
 // A symbol that has a codeword. If it's the only one, that takes no bits.
 data Member { symbol: Size, length: Length }

@@ -6,6 +6,7 @@
 // Phrases and their parts come in no such order, and are *listed*: every token names their bucket.
 
 import arrays
+import hint
 import sorted/numbers as sorting
 import ./bits { Corrupt, Reader, Writer }
 import ./phrases { Phrase }
@@ -30,8 +31,16 @@ const listed = u16(128)
 // follows it.
 const least_for_context = 200
 
-// How a word's next token is written.
-data Reference { bucket: u8, width: u8, place: u16 }
+// How a token is written: its symbol, its place and the place's width. Above those is a word's
+// number plus one, unless it's listed, so a word is new if that's higher than any before.
+type Reference { packed: u64 }
+
+inline fn Reference.new(number: Size, bucket: Symbol, width: u8, place: u16) -> Reference {
+  turn = if bucket < listed { u64(number + 1) } else { 0 }
+  Reference {
+    packed: (turn <<% 32) | (u64(place) << 16) | (u64(bucket % listed) << 8) | u64(width),
+  }
+}
 
 // `counts` has how many tokens each word and phrase has.
 pub fn put(edit writer: Writer, text: Tokenized, phrases: [Phrase], counts: [u32]) {
@@ -96,31 +105,32 @@ fn widths_of(buckets: [Symbol]) -> [u8; 128] {
 fn references_to(buckets: [Symbol]) -> List<Reference> {
   widths = widths_of(buckets)
   var filled = [u16(0); 128]
-  buckets.map(bucket => {
-    edit count = filled[bucket % listed]
-    count += 1
-    Reference { bucket: u8(bucket), width: widths[bucket % listed], place: count - 1 }
+  List.filled_by(buckets.size, number => {
+    bucket = buckets[number]
+    place = filled[bucket % listed]
+    filled[bucket % listed] = place +% 1
+    Reference(number, bucket, widths[bucket % listed], place)
   })
 }
 
 // Returns each token's symbol, and the places of those that have one.
 simd fn write_tokens(all: [u16], references: [Reference]) -> (List<Symbol>, Writer) {
-  var heads: List<Symbol> = List.filled(all.size, 0), places = Writer(), unseen = u16(0)
+  var heads: List<Symbol> = List.filled(all.size, 0), places = Writer(), latest = u64(0)
   places.make_room(16 * all.size)
   for i, token in all {
-    reference = references[token]
-    is_new = (token >= unseen) & (reference.bucket < listed)
-    keep = u16(is_new) -% 1
-    unseen = max(unseen, (token +% 1) & ~keep)
-    heads[i] = next_word ^ (((reference.bucket % listed) ^ next_word) & keep)
-    places.put_in_room(reference.place & keep, reference.width & keep & 31)
+    held = references[token].packed
+    written = if held >> 32 > latest { u64(next_word) << 8 } else { held }
+    latest = max(latest, held >> 32)
+    heads[i] = u16((written >> 8) & 127)
+    places.put_in_room((written >> 16) & 0xffff, Int(written & 31))
   }
 
   (heads, places)
 }
 
-// Where a bucket's words are among the slots.
-data Shelf { first: u32, width: u32 }
+// Where a bucket's words are among the slots. The masks spare a branch: only `next_word` has all
+// the bits of `unseen_mask`.
+data Shelf { first: u32, width: u32, place_mask: u32, unseen_mask: u32 }
 
 // Fails unless the text has just this size.
 pub fn get(edit reader: Reader, take words: Spelled, size: Size) -> List<u8> fails Corrupt {
@@ -133,10 +143,17 @@ pub fn get(edit reader: Reader, take words: Spelled, size: Size) -> List<u8> fai
   places = reader.skip_section()
 
   // The slots have the words that aren't listed, for `next_word`, and then each bucket's.
-  var shelves = [Shelf { first: 0, width: 0 }; bucket_count + 1], slots = take words.pieces
+  var shelves = [Shelf { first: 0, width: 0, place_mask: 0, unseen_mask: 0xffff_ffff }; 128]
+  var slots = take words.pieces
   var slot_count = slots.size
   for bucket, width in widths_of(buckets)[..bucket_count] {
-    shelves[bucket] = Shelf { first: u32(slot_count), width }
+    shelves[bucket] = Shelf {
+      first: u32(slot_count),
+      width,
+      place_mask: (u32(1) << width) - 1,
+      unseen_mask: 0,
+    }
+
     slot_count += 1 << width
   }
 
@@ -163,34 +180,67 @@ simd fn read_tokens(
   heads: [Symbol],
   coded: [u8],
   places: bits.Section,
-  shelves: [Shelf; bucket_count + 1],
+  shelves: [Shelf; 128],
   slots: [Piece],
   bytes: [u8],
   size: Size,
 ) -> List<u8> fails Corrupt {
+  chosen = read_places(heads, coded, places, shelves)
   var text = List.filled(size + 1 + copied_at_once, u8(0)), at = 0, has_space = false
-  var position = places.start, unseen = 0
-  for head in heads {
-    shelf = shelves.get(head) else fail Corrupt {}
-    width = Int(shelf.width & 31)
-    is_new = Int(head == next_word)
-    slot = shelf.first +% bits.leading(bits.peek(coded, position), width) +% (unseen & -is_new)
+  for slot in chosen {
     piece = slots.get(slot) else fail Corrupt {}
-    position +%= width
-    unseen +%= is_new
 
     // A spaced word comes with its space, which is taken back unless another follows.
     at -%= Int(has_space & (not piece.starts_spaced))
     has_space = piece.ends_spaced
-    end = at +% piece.size
-    if end > size + 1 { fail Corrupt {} }
+    if not (0 <= at <= text.size - copied_at_once) { fail Corrupt {} }
     start = Int(piece.start)
     text[at..at + copied_at_once].copy_from(bytes[start..start + copied_at_once])
-    if piece.size > copied_at_once { text[at..end].copy_from(bytes[start..start + piece.size]) }
-    at = end
+    if piece.size > copied_at_once {
+      hint.cold_path()
+      if at + piece.size > text.size { fail Corrupt {} }
+      text[at..at + piece.size].copy_from(bytes[start..start + piece.size])
+    }
+
+    at += piece.size
   }
 
-  if at - Int(has_space) != size or position != places.end { fail Corrupt {} }
+  if at - Int(has_space) != size { fail Corrupt {} }
   text.truncate(size)
   text
+}
+
+// Returns each token's slot.
+simd fn read_places(
+  heads: [Symbol],
+  coded: [u8],
+  places: bits.Section,
+  shelves: [Shelf; 128],
+) -> List<u32> fails Corrupt {
+  var slots = List.filled(heads.size, u32(0)), position = places.start, unseen = u32(0), at = 0
+  while at + 3 <= heads.size {
+    var word = bits.peek(coded, position) | 1
+    for k in 0..3 {
+      slots[at + k] = shelves[heads[at + k] % 128].next_slot(edit word, edit unseen)
+    }
+
+    position += word.trailing_zeros()
+    at += 3
+  }
+
+  var word = bits.peek(coded, position) | 1
+  for i in at..heads.size {
+    slots[i] = shelves[heads[i] % 128].next_slot(edit word, edit unseen)
+  }
+
+  if position + word.trailing_zeros() != places.end { fail Corrupt {} }
+  slots
+}
+
+inline fn Shelf.next_slot(self, edit word: u64, edit unseen: u32) -> u32 {
+  place = u32.wrap(word.rotate_left(@width)) & @place_mask
+  slot = @first +% place +% (unseen & @unseen_mask)
+  word = word <<% (@width & 63)
+  unseen -%= @unseen_mask
+  slot
 }

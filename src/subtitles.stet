@@ -241,6 +241,19 @@ fn last_line_number(above: [u8]) -> CueNumber? {
 // Reads "START --> END" at the beginning of a line, given the arrow's tip. Anything may follow.
 // Also returns where the line begins.
 inline fn times_around(file: [u8], tip: Size) -> (Size, Timestamp, Timestamp)? {
+  // Nearly every line has two digits for both of its hours.
+  if file.slice(tip - 16, tip + 14) is some(usual)
+      and usual[0] == '\n'
+      and usual.load_le64(13) & 0xff_ffff_ffff == arrow_bytes
+      and parse_time(usual.load_le64(1), usual.load_le32(9), 2) is some(start)
+      and parse_time(usual.load_le64(18), usual.load_le32(26), 2) is some(end) {
+    return (tip - 15, start, end)
+  }
+
+  any_times_around(file, tip)
+}
+
+fn any_times_around(file: [u8], tip: Size) -> (Size, Timestamp, Timestamp)? {
   if tip < 3 or file.le32(tip - 3) != u32.wrap(arrow_bytes) or file.get(tip + 1) != ' ' {
     return none
   }
@@ -259,16 +272,18 @@ inline fn read_time(file: [u8], at: Size) -> Timestamp? {
   if at + 9 > file.size { return none }
   first = file.load_le64(at)
 
-  // Hours that aren't spelled are filled in, which always gives HH:MM:SS.
-  (hour_digits, clock, clock_size): (HourDigits, u64, Size) = if u8.wrap(first >> 8) == ':' {
-    (1, (first <<% 8) | '0', 7)
+  // Hours that aren't spelled are filled in.
+  if u8.wrap(first >> 8) == ':' {
+    parse_time((first <<% 8) | '0', try file.le32(at + 7), 1)
   } else if u8.wrap(first >> 40) == ':' {
-    (2, first, 8)
+    parse_time(first, try file.le32(at + 8), 2)
   } else {
-    (0, (first <<% 24) | (zero_clock & 0xff_ffff), 5)
+    parse_time((first <<% 24) | (zero_clock & 0xff_ffff), try file.le32(at + 5), 0)
   }
+}
 
-  fraction = try file.le32(at + clock_size)
+// Takes HH:MM:SS and then ,mmm or .mmm, each with its first byte lowest.
+inline fn parse_time(clock: u64, fraction: u32, hour_digits: HourDigits) -> Timestamp? {
   has_comma = u8.wrap(fraction) == ','
   digits = clock ^ zero_clock
   millis = (fraction ^ 0x3030_3000) >> 8
@@ -288,7 +303,7 @@ inline fn read_time(file: [u8], at: Size) -> Timestamp? {
       + Int((millis >> 8) & 0xf) * 10
       + Int(millis >> 16),
     spelling: Spelling { hour_digits, has_comma },
-    size: clock_size + 4,
+    size: clock_size(hour_digits) + 4,
   }
 }
 
@@ -302,11 +317,15 @@ inline fn put_time(time: Time, spelling: Spelling, edit text: [u8]) -> Size {
     | (u64(three_digits[minutes - 60 * hours]) << 16)
     | (u64(three_digits[seconds - 60 * minutes]) << 40)
     | zero_clock
-  clock_size = if spelling.hour_digits == 0 { 5 } else { 6 + spelling.hour_digits }
-  text.store_le64(0, clock >> (64 - 8 * clock_size))
+  size = clock_size(spelling.hour_digits)
+  text.store_le64(0, clock >> (64 - 8 * size))
   mark: u32 = if spelling.has_comma { ',' } else { '.' }
-  text.store_le32(clock_size, mark | (three_digits[time - 1000 * seconds] <<% 8))
-  clock_size + 4
+  text.store_le32(size, mark | (three_digits[time - 1000 * seconds] <<% 8))
+  size + 4
+}
+
+inline fn clock_size(hour_digits: HourDigits) -> Size {
+  if hour_digits == 0 { 5 } else { 6 + hour_digits }
 }
 
 const layouts: List<Layout> =

@@ -72,8 +72,8 @@ fn count_each(symbols: [Symbol]) -> [u32; alphabet_size] {
   // With two tallies, a common symbol waits less for its last count to be stored.
   var even = [u32(0); alphabet_size], odd = [u32(0); alphabet_size]
   for i in 0..symbols.size / 2 {
-    even[symbols[2 * i]] += 1
-    odd[symbols[2 * i + 1]] += 1
+    even[symbols[2 * i]] +%= 1
+    odd[symbols[2 * i + 1]] +%= 1
   }
 
   if symbols.size % 2 == 1 { even[symbols[symbols.size - 1]] += 1 }
@@ -154,9 +154,9 @@ inline fn count_cells(
 
   var row = u16(0)
   for i, symbol in symbols {
-    cell = row + columns[symbol]
+    cell = row +% columns[symbol]
     cells[i] = cell
-    counts[cell] += 1
+    counts[cell] +%= 1
     row = rows[symbol]
   }
 }
@@ -168,7 +168,7 @@ simd fn write_lane(cells: [u16], codewords: [Codeword]) -> Writer {
     var value = u64(0), width = 0
     for k in 0..burst {
       codeword = codewords[cells[at + k]]
-      value = (value << codeword.length) | codeword.bits
+      value = (value <<% codeword.length) | codeword.bits
       width += codeword.length
     }
 
@@ -185,7 +185,7 @@ simd fn write_lane(cells: [u16], codewords: [Codeword]) -> Writer {
 
 // An entry of the decoder's table has a symbol, its codeword's length, and the place and width of
 // the part of the table for the next symbol. It's one number, so that it takes one register.
-type Entry { packed: u64 }
+type Entry { packed: u64 } where (packed >> 16) & 0xffff < alphabet_size
 
 inline fn Entry.new(symbol: Symbol, length: prefix_code.Length, next: Entry) -> Entry {
   Entry { packed: next.packed | (u64(symbol) << 16) | u64(length) }
@@ -200,11 +200,11 @@ fn Entry.before(place: u32, width: Int) -> Entry {
 
 inline fn Entry.length(self) -> Int { Int(@packed & 63) }
 
-inline fn Entry.symbol(self) -> u16 { u16.wrap(@packed >> 16) }
+inline fn Entry.symbol(self) -> Symbol { u16((@packed >> 16) & 0xffff) }
 
 // Returns where the next symbol's entry is, given the bits that follow this one's codeword.
-inline fn Entry.next(self, word: u64) -> u64 {
-  (@packed >> 32) +% (word >> Int((@packed >> 8) & 63))
+inline fn Entry.next(self, word: u64) -> Int {
+  Int.wrap((@packed >> 32) +% (word >> Int((@packed >> 8) & 63)))
 }
 
 // Also returns the entry that a lane begins after.
@@ -238,40 +238,51 @@ fn Lane.at(section: Section, first: Entry) -> Lane {
   Lane { position: section.start, end: section.end, last: first }
 }
 
-simd fn get_lanes(
-  bytes: [u8],
-  table: [Entry],
-  take lanes: [Lane; lane_count],
-  edit symbols: [Symbol],
-) fails Corrupt {
-  lane_size = symbols.size / lane_count
-  var at = 0, lasts = arrays.map(lanes, lane => lane.last)
-  while at + burst <= lane_size {
-    // The lowest bit of each word is a marker, which shows how far the word has been shifted.
-    var words = [u64(0); lane_count]
-    for k in 0..lane_count { words[k] = bits.peek(bytes, lanes[k].position) | 1 }
-    for i in 0..burst {
-      for k in 0..lane_count {
-        lasts[k] = table[Int(lasts[k].next(words[k]))]
-        words[k] = words[k] <<% lasts[k].length()
-        symbols[k * lane_size + at + i] = lasts[k].symbol()
-      }
+simd fn get_lanes(bytes: [u8], table: [Entry], lanes: [Lane; lane_count], edit symbols: [Symbol])
+    fails Corrupt {
+  // The lanes have separate variables, since an array would be moved in and out of a vector.
+  size = symbols.size / lane_count
+  var at = 0, a = lanes[0], b = lanes[1], c = lanes[2], d = lanes[3]
+  while at + burst <= size {
+    var word_a = a.load(bytes)
+    var word_b = b.load(bytes)
+    var word_c = c.load(bytes)
+    var word_d = d.load(bytes)
+    for i in at..at + burst {
+      symbols[i] = a.step(table, edit word_a)
+      symbols[size + i] = b.step(table, edit word_b)
+      symbols[2 * size + i] = c.step(table, edit word_c)
+      symbols[3 * size + i] = d.step(table, edit word_d)
     }
 
-    for k in 0..lane_count { lanes[k].position += words[k].trailing_zeros() }
+    a.catch_up(word_a)
+    b.catch_up(word_b)
+    c.catch_up(word_c)
+    d.catch_up(word_d)
     at += burst
   }
 
-  for k, lane in lanes {
+  for k, lane in [a, b, c, d] {
     (from, to) = lane_bounds(symbols.size, k, lane_count)
-    finish_lane(bytes, table, Lane { ..lane, last: lasts[k] }, edit symbols[from + at..to])
+    finish_lane(bytes, table, lane, edit symbols[from + at..to])
   }
 }
+
+// The word's lowest bit is a marker, which shows `catch_up` how far it has been shifted.
+inline fn Lane.load(self, bytes: [u8]) -> u64 { bits.peek(bytes, @position) | 1 }
+
+inline fn Lane.step(edit self, table: [Entry], edit word: u64) -> Symbol {
+  @last = table[@last.next(word)]
+  word = word <<% @last.length()
+  @last.symbol()
+}
+
+inline fn Lane.catch_up(edit self, word: u64) { @position += word.trailing_zeros() }
 
 simd fn finish_lane(bytes: [u8], table: [Entry], lane: Lane, edit symbols: [Symbol]) fails Corrupt {
   var position = lane.position, last = lane.last
   for edit symbol in symbols {
-    last = table[Int(last.next(bits.peek(bytes, position)))]
+    last = table[last.next(bits.peek(bytes, position))]
     symbol = last.symbol()
     position += last.length()
   }

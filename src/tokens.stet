@@ -33,7 +33,8 @@ pub data Tokenized { padded: List<u8>, words: List<Word>, tokens: List<u16> }
 // any window or word can be loaded whole.
 const margin = 4
 const stride = 56
-const windows_at_once = 64
+const windows_at_once = 32
+const max_starts = windows_at_once * stride + 64
 
 // Returns none if there are too many different words.
 pub fn cut(text: [u8]) -> Tokenized? {
@@ -46,7 +47,7 @@ pub fn cut(text: [u8]) -> Tokenized? {
   padded.grow_by(64, 0)
 
   var index = Index(text.size), tokens = List<u16>()
-  var starts = List.filled(windows_at_once * stride + 64, u32(margin))
+  var starts = List.filled(max_starts, u32(margin))
   for at in 0..text.size by windows_at_once * stride {
     to = min(at + windows_at_once * stride, text.size)
     var count = find_starts(padded, at, to, edit starts)
@@ -56,13 +57,13 @@ pub fn cut(text: [u8]) -> Tokenized? {
     }
 
     index.add_all(padded, starts[..count], edit tokens)
-    if index.count > max_words { return none }
+    if index.count - 1 > max_words { return none }
 
     // The last token may go on in the next batch.
     starts[0] = starts[count - 1]
   }
 
-  Tokenized { padded, words: copy index.words[..index.count], tokens }
+  Tokenized { padded, words: copy index.words[1..index.count], tokens }
 }
 
 pub inline fn Tokenized.is_spaced(self, word: Word) -> Bool {
@@ -132,34 +133,40 @@ inline fn starts_in(window: [u8]) -> u64 {
   changes & ~implied & (u64.max_value() <<% margin)
 }
 
-// A hash table of words. A slot holds a word's position plus one, or 0 if it's free.
-type Index { slots: List<u16>, words: List<Word>, count: Size }
+// A hash table of words. A slot holds a word's position, or 0 if it's free, so the words begin
+// at 1.
+type Index { slots: List<u16>, words: List<Word>, count: Size, hashed: List<Hashed> }
+data Hashed { word: Word, hash: u16 }
 
 // A word that isn't found in this many slots is added again, so no text can make the search slow.
 const max_probes = 16
 
 fn Index.new(text_size: Size) -> Index {
-  Index { slots: List.filled(1 << text_size.bit_width().clamp(4, 16), 0), words: [], count: 0 }
+  Index {
+    slots: List.filled(1 << text_size.bit_width().clamp(4, 16), 0),
+    words: [Word(0, 0, false)],
+    count: 1,
+    hashed: List.filled(min(text_size + 2, max_starts), Hashed {
+      word: Word(0, 0, false),
+      hash: 0,
+    }),
+  }
 }
 
-// Adds a token for each start but the last.
+// Adds a token for each start but the last. Hashing them all first lets the lookups overlap.
 simd fn Index.add_all(edit self, padded: [u8], starts: [u32], edit tokens: List<u16>) {
   var first = 0
   while first + 1 < starts.size {
-    @words.grow_to(@count + starts.size, Word { packed: 0 })
+    count = hash_short(padded, starts[first..], edit @hashed)
+    @words.grow_to(@count + count, Word { packed: 0 })
     done = tokens.size
-    tokens.grow_by(starts.size - first - 1, 0)
-    added =
-      add_short(padded, starts[first..], edit @slots, edit @words, edit @count, edit tokens[done..])
-    tokens.truncate(done + added)
-    first += added
+    tokens.grow_by(count, 0)
+    @count =
+      add_hashed(padded, @hashed[..count], edit @slots, edit @words, @count, edit tokens[done..])
+    first += count
     if first + 1 < starts.size {
-      @add_long(
-        padded,
-        starts[first],
-        size_of(padded, starts[first], starts[first + 1]),
-        edit tokens,
-      )
+      size = size_of(padded, starts[first], starts[first + 1])
+      @add_long(padded, starts[first], size, edit tokens)
       first += 1
     }
   }
@@ -170,40 +177,50 @@ inline fn size_of(padded: [u8], start: u32, next: u32) -> Int {
   Int(next) - Int(start) - Int(letters[padded[start]] & (padded[Int(next) - 1] == ' '))
 }
 
-// Stops at a token that's too long for one word. Returns how many it added.
-simd fn add_short(
-  padded: [u8],
-  starts: [u32],
-  edit slots: [u16],
-  edit words: [Word],
-  edit count: Size,
-  edit tokens: [u16],
-) -> Size {
-  require tokens.size + 1 == starts.size
+// Stops at a token that's too long for one word. Returns how many it hashed.
+simd fn hash_short(padded: [u8], starts: [u32], edit hashed: [Hashed]) -> Size {
+  require 0 < starts.size <= hashed.size
 
-  var word_count = count, done = 0
-  while done < tokens.size {
-    size = size_of(padded, starts[done], starts[done + 1])
-    if not (0 <= size <= max_word_size) { break }
-    position =
-      find_or_add(padded, Word(starts[done], size, false), edit slots, edit words, word_count)
-    word_count +%= Int(position == word_count)
-    tokens[done] = u16.wrap(position)
-    done += 1
+  for i in 0..starts.size - 1 {
+    start = Int(starts[i])
+    bytes = padded[start..start + max_word_size + 1]
+    whole = Int(starts[i + 1]) - start
+    if not (0 < whole <= max_word_size) { return i }
+    size = whole - Int(letters[bytes[0]] & (bytes[whole - 1] == ' '))
+    hashed[i] = Hashed { word: Word(start, size, false), hash: hash(bytes, size) }
   }
 
-  count = word_count
-  done
+  starts.size - 1
+}
+
+// Returns how many words there then are.
+simd fn add_hashed(
+  padded: [u8],
+  hashed: [Hashed],
+  edit slots: [u16],
+  edit words: [Word],
+  count: Size,
+  edit tokens: [u16],
+) -> Int {
+  require tokens.size == hashed.size, slots.size > 0
+
+  var word_count: Int = count
+  for i, token in hashed {
+    position = find_or_add(padded, token.word, token.hash, edit slots, edit words, word_count)
+    word_count +%= Int(position == word_count)
+    tokens[i] = u16.wrap(position -% 1)
+  }
+
+  word_count
 }
 
 // A long run of letters is spaced at its ends, and glued together between them.
 fn Index.add_long(edit self, padded: [u8], start: Size, size: Size, edit tokens: List<u16>) {
-  require size > max_word_size
-
+  if size <= max_word_size { return @add(padded, Word(start, size, false), edit tokens) }
   is_spaced = letters[padded[start]]
   last = start + (size - 1) / max_word_size * max_word_size
   for at in start..=last by max_word_size {
-    if @count > max_words { return }
+    if @count - 1 > max_words { return }
     if at == last and is_spaced { @add(padded, Word(at, 0, true), edit tokens) }
     is_glued = not is_spaced or start < at < last
     @add(padded, Word(at, min(start + size - at, max_word_size), is_glued), edit tokens)
@@ -212,31 +229,39 @@ fn Index.add_long(edit self, padded: [u8], start: Size, size: Size, edit tokens:
 
 fn Index.add(edit self, padded: [u8], word: Word, edit tokens: List<u16>) {
   @words.grow_to(@count + 1, word)
-  position = find_or_add(padded, word, edit @slots, edit @words, @count)
+  position = find_or_add(
+    padded,
+    word,
+    hash(padded[word.start()..], word.size()),
+    edit @slots,
+    edit @words,
+    @count,
+  )
   @count += Int(position == @count)
-  tokens.push(u16(position))
+  tokens.push(u16(position - 1))
 }
 
-// Returns the word's position, which is `count` if it's new. A new word is stored first and then
-// found like any other, since a branch on whether it's new would often be mispredicted.
+// Returns the word's position, which is `count` if it's new. A new word is compared with itself,
+// since a branch on whether it's new would often be mispredicted.
 inline fn find_or_add(
   padded: [u8],
   word: Word,
+  hashed: u16,
   edit slots: [u16],
   edit words: [Word],
-  count: Size,
-) -> Size {
-  words[count] = word
+  count: Int,
+) -> Int {
   bytes = padded[word.start()..word.start() + max_word_size]
-  var slot = hash(bytes, word.size()) & (slots.size - 1)
+  var slot = Int(hashed) & (slots.size - 1)
   for _ in 0..max_probes {
-    held = slots[slot]
-    position = if held == 0 { count } else { Int(held) - 1 }
-    other = words[position]
+    held = Int(slots[slot])
+    stored = words[held]
+    (position, other) = if held == 0 { (count, word) } else { (held, stored) }
     theirs = padded[other.start()..other.start() + max_word_size]
     differences = u64(masks.bitmask_x32(k => bytes[k] != theirs[k])) & ((u64(1) << word.size()) - 1)
     if differences | u64((other.packed ^ word.packed) & 127) == 0 {
-      slots[slot] = u16.wrap(position +% 1)
+      slots[slot] = u16.wrap(position)
+      words[count] = word
       return position
     }
 
@@ -244,16 +269,17 @@ inline fn find_or_add(
     slot = (slot + 1) & (slots.size - 1)
   }
 
+  words[count] = word
   count
 }
 
 // Hashes a word's first eight bytes and its last eight.
-inline fn hash(bytes: [u8], size: Size) -> Int {
-  require bytes.size == max_word_size, size <= max_word_size
+inline fn hash(bytes: [u8], size: Size) -> u16 {
+  require bytes.size >= max_word_size, size <= max_word_size
 
   first = bytes.load_le64(0) & first_bytes[size]
   last = bytes.load_le64(max(size - 8, 0)) & first_bytes[size]
-  Int((first *% 0x9e37_79b9_7f4a_7c15 +% last *% 0xc2b2_ae3d_27d4_eb4f) >> 48)
+  u16((first *% 0x9e37_79b9_7f4a_7c15 +% last *% 0xc2b2_ae3d_27d4_eb4f) >> 48)
 }
 
 const first_bytes: List<u64> = List.filled_by(max_word_size + 1, size => {
