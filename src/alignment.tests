@@ -78,7 +78,7 @@ test "every change of frame rate is found, along with an offset and an inserted 
 test "a loosely timed track's ratio is told from its near neighbors" (seed: u8) {
   ratio = speed.ratios[seed % 17]
   master = dialogue(seed, 400)
-  track = reworked(retimed(master, time => ratio.scale(time) + 900), seed, jitter: 150)
+  track = reworked(retimed(master, time => ratio.scale(i32(time)) + 900), seed, jitter: 150)
   expect plan_for(track, master).ratio == ratio
 }
 

@@ -60,6 +60,15 @@ pub data Track {
   words: List<u8>,
 }
 
+// A track that's about to be written, and whose sections are elsewhere.
+pub data Parts {
+  name: read Name,
+  storage: Storage,
+  original: Fingerprint,
+  timings: [u8],
+  words: [u8],
+}
+
 // A track as the directory describes it.
 pub data Entry {
   version: Version,
@@ -72,7 +81,7 @@ pub data Entry {
 
 pub data Section { offset: Size, fingerprint: Fingerprint }
 
-pub fn write(tracks: [Track]) -> List<u8> {
+pub fn write(tracks: [Parts]) -> List<u8> {
   require every i in 1..tracks.size { tracks[i - 1].name < tracks[i].name }
 
   var directory = List<u8>()
@@ -86,6 +95,9 @@ pub fn write(tracks: [Track]) -> List<u8> {
   }
 
   var archive = concat([magic, [latest.byte]])
+  archive.reserve_exact(
+    8 + directory.size + tracks.sum(track => track.timings.size + track.words.size)
+  )
   archive.put_le32(u32(directory.size))
   archive.put_le32(crc.crc32(0, directory))
   archive.extend(directory)

@@ -8,6 +8,16 @@ fn sample(name: Name) -> Track {
   }
 }
 
+fn write_all(tracks: [Track]) -> List<u8> {
+  write(tracks.map(track => Parts {
+    name: track.name,
+    storage: track.storage,
+    original: track.original,
+    timings: track.timings,
+    words: track.words,
+  }))
+}
+
 fn read_all(archive: [u8]) -> List<Track> {
   entries = read_directory((offset, size) => part_of(archive, offset, size))
   entries.map(entry => entry.read_track((offset, size) => part_of(archive, offset, size)))
@@ -19,11 +29,11 @@ test "tracks come back" (parts: List<(Storage, Fingerprint, List<u8>, List<u8>)>
     tracks.push(Track { name: "{i.zero_pad(6)}.srt", storage, original, timings, words })
   }
 
-  expect read_all(write(tracks)) == tracks
+  expect read_all(write_all(tracks)) == tracks
 }
 
 test "any byte that's changed or cut off is noticed" {
-  archive = write([sample("de.srt"), sample("en.srt")])
+  archive = write_all([sample("de.srt"), sample("en.srt")])
   for at in 0..archive.size {
     var changed = copy archive
     changed[at] ^= 0x10

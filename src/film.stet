@@ -47,7 +47,7 @@ pub fn pack(tracks: [Prepared]) -> List<u8> {
   claim holds(result, tracks)
 
   coded = sharing.encode(tracks.map(track => track.timeline))
-  packed = archive.write(List.filled_by(tracks.size, i => Track {
+  packed = archive.write(List.filled_by(tracks.size, i => archive.Parts {
     name: tracks[i].name,
     storage: coded[i].storage,
     original: tracks[i].original,

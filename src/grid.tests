@@ -8,16 +8,20 @@ test "a track's frame rate is found, however it was rounded and shifted" {
     200,
     i => (F64(i * (i + 1) / 2) * frame_time + rounding + 0.001).to_int_clamped(0, 1 << 30) + offset,
   )
-  found = detect(List.filled_by(100, i => Cue { start: times[2 * i], end: times[2 * i + 1] }))
+  found =
+    detect(List.filled_by(100, i => Cue { start: i32(times[2 * i]), end: i32(times[2 * i + 1]) }))
   expect found.rate == rate
   for i, time in times {
-    expect distances.between(found, times[0], time)
+    expect distances.between(found, times[0], i32(time))
       == Distance { ticks: i * (i + 1) / 2, millis: 0 }
   }
 }
 
 test "a few times that were edited by hand don't hide the grid" {
-  cues =
-    List.filled_by(100, i => Cue { start: 4000 * i + 40, end: 4000 * i + 2000 + Int(i % 5 == 0) })
+  cues = List.filled_by(100, i => Cue {
+    start: i32(4000 * i + 40),
+    end: i32(4000 * i + 2000 + Int(i % 5 == 0)),
+  })
+
   expect detect(cues) == Grid { rate: :fps_25, phase: 0 }
 }

@@ -113,7 +113,7 @@ inline fn replay(
 
 // A guess outside the film is no use, so the film's nearest moment stands in for it.
 inline fn moved(time: Time, scaler: Scaler, offset: Offset) -> Time {
-  (scaler.scale(time) + offset).clamp(0, latest_time)
+  i32((scaler.scale(time) + offset).clamp(0, latest_time))
 }
 
 // Returns how many corrections `replay` asks for in each role.

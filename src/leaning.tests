@@ -70,7 +70,7 @@ test "a split and a merge cost only their inner times" {
 
 test "a cue that was moved costs one correction, and not two" {
   master = dialogue(1, 1000)
-  shifts = List.filled_by(1000, i => i * i % 61)
+  shifts = List.filled_by(1000, i => i32(i * i % 61))
   (both_ends, one_end) = (
     List.filled_by(1000, i => Cue {
       start: master[i].start + shifts[i],

@@ -11,7 +11,7 @@ const least_excerpt = 256
 
 // Returns up to `count` tracks, the likeliest first. It leaves out those that are far behind, and
 // those with just the rhythms of an earlier one.
-pub fn likely_masters(tracks: [Timeline], count: Size) -> List<Size> {
+pub fn likely_masters(tracks: [read Timeline], count: Size) -> List<Size> {
   rhythms = tracks.map(track => rhythms_of(excerpt(track.cues)))
   var scores = count_shared(rhythms)
   for i, track in tracks {

@@ -8,14 +8,14 @@ pub fn dialogue(seed: Int, count: Size) -> List<Cue> {
   for _ in 0..count {
     start = time + if rng.chance(0.5) { 80 } else { 200 + rng.below(1 + rng.below(10_000)) }
     time = start + 1000 + rng.below(4000)
-    cues.push(Cue { start, end: time })
+    cues.push(Cue { start: i32(start), end: i32(time) })
   }
 
   cues
 }
 
 pub fn retimed(cues: [Cue], change: fn(Int) -> Int) -> List<Cue> {
-  cues.map(cue => Cue { start: change(cue.start), end: change(cue.end) })
+  cues.map(cue => Cue { start: i32(change(cue.start)), end: i32(change(cue.end)) })
 }
 
 // What a translator makes of a template. About one cue in five is split, merged or left out, and
@@ -23,8 +23,8 @@ pub fn retimed(cues: [Cue], change: fn(Int) -> Int) -> List<Cue> {
 pub fn reworked(template: [Cue], seed: Int, jitter: Int = 0) -> List<Cue> {
   var rng = random.stream(seed, 1), cues = List<Cue>()
   for cue in template {
-    start = cue.start + rng.between(-jitter, jitter)
-    end = cue.end + rng.between(-jitter, jitter)
+    start = cue.start + i32(rng.between(-jitter, jitter))
+    end = cue.end + i32(rng.between(-jitter, jitter))
     match rng.below(15) {
       0 => {}
       1 => cues.extend([Cue { start, end: start + 400 }, Cue { start: start + 480, end }])

@@ -17,7 +17,7 @@ pub data Coded { storage: Storage, bytes: List<u8> }
 const finalist_count = 3
 const trial_size = 8
 
-pub fn encode(tracks: [Timeline]) -> List<Coded> {
+pub fn encode(tracks: [read Timeline]) -> List<Coded> {
   claim result.size == tracks.size
 
   // Sharing never makes a track larger, and one that doesn't lean needs nothing from the master.
@@ -31,7 +31,7 @@ spec fn is_no_worse(coded: Coded, alone: [u8]) -> Bool {
   if coded.storage is :leaning { coded.bytes.size < alone.size } else { coded.bytes == alone }
 }
 
-fn select_master(tracks: [Timeline]) -> Size? {
+fn select_master(tracks: [read Timeline]) -> Size? {
   finalists = rhythms.likely_masters(tracks, finalist_count)
   if finalists.size <= 1 { return finalists.first() }
 
@@ -48,7 +48,7 @@ fn select_master(tracks: [Timeline]) -> Size? {
   })
 }
 
-fn encode_around(master: Size, tracks: [Timeline]) -> List<Coded> {
+fn encode_around(master: Size, tracks: [read Timeline]) -> List<Coded> {
   ready = Master.of(tracks[master].cues)
   parallel.filled_by(tracks.size, i => encode_track(tracks[i], i == master, ready))
 }

@@ -3,6 +3,8 @@ import ./cue { Cue }
 
 fn timelines(tracks: [List<Cue>]) -> List<Timeline> { tracks.map(cues => Timeline.of(cues)) }
 
+fn encode_all(tracks: [Timeline]) -> List<Coded> { encode(tracks.map(track => track)) }
+
 fn total_size(film: [Coded]) -> Int { film.sum(coded => coded.bytes.size) }
 
 test "the template is selected as the master, wherever it stands" {
@@ -13,7 +15,7 @@ test "the template is selected as the master, wherever it stands" {
     seed => reworked(retimed(template, time => time + 1000 * seed), seed, jitter: 10 * seed),
   )
   tracks.insert(at, template)
-  expect encode(timelines(tracks)).map(coded => coded.storage)
+  expect encode_all(timelines(tracks)).map(coded => coded.storage)
     == List.filled_by(8, i => if i == at { Storage.master } else { Storage.leaning })
 }
 
@@ -21,19 +23,20 @@ test "the master is within a twentieth of the best that trying every track finds
   template = dialogue(seed, 100)
   tracks =
     timelines(List.filled_by(6, i => reworked(template, seed + 256 * i, jitter: 30 * (i % 3))))
-  best = List.filled_by(6, master => total_size(encode_around(master, tracks))).min()
-  expect 20 * total_size(encode(tracks)) <= 21 * (try best)
+  best =
+    List.filled_by(6, master => total_size(encode_around(master, tracks.map(track => track)))).min()
+  expect 20 * total_size(encode_all(tracks)) <= 21 * (try best)
 }
 
 test "a track from another film, or with no cues, is stored independently" {
   template = dialogue(2, 200)
-  coded = encode(timelines([template, reworked(template, 1), template, dialogue(3, 200), []]))
+  coded = encode_all(timelines([template, reworked(template, 1), template, dialogue(3, 200), []]))
   expect coded.map(track => track.storage)
     == [:master, :leaning, :leaning, :independent, :independent]
 }
 
 test "a film has one master, and each track decodes from it" (tracks: List<List<Cue>>) {
-  coded = encode(timelines(tracks))
+  coded = encode_all(timelines(tracks))
   expect coded.count(track => track.storage is :master) == min(tracks.size, 1)
   master = coded.find_where(track => track.storage is :master) else return
   master_cues = independent.decode(coded[master].bytes).cues
@@ -52,5 +55,5 @@ test "so it is among long tracks, of which only some are looked at" {
   template = dialogue(3, 600)
   var tracks = List.filled_by(11, seed => reworked(template, seed, jitter: 20 * (seed % 4)))
   tracks.insert(9, template)
-  expect select_master(timelines(tracks)) == 9
+  expect select_master(timelines(tracks).map(track => track)) == 9
 }

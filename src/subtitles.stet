@@ -68,6 +68,7 @@ pub simd fn separate(file: [u8]) -> Subtitles {
   }
 
   words.truncate(put_plain(file, copied, file.size, has_escapes, edit words, at))
+  cues.shrink_to_fit()
   Subtitles { cues, words }
 }
 
@@ -297,11 +298,9 @@ inline fn parse_time(clock: u64, fraction: u32, hour_digits: HourDigits) -> Time
 
   pairs = digits *% 10 +% (digits >> 8)
   seconds = (Int(pairs & 0xff) * 60 + Int((pairs >> 24) & 0xff)) * 60 + Int((pairs >> 48) & 0xff)
+  thousandths = Int(millis & 0xf) * 100 + Int((millis >> 8) & 0xf) * 10 + Int((millis >> 16) & 0xf)
   Timestamp {
-    time: seconds * 1000
-      + Int(millis & 0xf) * 100
-      + Int((millis >> 8) & 0xf) * 10
-      + Int(millis >> 16),
+    time: i32(seconds * 1000 + thousandths),
     spelling: Spelling { hour_digits, has_comma },
     size: clock_size(hour_digits) + 4,
   }

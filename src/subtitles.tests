@@ -200,7 +200,7 @@ fn plain_read_time(text: [u8]) -> Timestamp? {
   // 00:75 would come back as 01:15, so it's left among the words.
   if minutes > 59 or seconds > 59 { return none }
   Timestamp {
-    time: ((hours * 60 + minutes) * 60 + seconds) * 1000 + millis,
+    time: i32(((hours * 60 + minutes) * 60 + seconds) * 1000 + millis),
     spelling: Spelling { hour_digits, has_comma: clock[5] == ',' },
     size: at + 9,
   }

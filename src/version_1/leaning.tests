@@ -43,7 +43,7 @@ test "a split and a merge cost only their inner times" {
   var guesses = List<Int>()
   _ = replay(one_scene(same_speed, 0, [:split_in_two, :merged_from_two]), master, (_, guess) => {
     guesses.push(guess)
-    guess
+    i32(guess)
   })
 
   expect guesses == cues.flat_map(cue => [Int(cue.start), Int(cue.end)])
