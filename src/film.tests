@@ -138,15 +138,45 @@ test "a forged track is refused or comes out right, and never panics" {
   }
 }
 
-// The coders' tables and models are all part of the format. A change that breaks this test needs a
-// new version number. The archive holds the demo's first film, with 8 tracks of 50 cues.
+// The coders' tables and models are all part of the format. A change that breaks these tests needs
+// a new version number. The first archive holds the demo's first film, with 8 tracks of 50 cues,
+// and the second has 7 tracks of 200 cues, in four scripts.
 const version_1: [u8] = embed "../test/golden/version-1.subs"
+const version_2: [u8] = embed "../test/golden/version-2.subs"
 
-test "an archive from the first release still unpacks" {
+fn fingerprint_of_all(packed: [u8]) -> Fingerprint {
   var everything = List<u8>()
-  for outcome in unpacked(version_1) {
+  for outcome in unpacked(packed) {
     if outcome is :restored(file) { everything.extend(file.contents) }
   }
 
-  expect Fingerprint.of(everything) == Fingerprint { size: 39431, checksum: 270295699 }
+  Fingerprint.of(everything)
+}
+
+test "an archive from the first release still unpacks" {
+  expect fingerprint_of_all(version_1) == Fingerprint { size: 39431, checksum: 270295699 }
+}
+
+test "so does one from the second" {
+  expect fingerprint_of_all(version_2) == Fingerprint { size: 114592, checksum: 312787263 }
+}
+
+// Damage near the start of a section reaches its codes, which are most of what a decoder trusts.
+test "a track with any bytes forged is refused or comes out right" (
+  is_old: Bool,
+  which: u8,
+  changes: List<(Bool, u8, u8, u8)>,
+) {
+  packed = if is_old { version_1 } else { version_2 }
+  entries = directory_of(packed)
+  master = read_master(entries, (offset, size) => archive.part_of(packed, offset, size))
+  entry = entries[which % entries.size]
+  var track = entry.read_track((offset, size) => archive.part_of(packed, offset, size))
+  for (is_in_words, at, spread, byte) in changes.first_items(3) {
+    edit section = if is_in_words { track.words } else { track.timings }
+    section[(Int(at) << (spread % 6)) % section.size] = byte
+  }
+
+  contents = restore(entry.version, track, master) catch _ { return }
+  expect Fingerprint.of(contents) == entry.original
 }

@@ -54,6 +54,10 @@ fn encode_around(master: Size, tracks: [read Timeline]) -> List<Coded> {
 }
 
 fn encode_track(track: Timeline, is_master: Bool, master: Master) -> Coded {
+  // A track only leans if that's smaller than its own coding, or than a bound on that.
+  claim is_no_worse(result, encode_alone(track))
+    or (result.storage is :leaning and independent.surely_exceeds(track.cues, result.bytes.size))
+
   if is_master {
     return Coded { storage: :master, bytes: encode_alone(track) }
   }

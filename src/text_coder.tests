@@ -1,4 +1,5 @@
 import random
+import ./version_1/text_coder as old_text_coder
 
 test "any bytes come back" (words: List<u8>) {
   expect decode(encode(words)) == words
@@ -75,4 +76,18 @@ test "a size that the words don't add up to is refused" {
   references.put(edit writer, text, joined, counts)
   writer.put(0, 1)
   expect decode(writer.finish()) fails Corrupt {}
+}
+
+test "words that follow Zipf's law take no more room than with the first version's coder" {
+  letters = each("tnsrhldceaoiu", "тнсрвлкмоеаиу").char_list()
+  var rng = random.new(3), words = ""
+  vocabulary = List.filled_by(2000, _ => {
+    List
+      .filled_by(2 + rng.below(2), _ => "{letters[rng.below(8)]}{letters[8 + rng.below(5)]}")
+      .join("")
+  })
+
+  for _ in 0..4000 { words.add("{vocabulary[rng.below(2000 >> rng.below(11))]} ") }
+  expect decode(encode(words)) == words.bytes
+  expect encode(words).size <= old_text_coder.encode(words).size
 }

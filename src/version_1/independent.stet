@@ -26,6 +26,8 @@ pub fn encode(timeline: Timeline, grid: Grid) -> List<u8> {
 }
 
 pub fn decode(coded: [u8]) -> Timeline fails Corrupt {
+  claim never panics
+
   var decoder = Decoder(coded), counts = Numbers()
   var times = TimeModel.get_header(edit decoder)
   count = Size.of(counts.get(edit decoder)) else fail Corrupt {}

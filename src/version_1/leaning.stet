@@ -37,6 +37,8 @@ pub fn encode(timeline: Timeline, grid: Grid, plan: Plan, master: [Cue]) -> List
 }
 
 pub fn decode(coded: [u8], master: [Cue]) -> Timeline fails Corrupt {
+  claim never panics
+
   var decoder = Decoder(coded)
   var times = TimeModel.get_header(edit decoder)
   plan = get_plan(edit decoder)

@@ -22,6 +22,8 @@ pub fn encode(words: [u8]) -> List<u8> {
 }
 
 pub fn decode(coded: [u8]) -> List<u8> fails Corrupt {
+  claim never panics
+
   method = coded.first() else fail Corrupt {}
   if method == verbatim { return copy coded[1..] }
   if method != modeled { fail Corrupt {} }
