@@ -16,11 +16,12 @@ pub fn pack(catalog: Path, output: Path) -> List<Text> {
 }
 
 pub fn unpack(archives: Path, output: Path) -> List<Text> {
-  for_each_entry(archives, output, threads_with(cores.count()), (name, at_once) => {
+  threads = threads_with(cores.count())
+  for_each_entry(archives, output, threads, (name, at_once) => {
     source: Path = "{archives}/{name}"
     film = name.strip_suffix(extension)
       else return ["{source.display()}: its name doesn't end with {extension}"]
-    commands.unpack(source, "{output}/{film}", at_once)
+    commands.unpack(source, "{output}/{film}", at_once, threads)
   })
 }
 

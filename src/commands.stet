@@ -3,6 +3,7 @@
 import file_changes { SaveBatch, SaveOptions }
 import io
 import parallel
+import unix { Process }
 import ./archive { Damage, Entry }
 import ./film { File, Prepared }
 import ./listing
@@ -33,8 +34,9 @@ pub fn pack(folder: Path, target: Path, at_once: Workers) {
   io.save(target, film.pack(read_film(folder, at_once)))
 }
 
-// Restores every track that it can, and returns a message for each of the others.
-pub fn unpack(source: Path, folder: Path, at_once: Workers) -> List<Text> {
+// Restores every track that it can, and returns a message for each of the others. `runs` is how
+// many of these calls may be under way at the same time.
+pub fn unpack(source: Path, folder: Path, at_once: Workers, runs: Workers = 1) -> List<Text> {
   // It only adds files, and can't replace or remove one.
   claim before SaveBatch.stage(_, _, _, options, _) { options.overwrite is :nothing }
   claim never uses files except [
@@ -44,6 +46,7 @@ pub fn unpack(source: Path, folder: Path, at_once: Workers) -> List<Text> {
     io.Folder.sync,
     file_changes.save_many,
     SaveBatch.stage,
+    SaveBatch.commit,
   ]
 
   input = Source.open(source)
@@ -52,9 +55,19 @@ pub fn unpack(source: Path, folder: Path, at_once: Workers) -> List<Text> {
 
   // The tracks of a batch share their syncs. If a name is taken meanwhile, the batch only says that
   // one was, so they're all gone through again.
-  restore_all(source, input, entries, output, at_once) catch io.Error { reason: :exists, .. } {
-    restore_all(source, input, entries, output, at_once)
+  size = batch_size(runs)
+  restore_all(
+    source, input, entries, output, at_once, size,
+  ) catch io.Error { reason: :exists, .. } {
+    restore_all(source, input, entries, output, at_once, size)
   }
+}
+
+// Each track holds a file open until its batch is committed. The program needs a few for itself,
+// and so does each run.
+fn batch_size(runs: Workers) -> Workers {
+  :ok(limit, _) = Process.resource_limit(:files) else return 1
+  ((limit - 16) / runs - 8).clamp(1, 128)
 }
 
 fn restore_all(
@@ -63,13 +76,14 @@ fn restore_all(
   entries: [Entry],
   output: io.Folder,
   at_once: Workers,
+  size: Workers,
 ) -> List<Text> {
   file_changes.save_many((edit batch) => {
-    var problems = List<Text>()
+    var problems = List<Text>(), count = 0
     film.unpack(
       entries,
       at_once,
-      (offset, size) => input.read_part(offset, size),
+      (offset, length) => input.read_part(offset, length),
       outcome => {
         match outcome {
           :restored(file) => add_track(edit batch, output, file) catch e {
@@ -77,6 +91,9 @@ fn restore_all(
           }
           :damaged(name, damage) => problems.push(damaged_track(source, name, damage))
         }
+
+        count += 1
+        if count % size == 0 { batch.commit() }
       },
     )
 

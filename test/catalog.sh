@@ -22,6 +22,11 @@ python3 "$make_catalog" films 5
 "$PROGRAM" pack-catalog films archives
 "$PROGRAM" unpack-catalog archives restored
 diff -r films restored
+
+# A batch of tracks mustn't keep more files open than the system allows.
+(ulimit -n 64 && "$PROGRAM" unpack-catalog archives restored-again)
+diff -r films restored-again
+
 for archive in archives/*; do check_alignment "$archive"; done
 "$PROGRAM" get archives/film-0000.subs 07-pal-extended.srt | cmp - films/film-0000/07-pal-extended.srt
 

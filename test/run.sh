@@ -10,3 +10,6 @@ printf '1\n00:00:01,000 --> 00:00:02,000\nCaf\351\n' > 'film/français latin-1.s
 "$PROGRAM" pack film film.subs
 "$PROGRAM" unpack film.subs restored
 diff -r film restored
+
+cat film.subs | "$PROGRAM" unpack /dev/stdin piped
+diff -r film piped
