@@ -1,11 +1,10 @@
 // Finds where short windows of a track lie in the master, from the rhythm of their cues alone.
 
-import arrays
 import masks
 import sorted/numbers as sorting
 import ./master { Beat, Scaled, beat, beats_at_once }
 import ./matching { Span, tolerance }
-import ./plan { Offset }
+import ./plan { Offset, Ratio }
 
 // Enough cues that a chance match is rare, and few enough to fit inside most scenes.
 pub const window_size = 24
@@ -81,8 +80,8 @@ pub simd fn measure(cues: [Span], spans: [Span], offset: Offset) -> Fit {
     error = cue.start - offset - nearest.start
     is_match = matching.is_kept(cue, nearest, offset)
     errors[matches] = error
-    matches +%= Int(is_match)
-    exact +%= Int(is_match & (error == 0))
+    matches += Int(is_match)
+    exact += Int(is_match & (error == 0))
   })
 
   if 4 * exact >= 3 * matches { return Fit { offset, matches, spread: 0 } }
@@ -139,10 +138,9 @@ simd fn vote(
   var bins = List.filled(bin_count, u8(0)), winner = 0, most = u8(0)
   for i, cue in window {
     next = window.get(i + 1) else cue
-    [duration, interval, next_duration] = arrays.map(
-      [cue.end - cue.start, next.start - cue.start, next.end - next.start],
-      millis => beat(millis * ratio.denominator / ratio.numerator),
-    )
+    duration = master_beat(cue.end - cue.start, ratio)
+    interval = master_beat(next.start - cue.start, ratio)
+    next_duration = master_beat(next.end - next.start, ratio)
     end = min(centers[i] + band, spans.size)
     for at in max(centers[i] - band, 0)..end by beats_at_once {
       var alike = close_beats(scaled.master.durations[at..at + beats_at_once], duration)
@@ -168,6 +166,10 @@ simd fn vote(
   }
 
   winner
+}
+
+fn master_beat(millis: Int, ratio: Ratio) -> Beat {
+  beat(millis * ratio.denominator / ratio.numerator)
 }
 
 inline fn close_beats(beats: [Beat], own: Beat) -> u64 {

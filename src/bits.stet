@@ -1,7 +1,5 @@
 // Streams of bits, with the highest bit of each byte first.
 
-import hint
-
 // The bytes aren't anything that an encoder wrote.
 pub data Corrupt {}
 
@@ -72,9 +70,8 @@ pub inline fn peek(bytes: [u8], position: Size) -> u64 {
 }
 
 inline fn last_bytes(bytes: [u8], at: Size) -> u64 {
-  hint.cold_path()
   var word = u64(0)
-  for i in at..bytes.size { word |= u64(bytes[i]) <<% ((56 - 8 * (i - at)) & 63) }
+  for i in at..at + 8 { word = (word <<% 8) | u64(bytes.get(i) else 0) }
   word
 }
 

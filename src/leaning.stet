@@ -1,6 +1,5 @@
 // Stores a track's timings as a plan, and the corrections to the ticks that it guesses.
 
-import arrays
 import ./bits { Corrupt, Reader, Writer }
 import ./cue { Cue, Time, latest_time }
 import ./edges { Edges, Ruler, Tick }
@@ -20,12 +19,12 @@ type Role =
 const role_count = Role.all.size
 
 // Each role's corrections, in the order that they're used.
-type Corrections = [List<Number>; role_count]
+type Corrections = List<List<Number>>
 
 pub simd fn encode(timeline: Timeline, measured: Edges, plan: Plan, master: [Cue]) -> List<u8> {
   require role_counts(plan).sum() == measured.ticks.size
 
-  var corrections: Corrections = arrays.map(role_counts(plan), count => List.filled(count, 0))
+  var corrections: Corrections = role_counts(plan).map(count => List.filled(count, 0))
   ticks = measured.ticks
   _ = replay(plan, master, Ruler(measured.grid), (role, nth, edge, guess) => {
     corrections[Int(role)][nth] = ticks[edge] - guess
@@ -121,9 +120,9 @@ simd fn role_counts(plan: Plan) -> [Size; role_count] {
   var followed = 0, splits = 0, added = 0
   for scene in plan.scenes {
     for step in scene.steps {
-      followed +%= Int(step is not :new | :dropped)
-      splits +%= Int(step is :split_in_two) + 2 * Int(step is :split_in_three)
-      added +%= Int(step is :new)
+      followed += Int(step is not :new | :dropped)
+      splits += Int(step is :split_in_two) + 2 * Int(step is :split_in_three)
+      added += Int(step is :new)
     }
   }
 
@@ -136,7 +135,7 @@ simd fn put_corrections(edit writer: Writer, take corrections: Corrections) {
   starts = replace(edit corrections[Int(Role.start)], [])
   edit ends = corrections[Int(Role.end)]
   var saving = 0
-  for i, end in ends { saving +%= Int(end != 0) - Int(end != starts[i]) }
+  for i, end in ends { saving += Int(end != 0) - Int(end != starts[i]) }
   are_moved = saving > ends.size / 64
   writer.put(Int(are_moved), 1)
   if are_moved {
@@ -149,7 +148,7 @@ simd fn put_corrections(edit writer: Writer, take corrections: Corrections) {
 
 fn get_corrections(edit reader: Reader, counts: [Size; role_count]) -> Corrections fails Corrupt {
   are_moved = reader.get(1) == 1
-  var corrections: Corrections = arrays.map(counts, count => numbers.get(edit reader, count))
+  var corrections: Corrections = counts.map(count => numbers.get(edit reader, count))
   if are_moved {
     for i in 0..counts[Int(Role.end)] {
       sum = corrections[Int(Role.end)][i] + corrections[Int(Role.start)][i]

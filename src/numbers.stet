@@ -41,7 +41,7 @@ fn is_sparse(size: Size, nonzero_count: Size) -> Bool { 2 * nonzero_count < size
 
 simd fn put_batch(edit writer: Writer, numbers: [Number]) {
   var nonzero_count = 0
-  for number in numbers { nonzero_count +%= Int(number != 0) }
+  for number in numbers { nonzero_count += Int(number != 0) }
   writer.put(nonzero_count, numbers.size.bit_width())
   if nonzero_count == 0 { return }
   if not is_sparse(numbers.size, nonzero_count) { return put_each(edit writer, numbers) }
@@ -98,7 +98,7 @@ simd fn put_each(edit writer: Writer, numbers: [Number]) {
     codeword = codewords[symbol_of(number)]
     plain = plain_digits(number)
     digits = u64(number.abs()) & ((u64(1) << plain) - 1)
-    writer.put_in_room((u64(codeword.bits) <<% plain) | digits, codeword.length + plain)
+    writer.put_in_room((u64(codeword.bits) << plain) | digits, codeword.length + plain)
   }
 }
 

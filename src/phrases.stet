@@ -57,7 +57,7 @@ fn looks_promising(all: [u16], sizes: [u16]) -> Bool {
 
 fn count_each(all: [u16], size: Size) -> List<u32> {
   var counts = List.filled(size, u32(0))
-  for token in all { counts[token] +%= 1 }
+  for token in all { counts[token] += 1 }
   counts
 }
 
@@ -93,7 +93,7 @@ simd fn find_pairs(
     edit tally = tallies[hasher.slot(pair)]
     tally = tally.saturating_add(1)
     common[common_count] = pair
-    common_count +%= Int(tally == least_count)
+    common_count += Int(tally == least_count)
   }
 
   var pairs = List<Pair>()
@@ -141,7 +141,7 @@ simd fn replace_pairs(edit all: List<u16>, pairs: [Pair], first_number: Size, ha
     if i > 1 {
       joins = (choice >= max(next, 1)) & (not is_taken)
       all[kept] = if joins { u16.wrap(choice) } else { all[i - 2] }
-      kept +%= Int(not is_taken)
+      kept += Int(not is_taken)
       is_taken = joins
     }
 

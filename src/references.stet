@@ -5,8 +5,6 @@
 // since the words were spelled in that order, so a word that comes only once needs no bucket.
 // Phrases and their parts come in no such order, and are *listed*: every token names their bucket.
 
-import arrays
-import hint
 import sorted/numbers as sorting
 import ./bits { Corrupt, Reader, Writer }
 import ./phrases { Phrase }
@@ -37,9 +35,7 @@ type Reference { packed: u64 }
 
 inline fn Reference.new(number: Size, bucket: Symbol, width: u8, place: u16) -> Reference {
   turn = if bucket < listed { u64(number + 1) } else { 0 }
-  Reference {
-    packed: (turn <<% 32) | (u64(place) << 16) | (u64(bucket % listed) << 8) | u64(width),
-  }
+  Reference { packed: (turn << 32) | (u64(place) << 16) | (u64(bucket % listed) << 8) | u64(width) }
 }
 
 // `counts` has how many tokens each word and phrase has.
@@ -97,9 +93,11 @@ inline fn choose_buckets(edit buckets: [Symbol], counts: [u32], kind: fn(Size) -
 // Returns how many bits a place takes in each bucket.
 fn widths_of(buckets: [Symbol]) -> [u8; 128] {
   var sizes = [u32(0); 128]
-  for bucket in buckets { sizes[bucket % listed] +%= 1 }
+  for bucket in buckets { sizes[bucket % listed] += 1 }
   sizes[no_bucket] = 0
-  arrays.map(sizes, size => u8((max(size, 1) - 1).bit_width()))
+  var widths = [u8(0); 128]
+  for bucket, size in sizes { widths[bucket] = u8((max(size, 1) - 1).bit_width()) }
+  widths
 }
 
 fn references_to(buckets: [Symbol]) -> List<Reference> {
@@ -108,7 +106,7 @@ fn references_to(buckets: [Symbol]) -> List<Reference> {
   List.filled_by(buckets.size, number => {
     bucket = buckets[number]
     place = filled[bucket % listed]
-    filled[bucket % listed] = place +% 1
+    filled[bucket % listed] = place + 1
     Reference(number, bucket, widths[bucket % listed], place)
   })
 }
@@ -128,9 +126,9 @@ simd fn write_tokens(all: [u16], references: [Reference]) -> (List<Symbol>, Writ
   (heads, places)
 }
 
-// Where a bucket's words are among the slots. The masks spare a branch: only `next_word` has all
-// the bits of `unseen_mask`.
-data Shelf { first: u32, width: u32, place_mask: u32, unseen_mask: u32 }
+// Where a bucket's words are among the slots.
+data Shelf { first: u32, width: PlaceWidth, place_mask: u32, is_next_word: Bool }
+type PlaceWidth = u8 where it < 32
 
 // Fails unless the text has just this size.
 pub fn get(edit reader: Reader, take words: Spelled, size: Size) -> List<u8> fails Corrupt {
@@ -143,7 +141,7 @@ pub fn get(edit reader: Reader, take words: Spelled, size: Size) -> List<u8> fai
   places = reader.skip_section()
 
   // The slots have the words that aren't listed, for `next_word`, and then each bucket's.
-  var shelves = [Shelf { first: 0, width: 0, place_mask: 0, unseen_mask: 0xffff_ffff }; 128]
+  var shelves = [Shelf { first: 0, width: 0, place_mask: 0, is_next_word: true }; 128]
   var slots = take words.pieces
   var slot_count = slots.size
   for bucket, width in widths_of(buckets)[..bucket_count] {
@@ -151,14 +149,14 @@ pub fn get(edit reader: Reader, take words: Spelled, size: Size) -> List<u8> fai
       first: u32(slot_count),
       width,
       place_mask: (u32(1) << width) - 1,
-      unseen_mask: 0,
+      is_next_word: false,
     }
 
     slot_count += 1 << width
   }
 
   slots.grow_to(slot_count, Piece { start: 0, size: 0, starts_spaced: false, ends_spaced: false })
-  var free = arrays.map(shelves, shelf => shelf.first), unlisted = 0
+  var free = shelves.map(shelf => shelf.first), unlisted = 0
   for word, bucket in buckets {
     // A word with no bucket is copied to where it already is.
     piece = slots[word]
@@ -191,13 +189,12 @@ simd fn read_tokens(
     piece = slots.get(slot) else fail Corrupt {}
 
     // A spaced word comes with its space, which is taken back unless another follows.
-    at -%= Int(has_space & (not piece.starts_spaced))
+    at -= Int(has_space & (not piece.starts_spaced))
     has_space = piece.ends_spaced
     if not (0 <= at <= text.size - copied_at_once) { fail Corrupt {} }
     start = Int(piece.start)
     text[at..at + copied_at_once].copy_from(bytes[start..start + copied_at_once])
     if piece.size > copied_at_once {
-      hint.cold_path()
       if at + piece.size > text.size { fail Corrupt {} }
       text[at..at + piece.size].copy_from(bytes[start..start + piece.size])
     }
@@ -217,7 +214,7 @@ simd fn read_places(
   places: bits.Section,
   shelves: [Shelf; 128],
 ) -> List<u32> fails Corrupt {
-  var slots = List.filled(heads.size, u32(0)), position = places.start, unseen = u32(0), at = 0
+  var slots = List.filled(heads.size, u32(0)), position = places.start, unseen = 0, at = 0
   while at + 3 <= heads.size {
     var word = bits.peek(coded, position) | 1
     for k in 0..3 {
@@ -237,10 +234,10 @@ simd fn read_places(
   slots
 }
 
-inline fn Shelf.next_slot(self, edit word: u64, edit unseen: u32) -> u32 {
+inline fn Shelf.next_slot(self, edit word: u64, edit unseen: Int) -> u32 {
   place = u32.wrap(word.rotate_left(@width)) & @place_mask
-  slot = @first +% place +% (unseen & @unseen_mask)
-  word = word <<% (@width & 63)
-  unseen -%= @unseen_mask
-  slot
+  slot = Int(@first) + place + (unseen & -Int(@is_next_word))
+  word = word <<% @width
+  unseen += Int(@is_next_word)
+  u32(slot)
 }

@@ -139,8 +139,8 @@ pub simd fn get(edit reader: Reader, most: Size) -> Spelled fails Corrupt {
 
   var word_count = u32(0), in_page = u32(0)
   for letter in letters {
-    word_count +%= u32(letter >= spaced_end)
-    in_page +%= u32(letter >> 8 == 1)
+    word_count += u32(letter >= spaced_end)
+    in_page += u32(letter >> 8 == 1)
   }
 
   // Every letter's end is stored as its word's, and all but the last are written over.
@@ -149,14 +149,14 @@ pub simd fn get(edit reader: Reader, most: Size) -> Spelled fails Corrupt {
   for letter in letters {
     meaning = meanings[letter]
     bytes.store_le32(at, meaning.bytes)
-    at +%= meaning.size
-    ends[done] = u32.wrap(at *% 2 +% Int(meaning.is_spaced))
-    done +%= Int(meaning.is_end)
+    at += meaning.size
+    ends[done] = u32(2 * at + Int(meaning.is_spaced))
+    done += Int(meaning.is_end)
   }
 
   var start = u32(0)
   pieces = ends[..word_count].map(end => {
-    size = (end >> 1) -% start
+    size = (end >> 1) - start
     if size > max_word_size + 1 { fail Corrupt {} }
     piece = Piece { start, size: u16(size), starts_spaced: end & 1 == 1, ends_spaced: end & 1 == 1 }
     start = end >> 1

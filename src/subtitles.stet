@@ -319,7 +319,7 @@ inline fn put_time(time: Time, spelling: Spelling, edit text: [u8]) -> Size {
   size = clock_size(spelling.hour_digits)
   text.store_le64(0, clock >> (64 - 8 * size))
   mark: u32 = if spelling.has_comma { ',' } else { '.' }
-  text.store_le32(size, mark | (three_digits[time - 1000 * seconds] <<% 8))
+  text.store_le32(size, mark | (three_digits[time - 1000 * seconds] << 8))
   size + 4
 }
 

@@ -3,7 +3,6 @@
 // Decoding one symbol has to wait for the last. So a long list is cut into four lanes, which the
 // decoder reads side by side.
 
-import arrays
 import ./bits { Corrupt, Reader, Section, Writer }
 import ./prefix_code { Code, Codeword }
 
@@ -56,13 +55,8 @@ pub fn get(edit reader: Reader, most: Size) -> List<Symbol> fails Corrupt {
     section = reader.skip_section()
     finish_lane(reader.bytes, table, Lane.at(section, first), edit symbols)
   } else {
-    sections = arrays.map([0; lane_count], _ => reader.skip_section())
-    get_lanes(
-      reader.bytes,
-      table,
-      arrays.map(sections, section => Lane.at(section, first)),
-      edit symbols,
-    )
+    lanes = List.filled_by(lane_count, _ => Lane.at(reader.skip_section(), first))
+    get_lanes(reader.bytes, table, lanes, edit symbols)
   }
 
   symbols
@@ -72,8 +66,8 @@ fn count_each(symbols: [Symbol]) -> [u32; alphabet_size] {
   // With two tallies, a common symbol waits less for its last count to be stored.
   var even = [u32(0); alphabet_size], odd = [u32(0); alphabet_size]
   for i in 0..symbols.size / 2 {
-    even[symbols[2 * i]] +%= 1
-    odd[symbols[2 * i + 1]] +%= 1
+    even[symbols[2 * i]] += 1
+    odd[symbols[2 * i + 1]] += 1
   }
 
   if symbols.size % 2 == 1 { even[symbols[symbols.size - 1]] += 1 }
@@ -154,9 +148,9 @@ inline fn count_cells(
 
   var row = u16(0)
   for i, symbol in symbols {
-    cell = row +% columns[symbol]
+    cell = row + columns[symbol]
     cells[i] = cell
-    counts[cell] +%= 1
+    counts[cell] += 1
     row = rows[symbol]
   }
 }
@@ -168,7 +162,7 @@ simd fn write_lane(cells: [u16], codewords: [Codeword]) -> Writer {
     var value = u64(0), width = 0
     for k in 0..burst {
       codeword = codewords[cells[at + k]]
-      value = (value <<% codeword.length) | codeword.bits
+      value = (value << codeword.length) | codeword.bits
       width += codeword.length
     }
 
@@ -204,7 +198,7 @@ inline fn Entry.symbol(self) -> Symbol { u16((@packed >> 16) & 0xffff) }
 
 // Returns where the next symbol's entry is, given the bits that follow this one's codeword.
 inline fn Entry.next(self, word: u64) -> Int {
-  Int.wrap((@packed >> 32) +% (word >> Int((@packed >> 8) & 63)))
+  Int(@packed >> 32) + Int(word >> Int((@packed >> 8) & 63))
 }
 
 // Also returns the entry that a lane begins after.
@@ -238,7 +232,7 @@ fn Lane.at(section: Section, first: Entry) -> Lane {
   Lane { position: section.start, end: section.end, last: first }
 }
 
-simd fn get_lanes(bytes: [u8], table: [Entry], lanes: [Lane; lane_count], edit symbols: [Symbol])
+simd fn get_lanes(bytes: [u8], table: [Entry], lanes: [Lane], edit symbols: [Symbol])
     fails Corrupt {
   // The lanes have separate variables, since an array would be moved in and out of a vector.
   size = symbols.size / lane_count

@@ -5,7 +5,6 @@
 // them, and isn't a token. The decoder is told which words are spaced, so none of these choices is
 // part of the format.
 
-import hint
 import masks
 
 pub const max_text_size = 1 << 20
@@ -16,7 +15,7 @@ const max_words = 1 << 15
 pub type Word { packed: u32 }
 
 inline fn Word.new(start: Size, size: Size, is_glued: Bool) -> Word {
-  Word { packed: u32.wrap((start << 7) | (Int(is_glued) << 6) | size) }
+  Word { packed: u32((start << 7) | (Int(is_glued) << 6) | size) }
 }
 
 pub inline fn Word.start(self) -> Size { Int(@packed >> 7) }
@@ -99,7 +98,7 @@ simd fn find_starts(padded: [u8], from: Size, to: Size, edit starts: [u32]) -> S
     while count < end {
       edit batch = starts[count..count + 12]
       for k in 0..12 {
-        batch[k] = u32.wrap(at +% mask.trailing_zeros())
+        batch[k] = u32(at + mask.trailing_zeros())
         mask = masks.clear_first_set_bit(mask)
       }
 
@@ -207,8 +206,8 @@ simd fn add_hashed(
   var word_count: Int = count
   for i, token in hashed {
     position = find_or_add(padded, token.word, token.hash, edit slots, edit words, word_count)
-    word_count +%= Int(position == word_count)
-    tokens[i] = u16.wrap(position -% 1)
+    word_count += Int(position == word_count)
+    tokens[i] = u16(position - 1)
   }
 
   word_count
@@ -260,12 +259,11 @@ inline fn find_or_add(
     theirs = padded[other.start()..other.start() + max_word_size]
     differences = u64(masks.bitmask_x32(k => bytes[k] != theirs[k])) & ((u64(1) << word.size()) - 1)
     if differences | u64((other.packed ^ word.packed) & 127) == 0 {
-      slots[slot] = u16.wrap(position)
+      slots[slot] = u16(position)
       words[count] = word
       return position
     }
 
-    hint.cold_path()
     slot = (slot + 1) & (slots.size - 1)
   }
 
