@@ -79,6 +79,7 @@ inline fn last_bytes(bytes: [u8], at: Size) -> u64 {
 pub inline fn leading(word: u64, width: Width) -> Size { Int(word >> 8 >> (max_width - width)) }
 
 pub type Reader { pub readonly bytes: [u8], pub readonly position: Size }
+  claim @position <= 8 * @bytes.size
 
 pub fn Reader.new(bytes: [u8]) -> Reader { Reader { bytes, position: 0 } }
 

@@ -5,7 +5,7 @@
 // the others are coded, along with how many zeros come before each.
 
 import ./bits { Corrupt, Reader, Writer }
-import ./prefix_code { Code, Codeword }
+import ./prefix_code { Code, Codeword, ShortLength }
 
 pub type Number = Int where -(1 << 30) < it < 1 << 30
 
@@ -20,6 +20,7 @@ pub fn put(edit writer: Writer, numbers: [Number]) {
 }
 
 pub fn get(edit reader: Reader, count: Size) -> List<Number> fails Corrupt {
+  claim never panics
   claim if succeeds { result.size == count }
 
   var numbers = List<Number>()
@@ -103,7 +104,9 @@ simd fn put_each(edit writer: Writer, numbers: [Number]) {
 }
 
 // What a codeword stands for: the number's least magnitude, and the digits that are added to it.
-data Entry { least: u32, length: u8, plain: u8, sign: i8 }
+data Entry { least: u32, length: ShortLength, plain: PlainDigits, sign: Sign }
+type PlainDigits = u8 where it < 32
+type Sign = i8 where -1 <= it <= 1
 
 fn Entry.of(symbol: Size, length: prefix_code.Length) -> Entry {
   require symbol < symbol_count
@@ -118,12 +121,16 @@ fn Entry.of(symbol: Size, length: prefix_code.Length) -> Entry {
 }
 
 simd fn get_each(edit reader: Reader, edit numbers: [Number]) fails Corrupt {
+  claim never panics
+
   code = Code.get(edit reader, symbol_count)
   var table = List.filled(1 << code.longest, Entry.of(0, 0))
   code.fill_table(edit table, (symbol, length) => Entry.of(symbol, length))
 
   var position = reader.position
-  for edit number in numbers {
+  for i, edit number in numbers {
+    invariant position <= reader.position + 64 * i
+
     word = bits.peek(reader.bytes, position)
     entry = table[bits.leading(word, code.longest)]
     magnitude = entry.least + bits.leading(word <<% entry.length, entry.plain)

@@ -10,13 +10,26 @@ pub const max_symbols = 1 << max_length
 pub type Length = Int where 0 <= it <= max_length
 
 pub data Codeword { bits: u16, length: ShortLength }
-type ShortLength = u8 where it <= max_length
+pub type ShortLength = u8 where it <= max_length
 
 // A symbol that has a codeword. If it's the only one, that takes no bits.
 data Member { symbol: Size, length: Length }
 
 // The members are in order of their symbols, and their codewords leave no string of bits unused.
 pub type Code { members: List<Member>, pub readonly longest: Length }
+
+// How many strings of `max_length` bits begin with a codeword whose length is in `from..to`.
+spec fn share(members: [Member], from: Int, to: Int) -> Int {
+  claim 0 <= result <= max_symbols * members.size
+
+  members.sum(member => if from <= member.length < to { max_symbols >> member.length } else { 0 })
+}
+
+// Its codewords fit together, and it has none for a symbol beyond the count.
+pub spec fn Code.is_valid(self, symbol_count: Int) -> Bool {
+  share(@members, 0, max_length + 1) == max_symbols
+    and every member in @members { member.symbol < symbol_count }
+}
 
 pub fn Code.of(counts: [u32]) -> Code {
   require counts.size <= max_symbols
@@ -98,11 +111,18 @@ pub fn Code.put(self, edit writer: Writer) {
 }
 
 pub fn Code.get(edit reader: Reader, symbol_count: Size) -> Code fails Corrupt {
+  require symbol_count <= max_symbols
+  claim never panics
+  claim if succeeds { result.is_valid(symbol_count) }
+
   count = reader.get_size(symbol_count - 1) + 1
   var members = List<Member>(), longest: Length = 0, taken = 0
   var next = 0, last_length = count.bit_width()
   members.reserve(count)
   for _ in 0..count {
+    invariant taken == share(members, 0, max_length + 1)
+    invariant every member in members { member.symbol < symbol_count }
+
     symbol = next + reader.get_size(symbol_count - 1 - next)
     length = Length.of(last_length + reader.get_signed()) else fail Corrupt {}
     members.push(Member { symbol, length })
@@ -125,6 +145,7 @@ pub fn Code.fill_codewords(self, edit codewords: [Codeword]) {
 // Fills a table of 2, 4, 8 or more entries, in which the stream's next bits pick a symbol's entry.
 pub inline fn Code.fill_table<T: Plain>(self, edit table: [T], entry: fn(Size, Length) -> T) {
   @each_member((symbol, length, first) => {
+    proof part_fits(first, length, table.size)
     start = (first * table.size) >> max_length
     table[start..start + (table.size >> length)].fill(entry(symbol, length))
   })
@@ -134,10 +155,54 @@ pub inline fn Code.fill_table<T: Plain>(self, edit table: [T], entry: fn(Size, L
 // Shorter codewords come first, and those of one length are in the order of their symbols.
 inline fn Code.each_member(self, visit: fn(Size, Length, Size)) {
   var firsts = [0; max_length + 2]
-  for member in @members { firsts[member.length + 1] += max_symbols >> member.length }
-  for length in 1..=max_length { firsts[length] += firsts[length - 1] }
-  for member in @members {
+  for i, member in @members {
+    invariant every k in 0..max_length + 2 { firsts[k] == share(@members[..i], k - 1, k) }
+
+    firsts[member.length + 1] += max_symbols >> member.length
+  }
+
+  for length in 1..max_length + 1 {
+    invariant every k in 0..length { firsts[k] == share(@members, 0, k) }
+    invariant every k in length..max_length + 2 { firsts[k] == share(@members, k - 1, k) }
+
+    firsts[length] += firsts[length - 1]
+  }
+
+  for i, member in @members {
+    invariant every k in 0..max_length + 1 {
+      firsts[k] == share(@members, 0, k) + share(@members[..i], k, k + 1)
+    }
+
+    prove 0
+        <= firsts[member.length]
+        <= share(@members, 0, max_length + 1) - (max_symbols >> member.length) by {
+      codeword_fits(@members, i)
+    }
+
     visit(member.symbol, member.length, firsts[member.length])
     firsts[member.length] += max_symbols >> member.length
+  }
+}
+
+// A member's codeword comes after all the shorter ones, and the earlier ones of its own length.
+proof fn codeword_fits(members: [Member], i: Size) {
+  require i < members.size
+
+  spec length = members[i].length
+  claim share(members, 0, length)
+      + share(members[..i], length, length + 1)
+      + (max_symbols >> length)
+    <= share(members, 0, max_length + 1)
+
+  prove share(members[..i + 1], length, length + 1) <= share(members, length, length + 1)
+  prove share(members, 0, length) + share(members, length, length + 1)
+    <= share(members, 0, max_length + 1)
+}
+
+proof fn part_fits(first: Int, length: Length, size: Size) {
+  claim if first >= 0 and first + (max_symbols >> length) <= max_symbols {
+    ((first * size) >> max_length) + (size >> length) <= size
+  } by {
+    cases length
   }
 }
