@@ -13,6 +13,9 @@ pub type Tick = Int where 0 <= it < 1 << 29
 
 // Converts between times and the ticks of a grid.
 pub type Ruler { millis: Term, ticks: Term, phase: Term, by_millis: Divisor, by_ticks: Divisor }
+  claim @by_millis.value == @millis and @by_ticks.value == @ticks
+  claim @ticks <= @millis and @phase < @millis
+
 type Term = Int where 0 <= it <= 1001
 
 pub fn Ruler.new(grid: Grid) -> Ruler {
@@ -27,6 +30,8 @@ pub fn Ruler.new(grid: Grid) -> Ruler {
 }
 
 pub inline fn Ruler.nearest_tick(self, time: Time) -> Tick {
+  claim never panics
+
   @by_millis.divide(time * @ticks + (@millis - @phase + (@millis + @ticks - 1) / 2))
 }
 
@@ -88,6 +93,8 @@ pub fn Edges.finish(self, take writer: Writer, timeline: Timeline) -> List<u8> {
 
 // Reads what `Edges.finish` wrote.
 pub simd fn get_timeline(edit reader: Reader, grid: Grid, ticks: [Tick]) -> Timeline fails Corrupt {
+  claim never panics
+
   ruler = Ruler(grid)
   off_grid = numbers.get(edit reader, ticks.size)
   cues = List.filled_by(ticks.size / 2, i => Cue {

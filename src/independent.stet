@@ -33,6 +33,8 @@ pub simd fn surely_exceeds(cues: [Cue], size: Size) -> Bool {
 }
 
 pub fn decode(coded: [u8]) -> Timeline fails Corrupt {
+  claim never panics
+
   var reader = Reader(coded)
   grid = edges.get_grid(edit reader)
   count = reader.get_size()

@@ -1,5 +1,7 @@
 // Stores a track's timings as a plan, and the corrections to the ticks that it guesses.
 
+part proofs/leaning
+
 import ./bits { Corrupt, Reader, Writer }
 import ./cue { Cue, Time, latest_time }
 import ./edges { Edges, Ruler, Tick }
@@ -41,6 +43,8 @@ pub simd fn encode(timeline: Timeline, measured: Edges, plan: Plan, master: [Cue
 }
 
 pub simd fn decode(coded: [u8], master: [Cue]) -> Timeline fails Corrupt {
+  claim never panics
+
   var reader = Reader(coded)
   grid = edges.get_grid(edit reader)
   plan = get_plan(edit reader)
@@ -48,6 +52,7 @@ pub simd fn decode(coded: [u8], master: [Cue]) -> Timeline fails Corrupt {
   corrections = get_corrections(edit reader, counts)
 
   var ticks: List<Tick> = List.filled(counts.sum(), 0)
+  prove ticks.size == 2 * (counts[0] + counts[2] + counts[4])
   replay(plan, master, Ruler(grid), (role, nth, edge, guess) => {
     tick = Tick.of(guess + corrections[Int(role)][nth]) else fail Corrupt {}
     ticks[edge] = tick
@@ -59,6 +64,8 @@ pub simd fn decode(coded: [u8], master: [Cue]) -> Timeline fails Corrupt {
 
 // The plan comes before the corrections, so reading it doesn't take the master.
 pub fn plan_of(coded: [u8]) -> Plan fails Corrupt {
+  claim never panics
+
   var reader = Reader(coded)
   _ = edges.get_grid(edit reader)
   get_plan(edit reader)
@@ -75,9 +82,35 @@ inline fn replay(
 ) fails Corrupt {
   scaler = Scaler(plan.ratio)
   var edge = 0, followed = 0, splits = 0, added = 0, last_end: Tick = 0
-  for scene in plan.scenes {
+  for s, scene in plan.scenes {
+    invariant followed == demand(plan.scenes[..s], :start)
+    invariant splits == demand(plan.scenes[..s], :split_point)
+    invariant added == demand(plan.scenes[..s], :gap)
+    invariant edge == 2 * (followed + splits + added)
+
     var next = scene.first
-    for step in scene.steps {
+    for k, step in scene.steps {
+      invariant followed
+        == demand(plan.scenes[..s], :start) + scene_demand(scene.steps[..k], :start)
+      invariant splits
+        == demand(plan.scenes[..s], :split_point) + scene_demand(scene.steps[..k], :split_point)
+      invariant added == demand(plan.scenes[..s], :gap) + scene_demand(scene.steps[..k], :gap)
+      invariant edge == 2 * (followed + splits + added)
+
+      prove followed + step_demand(step, :start) <= demand(plan.scenes, :start) by {
+        step_fits(plan.scenes, s, k, :start)
+      }
+
+      prove splits + step_demand(step, :split_point) <= demand(plan.scenes, :split_point) by {
+        step_fits(plan.scenes, s, k, :split_point)
+      }
+
+      prove added + step_demand(step, :gap) <= demand(plan.scenes, :gap) by {
+        step_fits(plan.scenes, s, k, :gap)
+      }
+
+      spec splits_after = splits + step_demand(step, :split_point)
+
       // Nearly all steps are this one, and knowing its counts saves looking them up.
       (master_cues, own_cues) = if step is :kept {
         (1, 1)
@@ -98,7 +131,10 @@ inline fn replay(
       from = ruler.nearest_tick(moved(master[next - master_cues].start, scaler, scene.offset))
       to = ruler.nearest_tick(moved(master[next - 1].end, scaler, scene.offset))
       var start = correct(:start, followed, edge, from)
-      for parts_left in reverse 2..=own_cues {
+      for parts_left in reverse 2..own_cues + 1 {
+        invariant splits + parts_left - 2 == splits_after
+        invariant edge == 2 * (followed + splits + added)
+
         end = correct(:split_point, splits, edge + 1, start + (to - start) / parts_left)
         start = correct(:split_gap, splits, edge + 2, end)
         (splits, edge) = (splits + 1, edge + 2)
@@ -117,9 +153,26 @@ inline fn moved(time: Time, scaler: Scaler, offset: Offset) -> Time {
 
 // Returns how many corrections `replay` asks for in each role.
 simd fn role_counts(plan: Plan) -> [Size; role_count] {
+  claim result[0] == demand(plan.scenes, :start) and result[1] == result[0]
+  claim result[2] == demand(plan.scenes, :split_point) and result[3] == result[2]
+  claim result[4] == demand(plan.scenes, :gap) and result[5] == result[4]
+
   var followed = 0, splits = 0, added = 0
-  for scene in plan.scenes {
-    for step in scene.steps {
+  for s, scene in plan.scenes {
+    invariant followed == demand(plan.scenes[..s], :start)
+    invariant splits == demand(plan.scenes[..s], :split_point)
+    invariant added == demand(plan.scenes[..s], :gap)
+
+    for k, step in scene.steps {
+      invariant followed
+        == demand(plan.scenes[..s], :start) + scene_demand(scene.steps[..k], :start)
+      invariant splits
+        == demand(plan.scenes[..s], :split_point) + scene_demand(scene.steps[..k], :split_point)
+      invariant added == demand(plan.scenes[..s], :gap) + scene_demand(scene.steps[..k], :gap)
+
+      proof step_fits(plan.scenes, s, k, :start)
+      proof step_fits(plan.scenes, s, k, :split_point)
+      proof step_fits(plan.scenes, s, k, :gap)
       followed += Int(step is not :new | :dropped)
       splits += Int(step is :split_in_two) + 2 * Int(step is :split_in_three)
       added += Int(step is :new)
@@ -147,6 +200,12 @@ simd fn put_corrections(edit writer: Writer, take corrections: Corrections) {
 }
 
 fn get_corrections(edit reader: Reader, counts: [Size; role_count]) -> Corrections fails Corrupt {
+  proved require counts[Int(Role.end)] == counts[Int(Role.start)]
+  claim never panics
+  claim if succeeds {
+    result.size == role_count and every i in 0..role_count { result[i].size == counts[i] }
+  }
+
   are_moved = reader.get(1) == 1
   var corrections: Corrections = counts.map(count => numbers.get(edit reader, count))
   if are_moved {
@@ -188,6 +247,8 @@ inline fn drop_surplus(steps: [Step]) -> Int {
 }
 
 simd fn get_plan(edit reader: Reader) -> Plan fails Corrupt {
+  claim if succeeds { step_total(result.scenes) <= 1 << 48 }
+
   numerator = Term.of(reader.get_size() + 1) else fail Corrupt {}
   denominator = Term.of(reader.get_size() + 1) else fail Corrupt {}
   if numerator > 2 * denominator { fail Corrupt {} }
@@ -206,6 +267,8 @@ simd fn get_plan(edit reader: Reader) -> Plan fails Corrupt {
   all_steps = numbers.get(edit reader, step_count)
   var rest = all_steps[..], scenes = List<Scene>()
   for (offset, first, size) in headers {
+    invariant step_total(scenes) + rest.size == all_steps.size
+
     own = rest.slice(0, size) else fail Corrupt {}
     steps = own.map(number => Step.all.get(number ^ usual) else fail Corrupt {})
     scenes.push(Scene { offset, first, steps })

@@ -17,6 +17,8 @@ pub fn Ratio.scale(self, time: Time) -> Scaled {
 
 // Scales many times by one ratio, as `Ratio.scale` does.
 pub type Scaler { numerator: Term, half: Half, denominator: Divisor }
+  claim @numerator <= 2 * @denominator.value and @half == @denominator.value / 2
+
 type Half = Int where 0 <= it <= 1000
 
 pub fn Scaler.new(ratio: Ratio) -> Scaler {
@@ -28,6 +30,7 @@ pub fn Scaler.new(ratio: Ratio) -> Scaler {
 }
 
 pub inline fn Scaler.scale(self, time: Time) -> Scaled {
+  prove (time * @numerator + @half) / @denominator.value <= 2 * latest_time
   @denominator.divide(time * @numerator + @half)
 }
 

@@ -1,6 +1,8 @@
 // Huffman codes. One is made from the counts of a stream's symbols and stored before them, so
 // coding a symbol takes one lookup, and nothing has to be learned along the way.
 
+part proofs/prefix_code
+
 import sorted/numbers as sorting
 import ./bits { Corrupt, Reader, Writer }
 
@@ -181,28 +183,5 @@ inline fn Code.each_member(self, visit: fn(Size, Length, Size)) {
 
     visit(member.symbol, member.length, firsts[member.length])
     firsts[member.length] += max_symbols >> member.length
-  }
-}
-
-// A member's codeword comes after all the shorter ones, and the earlier ones of its own length.
-proof fn codeword_fits(members: [Member], i: Size) {
-  require i < members.size
-
-  spec length = members[i].length
-  claim share(members, 0, length)
-      + share(members[..i], length, length + 1)
-      + (max_symbols >> length)
-    <= share(members, 0, max_length + 1)
-
-  prove share(members[..i + 1], length, length + 1) <= share(members, length, length + 1)
-  prove share(members, 0, length) + share(members, length, length + 1)
-    <= share(members, 0, max_length + 1)
-}
-
-proof fn part_fits(first: Int, length: Length, size: Size) {
-  claim if first >= 0 and first + (max_symbols >> length) <= max_symbols {
-    ((first * size) >> max_length) + (size >> length) <= size
-  } by {
-    cases length
   }
 }
