@@ -147,6 +147,11 @@ pub fn Code.fill_codewords(self, edit codewords: [Codeword]) {
 // Fills a table of 2, 4, 8 or more entries, in which the stream's next bits pick a symbol's entry.
 pub inline fn Code.fill_table<T: Plain>(self, edit table: [T], entry: fn(Size, Length) -> T) {
   @each_member((symbol, length, first) => {
+    invariant every k in 0..table.size {
+      identical(table[k], (old table)[k])
+        or any member in @members { identical(table[k], entry(member.symbol, member.length)) }
+    }
+
     proof part_fits(first, length, table.size)
     start = (first * table.size) >> max_length
     table[start..start + (table.size >> length)].fill(entry(symbol, length))

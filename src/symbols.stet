@@ -47,6 +47,9 @@ pub inline fn put(edit writer: Writer, symbols: [Symbol], key: fn(Symbol, Size) 
 
 // Fails if there are more than `most` symbols.
 pub fn get(edit reader: Reader, most: Size) -> List<Symbol> fails Corrupt {
+  claim never panics
+  claim if succeeds { result.size <= most }
+
   var symbols: List<Symbol> = List.filled(reader.get_size(most), 0)
   if symbols.is_empty() { return symbols }
 
@@ -90,6 +93,8 @@ fn put_members(edit writer: Writer, members: [Member]) {
 }
 
 fn get_members(edit reader: Reader) -> List<Member> fails Corrupt {
+  claim if succeeds { result.size <= alphabet_size }
+
   var members = List<Member>(), next: Size = 0, opened: Context = 0
   for _ in 0..=reader.get_size(alphabet_size - 1) {
     symbol = next + reader.get_size(alphabet_size - 1 - next)
@@ -181,13 +186,32 @@ simd fn write_lane(cells: [u16], codewords: [Codeword]) -> Writer {
 // the part of the table for the next symbol. It's one number, so that it takes one register.
 type Entry { packed: u64 } where (packed >> 16) & 0xffff < alphabet_size
 
+// Whatever bits follow, the next entry is in a table of this size.
+spec fn Entry.stays_within(self, size: Int) -> Bool {
+  shift = Int((@packed >> 8) & 63)
+  Int(@packed >> 32) + (1 << (64 - shift)) <= size
+}
+
+spec fn Entry.only_leads(self) -> Bool { @packed & 0xffff_00ff == 0 }
+
+spec fn is_closed(table: [Entry]) -> Bool {
+  every entry in table { entry.stays_within(table.size) }
+}
+
 inline fn Entry.new(symbol: Symbol, length: prefix_code.Length, next: Entry) -> Entry {
+  proved require next.only_leads()
+  claim result.packed >> 32 == next.packed >> 32
+    and (result.packed >> 8) & 63 == (next.packed >> 8) & 63
+
   Entry { packed: next.packed | (u64(symbol) << 16) | u64(length) }
 }
 
 // Makes an entry that only leads to a part of the table.
 fn Entry.before(place: u32, width: Int) -> Entry {
   require 1 <= width <= prefix_code.max_length
+  claim result.only_leads()
+    and result.packed >> 32 == place
+    and (result.packed >> 8) & 63 == 64 - width
 
   Entry { packed: (u64(place) << 32) | (u64(64 - width) << 8) }
 }
@@ -203,16 +227,30 @@ inline fn Entry.next(self, word: u64) -> Int {
 
 // Also returns the entry that a lane begins after.
 simd fn get_table(edit reader: Reader, members: [Member]) -> (List<Entry>, Entry) fails Corrupt {
+  proved require members.size <= alphabet_size
+  claim never panics
+  claim if succeeds { is_closed(result.0) and result.1.stays_within(result.0.size) }
+
   var codes = List<Code>(), before = List<Entry>(), size = 0
-  for _ in 0..=(members.map(member => member.context).max() else 0) {
+  context_count = 1 + (members.map(member => member.context).max() else 0)
+  prove every member in members { member.context < context_count }
+  for context in 0..context_count {
+    invariant codes.size == context and before.size == context
+    invariant size == codes.sum(code => 1 << table_width(code)) and size <= context * 1024
+    invariant every code in codes { code.is_valid(members.size) }
+    invariant every entry in before { entry.only_leads() and entry.stays_within(size) }
+
     code = Code.get(edit reader, members.size)
     before.push(Entry.before(u32(size), table_width(code)))
     size += 1 << table_width(code)
     codes.push(code)
   }
 
-  var table = List.filled(size, Entry { packed: 0 }), place = 0
-  for code in codes {
+  var table = List.filled(size, before[0]), place = 0
+  for context, code in codes {
+    invariant place == codes[..context].sum(code => 1 << table_width(code))
+    invariant table.size == size and is_closed(table)
+
     end = place + (1 << table_width(code))
     code.fill_table(edit table[place..end], (column, length) => {
       Entry(members[column].symbol, length, before[members[column].context])
@@ -228,21 +266,43 @@ fn table_width(code: Code) -> Int { max(code.longest, 1) }
 
 data Lane { position: Size, end: Size, last: Entry }
 
+// It can go on in the table, and its position is no further than this many symbols can take it.
+spec fn Lane.is_sound(self, table: [Entry], done: Int) -> Bool {
+  @last.stays_within(table.size) and @position <= (1 << 51) + 64 * done
+}
+
 fn Lane.at(section: Section, first: Entry) -> Lane {
   Lane { position: section.start, end: section.end, last: first }
 }
 
 simd fn get_lanes(bytes: [u8], table: [Entry], lanes: [Lane], edit symbols: [Symbol])
     fails Corrupt {
+  proved require is_closed(table) and lanes.size == lane_count
+  proved require every lane in lanes {
+    lane.last.stays_within(table.size) and lane.position <= 1 << 51
+  }
+
+  claim never panics
+
   // The lanes have separate variables, since an array would be moved in and out of a vector.
   size = symbols.size / lane_count
   var at = 0, a = lanes[0], b = lanes[1], c = lanes[2], d = lanes[3]
   while at + burst <= size {
+    invariant a.is_sound(table, at)
+      and b.is_sound(table, at)
+      and c.is_sound(table, at)
+      and d.is_sound(table, at)
+
     var word_a = a.load(bytes)
     var word_b = b.load(bytes)
     var word_c = c.load(bytes)
     var word_d = d.load(bytes)
     for i in at..at + burst {
+      invariant a.is_sound(table, at)
+        and b.is_sound(table, at)
+        and c.is_sound(table, at)
+        and d.is_sound(table, at)
+
       symbols[i] = a.step(table, edit word_a)
       symbols[size + i] = b.step(table, edit word_b)
       symbols[2 * size + i] = c.step(table, edit word_c)
@@ -274,8 +334,13 @@ inline fn Lane.step(edit self, table: [Entry], edit word: u64) -> Symbol {
 inline fn Lane.catch_up(edit self, word: u64) { @position += word.trailing_zeros() }
 
 simd fn finish_lane(bytes: [u8], table: [Entry], lane: Lane, edit symbols: [Symbol]) fails Corrupt {
+  proved require is_closed(table) and lane.is_sound(table, 1 << 48)
+  claim never panics
+
   var position = lane.position, last = lane.last
-  for edit symbol in symbols {
+  for i, edit symbol in symbols {
+    invariant last.stays_within(table.size) and position <= lane.position + 64 * i
+
     last = table[last.next(bits.peek(bytes, position))]
     symbol = last.symbol()
     position += last.length()
