@@ -170,10 +170,19 @@ pub fn put(edit writer: Writer, phrases: [Phrase]) {
 
 // Spells out the phrases, and adds them to the words.
 pub fn get(edit reader: Reader, edit words: Spelled) fails Corrupt {
+  proved require words.is_sound() and words.bytes.size <= 1 << 30
+  claim never panics
+  claim if succeeds {
+    words.is_sound() and words.pieces.size <= old words.pieces.size + max_phrases
+  }
+
   count = reader.get_size(max_phrases)
   firsts = numbers.get(edit reader, count)
   seconds = numbers.get(edit reader, count)
   for i in 0..count {
+    invariant words.is_sound() and words.pieces.size == old words.pieces.size + i
+    invariant words.bytes.size <= old words.bytes.size + i * max_phrase_size
+
     first = words.pieces.get(firsts[i]) else fail Corrupt {}
     second = words.pieces.get(seconds[i]) else fail Corrupt {}
     start = words.bytes.size

@@ -90,10 +90,28 @@ inline fn choose_buckets(edit buckets: [Symbol], counts: [u32], kind: fn(Size) -
   }
 }
 
+const max_pieces = 1 << 22
+
+spec fn bucket_size(buckets: [Symbol], bucket: Int) -> Int {
+  claim 0 <= result <= buckets.size
+
+  buckets.count(each => each % listed == bucket)
+}
+
 // Returns how many bits a place takes in each bucket.
 fn widths_of(buckets: [Symbol]) -> [u8; 128] {
+  claim every bucket in 0..bucket_count { bucket_size(buckets, bucket) <= 1 << result[bucket] }
+  claim if buckets.size <= max_pieces {
+    every width in result { width <= 22 }
+  }
+
   var sizes = [u32(0); 128]
-  for bucket in buckets { sizes[bucket % listed] += 1 }
+  for i, bucket in buckets {
+    invariant every k in 0..128 { sizes[k] == bucket_size(buckets[..i], k) }
+
+    sizes[bucket % listed] += 1
+  }
+
   sizes[no_bucket] = 0
   var widths = [u8(0); 128]
   for bucket, size in sizes { widths[bucket] = u8((max(size, 1) - 1).bit_width()) }
@@ -130,8 +148,16 @@ simd fn write_tokens(all: [u16], references: [Reference]) -> (List<Symbol>, Writ
 data Shelf { first: u32, width: PlaceWidth, place_mask: u32, is_next_word: Bool }
 type PlaceWidth = u8 where it < 32
 
+spec fn Shelf.is_small(self) -> Bool { @first <= 1 << 30 and @place_mask <= 1 << 30 }
+
 // Fails unless the text has just this size.
 pub fn get(edit reader: Reader, take words: Spelled, size: Size) -> List<u8> fails Corrupt {
+  proved require words.is_sound()
+    and words.pieces.size <= max_pieces
+    and size <= tokens.max_text_size
+  claim never panics
+  claim if succeeds { result.size == size }
+
   buckets = symbols.get(edit reader, words.pieces.size)
   if buckets.size != words.pieces.size or buckets.any(bucket => bucket % listed > no_bucket) {
     fail Corrupt {}
@@ -142,9 +168,14 @@ pub fn get(edit reader: Reader, take words: Spelled, size: Size) -> List<u8> fai
 
   // The slots have the words that aren't listed, for `next_word`, and then each bucket's.
   var shelves = [Shelf { first: 0, width: 0, place_mask: 0, is_next_word: true }; 128]
+  spec byte_count = words.bytes.size
   var slots = take words.pieces
   var slot_count = slots.size
   for bucket, width in widths_of(buckets)[..bucket_count] {
+    invariant buckets.size <= slot_count <= (bucket + 1) * max_pieces
+    invariant every k in 0..bucket { shelves[k].first + bucket_size(buckets, k) <= slot_count }
+    invariant every shelf in shelves { shelf.is_small() }
+
     shelves[bucket] = Shelf {
       first: u32(slot_count),
       width,
@@ -158,6 +189,15 @@ pub fn get(edit reader: Reader, take words: Spelled, size: Size) -> List<u8> fai
   slots.grow_to(slot_count, Piece { start: 0, size: 0, starts_spaced: false, ends_spaced: false })
   var free = shelves.map(shelf => shelf.first), unlisted = 0
   for word, bucket in buckets {
+    invariant free.size == 128 and slots.size == slot_count and 0 <= unlisted <= word
+    invariant every k in 0..bucket_count {
+      free[k] == shelves[k].first + bucket_size(buckets[..word], k)
+    }
+
+    invariant every piece in slots { piece.lies_within(byte_count) }
+
+    prove bucket_size(buckets[..word + 1], bucket % listed) <= bucket_size(buckets, bucket % listed)
+
     // A word with no bucket is copied to where it already is.
     piece = slots[word]
     free[no_bucket] = u32(word)
@@ -183,6 +223,12 @@ simd fn read_tokens(
   bytes: [u8],
   size: Size,
 ) -> List<u8> fails Corrupt {
+  proved require heads.size <= size <= tokens.max_text_size and places.start <= 1 << 51
+  proved require every shelf in shelves { shelf.is_small() }
+  proved require every piece in slots { piece.lies_within(bytes.size - copied_at_once) }
+  claim never panics
+  claim if succeeds { result.size == size }
+
   chosen = read_places(heads, coded, places, shelves)
   var text = List.filled(size + 1 + copied_at_once, u8(0)), at = 0, has_space = false
   for slot in chosen {
@@ -214,8 +260,14 @@ simd fn read_places(
   places: bits.Section,
   shelves: [Shelf; 128],
 ) -> List<u32> fails Corrupt {
+  proved require heads.size <= tokens.max_text_size and places.start <= 1 << 51
+  proved require every shelf in shelves { shelf.is_small() }
+  claim never panics
+
   var slots = List.filled(heads.size, u32(0)), position = places.start, unseen = 0, at = 0
   while at + 3 <= heads.size {
+    invariant 0 <= unseen <= at <= heads.size and position <= places.start + 64 * at
+
     var word = bits.peek(coded, position) | 1
     for k in 0..3 {
       slots[at + k] = shelves[heads[at + k] % 128].next_slot(edit word, edit unseen)

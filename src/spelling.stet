@@ -116,11 +116,29 @@ pub data Piece { start: u32, size: u16, starts_spaced: Bool, ends_spaced: Bool }
 
 pub data Spelled { bytes: List<u8>, pieces: List<Piece> }
 
+// It's among that many bytes, and has any space that it's said to end with.
+pub spec fn Piece.lies_within(self, size: Int) -> Bool {
+  @start + @size <= size and @size >= Int(@ends_spaced)
+}
+
+pub spec fn Spelled.is_sound(self) -> Bool {
+  every piece in @pieces { piece.lies_within(@bytes.size) }
+}
+
+// The most letters that a text's words can have, with their ends.
+pub const max_letters = 2 * tokens.max_text_size
+
 // What a symbol adds to the bytes, and whether it ends a word.
 data Letter { bytes: u32, size: u8, is_end: Bool, is_spaced: Bool }
 
 // Fails if there are more than `most` letters.
 pub simd fn get(edit reader: Reader, most: Size) -> Spelled fails Corrupt {
+  require most <= max_letters
+  claim never panics
+  claim if succeeds {
+    result.is_sound() and result.pieces.size <= most and result.bytes.size <= 3 * most
+  }
+
   page: Page = reader.get_size(255)
   letters = symbols.get(edit reader, most)
 
@@ -129,6 +147,14 @@ pub simd fn get(edit reader: Reader, most: Size) -> Spelled fails Corrupt {
   meanings[spaced_end] = Letter { bytes: ' ', size: 1, is_end: true, is_spaced: true }
   width: u8 = if page < first_wide_page { 2 } else { 3 }
   for low in 0..256 {
+    invariant every k in 0..low {
+      is_meaning(meanings[k], k, width)
+        and is_meaning(meanings[first_in_page + k], first_in_page + k, width)
+    }
+
+    invariant is_meaning(meanings[spaced_end], spaced_end, width)
+      and is_meaning(meanings[glued_end], glued_end, width)
+
     meanings[low] = Letter { bytes: u32(low), size: 1, is_end: false, is_spaced: false }
     meanings[first_in_page + low] = Letter {
       ..meanings[low],
@@ -137,8 +163,16 @@ pub simd fn get(edit reader: Reader, most: Size) -> Spelled fails Corrupt {
     }
   }
 
+  prove every k in 0..symbols.alphabet_size { is_meaning(meanings[k], k, width) } by {
+    if first_in_page <= k < spaced_end {
+      prove is_meaning(meanings[first_in_page + (k - first_in_page)], k, width)
+    }
+  }
+
   var word_count = u32(0), in_page = u32(0)
-  for letter in letters {
+  for i, letter in letters {
+    invariant word_count == count_ends(letters[..i]) and in_page == count_in_page(letters[..i])
+
     word_count += u32(letter >= spaced_end)
     in_page += u32(letter >> 8 == 1)
   }
@@ -146,7 +180,14 @@ pub simd fn get(edit reader: Reader, most: Size) -> Spelled fails Corrupt {
   // Every letter's end is stored as its word's, and all but the last are written over.
   var bytes = List.filled(letters.size + Int(in_page) * (width - 1) + 4, u8(0)), at = 0
   var ends = List.filled(Int(word_count) + 1, u32(0)), done = 0
-  for letter in letters {
+  for i, letter in letters {
+    invariant done == count_ends(letters[..i]) and ends.size == word_count + 1
+    invariant 0
+      <= at
+      <= i + if width == 2 { count_in_page(letters[..i]) } else { 2 * count_in_page(letters[..i]) }
+    invariant every k in 0..done { end_before(ends, k) + ends[k] % 2 <= ends[k] / 2 <= at }
+
+    prove count_ends(letters[..i + 1]) <= word_count and count_in_page(letters[..i + 1]) <= in_page
     meaning = meanings[letter]
     bytes.store_le32(at, meaning.bytes)
     at += meaning.size
@@ -155,7 +196,10 @@ pub simd fn get(edit reader: Reader, most: Size) -> Spelled fails Corrupt {
   }
 
   var start = u32(0)
-  pieces = ends[..word_count].map(end => {
+  pieces = List.filled_by(word_count, k => {
+    invariant start == end_before(ends, k)
+
+    end = ends[k]
     size = (end >> 1) - start
     if size > max_word_size + 1 { fail Corrupt {} }
     piece = Piece { start, size: u16(size), starts_spaced: end & 1 == 1, ends_spaced: end & 1 == 1 }
@@ -165,4 +209,17 @@ pub simd fn get(edit reader: Reader, most: Size) -> Spelled fails Corrupt {
 
   bytes.truncate(start)
   Spelled { bytes, pieces }
+}
+
+spec fn is_meaning(meaning: Letter, letter: Int, width: Int) -> Bool {
+  meaning.is_end == (letter >= spaced_end)
+    and Int(meaning.is_spaced) <= meaning.size <= if letter >> 8 == 1 { width } else { 1 }
+}
+
+spec fn count_ends(letters: [Symbol]) -> Int { letters.count(letter => letter >= spaced_end) }
+
+spec fn count_in_page(letters: [Symbol]) -> Int { letters.count(letter => letter >> 8 == 1) }
+
+spec fn end_before(ends: [u32], k: Int) -> Int {
+  if 0 < k <= ends.size { ends[k - 1] / 2 } else { 0 }
 }

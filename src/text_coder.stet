@@ -22,6 +22,8 @@ pub fn encode(words: [u8]) -> List<u8> {
 }
 
 pub fn decode(coded: [u8]) -> List<u8> fails Corrupt {
+  claim never panics
+
   var reader = Reader(coded)
   method = reader.get(8)
   if method == verbatim { return copy coded[1..] }
