@@ -150,7 +150,7 @@ fn restore(version: Version, track: Track, master: List<Cue>?) -> List<u8> fails
   claim if succeeds { Fingerprint.of(result) == track.original }
 
   // No bytes can crash the decoders, even if they were forged to have the right checksums.
-  tested claim never panics
+  claim never panics
 
   contents = rebuild(version, decode_timeline(version, track, master), track.words)
   if Fingerprint.of(contents) != track.original { fail :mismatch }

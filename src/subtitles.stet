@@ -73,10 +73,16 @@ pub simd fn separate(file: [u8]) -> Subtitles {
 }
 
 pub simd fn join(cues: [Cue], words: [u8]) -> List<u8> fails BadMarks {
+  claim never panics
+
   if cues.size > words.size / 2 { fail BadMarks {} }
   var file = List.filled(words.size + cues.size * max_cue_size + window, u8(0)), at = 0
   var copied = 0, done = 0, number: CueNumber = 0
   loop {
+    invariant 0 <= copied <= words.size and 0 <= done <= cues.size
+    invariant 0 <= at <= copied + done * max_cue_size
+    invariant file.size == words.size + cues.size * max_cue_size + window
+
     mark_at = find_from(words, copied, escape) else words.size
     at = put_plain(words, copied, mark_at, false, edit file, at)
     if mark_at == words.size { break }
@@ -105,6 +111,8 @@ pub simd fn join(cues: [Cue], words: [u8]) -> List<u8> fails BadMarks {
 }
 
 inline fn find_from(bytes: [u8], from: Size, wanted: u8) -> Size? {
+  claim if result is some(found) { from <= found < bytes.size and bytes[found] == wanted }
+
   var at = from
   while at + window <= bytes.size {
     part = bytes[at..at + window]
@@ -188,6 +196,8 @@ inline fn put_number(
   edit file: [u8],
   at: Size,
 ) -> (Size, CueNumber) {
+  claim at <= result.0 <= at + 12
+
   var end = at
   if numbering is :unnumbered {
     if at >= 3 and not file[at - 2 - Int(file[at - 2] == '\r')].is_digit() { return (at, number) }
