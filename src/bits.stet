@@ -83,6 +83,11 @@ pub type Reader { pub readonly bytes: [u8], pub readonly position: Size }
 
 pub fn Reader.new(bytes: [u8]) -> Reader { Reader { bytes, position: 0 } }
 
+// It reads the same bytes, and hasn't gone back.
+pub spec fn Reader.is_past(self, earlier: Reader) -> Bool {
+  @bytes == earlier.bytes and @position >= earlier.position
+}
+
 // Goes on from where a hot loop that called `peek` has got to.
 pub inline fn Reader.move_to(edit self, position: Int) fails Corrupt {
   if position > 8 * @bytes.size { fail Corrupt {} }

@@ -109,6 +109,9 @@ fn add_track(edit batch: SaveBatch, folder: io.Folder, file: File) {
 
 // Prints one track, reading only as much of the archive as that needs.
 pub fn get(source: Path, name: Str) {
+  // No archive can crash it, even one that was forged to have the right checksums.
+  claim never panics
+
   input = Source.of(io.open(source))
   entries = input.read_directory(source)
   entry = entries.first_where(entry => entry.name == name)
@@ -127,6 +130,9 @@ pub fn get(source: Path, name: Str) {
 // Prints a line for each track whose timings are whole, and returns a message for each of the
 // others.
 pub fn list(source: Path) -> List<Text> {
+  // Nor can one crash this. To overflow a sum of cues, a plan would have to be larger than memory.
+  claim never panics except [prelude.Slice.sum]
+
   input = Source.of(io.open(source))
   var rows = List<List<Text>>(), problems = List<Text>()
   for entry in input.read_directory(source) {

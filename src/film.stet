@@ -77,6 +77,27 @@ pub inline fn unpack<E>(
   }
 }
 
+// What `unpack` makes of an archive that's in memory. The claims about whole archives go through
+// here, since the commands also wait for files.
+pub fn unpack_all(packed: [u8], at_once: Int) -> List<Outcome> fails Damage {
+  require at_once > 0
+
+  // No archive can crash it or keep it in a loop for good.
+  claim never panics
+  claim terminates
+
+  entries = archive.read_directory((offset, size) => archive.part_of(packed, offset, size))
+  var outcomes = List<Outcome>()
+  unpack(
+    entries,
+    at_once,
+    (offset, size) => archive.part_of(packed, offset, size),
+    outcome => { outcomes.push(outcome) },
+  )
+
+  outcomes
+}
+
 // Restores one track. It fetches that track's sections, and the master's timings if it leans on
 // them.
 pub fn extract<E>(

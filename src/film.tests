@@ -2,17 +2,7 @@ import ./samples { dialogue, retimed, reworked, subrip }
 
 fn packed_from(files: [File]) -> List<u8> { pack(files.map(file => prepare(file))) }
 
-fn unpacked(packed: [u8]) -> List<Outcome> {
-  var outcomes = List<Outcome>()
-  unpack(
-    directory_of(packed),
-    3,
-    (offset, size) => archive.part_of(packed, offset, size),
-    outcome => { outcomes.push(outcome) },
-  )
-
-  outcomes
-}
+fn unpacked(packed: [u8]) -> List<Outcome> { unpack_all(packed, 3) }
 
 fn expect_round_trip(files: [File]) {
   expect unpacked(packed_from(files)) == files.map(file => Outcome.restored(file))

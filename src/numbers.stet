@@ -21,7 +21,7 @@ pub fn put(edit writer: Writer, numbers: [Number]) {
 
 pub fn get(edit reader: Reader, count: Size) -> List<Number> fails Corrupt {
   claim never panics
-  claim if succeeds { result.size == count }
+  claim if succeeds { result.size == count and reader.is_past(old reader) }
 
   var numbers = List<Number>()
   while numbers.size < count {
@@ -109,8 +109,6 @@ type PlainDigits = u8 where it < 32
 type Sign = i8 where -1 <= it <= 1
 
 fn Entry.of(symbol: Size, length: prefix_code.Length) -> Entry {
-  require symbol < symbol_count
-
   plain = max((symbol >> leading_digits) - 1, 0)
   Entry {
     least: u32((symbol / 2 - (plain << (leading_digits - 1))) << plain),
@@ -122,6 +120,7 @@ fn Entry.of(symbol: Size, length: prefix_code.Length) -> Entry {
 
 simd fn get_each(edit reader: Reader, edit numbers: [Number]) fails Corrupt {
   claim never panics
+  claim if succeeds { reader.is_past(old reader) }
 
   code = Code.get(edit reader, symbol_count)
   var table = List.filled(1 << code.longest, Entry.of(0, 0))
@@ -129,7 +128,7 @@ simd fn get_each(edit reader: Reader, edit numbers: [Number]) fails Corrupt {
 
   var position = reader.position
   for i, edit number in numbers {
-    invariant position <= reader.position + 64 * i
+    invariant reader.position <= position <= reader.position + 64 * i
 
     word = bits.peek(reader.bytes, position)
     entry = table[bits.leading(word, code.longest)]

@@ -172,6 +172,7 @@ pub fn put(edit writer: Writer, phrases: [Phrase]) {
 pub fn get(edit reader: Reader, edit words: Spelled) fails Corrupt {
   proved require words.is_sound() and words.bytes.size <= 1 << 30
   claim never panics
+  claim if succeeds { reader.is_past(old reader) }
   claim if succeeds {
     words.is_sound() and words.pieces.size <= old words.pieces.size + max_phrases
   }

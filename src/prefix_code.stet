@@ -115,7 +115,7 @@ pub fn Code.put(self, edit writer: Writer) {
 pub fn Code.get(edit reader: Reader, symbol_count: Size) -> Code fails Corrupt {
   require symbol_count <= max_symbols
   claim never panics
-  claim if succeeds { result.is_valid(symbol_count) }
+  claim if succeeds { result.is_valid(symbol_count) and reader.is_past(old reader) }
 
   count = reader.get_size(symbol_count - 1) + 1
   var members = List<Member>(), longest: Length = 0, taken = 0

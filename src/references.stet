@@ -156,7 +156,7 @@ pub fn get(edit reader: Reader, take words: Spelled, size: Size) -> List<u8> fai
     and words.pieces.size <= max_pieces
     and size <= tokens.max_text_size
   claim never panics
-  claim if succeeds { result.size == size }
+  claim if succeeds { result.size == size and reader.is_past(old reader) }
 
   buckets = symbols.get(edit reader, words.pieces.size)
   if buckets.size != words.pieces.size or buckets.any(bucket => bucket % listed > no_bucket) {

@@ -135,6 +135,7 @@ data Letter { bytes: u32, size: u8, is_end: Bool, is_spaced: Bool }
 pub simd fn get(edit reader: Reader, most: Size) -> Spelled fails Corrupt {
   require most <= max_letters
   claim never panics
+  claim if succeeds { reader.is_past(old reader) }
   claim if succeeds {
     result.is_sound() and result.pieces.size <= most and result.bytes.size <= 3 * most
   }

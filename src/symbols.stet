@@ -48,7 +48,7 @@ pub inline fn put(edit writer: Writer, symbols: [Symbol], key: fn(Symbol, Size) 
 // Fails if there are more than `most` symbols.
 pub fn get(edit reader: Reader, most: Size) -> List<Symbol> fails Corrupt {
   claim never panics
-  claim if succeeds { result.size <= most }
+  claim if succeeds { result.size <= most and reader.is_past(old reader) }
 
   var symbols: List<Symbol> = List.filled(reader.get_size(most), 0)
   if symbols.is_empty() { return symbols }
@@ -93,7 +93,7 @@ fn put_members(edit writer: Writer, members: [Member]) {
 }
 
 fn get_members(edit reader: Reader) -> List<Member> fails Corrupt {
-  claim if succeeds { result.size <= alphabet_size }
+  claim if succeeds { result.size <= alphabet_size and reader.is_past(old reader) }
 
   var members = List<Member>(), next: Size = 0, opened: Context = 0
   for _ in 0..=reader.get_size(alphabet_size - 1) {
@@ -199,7 +199,6 @@ spec fn is_closed(table: [Entry]) -> Bool {
 }
 
 inline fn Entry.new(symbol: Symbol, length: prefix_code.Length, next: Entry) -> Entry {
-  proved require next.only_leads()
   claim result.packed >> 32 == next.packed >> 32
     and (result.packed >> 8) & 63 == (next.packed >> 8) & 63
 
@@ -230,6 +229,7 @@ simd fn get_table(edit reader: Reader, members: [Member]) -> (List<Entry>, Entry
   proved require members.size <= alphabet_size
   claim never panics
   claim if succeeds { is_closed(result.0) and result.1.stays_within(result.0.size) }
+  claim if succeeds { reader.is_past(old reader) }
 
   var codes = List<Code>(), before = List<Entry>(), size = 0
   context_count = 1 + (members.map(member => member.context).max() else 0)

@@ -30,7 +30,12 @@ pub fn decode(coded: [u8]) -> List<u8> fails Corrupt {
   if method != in_blocks { fail Corrupt {} }
 
   var words = get_block(edit reader)
-  while reader.get(1) == 1 { words.append(get_block(edit reader)) }
+  while reader.get(1) == 1 {
+    decreases 8 * reader.bytes.size - reader.position
+
+    words.append(get_block(edit reader))
+  }
+
   reader.finish()
   words
 }
@@ -58,6 +63,8 @@ fn encode_blocks(words: [u8]) -> List<u8> {
 }
 
 fn get_block(edit reader: Reader) -> List<u8> fails Corrupt {
+  claim if succeeds { reader.is_past(old reader) }
+
   size = reader.get_size(max_text_size)
   var vocabulary = spelling.get(edit reader, 2 * size)
   phrases.get(edit reader, edit vocabulary)

@@ -52,11 +52,25 @@ pub fn Census.get(edit decoder: Decoder) -> Census fails Corrupt {
 
 data Subtree { root: Node, weight: Size }
 
+// It's a leaf, or a fork in `from..to`.
+pub spec fn is_node(node: Int, from: Int, to: Int) -> Bool {
+  from <= node < to or node >= first_leaf
+}
+
 pub fn CodeTree.new(census: Census) -> CodeTree {
+  // Every turn leads further from the root, so any turns come to a leaf.
+  claim result.fork_count > 0
+  claim every fork in 0..result.fork_count {
+    fork < first_leaf
+      and every child in result.children[fork] { is_node(child, fork + 1, result.fork_count) }
+  }
+
   // Bytes 0 and 1 always get a leaf, so that there's a fork, and every byte costs something.
   var subtrees = List<Subtree>()
   for byte, width in census.widths {
     invariant subtrees.sum(subtree => subtree.weight) <= byte << max_count_width
+    invariant min(byte, 2) <= subtrees.size <= byte
+    invariant every subtree in subtrees { subtree.root >= first_leaf }
 
     if width > 0 or byte < 2 {
       subtrees.push(Subtree { root: first_leaf + byte, weight: 1 << width })
@@ -70,6 +84,11 @@ pub fn CodeTree.new(census: Census) -> CodeTree {
   var children: [[Node; 2]; first_leaf] = [[0; 2]; first_leaf]
   for fork in reverse 0..fork_count {
     invariant subtrees.sum(subtree => subtree.weight) <= 256 << max_count_width
+    invariant subtrees.size == fork + 1
+    invariant every subtree in subtrees { is_node(subtree.root, fork, fork_count) }
+    invariant every later in fork..fork_count {
+      every child in children[later] { is_node(child, later + 1, fork_count) }
+    }
 
     (left, right) = (subtrees[fork], subtrees[fork + 1])
     children[fork] = [left.root, right.root]

@@ -29,6 +29,7 @@ inline fn Range.narrowed(self, middle: u32, bit: Bit, settled: fn(u8)) -> Range 
   var low = if bit == 1 { @low } else { middle + 1 }, high = if bit == 1 { middle } else { @high }
   while low >> 24 == high >> 24 {
     invariant low <= high
+    decreases 0xffff_ffff - (high - low)
 
     settled(u8(low >> 24))
     (low, high) = ((low & 0xff_ffff) << 8, ((high & 0xff_ffff) << 8) + 0xff)

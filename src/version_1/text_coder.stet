@@ -68,6 +68,9 @@ fn decode_modeled(coded: [u8]) -> List<u8> fails Corrupt {
     decoder.check_not_past_end()
     var node = 0
     while node < first_leaf {
+      invariant node < tree.fork_count or node >= first_leaf
+      decreases 2 * first_leaf - node
+
       node = tree.children[node][model.code_turn(node, chance => decoder.get(chance))]
     }
 
