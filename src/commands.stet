@@ -29,6 +29,14 @@ pub fn pack(folder: Path, target: Path, at_once: Workers) {
   claim before io.save(path, _, _) { check_replaceable(path) returned _ }
   claim never uses files except [files.read, io.save]
 
+  // What it saves is what `film.pack` made of all that it read.
+  claim before io.save(_, saved, _) {
+    any film.pack(tracks) returned packed {
+      packed == saved
+        and any read_film(from, _) returned found { from == folder and identical(found, tracks) }
+    }
+  }
+
   check_apart(folder, target)
   check_replaceable(target)
   io.save(target, film.pack(read_film(folder, at_once)))
@@ -79,12 +87,12 @@ fn restore_all(
   size: Workers,
 ) -> List<Text> {
   file_changes.save_many((edit batch) => {
-    var problems = List<Text>(), count = 0
+    var problems = List<Text>()
     film.unpack(
       entries,
       at_once,
       (offset, length) => input.read_part(offset, length),
-      outcome => {
+      (position, outcome) => {
         match outcome {
           :restored(file) => add_track(edit batch, output, file) catch e {
             problems.push(e.unquoted())
@@ -92,8 +100,7 @@ fn restore_all(
           :damaged(name, damage) => problems.push(damaged_track(source, name, damage))
         }
 
-        count += 1
-        if count % size == 0 { batch.commit() }
+        if (position + 1) % size == 0 { batch.commit() }
       },
     )
 
@@ -177,18 +184,52 @@ fn Source.read_part(self, offset: Size, size: Size) -> List<u8>? {
 }
 
 fn read_film(folder: Path, at_once: Workers) -> List<Prepared> {
+  // There's a track for each name in the folder, which has what was read from that file.
+  claim if succeeds {
+    any io.list_names(listed) returned names { listed == folder and are_named(result, names) }
+  }
+
+  claim if succeeds {
+    every track in result { was_read(folder, track.file) }
+  }
+
+  names = io.list_names(folder)
   var tracks = List<Prepared>()
-  for names in io.list_names(folder).chunks(at_once) {
-    files = names.map(name => read_track(folder, name))
-    tracks.append(parallel.map(files, file => film.prepare(file)))
+  while tracks.size < names.size {
+    invariant tracks.size <= names.size and are_named(tracks, names[..tracks.size])
+    invariant every track in tracks { was_read(folder, track.file) }
+
+    var files = List<File>()
+    for i, name in names[tracks.size..].first_items(at_once) {
+      invariant files.size == i and every k, file in files { file.name == names[tracks.size + k] }
+      invariant every file in files { was_read(folder, file) }
+
+      files.push(read_track(folder, name))
+    }
+
+    prepared = parallel.map(files, file => film.prepare(file))
+    prove prepared.size == files.size and every k, track in prepared { track.file == files[k] }
+    tracks.append(prepared)
   }
 
   tracks
 }
 
+spec fn was_read(folder: Path, file: File) -> Bool {
+  any read_track(from, _) returned found { from == folder and found == file }
+}
+
+spec fn are_named(tracks: [Prepared], names: [Text]) -> Bool {
+  tracks.size == names.size and every i, track in tracks { track.file.name == names[i] }
+}
+
 // Anything that can't be packed is refused and not skipped, since the user may delete the folder
 // next.
 fn read_track(folder: Path, name: Str) -> File {
+  claim if succeeds {
+    result.name == name and any io.read(_, _) returned contents { contents == result.contents }
+  }
+
   path: Path = "{folder}/{name}"
   if io.stat(path)?.kind is not some(:file) {
     fail Problem { message: "{path.display()}: a film's folder may only hold files" }

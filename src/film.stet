@@ -22,29 +22,41 @@ pub type Prepared {
   original: Fingerprint,
   timeline: Timeline,
   words: List<u8>,
+  pub readonly file: ProofOnly<File>,
 }
+  // It has its file's name and fingerprint, and decodes to its contents.
+  claim @name == @file.name and @original == Fingerprint.of(@file.contents)
+  claim gives_back(@timeline, @words, @file.contents)
 
 pub fn prepare(file: File) -> Prepared {
-  // No track is handed on unless it gives back its file exactly.
-  claim gives_back(result, file)
+  claim result.file == file
 
   Subtitles { cues, words } = take subtitles.separate(file.contents)
-  track = Prepared {
-    name: file.name,
-    original: Fingerprint.of(file.contents),
-    timeline: Timeline.of(cues),
-    words: text_coder.encode(words),
+  (timeline, coded) = (Timeline.of(cues), text_coder.encode(words))
+  if not gives_back(timeline, coded, file.contents) {
+    panic("a coded track doesn't decode to its file")
   }
 
-  if not gives_back(track, file) { panic("a coded track doesn't decode to its file") }
-  track
+  Prepared {
+    name: file.name,
+    original: Fingerprint.of(file.contents),
+    timeline,
+    words: coded,
+    file: proof_only(file),
+  }
 }
 
 pub fn pack(tracks: [Prepared]) -> List<u8> {
   require every i in 1..tracks.size { tracks[i - 1].name < tracks[i].name }
 
-  // No archive is handed out unless it gives back every prepared track exactly.
-  claim holds(result, tracks)
+  // No archive is handed out unless it unpacks to just the files that were prepared, each with its
+  // name.
+  claim every at_once: Int {
+    if at_once > 0 { are_restored(unpack_all(result, at_once), tracks) }
+  }
+
+  // And each of them can be had by itself.
+  claim every i, track in tracks { extract_at(result, i) == track.file }
 
   coded = sharing.encode(tracks.map(track => track.timeline))
   packed = archive.write(List.filled_by(tracks.size, i => archive.Parts {
@@ -59,21 +71,29 @@ pub fn pack(tracks: [Prepared]) -> List<u8> {
   packed
 }
 
-// Passes on each track in turn. Only `at_once` of them are in memory, and are decoded in parallel.
+pub spec fn are_restored(outcomes: [Outcome], tracks: [Prepared]) -> Bool {
+  outcomes.size == tracks.size
+    and every i, track in tracks { outcomes[i] is :restored(file) and file == track.file }
+}
+
+// Passes on each track in turn, with its position. Only `at_once` of them are in memory, and are
+// decoded in parallel.
 pub inline fn unpack<E>(
   entries: [Entry],
   at_once: Int,
   fetch: fn(Size, Size) -> List<u8>? fails E,
-  handle: fn(Outcome) fails E,
+  handle: fn(Int, Outcome) fails E,
 ) {
   require at_once > 0
 
   master = read_master(entries, fetch)
-  for group in entries.chunks(at_once) {
+  var done = 0
+  while done < entries.size {
+    group = entries[done..].first_items(at_once)
     tracks = group.map(entry => fetch_track(entry, fetch))
-    for outcome in parallel.filled_by(group.size, i => outcome_of(group[i], tracks[i], master)) {
-      handle(outcome)
-    }
+    outcomes = parallel.filled_by(group.size, i => outcome_of(group[i], tracks[i], master))
+    for i, outcome in outcomes { handle(done + i, outcome) }
+    done += group.size
   }
 }
 
@@ -85,14 +105,24 @@ pub fn unpack_all(packed: [u8], at_once: Int) -> List<Outcome> fails Damage {
   // No archive can crash it or keep it in a loop for good.
   claim never panics
   claim terminates
+  claim if directory_in(packed) returns entries {
+    succeeds
+      and result.size == entries.size
+      and every i, entry in entries { result[i] == outcome_in(packed, entries, entry) }
+  }
 
-  entries = archive.read_directory((offset, size) => archive.part_of(packed, offset, size))
+  entries = directory_in(packed)
   var outcomes = List<Outcome>()
   unpack(
     entries,
     at_once,
     (offset, size) => archive.part_of(packed, offset, size),
-    outcome => { outcomes.push(outcome) },
+    (position, outcome) => {
+      invariant outcomes.size == position and position <= entries.size
+      invariant every i, done in outcomes { done == outcome_in(packed, entries, entries[i]) }
+
+      outcomes.push(outcome)
+    },
   )
 
   outcomes
@@ -107,6 +137,27 @@ pub fn extract<E>(
 ) -> List<u8> {
   master = if entry.storage is :leaning { read_master(entries, fetch) } else { none }
   restore(entry.version, entry.read_track(fetch), master)
+}
+
+// The same for `extract`, given the track's position.
+fn extract_at(packed: [u8], position: Size) -> File fails Damage {
+  entries = directory_in(packed)
+  entry = entries.get(position) else fail :directory
+  contents = extract(entry, entries, (offset, size) => archive.part_of(packed, offset, size))
+  File { name: entry.name, contents }
+}
+
+fn directory_in(packed: [u8]) -> List<Entry> fails Damage {
+  archive.read_directory((offset, size) => archive.part_of(packed, offset, size))
+}
+
+fn outcome_in(packed: [u8], entries: [Entry], entry: Entry) -> Outcome {
+  master = read_master(entries, (offset, size) => archive.part_of(packed, offset, size))
+  outcome_of(
+    entry,
+    fetch_track(entry, (offset, size) => archive.part_of(packed, offset, size)),
+    master,
+  )
 }
 
 type Fetched = whole(Track) | damaged(Damage)
@@ -126,18 +177,13 @@ fn outcome_of(entry: Entry, fetched: Fetched, master: List<Cue>?) -> Outcome {
   :restored(File { name: entry.name, contents })
 }
 
-fn gives_back(track: Prepared, file: File) -> Bool {
-  contents = rebuild(archive.latest, track.timeline, track.words) catch _ { return false }
-  contents == file.contents
+fn gives_back(timeline: Timeline, words: [u8], contents: [u8]) -> Bool {
+  rebuilt = rebuild(archive.latest, timeline, words) catch _ { return false }
+  rebuilt == contents
 }
 
 fn holds(packed: [u8], tracks: [Prepared]) -> Bool {
-  entries = archive.read_directory(
-    (offset, size) => archive.part_of(packed, offset, size)
-  ) catch _ {
-    return false
-  }
-
+  entries = directory_in(packed) catch _ { return false }
   master = read_master(entries, (offset, size) => archive.part_of(packed, offset, size))
   entries.size == tracks.size
     and parallel

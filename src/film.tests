@@ -55,7 +55,7 @@ test "retimed, reworked and odd tracks lean on the master, and come back exactly
 test "the checks before saving notice a track that wouldn't come back" {
   files = sample_film()
   tracks = files.map(file => prepare(file))
-  expect not gives_back(tracks[0], files[1])
+  expect not gives_back(tracks[0].timeline, tracks[0].words, files[1].contents)
   var changed = copy tracks
   match each(0..4) {
     0 => changed[0].timeline = tracks[1].timeline
