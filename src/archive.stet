@@ -138,6 +138,16 @@ pub fn Section.read<E>(self, fetch: fn(Size, Size) -> List<u8>? fails E) -> List
   if Fingerprint.of(bytes) == @fingerprint { bytes } else { none }
 }
 
+// Two archives have the same bytes there, or both end too soon.
+pub spec fn Section.is_alike_in(self, one: [u8], other: [u8]) -> Bool {
+  end = @offset + @fingerprint.size
+  if end <= one.size {
+    end <= other.size and one[@offset..end] == other[@offset..end]
+  } else {
+    end > other.size
+  }
+}
+
 // The `fetch` of an archive that's in memory.
 pub fn part_of(archive: [u8], offset: Size, size: Size) -> List<u8>? {
   copy (try archive.slice(offset, offset + size))

@@ -143,8 +143,28 @@ pub fn extract<E>(
 fn extract_at(packed: [u8], position: Size) -> File fails Damage {
   entries = directory_in(packed)
   entry = entries.get(position) else fail :directory
-  contents = extract(entry, entries, (offset, size) => archive.part_of(packed, offset, size))
-  File { name: entry.name, contents }
+  File { name: entry.name, contents: extract_from(packed, entries, entry) }
+}
+
+fn extract_from(packed: [u8], entries: [Entry], entry: Entry) -> List<u8> fails Damage {
+  extract(entry, entries, (offset, size) => archive.part_of(packed, offset, size))
+}
+
+// A track needs only its own sections, and the master's timings if it leans on them. It comes out
+// the same whatever has become of the other bytes, whether it's extracted or unpacked.
+pub proof fn needs_no_other_track(packed: [u8], changed: [u8], entries: [Entry], entry: Entry) {
+  require entry.timings.is_alike_in(packed, changed), entry.words.is_alike_in(packed, changed)
+  require if entry.storage is :leaning {
+    every other in entries {
+      if other.storage is :master { other.timings.is_alike_in(packed, changed) }
+    }
+  }
+
+  claim if extract_from(packed, entries, entry) returns contents {
+    extract_from(changed, entries, entry) == contents
+  }
+
+  claim outcome_in(changed, entries, entry) == outcome_in(packed, entries, entry)
 }
 
 fn directory_in(packed: [u8]) -> List<Entry> fails Damage {
