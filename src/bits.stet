@@ -24,6 +24,8 @@ pub inline fn Writer.make_room(edit self, bit_count: Size) {
 // This is for hot loops, which call `make_room` before they start. The value has to fit the width.
 // If no bits are pending, what's stored is rubbish, but it's beyond the end.
 pub inline fn Writer.put_in_room(edit self, value: u64, width: Width) {
+  claim @bit_count() == old @bit_count() + width
+
   filled = @pending_width + width
   @pending = (@pending <<% width) | value
   @bytes.store_be64(@at, @pending <<% (-filled & 63))
@@ -59,7 +61,11 @@ pub fn Writer.put_section(edit self, section: Writer) {
 }
 
 // Fills the last byte with zeros.
-pub fn Writer.finish(take self) -> List<u8> { copy @bytes[..@at + Int(@pending_width > 0)] }
+pub fn Writer.finish(take self) -> List<u8> {
+  claim result.size == (old @bit_count() + 7) / 8
+
+  copy @bytes[..@at + Int(@pending_width > 0)]
+}
 
 // Returns at least `max_width` bits from a position, as the highest of a u64. There are zeros past
 // the end, which `Reader.move_to` notices afterward.

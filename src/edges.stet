@@ -11,10 +11,14 @@ import ./timeline { Timeline }
 // Tick 1 is about where the film begins, so none is negative.
 pub type Tick = Int where 0 <= it < 1 << 29
 
+// No tick of any grid lasts this many milliseconds.
+pub const longest_tick = 43
+
 // Converts between times and the ticks of a grid.
 pub type Ruler { millis: Term, ticks: Term, phase: Term, by_millis: Divisor, by_ticks: Divisor }
   claim @by_millis.value == @millis and @by_ticks.value == @ticks
   claim @ticks <= @millis and @phase < @millis
+  claim @millis <= longest_tick * @ticks
 
 type Term = Int where 0 <= it <= 1001
 
@@ -56,11 +60,45 @@ inline fn Ruler.locate(self, tick: Tick, off_grid: Number) -> Time? {
 // The lists have each cue's start and then its end.
 pub type Edges { pub readonly grid: Grid, pub readonly ticks: List<Tick>, off_grid: List<Number> }
 
+// Whatever the grid, a cue lasts at least this many ticks.
+pub inline fn least_ticks(cue: Cue) -> Number { (cue.end - cue.start).abs() / longest_tick }
+
+pub spec fn Edges.spans(self, cues: [Cue]) -> Bool {
+  @ticks.size == 2 * cues.size and every i, cue in cues {
+    (@ticks[2 * i + 1] - @ticks[2 * i]).abs() >= least_ticks(cue)
+  }
+}
+
+proof fn ticks_apart(ruler: Ruler, cue: Cue) {
+  claim (ruler.nearest_tick(cue.end) - ruler.nearest_tick(cue.start)).abs() >= least_ticks(cue)
+
+  spec origin = ruler.millis - ruler.phase + (ruler.millis + ruler.ticks - 1) / 2
+  quotients_apart(
+    min(cue.start, cue.end) * ruler.ticks + origin,
+    max(cue.start, cue.end) * ruler.ticks + origin,
+    ruler.millis,
+    least_ticks(cue),
+  )
+}
+
+proof fn quotients_apart(low: Int, high: Int, divisor: Int, gap: Int) {
+  require low >= 0, divisor > 0, gap >= 0, high >= low + gap * divisor
+  claim high / divisor >= low / divisor + gap
+}
+
 pub simd fn Edges.of(cues: [Cue], grid: Grid) -> Edges {
+  claim result.spans(cues)
+
   ruler = Ruler(grid)
   var ticks: List<Tick> = List.filled(2 * cues.size, 0)
   var off_grid: List<Number> = List.filled(2 * cues.size, 0)
   for i, cue in cues {
+    invariant ticks.size == 2 * cues.size
+    invariant every k in 0..i {
+      (ticks[2 * k + 1] - ticks[2 * k]).abs() >= least_ticks(cues[k])
+    }
+
+    proof ticks_apart(ruler, cue)
     (ticks[2 * i], off_grid[2 * i]) = ruler.measure(cue.start)
     (ticks[2 * i + 1], off_grid[2 * i + 1]) = ruler.measure(cue.end)
   }
@@ -82,6 +120,8 @@ pub fn get_grid(edit reader: Reader) -> Grid fails Corrupt {
 
 // Ends a track's coded timings, with the times that are off the grid and the file's order.
 pub fn Edges.finish(self, take writer: Writer, timeline: Timeline) -> List<u8> {
+  claim 8 * result.size >= old writer.bit_count()
+
   numbers.put(edit writer, @off_grid)
   writer.put(Int(timeline.is_in_order()), 1)
   if not timeline.is_in_order() {

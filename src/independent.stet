@@ -7,6 +7,8 @@ import ./numbers { Number }
 import ./timeline { Timeline }
 
 pub fn encode(timeline: Timeline, measured: Edges) -> List<u8> {
+  claim if measured.spans(timeline.cues) { 8 * result.size >= least_bits(timeline.cues) }
+
   var writer = Writer()
   edges.put_grid(edit writer, measured.grid)
   count = timeline.cues.size
@@ -15,17 +17,35 @@ pub fn encode(timeline: Timeline, measured: Edges) -> List<u8> {
   ticks = measured.ticks
   gaps = List.filled_by(count, i => Number(ticks[2 * i] - if i > 0 { ticks[2 * i - 1] } else { 0 }))
   numbers.put(edit writer, gaps)
-  numbers.put(edit writer, List.filled_by(count, i => Number(ticks[2 * i + 1] - ticks[2 * i])))
+  durations = List.filled_by(count, i => Number(ticks[2 * i + 1] - ticks[2 * i]))
+  numbers.put(edit writer, durations)
+  prove if measured.spans(timeline.cues) {
+    numbers.least_bits(durations) >= least_bits(timeline.cues)
+  } by {
+    prove every i in 0..count {
+      numbers.plain_digits(durations[i])
+        >= numbers.plain_digits(edges.least_ticks(timeline.cues[i]))
+    }
+  }
+
   measured.finish(writer, timeline)
 }
 
+// On any grid, the digits of the durations alone take this many bits.
+pub spec fn least_bits(cues: [Cue]) -> Int {
+  cues.sum(cue => numbers.plain_digits(edges.least_ticks(cue)))
+}
+
 // Returns true if `encode` needs more bytes than this on any grid, which is quicker to tell than
-// how many it needs. No tick is as long as 43 ms, so a duration has at least as many digits in
-// ticks.
+// how many it needs.
 pub simd fn surely_exceeds(cues: [Cue], size: Size) -> Bool {
+  claim result == (least_bits(cues) > 8 * size)
+
   var bit_count = 0
-  for cue in cues {
-    bit_count += numbers.plain_digits((cue.end - cue.start).abs() / 43)
+  for i, cue in cues {
+    invariant bit_count == least_bits(cues[..i]) and bit_count <= 8 * size
+
+    bit_count += numbers.plain_digits(edges.least_ticks(cue))
     if bit_count > 8 * size { return true }
   }
 

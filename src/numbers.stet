@@ -16,7 +16,17 @@ const leading_digits = 3
 const symbol_count = 2 * ((31 - leading_digits + 1) << (leading_digits - 1))
 
 pub fn put(edit writer: Writer, numbers: [Number]) {
-  for batch in numbers.chunks(batch_size) { put_batch(edit writer, batch) }
+  claim writer.bit_count() >= old writer.bit_count() + least_bits(numbers)
+
+  var done = 0
+  while done < numbers.size {
+    invariant done <= numbers.size
+    invariant writer.bit_count() >= old writer.bit_count() + least_bits(numbers[..done])
+
+    batch = numbers[done..].first_items(batch_size)
+    put_batch(edit writer, batch)
+    done += batch.size
+  }
 }
 
 pub fn get(edit reader: Reader, count: Size) -> List<Number> fails Corrupt {
@@ -38,11 +48,20 @@ pub inline fn plain_digits(number: Number) -> Size {
   max(number.abs().bit_width() - leading_digits, 0)
 }
 
+pub spec fn least_bits(numbers: [Number]) -> Int {
+  claim result >= 0
+
+  numbers.sum(number => plain_digits(number))
+}
+
 fn is_sparse(size: Size, nonzero_count: Size) -> Bool { 2 * nonzero_count < size }
 
 simd fn put_batch(edit writer: Writer, numbers: [Number]) {
+  claim writer.bit_count() >= old writer.bit_count() + least_bits(numbers)
+
   var nonzero_count = 0
   for number in numbers { nonzero_count += Int(number != 0) }
+  prove nonzero_count == numbers.count(number => number != 0)
   writer.put(nonzero_count, numbers.size.bit_width())
   if nonzero_count == 0 { return }
   if not is_sparse(numbers.size, nonzero_count) { return put_each(edit writer, numbers) }
@@ -50,12 +69,17 @@ simd fn put_batch(edit writer: Writer, numbers: [Number]) {
   // Every position is stored, and those of zeros are written over, which takes no branch.
   var skips: List<Number> = List.filled(nonzero_count + 1, 0), found = 0
   for i, number in numbers {
+    invariant found == numbers[..i].count(each => each != 0) and skips.size == nonzero_count + 1
+    invariant every k in 0..found { 0 <= skips[k] < i }
+    invariant skips[..found].sum(at => plain_digits(numbers[at])) == least_bits(numbers[..i])
+
     skips[found] = i
     found += Int(number != 0)
   }
 
   skips.truncate(nonzero_count)
   values = skips.map(i => numbers[i])
+  prove least_bits(values) == least_bits(numbers)
   for i in reverse 1..skips.size { skips[i] -= skips[i - 1] + 1 }
   put_each(edit writer, skips)
   put_each(edit writer, values)
@@ -82,6 +106,8 @@ inline fn symbol_of(number: Number) -> Size {
 }
 
 simd fn put_each(edit writer: Writer, numbers: [Number]) {
+  claim writer.bit_count() >= old writer.bit_count() + least_bits(numbers)
+
   var counts = [u32(0); symbol_count], highest = 0
   for number in numbers {
     symbol = symbol_of(number)
@@ -95,7 +121,9 @@ simd fn put_each(edit writer: Writer, numbers: [Number]) {
   code.fill_codewords(edit codewords)
 
   writer.make_room(numbers.size * (prefix_code.max_length + 30))
-  for number in numbers {
+  for i, number in numbers {
+    invariant writer.bit_count() >= old writer.bit_count() + least_bits(numbers[..i])
+
     codeword = codewords[symbol_of(number)]
     plain = plain_digits(number)
     digits = u64(number.abs()) & ((u64(1) << plain) - 1)

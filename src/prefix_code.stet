@@ -103,9 +103,13 @@ fn length_counts(take weights: List<Int>) -> [Int; max_length + 1] {
 }
 
 pub fn Code.put(self, edit writer: Writer) {
+  claim writer.bit_count() >= old writer.bit_count()
+
   writer.put_size(@members.size - 1)
   var next = 0, last_length = @members.size.bit_width()
   for member in @members {
+    invariant writer.bit_count() >= old writer.bit_count()
+
     writer.put_size(member.symbol - next)
     writer.put_signed(member.length - last_length)
     (next, last_length) = (member.symbol + 1, member.length)

@@ -21,7 +21,20 @@ pub fn encode(tracks: [read Timeline]) -> List<Coded> {
   claim result.size == tracks.size
 
   // Sharing never makes a track larger, and one that doesn't lean needs nothing from the master.
-  tested claim every i in 0..tracks.size { is_no_worse(result[i], encode_alone(tracks[i])) }
+  claim every i in 0..tracks.size {
+    if encode_alone(tracks[i]) returns alone { is_no_worse(result[i], alone) }
+  }
+
+  // There's one master, and each other track leans on it just when that's smaller.
+  claim tracks.is_empty() or result.count(coded => coded.storage is :master) == 1
+  claim every m in 0..tracks.size, i in 0..tracks.size {
+    if result[m].storage is :master and i != m and Master.of(tracks[m].cues) returns master {
+      if encode_leaning(tracks[i], master) returns leaned
+          and encode_alone(tracks[i]) returns alone {
+        result[i].bytes == if leaned.size < alone.size { leaned } else { alone }
+      }
+    }
+  }
 
   master = select_master(tracks) else return []
   encode_around(master, tracks)
@@ -54,9 +67,13 @@ fn encode_around(master: Size, tracks: [read Timeline]) -> List<Coded> {
 }
 
 fn encode_track(track: Timeline, is_master: Bool, master: Master) -> Coded {
-  // A track only leans if that's smaller than its own coding, or than a bound on that.
-  claim is_no_worse(result, encode_alone(track))
-    or (result.storage is :leaning and independent.surely_exceeds(track.cues, result.bytes.size))
+  claim if encode_alone(track) returns alone { is_no_worse(result, alone) }
+  claim (result.storage is :master) == is_master
+  claim if not is_master
+      and encode_leaning(track, master) returns leaned
+      and encode_alone(track) returns alone {
+    result.bytes == if leaned.size < alone.size { leaned } else { alone }
+  }
 
   if is_master {
     return Coded { storage: :master, bytes: encode_alone(track) }
@@ -73,6 +90,8 @@ fn encode_track(track: Timeline, is_master: Bool, master: Master) -> Coded {
 }
 
 fn encode_alone(track: Timeline) -> List<u8> {
+  claim 8 * result.size >= independent.least_bits(track.cues)
+
   on_best_grid(track, on => independent.encode(track, on))
 }
 
