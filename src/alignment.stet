@@ -28,7 +28,11 @@ data Cut { at: Size, offset: Offset, is_exact: Bool }
 
 // The track has to be in order of its starts.
 pub fn align(track: [Cue], master: Master) -> Plan {
-  tested claim result.own_cues(_ => true) == track.size
+  // Every cue is accounted for once, and only by cues that the master has.
+  claim result.own_cues(_ => true) == track.size
+  claim every scene in result.scenes {
+    scene.first + scene.steps.sum(step => step.master_cues) <= master.cues.size
+  }
 
   if master.cues.is_empty() {
     return Plan {
@@ -40,20 +44,33 @@ pub fn align(track: [Cue], master: Master) -> Plan {
   cues = scale(track, same_speed)
   ratio =
     speed.find_ratio(cues, master, (part, spans, offset) => misfits(part, spans, offset).sum())
-  scenes = master.at_speed(ratio, scaled => {
-    cuts = find_cuts(cues, scaled)
-    List.filled_by(
-      cuts.size,
-      i => plan_scene(scene_cues(cues, cuts, i), scaled.spans, cuts[i].offset),
-    )
-  })
+  Plan { ratio, scenes: master.at_speed(ratio, scaled => plan_scenes(cues, scaled)) }
+}
 
-  Plan { ratio, scenes }
+fn plan_scenes(cues: [Span], scaled: Scaled) -> List<Scene> {
+  claim result.sum(scene => scene.steps.sum(step => step.own_cues)) == cues.size
+  claim every scene in result {
+    scene.first + scene.steps.sum(step => step.master_cues) <= scaled.spans.size
+  }
+
+  cuts = find_cuts(cues, scaled)
+  var scenes = List<Scene>()
+  for i, cut in cuts {
+    invariant scenes.sum(scene => scene.steps.sum(step => step.own_cues))
+      == (cuts.get(i)?.at else cues.size)
+
+    scenes.push(plan_scene(scene_cues(cues, cuts, i), scaled.spans, cut.offset))
+  }
+
+  scenes
 }
 
 // The cues of an inserted scene lie at one end of the scene beside it. Each would find some cue of
 // the master to lean on, but its corrections would cost more than its own times do.
 fn plan_scene(cues: [Span], master: [Span], offset: Offset) -> Scene {
+  claim result.steps.sum(step => step.own_cues) == cues.size
+  claim result.first + result.steps.sum(step => step.master_cues) <= master.size
+
   to = cues.size
     - unrelated_run(cues.size, count => misfits(cues.last_items(count), master, offset).reversed())
   from = unrelated_run(to, count => misfits(cues[..count], master, offset))
@@ -89,10 +106,14 @@ fn scene_cues(cues: [Span], cuts: [Cut], scene: Size) -> [Span] {
 // An anchor with a new offset only starts a scene if that saves more than a scene costs. So one
 // frame is enough in a track that copies the master exactly, while a loosely timed one can wander.
 fn find_cuts(cues: [Span], scaled: Scaled) -> List<Cut> {
+  claim result.size > 0 and result[0].at == 0
+
   (found, master) = (anchors.find(cues, scaled), scaled.spans)
   var cuts = List<Cut>()
   var current = Cut { at: 0, offset: found.first()?.fit.offset else 0, is_exact: false }
   for i, anchor in found {
+    invariant (cuts.first() else current).at == 0
+
     fit = anchor.fit
     if fit.offset == current.offset and fit.spread == 0 { current.is_exact = true }
 

@@ -36,8 +36,8 @@ pub inline fn correction_cost(error: Int) -> Int { error.abs().bit_width() * 3 /
 // Both lists have to be in order of their starts.
 pub simd fn match_scene(cues: [Span], master: [Span], offset: Offset) -> Scene {
   // Every cue is accounted for once, and only by cues that the master has.
-  tested claim result.steps.sum(step => step.own_cues) == cues.size
-  tested claim result.first + result.steps.sum(step => step.master_cues) <= master.size
+  claim result.steps.sum(step => step.own_cues) == cues.size
+  claim result.first + result.steps.sum(step => step.master_cues) <= master.size
 
   var steps = List<Step>(), i = 0, j = 0, first = 0
   steps.reserve(cues.size + cues.size / 8)
@@ -47,6 +47,9 @@ pub simd fn match_scene(cues: [Span], master: [Span], offset: Offset) -> Scene {
   }
 
   while i < cues.size {
+    invariant i == steps.sum(step => step.own_cues) and i <= cues.size
+    invariant j == first + steps.sum(step => step.master_cues) and j <= master.size
+
     run = kept_run(cues[i..], master[j..], offset)
     steps.grow_by(run, :kept)
     (i, j) = (i + run, j + run)
@@ -71,6 +74,7 @@ pub simd fn match_scene(cues: [Span], master: [Span], offset: Offset) -> Scene {
 
   // A scene may begin anywhere in the master.
   skipped = steps.find_where(step => step is not :dropped) else 0
+  prove steps[..skipped].sum(step => step.master_cues) == skipped
   steps.remove_range(0, skipped)
   Scene { offset, first: first + skipped, steps }
 }
@@ -139,6 +143,9 @@ simd fn search_band(
   ends: Ends,
   band: Size = narrow_band,
 ) -> Scene {
+  claim result.steps.sum(step => step.own_cues) == cues.size
+  claim result.first + result.steps.sum(step => step.master_cues) <= master.size
+
   var rows = band_rows(cues, master, offset, band)
   if not ends.is_last { rows[cues.size].high = master.size }
   last = rows[cues.size]
@@ -177,9 +184,12 @@ simd fn search_band(
     for column, edit cost in costs[last.at..] { cost -= column * base_cost(:dropped) }
   }
 
-  var steps = List<Step>(), i = cues.size
+  var steps = List<Step>(), i: Size = cues.size
   var j = last.low + (costs[last.at..].find_min_by(cost => cost) else panic("a row is empty"))
   while i > 0 {
+    invariant i + steps.sum(step => step.own_cues) == cues.size
+    invariant j + steps.sum(step => step.master_cues) <= master.size
+
     step = choices[rows[i].at + j - rows[i].low]
     steps.push(step)
     (i, j) = (i - step.own_cues, j - step.master_cues)
@@ -192,6 +202,8 @@ simd fn search_band(
 // Each row reaches from the cue before it to the cue after it. So neighbors overlap, and there's
 // always a path, even where the track skips many of the master's cues.
 fn band_rows(cues: [Span], master: [Span], offset: Offset, band: Size) -> List<Row> {
+  claim every row in result { row.high <= master.size }
+
   var rows = List<Row>(), at = 0
   var column = if cues.first() is some(cue) {
     master.partition_point(other => other.start < cue.start - offset)

@@ -280,6 +280,8 @@ fn any_times_around(file: [u8], tip: Size) -> (Size, Timestamp, Timestamp)? {
 }
 
 inline fn read_time(file: [u8], at: Size) -> Timestamp? {
+  claim if result is some(time) { at + time.size <= file.size }
+
   if at + 9 > file.size { return none }
   first = file.load_le64(at)
 
