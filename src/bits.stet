@@ -1,5 +1,9 @@
 // Streams of bits, with the highest bit of each byte first.
 
+part proofs/bits
+
+import cursor/bits as stream { bit_at, number_at, word_matches }
+
 // The bytes aren't anything that an encoder wrote.
 pub data Corrupt {}
 
@@ -9,14 +13,32 @@ pub type Width = Int where 0 <= it <= max_width
 
 // The last `pending_width` bits of `pending` belong in the byte `at`, which isn't full yet.
 pub type Writer { bytes: List<u8>, at: Size = 0, pending: u64 = 0, pending_width: Leftover = 0 }
+  claim @bit_count() <= 8 * @bytes.size
+  claim ends_with(@bytes, @bit_count(), @pending, @pending_width)
+
 type Leftover = Int where 0 <= it < 8
 
 pub fn Writer.new() -> Writer { Writer { bytes: [] } }
 
 pub fn Writer.bit_count(self) -> Int { 8 * @at + @pending_width }
 
+// The stream's first bits are those that have been written. A writer's claims say what can be read
+// from any such stream, so they go on holding whatever is written next.
+pub spec fn Writer.begins(self, data: [u8]) -> Bool {
+  opaque
+
+  claim if result { @bit_count() <= 8 * data.size }
+
+  @bit_count() <= 8 * data.size and are_alike(data, @bytes, @bit_count())
+}
+
 // Each write stores eight bytes, however few of them it fills.
 pub inline fn Writer.make_room(edit self, bit_count: Size) {
+  claim @bit_count() == old @bit_count()
+  claim every data: List<u8> {
+    if @begins(data) { (old self).begins(data) }
+  }
+
   needed = @at + bit_count / 8 + 16
   if needed > @bytes.size { @bytes.grow_to(needed + 256, 0) }
 }
@@ -25,29 +47,85 @@ pub inline fn Writer.make_room(edit self, bit_count: Size) {
 // If no bits are pending, what's stored is rubbish, but it's beyond the end.
 pub inline fn Writer.put_in_room(edit self, value: u64, width: Width) {
   claim @bit_count() == old @bit_count() + width
+  claim every data: List<u8> {
+    if value >> width == 0 and @begins(data) {
+      (old self).begins(data) and number_at(data, old @bit_count(), width) == value
+    }
+  }
 
   filled = @pending_width + width
   @pending = (@pending <<% width) | value
   @bytes.store_be64(@at, @pending <<% (-filled & 63))
+  proof stored(@bytes, @at, @pending, filled)
+  proof appended(old @bytes, @bytes, @at, old @pending, @pending_width, value, width)
   @at += filled >> 3
   @pending_width = filled & 7
 }
 
 pub inline fn Writer.put(edit self, value: Size, width: Width) {
   require value >> width == 0
+  claim @bit_count() == old @bit_count() + width
+  claim every data: List<u8> {
+    if @begins(data) {
+      (old self).begins(data) and number_at(data, old @bit_count(), width) == value
+    }
+  }
 
   @make_room(width)
   @put_in_room(u64(value), width)
 }
 
+// The format is written out in functions such as these, whose names end in `_at`. Each returns
+// what's at a position, and where it ends, or none if that makes no sense. An encoder claims that
+// what it was given is there, and a decoder that it returns what's there. So the one undoes the
+// other.
+pub spec fn field_at(data: [u8], at: Int, width: Int) -> (Int, Int)? {
+  if at + width > 8 * data.size { return none }
+  (number_at(data, at, width), at + width)
+}
+
+pub spec fn size_at(data: [u8], at: Int) -> (Int, Int)? {
+  opaque
+
+  claim if result is some((size, _)) { size >= 0 }
+
+  zeros = zeros_at(data, at, max_width)
+  (number, end) = try field_at(data, at + zeros, zeros + 1)
+  if zeros >= max_width or number == 0 { return none }
+  (number - 1, end)
+}
+
+pub spec fn signed_at(data: [u8], at: Int) -> (Int, Int)? {
+  (size, end) = try size_at(data, at)
+  (if size % 2 == 0 { size / 2 } else { -(size / 2) - 1 }, end)
+}
+
 // Writes Elias's gamma code, in which 0 takes one bit, 1 and 2 take three, and so on.
 pub fn Writer.put_size(edit self, size: Size) {
+  claim @bit_count() > old @bit_count()
+  claim every data: List<u8> {
+    if @begins(data) {
+      (old self).begins(data) and size_at(data, old @bit_count()) == (size, @bit_count())
+    }
+  } by {
+    gamma_reads_back(data, old @bit_count(), size)
+  }
+
   width = (size + 1).bit_width()
   @put(0, width - 1)
   @put(size + 1, width)
 }
 
-pub fn Writer.put_signed(edit self, number: Int) { @put_size(2 * number.abs() - Int(number < 0)) }
+pub fn Writer.put_signed(edit self, number: Int) {
+  claim @bit_count() > old @bit_count()
+  claim every data: List<u8> {
+    if @begins(data) {
+      (old self).begins(data) and signed_at(data, old @bit_count()) == (number, @bit_count())
+    }
+  }
+
+  @put_size(2 * number.abs() - Int(number < 0))
+}
 
 // Adds another writer's bits, so that a reader can pass over them or read them side by side with
 // others.
@@ -62,7 +140,7 @@ pub fn Writer.put_section(edit self, section: Writer) {
 
 // Fills the last byte with zeros.
 pub fn Writer.finish(take self) -> List<u8> {
-  claim result.size == (old @bit_count() + 7) / 8
+  claim result.size == (old @bit_count() + 7) / 8 and (old self).begins(result)
 
   copy @bytes[..@at + Int(@pending_width > 0)]
 }
@@ -70,12 +148,18 @@ pub fn Writer.finish(take self) -> List<u8> {
 // Returns at least `max_width` bits from a position, as the highest of a u64. There are zeros past
 // the end, which `Reader.move_to` notices afterward.
 pub inline fn peek(bytes: [u8], position: Size) -> u64 {
+  claim word_matches(result, bytes, position, 57)
+
   at = position >> 3
   word = if at + 8 <= bytes.size { bytes.load_be64(at) } else { last_bytes(bytes, at) }
+  proof loaded(bytes, at)
+  proof stream.shift_matches(word, bytes, 8 * at, 64, position & 7)
   word <<% (position & 7)
 }
 
 inline fn last_bytes(bytes: [u8], at: Size) -> u64 {
+  claim result == word_at(bytes, at)
+
   var word = u64(0)
   for i in at..at + 8 { word = (word <<% 8) | u64(bytes.get(i) else 0) }
   word
@@ -101,16 +185,28 @@ pub inline fn Reader.move_to(edit self, position: Int) fails Corrupt {
 }
 
 pub inline fn Reader.get(edit self, width: Width) -> Size fails Corrupt {
+  claim succeeds == (old @position + width <= 8 * @bytes.size)
+  claim @bytes == old @bytes
+  claim if succeeds {
+    result == number_at(@bytes, old @position, width) and @position == old @position + width
+  }
+
   value = leading(peek(@bytes, @position), width)
+  proof leads(peek(@bytes, @position), @bytes, @position, width)
   @move_to(@position + width)
   value
 }
 
 // Fails if the size is above `most`.
 pub fn Reader.get_size(edit self, most: Int = 1 << 40) -> Size fails Corrupt {
-  claim if succeeds { result <= most }
+  claim @bytes == old @bytes
+  claim if succeeds { result <= most and @position >= old @position }
+  claim if size_at(@bytes, old @position) is some((size, end)) and size <= most {
+    succeeds and result == size and @position == end
+  }
 
   zeros = peek(@bytes, @position).leading_zeros()
+  proof counts_zeros(peek(@bytes, @position), @bytes, @position)
   if zeros >= max_width { fail Corrupt {} }
   @move_to(@position + zeros)
   size = @get(zeros + 1) - 1
@@ -120,6 +216,9 @@ pub fn Reader.get_size(edit self, most: Int = 1 << 40) -> Size fails Corrupt {
 
 pub fn Reader.get_signed(edit self) -> Int fails Corrupt {
   claim if succeeds { -(1 << 40) <= result <= 1 << 40 }
+  claim if signed_at(@bytes, old @position) is some((number, end)) and number.abs() <= 1 << 39 {
+    succeeds and result == number and @position == end
+  }
 
   size = @get_size()
   if size % 2 == 0 { size / 2 } else { -(size / 2) - 1 }
