@@ -3,8 +3,9 @@
 
 part proofs/prefix_code
 
+import cursor/bits as stream { number_at }
 import sorted/numbers as sorting
-import ./bits { Corrupt, Reader, Writer }
+import ./bits { Corrupt, Reader, Writer, signed_at, size_at }
 
 // Five codewords fit in one read, and a decoder's table stays small.
 pub const max_length = 10
@@ -15,10 +16,10 @@ pub data Codeword { bits: u16, length: ShortLength }
 pub type ShortLength = u8 where it <= max_length
 
 // A symbol that has a codeword. If it's the only one, that takes no bits.
-data Member { symbol: Size, length: Length }
+pub data Member { symbol: Size, length: Length }
 
 // The members are in order of their symbols, and their codewords leave no string of bits unused.
-pub type Code { members: List<Member>, pub readonly longest: Length }
+pub type Code { pub readonly members: List<Member>, pub readonly longest: Length }
 
 // How many strings of `max_length` bits begin with a codeword whose length is in `from..to`.
 spec fn share(members: [Member], from: Int, to: Int) -> Int {
@@ -29,8 +30,130 @@ spec fn share(members: [Member], from: Int, to: Int) -> Int {
 
 // Its codewords fit together, and it has none for a symbol beyond the count.
 pub spec fn Code.is_valid(self, symbol_count: Int) -> Bool {
-  share(@members, 0, max_length + 1) == max_symbols
-    and every member in @members { member.symbol < symbol_count }
+  are_complete(@members)
+    and are_rising(@members)
+    and every member in @members { member.symbol < symbol_count and member.length <= @longest }
+}
+
+pub spec fn are_complete(members: [Member]) -> Bool {
+  share(members, 0, max_length + 1) == max_symbols
+}
+
+spec fn are_rising(members: [Member]) -> Bool {
+  every j in 0..members.size {
+    every i in 0..j { members[i].symbol < members[j].symbol }
+  }
+}
+
+// A member's codeword with zeros after it, up to `max_length` bits. Shorter codewords come first,
+// and those of one length are in the order of their symbols.
+pub spec fn padded(members: [Member], i: Int) -> Int {
+  if not (0 <= i < members.size) { return 0 }
+  length = members[i].length
+  share(members, 0, length) + share(members[..i], length, length + 1)
+}
+
+// These `max_length` bits begin with a member's codeword.
+spec fn begin_with(window: Int, members: [Member], i: Int) -> Bool {
+  0 <= i < members.size and 0 <= window - padded(members, i) < max_symbols >> members[i].length
+}
+
+// Returns the position among the members of the one whose codeword is here.
+pub spec fn member_at(data: [u8], at: Int, members: [Member]) -> Int? {
+  opaque
+
+  claim if result is some(i) {
+    0 <= i < members.size and begin_with(number_at(data, at, max_length), members, i)
+  }
+
+  range_list(0, members.size)
+    .first_where(i => begin_with(number_at(data, at, max_length), members, i))
+}
+
+pub spec fn Codeword.is_of(self, members: [Member], i: Int) -> Bool {
+  0 <= i < members.size
+    and @length == members[i].length
+    and @bits << (max_length - @length) == padded(members, i)
+}
+
+// In a table of this size, the entry is one of a member's.
+pub spec fn is_entry_of(k: Int, size: Int, members: [Member], i: Int) -> Bool {
+  0 <= i < members.size
+    and size >= 0
+    and 0 <= k - ((padded(members, i) * size) >> max_length) < size >> members[i].length
+}
+
+// No codeword begins with another, so each is read as its own member.
+pub proof fn codeword_reads_back(
+  data: [u8],
+  at: Int,
+  members: [Member],
+  i: Int,
+  codeword: Codeword,
+) {
+  require codeword.is_of(members, i), number_at(data, at, codeword.length) == codeword.bits
+  claim member_at(data, at, members) == i
+
+  bits.joins(data, at, codeword.length, max_length - codeword.length)
+  prove begin_with(number_at(data, at, max_length), members, i) by { cases codeword.length }
+  prove every j in 0..members.size {
+    if j != i { not begin_with(number_at(data, at, max_length), members, j) }
+  } by {
+    are_apart(members, i, j)
+  }
+}
+
+// The next few bits pick an entry of the member whose codeword they begin with.
+pub proof fn table_finds(data: [u8], at: Int, members: [Member], i: Int, width: Length) {
+  require member_at(data, at, members) == i, members[i].length <= width
+  claim is_entry_of(number_at(data, at, width), 1 << width, members, i)
+
+  bits.joins(data, at, width, max_length - width)
+  is_aligned(members, i)
+  in_part(
+    padded(members, i),
+    members[i].length,
+    width,
+    number_at(data, at, width),
+    number_at(data, at + width, max_length - width),
+  )
+}
+
+pub spec fn code_at(data: [u8], at: Int, symbol_count: Size) -> ([Member], Int)? {
+  opaque
+
+  (last, next) = try size_at(data, at)
+  if last >= symbol_count { return none }
+  (members, end) = try members_at(data, next, last + 1, (last + 1).bit_width(), symbol_count)
+  if are_complete(members) { (members, end) } else { none }
+}
+
+spec fn members_at(
+  data: [u8],
+  at: Int,
+  count: Int,
+  first_length: Int,
+  symbol_count: Size,
+) -> ([Member], Int)? {
+  decreases count
+  claim if result is some((members, _)) { members.size == max(count, 0) }
+
+  if count <= 0 { return ([], at) }
+  (before, skip_start) = try members_at(data, at, count - 1, first_length, symbol_count)
+  (skip, change_start) = try size_at(data, skip_start)
+  (change, end) = try signed_at(data, change_start)
+  symbol = next_symbol(before) + skip
+  length = last_length(before, first_length) + change
+  if not (symbol < symbol_count and 0 <= length <= max_length) { return none }
+  (before + [Member { symbol, length }], end)
+}
+
+spec fn next_symbol(before: [Member]) -> Int {
+  if before.is_empty() { 0 } else { before[before.size - 1].symbol + 1 }
+}
+
+spec fn last_length(before: [Member], first_length: Int) -> Int {
+  if before.is_empty() { first_length } else { before[before.size - 1].length }
 }
 
 pub fn Code.of(counts: [u32]) -> Code {
@@ -104,15 +227,38 @@ fn length_counts(take weights: List<Int>) -> [Int; max_length + 1] {
 
 pub fn Code.put(self, edit writer: Writer) {
   claim writer.bit_count() >= old writer.bit_count()
+  claim every data: List<u8> {
+    if writer.begins(data) { (old writer).begins(data) }
+  }
+
+  claim every data: List<u8>, symbol_count: Size {
+    if writer.begins(data) and @is_valid(symbol_count) {
+      code_at(data, old writer.bit_count(), symbol_count) == (@members, writer.bit_count())
+    }
+  }
 
   writer.put_size(@members.size - 1)
-  var next = 0, last_length = @members.size.bit_width()
-  for member in @members {
+  spec (head, first_length) = (writer, @members.size.bit_width())
+  var next = 0, length = @members.size.bit_width()
+  for i, member in @members {
     invariant writer.bit_count() >= old writer.bit_count()
+    invariant next == next_symbol(@members[..i])
+      and length == last_length(@members[..i], first_length)
+      and next >= i
+    invariant every data: List<u8> {
+      if writer.begins(data) { head.begins(data) }
+    }
+
+    invariant every data: List<u8>, symbol_count: Size {
+      if writer.begins(data) and @is_valid(symbol_count) {
+        members_at(data, head.bit_count(), i, first_length, symbol_count)
+          == (@members[..i], writer.bit_count())
+      }
+    }
 
     writer.put_size(member.symbol - next)
-    writer.put_signed(member.length - last_length)
-    (next, last_length) = (member.symbol + 1, member.length)
+    writer.put_signed(member.length - length)
+    (next, length) = (member.symbol + 1, member.length)
   }
 }
 
@@ -120,21 +266,34 @@ pub fn Code.get(edit reader: Reader, symbol_count: Size) -> Code fails Corrupt {
   require symbol_count <= max_symbols
   claim never panics
   claim if succeeds { result.is_valid(symbol_count) and reader.is_past(old reader) }
+  claim if code_at(reader.bytes, old reader.position, symbol_count) is some((members, end)) {
+    succeeds and result.members == members and reader.position == end
+  }
 
   count = reader.get_size(symbol_count - 1) + 1
+  spec (start, first_length) = (reader.position, count.bit_width())
   var members = List<Member>(), longest: Length = 0, taken = 0
-  var next = 0, last_length = count.bit_width()
+  var next = 0, length = count.bit_width()
   members.reserve(count)
-  for _ in 0..count {
+  for i in 0..count {
     invariant taken == share(members, 0, max_length + 1)
-    invariant every member in members { member.symbol < symbol_count }
+    invariant every member in members {
+      member.symbol < min(next, symbol_count) and member.length <= longest
+    }
 
+    invariant are_rising(members) and reader.is_past(old reader)
+    invariant next == next_symbol(members) and length == last_length(members, first_length)
+    invariant if members_at(reader.bytes, start, count, first_length, symbol_count) is not none {
+      members_at(reader.bytes, start, i, first_length, symbol_count) == (members, reader.position)
+    }
+
+    proof fewer_members(reader.bytes, start, i + 1, count, first_length, symbol_count)
     symbol = next + reader.get_size(symbol_count - 1 - next)
-    length = Length.of(last_length + reader.get_signed()) else fail Corrupt {}
+    length = Length.of(length + reader.get_signed()) else fail Corrupt {}
     members.push(Member { symbol, length })
     longest = max(longest, length)
     taken += max_symbols >> length
-    (next, last_length) = (symbol + 1, length)
+    next = symbol + 1
   }
 
   if taken != max_symbols { fail Corrupt {} }
@@ -143,28 +302,49 @@ pub fn Code.get(edit reader: Reader, symbol_count: Size) -> Code fails Corrupt {
 
 // Sets the codeword of each symbol that has one.
 pub fn Code.fill_codewords(self, edit codewords: [Codeword]) {
-  @each_member((symbol, length, first) => {
+  claim if are_complete(@members) and are_rising(@members) {
+    every i, member in @members {
+      member.symbol < codewords.size and codewords[member.symbol].is_of(@members, i)
+    }
+  }
+
+  @each_member((i, first) => {
+    invariant if are_rising(@members) {
+      every j in 0..i {
+        @members[j].symbol < codewords.size and codewords[@members[j].symbol].is_of(@members, j)
+      }
+    }
+
+    Member { symbol, length } = @members[i]
+    proof is_aligned(@members, i)
     codewords[symbol] = Codeword { bits: u16(first >> (max_length - length)), length: u8(length) }
   })
 }
 
 // Fills a table of 2, 4, 8 or more entries, in which the stream's next bits pick a symbol's entry.
 pub inline fn Code.fill_table<T: Plain>(self, edit table: [T], entry: fn(Size, Length) -> T) {
-  @each_member((symbol, length, first) => {
+  @each_member((i, first) => {
+    invariant every j in 0..i, k in 0..table.size {
+      if is_entry_of(k, table.size, @members, j) {
+        identical(table[k], entry(@members[j].symbol, @members[j].length))
+      }
+    }
+
     invariant every k in 0..table.size {
       identical(table[k], (old table)[k])
         or any member in @members { identical(table[k], entry(member.symbol, member.length)) }
     }
 
+    Member { symbol, length } = @members[i]
+    proof parts_are_apart(@members, i, table.size)
     proof part_fits(first, length, table.size)
     start = (first * table.size) >> max_length
     table[start..start + (table.size >> length)].fill(entry(symbol, length))
   })
 }
 
-// Passes on each symbol, its length, and its codeword with zeros after it, up to `max_length` bits.
-// Shorter codewords come first, and those of one length are in the order of their symbols.
-inline fn Code.each_member(self, visit: fn(Size, Length, Size)) {
+// Passes on each member's position, and its codeword as `padded` gives it.
+inline fn Code.each_member(self, visit: fn(Int, Size)) {
   var firsts = [0; max_length + 2]
   for i, member in @members {
     invariant every k in 0..max_length + 2 { firsts[k] == share(@members[..i], k - 1, k) }
@@ -190,7 +370,8 @@ inline fn Code.each_member(self, visit: fn(Size, Length, Size)) {
       codeword_fits(@members, i)
     }
 
-    visit(member.symbol, member.length, firsts[member.length])
+    prove firsts[member.length] == padded(@members, i)
+    visit(i, firsts[member.length])
     firsts[member.length] += max_symbols >> member.length
   }
 }
