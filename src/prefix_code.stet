@@ -1,6 +1,7 @@
 // Huffman codes. One is made from the counts of a stream's symbols and stored before them, so
 // coding a symbol takes one lookup, and nothing has to be learned along the way.
 
+part proofs/huffman
 part proofs/prefix_code
 
 import cursor/bits as stream { number_at }
@@ -159,10 +160,19 @@ spec fn last_length(before: [Member], first_length: Int) -> Int {
 pub fn Code.of(counts: [u32]) -> Code {
   require counts.size <= max_symbols
 
+  // A decoder will accept it, and every symbol that occurs has a codeword.
+  claim result.is_valid(max(counts.size, 1))
+  claim every symbol, count in counts { count == 0 or has_symbol(result.members, symbol) }
+
   var members = List<Member>(), keys = List<u64>()
   members.reserve(counts.size)
   keys.reserve(counts.size)
   for symbol, count in counts {
+    invariant keys.size == members.size and members.size <= symbol and are_rising(members)
+    invariant every member in members { member.symbol < symbol and member.length == 0 }
+    invariant every i, key in keys { owner(key) == i and key < 1 << 42 }
+    invariant every earlier in 0..symbol { counts[earlier] == 0 or has_symbol(members, earlier) }
+
     if count == 0 { continue }
     keys.push(u64(count) << max_length | u64(members.size))
     members.push(Member { symbol, length: 0 })
@@ -172,27 +182,127 @@ pub fn Code.of(counts: [u32]) -> Code {
   if members.size == 1 { return Code { members, longest: 0 } }
 
   // The rarest symbols get the longest codewords.
+  spec unsorted = keys
   sorting.sort_u64s(edit keys)
-  var rank = 0
-  for length, count in reverse length_counts(keys.map(key => Int(key >> max_length))) {
-    for key in keys[rank..rank + count] { members[Int(key) % max_symbols].length = length }
-    rank += count
-  }
-
-  Code { longest: members[Int(keys[0]) % max_symbols].length, members }
+  proof permutation_distinct(keys, unsorted, key => owner(key))
+  set_lengths(edit members, keys, length_counts(keys.map(key => Int(key >> max_length))))
+  Code { longest: members[owner(keys[0])].length, members }
 }
 
-// Returns how many codewords have each length, given at least two weights in rising order.
-fn length_counts(take weights: List<Int>) -> [Int; max_length + 1] {
+pub spec fn has_symbol(members: [Member], symbol: Int) -> Bool {
+  any member in members { member.symbol == symbol }
+}
+
+// A key is a symbol's count, and then its position among the members.
+inline fn owner(key: u64) -> Size { Int(key & (max_symbols - 1)) }
+
+// The members get the lengths in the order of their keys, longest first.
+fn set_lengths(edit members: [Member], keys: [u64], counts: LengthCounts) {
+  proved require keys.size == members.size and keys.size > 0 and counts.sum() == keys.size
+  proved require every key in keys { owner(key) < members.size }
+  proved require keys.all_distinct(key => owner(key))
+  proved require every member in members { member.length == 0 }
+  claim every i, member in members { member.symbol == (old members)[i].symbol }
+  claim every member in members { member.length <= members[owner(keys[0])].length }
+  claim share(members, 0, max_length + 1) == share_from(counts, 0)
+
+  var rank = 0
+  for length, count in reverse counts {
+    invariant rank == counts[length..].sum() and 0 <= rank <= keys.size
+    invariant share(members, 0, max_length + 1)
+      == share_from(counts, length) + (keys.size - rank) * max_symbols
+    invariant every r in rank..keys.size { members[owner(keys[r])].length == 0 }
+    invariant every i, member in members { member.symbol == (old members)[i].symbol }
+    invariant every member in members { member.length <= members[owner(keys[0])].length }
+    invariant rank == 0 or members[owner(keys[0])].length >= length
+
+    for i, key in keys[rank..rank + count] {
+      invariant share(members, 0, max_length + 1)
+        == share_from(counts, length + 1)
+          + i * (max_symbols >> length)
+          + (keys.size - rank - i) * max_symbols
+      invariant every r in rank + i..keys.size { members[owner(keys[r])].length == 0 }
+      invariant every k, member in members { member.symbol == (old members)[k].symbol }
+      invariant every member in members { member.length <= members[owner(keys[0])].length }
+      invariant rank + i == 0 or members[owner(keys[0])].length >= length
+
+      members[owner(key)].length = length
+    }
+
+    rank += count
+  }
+}
+
+// How many codewords have each length.
+type LengthCounts = [Int; max_length + 1]
+
+// Takes at least two weights, in rising order.
+fn length_counts(take weights: List<Int>) -> LengthCounts {
+  proved require 2 <= weights.size <= max_symbols
+    and every weight in weights { 0 <= weight < 1 << 32 }
+
+  // There's a codeword for each weight, and they leave no string of bits unused.
+  claim result.sum() == (old weights).size and share_from(result, 0) == max_symbols
+
+  leaf_count = weights.size
+  var parents = grow_tree(weights)
+  spec tree = parents
+
+  // From the root down, each fork's parent is replaced by its depth.
+  root = 2 * leaf_count - 1
+  for node in reverse leaf_count + 1..root {
+    invariant parents.size == tree.size and parents[root] == 0
+    invariant every k in 0..node { parents[k] == tree[k] }
+    invariant every k in node..root { parents[k] == parents[tree[k]] + 1 and parents[k] > 0 }
+
+    parents[node] = parents[parents[node]] + 1
+  }
+
+  proof leaves_fill_root(tree, parents, leaf_count)
+  var counts = [0; max_length + 1], taken = 0
+  for i, parent in parents[..leaf_count] {
+    invariant counts.sum() == i and share_from(counts, 0) == taken
+    invariant taken == children_share(parents, tree[..i])
+
+    length = min(parents[parent] + 1, max_length)
+    counts[length] += 1
+    taken += max_symbols >> length
+  }
+
+  // Codewords that were cut short have no room. One at a time, they move in beside a shorter one.
+  for moved in 0..taken - max_symbols {
+    invariant counts.sum() == leaf_count and share_from(counts, 0) == taken - moved
+
+    var length = max_length - 1
+    while counts[length] == 0 { length -= 1 }
+    counts[length] -= 1
+    counts[length + 1] += 2
+    counts[max_length] -= 1
+  }
+
+  counts
+}
+
+// Returns each node's parent. The leaves come first, then a gap of one, and then the forks.
+inline fn grow_tree(take weights: List<Int>) -> List<Int> {
+  proved require 2 <= weights.size <= max_symbols
+    and every weight in weights { 0 <= weight < 1 << 32 }
+  claim is_tree(result, (old weights).size)
+
   // Forks are made in order of weight too, so the lightest node is at the head of one of two
   // queues. Each queue ends with a weight that's never taken.
   leaf_count = weights.size
   weights.grow_by(leaf_count + 1, 1 << 60)
   var parents = List.filled(weights.size, 0), leaf = 0, fork = leaf_count + 1
-  root = 2 * leaf_count - 1
-  for parent in leaf_count + 1..=root {
+  for parent in leaf_count + 1..2 * leaf_count {
+    invariant are_queued(weights, leaf_count, leaf, fork, parent, 0)
+    invariant is_forest(parents, leaf_count, leaf, fork, parent, 0)
+
     var weight = 0
-    for _ in 0..2 {
+    for child in 0..2 {
+      invariant are_queued(weights, leaf_count, leaf, fork, parent, weight)
+      invariant is_forest(parents, leaf_count, leaf, fork, parent, child)
+
       is_leaf = weights[leaf] <= weights[fork]
       lightest = if is_leaf { leaf } else { fork }
       weight += weights[lightest]
@@ -204,25 +314,7 @@ fn length_counts(take weights: List<Int>) -> [Int; max_length + 1] {
     weights[parent] = weight
   }
 
-  // From the root down, each fork's parent is replaced by its depth.
-  for node in reverse leaf_count + 1..root { parents[node] = parents[parents[node]] + 1 }
-  var counts = [0; max_length + 1], taken = 0
-  for parent in parents[..leaf_count] {
-    length = min(parents[parent] + 1, max_length)
-    counts[length] += 1
-    taken += max_symbols >> length
-  }
-
-  // Codewords that were cut short have no room. One at a time, they move in beside a shorter one.
-  for _ in max_symbols..taken {
-    var length = max_length - 1
-    while counts[length] == 0 { length -= 1 }
-    counts[length] -= 1
-    counts[length + 1] += 2
-    counts[max_length] -= 1
-  }
-
-  counts
+  parents
 }
 
 pub fn Code.put(self, edit writer: Writer) {
