@@ -74,6 +74,7 @@ pub spec fn member_at(data: [u8], at: Int, members: [Member]) -> Int? {
 pub spec fn Codeword.is_of(self, members: [Member], i: Int) -> Bool {
   0 <= i < members.size
     and @length == members[i].length
+    and @bits >> @length == 0
     and @bits << (max_length - @length) == padded(members, i)
 }
 
@@ -401,7 +402,7 @@ pub fn Code.fill_codewords(self, edit codewords: [Codeword]) {
   }
 
   @each_member((i, first) => {
-    invariant if are_rising(@members) {
+    invariant if are_complete(@members) and are_rising(@members) {
       every j in 0..i {
         @members[j].symbol < codewords.size and codewords[@members[j].symbol].is_of(@members, j)
       }
