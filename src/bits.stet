@@ -11,6 +11,9 @@ pub data Corrupt {}
 pub const max_width = 56
 pub type Width = Int where 0 <= it <= max_width
 
+// The greatest size that can be written or read. No list that fits in memory comes near it.
+const max_size = 1 << 40
+
 // The last `pending_width` bits of `pending` belong in the byte `at`, which isn't full yet.
 pub type Writer { bytes: List<u8>, at: Size = 0, pending: u64 = 0, pending_width: Leftover = 0 }
   claim @bit_count() <= 8 * @bytes.size
@@ -87,11 +90,11 @@ pub spec fn field_at(data: [u8], at: Int, width: Int) -> (Int, Int)? {
 pub spec fn size_at(data: [u8], at: Int) -> (Int, Int)? {
   opaque
 
-  claim if result is some((size, _)) { size >= 0 }
+  claim if result is some((size, _)) { 0 <= size <= max_size }
 
   zeros = zeros_at(data, at, max_width)
   (number, end) = try field_at(data, at + zeros, zeros + 1)
-  if zeros >= max_width or number == 0 { return none }
+  if zeros >= max_width or not (0 < number <= max_size + 1) { return none }
   (number - 1, end)
 }
 
@@ -102,6 +105,7 @@ pub spec fn signed_at(data: [u8], at: Int) -> (Int, Int)? {
 
 // Writes Elias's gamma code, in which 0 takes one bit, 1 and 2 take three, and so on.
 pub fn Writer.put_size(edit self, size: Size) {
+  require size <= max_size
   claim @bit_count() > old @bit_count()
   claim every data: List<u8> {
     if @begins(data) {
@@ -198,7 +202,7 @@ pub inline fn Reader.get(edit self, width: Width) -> Size fails Corrupt {
 }
 
 // Fails if the size is above `most`.
-pub fn Reader.get_size(edit self, most: Int = 1 << 40) -> Size fails Corrupt {
+pub fn Reader.get_size(edit self, most: Int = max_size) -> Size fails Corrupt {
   claim @bytes == old @bytes
   claim if succeeds { result <= most and @position >= old @position }
   claim if size_at(@bytes, old @position) is some((size, end)) and size <= most {
@@ -216,7 +220,7 @@ pub fn Reader.get_size(edit self, most: Int = 1 << 40) -> Size fails Corrupt {
 
 pub fn Reader.get_signed(edit self) -> Int fails Corrupt {
   claim if succeeds { -(1 << 40) <= result <= 1 << 40 }
-  claim if signed_at(@bytes, old @position) is some((number, end)) and number.abs() <= 1 << 39 {
+  claim if signed_at(@bytes, old @position) is some((number, end)) {
     succeeds and result == number and @position == end
   }
 

@@ -1,11 +1,11 @@
 // A track's starts and ends, as ticks of its grid. Coding the ticks is left to the callers. What
 // else it takes to get the cues back is coded here, in the same way for every track.
 
-import ./bits { Corrupt, Reader, Writer }
+import ./bits { Corrupt, Reader, Writer, field_at, size_at }
 import ./cue { Cue, Time }
 import ./divisor { Divisor }
 import ./grid { Grid, Rate }
-import ./numbers { Number }
+import ./numbers { Number, numbers_at }
 import ./timeline { Timeline }
 
 // Tick 1 is about where the film begins, so none is negative.
@@ -60,6 +60,26 @@ inline fn Ruler.locate(self, tick: Tick, off_grid: Number) -> Time? {
 // The lists have each cue's start and then its end.
 pub type Edges { pub readonly grid: Grid, pub readonly ticks: List<Tick>, off_grid: List<Number> }
 
+pub spec fn Edges.are_of(self, cues: [Cue]) -> Bool { are_times_of(cues, @grid, @ticks, @off_grid) }
+
+spec fn are_times_of(cues: [Cue], grid: Grid, ticks: [Int], off_grid: [Int]) -> Bool {
+  ticks.size == 2 * cues.size and off_grid.size == ticks.size and every i, cue in cues {
+    cue.start == tick_time(grid, ticks[2 * i]) + off_grid[2 * i]
+      and cue.end == tick_time(grid, ticks[2 * i + 1]) + off_grid[2 * i + 1]
+  }
+}
+
+spec fn tick_time(grid: Grid, tick: Int) -> Int {
+  opaque
+
+  (millis, ticks) = (grid.rate.millis, grid.rate.ticks)
+  (tick * millis + (grid.phase % millis + millis * (ticks - 1))) / ticks - millis
+}
+
+proof fn rules_grid(grid: Grid, tick: Tick) {
+  claim Ruler(grid).time_of(tick) == tick_time(grid, tick)
+}
+
 // Whatever the grid, a cue lasts at least this many ticks.
 pub inline fn least_ticks(cue: Cue) -> Number { (cue.end - cue.start).abs() / longest_tick }
 
@@ -87,7 +107,7 @@ proof fn quotients_apart(low: Int, high: Int, divisor: Int, gap: Int) {
 }
 
 pub simd fn Edges.of(cues: [Cue], grid: Grid) -> Edges {
-  claim result.spans(cues)
+  claim result.spans(cues) and result.are_of(cues)
 
   ruler = Ruler(grid)
   var ticks: List<Tick> = List.filled(2 * cues.size, 0)
@@ -98,7 +118,12 @@ pub simd fn Edges.of(cues: [Cue], grid: Grid) -> Edges {
       (ticks[2 * k + 1] - ticks[2 * k]).abs() >= least_ticks(cues[k])
     }
 
+    invariant off_grid.size == ticks.size
+      and are_times_of(cues[..i], grid, ticks[..2 * i], off_grid[..2 * i])
+
     proof ticks_apart(ruler, cue)
+    proof rules_grid(grid, ruler.nearest_tick(cue.start))
+    proof rules_grid(grid, ruler.nearest_tick(cue.end))
     (ticks[2 * i], off_grid[2 * i]) = ruler.measure(cue.start)
     (ticks[2 * i + 1], off_grid[2 * i + 1]) = ruler.measure(cue.end)
   }
@@ -108,19 +133,65 @@ pub simd fn Edges.of(cues: [Cue], grid: Grid) -> Edges {
 
 pub fn Edges.are_on_grid(self) -> Bool { @off_grid.all(millis => millis == 0) }
 
+pub spec fn grid_at(data: [u8], at: Int) -> (Grid, Int)? {
+  opaque
+
+  (rate, next) = try size_at(data, at)
+  (phase, end) = try size_at(data, next)
+  if rate >= Rate.all.size or phase > 1000 { return none }
+  (Grid { rate: Rate.all[rate], phase }, end)
+}
+
 pub fn put_grid(edit writer: Writer, grid: Grid) {
+  claim writer.bit_count() >= old writer.bit_count()
+  claim every data: List<u8> {
+    if writer.begins(data) {
+      (old writer).begins(data)
+        and grid_at(data, old writer.bit_count()) == (grid, writer.bit_count())
+    }
+  }
+
   writer.put_size(Int(grid.rate))
   writer.put_size(grid.phase)
 }
 
 pub fn get_grid(edit reader: Reader) -> Grid fails Corrupt {
+  claim reader.bytes == (old reader).bytes
+  claim if grid_at(reader.bytes, old reader.position) is some((grid, end)) {
+    succeeds and result == grid and reader.position == end
+  }
+
   rate = Rate.all[reader.get_size(Rate.all.size - 1)]
   Grid { rate, phase: reader.get_size(1000) }
 }
 
+// What's left of the data turns these ticks into the timeline.
+pub spec fn is_timeline_at(
+  data: [u8],
+  at: Int,
+  grid: Grid,
+  ticks: [Int],
+  timeline: Timeline,
+) -> Bool {
+  opaque
+
+  (off_grid, flag_start) = numbers_at(data, at, ticks.size) else return false
+  (is_in_order, next) = field_at(data, flag_start, 1) else return false
+  if not are_times_of(timeline.cues, grid, ticks, off_grid) { return false }
+  if is_in_order == 1 {
+    return timeline.is_in_order() and (next + 7) / 8 == data.size
+  }
+
+  (jumps, end) = numbers_at(data, next, timeline.cues.size) else return false
+  timeline.has_jumps(jumps) and (end + 7) / 8 == data.size
+}
+
 // Ends a track's coded timings, with the times that are off the grid and the file's order.
 pub fn Edges.finish(self, take writer: Writer, timeline: Timeline) -> List<u8> {
-  claim 8 * result.size >= old writer.bit_count()
+  claim 8 * result.size >= old writer.bit_count() and (old writer).begins(result)
+  claim if @are_of(timeline.cues) {
+    is_timeline_at(result, old writer.bit_count(), @grid, @ticks, timeline)
+  }
 
   numbers.put(edit writer, @off_grid)
   writer.put(Int(timeline.is_in_order()), 1)
@@ -134,13 +205,30 @@ pub fn Edges.finish(self, take writer: Writer, timeline: Timeline) -> List<u8> {
 // Reads what `Edges.finish` wrote.
 pub simd fn get_timeline(edit reader: Reader, grid: Grid, ticks: [Tick]) -> Timeline fails Corrupt {
   claim never panics
+  claim every timeline: Timeline {
+    if is_timeline_at(reader.bytes, old reader.position, grid, ticks, timeline) {
+      succeeds and result == timeline
+    }
+  }
 
   ruler = Ruler(grid)
   off_grid = numbers.get(edit reader, ticks.size)
-  cues = List.filled_by(ticks.size / 2, i => Cue {
-    start: ruler.locate(ticks[2 * i], off_grid[2 * i]) else fail Corrupt {},
-    end: ruler.locate(ticks[2 * i + 1], off_grid[2 * i + 1]) else fail Corrupt {},
-  })
+  var cues = List.filled(ticks.size / 2, Cue { start: 0, end: 0 })
+  for i in 0..cues.size {
+    invariant cues.size == ticks.size / 2
+    invariant are_times_of(cues[..i], grid, ticks[..2 * i], off_grid[..2 * i])
+
+    proof rules_grid(grid, ticks[2 * i])
+    proof rules_grid(grid, ticks[2 * i + 1])
+    cues[i] = Cue {
+      start: ruler.locate(ticks[2 * i], off_grid[2 * i]) else fail Corrupt {},
+      end: ruler.locate(ticks[2 * i + 1], off_grid[2 * i + 1]) else fail Corrupt {},
+    }
+  }
+
+  prove every timeline: Timeline {
+    if are_times_of(timeline.cues, grid, ticks, off_grid) { timeline.cues == cues }
+  }
 
   timeline = if reader.get(1) == 1 {
     Timeline.in_order(cues)

@@ -119,7 +119,7 @@ proof fn gamma_reads_back(data: [u8], at: Int, size: Size) {
   spec width = (size + 1).bit_width()
 
   require number_at(data, at, width - 1) == 0, number_at(data, at + width - 1, width) == size + 1
-  require width <= max_width, at + 2 * width - 1 <= 8 * data.size
+  require size <= max_size, at + 2 * width - 1 <= 8 * data.size
 
   claim size_at(data, at) == (size, at + 2 * width - 1)
 
