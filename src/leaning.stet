@@ -1,11 +1,12 @@
 // Stores a track's timings as a plan, and the corrections to the ticks that it guesses.
 
 part proofs/leaning
+part proofs/leaning_format
 
-import ./bits { Corrupt, Reader, Writer }
+import ./bits { Corrupt, Reader, Writer, field_at, signed_at, size_at }
 import ./cue { Cue, Time, latest_time }
 import ./edges { Edges, Ruler, Tick }
-import ./numbers { Number }
+import ./numbers { Number, numbers_at }
 import ./plan { Offset, Plan, Ratio, Scaler, Scene, Step, Term }
 import ./timeline { Timeline }
 
@@ -185,6 +186,17 @@ simd fn role_counts(plan: Plan) -> [Size; role_count] {
 // Where whole cues were moved, an end's correction is about its start's, so only the difference is
 // stored.
 simd fn put_corrections(edit writer: Writer, take corrections: Corrections) {
+  proved require corrections.size == role_count and corrections[0].size == corrections[1].size
+  claim every data: List<u8> {
+    if writer.begins(data) {
+      (old writer).begins(data)
+        and corrections_at(data, old writer.bit_count(), (old corrections).map(list => list.size))
+          is some((lists, end))
+        and lists == old corrections
+        and end == writer.bit_count()
+    }
+  }
+
   starts = replace(edit corrections[Int(Role.start)], [])
   edit ends = corrections[Int(Role.end)]
   var saving = 0
@@ -192,11 +204,40 @@ simd fn put_corrections(edit writer: Writer, take corrections: Corrections) {
   are_moved = saving > ends.size / 64
   writer.put(Int(are_moved), 1)
   if are_moved {
-    for i, edit end in ends { end -= starts[i] }
+    for i, edit end in ends {
+      invariant ends.size == starts.size
+      invariant every k in 0..ends.size {
+        ends[k] == (old corrections)[1][k] - if k < i { starts[k] } else { 0 }
+      }
+
+      end -= starts[i]
+    }
   }
 
-  numbers.put(edit writer, starts)
-  for list in corrections[1..] { numbers.put(edit writer, list) }
+  corrections[Int(Role.start)] = starts
+  spec (head, sizes) = (writer, (old corrections).map(list => list.size))
+  prove if are_moved { moved_back(corrections)[1] == (old corrections)[1] }
+  prove if are_moved {
+    moved_back(corrections) == old corrections
+  } else {
+    corrections == old corrections
+  }
+
+  prove every number in (old corrections)[1] { number.abs() < 1 << 30 }
+  for i, list in corrections {
+    invariant every data: List<u8> {
+      if writer.begins(data) {
+        head.begins(data)
+          and lists_at(data, head.bit_count(), sizes, i) is some((lists, end))
+          and lists == corrections[..i]
+          and end == writer.bit_count()
+      }
+    }
+
+    numbers.put(edit writer, list)
+  }
+
+  prove corrections[..role_count] == corrections
 }
 
 fn get_corrections(edit reader: Reader, counts: [Size; role_count]) -> Corrections fails Corrupt {
@@ -206,10 +247,36 @@ fn get_corrections(edit reader: Reader, counts: [Size; role_count]) -> Correctio
     result.size == role_count and every i in 0..role_count { result[i].size == counts[i] }
   }
 
+  claim reader.bytes == (old reader).bytes
+  claim if corrections_at(reader.bytes, old reader.position, counts) is some((lists, end)) {
+    succeeds and result == lists and reader.position == end
+  }
+
   are_moved = reader.get(1) == 1
-  var corrections: Corrections = counts.map(count => numbers.get(edit reader, count))
+  spec start = reader.position
+  var corrections = Corrections()
+  for i, count in counts {
+    invariant reader.bytes == (old reader).bytes and corrections.size == i
+    invariant every k in 0..i { corrections[k].size == counts[k] }
+    invariant if lists_at(reader.bytes, start, counts, role_count) is not none {
+      lists_at(reader.bytes, start, counts, i) is some((lists, end))
+        and lists == corrections
+        and end == reader.position
+    }
+
+    proof fewer_lists(reader.bytes, start, counts, i + 1, role_count)
+    corrections.push(numbers.get(edit reader, count))
+  }
+
   if are_moved {
+    spec stored = corrections
     for i in 0..counts[Int(Role.end)] {
+      invariant corrections.size == role_count and corrections[1].size == stored[1].size
+      invariant corrections[0] == stored[0] and corrections[2..] == stored[2..]
+      invariant every k in 0..stored[1].size {
+        corrections[1][k] == stored[1][k] + if k < i { stored[0][k] } else { 0 }
+      }
+
       sum = corrections[Int(Role.end)][i] + corrections[Int(Role.start)][i]
       corrections[Int(Role.end)][i] = Number.of(sum) else fail Corrupt {}
     }
@@ -221,6 +288,13 @@ fn get_corrections(edit reader: Reader, counts: [Size; role_count]) -> Correctio
 // The steps of all the scenes are one list of numbers, in which the usual step is a zero. That's a
 // kept cue, or in a track of forced cues, a dropped one.
 simd fn put_plan(edit writer: Writer, plan: Plan) {
+  claim every data: List<u8> {
+    if writer.begins(data) {
+      (old writer).begins(data)
+        and plan_end(data, old writer.bit_count(), plan) == writer.bit_count()
+    }
+  }
+
   writer.put_size(plan.ratio.numerator - 1)
   writer.put_size(plan.ratio.denominator - 1)
   writer.put_size(plan.scenes.size)
@@ -232,7 +306,16 @@ simd fn put_plan(edit writer: Writer, plan: Plan) {
 
   writer.put(Int(usual), 1)
   var steps = List<Number>()
-  for scene in plan.scenes {
+  spec head = writer
+  for s, scene in plan.scenes {
+    invariant steps == step_numbers(plan.scenes[..s], Int(usual))
+    invariant every data: List<u8> {
+      if writer.begins(data) {
+        head.begins(data)
+          and headers_end(data, head.bit_count(), plan.scenes, s) == writer.bit_count()
+      }
+    }
+
     writer.put_signed(scene.offset)
     writer.put_size(scene.first)
     writer.put_size(scene.steps.size)
@@ -248,6 +331,12 @@ inline fn drop_surplus(steps: [Step]) -> Int {
 
 simd fn get_plan(edit reader: Reader) -> Plan fails Corrupt {
   claim if succeeds { step_total(result.scenes) <= 1 << 48 }
+  claim reader.bytes == (old reader).bytes
+  claim every plan: Plan {
+    if plan_end(reader.bytes, old reader.position, plan) is some(end) {
+      succeeds and result == plan and reader.position == end
+    }
+  }
 
   numerator = Term.of(reader.get_size() + 1) else fail Corrupt {}
   denominator = Term.of(reader.get_size() + 1) else fail Corrupt {}
@@ -256,7 +345,29 @@ simd fn get_plan(edit reader: Reader) -> Plan fails Corrupt {
   scene_count = reader.get_size()
   usual = reader.get(1)
   var headers = List<(Offset, Size, Size)>(), step_count: Size = 0
-  for _ in 0..scene_count {
+  spec start = reader.position
+  for s in 0..scene_count {
+    invariant reader.bytes == (old reader).bytes and headers.size == s
+    invariant every plan: Plan {
+      if plan_end(reader.bytes, old reader.position, plan) is not none {
+        plan.scenes.size == scene_count
+          and headers_end(reader.bytes, start, plan.scenes, s) == reader.position
+          and step_count == step_total(plan.scenes[..s])
+          and every k in 0..s {
+            headers[k] == (plan.scenes[k].offset, plan.scenes[k].first, plan.scenes[k].steps.size)
+          }
+      }
+    }
+
+    prove every plan: Plan {
+      if plan_end(reader.bytes, old reader.position, plan) is not none {
+        headers_end(reader.bytes, start, plan.scenes, s + 1) is not none
+          and step_total(plan.scenes[..s + 1]) <= 1 << 48
+      }
+    } by {
+      fewer_headers(reader.bytes, start, plan.scenes, s + 1, scene_count)
+    }
+
     offset = Offset.of(reader.get_signed()) else fail Corrupt {}
     first = reader.get_size()
     size = reader.get_size()
@@ -266,14 +377,47 @@ simd fn get_plan(edit reader: Reader) -> Plan fails Corrupt {
 
   all_steps = numbers.get(edit reader, step_count)
   var rest = all_steps[..], scenes = List<Scene>()
-  for (offset, first, size) in headers {
+  for s, (offset, first, size) in headers {
     invariant step_total(scenes) + rest.size == all_steps.size
+    invariant every plan: Plan {
+      if plan_end(reader.bytes, old reader.position, plan) is not none {
+        scenes == plan.scenes[..s] and rest == step_numbers(plan.scenes[s..], usual)
+      }
+    }
+
+    prove every plan: Plan {
+      if plan_end(reader.bytes, old reader.position, plan) is not none {
+        size <= rest.size
+          and rest[..size] == plan.scenes[s].steps.map(step => step_number(step, usual))
+          and rest[size..] == step_numbers(plan.scenes[s + 1..], usual)
+      }
+    } by {
+      first_scene(plan.scenes[s..], usual)
+    }
 
     own = rest.slice(0, size) else fail Corrupt {}
-    steps = own.map(number => Step.all.get(number ^ usual) else fail Corrupt {})
-    scenes.push(Scene { offset, first, steps })
+    scenes.push(Scene { offset, first, steps: steps_of(own, usual) })
     rest = rest[size..]
   }
 
   Plan { ratio: Ratio { numerator, denominator }, scenes }
+}
+
+inline fn steps_of(own: [Number], usual: Size) -> List<Step> fails Corrupt {
+  claim if succeeds { result.size == own.size }
+  claim every steps: List<Step> {
+    if usual <= 1 and own == steps.map(step => step_number(step, usual)) {
+      succeeds and result == steps
+    }
+  }
+
+  var steps = List.filled(own.size, Step.kept)
+  for i, number in own {
+    invariant steps.size == own.size
+    invariant every k in 0..i { Int(steps[k]) == own[k] ^ usual }
+
+    steps[i] = Step.all.get(number ^ usual) else fail Corrupt {}
+  }
+
+  steps
 }
