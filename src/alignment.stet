@@ -30,9 +30,7 @@ data Cut { at: Size, offset: Offset, is_exact: Bool }
 pub fn align(track: [Cue], master: Master) -> Plan {
   // Every cue is accounted for once, and only by cues that the master has.
   claim result.own_cues(_ => true) == track.size
-  claim every scene in result.scenes {
-    scene.first + scene.steps.sum(step => step.master_cues) <= master.cues.size
-  }
+  claim result.fits(master.cues.size)
 
   if master.cues.is_empty() {
     return Plan {

@@ -6,7 +6,7 @@ import ./edges { Edges, Tick }
 import ./numbers { Number, numbers_at }
 import ./timeline { Timeline }
 
-spec fn spells(data: [u8], timeline: Timeline) -> Bool {
+pub spec fn spells(data: [u8], timeline: Timeline) -> Bool {
   opaque
 
   (grid, count_start) = edges.grid_at(data, 0) else return false
@@ -124,9 +124,4 @@ pub fn decode(coded: [u8]) -> Timeline fails Corrupt {
 
   prove ticks == wanted
   edges.get_timeline(edit reader, grid, ticks)
-}
-
-pub proof fn reads_back(timeline: Timeline, measured: Edges) {
-  require measured.are_of(timeline.cues)
-  claim if encode(timeline, measured) returns coded { decode(coded) == timeline }
 }

@@ -24,18 +24,69 @@ const role_count = Role.all.size
 // Each role's corrections, in the order that they're used.
 type Corrections = List<List<Number>>
 
+// How an edge is guessed. `tick` is where the master has it, or where the master's cue ends if
+// that's still to be split into `parts`.
+data Aim { role: Role, tick: Tick = 0, parts: Parts = 1 }
+type Parts = Int where 1 <= it <= 3
+
+// Takes the true ticks of the edges before it.
+inline fn Aim.guess(self, earlier: [Tick]) -> Tick {
+  claim result == @guess_after(earlier.last() else 0)
+
+  if @role is :start | :end { return @tick }
+  last = earlier.last() else 0
+  if @role is :split_point { last + (@tick - last) / @parts } else { last }
+}
+
+// The data has this plan, and the corrections that turn its guesses into the timeline's ticks.
+pub spec fn spells(
+  data: [u8],
+  master: [Cue],
+  plan: Plan,
+  ticks: [Tick],
+  timeline: Timeline,
+) -> Bool {
+  opaque
+
+  (grid, plan_start) = edges.grid_at(data, 0) else return false
+  corrections_start = plan_end(data, plan_start, plan) else return false
+  (corrections, end) = corrections_at(data, corrections_start, demands(plan)) else return false
+  aims = aims_of(plan, master, Ruler(grid))
+  plan.fits(master.size)
+    and ticks.size == edge_count(plan)
+    and are_corrected(aims, corrections, ticks, ticks.size)
+    and edges.is_timeline_at(data, end, grid, ticks, timeline)
+}
+
 pub simd fn encode(timeline: Timeline, measured: Edges, plan: Plan, master: [Cue]) -> List<u8> {
   require role_counts(plan).sum() == measured.ticks.size
+  claim if measured.are_of(timeline.cues) and plan.fits(master.size) {
+    spells(result, master, plan, measured.ticks, timeline)
+  }
 
-  var corrections: Corrections = role_counts(plan).map(count => List.filled(count, 0))
-  ticks = measured.ticks
-  _ = replay(plan, master, Ruler(measured.grid), (role, nth, edge, guess) => {
-    corrections[Int(role)][nth] = ticks[edge] - guess
-    ticks[edge]
+  counts = role_counts(plan)
+  prove counts[..] == demands(plan) and measured.ticks.size == edge_count(plan)
+  var corrections = Corrections()
+  for i, count in counts {
+    invariant corrections.size == i and every k in 0..i { corrections[k].size == counts[k] }
+
+    corrections.push(List.filled(count, 0))
+  }
+
+  (ticks, ruler) = (measured.ticks, Ruler(measured.grid))
+  spec aims = aims_of(plan, master, ruler)
+  replay(plan, master, ruler, (edge, nth, aim) => {
+    invariant corrections.size == role_count
+      and every i in 0..role_count { corrections[i].size == demands(plan)[i] }
+    invariant are_corrected(aims, corrections, ticks, edge)
+
+    proof tally_passes(aims, edge)
+    corrections[Int(aim.role)][nth] = ticks[edge] - aim.guess(ticks[..edge])
   }) catch _ {
     panic("the plan runs past the master's last cue")
   }
 
+  prove corrections.map(list => list.size) == demands(plan)
   var writer = Writer()
   edges.put_grid(edit writer, measured.grid)
   put_plan(edit writer, plan)
@@ -45,22 +96,57 @@ pub simd fn encode(timeline: Timeline, measured: Edges, plan: Plan, master: [Cue
 
 pub simd fn decode(coded: [u8], master: [Cue]) -> Timeline fails Corrupt {
   claim never panics
+  claim terminates
+  claim every plan: Plan, ticks: List<Tick>, timeline: Timeline {
+    if spells(coded, master, plan, ticks, timeline) { succeeds and result == timeline }
+  }
 
   var reader = Reader(coded)
   grid = edges.get_grid(edit reader)
   plan = get_plan(edit reader)
   counts = role_counts(plan)
+  prove counts[..] == demands(plan)
   corrections = get_corrections(edit reader, counts)
+  edges.get_timeline(edit reader, grid, corrected(plan, master, Ruler(grid), corrections))
+}
 
-  var ticks: List<Tick> = List.filled(counts.sum(), 0)
-  prove ticks.size == 2 * (counts[0] + counts[2] + counts[4])
-  replay(plan, master, Ruler(grid), (role, nth, edge, guess) => {
-    tick = Tick.of(guess + corrections[Int(role)][nth]) else fail Corrupt {}
-    ticks[edge] = tick
-    tick
+inline fn corrected(plan: Plan, master: [Cue], ruler: Ruler, corrections: Corrections) -> List<Tick>
+    fails Corrupt {
+  proved require corrections.size == role_count
+    and every i in 0..role_count { corrections[i].size == demands(plan)[i] }
+  spec aims = aims_of(plan, master, ruler)
+  claim never panics
+  claim every wanted: List<Tick> {
+    if plan.fits(master.size)
+        and wanted.size == edge_count(plan)
+        and are_corrected(aims, corrections, wanted, wanted.size) {
+      succeeds and result == wanted
+    }
+  }
+
+  var ticks: List<Tick> = List.filled(corrections.sum(list => list.size), 0)
+  prove ticks.size == edge_count(plan)
+  replay(plan, master, ruler, (edge, nth, aim) => {
+    invariant ticks.size == edge_count(plan)
+    invariant are_corrected(aims, corrections, ticks, edge)
+
+    prove every wanted: List<Tick> {
+      if are_corrected(aims, corrections, wanted, ticks.size) { wanted[..edge] == ticks[..edge] }
+    } by {
+      corrected_alike(aims, corrections, wanted, ticks, edge)
+    }
+
+    tick = aim.guess(ticks[..edge]) + corrections[Int(aim.role)][nth]
+    ticks[edge] = Tick.of(tick) else fail Corrupt {}
   })
 
-  edges.get_timeline(edit reader, grid, ticks)
+  prove every wanted: List<Tick> {
+    if are_corrected(aims, corrections, wanted, ticks.size) { wanted[..ticks.size] == ticks }
+  } by {
+    corrected_alike(aims, corrections, wanted, ticks, ticks.size)
+  }
+
+  ticks
 }
 
 // The plan comes before the corrections, so reading it doesn't take the master.
@@ -72,24 +158,25 @@ pub fn plan_of(coded: [u8]) -> Plan fails Corrupt {
   get_plan(edit reader)
 }
 
-// Guesses each start and end in turn, and has `correct` give the true tick. The encoder and the
-// decoder both go through here, so their guesses can't differ. `correct` is told the role, how many
-// edges have had that role, how many edges there have been in all, and the guess.
-inline fn replay(
-  plan: Plan,
-  master: [Cue],
-  ruler: Ruler,
-  correct: fn(Role, Size, Size, Tick) -> Tick fails Corrupt,
-) fails Corrupt {
+// Passes on the aim of each start and end in turn. The encoder and the decoder both go through
+// here, so their guesses can't differ. `visit` is also told how many edges there have been in all,
+// and how many have had that role.
+inline fn replay(plan: Plan, master: [Cue], ruler: Ruler, visit: fn(Int, Size, Aim) fails Corrupt)
+    fails Corrupt {
   scaler = Scaler(plan.ratio)
-  var edge = 0, followed = 0, splits = 0, added = 0, last_end: Tick = 0
+  var edge = 0, followed = 0, splits = 0, added = 0
+  spec aims = aims_of(plan, master, ruler)
   for s, scene in plan.scenes {
+    invariant edge <= aims.size
+      and aims[edge..] == scene_aims(plan.scenes[s..], master, ruler, scaler)
+    invariant has_tallies(aims, edge, followed, splits, added)
     invariant followed == demand(plan.scenes[..s], :start)
     invariant splits == demand(plan.scenes[..s], :split_point)
     invariant added == demand(plan.scenes[..s], :gap)
     invariant edge == 2 * (followed + splits + added)
 
     var next = scene.first
+    spec later = scene_aims(plan.scenes[s + 1..], master, ruler, scaler)
     for k, step in scene.steps {
       invariant followed
         == demand(plan.scenes[..s], :start) + scene_demand(scene.steps[..k], :start)
@@ -97,6 +184,13 @@ inline fn replay(
         == demand(plan.scenes[..s], :split_point) + scene_demand(scene.steps[..k], :split_point)
       invariant added == demand(plan.scenes[..s], :gap) + scene_demand(scene.steps[..k], :gap)
       invariant edge == 2 * (followed + splits + added)
+      invariant next >= 0
+        and next + scene.steps[k..].sum(each => each.master_cues)
+          == scene.first + scene.steps.sum(each => each.master_cues)
+      invariant edge <= aims.size
+        and aims[edge..]
+          == step_aims(scene.steps[k..], next, scene.offset, master, ruler, scaler) + later
+      invariant has_tallies(aims, edge, followed, splits, added)
 
       prove followed + step_demand(step, :start) <= demand(plan.scenes, :start) by {
         step_fits(plan.scenes, s, k, :start)
@@ -111,6 +205,20 @@ inline fn replay(
       }
 
       spec splits_after = splits + step_demand(step, :split_point)
+      spec (first_edge, own) = (edge, own_aims(step, next, scene.offset, master, ruler, scaler))
+      prove edge + own.size <= aims.size and aims[edge..edge + own.size] == own
+      prove aims[edge + own.size..]
+        == step_aims(
+          scene.steps[k + 1..],
+          next + step.master_cues,
+          scene.offset,
+          master,
+          ruler,
+          scaler,
+        ) + later
+      proof step_tallies(
+        aims, edge, step, next, scene.offset, master, ruler, scaler, followed, splits, added,
+      )
 
       // Nearly all steps are this one, and knowing its counts saves looking them up.
       (master_cues, own_cues) = if step is :kept {
@@ -119,29 +227,31 @@ inline fn replay(
         (step.master_cues, step.own_cues)
       }
 
+      prove if plan.fits(master.size) { master_cues <= master.size - next }
       if master_cues > master.size - next { fail Corrupt {} }
       next += master_cues
       if own_cues == 0 { continue }
       if master_cues == 0 {
-        start = correct(:gap, added, edge, last_end)
-        last_end = correct(:duration, added, edge + 1, start)
+        visit(edge, added, Aim { role: :gap })
+        visit(edge + 1, added, Aim { role: :duration })
         (added, edge) = (added + 1, edge + 2)
         continue
       }
 
       from = ruler.nearest_tick(moved(master[next - master_cues].start, scaler, scene.offset))
       to = ruler.nearest_tick(moved(master[next - 1].end, scaler, scene.offset))
-      var start = correct(:start, followed, edge, from)
-      for parts_left in reverse 2..own_cues + 1 {
-        invariant splits + parts_left - 2 == splits_after
+      visit(edge, followed, Aim { role: :start, tick: from })
+      for parts in reverse 2..own_cues + 1 {
+        invariant splits + parts - 2 == splits_after
+          and edge + 2 * (parts - 1) == first_edge + own.size
         invariant edge == 2 * (followed + splits + added)
 
-        end = correct(:split_point, splits, edge + 1, start + (to - start) / parts_left)
-        start = correct(:split_gap, splits, edge + 2, end)
+        visit(edge + 1, splits, Aim { role: :split_point, tick: to, parts })
+        visit(edge + 2, splits, Aim { role: :split_gap })
         (splits, edge) = (splits + 1, edge + 2)
       }
 
-      last_end = correct(:end, followed, edge + 1, to)
+      visit(edge + 1, followed, Aim { role: :end, tick: to })
       (followed, edge) = (followed + 1, edge + 2)
     }
   }

@@ -53,19 +53,16 @@ test "a split and a merge cost only their inner times" {
     Cue { ..first, start: middle },
     Cue { ..second, end: third.end },
   ]
-  var guesses = List<Int>()
+  var guesses = List<Tick>()
   ruler = Ruler(grid.finest)
   replay(
     one_scene(same_speed, 0, [:split_in_two, :merged_from_two]),
     master,
     ruler,
-    (_, _, _, guess) => {
-      guesses.push(guess)
-      guess
-    },
+    (_, _, aim) => guesses.push(aim.guess(guesses)),
   )
 
-  expect guesses == Edges.of(cues, grid.finest).ticks.map(tick => Int(tick))
+  expect guesses == Edges.of(cues, grid.finest).ticks
 }
 
 test "a cue that was moved costs one correction, and not two" {

@@ -30,6 +30,8 @@ pub fn Scaler.new(ratio: Ratio) -> Scaler {
 }
 
 pub inline fn Scaler.scale(self, time: Time) -> Scaled {
+  claim never panics
+
   prove (time * @numerator + @half) / @denominator.value <= 2 * latest_time
   @denominator.divide(time * @numerator + @half)
 }
@@ -53,6 +55,13 @@ pub data Scene { offset: Offset, first: Size, steps: List<Step> }
 pub type Offset = Int where -(1 << 30) < it < 1 << 30
 
 pub data Plan { ratio: Ratio, scenes: List<Scene> }
+
+// No scene runs past the end of a master of this many cues.
+pub spec fn Plan.fits(self, master_size: Int) -> Bool {
+  every scene in @scenes {
+    scene.first + scene.steps.sum(step => step.master_cues) <= master_size
+  }
+}
 
 // Returns how many of the track's cues are accounted for by steps of some kinds.
 pub fn Plan.own_cues(self, is_counted: fn(Step) -> Bool) -> Int {

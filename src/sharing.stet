@@ -3,6 +3,8 @@
 import parallel
 import ./alignment
 import ./archive { Storage }
+import ./bits { Corrupt }
+import ./cue { Cue }
 import ./edges { Edges }
 import ./grid
 import ./independent
@@ -19,6 +21,11 @@ const trial_size = 8
 
 pub fn encode(tracks: [read Timeline]) -> List<Coded> {
   claim result.size == tracks.size
+
+  // Each track's bytes decode to its timeline, given the master's cues if it leans on them.
+  claim every m in 0..tracks.size, i in 0..tracks.size {
+    if result[m].storage is :master { decode(result[i], tracks[m].cues) == tracks[i] }
+  }
 
   // Sharing never makes a track larger, and one that doesn't lean needs nothing from the master.
   claim every i in 0..tracks.size {
@@ -38,6 +45,14 @@ pub fn encode(tracks: [read Timeline]) -> List<Coded> {
 
   master = select_master(tracks) else return []
   encode_around(master, tracks)
+}
+
+fn decode(coded: Coded, master: [Cue]) -> Timeline fails Corrupt {
+  if coded.storage is :leaning {
+    leaning.decode(coded.bytes, master)
+  } else {
+    independent.decode(coded.bytes)
+  }
 }
 
 spec fn is_no_worse(coded: Coded, alone: [u8]) -> Bool {
@@ -69,6 +84,7 @@ fn encode_around(master: Size, tracks: [read Timeline]) -> List<Coded> {
 fn encode_track(track: Timeline, is_master: Bool, master: Master) -> Coded {
   claim if encode_alone(track) returns alone { is_no_worse(result, alone) }
   claim (result.storage is :master) == is_master
+  claim decode(result, master.cues) == track
   claim if not is_master
       and encode_leaning(track, master) returns leaned
       and encode_alone(track) returns alone {
@@ -91,11 +107,14 @@ fn encode_track(track: Timeline, is_master: Bool, master: Master) -> Coded {
 
 fn encode_alone(track: Timeline) -> List<u8> {
   claim 8 * result.size >= independent.least_bits(track.cues)
+  claim independent.decode(result) == track
 
   on_best_grid(track, on => independent.encode(track, on))
 }
 
 fn encode_leaning(track: Timeline, master: Master) -> List<u8> {
+  claim leaning.decode(result, master.cues) == track
+
   plan = alignment.align(track.cues, master)
   on_best_grid(track, on => leaning.encode(track, on, plan, master.cues))
 }
