@@ -12,6 +12,8 @@
 // Fixed-size numbers are little-endian, and sizes in the directory are LEB128. Every section has
 // its own checksum, so that reading one never takes reading another.
 
+part proofs/archive
+
 import crc
 import cursor
 import leb128
@@ -84,14 +86,31 @@ pub data Section { offset: Size, fingerprint: Fingerprint }
 pub fn write(tracks: [Parts]) -> List<u8> {
   require every i in 1..tracks.size { tracks[i - 1].name < tracks[i].name }
 
-  var directory = List<u8>()
-  for track in tracks {
-    cursor.put_length_prefixed(edit directory, track.name)
-    directory.push(u8(Int(track.storage)))
-    for part in [track.original, Fingerprint.of(track.timings), Fingerprint.of(track.words)] {
-      leb128.put(edit directory, u64(part.size))
-      directory.put_le32(part.checksum)
+  // The archive lists just these tracks, and has each one's sections where its entry says.
+  claim directory_in(result) returns entries
+    and entries.size == tracks.size
+    and every i, entry in entries {
+      entry.lists(tracks[i])
+        and entry.timings.has(result, tracks[i].timings)
+        and entry.words.has(result, tracks[i].words)
     }
+
+  var directory = List<u8>()
+  spec var rows = List<Row>()
+  for i, track in tracks {
+    invariant directory == rows.flat_map(row_bytes) and rows.size == i
+    invariant every k, row in rows { row.describes(tracks[k]) }
+
+    row = Row {
+      name: track.name,
+      storage: track.storage,
+      original: track.original,
+      timings: Fingerprint.of(track.timings),
+      words: Fingerprint.of(track.words),
+    }
+
+    put_row(edit directory, row)
+    spec rows.push(row)
   }
 
   var archive = concat([magic, [latest.byte]])
@@ -101,12 +120,70 @@ pub fn write(tracks: [Parts]) -> List<u8> {
   archive.put_le32(u32(directory.size))
   archive.put_le32(crc.crc32(0, directory))
   archive.extend(directory)
-  for track in tracks {
+  spec head = archive
+  for i, track in tracks {
+    invariant archive.size == head.size + sections_size(rows, i) and archive[..head.size] == head
+    invariant every k in 0..i {
+      start = head.size + sections_size(rows, k)
+      middle = start + rows[k].timings.size
+      end = middle + rows[k].words.size
+      end <= archive.size
+        and archive[start..middle] == tracks[k].timings
+        and archive[middle..end] == tracks[k].words
+    }
+
     archive.extend(track.timings)
     archive.extend(track.words)
   }
 
+  proof opens(archive, directory, rows)
   archive
+}
+
+// What the directory says of a track.
+data Row {
+  name: Name,
+  storage: Storage,
+  original: Fingerprint,
+  timings: Fingerprint,
+  words: Fingerprint,
+}
+
+fn put_row(edit directory: List<u8>, row: Row) {
+  claim directory == old directory + row_bytes(row)
+
+  cursor.put_length_prefixed(edit directory, row.name)
+  directory.push(u8(Int(row.storage)))
+  put_fingerprint(edit directory, row.original)
+  put_fingerprint(edit directory, row.timings)
+  put_fingerprint(edit directory, row.words)
+}
+
+fn put_fingerprint(edit directory: List<u8>, fingerprint: Fingerprint) {
+  claim directory == old directory + fingerprint_bytes(fingerprint)
+
+  leb128.put(edit directory, u64(fingerprint.size))
+  directory.put_le32(fingerprint.checksum)
+}
+
+pub spec fn Entry.lists(self, track: Parts) -> Bool {
+  @version == latest
+    and @name == track.name
+    and @storage == track.storage
+    and @original == track.original
+}
+
+pub spec fn Section.has(self, archive: [u8], bytes: [u8]) -> Bool {
+  @offset + bytes.size <= archive.size
+    and archive[@offset..@offset + bytes.size] == bytes
+    and @fingerprint == Fingerprint.of(bytes)
+}
+
+pub fn directory_in(archive: [u8]) -> List<Entry> fails Damage {
+  claim never panics
+  claim terminates
+
+  read_directory((offset, size) => part_of(archive, offset, size))
 }
 
 // Here and below, `fetch(offset, size)` returns that part of the archive, or none if it ends first.
@@ -155,31 +232,82 @@ pub fn part_of(archive: [u8], offset: Size, size: Size) -> List<u8>? {
 
 fn parse_directory(version: Version, directory: [u8]) -> List<Entry> {
   claim never panics
+  claim every rows: List<Row> {
+    if is_directory_of(directory, rows) {
+      succeeds and are_entries_of(result, version, header_size + directory.size, rows)
+    }
+  }
 
   var fields = cursor.new(directory), entries = List<Entry>()
   var offset = header_size + directory.size
   while not fields.is_at_end() {
-    text = fields.length_prefixed().utf8() else fail Damage.directory
-    name = Name.of(text) else fail Damage.directory
+    invariant every rows: List<Row> {
+      if is_directory_of(directory, rows) {
+        entries.size <= rows.size
+          and fields.rest == rows[entries.size..].flat_map(row_bytes)
+          and offset == header_size + directory.size + sections_size(rows, entries.size)
+          and every i, entry in entries {
+            entry.is_of(version, header_size + directory.size, rows, i)
+          }
+      }
+    }
+
+    prove every rows: List<Row> {
+      if is_directory_of(directory, rows) {
+        entries.size < rows.size
+          and fields.rest
+            == row_bytes(rows[entries.size]) + rows[entries.size + 1..].flat_map(row_bytes)
+          and sections_size(rows, entries.size + 1) <= 1 << 48
+      }
+    } by {
+      sections_grow(rows, entries.size + 1, rows.size)
+    }
+
+    Row { name, storage, original, timings, words } = take read_row(edit fields)
     if entries.last() is some(previous) and previous.name >= name { fail Damage.directory }
-    storage = Storage.all.get(fields.u8()) else fail Damage.directory
-    original = read_fingerprint(edit fields)
-    timings = read_section(edit fields, offset)
-    words = read_section(edit fields, timings.offset + timings.fingerprint.size)
-    offset = words.offset + words.fingerprint.size
-    entries.push(Entry { version, name, storage, original, timings, words })
+    start = Size.of(offset) else fail Damage.directory
+    middle = Size.of(start + timings.size) else fail Damage.directory
+    offset = middle + words.size
+    entries.push(Entry {
+      version,
+      name,
+      storage,
+      original,
+      timings: Section { offset: start, fingerprint: timings },
+      words: Section { offset: middle, fingerprint: words },
+    })
   }
 
   entries
 }
 
-fn read_section(edit fields: cursor.Cursor, offset: Int) -> Section {
-  Section {
-    offset: Size.of(offset) else fail Damage.directory,
-    fingerprint: read_fingerprint(edit fields),
+fn read_row(edit fields: cursor.Cursor) -> Row {
+  claim if succeeds { fields.remaining() < old fields.remaining() }
+  claim every row: Row {
+    if (old fields.rest).starts_with(row_bytes(row)) {
+      succeeds and result == row and old fields.rest == row_bytes(row) + fields.rest
+    }
+  }
+
+  text = fields.length_prefixed().utf8() else fail Damage.directory
+  Row {
+    name: Name.of(text) else fail Damage.directory,
+    storage: Storage.all.get(fields.u8()) else fail Damage.directory,
+    original: read_fingerprint(edit fields),
+    timings: read_fingerprint(edit fields),
+    words: read_fingerprint(edit fields),
   }
 }
 
 fn read_fingerprint(edit fields: cursor.Cursor) -> Fingerprint {
+  claim fields.remaining() <= old fields.remaining()
+  claim every fingerprint: Fingerprint {
+    if (old fields.rest).starts_with(fingerprint_bytes(fingerprint)) {
+      succeeds
+        and result == fingerprint
+        and old fields.rest == fingerprint_bytes(fingerprint) + fields.rest
+    }
+  }
+
   Fingerprint { size: fields.varint_size(), checksum: fields.le32() }
 }

@@ -1,7 +1,9 @@
 // Packs a film's subtitle files into an archive, and gets them out again.
 
+part proofs/film
+
 import parallel
-import ./archive { Damage, Entry, Fingerprint, Name, Track, Version }
+import ./archive { Damage, Entry, Fingerprint, Name, Track, Version, directory_in }
 import ./cue { Cue }
 import ./sharing
 import ./subtitles { Subtitles }
@@ -58,7 +60,25 @@ pub fn pack(tracks: [Prepared]) -> List<u8> {
   // And each of them can be had by itself.
   claim every i, track in tracks { extract_at(result, i) == track.file }
 
-  coded = sharing.encode(tracks.map(track => track.timeline))
+  packed = assemble(tracks)
+  if not holds(packed, tracks) { panic("the new archive doesn't decode to its tracks") }
+  packed
+}
+
+fn assemble(tracks: [Prepared]) -> List<u8> {
+  // The check in `pack` always passes. It stays there in case the machine or the compiler slips.
+  claim if holds(result, tracks) returns is_held { is_held }
+
+  timelines: List<read Timeline> = tracks.map(track => track.timeline)
+  coded = sharing.encode(timelines)
+  prove every m in 0..tracks.size, i in 0..tracks.size {
+    if coded[m].storage is :master {
+      coded[i].decodes_to(tracks[i].timeline, tracks[m].timeline.cues)
+    }
+  } by {
+    prove timelines[m] == tracks[m].timeline and timelines[i] == tracks[i].timeline
+  }
+
   packed = archive.write(List.filled_by(tracks.size, i => archive.Parts {
     name: tracks[i].name,
     storage: coded[i].storage,
@@ -67,7 +87,7 @@ pub fn pack(tracks: [Prepared]) -> List<u8> {
     words: tracks[i].words,
   }))
 
-  if not holds(packed, tracks) { panic("the new archive doesn't decode to its tracks") }
+  proof all_are_held(packed, directory_in(packed), coded, tracks)
   packed
 }
 
@@ -167,12 +187,8 @@ pub proof fn needs_no_other_track(packed: [u8], changed: [u8], entries: [Entry],
   claim outcome_in(changed, entries, entry) == outcome_in(packed, entries, entry)
 }
 
-fn directory_in(packed: [u8]) -> List<Entry> fails Damage {
-  archive.read_directory((offset, size) => archive.part_of(packed, offset, size))
-}
-
 fn outcome_in(packed: [u8], entries: [Entry], entry: Entry) -> Outcome {
-  master = read_master(entries, (offset, size) => archive.part_of(packed, offset, size))
+  master = master_in(packed, entries)
   outcome_of(
     entry,
     fetch_track(entry, (offset, size) => archive.part_of(packed, offset, size)),
@@ -204,23 +220,28 @@ fn gives_back(timeline: Timeline, words: [u8], contents: [u8]) -> Bool {
 
 fn holds(packed: [u8], tracks: [Prepared]) -> Bool {
   entries = directory_in(packed) catch _ { return false }
-  master = read_master(entries, (offset, size) => archive.part_of(packed, offset, size))
+  master = master_in(packed, entries)
   entries.size == tracks.size
     and parallel
-      .filled_by(tracks.size, i => {
-        (entry, wanted) = (entries[i], tracks[i])
-        track = entry.read_track((offset, size) => archive.part_of(packed, offset, size)) catch _ {
-          return false
-        }
-
-        timeline = decode_timeline(entry.version, track, master) catch _ { return false }
-        entry.version == archive.latest
-          and track.name == wanted.name
-          and track.original == wanted.original
-          and track.words == wanted.words
-          and timeline == wanted.timeline
-      })
+      .filled_by(tracks.size, i => holds_track(packed, entries[i], master, tracks[i]))
       .all(is_held => is_held)
+}
+
+fn holds_track(packed: [u8], entry: Entry, master: List<Cue>?, wanted: Prepared) -> Bool {
+  track = entry.read_track((offset, size) => archive.part_of(packed, offset, size)) catch _ {
+    return false
+  }
+
+  timeline = decode_timeline(entry.version, track, master) catch _ { return false }
+  entry.version == archive.latest
+    and track.name == wanted.name
+    and track.original == wanted.original
+    and track.words == wanted.words
+    and timeline == wanted.timeline
+}
+
+fn master_in(packed: [u8], entries: [Entry]) -> List<Cue>? {
+  read_master(entries, (offset, size) => archive.part_of(packed, offset, size))
 }
 
 // Returns the master's cues in order of time, or none if they're damaged.

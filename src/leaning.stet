@@ -38,8 +38,14 @@ inline fn Aim.guess(self, earlier: [Tick]) -> Tick {
   if @role is :split_point { last + (@tick - last) / @parts } else { last }
 }
 
+pub spec fn spells(data: [u8], master: [Cue], timeline: Timeline) -> Bool {
+  opaque
+
+  any plan: Plan, ticks: List<Tick> { spells_by(data, master, plan, ticks, timeline) }
+}
+
 // The data has this plan, and the corrections that turn its guesses into the timeline's ticks.
-pub spec fn spells(
+spec fn spells_by(
   data: [u8],
   master: [Cue],
   plan: Plan,
@@ -61,7 +67,7 @@ pub spec fn spells(
 pub simd fn encode(timeline: Timeline, measured: Edges, plan: Plan, master: [Cue]) -> List<u8> {
   require role_counts(plan).sum() == measured.ticks.size
   claim if measured.are_of(timeline.cues) and plan.fits(master.size) {
-    spells(result, master, plan, measured.ticks, timeline)
+    spells(result, master, timeline)
   }
 
   counts = role_counts(plan)
@@ -91,14 +97,19 @@ pub simd fn encode(timeline: Timeline, measured: Edges, plan: Plan, master: [Cue
   edges.put_grid(edit writer, measured.grid)
   put_plan(edit writer, plan)
   put_corrections(edit writer, corrections)
-  measured.finish(writer, timeline)
+  coded = measured.finish(writer, timeline)
+  prove if measured.are_of(timeline.cues) and plan.fits(master.size) {
+    spells_by(coded, master, plan, ticks, timeline)
+  }
+
+  coded
 }
 
 pub simd fn decode(coded: [u8], master: [Cue]) -> Timeline fails Corrupt {
   claim never panics
   claim terminates
-  claim every plan: Plan, ticks: List<Tick>, timeline: Timeline {
-    if spells(coded, master, plan, ticks, timeline) { succeeds and result == timeline }
+  claim every timeline: Timeline {
+    if spells(coded, master, timeline) { succeeds and result == timeline }
   }
 
   var reader = Reader(coded)

@@ -3,7 +3,6 @@
 import parallel
 import ./alignment
 import ./archive { Storage }
-import ./bits { Corrupt }
 import ./cue { Cue }
 import ./edges { Edges }
 import ./grid
@@ -24,7 +23,7 @@ pub fn encode(tracks: [read Timeline]) -> List<Coded> {
 
   // Each track's bytes decode to its timeline, given the master's cues if it leans on them.
   claim every m in 0..tracks.size, i in 0..tracks.size {
-    if result[m].storage is :master { decode(result[i], tracks[m].cues) == tracks[i] }
+    if result[m].storage is :master { result[i].decodes_to(tracks[i], tracks[m].cues) }
   }
 
   // Sharing never makes a track larger, and one that doesn't lean needs nothing from the master.
@@ -47,11 +46,12 @@ pub fn encode(tracks: [read Timeline]) -> List<Coded> {
   encode_around(master, tracks)
 }
 
-fn decode(coded: Coded, master: [Cue]) -> Timeline fails Corrupt {
-  if coded.storage is :leaning {
-    leaning.decode(coded.bytes, master)
+// Each decoder claims to return the timeline that its bytes spell.
+pub spec fn Coded.decodes_to(self, track: Timeline, master: [Cue]) -> Bool {
+  if @storage is :leaning {
+    leaning.spells(@bytes, master, track)
   } else {
-    independent.decode(coded.bytes)
+    independent.spells(@bytes, track)
   }
 }
 
@@ -84,7 +84,7 @@ fn encode_around(master: Size, tracks: [read Timeline]) -> List<Coded> {
 fn encode_track(track: Timeline, is_master: Bool, master: Master) -> Coded {
   claim if encode_alone(track) returns alone { is_no_worse(result, alone) }
   claim (result.storage is :master) == is_master
-  claim decode(result, master.cues) == track
+  claim result.decodes_to(track, master.cues)
   claim if not is_master
       and encode_leaning(track, master) returns leaned
       and encode_alone(track) returns alone {
@@ -107,13 +107,13 @@ fn encode_track(track: Timeline, is_master: Bool, master: Master) -> Coded {
 
 fn encode_alone(track: Timeline) -> List<u8> {
   claim 8 * result.size >= independent.least_bits(track.cues)
-  claim independent.decode(result) == track
+  claim independent.spells(result, track)
 
   on_best_grid(track, on => independent.encode(track, on))
 }
 
 fn encode_leaning(track: Timeline, master: Master) -> List<u8> {
-  claim leaning.decode(result, master.cues) == track
+  claim leaning.spells(result, master.cues, track)
 
   plan = alignment.align(track.cues, master)
   on_best_grid(track, on => leaning.encode(track, on, plan, master.cues))
