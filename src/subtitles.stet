@@ -4,6 +4,8 @@
 // mark says how they were spelled. Whatever isn't recognized simply stays among the words, so any
 // file comes back exactly, even if it isn't subtitles.
 
+part proofs/timestamps
+
 import masks
 import ./cue { Cue, Time }
 
@@ -252,12 +254,17 @@ fn last_line_number(above: [u8]) -> CueNumber? {
 // Reads "START --> END" at the beginning of a line, given the arrow's tip. Anything may follow.
 // Also returns where the line begins.
 inline fn times_around(file: [u8], tip: Size) -> (Size, Timestamp, Timestamp)? {
+  claim if result is some((line, start, end)) { are_times_at(file, line, tip, start, end) }
+
   // Nearly every line has two digits for both of its hours.
   if file.slice(tip - 16, tip + 14) is some(usual)
       and usual[0] == '\n'
       and usual.load_le64(13) & 0xff_ffff_ffff == arrow_bytes
       and parse_time(usual.load_le64(1), usual.load_le32(9), 2) is some(start)
       and parse_time(usual.load_le64(18), usual.load_le32(26), 2) is some(end) {
+    prove usual[1..13] == start.text()
+      and usual[13..18] == arrow.bytes
+      and usual[18..30] == end.text()
     return (tip - 15, start, end)
   }
 
@@ -265,6 +272,8 @@ inline fn times_around(file: [u8], tip: Size) -> (Size, Timestamp, Timestamp)? {
 }
 
 fn any_times_around(file: [u8], tip: Size) -> (Size, Timestamp, Timestamp)? {
+  claim if result is some((line, start, end)) { are_times_at(file, line, tip, start, end) }
+
   if tip < 3 or file.le32(tip - 3) != u32.wrap(arrow_bytes) or file.get(tip + 1) != ' ' {
     return none
   }
@@ -280,7 +289,9 @@ fn any_times_around(file: [u8], tip: Size) -> (Size, Timestamp, Timestamp)? {
 }
 
 inline fn read_time(file: [u8], at: Size) -> Timestamp? {
-  claim if result is some(time) { at + time.size <= file.size }
+  claim if result is some(time) {
+    at + time.size <= file.size and file[at..at + time.size] == time.text()
+  }
 
   if at + 9 > file.size { return none }
   first = file.load_le64(at)
@@ -297,6 +308,14 @@ inline fn read_time(file: [u8], at: Size) -> Timestamp? {
 
 // Takes HH:MM:SS and then ,mmm or .mmm, each with its first byte lowest.
 inline fn parse_time(clock: u64, fraction: u32, hour_digits: HourDigits) -> Timestamp? {
+  // Only a time that would be spelled just the same way again is taken for one.
+  claim if result is some(parsed) {
+    bytes_of(clock) == clock_text(parsed.time)
+      and bytes_of(fraction)[..4] == fraction_text(parsed.time, parsed.spelling.has_comma)
+      and parsed.spelling.hour_digits == hour_digits
+      and parsed.size == clock_size(hour_digits) + 4
+  }
+
   has_comma = u8.wrap(fraction) == ','
   digits = clock ^ zero_clock
   millis = (fraction ^ 0x3030_3000) >> 8
@@ -311,6 +330,9 @@ inline fn parse_time(clock: u64, fraction: u32, hour_digits: HourDigits) -> Time
   pairs = digits *% 10 +% (digits >> 8)
   seconds = (Int(pairs & 0xff) * 60 + Int((pairs >> 24) & 0xff)) * 60 + Int((pairs >> 48) & 0xff)
   thousandths = Int(millis & 0xf) * 100 + Int((millis >> 8) & 0xf) * 10 + Int((millis >> 16) & 0xf)
+  proof clock_digits(clock)
+  proof fraction_digits(fraction)
+  proof spelled_back(bytes_of(clock), bytes_of(fraction)[..4], seconds * 1000 + thousandths)
   Timestamp {
     time: i32(seconds * 1000 + thousandths),
     spelling: Spelling { hour_digits, has_comma },
@@ -321,13 +343,18 @@ inline fn parse_time(clock: u64, fraction: u32, hour_digits: HourDigits) -> Time
 // Returns how many bytes it takes.
 inline fn put_time(time: Time, spelling: Spelling, edit text: [u8]) -> Size {
   require text.size == 12
-  claim result <= 12
+  claim result <= 12 and text[..result] == time_text(time, spelling)
 
   (seconds, minutes, hours) = (time / 1000, time / 60_000, time / 3_600_000)
   clock = u64(three_digits[hours] >> 8)
     | (u64(three_digits[minutes - 60 * hours]) << 16)
     | (u64(three_digits[seconds - 60 * minutes]) << 40)
     | zero_clock
+  proof table_has(hours)
+  proof table_has(minutes - 60 * hours)
+  proof table_has(seconds - 60 * minutes)
+  proof table_has(time - 1000 * seconds)
+  prove bytes_of(clock) == clock_text(time)
   size = clock_size(spelling.hour_digits)
   text.store_le64(0, clock >> (64 - 8 * size))
   mark: u32 = if spelling.has_comma { ',' } else { '.' }
