@@ -4,6 +4,7 @@
 // mark says how they were spelled. Whatever isn't recognized simply stays among the words, so any
 // file comes back exactly, even if it isn't subtitles.
 
+part proofs/subtitles
 part proofs/timestamps
 
 import masks
@@ -50,25 +51,47 @@ data Timestamp { time: Time, spelling: Spelling, size: Size }
 // Text is searched and copied this many bytes at once, which is more than most cues have.
 const window = 128
 
+// The cues and the words stand for this file.
+pub spec fn make_up(cues: [Cue], words: [u8], file: [u8]) -> Bool {
+  opaque
+
+  joined(cues, words) is some(all)
+    and all.file == file
+    and all.done == cues.size
+    and not all.is_in_mark
+}
+
 pub simd fn separate(file: [u8]) -> Subtitles {
+  claim make_up(result.cues, result.words, file)
+
   has_escapes = file.has(escape)
   var words = List.filled(file.size * (1 + Int(has_escapes)) + window, u8(0)), at = 0
   var cues = List<Cue>(), copied = 0, searched = 0, number: CueNumber = 0
   cues.reserve(file.size / 64)
   while find_from(file, searched, '>') is some(tip) {
+    invariant 0 <= at <= words.size and 0 <= copied <= file.size and searched >= 0
+    invariant joined(cues, words[..at]) == Joined { file: file[..copied], done: cues.size, number }
+    invariant copied == 0 or (searched > 0 and is_in_times(file, searched, copied))
+
+    spec (before, tried) = (words[..at], searched)
     searched = tip + 1
     (line, start, end) = times_around(file, tip) else continue
+    proof comes_after(file, tried, copied, line, tip, start, end)
     (numbering, number_size, last_number) =
       quick_numbering(file, copied, line, number) else any_numbering(file, copied, line, number)
     at = put_plain(file, copied, line - number_size, has_escapes, edit words, at)
     layout = Layout { numbering, start: start.spelling, end: end.spelling }
     words.store_le16(at, u16(escape) | (u16(layout.to_byte()) << 8))
     at += 2
+    proof adds_cue(cues, before, file, copied, number, line, tip, number_size, layout, start, end)
+    prove words[..at]
+      == before + escaped(file[copied..line - number_size]) + [escape, layout.to_byte()]
     cues.push(Cue { start: start.time, end: end.time })
     number = last_number
     copied = line + start.size + arrow.size + end.size
   }
 
+  proof adds_plain(cues, words[..at], file[copied..])
   words.truncate(put_plain(file, copied, file.size, has_escapes, edit words, at))
   cues.shrink_to_fit()
   Subtitles { cues, words }
@@ -76,6 +99,9 @@ pub simd fn separate(file: [u8]) -> Subtitles {
 
 pub simd fn join(cues: [Cue], words: [u8]) -> List<u8> fails BadMarks {
   claim never panics
+  claim every file: List<u8> {
+    if make_up(cues, words, file) { succeeds and result == file }
+  }
 
   if cues.size > words.size / 2 { fail BadMarks {} }
   var file = List.filled(words.size + cues.size * max_cue_size + window, u8(0)), at = 0
@@ -84,8 +110,10 @@ pub simd fn join(cues: [Cue], words: [u8]) -> List<u8> fails BadMarks {
     invariant 0 <= copied <= words.size and 0 <= done <= cues.size
     invariant 0 <= at <= copied + done * max_cue_size
     invariant file.size == words.size + cues.size * max_cue_size + window
+    invariant joined(cues, words[..copied]) == Joined { file: file[..at], done, number }
 
     mark_at = find_from(words, copied, escape) else words.size
+    proof up_to_mark(cues, words, copied, mark_at)
     at = put_plain(words, copied, mark_at, false, edit file, at)
     if mark_at == words.size { break }
     mark = words.get(mark_at + 1) else fail BadMarks {}
@@ -96,15 +124,10 @@ pub simd fn join(cues: [Cue], words: [u8]) -> List<u8> fails BadMarks {
       continue
     }
 
-    layout = layouts.get(mark) else fail BadMarks {}
+    layout = Layout.look_up(mark) else fail BadMarks {}
     cue = cues.get(done) else fail BadMarks {}
     done += 1
-    (at, number) = put_number(layout.numbering, number, edit file, at)
-    edit times = file[at..at + 32]
-    start_size = put_time(cue.start, layout.start, edit times[..12])
-    times.store_le64(start_size, arrow_bytes)
-    end_at = start_size + arrow.size
-    at += end_at + put_time(cue.end, layout.end, edit times[end_at..end_at + 12])
+    (at, number) = put_cue(cue, layout, number, edit file, at)
   }
 
   if done != cues.size { fail BadMarks {} }
@@ -114,9 +137,12 @@ pub simd fn join(cues: [Cue], words: [u8]) -> List<u8> fails BadMarks {
 
 inline fn find_from(bytes: [u8], from: Size, wanted: u8) -> Size? {
   claim if result is some(found) { from <= found < bytes.size and bytes[found] == wanted }
+  claim every k in from..(result else bytes.size) { bytes[k] != wanted }
 
   var at = from
   while at + window <= bytes.size {
+    invariant at >= from and every k in from..at { k < bytes.size and bytes[k] != wanted }
+
     part = bytes[at..at + window]
     first = masks.bitmask_x64(k => part[k] == wanted)
     second = masks.bitmask_x64(k => part[64 + k] == wanted)
@@ -139,6 +165,11 @@ inline fn put_plain(
   edit target: [u8],
   at: Size,
 ) -> Size {
+  claim has_escapes or result == at + to - from
+  claim if from <= to and at <= target.size and (has_escapes or not source[from..to].has(escape)) {
+    result <= target.size and target[..result] == (old target)[..at] + escaped(source[from..to])
+  }
+
   if has_escapes { return at + put_escaped(source[from..to], edit target[at..]) }
   if to - from <= window and from + window <= source.size {
     target[at..at + window].copy_from(source[from..from + window])
@@ -151,8 +182,12 @@ inline fn put_plain(
 
 // Returns how many bytes it wrote.
 fn put_escaped(plain: [u8], edit words: [u8]) -> Size {
+  claim result <= words.size and words[..result] == escaped(plain)
+
   var at = 0
-  for byte in plain {
+  for i, byte in plain {
+    invariant 0 <= at <= words.size and words[..at] == escaped(plain[..i])
+
     words.store_le16(at, u16(byte) | (u16(literal_escape) << 8))
     at += 1 + Int(byte == escape)
   }
@@ -169,15 +204,28 @@ inline fn quick_numbering(
   line: Size,
   number: CueNumber,
 ) -> (Numbering, Size, CueNumber)? {
+  claim if result is some(found) and copied <= line <= file.size and file[line - 1] == '\n' {
+    is_numbered(file[..line], copied, number, found.0, found.1, found.2)
+  }
+
   if line < 10 or number >= quick_numbers { return none }
   is_crlf = file[line - 2] == '\r'
   before = file.load_le64(line - 9 - Int(is_crlf))
+  proof has_no_number(file, line)
   if not u8(before >> 56).is_digit() { return (:unnumbered, 0, number) }
 
   (digits, count) = decimal(number + 1)
   size = count + 1 + Int(is_crlf)
   if before >> (56 - 8 * count) != (digits <<% 8) | '\n' or line - size < copied { return none }
-  (if is_crlf { :with_crlf } else { :with_lf }, size, number + 1)
+  numbering: Numbering = if is_crlf { :with_crlf } else { :with_lf }
+  proof ends_with_digits(before, digits, count)
+  prove bytes_of(before) == file[line - 9 - Int(is_crlf)..line - 1 - Int(is_crlf)]
+  prove if line <= file.size and file[line - 1] == '\n' {
+    file[..line] == file[..line - size] + number_text(numbering, number)
+  }
+
+  proof has_number(file[..line - size], numbering, number)
+  (numbering, size, number + 1)
 }
 
 fn any_numbering(
@@ -186,8 +234,28 @@ fn any_numbering(
   line: Size,
   number: CueNumber,
 ) -> (Numbering, Size, CueNumber) {
+  claim is_numbered(file[..line], copied, number, result.0, result.1, result.2)
+
   (numbering, size) = find_numbering(file[copied..line], number + 1)
   (numbering, size, last_line_number(file[..line]) else number)
+}
+
+// Returns where the cue's times end, and the number to count on from.
+inline fn put_cue(
+  cue: Cue,
+  layout: Layout,
+  number: CueNumber,
+  edit file: [u8],
+  at: Size,
+) -> (Size, CueNumber) {
+  proved require at + window <= file.size
+  spec above = (old file)[..at] + number_text(layout.numbering, number)
+  claim at <= result.0 <= at + max_cue_size
+  claim file[..result.0] == above + times_text(cue, layout)
+    and result.1 == (line_number(above) else number)
+
+  (line, next) = put_number(layout.numbering, number, edit file, at)
+  (line + put_times(cue, layout, edit file[line..line + 32]), next)
 }
 
 // Writes the next number at `at`, if the cue has one. Returns where it ends, and the number to
@@ -199,13 +267,21 @@ inline fn put_number(
   at: Size,
 ) -> (Size, CueNumber) {
   claim at <= result.0 <= at + 12
+  claim if at <= file.size {
+    result.0 <= file.size
+      and file[..result.0] == (old file)[..at] + number_text(numbering, number)
+      and result.1 == (line_number(file[..result.0]) else number)
+  }
 
+  proof has_no_number(file, at)
   var end = at
   if numbering is :unnumbered {
     if at >= 3 and not file[at - 2 - Int(file[at - 2] == '\r')].is_digit() { return (at, number) }
   } else if number < quick_numbers and at > 0 and not file[at - 1].is_digit() {
     (digits, count) = decimal(number + 1)
+    proof has_number(file[..at], numbering, number)
     file.store_le64(at, digits)
+    prove file[at..at + 8] == bytes_of(digits)
     file.store_le16(at + count, if numbering is :with_crlf { 0x0a0d } else { 0x0a })
     return (at + count + 1 + Int(numbering is :with_crlf), number + 1)
   } else {
@@ -220,9 +296,15 @@ inline fn put_number(
 // Returns a number's digits, with the first as the lowest byte, and how many there are.
 inline fn decimal(number: Int) -> (u64, Size) {
   require 0 < number <= quick_numbers
+  claim 1 <= result.1 <= 6 and bytes_of(result.0)[..result.1] == signed_decimal(number)
+  claim result.0 >> (8 * result.1) == 0
 
   padded = u64(three_digits[number / 1000]) | (u64(three_digits[number % 1000]) << 24)
   zeros = min((padded & 0x0f0f_0f0f_0f0f).trailing_zeros() / 8, 5)
+  proof table_has(number / 1000)
+  proof table_has(number % 1000)
+  prove bytes_of(padded) == six_digits(number) + [0, 0]
+  proof drops_zeros(number, padded)
   (padded >> (8 * zeros), 6 - zeros)
 }
 
@@ -240,6 +322,8 @@ fn find_numbering(above: [u8], expected: Int) -> (Numbering, Size) {
 // Returns the number at the end of the last line. Counting goes on from there, so a gap in a file's
 // numbers only leaves one of them among the words.
 fn last_line_number(above: [u8]) -> CueNumber? {
+  claim result == line_number(above)
+
   line = try above.strip_suffix("\n")
   tail = (line.strip_suffix("\r") else line).last_items(max_number_digits)
   first_digit = if tail.find_last_where(byte => not byte.is_digit()) is some(at) {
@@ -340,7 +424,17 @@ inline fn parse_time(clock: u64, fraction: u32, hour_digits: HourDigits) -> Time
   }
 }
 
-// Returns how many bytes it takes.
+// Both of these return how many bytes they take.
+inline fn put_times(cue: Cue, layout: Layout, edit text: [u8]) -> Size {
+  require text.size == 32
+  claim result <= 29 and text[..result] == times_text(cue, layout)
+
+  start_size = put_time(cue.start, layout.start, edit text[..12])
+  text.store_le64(start_size, arrow_bytes)
+  end_at = start_size + arrow.size
+  end_at + put_time(cue.end, layout.end, edit text[end_at..end_at + 12])
+}
+
 inline fn put_time(time: Time, spelling: Spelling, edit text: [u8]) -> Size {
   require text.size == 12
   claim result <= 12 and text[..result] == time_text(time, spelling)
@@ -368,6 +462,12 @@ inline fn clock_size(hour_digits: HourDigits) -> Size {
 
 const layouts: List<Layout> =
   List.filled_by(256, byte => u8(byte)).filter_map(byte => Layout.from_byte(byte))
+
+inline fn Layout.look_up(byte: u8) -> Layout? {
+  claim result == Layout.from_byte(byte)
+
+  layouts.get(byte)
+}
 
 fn Layout.to_byte(self) -> u8 {
   // Every layout reads back, and none is taken for a literal escape.
