@@ -103,6 +103,15 @@ pub spec fn signed_at(data: [u8], at: Int) -> (Int, Int)? {
   (if size % 2 == 0 { size / 2 } else { -(size / 2) - 1 }, end)
 }
 
+// Returns where its bits start, and where they end.
+pub spec fn section_at(data: [u8], at: Int) -> (Int, Int)? {
+  claim if result is some((start, end)) { start % 8 == 0 and 0 <= start <= end <= 8 * data.size }
+
+  (size, next) = try size_at(data, at)
+  start = (next + 7) / 8 * 8
+  if start >= 0 and start + size <= 8 * data.size { (start, start + size) } else { none }
+}
+
 // Writes Elias's gamma code, in which 0 takes one bit, 1 and 2 take three, and so on.
 pub fn Writer.put_size(edit self, size: Size) {
   require size <= max_size
@@ -134,12 +143,32 @@ pub fn Writer.put_signed(edit self, number: Int) {
 // Adds another writer's bits, so that a reader can pass over them or read them side by side with
 // others.
 pub fn Writer.put_section(edit self, section: Writer) {
+  claim every data: List<u8> {
+    if @begins(data) {
+      (old self).begins(data)
+        and section_at(data, old @bit_count()) == (@bit_count() - section.bit_count(), @bit_count())
+        and section.begins(data[(@bit_count() - section.bit_count()) / 8..])
+    }
+  }
+
   @put_size(section.bit_count())
   @put(0, (8 - @pending_width) % 8)
   @make_room(section.bit_count())
+  spec aligned = self
   @bytes[@at..@at + section.at].copy_from(section.bytes[..section.at])
   @at += section.at
-  @put(Int(section.pending & 0xff) % (1 << section.pending_width), section.pending_width)
+  spec copied = self
+  rest = Int(section.pending & 0xff) % (1 << section.pending_width)
+  @put(rest, section.pending_width)
+  prove every data: List<u8> {
+    if copied.begins(data)
+        and @bit_count() <= 8 * data.size
+        and number_at(data, copied.bit_count(), section.pending_width) == rest {
+      aligned.begins(data) and section.begins(data[aligned.at..])
+    }
+  } by {
+    section_is_copied(data, aligned, copied, section)
+  }
 }
 
 // Fills the last byte with zeros.
@@ -232,6 +261,15 @@ pub fn Reader.get_signed(edit self) -> Int fails Corrupt {
 pub data Section { start: Size, end: Size }
 
 pub fn Reader.skip_section(edit self) -> Section fails Corrupt {
+  claim @bytes == old @bytes
+    and if succeeds {
+      old @position <= result.start <= result.end and result.end == @position
+    }
+
+  claim if section_at(@bytes, old @position) is some((start, end)) {
+    succeeds and result.start == start and result.end == end
+  }
+
   size = @get_size()
   @move_to(@position.round_up(8))
   start = @position

@@ -3,8 +3,11 @@
 // Decoding one symbol has to wait for the last. So a long list is cut into four lanes, which the
 // decoder reads side by side.
 
-import ./bits { Corrupt, Reader, Section, Writer }
-import ./prefix_code { Code, Codeword }
+part proofs/symbols
+
+import cursor/bits as stream { number_at }
+import ./bits { Corrupt, Reader, Section, Writer, field_at, section_at, size_at }
+import ./prefix_code { Code, Codeword, code_at, member_at }
 
 pub const alphabet_size = 514
 pub type Symbol = u16 where it < alphabet_size
@@ -21,17 +24,43 @@ const burst = bits.max_width / prefix_code.max_length
 // A symbol that's in the list, and the context of those after it. A lane begins in context 0.
 data Member { symbol: Symbol, context: Context }
 
+pub spec fn symbols_at(data: [u8], at: Int) -> ([Int], Int)? {
+  opaque
+
+  (count, next) = try size_at(data, at)
+  if count == 0 { return ([], next) }
+  (members, body_start) = try members_at(data, next)
+  (symbols, end) = try body_at(data, body_start, members, count)
+  if symbols.size == count { (symbols, end) } else { none }
+}
+
 // Symbols that `key` gives the same number share a context. It's told how common each one is, or
 // less than that if there would be too many contexts.
 pub inline fn put(edit writer: Writer, symbols: [Symbol], key: fn(Symbol, Size) -> Int) {
+  claim every data: List<u8> {
+    if writer.begins(data) {
+      (old writer).begins(data)
+        and symbols_at(data, old writer.bit_count()) == (symbols, writer.bit_count())
+    }
+  }
+
   writer.put_size(symbols.size)
   if symbols.is_empty() { return }
 
   counts = count_each(symbols)
   var members = List<Member>(), keys = List<Int>()
   for halvings in 0..8 {
+    invariant halvings == 0 or are_members_of(members, symbols)
+
     (members, keys) = ([], [])
     for i, count in counts {
+      invariant are_rising(members)
+        and members.size <= i
+        and every member in members { member.symbol < i }
+      invariant every k in 0..i {
+        counts[k] == 0 or any member in members { member.symbol == k }
+      }
+
       if count == 0 { continue }
       own = key(Symbol(i), count >> halvings)
       if keys.size < max_contexts { keys.push_unique(own) }
@@ -42,7 +71,7 @@ pub inline fn put(edit writer: Writer, symbols: [Symbol], key: fn(Symbol, Size) 
   }
 
   put_members(edit writer, members)
-  put_lanes(edit writer, symbols, members, keys.size)
+  put_lanes(edit writer, symbols, members)
 }
 
 // Fails if there are more than `most` symbols.
@@ -66,23 +95,49 @@ pub fn get(edit reader: Reader, most: Size) -> List<Symbol> fails Corrupt {
 }
 
 fn count_each(symbols: [Symbol]) -> [u32; alphabet_size] {
+  claim every symbol in symbols { result[symbol] > 0 }
+
   // With two tallies, a common symbol waits less for its last count to be stored.
   var even = [u32(0); alphabet_size], odd = [u32(0); alphabet_size]
   for i in 0..symbols.size / 2 {
+    invariant every k in 0..2 * i { even[symbols[k]] + odd[symbols[k]] > 0 }
+
     even[symbols[2 * i]] += 1
     odd[symbols[2 * i + 1]] += 1
   }
 
   if symbols.size % 2 == 1 { even[symbols[symbols.size - 1]] += 1 }
-  for i in 0..alphabet_size { even[i] += odd[i] }
+  for i in 0..alphabet_size {
+    invariant every symbol in symbols { even[symbol] > 0 or (symbol >= i and odd[symbol] > 0) }
+
+    even[i] += odd[i]
+  }
+
   even
 }
 
 // A context is written as how many were opened after it, so 0 opens a new one.
 fn put_members(edit writer: Writer, members: [Member]) {
+  proved require members.size <= alphabet_size
+  claim every data: List<u8> {
+    if writer.begins(data) {
+      (old writer).begins(data)
+        and members_at(data, old writer.bit_count()) == (members, writer.bit_count())
+    }
+  }
+
   writer.put_size(members.size - 1)
+  spec head = writer
   var next = 0, opened = 0
-  for member in members {
+  for i, member in members {
+    invariant next == next_symbol(members[..i]) and opened == last_opened(members[..i])
+    invariant every data: List<u8> {
+      if writer.begins(data) {
+        head.begins(data)
+          and first_members_at(data, head.bit_count(), i) == (members[..i], writer.bit_count())
+      }
+    }
+
     writer.put_size(member.symbol - next)
     next = member.symbol + 1
     writer.put(Int(member.context == 0), 1)
@@ -108,38 +163,141 @@ fn get_members(edit reader: Reader) -> List<Member> fails Corrupt {
   members
 }
 
+fn context_count(members: [Member]) -> Size {
+  claim result == last_opened(members) + 1 and every member in members { member.context < result }
+
+  var last: Context = 0
+  for i, member in members {
+    invariant last == last_opened(members[..i]) and every k in 0..i { members[k].context <= last }
+
+    last = max(last, member.context)
+  }
+
+  last + 1
+}
+
 // The codes are a table with a row for each context, and a column for each member.
-simd fn put_lanes(edit writer: Writer, symbols: [Symbol], members: [Member], context_count: Size) {
-  var rows = [u16(0); alphabet_size], columns = [u16(0); alphabet_size]
-  for column, member in members {
-    rows[member.symbol] = u16(member.context * members.size)
-    columns[member.symbol] = u16(column)
+simd fn put_lanes(edit writer: Writer, symbols: [Symbol], members: [Member]) {
+  proved require symbols.size > 0 and are_members_of(members, symbols)
+  claim every data: List<u8> {
+    if writer.begins(data) {
+      (old writer).begins(data)
+        and body_at(data, old writer.bit_count(), members, symbols.size)
+          == (symbols, writer.bit_count())
+    }
   }
 
   lanes = if symbols.size < least_size_for_lanes { 1 } else { lane_count }
-  var cells = List.filled(symbols.size, u16(0))
-  var counts = List.filled(context_count * members.size, u32(0))
-  for lane in 0..lanes {
-    (from, to) = lane_bounds(symbols.size, lane, lanes)
-    count_cells(symbols[from..to], rows, columns, edit cells[from..to], edit counts)
-  }
+  contexts = context_count(members)
+  (cells, counts) = cells_of(symbols, members, lanes, contexts)
 
   var codewords = List.filled(counts.size, Codeword { bits: 0, length: 0 })
-  for context in 0..context_count {
+  spec var codes = List<List<prefix_code.Member>>()
+  for context in 0..contexts {
+    invariant codes.size == context and codewords.size == counts.size
+    invariant are_codewords(codewords, counts, Book { members, codes })
+    invariant every data: List<u8> {
+      if writer.begins(data) {
+        (old writer).begins(data)
+          and codes_at(data, old writer.bit_count(), members.size, context) is some((found, end))
+          and found == codes
+          and end == writer.bit_count()
+      }
+    }
+
+    spec earlier = codewords
     code = Code.of(counts.chunk(context, members.size))
     code.put(edit writer)
     code.fill_codewords(edit codewords.chunk(context, members.size))
+    proof adds_row(earlier, codewords, counts, Book { members, codes }, code)
+    spec codes.push(code.members)
   }
 
+  spec (head, book) = (writer, Book { members, codes })
   for lane in 0..lanes {
+    invariant every data: List<u8> {
+      if writer.begins(data) {
+        head.begins(data)
+          and lanes_at(data, head.bit_count(), book, symbols.size, lanes, lane)
+            == (symbols[..lane_start(symbols.size, lane, lanes)], writer.bit_count())
+      }
+    }
+
     (from, to) = lane_bounds(symbols.size, lane, lanes)
-    writer.put_section(write_lane(cells[from..to], codewords))
+    section = write_lane(cells[from..to], codewords)
+    spec at = writer.bit_count()
+    writer.put_section(section)
+    prove every data: List<u8> {
+      if writer.begins(data) {
+        lane_at(data, at, book, to - from) == (symbols[from..to], writer.bit_count())
+      }
+    } by {
+      lane_reads_back(data, at, book, symbols[from..to], cells[from..to], counts, codewords)
+    }
   }
 }
 
 // The last lane also has the symbols that are left over.
 fn lane_bounds(size: Size, lane: Size, lanes: Size) -> (Size, Size) {
+  claim if lane < lanes and (lanes == 1 or lanes == lane_count) {
+    result == (lane_start(size, lane, lanes), lane_start(size, lane + 1, lanes))
+  }
+
   (size / lanes * lane, if lane + 1 == lanes { size } else { size / lanes * (lane + 1) })
+}
+
+// Returns each symbol's cell of the table, and how many symbols each cell has.
+inline fn cells_of(
+  symbols: [Symbol],
+  members: [Member],
+  lanes: Size,
+  contexts: Size,
+) -> (List<u16>, List<u32>) {
+  proved require are_members_of(members, symbols) and (lanes == 1 or lanes == lane_count)
+  claim result.0.size == symbols.size and result.1.size == contexts * members.size
+  claim every lane in 0..lanes {
+    (from, to) = (lane_start(symbols.size, lane, lanes), lane_start(symbols.size, lane + 1, lanes))
+    are_cells_of(result.0[from..to], members, symbols[from..to])
+  }
+
+  claim every cell in result.0 { cell < result.1.size and result.1[cell] > 0 }
+
+  var rows = [u16(0); alphabet_size], columns = [u16(0); alphabet_size]
+  for column, member in members {
+    invariant every k in 0..column {
+      columns[members[k].symbol] == k
+        and rows[members[k].symbol] == members[k].context * members.size
+    }
+
+    rows[member.symbol] = u16(member.context * members.size)
+    columns[member.symbol] = u16(column)
+  }
+
+  prove every symbol in symbols {
+    columns[symbol] == column_of(members, symbol)
+      and rows[symbol] == context_of(members, symbol) * members.size
+  }
+
+  var cells = List.filled(symbols.size, u16(0))
+  var counts = List.filled(contexts * members.size, u32(0))
+  for lane in 0..lanes {
+    invariant cells.size == symbols.size and counts.size == contexts * members.size
+    invariant every done in 0..lane {
+      (from, to) =
+        (lane_start(symbols.size, done, lanes), lane_start(symbols.size, done + 1, lanes))
+      are_cells_of(cells[from..to], members, symbols[from..to])
+    }
+
+    invariant every i in 0..lane_start(symbols.size, lane, lanes) {
+      cells[i] < counts.size and counts[cells[i]] > 0
+    }
+
+    (from, to) = lane_bounds(symbols.size, lane, lanes)
+    count_cells(symbols[from..to], rows, columns, edit cells[from..to], edit counts)
+    prove are_cells_of(cells[from..to], members, symbols[from..to])
+  }
+
+  (cells, counts)
 }
 
 inline fn count_cells(
@@ -150,9 +308,23 @@ inline fn count_cells(
   edit counts: [u32],
 ) {
   require cells.size == symbols.size
+  claim every i, symbol in symbols {
+    cells[i] == columns[symbol] + if i == 0 { 0 } else { rows[symbols[i - 1]] }
+  }
+
+  claim every cell in cells { cell < counts.size and counts[cell] > 0 }
+  claim every cell, count in counts { count >= (old counts)[cell] }
 
   var row = u16(0)
   for i, symbol in symbols {
+    invariant row == if i == 0 { 0 } else { rows[symbols[i - 1]] }
+    invariant every k in 0..i {
+      cells[k] == columns[symbols[k]] + if k == 0 { 0 } else { rows[symbols[k - 1]] }
+    }
+
+    invariant every k in 0..i { cells[k] < counts.size and counts[cells[k]] > 0 }
+    invariant every k, count in counts { count >= (old counts)[k] }
+
     cell = row + columns[symbol]
     cells[i] = cell
     counts[cell] += 1
@@ -161,12 +333,37 @@ inline fn count_cells(
 }
 
 simd fn write_lane(cells: [u16], codewords: [Codeword]) -> Writer {
+  spec count = cells.size
+  spec are_tidy = every cell in cells {
+    codeword_of(codewords, cell).bits >> codeword_of(codewords, cell).length == 0
+  }
+
+  claim result.bit_count() == bits_before(cells, codewords, count)
+  claim every data: List<u8> {
+    if are_tidy and result.begins(data) { has_codewords(data, cells, codewords, 0, count) }
+  }
+
   var writer = Writer(), at = 0
   writer.make_room(cells.size * prefix_code.max_length)
   while at + burst <= cells.size {
+    invariant 0 <= at <= count and writer.bit_count() == bits_before(cells, codewords, at)
+    invariant every data: List<u8> {
+      if are_tidy and writer.begins(data) { has_codewords(data, cells, codewords, 0, at) }
+    }
+
     var value = u64(0), width = 0
     for k in 0..burst {
+      invariant 0 <= width <= k * prefix_code.max_length
+        and writer.bit_count() + width == bits_before(cells, codewords, at + k)
+      invariant if are_tidy { value >> width == 0 }
+      invariant every data: List<u8> {
+        if are_tidy and number_at(data, writer.bit_count(), width) == value {
+          has_codewords(data, cells, codewords, at, at + k)
+        }
+      }
+
       codeword = codewords[cells[at + k]]
+      proof adds_codeword(writer.bit_count(), value, width, codeword)
       value = (value << codeword.length) | codeword.bits
       width += codeword.length
     }
@@ -175,8 +372,13 @@ simd fn write_lane(cells: [u16], codewords: [Codeword]) -> Writer {
     at += burst
   }
 
-  for cell in cells[at..] {
-    writer.put_in_room(codewords[cell].bits, codewords[cell].length)
+  for i in at..cells.size {
+    invariant writer.bit_count() == bits_before(cells, codewords, i)
+    invariant every data: List<u8> {
+      if are_tidy and writer.begins(data) { has_codewords(data, cells, codewords, 0, i) }
+    }
+
+    writer.put_in_room(codewords[cells[i]].bits, codewords[cells[i]].length)
   }
 
   writer
@@ -232,9 +434,7 @@ simd fn get_table(edit reader: Reader, members: [Member]) -> (List<Entry>, Entry
   claim if succeeds { reader.is_past(old reader) }
 
   var codes = List<Code>(), before = List<Entry>(), size = 0
-  context_count = 1 + (members.map(member => member.context).max() else 0)
-  prove every member in members { member.context < context_count }
-  for context in 0..context_count {
+  for context in 0..context_count(members) {
     invariant codes.size == context and before.size == context
     invariant size == codes.sum(code => 1 << table_width(code)) and size <= context * 1024
     invariant every code in codes { code.is_valid(members.size) }

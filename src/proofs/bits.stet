@@ -128,3 +128,62 @@ proof fn gamma_reads_back(data: [u8], at: Int, size: Size) {
   prove bit_at(data, at + width - 1) == 1
   prove zeros_at(data, at, max_width) == width - 1
 }
+
+proof fn has_bits(data: [u8], at: Int, value: u64, width: Int) {
+  require 0 <= width <= max_width, number_at(data, at, width) == value
+  decreases width
+  claim ends_with(data, at + width, value, width)
+
+  if width > 0 { has_bits(data, at, value >> 1, width - 1) }
+}
+
+proof fn section_is_copied(data: [u8], aligned: Writer, copied: Writer, section: Writer) {
+  require aligned.pending_width == 0,
+    copied.pending_width == 0,
+    copied.at == aligned.at + section.at
+  require copied.bytes[..copied.at] == aligned.bytes[..aligned.at] + section.bytes[..section.at]
+
+  spec (width, rest) =
+    (section.pending_width, Int(section.pending & 0xff) % (1 << section.pending_width))
+
+  require copied.begins(data),
+    copied.bit_count() + width <= 8 * data.size,
+    number_at(data, copied.bit_count(), width) == rest
+
+  claim aligned.begins(data) and section.begins(data[aligned.at..])
+
+  has_bits(data, copied.bit_count(), u64(rest), width)
+  prove every k in 0..width { has_bit(u64(rest), k) == has_bit(section.pending, k) } by {
+    cases width
+  }
+
+  prove every k in 0..8 * aligned.at { bit_at(copied.bytes, k) == bit_at(aligned.bytes, k) }
+  prove every k in 0..section.bit_count() {
+    bit_at(data[aligned.at..], k) == bit_at(section.bytes, k)
+  } by {
+    prove bit_at(data[aligned.at..], k) == bit_at(data, 8 * aligned.at + k)
+    prove if k < 8 * section.at {
+      bit_at(copied.bytes, 8 * aligned.at + k) == bit_at(section.bytes, k)
+    }
+  }
+}
+
+// A number in a section is also in the whole stream.
+pub proof fn is_further_on(data: [u8], start: Int, at: Int, width: Int) {
+  require 0 <= start <= 8 * data.size, start % 8 == 0, at >= 0
+  decreases width
+  claim number_at(data[start / 8..], at, width) == number_at(data, start + at, width)
+
+  if width > 0 { is_further_on(data, start, at, width - 1) }
+}
+
+// Two numbers that were written as one can be read one after the other.
+pub proof fn splits(data: [u8], at: Int, high: Int, high_width: Int, low: Int, low_width: Width) {
+  require high_width >= 0, 0 <= low < 1 << low_width
+  claim if number_at(data, at, high_width + low_width) == (high << low_width) + low {
+    number_at(data, at, high_width) == high and number_at(data, at + high_width, low_width) == low
+  } by {
+    joins(data, at, high_width, low_width)
+    cases low_width
+  }
+}
