@@ -4,8 +4,9 @@
 // decoder reads side by side.
 
 part proofs/symbols
+part proofs/symbols_table
 
-import cursor/bits as stream { number_at }
+import cursor/bits as stream { number_at, word_matches }
 import ./bits { Corrupt, Reader, Section, Writer, field_at, section_at, size_at }
 import ./prefix_code { Code, Codeword, code_at, member_at }
 
@@ -78,20 +79,42 @@ pub inline fn put(edit writer: Writer, symbols: [Symbol], key: fn(Symbol, Size) 
 pub fn get(edit reader: Reader, most: Size) -> List<Symbol> fails Corrupt {
   claim never panics
   claim if succeeds { result.size <= most and reader.is_past(old reader) }
+  claim if symbols_at(reader.bytes, old reader.position) is some((symbols, end))
+      and symbols.size <= most {
+    succeeds and result == symbols and reader.position == end
+  }
 
   var symbols: List<Symbol> = List.filled(reader.get_size(most), 0)
   if symbols.is_empty() { return symbols }
 
-  (table, first) = get_table(edit reader, get_members(edit reader))
-  if symbols.size < least_size_for_lanes {
-    section = reader.skip_section()
-    finish_lane(reader.bytes, table, Lane.at(section, first), edit symbols)
-  } else {
-    lanes = List.filled_by(lane_count, _ => Lane.at(reader.skip_section(), first))
-    get_lanes(reader.bytes, table, lanes, edit symbols)
+  members = get_members(edit reader)
+  table = Table.of(members, get_codes(edit reader, members))
+  get_sections(edit reader, table, edit symbols)
+  symbols
+}
+
+inline fn get_sections(edit reader: Reader, table: Table, edit symbols: [Symbol]) fails Corrupt {
+  spec lanes = if symbols.size < least_size_for_lanes { 1 } else { lane_count }
+  claim if succeeds { reader.is_past(old reader) }
+  claim if lanes_at(reader.bytes, old reader.position, table.book(), symbols.size, lanes, lanes)
+      is some((all, end)) {
+    succeeds and symbols == all and reader.position == end
   }
 
-  symbols
+  if symbols.size < least_size_for_lanes {
+    lane = Lane.at(reader.skip_section(), table)
+    proof is_lane(reader.bytes, old reader.position, table, symbols.size)
+    finish_lane(reader.bytes, table, lane, 0, edit symbols)
+  } else {
+    proof are_lanes(reader.bytes, reader.position, table, symbols.size)
+    sections = [
+      reader.skip_section(),
+      reader.skip_section(),
+      reader.skip_section(),
+      reader.skip_section(),
+    ]
+    get_lanes(reader.bytes, table, sections, edit symbols)
+  }
 }
 
 fn count_each(symbols: [Symbol]) -> [u32; alphabet_size] {
@@ -149,9 +172,20 @@ fn put_members(edit writer: Writer, members: [Member]) {
 
 fn get_members(edit reader: Reader) -> List<Member> fails Corrupt {
   claim if succeeds { result.size <= alphabet_size and reader.is_past(old reader) }
+  claim if members_at(reader.bytes, old reader.position) is some((members, end)) {
+    succeeds and result == members and reader.position == end
+  }
 
   var members = List<Member>(), next: Size = 0, opened: Context = 0
-  for _ in 0..=reader.get_size(alphabet_size - 1) {
+  count = reader.get_size(alphabet_size - 1) + 1
+  spec start = reader.position
+  for i in 0..count {
+    invariant members.size == i and reader.is_past(old reader)
+    invariant next == next_symbol(members) and opened == last_opened(members)
+    invariant first_members_at(reader.bytes, start, count) is none
+      or first_members_at(reader.bytes, start, i) == (members, reader.position)
+
+    proof fewer_members(reader.bytes, start, i + 1, count)
     symbol = next + reader.get_size(alphabet_size - 1 - next)
     next = symbol + 1
     context = if reader.get(1) == 1 { 0 } else { opened + 1 - reader.get_size(opened) }
@@ -239,9 +273,9 @@ simd fn put_lanes(edit writer: Writer, symbols: [Symbol], members: [Member]) {
 
 // The last lane also has the symbols that are left over.
 fn lane_bounds(size: Size, lane: Size, lanes: Size) -> (Size, Size) {
-  claim if lane < lanes and (lanes == 1 or lanes == lane_count) {
-    result == (lane_start(size, lane, lanes), lane_start(size, lane + 1, lanes))
-  }
+  proved require lane < lanes and (lanes == 1 or lanes == lane_count)
+  claim never panics
+  claim result == (lane_start(size, lane, lanes), lane_start(size, lane + 1, lanes))
 
   (size / lanes * lane, if lane + 1 == lanes { size } else { size / lanes * (lane + 1) })
 }
@@ -403,6 +437,7 @@ spec fn is_closed(table: [Entry]) -> Bool {
 inline fn Entry.new(symbol: Symbol, length: prefix_code.Length, next: Entry) -> Entry {
   claim result.packed >> 32 == next.packed >> 32
     and (result.packed >> 8) & 63 == (next.packed >> 8) & 63
+  claim if next.only_leads() { result.symbol() == symbol and result.length() == length }
 
   Entry { packed: next.packed | (u64(symbol) << 16) | u64(length) }
 }
@@ -426,87 +461,214 @@ inline fn Entry.next(self, word: u64) -> Int {
   Int(@packed >> 32) + Int(word >> Int((@packed >> 8) & 63))
 }
 
-// Also returns the entry that a lane begins after.
-simd fn get_table(edit reader: Reader, members: [Member]) -> (List<Entry>, Entry) fails Corrupt {
+simd fn get_codes(edit reader: Reader, members: [Member]) -> List<Code> fails Corrupt {
   proved require members.size <= alphabet_size
   claim never panics
-  claim if succeeds { is_closed(result.0) and result.1.stays_within(result.0.size) }
-  claim if succeeds { reader.is_past(old reader) }
-
-  var codes = List<Code>(), before = List<Entry>(), size = 0
-  for context in 0..context_count(members) {
-    invariant codes.size == context and before.size == context
-    invariant size == codes.sum(code => 1 << table_width(code)) and size <= context * 1024
-    invariant every code in codes { code.is_valid(members.size) }
-    invariant every entry in before { entry.only_leads() and entry.stays_within(size) }
-
-    code = Code.get(edit reader, members.size)
-    before.push(Entry.before(u32(size), table_width(code)))
-    size += 1 << table_width(code)
-    codes.push(code)
+  claim if succeeds {
+    result.size == last_opened(members) + 1
+      and result.size == context_count(members)
+      and reader.is_past(old reader)
   }
 
-  var table = List.filled(size, before[0]), place = 0
+  claim if succeeds {
+    every code in result { code.is_valid(members.size) }
+  }
+
+  claim if codes_at(reader.bytes, old reader.position, members.size, last_opened(members) + 1)
+      is some((codes, end)) {
+    succeeds and result.map(code => code.members) == codes and reader.position == end
+  }
+
+  var codes = List<Code>()
+  count = context_count(members)
+  for context in 0..count {
+    invariant codes.size == context and reader.is_past(old reader)
+    invariant every code in codes { code.is_valid(members.size) }
+    invariant if codes_at(reader.bytes, old reader.position, members.size, count) is not none {
+      codes_at(reader.bytes, old reader.position, members.size, context) is some((found, end))
+        and found == codes.map(code => code.members)
+        and end == reader.position
+    }
+
+    proof fewer_codes(reader.bytes, old reader.position, members.size, context + 1, count)
+    codes.push(Code.get(edit reader, members.size))
+  }
+
+  codes
+}
+
+// `before` has an entry that leads to each context's part of the entries.
+type Table {
+  entries: List<Entry>,
+  before: List<Entry>,
+  members: ProofOnly<List<Member>>,
+  codes: ProofOnly<List<Code>>,
+}
+  claim @before.size > 0 and is_closed(@entries) and @before[0].stays_within(@entries.size)
+  claim @before.size == @codes.size and has_parts(@entries, @before, @members, @codes, @codes.size)
+
+spec fn Table.book(self) -> Book {
+  Book { members: @members, codes: @codes.map(code => code.members) }
+}
+
+simd fn Table.of(members: List<Member>, codes: List<Code>) -> Table {
+  proved require 0 < codes.size <= max_contexts
+    and every member in members { member.context < codes.size }
+  proved require every code in codes { code.is_valid(members.size) }
+  claim never panics
+  claim result.members == members and result.codes == codes
+
+  var before = List<Entry>(), size = 0
   for context, code in codes {
-    invariant place == codes[..context].sum(code => 1 << table_width(code))
-    invariant table.size == size and is_closed(table)
+    invariant before.size == context
+      and size == part_start(codes, context)
+      and size <= context * 1024
+    invariant every k, entry in before {
+      entry.only_leads()
+        and entry.stays_within(size)
+        and entry.place() == part_start(codes, k)
+        and entry.width() == table_width(codes[k])
+    }
 
+    before.push(Entry.before(u32(size), table_width(code)))
+    size += 1 << table_width(code)
+  }
+
+  var entries = List.filled(size, before[0]), place = 0
+  for context, code in codes {
+    invariant place == part_start(codes, context) and entries.size == size and is_closed(entries)
+    invariant has_parts(entries, before, members, codes, context)
+
+    proof parts_follow(codes, context + 1, codes.size)
     end = place + (1 << table_width(code))
-    code.fill_table(edit table[place..end], (column, length) => {
-      Entry(members[column].symbol, length, before[members[column].context])
-    })
-
+    spec earlier = entries
+    fill_part(edit entries[place..end], code, members, before, proof_only(size))
+    proof adds_part(earlier, entries, before, members, codes, context)
     place = end
   }
 
-  (table, before[0])
+  Table { entries, before, members: proof_only(members), codes: proof_only(codes) }
+}
+
+inline fn fill_part(
+  edit part: [Entry],
+  code: Code,
+  members: [Member],
+  before: [Entry],
+  size: ProofOnly<Int>,
+) {
+  proved require code.is_valid(members.size)
+    and part.size <= 1024
+    and every member in members { member.context < before.size }
+  proved require every entry in before { entry.only_leads() and entry.stays_within(size) }
+  proved require every entry in part { entry.stays_within(size) }
+  claim every entry in part { entry.stays_within(size) }
+  claim is_part_of(part, code, members, before)
+
+  code.fill_table(edit part, (column, length) => {
+    Entry(members[column].symbol, length, before[members[column].context])
+  })
+
+  prove every coded in code.members {
+    member = members[coded.symbol]
+    Entry(member.symbol, coded.length, before[member.context]).stands_for(coded, members, before)
+  }
 }
 
 fn table_width(code: Code) -> Int { max(code.longest, 1) }
 
-data Lane { position: Size, end: Size, last: Entry }
+data Lane { position: Size, end: Size, last: Entry, start: ProofOnly<Size> }
 
 // It can go on in the table, and its position is no further than this many symbols can take it.
 spec fn Lane.is_sound(self, table: [Entry], done: Int) -> Bool {
   @last.stays_within(table.size) and @position <= (1 << 51) + 64 * done
 }
 
-fn Lane.at(section: Section, first: Entry) -> Lane {
-  Lane { position: section.start, end: section.end, last: first }
+fn Lane.at(section: Section, table: Table) -> Lane {
+  Lane {
+    position: section.start,
+    end: section.end,
+    last: table.before[0],
+    start: proof_only(section.start),
+  }
 }
 
-simd fn get_lanes(bytes: [u8], table: [Entry], lanes: [Lane], edit symbols: [Symbol])
-    fails Corrupt {
-  proved require is_closed(table) and lanes.size == lane_count
-  proved require every lane in lanes {
-    lane.last.stays_within(table.size) and lane.position <= 1 << 51
+simd fn get_lanes(
+  bytes: [u8],
+  table: Table,
+  sections: [Section; lane_count],
+  edit symbols: [Symbol],
+) fails Corrupt {
+  proved require every section in sections { section.start <= 1 << 51 }
+  claim never panics
+  claim if every k, section in sections {
+    is_whole(bytes, table, section, lane_size(symbols.size, k))
+  } {
+    succeeds and every k, section in sections {
+      are_read(
+        bytes,
+        table,
+        section.start,
+        symbols,
+        lane_start(symbols.size, k, lane_count),
+        lane_size(symbols.size, k),
+      )
+    }
   }
 
-  claim never panics
-
   // The lanes have separate variables, since an array would be moved in and out of a vector.
-  size = symbols.size / lane_count
-  var at = 0, a = lanes[0], b = lanes[1], c = lanes[2], d = lanes[3]
+  (size, entries) = (symbols.size / lane_count, table.entries[..])
+  var at = 0, a = Lane.at(sections[0], table), b = Lane.at(sections[1], table)
+  var c = Lane.at(sections[2], table), d = Lane.at(sections[3], table)
   while at + burst <= size {
-    invariant a.is_sound(table, at)
-      and b.is_sound(table, at)
-      and c.is_sound(table, at)
-      and d.is_sound(table, at)
+    invariant 0 <= at <= size
+    invariant a.is_of(sections[0])
+      and b.is_of(sections[1])
+      and c.is_of(sections[2])
+      and d.is_of(sections[3])
+    invariant a.is_sound(entries, at)
+      and b.is_sound(entries, at)
+      and c.is_sound(entries, at)
+      and d.is_sound(entries, at)
+    invariant a.has_read(bytes, table, at)
+      and b.has_read(bytes, table, at)
+      and c.has_read(bytes, table, at)
+      and d.has_read(bytes, table, at)
+    invariant are_read(bytes, table, a.start, symbols, 0, at)
+      and are_read(bytes, table, b.start, symbols, size, at)
+    invariant are_read(bytes, table, c.start, symbols, 2 * size, at)
+      and are_read(bytes, table, d.start, symbols, 3 * size, at)
 
-    var word_a = a.load(bytes)
-    var word_b = b.load(bytes)
-    var word_c = c.load(bytes)
-    var word_d = d.load(bytes)
+    var word_a = a.load(bytes, table, proof_only(at))
+    var word_b = b.load(bytes, table, proof_only(at))
+    var word_c = c.load(bytes, table, proof_only(at))
+    var word_d = d.load(bytes, table, proof_only(at))
     for i in at..at + burst {
-      invariant a.is_sound(table, at)
-        and b.is_sound(table, at)
-        and c.is_sound(table, at)
-        and d.is_sound(table, at)
+      invariant a.is_of(sections[0])
+        and b.is_of(sections[1])
+        and c.is_of(sections[2])
+        and d.is_of(sections[3])
+      invariant a.is_sound(entries, at)
+        and b.is_sound(entries, at)
+        and c.is_sound(entries, at)
+        and d.is_sound(entries, at)
+      invariant a.is_reading(bytes, table, word_a, at, i)
+        and b.is_reading(bytes, table, word_b, at, i)
+      invariant c.is_reading(bytes, table, word_c, at, i)
+        and d.is_reading(bytes, table, word_d, at, i)
+      invariant are_read(bytes, table, a.start, symbols, 0, i)
+        and are_read(bytes, table, b.start, symbols, size, i)
+      invariant are_read(bytes, table, c.start, symbols, 2 * size, i)
+        and are_read(bytes, table, d.start, symbols, 3 * size, i)
 
-      symbols[i] = a.step(table, edit word_a)
-      symbols[size + i] = b.step(table, edit word_b)
-      symbols[2 * size + i] = c.step(table, edit word_c)
-      symbols[3 * size + i] = d.step(table, edit word_d)
+      proof steps_on(bytes, table, a, word_a, at, i)
+      proof steps_on(bytes, table, b, word_b, at, i)
+      proof steps_on(bytes, table, c, word_c, at, i)
+      proof steps_on(bytes, table, d, word_d, at, i)
+      symbols[i] = a.step(entries, edit word_a)
+      symbols[size + i] = b.step(entries, edit word_b)
+      symbols[2 * size + i] = c.step(entries, edit word_c)
+      symbols[3 * size + i] = d.step(entries, edit word_d)
     }
 
     a.catch_up(word_a)
@@ -517,15 +679,32 @@ simd fn get_lanes(bytes: [u8], table: [Entry], lanes: [Lane], edit symbols: [Sym
   }
 
   for k, lane in [a, b, c, d] {
+    invariant every j, section in sections {
+      are_read(
+        bytes,
+        table,
+        section.start,
+        symbols,
+        lane_start(symbols.size, j, lane_count),
+        if j < k { lane_size(symbols.size, j) } else { at },
+      )
+    }
+
     (from, to) = lane_bounds(symbols.size, k, lane_count)
-    finish_lane(bytes, table, lane, edit symbols[from + at..to])
+    finish_lane(bytes, table, lane, at, edit symbols[from..to])
   }
 }
 
 // The word's lowest bit is a marker, which shows `catch_up` how far it has been shifted.
-inline fn Lane.load(self, bytes: [u8]) -> u64 { bits.peek(bytes, @position) | 1 }
+inline fn Lane.load(self, bytes: [u8], table: Table, done: ProofOnly<Int>) -> u64 {
+  claim if @has_read(bytes, table, done) { @is_reading(bytes, table, result, done, done) }
+
+  bits.peek(bytes, @position) | 1
+}
 
 inline fn Lane.step(edit self, table: [Entry], edit word: u64) -> Symbol {
+  proved require @last.stays_within(table.size)
+
   @last = table[@last.next(word)]
   word = word <<% @last.length()
   @last.symbol()
@@ -533,16 +712,27 @@ inline fn Lane.step(edit self, table: [Entry], edit word: u64) -> Symbol {
 
 inline fn Lane.catch_up(edit self, word: u64) { @position += word.trailing_zeros() }
 
-simd fn finish_lane(bytes: [u8], table: [Entry], lane: Lane, edit symbols: [Symbol]) fails Corrupt {
-  proved require is_closed(table) and lane.is_sound(table, 1 << 48)
+// Reads a lane's symbols after those that are done.
+simd fn finish_lane(bytes: [u8], table: Table, lane: Lane, done: Size, edit symbols: [Symbol])
+    fails Corrupt {
+  proved require done <= symbols.size
+    and lane.is_sound(table.entries, 1 << 48)
+    and lane.has_read(bytes, table, done)
+  proved require are_read(bytes, table, lane.start, symbols, 0, done)
   claim never panics
+  claim are_read(bytes, table, lane.start, symbols, 0, symbols.size)
+  claim if walk(bytes, lane.start, table.book(), symbols.size)?.at == lane.end { succeeds }
 
   var position = lane.position, last = lane.last
-  for i, edit symbol in symbols {
-    invariant last.stays_within(table.size) and position <= lane.position + 64 * i
+  for i in done..symbols.size {
+    invariant last.stays_within(table.entries.size) and position <= lane.position + 64 * i
+    invariant Lane { ..lane, position, last }.has_read(bytes, table, i)
+    invariant are_read(bytes, table, lane.start, symbols, 0, i)
 
-    last = table[last.next(bits.peek(bytes, position))]
-    symbol = last.symbol()
+    word = bits.peek(bytes, position)
+    proof reads_next(bytes, table, lane.start, i, position, last, word)
+    last = table.entries[last.next(word)]
+    symbols[i] = last.symbol()
     position += last.length()
   }
 
