@@ -28,6 +28,39 @@ inline fn Word.is_glued(self) -> Bool { @packed & 64 != 0 }
 // A token is its word's position. Words are numbered in the order that they first appear.
 pub data Tokenized { padded: List<u8>, words: List<Word>, tokens: List<u16> }
 
+// What a word or a phrase stands for. There's a space between two that meet at spaced ends.
+pub spec data Meaning { bytes: List<u8>, starts_spaced: Bool, ends_spaced: Bool }
+
+pub spec fn meaning_in(padded: [u8], word: Word) -> Meaning {
+  opaque
+
+  claim result.bytes.size <= word.size()
+
+  if word.start() + max(word.size(), 4) > padded.size {
+    return Meaning { bytes: [], starts_spaced: false, ends_spaced: false }
+  }
+
+  is_spaced = is_letter(padded[word.start()])
+    and not stands_alone(padded, word.start())
+    and not word.is_glued()
+  Meaning {
+    bytes: padded[word.start()..word.start() + word.size()],
+    starts_spaced: is_spaced,
+    ends_spaced: is_spaced,
+  }
+}
+
+// A character of a script that has no spaces begins here.
+spec fn stands_alone(padded: [u8], at: Int) -> Bool {
+  0 <= at
+    and at + 3 <= padded.size
+    and is_unspaced_script(padded[at], padded[at + 1])
+    and is_continuation(padded[at + 1])
+    and is_continuation(padded[at + 2])
+}
+
+pub spec fn Tokenized.meanings(self) -> [Meaning] { @words.map(word => meaning_in(@padded, word)) }
+
 // Each window of 64 bytes decides for the 56 in its middle. The text has zeros around it, so that
 // any window or word can be loaded whole.
 const margin = 4
@@ -66,10 +99,18 @@ pub fn cut(text: [u8]) -> Tokenized? {
 }
 
 pub inline fn Tokenized.is_spaced(self, word: Word) -> Bool {
+  claim if word.start() + word.size() <= @padded.size {
+    meaning_in(@padded, word) == Meaning {
+      bytes: @padded[word.start()..word.start() + word.size()],
+      starts_spaced: result,
+      ends_spaced: result,
+    }
+  }
+
   bytes = @padded.load_le32(word.start())
   (lead, second, third) = (u8.wrap(bytes), u8.wrap(bytes >> 8), u8.wrap(bytes >> 16))
-  stands_alone = is_unspaced_script(lead, second) & is_continuation(second) & is_continuation(third)
-  letters[lead] & (not stands_alone) & (not word.is_glued())
+  is_alone = is_unspaced_script(lead, second) & is_continuation(second) & is_continuation(third)
+  letters[lead] & (not is_alone) & (not word.is_glued())
 }
 
 inline fn is_letter(byte: u8) -> Bool {
