@@ -5,6 +5,8 @@
 // them, and isn't a token. The decoder is told which words are spaced, so none of these choices is
 // part of the format.
 
+part proofs/token_starts
+
 import masks
 
 pub const max_text_size = 1 << 20
@@ -80,7 +82,11 @@ pub fn cut(text: [u8]) -> Tokenized? {
 
   var index = Index(text.size), tokens = List<u16>()
   var starts = List.filled(max_starts, u32(margin))
-  for at in 0..text.size by windows_at_once * stride {
+  var at = 0
+  while at < text.size {
+    invariant at >= 0 and starts.size == max_starts
+    invariant at >= text.size or are_starts(padded, starts[..1], margin + max(at, 1))
+
     to = min(at + windows_at_once * stride, text.size)
     var count = find_starts(padded, at, to, edit starts)
     if to == text.size {
@@ -93,6 +99,7 @@ pub fn cut(text: [u8]) -> Tokenized? {
 
     // The last token may go on in the next batch.
     starts[0] = starts[count - 1]
+    at = to
   }
 
   Tokenized { padded, words: copy index.words[1..index.count], tokens }
@@ -129,32 +136,75 @@ inline fn is_unspaced_script(lead: u8, second: u8) -> Bool {
 // Stores where tokens start among the text's bytes `from..to`, after the start that's already
 // first. Returns how many there are in all.
 simd fn find_starts(padded: [u8], from: Size, to: Size, edit starts: [u32]) -> Size {
-  var count = 1
-  for at in from..to by stride {
-    var mask = starts_in(padded[at..at + 65]) & ((u64(1) << (margin + min(to - at, stride))) - 1)
+  proved require from < to <= padded.size - margin - 64 and starts.size > 0
+  proved require are_starts(padded, starts[..1], margin + max(from, 1))
+  claim 1 <= result <= starts.size and starts[0] == (old starts)[0]
+  claim are_starts(padded, starts[..result], margin + to)
+
+  var count = 1, at = from
+  while at < to {
+    invariant at >= from and 1 <= count <= starts.size and starts[0] == (old starts)[0]
+    invariant are_starts(padded, starts[..count], margin + min(max(at, 1), to))
+
+    limit = margin + min(to - at, stride)
+    var mask = starts_in(padded, at) & ((u64(1) << limit) - 1)
     if at == 0 { mask &= ~(u64(1) << margin) }
-
-    // Storing a fixed number, whether or not they're there, keeps the branches predictable.
-    end = count + mask.count_ones()
-    while count < end {
-      edit batch = starts[count..count + 12]
-      for k in 0..12 {
-        batch[k] = u32(at + mask.trailing_zeros())
-        mask = masks.clear_first_set_bit(mask)
-      }
-
-      count += 12
+    prove every k in 0..64 {
+      has_bit(mask, k) == (margin + Int(at == 0) <= k < limit and is_start(padded, at + k))
     }
 
-    count = end
+    spec earlier = starts[..count]
+    count = store_starts(mask, at, edit starts, count)
+    proof adds_starts(padded, earlier, starts[..count], mask, at, margin + Int(at == 0), limit)
+    at += stride
   }
 
   count
 }
 
-// Returns a bit for each byte that starts a token, apart from those in the window's margins.
-inline fn starts_in(window: [u8]) -> u64 {
-  require window.size == 65
+// Stores `at` plus the position of each of the mask's bits, after the first `done` starts. Returns
+// how many there then are.
+inline fn store_starts(mask: u64, at: Size, edit starts: [u32], done: Size) -> Size {
+  proved require done <= starts.size
+  claim result == done + mask.count_ones()
+    and result <= starts.size
+    and starts[..done] == (old starts)[..done]
+  claim every i in done..result { starts[i] == at + cleared(mask, i - done).trailing_zeros() }
+
+  // Storing a fixed number, whether or not they're there, keeps the branches predictable.
+  var rest = mask, count = done
+  end = done + mask.count_ones()
+  while count < end {
+    invariant done <= count <= starts.size
+      and rest == cleared(mask, count - done)
+      and starts[..done] == (old starts)[..done]
+    invariant every i in done..count { starts[i] == at + cleared(mask, i - done).trailing_zeros() }
+
+    edit batch = starts[count..count + 12]
+    for k in 0..12 {
+      invariant rest == cleared(mask, count + k - done)
+      invariant every j in 0..k {
+        batch[j] == at + cleared(mask, count + j - done).trailing_zeros()
+      }
+
+      batch[k] = u32(at + rest.trailing_zeros())
+      rest = masks.clear_first_set_bit(rest)
+    }
+
+    count += 12
+  }
+
+  end
+}
+
+// Returns a bit for each byte from `at` on that starts a token, apart from those in the window's
+// margins.
+inline fn starts_in(padded: [u8], at: Size) -> u64 {
+  claim every k in 0..margin + stride {
+    has_bit(result, k) == (k >= margin and is_change(padded, at + k))
+  }
+
+  window = padded[at..at + 65]
 
   // The byte after a 1 says how a cue's times were spelled, and belongs with the line breaks.
   marks = masks.bitmask_x64(k => window[k] == 1)
@@ -168,8 +218,11 @@ inline fn starts_in(window: [u8]) -> u64 {
     spaced &= ~(alone | (alone <<% 1) | (alone <<% 2))
   }
 
+  prove every k in 0..62 { has_bit(alone, k) == stands_alone(padded, at + k) }
+  prove every k in 2..62 { has_bit(spaced, k) == is_spaced_byte(padded, at + k) }
   implied = masks.bitmask_x64(k => window[k] == ' ') & (spaced <<% 1) & (spaced >> 1)
   changes = (spaced ^ (spaced <<% 1)) | alone | (alone <<% 3)
+  prove every k in margin..margin + stride { has_bit(implied, k) == is_implied(padded, at + k) }
   changes & ~implied & (u64.max_value() <<% margin)
 }
 
