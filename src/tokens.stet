@@ -6,6 +6,7 @@
 // part of the format.
 
 part proofs/token_starts
+part proofs/tokens
 
 import masks
 
@@ -17,6 +18,10 @@ const max_words = 1 << 15
 pub type Word { packed: u32 }
 
 inline fn Word.new(start: Size, size: Size, is_glued: Bool) -> Word {
+  claim if size < 64 {
+    result.start() == start and result.size() == size and result.is_glued() == is_glued
+  }
+
   Word { packed: u32((start << 7) | (Int(is_glued) << 6) | size) }
 }
 
@@ -63,6 +68,42 @@ spec fn stands_alone(padded: [u8], at: Int) -> Bool {
 
 pub spec fn Tokenized.meanings(self) -> [Meaning] { @words.map(word => meaning_in(@padded, word)) }
 
+pub spec fn Meaning.then(self, next: Meaning) -> Meaning {
+  gap: [u8] = if @ends_spaced and next.starts_spaced { [' '] } else { [] }
+  Meaning {
+    bytes: @bytes + gap + next.bytes,
+    starts_spaced: @starts_spaced,
+    ends_spaced: next.ends_spaced,
+  }
+}
+
+pub spec fn nothing() -> Meaning {
+  Meaning { bytes: [], starts_spaced: false, ends_spaced: false }
+}
+
+pub spec fn meaning_of(meanings: [Meaning], token: Int) -> Meaning {
+  meanings.get(token) else nothing()
+}
+
+// What some tokens stand for together.
+pub spec fn text_of(meanings: [Meaning], tokens: [u16]) -> Meaning {
+  last = tokens.last() else return nothing()
+  text_of(meanings, tokens[..tokens.size - 1]).then(meaning_of(meanings, last))
+}
+
+// How many words there are once these tokens have come, or none if one comes before its turn.
+pub spec fn seen_after(seen: Int, tokens: [u16]) -> Int? {
+  claim if result is some(count) {
+    count >= seen and every token in tokens { token < count }
+  }
+
+  last = tokens.last() else return seen
+  before = try seen_after(seen, tokens[..tokens.size - 1])
+  if last > before { none } else { before + Int(last == before) }
+}
+
+pub spec fn letter_count(words: [Word]) -> Int { words.sum(word => word.size() + 1) }
+
 // Each window of 64 bytes decides for the 56 in its middle. The text has zeros around it, so that
 // any window or word can be loaded whole.
 const margin = 4
@@ -73,6 +114,17 @@ const max_starts = windows_at_once * stride + 64
 // Returns none if there are too many different words.
 pub fn cut(text: [u8]) -> Tokenized? {
   require text.size <= max_text_size
+  claim if result is some(all) {
+    text_of(all.meanings(), all.tokens).bytes == text
+      and seen_after(0, all.tokens) == all.words.size
+  }
+
+  // It's within the limits that a decoder sets.
+  claim if result is some(all) {
+    all.tokens.size <= text.size
+      and letter_count(all.words) <= 2 * text.size
+      and all.words.size <= max_words
+  }
 
   var padded = List<u8>()
   padded.reserve(margin + text.size + 64)
@@ -83,7 +135,11 @@ pub fn cut(text: [u8]) -> Tokenized? {
   var index = Index(text.size), tokens = List<u16>()
   var starts = List.filled(max_starts, u32(margin))
   var at = 0
+  prove is_padded(padded) and padded[margin..margin + text.size] == text
   while at < text.size {
+    invariant index.is_of(padded, tokens) and index.count - 1 <= max_words
+    invariant reaches(padded, index.added, starts[0])
+      and (at < text.size or starts[0] == margin + text.size)
     invariant at >= 0 and starts.size == max_starts
     invariant at >= text.size or are_starts(padded, starts[..1], margin + max(at, 1))
 
@@ -94,6 +150,7 @@ pub fn cut(text: [u8]) -> Tokenized? {
       count += 1
     }
 
+    prove are_tokens(padded, starts[..count])
     index.add_all(padded, starts[..count], edit tokens)
     if index.count - 1 > max_words { return none }
 
@@ -102,6 +159,7 @@ pub fn cut(text: [u8]) -> Tokenized? {
     at = to
   }
 
+  proof stands_for_text(padded, index.words[1..index.count], tokens, index.added)
   Tokenized { padded, words: copy index.words[1..index.count], tokens }
 }
 
@@ -228,13 +286,25 @@ inline fn starts_in(padded: [u8], at: Size) -> u64 {
 
 // A hash table of words. A slot holds a word's position, or 0 if it's free, so the words begin
 // at 1.
-type Index { slots: List<u16>, words: List<Word>, count: Size, hashed: List<Hashed> }
+type Index {
+  slots: List<u16>,
+  words: List<Word>,
+  count: Size,
+  hashed: List<Hashed>,
+  added: ProofOnly<List<Word>> = proof_only([]),
+}
+
 data Hashed { word: Word, hash: u16 }
 
 // A word that isn't found in this many slots is added again, so no text can make the search slow.
 const max_probes = 16
 
 fn Index.new(text_size: Size) -> Index {
+  claim result.count == 1
+    and result.words.size == 1
+    and result.added.is_empty()
+    and every slot in result.slots { slot == 0 }
+
   Index {
     slots: List.filled(1 << text_size.bit_width().clamp(4, 16), 0),
     words: [Word(0, 0, false)],
@@ -248,21 +318,46 @@ fn Index.new(text_size: Size) -> Index {
 
 // Adds a token for each start but the last. Hashing them all first lets the lookups overlap.
 simd fn Index.add_all(edit self, padded: [u8], starts: [u32], edit tokens: List<u16>) {
+  proved require is_padded(padded)
+    and are_tokens(padded, starts)
+    and @is_of(padded, tokens)
+    and reaches(padded, @added, starts[0])
+  claim @count - 1 > max_words
+    or (@is_of(padded, tokens) and reaches(padded, @added, starts[starts.size - 1]))
+
   var first = 0
-  while first + 1 < starts.size {
+  while first + 1 < starts.size and @count - 1 <= max_words {
+    invariant 0 <= first < starts.size and @is_of(padded, tokens)
+    invariant @count - 1 > max_words or reaches(padded, @added, starts[first])
+
     count = hash_short(padded, starts[first..], edit @hashed)
-    @words.grow_to(@count + count, Word { packed: 0 })
-    done = tokens.size
-    tokens.grow_by(count, 0)
-    @count =
-      add_hashed(padded, @hashed[..count], edit @slots, edit @words, @count, edit tokens[done..])
+    proof all_reach(padded, @added, starts[first..], @hashed[..count].map(each => each.word))
+    @add_short(padded, count, edit tokens)
     first += count
     if first + 1 < starts.size {
+      proof is_token(padded, starts[first], starts[first + 1])
       size = size_of(padded, starts[first], starts[first + 1])
       @add_long(padded, starts[first], size, edit tokens)
       first += 1
     }
   }
+}
+
+// Adds the first `count` of the words that were hashed.
+inline fn Index.add_short(edit self, padded: [u8], count: Size, edit tokens: List<u16>) {
+  proved require @is_of(padded, tokens) and count <= @hashed.size
+  proved require every each in @hashed[..count] { is_whole(padded, each.word) }
+  claim @is_of(padded, tokens)
+    and @added == old @added + (old @hashed)[..count].map(each => each.word)
+
+  @words.grow_to(@count + count, Word { packed: 0 })
+  done = tokens.size
+  tokens.grow_by(count, 0)
+  @count =
+    add_hashed(padded, @hashed[..count], edit @slots, edit @words, @count, edit tokens[done..])
+  @added = proof_only(@added + @hashed[..count].map(each => each.word))
+  proof sees_more(old tokens, tokens[done..])
+  prove tokens == old tokens + tokens[done..]
 }
 
 // A run of letters ends with a space just if that space is implied.
@@ -273,8 +368,12 @@ inline fn size_of(padded: [u8], start: u32, next: u32) -> Int {
 // Stops at a token that's too long for one word. Returns how many it hashed.
 simd fn hash_short(padded: [u8], starts: [u32], edit hashed: [Hashed]) -> Size {
   require 0 < starts.size <= hashed.size
+  claim result < starts.size
+    and every i in 0..result { is_word_of(padded, hashed[i].word, starts[i], starts[i + 1]) }
 
   for i in 0..starts.size - 1 {
+    invariant every k in 0..i { is_word_of(padded, hashed[k].word, starts[k], starts[k + 1]) }
+
     start = Int(starts[i])
     bytes = padded[start..start + max_word_size + 1]
     whole = Int(starts[i + 1]) - start
@@ -296,9 +395,33 @@ simd fn add_hashed(
   edit tokens: [u16],
 ) -> Int {
   require tokens.size == hashed.size, slots.size > 0
+  proved require is_table(padded, slots, words, count)
+    and every each in hashed { is_whole(padded, each.word) }
+  claim result >= count
+    and is_table(padded, slots, words, result)
+    and words[..count] == (old words)[..count]
+  claim seen_after(count - 1, tokens) == result - 1
+  claim every i, token in tokens {
+    meaning_in(padded, words[token + 1]) == meaning_in(padded, hashed[i].word)
+  }
+
+  claim letter_count(words[1..result])
+    <= letter_count((old words)[1..count]) + letter_count(hashed.map(each => each.word))
 
   var word_count: Int = count
   for i, token in hashed {
+    invariant word_count >= count
+      and is_table(padded, slots, words, word_count)
+      and words[..count] == (old words)[..count]
+    invariant seen_after(count - 1, tokens[..i]) == word_count - 1
+    invariant every k in 0..i {
+      tokens[k] + 1 < word_count
+        and meaning_in(padded, words[tokens[k] + 1]) == meaning_in(padded, hashed[k].word)
+    }
+
+    invariant letter_count(words[1..word_count])
+      <= letter_count((old words)[1..count]) + letter_count(hashed[..i].map(each => each.word))
+
     position = find_or_add(padded, token.word, token.hash, edit slots, edit words, word_count)
     word_count += Int(position == word_count)
     tokens[i] = u16(position - 1)
@@ -309,18 +432,43 @@ simd fn add_hashed(
 
 // A long run of letters is spaced at its ends, and glued together between them.
 fn Index.add_long(edit self, padded: [u8], start: Size, size: Size, edit tokens: List<u16>) {
-  if size <= max_word_size { return @add(padded, Word(start, size, false), edit tokens) }
-  is_spaced = letters[padded[start]]
-  last = start + (size - 1) / max_word_size * max_word_size
-  for at in start..=last by max_word_size {
-    if @count - 1 > max_words { return }
-    if at == last and is_spaced { @add(padded, Word(at, 0, true), edit tokens) }
-    is_glued = not is_spaced or start < at < last
-    @add(padded, Word(at, min(start + size - at, max_word_size), is_glued), edit tokens)
+  spec is_spaced_run = is_spaced_byte(padded, start)
+  proved require is_run(padded, start, size)
+    and @is_of(padded, tokens)
+    and reaches(padded, @added, start)
+  claim @is_of(padded, tokens)
+  claim @count - 1 > max_words or has_text(padded, @added, start + size, is_spaced_run)
+
+  if size <= max_word_size {
+    proof adds_word(padded, @added, Word(start, size, false))
+    return @add(padded, Word(start, size, false), edit tokens)
   }
+
+  is_spaced = letters[padded[start]]
+  proof adds_first_piece(padded, @added, Word(start, max_word_size, not is_spaced), size)
+  @add(padded, Word(start, max_word_size, not is_spaced), edit tokens)
+  var at = start + max_word_size
+  while start + size - at > max_word_size {
+    invariant start < at < start + size and @is_of(padded, tokens)
+    invariant is_inside_run(padded, @added, at)
+
+    if @count - 1 > max_words { return }
+    proof adds_glued(padded, @added, Word(at, max_word_size, true), at)
+    @add(padded, Word(at, max_word_size, true), edit tokens)
+    at += max_word_size
+  }
+
+  if @count - 1 > max_words { return }
+  last = Word(at, start + size - at, not is_spaced)
+  proof adds_last_piece(padded, @added, Word(at, 0, true), last, is_spaced)
+  if is_spaced { @add(padded, Word(at, 0, true), edit tokens) }
+  @add(padded, last, edit tokens)
 }
 
 fn Index.add(edit self, padded: [u8], word: Word, edit tokens: List<u16>) {
+  proved require @is_of(padded, tokens) and is_whole(padded, word)
+  claim @is_of(padded, tokens) and @added == old @added + [word]
+
   @words.grow_to(@count + 1, word)
   position = find_or_add(
     padded,
@@ -332,6 +480,7 @@ fn Index.add(edit self, padded: [u8], word: Word, edit tokens: List<u16>) {
   )
   @count += Int(position == @count)
   tokens.push(u16(position - 1))
+  @added = proof_only(@added + [word])
 }
 
 // Returns the word's position, which is `count` if it's new. A new word is compared with itself,
@@ -344,15 +493,28 @@ inline fn find_or_add(
   edit words: [Word],
   count: Int,
 ) -> Int {
+  proved require is_table(padded, slots, words, count) and is_whole(padded, word)
+  claim 1 <= result <= count
+    and count < words.size
+    and words[..count] == (old words)[..count]
+    and words[count] == word
+  claim is_table(padded, slots, words, count + Int(result == count))
+  claim meaning_in(padded, words[result]) == meaning_in(padded, word)
+
   bytes = padded[word.start()..word.start() + max_word_size]
   var slot = Int(hashed) & (slots.size - 1)
   for _ in 0..max_probes {
+    invariant slots == old slots and words == old words
+
     held = Int(slots[slot])
     stored = words[held]
     (position, other) = if held == 0 { (count, word) } else { (held, stored) }
     theirs = padded[other.start()..other.start() + max_word_size]
     differences = u64(masks.bitmask_x32(k => bytes[k] != theirs[k])) & ((u64(1) << word.size()) - 1)
     if differences | u64((other.packed ^ word.packed) & 127) == 0 {
+      prove other.size() == word.size() and other.is_glued() == word.is_glued()
+      prove every k in 0..word.size() { bytes[k] == theirs[k] } by { cases word.size() }
+      proof mean_the_same(padded, word, other)
       slots[slot] = u16(position)
       words[count] = word
       return position
