@@ -119,6 +119,10 @@ pub fn cut(text: [u8]) -> Tokenized? {
       and seen_after(0, all.tokens) == all.words.size
   }
 
+  claim if result is some(all) {
+    every word in all.words { word.size() <= max_word_size }
+  }
+
   // It's within the limits that a decoder sets.
   claim if result is some(all) {
     all.tokens.size <= text.size
