@@ -5,11 +5,14 @@
 // since the words were spelled in that order, so a word that comes only once needs no bucket.
 // Phrases and their parts come in no such order, and are *listed*: every token names their bucket.
 
+part proofs/references
+
+import cursor/bits as stream { number_at, word_matches }
 import sorted/numbers as sorting
-import ./bits { Corrupt, Reader, Writer }
-import ./phrases { Phrase }
+import ./bits { Corrupt, Reader, Writer, section_at }
+import ./phrases { Phrase, are_counts_of, is_listed, turn_after }
 import ./spelling { Piece, Spelled }
-import ./symbols { Symbol }
+import ./symbols { Symbol, symbols_at }
 import ./tokens { Tokenized, Word }
 
 // These follow one another in different ways, so each kind has its own buckets.
@@ -34,15 +37,53 @@ const least_for_context = 200
 type Reference { packed: u64 }
 
 inline fn Reference.new(number: Size, bucket: Symbol, width: u8, place: u16) -> Reference {
+  claim if number < max_numbers and width <= 16 { result.is_for(number, bucket, width, place) }
+
   turn = if bucket < listed { u64(number + 1) } else { 0 }
   Reference { packed: (turn << 32) | (u64(place) << 16) | (u64(bucket % listed) << 8) | u64(width) }
 }
 
+// Tokens have 16 bits.
+const max_numbers = 1 << 16
+
+// Returns where these tokens end, or none if they aren't what's here. There are `count` words and
+// phrases.
+pub spec fn tokens_end(data: [u8], at: Int, count: Int, all: [u16]) -> Int? {
+  opaque
+
+  (buckets, heads_start) = try symbols_at(data, at)
+  (heads, next) = try symbols_at(data, heads_start)
+  (start, end) = try section_at(data, next)
+  if buckets.size != count or not are_buckets(buckets) or heads.size != all.size { return none }
+  if end == start + places_size(buckets, heads, heads.size)
+      and refer_to(data, start, buckets, heads, all) {
+    end
+  } else {
+    none
+  }
+}
+
 // `counts` has how many tokens each word and phrase has.
 pub fn put(edit writer: Writer, text: Tokenized, phrases: [Phrase], counts: [u32]) {
+  proved require counts.size == text.words.size + phrases.size and counts.size <= max_numbers
+  proved require are_counts_of(counts, text.tokens)
+    and turn_after(phrases, text.words.size, text.tokens) is not none
+  claim every data: List<u8> {
+    if writer.begins(data) {
+      (old writer).begins(data)
+        and tokens_end(data, old writer.bit_count(), counts.size, text.tokens) == writer.bit_count()
+    }
+  }
+
   var buckets: List<Symbol> = List.filled(text.words.size, no_bucket)
   buckets.grow_by(phrases.size, no_bucket + listed)
-  for phrase in phrases {
+  for i, phrase in phrases {
+    invariant buckets.size == counts.size
+    invariant every number, bucket in buckets {
+      bucket
+        == no_bucket + if is_listed(phrases[..i], text.words.size, number) { listed } else { 0 }
+    }
+
     buckets[phrase.first] |= listed
     buckets[phrase.second] |= listed
   }
@@ -54,12 +95,19 @@ pub fn put(edit writer: Writer, text: Tokenized, phrases: [Phrase], counts: [u32
   })
 
   symbols.put(edit writer, buckets, (_, _) => 0)
-  (heads, places) = write_tokens(text.tokens, references_to(buckets))
+  proof all_in_turn(phrases, text.words.size, buckets, counts, text.tokens)
+  (heads, places) = write_tokens(text.tokens, buckets)
   symbols.put(edit writer, heads, (symbol, count) => {
     if symbol >= buckets_per_kind { -1 } else if count >= least_for_context { symbol } else { -2 }
   })
 
   writer.put_section(places)
+  spec start = writer.bit_count() - places.bit_count()
+  prove every data: List<u8> {
+    if writer.begins(data) { refer_to(data, start, buckets, heads, text.tokens) }
+  } by {
+    refer_further_on(data, start, buckets, heads, text.tokens)
+  }
 }
 
 // A wrong guess at what's a capital only costs room. These are those of ASCII, Greek and Cyrillic.
@@ -70,19 +118,45 @@ inline fn kind_of(text: Tokenized, word: Word) -> Kind {
 }
 
 inline fn choose_buckets(edit buckets: [Symbol], counts: [u32], kind: fn(Size) -> Kind) {
+  proved require buckets.size == counts.size
+    and are_buckets(buckets)
+    and every bucket in buckets { bucket < 2 * listed }
+  claim are_buckets(buckets)
+    and every word, bucket in buckets { (bucket < listed) == ((old buckets)[word] < listed) }
+  claim every word, bucket in buckets {
+    bucket % listed < no_bucket or counts[word] <= Int(bucket < listed)
+  }
+
   // A key sorts by rarity, and holds the word too. Beyond 16 bits, all counts are alike.
   var keys = List.filled(counts.size + 1, u32(0)), needed = 0
   for word, count in counts {
+    invariant 0 <= needed <= word and keys.size == counts.size + 1
+    invariant every earlier in 0..word {
+      counts[earlier] <= Int(buckets[earlier] < listed) or has_key(keys[..needed], earlier)
+    }
+
     uses = count - u32(buckets[word] < listed)
     keys[needed] = ((0xffff - min(uses, 0xffff)) << 16) | u32(word)
     needed += Int(uses > 0)
   }
 
-  sorting.sort_u32s(edit keys[..needed])
+  keys.truncate(needed)
+  sorting.sort_u32s(edit keys)
+  prove every word, count in counts { count <= Int(buckets[word] < listed) or has_key(keys, word) }
   var ranks = [0; Kind.all.size]
-  for key in keys[..needed] {
+  for i, key in keys {
+    invariant every rank in ranks { 0 <= rank <= i }
+    invariant are_buckets(buckets) and every word, bucket in buckets {
+      bucket < 2 * listed and (bucket < listed) == ((old buckets)[word] < listed)
+    }
+
+    invariant every done in keys[..i] {
+      done & 0xffff < buckets.size and buckets[done & 0xffff] % listed < no_bucket
+    }
+
     own = Int(kind(key & 0xffff))
     halvings = max(ranks[own].bit_width() - 2, 0)
+    prove 2 * halvings + (ranks[own] >> halvings) < buckets_per_kind by { cases halvings }
     edit bucket = buckets[key & 0xffff]
     bucket =
       (bucket & listed) | u16(own * buckets_per_kind + 2 * halvings + (ranks[own] >> halvings))
@@ -92,15 +166,10 @@ inline fn choose_buckets(edit buckets: [Symbol], counts: [u32], kind: fn(Size) -
 
 const max_pieces = 1 << 22
 
-spec fn bucket_size(buckets: [Symbol], bucket: Int) -> Int {
-  claim 0 <= result <= buckets.size
-
-  buckets.count(each => each % listed == bucket)
-}
-
 // Returns how many bits a place takes in each bucket.
 fn widths_of(buckets: [Symbol]) -> [u8; 128] {
   claim every bucket in 0..bucket_count { bucket_size(buckets, bucket) <= 1 << result[bucket] }
+  claim every bucket in 0..128 { result[bucket] == width_of(buckets, bucket) }
   claim if buckets.size <= max_pieces {
     every width in result { width <= 22 }
   }
@@ -119,21 +188,48 @@ fn widths_of(buckets: [Symbol]) -> [u8; 128] {
 }
 
 fn references_to(buckets: [Symbol]) -> List<Reference> {
+  proved require are_buckets(buckets)
+  claim result.size == buckets.size
+    and every number, reference in result { reference.is_in(buckets, number) }
+
   widths = widths_of(buckets)
-  var filled = [u16(0); 128]
-  List.filled_by(buckets.size, number => {
-    bucket = buckets[number]
+  var filled = [u16(0); 128], references = List.filled(buckets.size, Reference { packed: 0 })
+  for number, bucket in buckets {
+    invariant references.size == buckets.size
+      and every k in 0..128 { filled[k] == bucket_size(buckets[..number], k) }
+    invariant every earlier in 0..number { references[earlier].is_in(buckets, earlier) }
+
     place = filled[bucket % listed]
     filled[bucket % listed] = place + 1
-    Reference(number, bucket, widths[bucket % listed], place)
-  })
+    references[number] = Reference(number, bucket, widths[bucket % listed], place)
+  }
+
+  references
 }
 
 // Returns each token's symbol, and the places of those that have one.
-simd fn write_tokens(all: [u16], references: [Reference]) -> (List<Symbol>, Writer) {
+simd fn write_tokens(all: [u16], buckets: [Symbol]) -> (List<Symbol>, Writer) {
+  proved require are_buckets(buckets) and are_in_turn(buckets, all)
+  claim result.0.size == all.size
+    and result.1.bit_count() == places_size(buckets, result.0, all.size)
+  claim every data: List<u8> {
+    if result.1.begins(data) { refer_to(data, 0, buckets, result.0, all) }
+  }
+
+  references = references_to(buckets)
+  spec written_heads = range_list(0, all.size).map(i => head_of(buckets, all, i))
   var heads: List<Symbol> = List.filled(all.size, 0), places = Writer(), latest = u64(0)
   places.make_room(16 * all.size)
   for i, token in all {
+    invariant heads.size == all.size and heads[..i] == written_heads[..i]
+    invariant latest == latest_of(buckets, all, i)
+      and unlisted_before(buckets, latest) == firsts_before(written_heads, i)
+    invariant places.bit_count() == places_size(buckets, written_heads, i)
+    invariant every data: List<u8> {
+      if places.begins(data) { refer_to(data, 0, buckets, written_heads, all[..i]) }
+    }
+
+    proof is_written(buckets, all, i, references[token])
     held = references[token].packed
     written = if held >> 32 > latest { u64(next_word) << 8 } else { held }
     latest = max(latest, held >> 32)
@@ -141,6 +237,7 @@ simd fn write_tokens(all: [u16], references: [Reference]) -> (List<Symbol>, Writ
     places.put_in_room((written >> 16) & 0xffff, Int(written & 31))
   }
 
+  prove heads == written_heads
   (heads, places)
 }
 
