@@ -6,14 +6,15 @@
 // Phrases and their parts come in no such order, and are *listed*: every token names their bucket.
 
 part proofs/references
+part proofs/shelves
 
 import cursor/bits as stream { number_at, word_matches }
 import sorted/numbers as sorting
 import ./bits { Corrupt, Reader, Writer, section_at }
 import ./phrases { Phrase, are_counts_of, is_listed, turn_after }
-import ./spelling { Piece, Spelled }
+import ./spelling { Piece, Spelled, with_space }
 import ./symbols { Symbol, symbols_at }
-import ./tokens { Tokenized, Word }
+import ./tokens { Meaning, Tokenized, Word, text_of }
 
 // These follow one another in different ways, so each kind has its own buckets.
 type Kind = separator | capitalized | plain
@@ -254,6 +255,14 @@ pub fn get(edit reader: Reader, take words: Spelled, size: Size) -> List<u8> fai
     and size <= tokens.max_text_size
   claim never panics
   claim if succeeds { result.size == size and reader.is_past(old reader) }
+  claim every meanings: List<Meaning>, all: List<u16> {
+    if (old words).means(meanings)
+        and tokens_end(reader.bytes, old reader.position, meanings.size, all) is some(end)
+        and all.size <= size
+        and text_of(meanings, all).bytes.size == size {
+      succeeds and result == text_of(meanings, all).bytes and reader.position == end
+    }
+  }
 
   buckets = symbols.get(edit reader, words.pieces.size)
   if buckets.size != words.pieces.size or buckets.any(bucket => bucket % listed > no_bucket) {
@@ -263,15 +272,58 @@ pub fn get(edit reader: Reader, take words: Spelled, size: Size) -> List<u8> fai
   heads = symbols.get(edit reader, size)
   places = reader.skip_section()
 
-  // The slots have the words that aren't listed, for `next_word`, and then each bucket's.
+  spec given = words
+  var slots = take words.pieces, bytes = take words.bytes
+  (shelves, slot_count) = shelves_of(buckets)
+  slots.grow_to(slot_count, Piece { start: 0, size: 0, starts_spaced: false, ends_spaced: false })
+  shelve(edit slots, buckets, shelves, proof_only(bytes.size))
+  chosen = read_places(heads, reader.bytes, places, shelves, proof_only(buckets))
+  bytes.grow_by(copied_at_once, 0)
+  prove every meanings: List<Meaning>, all: List<u16> {
+    if given.means(meanings)
+        and tokens_end(reader.bytes, old reader.position, meanings.size, all) is not none
+        and all.size <= size {
+      are_chosen(chosen, slots, bytes, meanings, all)
+    }
+  } by {
+    prove every i, token in all {
+      chosen[i] < slots.size and slots[chosen[i]] == given.pieces[token]
+    } by {
+      prove has_place(
+        buckets,
+        token,
+        heads[i],
+        place_at(reader.bytes, places.start, buckets, heads, i),
+      )
+    }
+  }
+
+  write_text(chosen, slots, bytes, size)
+}
+
+// The slots have the words that aren't listed, for `next_word`, and then each bucket's. Also
+// returns how many there are.
+inline fn shelves_of(buckets: [Symbol]) -> ([Shelf; 128], Size) {
+  proved require buckets.size <= max_pieces
+  claim are_shelves_of(result.0, buckets)
+    and have_room(result.0, buckets, result.1)
+    and result.1 <= 1 << 30
+
   var shelves = [Shelf { first: 0, width: 0, place_mask: 0, is_next_word: true }; 128]
-  spec byte_count = words.bytes.size
-  var slots = take words.pieces
-  var slot_count = slots.size
+  var slot_count = buckets.size
   for bucket, width in widths_of(buckets)[..bucket_count] {
     invariant buckets.size <= slot_count <= (bucket + 1) * max_pieces
-    invariant every k in 0..bucket { shelves[k].first + bucket_size(buckets, k) <= slot_count }
-    invariant every shelf in shelves { shelf.is_small() }
+    invariant every k in 0..bucket {
+      buckets.size <= shelves[k].first and shelves[k].first + bucket_size(buckets, k) <= slot_count
+    }
+
+    invariant every k in 0..bucket, j in 0..k {
+      shelves[j].first + bucket_size(buckets, j) <= shelves[k].first
+    }
+
+    invariant every k, shelf in shelves {
+      shelf.is_small() and if k < bucket or k == next_word { shelf.is_for(buckets, k) }
+    }
 
     shelves[bucket] = Shelf {
       first: u32(slot_count),
@@ -283,17 +335,38 @@ pub fn get(edit reader: Reader, take words: Spelled, size: Size) -> List<u8> fai
     slot_count += 1 << width
   }
 
-  slots.grow_to(slot_count, Piece { start: 0, size: 0, starts_spaced: false, ends_spaced: false })
+  (shelves, slot_count)
+}
+
+// The first slots have the words in order, to begin with.
+inline fn shelve(
+  edit slots: [Piece],
+  buckets: [Symbol],
+  shelves: [Shelf; 128],
+  byte_count: ProofOnly<Int>,
+) {
+  proved require have_room(shelves, buckets, slots.size)
+    and slots.size <= 1 << 30
+    and are_shelves_of(shelves, buckets)
+  proved require every bucket in buckets { bucket % listed <= no_bucket }
+  proved require every piece in slots { piece.lies_within(byte_count) }
+  claim every piece in slots { piece.lies_within(byte_count) }
+  claim are_shelved(slots, old slots, buckets, shelves, buckets.size)
+
   var free = shelves.map(shelf => shelf.first), unlisted = 0
   for word, bucket in buckets {
-    invariant free.size == 128 and slots.size == slot_count and 0 <= unlisted <= word
+    invariant free.size == 128
+      and 0 <= unlisted <= word
+      and unlisted == unlisted_before(buckets, word)
     invariant every k in 0..bucket_count {
       free[k] == shelves[k].first + bucket_size(buckets[..word], k)
     }
 
     invariant every piece in slots { piece.lies_within(byte_count) }
+    invariant every k in word..buckets.size { slots[k] == (old slots)[k] }
+    invariant are_shelved(slots, old slots, buckets, shelves, word)
 
-    prove bucket_size(buckets[..word + 1], bucket % listed) <= bucket_size(buckets, bucket % listed)
+    proof has_own_slot(buckets, word)
 
     // A word with no bucket is copied to where it already is.
     piece = slots[word]
@@ -303,38 +376,50 @@ pub fn get(edit reader: Reader, take words: Spelled, size: Size) -> List<u8> fai
     slots[unlisted] = piece
     unlisted += Int(bucket < listed)
   }
-
-  var bytes = take words.bytes
-  bytes.grow_by(copied_at_once, 0)
-  read_tokens(heads, reader.bytes, places, shelves, slots, bytes, size)
 }
 
 const copied_at_once = 32
 
-simd fn read_tokens(
-  heads: [Symbol],
-  coded: [u8],
-  places: bits.Section,
-  shelves: [Shelf; 128],
-  slots: [Piece],
-  bytes: [u8],
-  size: Size,
-) -> List<u8> fails Corrupt {
-  proved require heads.size <= size <= tokens.max_text_size and places.start <= 1 << 51
-  proved require every shelf in shelves { shelf.is_small() }
+simd fn write_text(chosen: [u32], slots: [Piece], bytes: [u8], size: Size) -> List<u8>
+    fails Corrupt {
+  proved require size <= tokens.max_text_size
   proved require every piece in slots { piece.lies_within(bytes.size - copied_at_once) }
   claim never panics
   claim if succeeds { result.size == size }
+  claim every meanings: List<Meaning>, all: List<u16> {
+    if are_chosen(chosen, slots, bytes, meanings, all)
+        and text_of(meanings, all).bytes.size == size {
+      succeeds and result == text_of(meanings, all).bytes
+    }
+  }
 
-  chosen = read_places(heads, coded, places, shelves)
   var text = List.filled(size + 1 + copied_at_once, u8(0)), at = 0, has_space = false
-  for slot in chosen {
+  for i, slot in chosen {
+    invariant text.size == size + 1 + copied_at_once and 0 <= at <= text.size
+    invariant every meanings: List<Meaning>, all: List<u16> {
+      if are_chosen(chosen, slots, bytes, meanings, all) {
+        text[..at] == with_space(text_of(meanings, all[..i]))
+          and has_space == text_of(meanings, all[..i]).ends_spaced
+      }
+    }
+
+    prove every meanings: List<Meaning>, all: List<u16> {
+      if are_chosen(chosen, slots, bytes, meanings, all) {
+        slot < slots.size
+          and comes_next(text[..at], has_space, slots[slot], bytes, text_of(meanings, all[..i + 1]))
+          and text_of(meanings, all[..i + 1]).bytes.size <= text_of(meanings, all).bytes.size
+      }
+    } by {
+      text_grows(meanings, all, i + 1)
+    }
+
     piece = slots.get(slot) else fail Corrupt {}
 
     // A spaced word comes with its space, which is taken back unless another follows.
     at -= Int(has_space & (not piece.starts_spaced))
     has_space = piece.ends_spaced
     if not (0 <= at <= text.size - copied_at_once) { fail Corrupt {} }
+    spec before = text[..at]
     start = Int(piece.start)
     text[at..at + copied_at_once].copy_from(bytes[start..start + copied_at_once])
     if piece.size > copied_at_once {
@@ -343,6 +428,7 @@ simd fn read_tokens(
     }
 
     at += piece.size
+    prove text[..at] == before + bytes[start..start + piece.size]
   }
 
   if at - Int(has_space) != size { fail Corrupt {} }
@@ -356,18 +442,54 @@ simd fn read_places(
   coded: [u8],
   places: bits.Section,
   shelves: [Shelf; 128],
+  buckets: ProofOnly<List<Symbol>>,
 ) -> List<u32> fails Corrupt {
   proved require heads.size <= tokens.max_text_size and places.start <= 1 << 51
-  proved require every shelf in shelves { shelf.is_small() }
+  proved require are_shelves_of(shelves, buckets)
+  spec is_sound = buckets.size <= max_numbers and every head in heads { head <= next_word }
   claim never panics
+  claim if is_sound and places.end == places.start + places_size(buckets, heads, heads.size) {
+    succeeds
+  }
+
+  claim if succeeds and is_sound {
+    result.size == heads.size and every i, slot in result {
+      slot == shelves[heads[i]].first + place_at(coded, places.start, buckets, heads, i)
+    }
+  }
 
   var slots = List.filled(heads.size, u32(0)), position = places.start, unseen = 0, at = 0
   while at + 3 <= heads.size {
-    invariant 0 <= unseen <= at <= heads.size and position <= places.start + 64 * at
+    invariant 0 <= unseen <= at <= heads.size
+      and position <= places.start + 64 * at
+      and slots.size == heads.size
+    invariant if is_sound {
+      position == places.start + places_size(buckets, heads, at)
+        and unseen == firsts_before(heads, at)
+    }
+
+    invariant if is_sound {
+      every i in 0..at {
+        slots[i] == shelves[heads[i]].first + place_at(coded, places.start, buckets, heads, i)
+      }
+    }
 
     var word = bits.peek(coded, position) | 1
-    for k in 0..3 {
-      slots[at + k] = shelves[heads[at + k] % 128].next_slot(edit word, edit unseen)
+    for i in at..at + 3 {
+      invariant 0 <= unseen <= i and slots.size == heads.size
+      invariant if is_sound {
+        has_places(word, coded, position, places.start + places_size(buckets, heads, i), i - at)
+          and unseen == firsts_before(heads, i)
+      }
+
+      invariant if is_sound {
+        every k in 0..i {
+          slots[k] == shelves[heads[k]].first + place_at(coded, places.start, buckets, heads, k)
+        }
+      }
+
+      proof takes_place(word, coded, position, i - at, shelves[heads[i] % 128].width)
+      slots[i] = shelves[heads[i] % 128].next_slot(edit word, edit unseen)
     }
 
     position += word.trailing_zeros()
@@ -376,6 +498,19 @@ simd fn read_places(
 
   var word = bits.peek(coded, position) | 1
   for i in at..heads.size {
+    invariant 0 <= unseen <= i and slots.size == heads.size
+    invariant if is_sound {
+      has_places(word, coded, position, places.start + places_size(buckets, heads, i), i - at)
+        and unseen == firsts_before(heads, i)
+    }
+
+    invariant if is_sound {
+      every k in 0..i {
+        slots[k] == shelves[heads[k]].first + place_at(coded, places.start, buckets, heads, k)
+      }
+    }
+
+    proof takes_place(word, coded, position, i - at, shelves[heads[i] % 128].width)
     slots[i] = shelves[heads[i] % 128].next_slot(edit word, edit unseen)
   }
 
