@@ -33,8 +33,7 @@ pub type Prepared {
 pub fn prepare(file: File) -> Prepared {
   claim result.file == file
 
-  Subtitles { cues, words } = take subtitles.separate(file.contents)
-  (timeline, coded) = (Timeline.of(cues), text_coder.encode(words))
+  (timeline, coded) = take_apart(file.contents)
   if not gives_back(timeline, coded, file.contents) {
     panic("a coded track doesn't decode to its file")
   }
@@ -46,6 +45,14 @@ pub fn prepare(file: File) -> Prepared {
     words: coded,
     file: proof_only(file),
   }
+}
+
+fn take_apart(contents: [u8]) -> (Timeline, List<u8>) {
+  // The check in `prepare` always passes. It stays there in case the machine or the compiler slips.
+  claim if gives_back(result.0, result.1, contents) returns is_same { is_same }
+
+  Subtitles { cues, words } = take subtitles.separate(contents)
+  (Timeline.of(cues), text_coder.encode(words))
 }
 
 pub fn pack(tracks: [Prepared]) -> List<u8> {
@@ -66,7 +73,7 @@ pub fn pack(tracks: [Prepared]) -> List<u8> {
 }
 
 fn assemble(tracks: [Prepared]) -> List<u8> {
-  // The check in `pack` always passes. It stays there in case the machine or the compiler slips.
+  // The check in `pack` always passes too.
   claim if holds(result, tracks) returns is_held { is_held }
 
   timelines: List<read Timeline> = tracks.map(track => track.timeline)

@@ -9,7 +9,13 @@ pub type Timeline { pub readonly cues: List<Cue>, places: List<Size> }
   // No two cues have the same place, so none is lost.
   claim are_distinct(@places)
   // There's only one way to say that a file is in order.
-  claim @places.is_empty() or any i, place in @places { place != i }
+  claim @places.is_empty() or are_moved(@places)
+
+spec fn are_moved(places: [Size]) -> Bool {
+  opaque
+
+  any i, place in places { place != i }
+}
 
 spec fn are_distinct(places: [Size]) -> Bool {
   every j in 0..places.size {
@@ -24,10 +30,29 @@ pub fn Timeline.of(take in_file_order: List<Cue>) -> Timeline {
   claim never panics
 
   if in_file_order.is_sorted_by(cue => cue.start) { return Timeline.in_order(in_file_order) }
-  var places: List<Size> = List.filled_by(in_file_order.size, place => place)
-  places.sort_by(place => in_file_order[place].start)
-  prove every place in 0..places.size { places.has(place) }
+  places = places_by_start(in_file_order)
   Timeline { cues: places.map(place => in_file_order[place]), places }
+}
+
+fn places_by_start(cues: [Cue]) -> List<Size> {
+  proved require any i in 1..cues.size { cues[i - 1].start > cues[i].start }
+  claim result.size == cues.size and are_distinct(result) and are_moved(result)
+  claim every place in result { place < cues.size }
+  claim every place in 0..cues.size { result.has(place) }
+  claim every i in 1..result.size { cues[result[i - 1]].start <= cues[result[i]].start }
+  claim never panics
+
+  var places: List<Size> = List.filled_by(cues.size, place => place)
+  places.sort_by(place => cues[place].start)
+  proof some_cue_moves(cues, places)
+  places
+}
+
+proof fn some_cue_moves(cues: [Cue], places: [Size]) {
+  require places.size == cues.size, every place in places { place < cues.size }
+  require any i in 1..cues.size { cues[i - 1].start > cues[i].start }
+  require every i in 1..places.size { cues[places[i - 1]].start <= cues[places[i]].start }
+  claim are_moved(places)
 }
 
 pub fn Timeline.in_order(take cues: List<Cue>) -> Timeline { Timeline { cues, places: [] } }

@@ -187,3 +187,7 @@ pub proof fn splits(data: [u8], at: Int, high: Int, high_width: Int, low: Int, l
     cases low_width
   }
 }
+
+pub proof fn is_first_byte(data: [u8]) {
+  claim number_at(data, 0, 8) == (data.first() else 0) by { unfold number_at(data, 0, 8) 9 }
+}
