@@ -29,7 +29,7 @@ data Cut { at: Size, offset: Offset, is_exact: Bool }
 // The track has to be in order of its starts.
 pub fn align(track: [Cue], master: Master) -> Plan {
   // Every cue is accounted for once, and only by cues that the master has.
-  claim result.own_cues(_ => true) == track.size
+  claim result.cue_count() == track.size
   claim result.fits(master.cues.size)
 
   if master.cues.is_empty() {

@@ -56,6 +56,10 @@ pub type Offset = Int where -(1 << 30) < it < 1 << 30
 
 pub data Plan { ratio: Ratio, scenes: List<Scene> }
 
+pub spec fn Plan.cue_count(self) -> Int {
+  @scenes.sum(scene => scene.steps.sum(step => step.own_cues))
+}
+
 // No scene runs past the end of a master of this many cues.
 pub spec fn Plan.fits(self, master_size: Int) -> Bool {
   every scene in @scenes {
