@@ -12,7 +12,7 @@ pub const max_width = 56
 pub type Width = Int where 0 <= it <= max_width
 
 // The greatest size that can be written or read. No list that fits in memory comes near it.
-const max_size = 1 << 40
+pub const max_size = 1 << 40
 
 // The last `pending_width` bits of `pending` belong in the byte `at`, which isn't full yet.
 pub type Writer { bytes: List<u8>, at: Size = 0, pending: u64 = 0, pending_width: Leftover = 0 }
@@ -35,8 +35,12 @@ pub spec fn Writer.begins(self, data: [u8]) -> Bool {
   @bit_count() <= 8 * data.size and are_alike(data, @bytes, @bit_count())
 }
 
+// How many more bits can be written without making room.
+pub spec fn Writer.room(self) -> Int { 8 * @bytes.size - @bit_count() - 64 }
+
 // Each write stores eight bytes, however few of them it fills.
 pub inline fn Writer.make_room(edit self, bit_count: Size) {
+  claim @room() >= bit_count
   claim @bit_count() == old @bit_count()
   claim every data: List<u8> {
     if @begins(data) { (old self).begins(data) }
@@ -49,6 +53,8 @@ pub inline fn Writer.make_room(edit self, bit_count: Size) {
 // This is for hot loops, which call `make_room` before they start. The value has to fit the width.
 // If no bits are pending, what's stored is rubbish, but it's beyond the end.
 pub inline fn Writer.put_in_room(edit self, value: u64, width: Width) {
+  proved require @room() >= 0
+  claim @room() == old @room() - width
   claim @bit_count() == old @bit_count() + width
   claim every data: List<u8> {
     if value >> width == 0 and @begins(data) {
@@ -115,6 +121,7 @@ pub spec fn section_at(data: [u8], at: Int) -> (Int, Int)? {
 // Writes Elias's gamma code, in which 0 takes one bit, 1 and 2 take three, and so on.
 pub fn Writer.put_size(edit self, size: Size) {
   require size <= max_size
+  claim never panics
   claim @bit_count() > old @bit_count()
   claim every data: List<u8> {
     if @begins(data) {
@@ -130,6 +137,8 @@ pub fn Writer.put_size(edit self, size: Size) {
 }
 
 pub fn Writer.put_signed(edit self, number: Int) {
+  require -(1 << 39) <= number <= 1 << 39
+  claim never panics
   claim @bit_count() > old @bit_count()
   claim every data: List<u8> {
     if @begins(data) {
@@ -143,6 +152,8 @@ pub fn Writer.put_signed(edit self, number: Int) {
 // Adds another writer's bits, so that a reader can pass over them or read them side by side with
 // others.
 pub fn Writer.put_section(edit self, section: Writer) {
+  require section.bit_count() <= max_size
+  claim never panics
   claim every data: List<u8> {
     if @begins(data) {
       (old self).begins(data)
@@ -173,6 +184,7 @@ pub fn Writer.put_section(edit self, section: Writer) {
 
 // Fills the last byte with zeros.
 pub fn Writer.finish(take self) -> List<u8> {
+  claim never panics
   claim result.size == (old @bit_count() + 7) / 8 and (old self).begins(result)
 
   copy @bytes[..@at + Int(@pending_width > 0)]

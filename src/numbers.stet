@@ -32,6 +32,7 @@ pub spec fn numbers_at(data: [u8], at: Int, count: Int) -> ([Int], Int)? {
 }
 
 pub fn put(edit writer: Writer, numbers: [Number]) {
+  claim never panics
   claim writer.bit_count() >= old writer.bit_count() + least_bits(numbers)
   claim every data: List<u8> {
     if writer.begins(data) {
@@ -98,6 +99,7 @@ fn is_sparse(size: Size, nonzero_count: Size) -> Bool { 2 * nonzero_count < size
 
 simd fn put_batch(edit writer: Writer, numbers: [Number]) {
   proved require numbers.size <= batch_size
+  claim never panics
   claim writer.bit_count() >= old writer.bit_count() + least_bits(numbers)
   claim every data: List<u8> {
     if writer.begins(data) {
@@ -121,6 +123,7 @@ simd fn put_batch(edit writer: Writer, numbers: [Number]) {
     invariant are_nonzero_places(skips[..found], numbers[..i])
     invariant skips[..found].sum(at => plain_digits(numbers[at])) == least_bits(numbers[..i])
 
+    prove found <= nonzero_count
     skips[found] = i
     found += Int(number != 0)
   }
@@ -170,11 +173,15 @@ fn get_batch(edit reader: Reader, edit numbers: [Number]) fails Corrupt {
 }
 
 inline fn symbol_of(number: Number) -> Size {
+  claim result < symbol_count
+
   plain = plain_digits(number)
   2 * ((plain << (leading_digits - 1)) + (number.abs() >> plain)) + Int(number < 0)
 }
 
 simd fn put_each(edit writer: Writer, numbers: [Number]) {
+  proved require numbers.size <= batch_size
+  claim never panics
   claim writer.bit_count() >= old writer.bit_count() + least_bits(numbers)
   claim every data: List<u8> {
     if writer.begins(data) {
@@ -185,6 +192,7 @@ simd fn put_each(edit writer: Writer, numbers: [Number]) {
 
   var counts = [u32(0); symbol_count], highest = 0
   for i, number in numbers {
+    invariant every count in counts { count <= i }
     invariant 0 <= highest < symbol_count
     invariant every k in 0..i {
       symbol_of(numbers[k]) <= highest and counts[symbol_of(numbers[k])] > 0
@@ -204,6 +212,7 @@ simd fn put_each(edit writer: Writer, numbers: [Number]) {
   prove code.is_valid(symbol_count)
   writer.make_room(numbers.size * (prefix_code.max_length + 30))
   for i, number in numbers {
+    invariant writer.room() >= (numbers.size - i) * (prefix_code.max_length + 30)
     invariant every data: List<u8> {
       if writer.begins(data) {
         head.begins(data)

@@ -160,6 +160,7 @@ spec fn last_length(before: [Member], first_length: Int) -> Int {
 
 pub fn Code.of(counts: [u32]) -> Code {
   require counts.size <= max_symbols
+  claim never panics
 
   // A decoder will accept it, and every symbol that occurs has a codeword.
   claim result.is_valid(max(counts.size, 1))
@@ -203,6 +204,8 @@ fn set_lengths(edit members: [Member], keys: [u64], counts: LengthCounts) {
   proved require every key in keys { owner(key) < members.size }
   proved require keys.all_distinct(key => owner(key))
   proved require every member in members { member.length == 0 }
+  proved require every count in counts { count >= 0 }
+  claim never panics
   claim every i, member in members { member.symbol == (old members)[i].symbol }
   claim every member in members { member.length <= members[owner(keys[0])].length }
   claim share(members, 0, max_length + 1) == share_from(counts, 0)
@@ -241,6 +244,8 @@ type LengthCounts = [Int; max_length + 1]
 fn length_counts(take weights: List<Int>) -> LengthCounts {
   proved require 2 <= weights.size <= max_symbols
     and every weight in weights { 0 <= weight < 1 << 32 }
+  claim never panics
+  claim every count in result { count >= 0 }
 
   // There's a codeword for each weight, and they leave no string of bits unused.
   claim result.sum() == (old weights).size and share_from(result, 0) == max_symbols
@@ -260,8 +265,11 @@ fn length_counts(take weights: List<Int>) -> LengthCounts {
   }
 
   proof leaves_fill_root(tree, parents, leaf_count)
+  proof uncut_leaves_fit(tree, parents, leaf_count)
   var counts = [0; max_length + 1], taken = 0
   for i, parent in parents[..leaf_count] {
+    invariant every count in counts { count >= 0 }
+    invariant taken - counts[max_length] == children_share(uncut(parents), tree[..i])
     invariant counts.sum() == i and share_from(counts, 0) == taken
     invariant taken == children_share(parents, tree[..i])
 
@@ -272,10 +280,18 @@ fn length_counts(take weights: List<Int>) -> LengthCounts {
 
   // Codewords that were cut short have no room. One at a time, they move in beside a shorter one.
   for moved in 0..taken - max_symbols {
+    invariant every count in counts { count >= 0 }
+    invariant moved == 0 or moved <= taken - max_symbols
+    invariant counts[max_length] >= taken - max_symbols - moved
     invariant counts.sum() == leaf_count and share_from(counts, 0) == taken - moved
 
     var length = max_length - 1
-    while counts[length] == 0 { length -= 1 }
+    while counts[length] == 0 {
+      invariant length >= 0 and every longer in length + 1..max_length { counts[longer] == 0 }
+
+      length -= 1
+    }
+
     counts[length] -= 1
     counts[length + 1] += 2
     counts[max_length] -= 1
@@ -319,6 +335,8 @@ inline fn grow_tree(take weights: List<Int>) -> List<Int> {
 }
 
 pub fn Code.put(self, edit writer: Writer) {
+  proved require @is_valid(max_symbols)
+  claim never panics
   claim writer.bit_count() >= old writer.bit_count()
   claim every data: List<u8> {
     if writer.begins(data) { (old writer).begins(data) }
@@ -395,6 +413,8 @@ pub fn Code.get(edit reader: Reader, symbol_count: Size) -> Code fails Corrupt {
 
 // Sets the codeword of each symbol that has one.
 pub fn Code.fill_codewords(self, edit codewords: [Codeword]) {
+  proved require @is_valid(codewords.size)
+  claim never panics
   claim if are_complete(@members) and are_rising(@members) {
     every i, member in @members {
       member.symbol < codewords.size and codewords[member.symbol].is_of(@members, i)

@@ -222,6 +222,7 @@ simd fn write_tokens(all: [u16], buckets: [Symbol]) -> (List<Symbol>, Writer) {
   var heads: List<Symbol> = List.filled(all.size, 0), places = Writer(), latest = u64(0)
   places.make_room(16 * all.size)
   for i, token in all {
+    invariant places.room() >= 16 * (all.size - i)
     invariant heads.size == all.size and heads[..i] == written_heads[..i]
     invariant latest == latest_of(buckets, all, i)
       and unlisted_before(buckets, latest) == firsts_before(written_heads, i)

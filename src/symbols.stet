@@ -380,6 +380,7 @@ simd fn write_lane(cells: [u16], codewords: [Codeword]) -> Writer {
   var writer = Writer(), at = 0
   writer.make_room(cells.size * prefix_code.max_length)
   while at + burst <= cells.size {
+    invariant writer.room() >= (count - at) * prefix_code.max_length
     invariant 0 <= at <= count and writer.bit_count() == bits_before(cells, codewords, at)
     invariant every data: List<u8> {
       if are_tidy and writer.begins(data) { has_codewords(data, cells, codewords, 0, at) }
@@ -407,6 +408,7 @@ simd fn write_lane(cells: [u16], codewords: [Codeword]) -> Writer {
   }
 
   for i in at..cells.size {
+    invariant writer.room() >= (count - i) * prefix_code.max_length
     invariant writer.bit_count() == bits_before(cells, codewords, i)
     invariant every data: List<u8> {
       if are_tidy and writer.begins(data) { has_codewords(data, cells, codewords, 0, i) }

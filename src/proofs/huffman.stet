@@ -106,3 +106,32 @@ proof fn forks_are_filled(tree: [Int], depths: [Int], from: Int, to: Int) {
 
   if from < to { forks_are_filled(tree, depths, from, to - 1) }
 }
+
+// These depths give no share to a codeword of the greatest length.
+spec fn uncut(depths: [Int]) -> [Int] {
+  depths.map(depth => if depth + 1 < max_length { depth } else { -1 })
+}
+
+// So the others never take more than there is.
+proof fn uncut_leaves_fit(tree: [Int], depths: List<Int>, leaf_count: Int) {
+  spec root = 2 * leaf_count - 1
+
+  require is_tree(tree, leaf_count), depths.size == tree.size, depths[root] == 0
+  require every k in leaf_count + 1..root { depths[k] == depths[tree[k]] + 1 and depths[k] > 0 }
+
+  claim children_share(uncut(depths), tree[..leaf_count]) <= max_symbols
+
+  uncut_forks_fit(tree, depths, leaf_count + 1, root)
+}
+
+proof fn uncut_forks_fit(tree: [Int], depths: [Int], from: Int, to: Int) {
+  require 0 <= from <= to <= tree.size, depths.size == tree.size
+  require every k in from..to {
+    0 <= tree[k] < depths.size and depths[k] == depths[tree[k]] + 1 and depths[k] > 0
+  }
+
+  decreases to - from
+  claim children_share(uncut(depths), tree[from..to]) >= pairs_share(uncut(depths), from, to)
+
+  if from < to { uncut_forks_fit(tree, depths, from, to - 1) }
+}
