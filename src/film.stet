@@ -31,6 +31,8 @@ pub type Prepared {
   claim gives_back(@timeline, @words, @file.contents)
 
 pub fn prepare(file: File) -> Prepared {
+  // Any bytes can be prepared.
+  claim never panics
   claim result.file == file
 
   (timeline, coded) = take_apart(file.contents)
@@ -48,6 +50,8 @@ pub fn prepare(file: File) -> Prepared {
 }
 
 fn take_apart(contents: [u8]) -> (Timeline, List<u8>) {
+  claim never panics
+
   // The check in `prepare` always passes. It stays there in case the machine or the compiler slips.
   claim if gives_back(result.0, result.1, contents) returns is_same { is_same }
 

@@ -35,6 +35,13 @@ pub spec fn with_phrases(words: [Meaning], phrases: [Phrase]) -> [Meaning] {
   before + [meaning_of(before, last.first).then(meaning_of(before, last.second))]
 }
 
+// Each phrase is made of two that have lower numbers.
+pub spec fn are_built_up(phrases: [Phrase], word_count: Int) -> Bool {
+  every i, phrase in phrases {
+    phrase.first < word_count + i and phrase.second < word_count + i
+  }
+}
+
 // A decoder will accept these phrases.
 pub spec fn are_sound(words: [Meaning], phrases: [Phrase]) -> Bool {
   opaque
@@ -73,6 +80,13 @@ pub spec fn are_counts_of(counts: [u32], all: [u16]) -> Bool {
 pub fn join(edit text: Tokenized) -> (List<Phrase>, List<u32>) {
   proved require seen_after(0, text.tokens) == text.words.size
   proved require every word in text.words { word.size() <= tokens.max_word_size }
+  proved require text.tokens.size <= tokens.max_text_size and text.words.size <= 1 << 15
+  claim never panics
+  claim result.0.size <= max_phrases and are_built_up(result.0, text.words.size)
+  claim every word in 0..text.words.size {
+    result.1[word] > 0 or is_listed(result.0, text.words.size, word)
+  }
+
   spec words = old text.meanings()
   claim text.words == old text.words
     and text.padded == old text.padded
@@ -97,7 +111,7 @@ pub fn join(edit text: Tokenized) -> (List<Phrase>, List<u32>) {
 
     hasher = Hasher(text.tokens.size, round)
     found = find_pairs(text.tokens, counts, sizes, hasher, max_phrases - phrases.size)
-    if found.sum(pair => pair.saving) <= least_saving * text.tokens.size { break }
+    if total_saving(found) <= least_saving * text.tokens.size { break }
     spec (earlier, unjoined) = (phrases, text.tokens)
     replace_pairs(edit text.tokens, found, counts.size, hasher)
     for i, pair in found {
@@ -119,19 +133,31 @@ pub fn join(edit text: Tokenized) -> (List<Phrase>, List<u32>) {
   spec unblanked = phrases
   blank_unused(edit phrases, counts)
   proof stand_for_text(words, unblanked, phrases, sizes, counts, text.tokens)
+  prove every word in 0..words.size {
+    counts[word] > 0 or is_listed(phrases, words.size, word)
+  } by {
+    have_all_come(phrases, words.size, text.tokens, word)
+  }
+
   (phrases, counts)
 }
 
 // Most texts with spaces have no phrases that are worth the time, and a quarter of one shows that.
 fn looks_promising(all: [u16], sizes: [u16]) -> Bool {
+  proved require all.size <= tokens.max_text_size and every token in all { token < sizes.size }
+  proved require every size in sizes { size <= max_phrase_size }
+  claim never panics
+
   if all.size < 4096 { return true }
   sample = all[all.size * 3 / 8..][..all.size / 4]
   found =
     find_pairs(sample, count_each(sample, sizes.size), sizes, Hasher(sample.size, 0), max_phrases)
-  2 * found.sum(pair => pair.saving) > least_saving * sample.size
+  2 * total_saving(found) > least_saving * sample.size
 }
 
 fn count_each(all: [u16], size: Size) -> List<u32> {
+  proved require all.size <= tokens.max_text_size and every token in all { token < size }
+  claim never panics
   claim result.size == size and are_counts_of(result, all)
 
   var counts = List.filled(size, u32(0))
@@ -162,6 +188,21 @@ inline fn pair_of(first: u16, second: u16) -> u32 { u32(first) | (u32(second) <<
 
 data Pair { phrase: Phrase, saving: Int }
 
+fn total_saving(pairs: [Pair]) -> Int {
+  proved require pairs.size <= max_phrases and every pair in pairs { 0 < pair.saving < 1 << 32 }
+  claim 0 <= result <= pairs.size << 32
+  claim never panics
+
+  var total = 0
+  for i, pair in pairs {
+    invariant 0 <= total <= i << 32
+
+    total += pair.saving
+  }
+
+  total
+}
+
 simd fn find_pairs(
   all: [u16],
   counts: [u32],
@@ -169,11 +210,24 @@ simd fn find_pairs(
   hasher: Hasher,
   most: Size,
 ) -> List<Pair> {
+  proved require all.size <= tokens.max_text_size and every token in all { token < counts.size }
+  proved require counts.size == sizes.size and every size in sizes { size <= max_phrase_size }
+  claim never panics
+  claim all.size >= 2 or result.is_empty()
+  claim every pair in result { 0 < pair.saving < 1 << 32 }
   claim result.size <= most and every pair in result { pair.phrase.fits(sizes) }
 
   var tallies = List.filled(1 << hasher.slot_bits, u16(0))
   var common = List.filled(all.size / least_count + 1, u32(0)), common_count = 0
   for i in 1..all.size {
+    invariant common.size == all.size / least_count + 1 and tallies.size == 1 << hasher.slot_bits
+    invariant common_count == tallies.count(tally => tally >= least_count)
+      and tallies.sum() <= max(i - 1, 0)
+    invariant every pair in common[..common_count] {
+      u16.wrap(pair) < counts.size and pair >> 16 < counts.size
+    }
+
+    proof are_few(tallies)
     pair = pair_of(all[i - 1], all[i])
     edit tally = tallies[hasher.slot(pair)]
     tally = tally.saturating_add(1)
@@ -181,8 +235,11 @@ simd fn find_pairs(
     common_count += Int(tally == least_count)
   }
 
+  proof are_few(tallies)
   var pairs = List<Pair>()
   for pair in common[..common_count] {
+    invariant (common_count > 0 or pairs.is_empty())
+      and every each in pairs { 0 < each.saving < 1 << 32 }
     invariant pairs.size <= most and every each in pairs { each.phrase.fits(sizes) }
 
     (first, second) = (u16.wrap(pair), u16(pair >> 16))
@@ -210,12 +267,17 @@ inline fn log2(number: Int) -> Int {
 // Where two pairs overlap, the one that saves more is joined.
 simd fn replace_pairs(edit all: List<u16>, pairs: [Pair], first_number: Size, hasher: Hasher) {
   proved require every token in all { token < first_number }
+  proved require all.size >= 2
+    and first_number + pairs.size < 1 << 16
+    and every pair in pairs { 0 < pair.saving < 1 << 32 }
+  claim never panics
   claim all.size <= old all.size and split_again(all, pairs, first_number) == old all
   claim every token in all { token < first_number + pairs.size }
 
   // A slot holds a position in `known`, whose first item matches nothing.
   var slots = List.filled(1 << hasher.slot_bits, u16(0)), known: List<(u32, u32)> = [(0, 0)]
   for i, pair in pairs {
+    invariant slots.size == 1 << hasher.slot_bits and every slot in slots { slot < known.size }
     invariant known.size == i + 1
       and every entry in known { is_choice(entry.1, entry.0, pairs, first_number) }
 
@@ -264,6 +326,7 @@ simd fn replace_pairs(edit all: List<u16>, pairs: [Pair], first_number: Size, ha
 // A phrase that lost all of its places to others still has a number, but it needn't cost much.
 fn blank_unused(edit phrases: [Phrase], counts: [u32]) {
   proved require phrases.size <= counts.size and are_built_up(phrases, counts.size - phrases.size)
+  claim never panics
   claim any is_used: List<Bool> { is_blanked(old phrases, phrases, is_used, counts, 0) }
 
   word_count = counts.size - phrases.size
@@ -303,6 +366,8 @@ spec fn as_token(number: Int) -> u16 {
 }
 
 pub fn put(edit writer: Writer, phrases: [Phrase]) {
+  proved require phrases.size <= max_phrases
+  claim never panics
   claim every data: List<u8> {
     if writer.begins(data) {
       (old writer).begins(data)

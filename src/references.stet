@@ -11,7 +11,7 @@ part proofs/shelves
 import cursor/bits as stream { number_at, word_matches }
 import sorted/numbers as sorting
 import ./bits { Corrupt, Reader, Writer, section_at }
-import ./phrases { Phrase, are_counts_of, is_listed, turn_after }
+import ./phrases { Phrase, are_built_up, are_counts_of, is_listed, turn_after }
 import ./spelling { Piece, Spelled, with_space }
 import ./symbols { Symbol, symbols_at }
 import ./tokens { Meaning, Tokenized, Word, text_of }
@@ -66,9 +66,16 @@ pub spec fn tokens_end(data: [u8], at: Int, count: Int, all: [u16]) -> Int? {
 
 // `counts` has how many tokens each word and phrase has.
 pub fn put(edit writer: Writer, text: Tokenized, phrases: [Phrase], counts: [u32]) {
-  proved require counts.size == text.words.size + phrases.size and counts.size <= max_numbers
+  proved require counts.size == text.words.size + phrases.size and counts.size < max_numbers
   proved require are_counts_of(counts, text.tokens)
     and turn_after(phrases, text.words.size, text.tokens) is not none
+  proved require text.tokens.size <= tokens.max_text_size
+    and every word in text.words { tokens.lies_within(word, text.padded) }
+  proved require are_built_up(phrases, text.words.size) and every word in 0..text.words.size {
+    counts[word] > 0 or is_listed(phrases, text.words.size, word)
+  }
+
+  claim never panics
   claim every data: List<u8> {
     if writer.begins(data) {
       (old writer).begins(data)
@@ -91,7 +98,12 @@ pub fn put(edit writer: Writer, text: Tokenized, phrases: [Phrase], counts: [u32
 
   choose_buckets(edit buckets, counts, number => {
     var last = number
-    while last >= text.words.size { last = phrases[last - text.words.size].second }
+    while last >= text.words.size {
+      invariant last < counts.size
+
+      last = phrases[last - text.words.size].second
+    }
+
     kind_of(text, text.words[last])
   })
 
@@ -122,6 +134,7 @@ inline fn choose_buckets(edit buckets: [Symbol], counts: [u32], kind: fn(Size) -
   proved require buckets.size == counts.size
     and are_buckets(buckets)
     and every bucket in buckets { bucket < 2 * listed }
+  proved require every word, count in counts { count > 0 or buckets[word] >= listed }
   claim are_buckets(buckets)
     and every word, bucket in buckets { (bucket < listed) == ((old buckets)[word] < listed) }
   claim every word, bucket in buckets {
@@ -131,6 +144,7 @@ inline fn choose_buckets(edit buckets: [Symbol], counts: [u32], kind: fn(Size) -
   // A key sorts by rarity, and holds the word too. Beyond 16 bits, all counts are alike.
   var keys = List.filled(counts.size + 1, u32(0)), needed = 0
   for word, count in counts {
+    invariant every key in keys[..needed] { key & 0xffff < buckets.size }
     invariant 0 <= needed <= word and keys.size == counts.size + 1
     invariant every earlier in 0..word {
       counts[earlier] <= Int(buckets[earlier] < listed) or has_key(keys[..needed], earlier)
@@ -144,6 +158,7 @@ inline fn choose_buckets(edit buckets: [Symbol], counts: [u32], kind: fn(Size) -
   keys.truncate(needed)
   sorting.sort_u32s(edit keys)
   prove every word, count in counts { count <= Int(buckets[word] < listed) or has_key(keys, word) }
+  prove every key in keys { key & 0xffff < buckets.size }
   var ranks = [0; Kind.all.size]
   for i, key in keys {
     invariant every rank in ranks { 0 <= rank <= i }
@@ -190,6 +205,7 @@ fn widths_of(buckets: [Symbol]) -> [u8; 128] {
 
 fn references_to(buckets: [Symbol]) -> List<Reference> {
   proved require are_buckets(buckets)
+  claim never panics
   claim result.size == buckets.size
     and every number, reference in result { reference.is_in(buckets, number) }
 
@@ -211,6 +227,9 @@ fn references_to(buckets: [Symbol]) -> List<Reference> {
 // Returns each token's symbol, and the places of those that have one.
 simd fn write_tokens(all: [u16], buckets: [Symbol]) -> (List<Symbol>, Writer) {
   proved require are_buckets(buckets) and are_in_turn(buckets, all)
+  proved require all.size <= tokens.max_text_size
+  claim never panics
+  claim result.1.bit_count() <= 16 * all.size
   claim result.0.size == all.size
     and result.1.bit_count() == places_size(buckets, result.0, all.size)
   claim every data: List<u8> {
@@ -222,6 +241,7 @@ simd fn write_tokens(all: [u16], buckets: [Symbol]) -> (List<Symbol>, Writer) {
   var heads: List<Symbol> = List.filled(all.size, 0), places = Writer(), latest = u64(0)
   places.make_room(16 * all.size)
   for i, token in all {
+    invariant places.bit_count() <= 16 * i
     invariant places.room() >= 16 * (all.size - i)
     invariant heads.size == all.size and heads[..i] == written_heads[..i]
     invariant latest == latest_of(buckets, all, i)

@@ -35,6 +35,9 @@ pub spec fn words_at(data: [u8], at: Int, most: Int) -> ([Meaning], Int)? {
 }
 
 pub fn put(edit writer: Writer, text: Tokenized) {
+  proved require tokens.letter_count(text.words) <= max_letters
+    and every word in text.words { tokens.lies_within(word, text.padded) }
+  claim never panics
   claim every data: List<u8>, most: Int {
     if writer.begins(data) and text.words.sum(word => word.size() + 1) <= most {
       words_at(data, old writer.bit_count(), most) == (text.meanings(), writer.bit_count())
@@ -54,8 +57,15 @@ pub fn put(edit writer: Writer, text: Tokenized) {
 
 // Returns the page that a third or more of the words begin in, going by a sample.
 fn main_page(text: Tokenized) -> Page? {
+  proved require every word in text.words { tokens.lies_within(word, text.padded) }
+  claim never panics
+
   var counts = [u8(0); 256], best: Page = 0, sampled = 0
-  for i in 0..text.words.size by text.words.size / 64 + 1 {
+  step = text.words.size / 64 + 1
+  for i in 0..text.words.size by step {
+    invariant i == sampled * step and every count in counts { count <= sampled }
+
+    prove sampled < 64
     (lead, second) = (text.padded[text.words[i].start()], text.padded[text.words[i].start() + 1])
     sampled += 1
     page = match lead {
@@ -72,17 +82,22 @@ fn main_page(text: Tokenized) -> Page? {
 }
 
 simd fn letters_of(text: Tokenized, page: Page?) -> List<Symbol> {
+  proved require tokens.letter_count(text.words) <= max_letters
+    and every word in text.words { tokens.lies_within(word, text.padded) }
+  claim never panics
   claim spelled(result, page else 0).words == text.meanings() and are_short(text.meanings())
   claim result.size <= text.words.sum(word => word.size() + 1)
 
   most = text.words.sum(word => word.size() + 1)
   var letters: List<Symbol> = List.filled(most + max_word_size + 1, 0), at = 0
   for i, word in text.words {
+    invariant letters.size == most + max_word_size + 1
     invariant 0 <= at <= letters.size and at <= text.words[..i].sum(each => each.size() + 1)
     invariant spelled(letters[..at], page else 0)
       == Spelling { words: text.meanings()[..i], rest: [] }
     invariant are_short(text.meanings()[..i])
 
+    prove tokens.letter_count(text.words[..i + 1]) <= most
     spec before = letters[..at]
     bytes = text.padded[word.start()..word.start() + max_word_size]
     size = word_letters(bytes, word.size(), page, edit letters[at..at + max_word_size + 1])

@@ -62,6 +62,7 @@ pub spec fn make_up(cues: [Cue], words: [u8], file: [u8]) -> Bool {
 }
 
 pub simd fn separate(file: [u8]) -> Subtitles {
+  claim never panics
   claim make_up(result.cues, result.words, file)
 
   has_escapes = file.has(escape)
@@ -69,6 +70,8 @@ pub simd fn separate(file: [u8]) -> Subtitles {
   var cues = List<Cue>(), copied = 0, searched = 0, number: CueNumber = 0
   cues.reserve(file.size / 64)
   while find_from(file, searched, '>') is some(tip) {
+    invariant searched <= file.size and words.size == file.size * (1 + Int(has_escapes)) + window
+    invariant at <= copied * (1 + Int(has_escapes))
     invariant 0 <= at <= words.size and 0 <= copied <= file.size and searched >= 0
     invariant joined(cues, words[..at]) == Joined { file: file[..copied], done: cues.size, number }
     invariant copied == 0 or (searched > 0 and is_in_times(file, searched, copied))
@@ -165,6 +168,9 @@ inline fn put_plain(
   edit target: [u8],
   at: Size,
 ) -> Size {
+  proved require from <= to <= source.size
+    and at + (to - from) * (1 + Int(has_escapes)) + window <= target.size
+  claim result <= at + (to - from) * (1 + Int(has_escapes))
   claim has_escapes or result == at + to - from
   claim if from <= to and at <= target.size and (has_escapes or not source[from..to].has(escape)) {
     result <= target.size and target[..result] == (old target)[..at] + escaped(source[from..to])
@@ -182,10 +188,14 @@ inline fn put_plain(
 
 // Returns how many bytes it wrote.
 fn put_escaped(plain: [u8], edit words: [u8]) -> Size {
+  proved require words.size >= 2 * plain.size + 2
+  claim never panics
+  claim result <= 2 * plain.size
   claim result <= words.size and words[..result] == escaped(plain)
 
   var at = 0
   for i, byte in plain {
+    invariant at <= 2 * i
     invariant 0 <= at <= words.size and words[..at] == escaped(plain[..i])
 
     words.store_le16(at, u16(byte) | (u16(literal_escape) << 8))
@@ -234,6 +244,8 @@ fn any_numbering(
   line: Size,
   number: CueNumber,
 ) -> (Numbering, Size, CueNumber) {
+  proved require copied <= line <= file.size
+  claim never panics
   claim is_numbered(file[..line], copied, number, result.0, result.1, result.2)
 
   (numbering, size) = find_numbering(file[copied..line], number + 1)
@@ -338,6 +350,7 @@ fn last_line_number(above: [u8]) -> CueNumber? {
 // Reads "START --> END" at the beginning of a line, given the arrow's tip. Anything may follow.
 // Also returns where the line begins.
 inline fn times_around(file: [u8], tip: Size) -> (Size, Timestamp, Timestamp)? {
+  proved require tip < file.size
   claim if result is some((line, start, end)) { are_times_at(file, line, tip, start, end) }
 
   // Nearly every line has two digits for both of its hours.
@@ -356,6 +369,8 @@ inline fn times_around(file: [u8], tip: Size) -> (Size, Timestamp, Timestamp)? {
 }
 
 fn any_times_around(file: [u8], tip: Size) -> (Size, Timestamp, Timestamp)? {
+  proved require tip < file.size
+  claim never panics
   claim if result is some((line, start, end)) { are_times_at(file, line, tip, start, end) }
 
   if tip < 3 or file.le32(tip - 3) != u32.wrap(arrow_bytes) or file.get(tip + 1) != ' ' {

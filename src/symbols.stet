@@ -13,6 +13,8 @@ import ./prefix_code { Code, Codeword, code_at, member_at }
 pub const alphabet_size = 514
 pub type Symbol = u16 where it < alphabet_size
 
+pub const max_size = 1 << 30
+
 const max_contexts = 64
 type Context = Int where 0 <= it < max_contexts
 
@@ -38,6 +40,7 @@ pub spec fn symbols_at(data: [u8], at: Int) -> ([Int], Int)? {
 // Symbols that `key` gives the same number share a context. It's told how common each one is, or
 // less than that if there would be too many contexts.
 pub inline fn put(edit writer: Writer, symbols: [Symbol], key: fn(Symbol, Size) -> Int) {
+  proved require symbols.size <= max_size
   claim every data: List<u8> {
     if writer.begins(data) {
       (old writer).begins(data)
@@ -51,10 +54,13 @@ pub inline fn put(edit writer: Writer, symbols: [Symbol], key: fn(Symbol, Size) 
   counts = count_each(symbols)
   var members = List<Member>(), keys = List<Int>()
   for halvings in 0..8 {
+    invariant are_opened_in_turn(members)
     invariant halvings == 0 or are_members_of(members, symbols)
 
     (members, keys) = ([], [])
     for i, count in counts {
+      invariant are_opened_in_turn(members)
+        and keys.size <= min(max_contexts, last_opened(members) + 1)
       invariant are_rising(members)
         and members.size <= i
         and every member in members { member.symbol < i }
@@ -118,11 +124,14 @@ inline fn get_sections(edit reader: Reader, table: Table, edit symbols: [Symbol]
 }
 
 fn count_each(symbols: [Symbol]) -> [u32; alphabet_size] {
+  proved require symbols.size <= max_size
+  claim never panics
   claim every symbol in symbols { result[symbol] > 0 }
 
   // With two tallies, a common symbol waits less for its last count to be stored.
   var even = [u32(0); alphabet_size], odd = [u32(0); alphabet_size]
   for i in 0..symbols.size / 2 {
+    invariant every k in 0..alphabet_size { even[k] <= i and odd[k] <= i }
     invariant every k in 0..2 * i { even[symbols[k]] + odd[symbols[k]] > 0 }
 
     even[symbols[2 * i]] += 1
@@ -131,6 +140,7 @@ fn count_each(symbols: [Symbol]) -> [u32; alphabet_size] {
 
   if symbols.size % 2 == 1 { even[symbols[symbols.size - 1]] += 1 }
   for i in 0..alphabet_size {
+    invariant every k in i..alphabet_size { even[k] <= max_size and odd[k] <= max_size }
     invariant every symbol in symbols { even[symbol] > 0 or (symbol >= i and odd[symbol] > 0) }
 
     even[i] += odd[i]
@@ -142,6 +152,8 @@ fn count_each(symbols: [Symbol]) -> [u32; alphabet_size] {
 // A context is written as how many were opened after it, so 0 opens a new one.
 fn put_members(edit writer: Writer, members: [Member]) {
   proved require members.size <= alphabet_size
+  proved require members.size > 0 and are_rising(members) and are_opened_in_turn(members)
+  claim never panics
   claim every data: List<u8> {
     if writer.begins(data) {
       (old writer).begins(data)
@@ -213,6 +225,8 @@ fn context_count(members: [Member]) -> Size {
 // The codes are a table with a row for each context, and a column for each member.
 simd fn put_lanes(edit writer: Writer, symbols: [Symbol], members: [Member]) {
   proved require symbols.size > 0 and are_members_of(members, symbols)
+  proved require symbols.size <= max_size
+  claim never panics
   claim every data: List<u8> {
     if writer.begins(data) {
       (old writer).begins(data)
@@ -288,6 +302,9 @@ inline fn cells_of(
   contexts: Size,
 ) -> (List<u16>, List<u32>) {
   proved require are_members_of(members, symbols) and (lanes == 1 or lanes == lane_count)
+  proved require symbols.size <= max_size
+    and contexts <= max_contexts
+    and every member in members { member.context < contexts }
   claim result.0.size == symbols.size and result.1.size == contexts * members.size
   claim every lane in 0..lanes {
     (from, to) = (lane_start(symbols.size, lane, lanes), lane_start(symbols.size, lane + 1, lanes))
@@ -312,9 +329,11 @@ inline fn cells_of(
       and rows[symbol] == context_of(members, symbol) * members.size
   }
 
+  proof cells_fit(members, symbols, contexts)
   var cells = List.filled(symbols.size, u16(0))
   var counts = List.filled(contexts * members.size, u32(0))
   for lane in 0..lanes {
+    invariant every count in counts { count <= lane_start(symbols.size, lane, lanes) }
     invariant cells.size == symbols.size and counts.size == contexts * members.size
     invariant every done in 0..lane {
       (from, to) =
@@ -342,12 +361,20 @@ inline fn count_cells(
   edit counts: [u32],
 ) {
   require cells.size == symbols.size
+  proved require symbols.size <= max_size
+    and counts.size <= 1 << 16
+    and every count in counts { count <= max_size }
+  proved require every symbol in symbols {
+    columns[symbol] < counts.size
+      and every other in symbols { rows[other] + columns[symbol] < counts.size }
+  }
+
   claim every i, symbol in symbols {
     cells[i] == columns[symbol] + if i == 0 { 0 } else { rows[symbols[i - 1]] }
   }
 
   claim every cell in cells { cell < counts.size and counts[cell] > 0 }
-  claim every cell, count in counts { count >= (old counts)[cell] }
+  claim every cell, count in counts { 0 <= count - (old counts)[cell] <= symbols.size }
 
   var row = u16(0)
   for i, symbol in symbols {
@@ -357,7 +384,7 @@ inline fn count_cells(
     }
 
     invariant every k in 0..i { cells[k] < counts.size and counts[cells[k]] > 0 }
-    invariant every k, count in counts { count >= (old counts)[k] }
+    invariant every k, count in counts { 0 <= count - (old counts)[k] <= i }
 
     cell = row + columns[symbol]
     cells[i] = cell
@@ -367,6 +394,9 @@ inline fn count_cells(
 }
 
 simd fn write_lane(cells: [u16], codewords: [Codeword]) -> Writer {
+  proved require cells.size <= max_size and every cell in cells { cell < codewords.size }
+  claim never panics
+  claim result.bit_count() <= cells.size * prefix_code.max_length
   spec count = cells.size
   spec are_tidy = every cell in cells {
     codeword_of(codewords, cell).bits >> codeword_of(codewords, cell).length == 0

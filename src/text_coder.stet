@@ -60,6 +60,7 @@ spec fn is_block_at(data: [u8], at: Int, end: Int, block: [u8]) -> Bool {
 }
 
 pub fn encode(words: [u8]) -> List<u8> {
+  claim never panics
   claim spells(result, words)
 
   // No text grows by more than a byte.
@@ -103,12 +104,13 @@ pub fn decode(coded: [u8]) -> List<u8> fails Corrupt {
 
 // Each block has a vocabulary of its own. Nearly every track is just one.
 fn encode_blocks(words: [u8]) -> List<u8> {
+  claim never panics
   claim number_at(result, 0, 8) == in_blocks and are_blocks_at(result, 8, words)
 
   var writer = Writer(), rest = words, limit = max_text_size
   writer.put(in_blocks, 8)
   loop {
-    invariant limit > 0
+    invariant 0 < limit <= max_text_size
     invariant every data: List<u8> {
       if writer.begins(data) and are_blocks_at(data, writer.bit_count(), rest) {
         number_at(data, 0, 8) == in_blocks and are_blocks_at(data, 8, words)
@@ -129,6 +131,8 @@ fn encode_blocks(words: [u8]) -> List<u8> {
 
 // Writes nothing and returns false if it has too many different words.
 fn put_block(edit writer: Writer, block: [u8]) -> Bool {
+  require block.size <= max_text_size
+  claim never panics
   claim result or identical(writer, old writer)
   claim every data: List<u8> {
     if result and writer.begins(data) {

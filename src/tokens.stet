@@ -102,6 +102,11 @@ pub spec fn seen_after(seen: Int, tokens: [u16]) -> Int? {
   if last > before { none } else { before + Int(last == before) }
 }
 
+// Any word can be loaded whole, as if it were of the greatest size.
+pub spec fn lies_within(word: Word, padded: [u8]) -> Bool {
+  word.size() <= max_word_size and word.start() + max_word_size <= padded.size
+}
+
 pub spec fn letter_count(words: [Word]) -> Int { words.sum(word => word.size() + 1) }
 
 // Each window of 64 bytes decides for the 56 in its middle. The text has zeros around it, so that
@@ -114,13 +119,14 @@ const max_starts = windows_at_once * stride + 64
 // Returns none if there are too many different words.
 pub fn cut(text: [u8]) -> Tokenized? {
   require text.size <= max_text_size
+  claim never panics
   claim if result is some(all) {
     text_of(all.meanings(), all.tokens).bytes == text
       and seen_after(0, all.tokens) == all.words.size
   }
 
   claim if result is some(all) {
-    every word in all.words { word.size() <= max_word_size }
+    every word in all.words { lies_within(word, all.padded) }
   }
 
   // It's within the limits that a decoder sets.
@@ -141,6 +147,7 @@ pub fn cut(text: [u8]) -> Tokenized? {
   var at = 0
   prove is_padded(padded) and padded[margin..margin + text.size] == text
   while at < text.size {
+    invariant index.has_room(min(text.size + 2, max_starts))
     invariant index.is_of(padded, tokens) and index.count - 1 <= max_words
     invariant reaches(padded, index.added, starts[0])
       and (at < text.size or starts[0] == margin + text.size)
@@ -155,6 +162,7 @@ pub fn cut(text: [u8]) -> Tokenized? {
     }
 
     prove are_tokens(padded, starts[..count])
+    proof are_few(padded, starts[..count])
     index.add_all(padded, starts[..count], edit tokens)
     if index.count - 1 > max_words { return none }
 
@@ -200,11 +208,17 @@ inline fn is_unspaced_script(lead: u8, second: u8) -> Bool {
 simd fn find_starts(padded: [u8], from: Size, to: Size, edit starts: [u32]) -> Size {
   proved require from < to <= padded.size - margin - 64 and starts.size > 0
   proved require are_starts(padded, starts[..1], margin + max(from, 1))
+  proved require is_padded(padded)
+    and starts.size == max_starts
+    and to - from <= windows_at_once * stride
+  claim never panics
+  claim result <= 1 + to - from
   claim 1 <= result <= starts.size and starts[0] == (old starts)[0]
   claim are_starts(padded, starts[..result], margin + to)
 
   var count = 1, at = from
   while at < to {
+    invariant count <= 1 + min(at, to) - from
     invariant at >= from and 1 <= count <= starts.size and starts[0] == (old starts)[0]
     invariant are_starts(padded, starts[..count], margin + min(max(at, 1), to))
 
@@ -215,6 +229,7 @@ simd fn find_starts(padded: [u8], from: Size, to: Size, edit starts: [u32]) -> S
       has_bit(mask, k) == (margin + Int(at == 0) <= k < limit and is_start(padded, at + k))
     }
 
+    prove mask.count_ones() <= limit - margin by { has_few_bits(mask, limit) }
     spec earlier = starts[..count]
     count = store_starts(mask, at, edit starts, count)
     proof adds_starts(padded, earlier, starts[..count], mask, at, margin + Int(at == 0), limit)
@@ -228,6 +243,7 @@ simd fn find_starts(padded: [u8], from: Size, to: Size, edit starts: [u32]) -> S
 // how many there then are.
 inline fn store_starts(mask: u64, at: Size, edit starts: [u32], done: Size) -> Size {
   proved require done <= starts.size
+  proved require done + mask.count_ones() + 12 <= starts.size and at <= 1 << 21
   claim result == done + mask.count_ones()
     and result <= starts.size
     and starts[..done] == (old starts)[..done]
@@ -304,6 +320,8 @@ data Hashed { word: Word, hash: u16 }
 const max_probes = 16
 
 fn Index.new(text_size: Size) -> Index {
+  claim result.has_room(min(text_size + 2, max_starts))
+  claim never panics
   claim result.count == 1
     and result.words.size == 1
     and result.added.is_empty()
@@ -326,11 +344,19 @@ simd fn Index.add_all(edit self, padded: [u8], starts: [u32], edit tokens: List<
     and are_tokens(padded, starts)
     and @is_of(padded, tokens)
     and reaches(padded, @added, starts[0])
+  proved require @has_room(starts.size) and starts.size <= max_starts
+  claim never panics
+  claim @slots.size == old @slots.size
+    and @hashed.size == old @hashed.size
+    and @words[0] == (old @words)[0]
   claim @count - 1 > max_words
     or (@is_of(padded, tokens) and reaches(padded, @added, starts[starts.size - 1]))
 
   var first = 0
   while first + 1 < starts.size and @count - 1 <= max_words {
+    invariant @slots.size == old @slots.size
+      and @hashed.size == old @hashed.size
+      and @words[0] == (old @words)[0]
     invariant 0 <= first < starts.size and @is_of(padded, tokens)
     invariant @count - 1 > max_words or reaches(padded, @added, starts[first])
 
@@ -351,6 +377,11 @@ simd fn Index.add_all(edit self, padded: [u8], starts: [u32], edit tokens: List<
 inline fn Index.add_short(edit self, padded: [u8], count: Size, edit tokens: List<u16>) {
   proved require @is_of(padded, tokens) and count <= @hashed.size
   proved require every each in @hashed[..count] { is_whole(padded, each.word) }
+  proved require @has_room(0) and @count + count <= max_count and is_padded(padded)
+  claim @slots.size == old @slots.size
+    and @hashed.size == old @hashed.size
+    and @words[0] == (old @words)[0]
+  claim @count <= old @count + count
   claim @is_of(padded, tokens)
     and @added == old @added + (old @hashed)[..count].map(each => each.word)
 
@@ -372,6 +403,8 @@ inline fn size_of(padded: [u8], start: u32, next: u32) -> Int {
 // Stops at a token that's too long for one word. Returns how many it hashed.
 simd fn hash_short(padded: [u8], starts: [u32], edit hashed: [Hashed]) -> Size {
   require 0 < starts.size <= hashed.size
+  proved require is_padded(padded) and every start in starts { is_start(padded, start) }
+  claim never panics
   claim result < starts.size
     and every i in 0..result { is_word_of(padded, hashed[i].word, starts[i], starts[i + 1]) }
 
@@ -401,6 +434,9 @@ simd fn add_hashed(
   require tokens.size == hashed.size, slots.size > 0
   proved require is_table(padded, slots, words, count)
     and every each in hashed { is_whole(padded, each.word) }
+  proved require count + hashed.size <= min(words.size, max_count) and lies_within(words[0], padded)
+  claim never panics
+  claim result <= count + hashed.size
   claim result >= count
     and is_table(padded, slots, words, result)
     and words[..count] == (old words)[..count]
@@ -414,6 +450,7 @@ simd fn add_hashed(
 
   var word_count: Int = count
   for i, token in hashed {
+    invariant word_count <= count + i
     invariant word_count >= count
       and is_table(padded, slots, words, word_count)
       and words[..count] == (old words)[..count]
@@ -436,6 +473,11 @@ simd fn add_hashed(
 
 // A long run of letters is spaced at its ends, and glued together between them.
 fn Index.add_long(edit self, padded: [u8], start: Size, size: Size, edit tokens: List<u16>) {
+  proved require @has_room(0) and @count < max_count
+  claim never panics
+  claim @slots.size == old @slots.size
+    and @hashed.size == old @hashed.size
+    and @words[0] == (old @words)[0]
   spec is_spaced_run = is_spaced_byte(padded, start)
   proved require is_run(padded, start, size)
     and @is_of(padded, tokens)
@@ -453,6 +495,9 @@ fn Index.add_long(edit self, padded: [u8], start: Size, size: Size, edit tokens:
   @add(padded, Word(start, max_word_size, not is_spaced), edit tokens)
   var at = start + max_word_size
   while start + size - at > max_word_size {
+    invariant @slots.size == old @slots.size
+      and @hashed.size == old @hashed.size
+      and @words[0] == (old @words)[0]
     invariant start < at < start + size and @is_of(padded, tokens)
     invariant is_inside_run(padded, @added, at)
 
@@ -471,6 +516,12 @@ fn Index.add_long(edit self, padded: [u8], start: Size, size: Size, edit tokens:
 
 fn Index.add(edit self, padded: [u8], word: Word, edit tokens: List<u16>) {
   proved require @is_of(padded, tokens) and is_whole(padded, word)
+  proved require @has_room(0) and @count < max_count and is_padded(padded)
+  claim never panics
+  claim @slots.size == old @slots.size
+    and @hashed.size == old @hashed.size
+    and @words[0] == (old @words)[0]
+  claim @count <= old @count + 1
   claim @is_of(padded, tokens) and @added == old @added + [word]
 
   @words.grow_to(@count + 1, word)
@@ -498,6 +549,7 @@ inline fn find_or_add(
   count: Int,
 ) -> Int {
   proved require is_table(padded, slots, words, count) and is_whole(padded, word)
+  proved require slots.size > 0 and count < min(words.size, max_count)
   claim 1 <= result <= count
     and count < words.size
     and words[..count] == (old words)[..count]

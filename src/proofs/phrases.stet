@@ -2,13 +2,6 @@
 
 part of phrases
 
-// Each phrase is made of two that have lower numbers.
-spec fn are_built_up(phrases: [Phrase], word_count: Int) -> Bool {
-  every i, phrase in phrases {
-    phrase.first < word_count + i and phrase.second < word_count + i
-  }
-}
-
 spec fn words_of(phrases: [Phrase], word_count: Int, token: u16) -> [u16] {
   decreases token
 
@@ -292,6 +285,7 @@ proof fn stand_for_text(
 
   claim are_sound(words, after) and turn_after(after, words.size, all) is not none
   claim text_of(with_phrases(words, after), all) == text_of(words, plain)
+  claim are_built_up(after, words.size) and all_words(after, words.size, all) == plain
 
   prove every is_used: List<Bool> {
     if is_blanked(before, after, is_used, counts, 0) {
@@ -323,4 +317,34 @@ proof fn stand_for_text(
 
   are_like_their_words(words, after, all)
   take_turns(after, words.size, plain)
+}
+
+// ## Room
+
+proof fn are_few(tallies: [u16]) {
+  claim least_count * tallies.count(tally => tally >= least_count) <= tallies.sum()
+}
+
+// A word that isn't listed still has its tokens.
+proof fn have_all_come(phrases: [Phrase], word_count: Int, all: [u16], word: Int) {
+  spec plain = all_words(phrases, word_count, all)
+
+  require 0 <= word < word_count, seen_after(0, plain) == word_count
+
+  claim is_listed(phrases, word_count, word) or all.count(token => token == word) > 0
+
+  take_turns(phrases, word_count, plain)
+  have_same_turns(phrases, word_count, all)
+}
+
+proof fn have_same_turns(phrases: [Phrase], word_count: Int, all: [u16]) {
+  claim turn_after(phrases, word_count, all)
+    == turn_after(phrases, word_count, all_words(phrases, word_count, all))
+
+  if all.last() is some(last) {
+    have_same_turns(phrases, word_count, all[..all.size - 1])
+    if last >= word_count {
+      takes_no_turn(phrases, word_count, all_words(phrases, word_count, all[..all.size - 1]), last)
+    }
+  }
 }

@@ -3,7 +3,7 @@
 part of references
 
 spec fn are_buckets(buckets: [Int]) -> Bool {
-  buckets.size <= max_numbers
+  buckets.size < max_numbers
     and every bucket in buckets { bucket >= 0 and bucket % listed <= no_bucket }
 }
 

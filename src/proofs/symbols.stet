@@ -129,6 +129,18 @@ spec fn are_rising(members: [Member]) -> Bool {
   }
 }
 
+spec fn are_opened_in_turn(members: [Member]) -> Bool {
+  every i, member in members { member.context <= last_opened(members[..i]) + 1 }
+}
+
+proof fn cells_fit(members: [Member], symbols: [Symbol], contexts: Size) {
+  require are_members_of(members, symbols), every member in members { member.context < contexts }
+  claim every symbol in symbols {
+    0 <= column_of(members, symbol) < members.size
+      and 0 <= context_of(members, symbol) * members.size <= contexts * members.size - members.size
+  }
+}
+
 spec fn are_members_of(members: [Member], symbols: [Symbol]) -> Bool {
   members.size <= alphabet_size and are_rising(members) and every symbol in symbols {
     any member in members { member.symbol == symbol }
@@ -209,7 +221,7 @@ proof fn adds_row(
 
 spec fn bits_before(cells: [u16], codewords: [Codeword], count: Int) -> Int {
   decreases count
-  claim result >= 0
+  claim 0 <= result <= max(count, 0) * prefix_code.max_length
 
   if not (0 < count <= cells.size) { return 0 }
   bits_before(cells, codewords, count - 1) + codeword_of(codewords, cells[count - 1]).length

@@ -188,7 +188,7 @@ proof fn all_reach(padded: [u8], earlier: [Word], starts: [u32], words: [Word]) 
 
 // Its own bytes tell whether it's spaced.
 spec fn is_whole(padded: [u8], word: Word) -> Bool {
-  word.size() <= max_word_size
+  lies_within(word, padded)
     and (word.is_glued()
       or (word.size() > 0 and (word.size() >= 3 or not stands_alone(padded, word.start()))))
 }
@@ -246,4 +246,28 @@ proof fn stands_for_text(padded: [u8], words: [Word], tokens: [u16], added: [Wor
   if tokens.size > 0 {
     stands_for_text(padded, words, tokens[..tokens.size - 1], added[..added.size - 1])
   }
+}
+
+// ## Room
+
+// Positions have 16 bits.
+const max_count = 1 << 16
+
+spec fn Index.has_room(self, start_count: Int) -> Bool {
+  @slots.size > 0 and @hashed.size >= start_count and @words.first() == Word { packed: 0 }
+}
+
+proof fn are_few(padded: [u8], starts: [u32]) {
+  require is_padded(padded), are_tokens(padded, starts), is_start(padded, starts[0])
+  claim margin + starts.size - 1 <= starts[starts.size - 1] <= padded.size - 64
+
+  if starts.size > 1 { are_few(padded, starts[..starts.size - 1]) }
+}
+
+proof fn has_few_bits(mask: u64, limit: Int) {
+  require margin <= limit <= margin + stride,
+    every k in 0..64 { not has_bit(mask, k) or margin <= k < limit }
+  claim mask.count_ones() <= limit - margin
+
+  prove mask >> limit == 0 and mask & 15 == 0 by { cases limit }
 }
