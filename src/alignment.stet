@@ -3,7 +3,7 @@
 // between two changes is matched cue by cue.
 
 import ./anchors
-import ./cue { Cue }
+import ./cue { Cue, max_cues }
 import ./master { Master, Scaled, scale }
 import ./matching { Span, correction_cost }
 import ./plan { Offset, Plan, Scene, Step, same_speed }
@@ -26,8 +26,18 @@ const enough_fit = 128
 // A scene begins at this cue of the track. Its offset is exact if most cues of a window had it.
 data Cut { at: Size, offset: Offset, is_exact: Bool }
 
+spec fn are_in_order(cuts: [Cut], cue_count: Int) -> Bool {
+  every j, cut in cuts {
+    cut.at <= cue_count and every i in 0..j { cuts[i].at <= cut.at }
+  }
+}
+
 // The track has to be in order of its starts.
 pub fn align(track: [Cue], master: Master) -> Plan {
+  require track.size <= max_cues, master.cues.size <= max_cues
+  claim never panics
+  claim result.scenes.size <= track.size + 1
+
   // Every cue is accounted for once, and only by cues that the master has.
   claim result.cue_count() == track.size
   claim result.fits(master.cues.size)
@@ -40,12 +50,14 @@ pub fn align(track: [Cue], master: Master) -> Plan {
   }
 
   cues = scale(track, same_speed)
-  ratio =
-    speed.find_ratio(cues, master, (part, spans, offset) => misfits(part, spans, offset).sum())
+  ratio = speed.find_ratio(cues, master, (part, spans, offset) => total_misfit(part, spans, offset))
   Plan { ratio, scenes: master.at_speed(ratio, scaled => plan_scenes(cues, scaled)) }
 }
 
 fn plan_scenes(cues: [Span], scaled: Scaled) -> List<Scene> {
+  proved require scaled.is_sound() and cues.size <= max_cues
+  claim never panics
+  claim result.size <= cues.size + 1
   claim result.sum(scene => scene.steps.sum(step => step.own_cues)) == cues.size
   claim every scene in result {
     scene.first + scene.steps.sum(step => step.master_cues) <= scaled.spans.size
@@ -54,6 +66,7 @@ fn plan_scenes(cues: [Span], scaled: Scaled) -> List<Scene> {
   cuts = find_cuts(cues, scaled)
   var scenes = List<Scene>()
   for i, cut in cuts {
+    invariant scenes.size == i
     invariant scenes.sum(scene => scene.steps.sum(step => step.own_cues))
       == (cuts.get(i)?.at else cues.size)
 
@@ -66,6 +79,8 @@ fn plan_scenes(cues: [Span], scaled: Scaled) -> List<Scene> {
 // The cues of an inserted scene lie at one end of the scene beside it. Each would find some cue of
 // the master to lean on, but its corrections would cost more than its own times do.
 fn plan_scene(cues: [Span], master: [Span], offset: Offset) -> Scene {
+  proved require cues.size <= max_cues and 0 < master.size <= max_cues
+  claim never panics
   claim result.steps.sum(step => step.own_cues) == cues.size
   claim result.first + result.steps.sum(step => step.master_cues) <= master.size
 
@@ -84,8 +99,14 @@ fn plan_scene(cues: [Span], master: [Span], offset: Offset) -> Scene {
 inline fn unrelated_run(size: Size, costs: fn(Size) -> List<Int>) -> Size {
   var count = min(16, size)
   loop {
+    invariant 0 <= count <= size
+
     var longest = 0, most = least_evidence, evidence = 0
     for i, cost in costs(count) {
+      invariant 0 <= longest <= i
+        and evidence.abs() <= 32 * i
+        and 0 <= most <= least_evidence + 32 * i
+
       evidence += cost - loose_fit
       if evidence > most { (longest, most) = (i + 1, evidence) }
     }
@@ -104,12 +125,22 @@ fn scene_cues(cues: [Span], cuts: [Cut], scene: Size) -> [Span] {
 // An anchor with a new offset only starts a scene if that saves more than a scene costs. So one
 // frame is enough in a track that copies the master exactly, while a loosely timed one can wander.
 fn find_cuts(cues: [Span], scaled: Scaled) -> List<Cut> {
+  proved require scaled.is_sound() and cues.size <= max_cues
+  claim never panics
+  claim result.size <= cues.size + 1 and are_in_order(result, cues.size)
   claim result.size > 0 and result[0].at == 0
 
   (found, master) = (anchors.find(cues, scaled), scaled.spans)
   var cuts = List<Cut>()
   var current = Cut { at: 0, offset: found.first()?.fit.offset else 0, is_exact: false }
   for i, anchor in found {
+    invariant cuts.size <= i and are_in_order(cuts, current.at)
+    invariant if i == 0 {
+      current.at == 0 and current.offset == (found.first()?.fit.offset else 0)
+    } else {
+      current.at <= found[i - 1].to
+    }
+
     invariant (cuts.first() else current).at == 0
 
     fit = anchor.fit
@@ -135,15 +166,22 @@ fn find_cuts(cues: [Span], scaled: Scaled) -> List<Cut> {
     }
   })
 
+  prove are_in_order(refined, cues.size)
   refined.dedup_by(cut => cut.offset)
   refined
 }
 
 // Returns the cue from which the later offset saves the most, or none if it isn't worth a scene.
 fn best_change(cues: [Span], master: [Span], earlier: Offset, later: Offset) -> Size? {
+  proved require master.size > 0
+  claim never panics
+  claim if result is some(at) { at < cues.size }
+
   (before, after) = (misfits(cues, master, earlier), misfits(cues, master, later))
   var best: Size? = none, best_saving = scene_cost, saving = 0
   for i in reverse 0..cues.size {
+    invariant saving.abs() <= 32 * (cues.size - i) and (best else -1) < cues.size
+
     saving += before[i] - after[i] - luck
     if saving > best_saving { (best, best_saving) = (i, saving) }
   }
@@ -151,11 +189,24 @@ fn best_change(cues: [Span], master: [Span], earlier: Offset, later: Offset) -> 
   best
 }
 
+fn total_misfit(cues: [Span], master: [Span], offset: Offset) -> Int {
+  require master.size > 0
+  claim never panics
+
+  misfits(cues, master, offset).sum()
+}
+
 // Estimates what each cue would cost at an offset, as a kept cue or a new one.
 simd fn misfits(cues: [Span], master: [Span], offset: Offset) -> List<Int> {
+  proved require master.size > 0
+  claim never panics
+  claim result.size == cues.size and every cost in result { 0 <= cost <= matching.base_cost(:new) }
+
   var costs = List<Int>()
   costs.reserve(cues.size)
-  anchors.each_nearest(cues, master, offset, (cue, nearest) => {
+  anchors.each_nearest(cues, master, offset, (i, cue, nearest) => {
+    invariant costs.size == i and every cost in costs { 0 <= cost <= matching.base_cost(:new) }
+
     kept = correction_cost(cue.start - offset - nearest.start)
       + correction_cost(cue.end - offset - nearest.end)
     costs.push(min(kept, matching.base_cost(:new)))

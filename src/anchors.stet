@@ -2,6 +2,7 @@
 
 import masks
 import sorted/numbers as sorting
+import ./cue { latest_time, max_cues }
 import ./master { Beat, Scaled, beat, beats_at_once }
 import ./matching { Span, tolerance }
 import ./plan { Offset, Ratio }
@@ -29,15 +30,29 @@ pub fn Fit.holds_for(self, cue_count: Size) -> Bool { 2 * @matches > cue_count }
 // The window of cues `from..to` follows the master like this.
 pub data Anchor { from: Size, to: Size, fit: Fit }
 
+pub spec fn are_in_order(anchors: [Anchor], cue_count: Int) -> Bool {
+  every i, anchor in anchors {
+    anchor.from <= anchor.to <= cue_count and (i == 0 or anchors[i - 1].to <= anchor.to)
+  }
+}
+
 // Here and below, the cues have to be in order of their starts, and the master can't be empty.
 pub fn find(cues: [Span], scaled: Scaled) -> List<Anchor> {
+  proved require scaled.is_sound() and cues.size <= max_cues
+  claim never panics
+  claim result.size <= cues.size and are_in_order(result, cues.size)
+
   var anchors = List<Anchor>()
-  for start in 0..cues.size by window_size {
+  var start = 0
+  while start < cues.size {
+    invariant anchors.size <= start <= cues.size and are_in_order(anchors, start)
+
     // The last window reaches back, so that it's as long as the others.
     to = min(start + window_size, cues.size)
     from = max(to - window_size, 0)
     fit = locate(cues, from, to, scaled, anchors.last()?.fit.offset)
     if 3 * fit.matches >= to - from { anchors.push(Anchor { from, to, fit }) }
+    start = to
   }
 
   anchors
@@ -45,6 +60,10 @@ pub fn find(cues: [Span], scaled: Scaled) -> List<Anchor> {
 
 // Tries the last offset that worked, and only searches if that doesn't fit.
 pub fn locate(cues: [Span], from: Size, to: Size, scaled: Scaled, last_offset: Offset?) -> Fit {
+  proved require scaled.is_sound() and cues.size <= max_cues and from <= to <= cues.size
+  claim never panics
+  claim result.matches <= to - from
+
   window = cues[from..to]
   near = locate_near(window, scaled, last_offset else 0)
   if near.holds_for(window.size) { return near }
@@ -58,6 +77,10 @@ pub fn locate(cues: [Span], from: Size, to: Size, scaled: Scaled, last_offset: O
 }
 
 pub fn locate_near(window: [Span], scaled: Scaled, offset: Offset) -> Fit {
+  proved require scaled.is_sound() and window.size <= max_cues
+  claim never panics
+  claim result.matches <= window.size
+
   held = measure(window, scaled.spans, offset)
   if held.holds_for(window.size) { return held }
   voted = vote(window, scaled, places_of(window, scaled.spans, offset), near_band, near_bins)
@@ -70,13 +93,23 @@ fn better(first: Fit, second: Fit) -> Fit {
 
 // Returns where each cue would stand among the master's.
 fn places_of(window: [Span], spans: [Span], offset: Offset) -> List<Int> {
+  claim never panics
+  claim result.size == window.size and every place in result { 0 <= place <= spans.size }
+
   window.map(cue => spans.partition_point(other => other.start < cue.start - offset))
 }
 
 // The median is exact when most of the cues were copied from the master.
 pub simd fn measure(cues: [Span], spans: [Span], offset: Offset) -> Fit {
+  proved require spans.size > 0
+  claim never panics
+  claim result.matches <= cues.size
+
   var errors = List.filled(cues.size + 1, 0), matches = 0, exact = 0
-  each_nearest(cues, spans, offset, (cue, nearest) => {
+  each_nearest(cues, spans, offset, (i, cue, nearest) => {
+    invariant 0 <= exact <= matches <= i and errors.size == cues.size + 1
+    invariant every k in 0..matches { (offset + errors[k]).abs() <= 2 * latest_time }
+
     error = cue.start - offset - nearest.start
     is_match = matching.is_kept(cue, nearest, offset)
     errors[matches] = error
@@ -85,7 +118,9 @@ pub simd fn measure(cues: [Span], spans: [Span], offset: Offset) -> Fit {
   })
 
   if 4 * exact >= 3 * matches { return Fit { offset, matches, spread: 0 } }
-  sorting.sort_ints(edit errors[..matches])
+  errors.truncate(matches)
+  sorting.sort_ints(edit errors)
+  prove errors[matches / 4] <= errors[3 * matches / 4]
   Fit {
     offset: offset + errors[matches / 2],
     matches,
@@ -93,13 +128,18 @@ pub simd fn measure(cues: [Span], spans: [Span], offset: Offset) -> Fit {
   }
 }
 
-// Passes each cue to `visit`, with the master's cue that starts nearest to it.
-pub inline fn each_nearest(cues: [Span], spans: [Span], offset: Offset, visit: fn(Span, Span)) {
+// Passes each cue to `visit`, with its position and the master's cue that starts nearest to it.
+pub inline fn each_nearest(
+  cues: [Span],
+  spans: [Span],
+  offset: Offset,
+  visit: fn(Int, Span, Span),
+) {
   require not spans.is_empty()
 
   first = cues.first() else return
   var after = spans.partition_point(other => other.start < first.start - offset)
-  for cue in cues {
+  for i, cue in cues {
     start = cue.start - offset
 
     // It usually moves by up to three cues, and a branch on how many would be mispredicted.
@@ -113,6 +153,7 @@ pub inline fn each_nearest(cues: [Span], spans: [Span], offset: Offset, visit: f
     while after < spans.size and spans[after].start < start { after += 1 }
     (early, late) = (max(after - 1, 0), min(after, spans.size - 1))
     visit(
+      i,
       cue,
       spans[late - Int(start - spans[early].start < spans[late].start - start) * (late - early)],
     )
@@ -128,14 +169,22 @@ simd fn vote(
   band: Size,
   bin_count: Size,
 ) -> Offset {
+  proved require scaled.is_sound()
+    and window.size <= max_cues
+    and bin_count > 0
+    and bin_count <= wide_bins
+    and band <= wide_band
+  proved require centers.size == window.size and every center in centers { 0 <= center <= 1 << 60 }
+  claim never panics
+
   (spans, ratio) = (scaled.spans, scaled.ratio)
 
   // Where a track skips most of the master's cues, its next one says nothing.
   time_taken = (window.last()?.start else 0) - (window.first()?.start else 0)
-  is_sparse =
-    time_taken * spans.size > 2 * window.size * (spans[spans.size - 1].start - spans[0].start)
+  master_time = spans[spans.size - 1].start - spans[0].start
+  is_sparse = time_taken * spans.size > 2 * window.size * master_time
 
-  var bins = List.filled(bin_count, u8(0)), winner = 0, most = u8(0)
+  var bins = List.filled(bin_count, u8(0)), winner: Offset = 0, most = u8(0)
   for i, cue in window {
     next = window.get(i + 1) else cue
     duration = master_beat(cue.end - cue.start, ratio)
@@ -150,7 +199,14 @@ simd fn vote(
       }
 
       alike &= u64.max_value() >> max(at + beats_at_once - end, 0)
+      prove every k in 0..64 { not has_bit(alike, k) or at + k < end } by {
+        cases max(at + beats_at_once - end, 0)
+      }
+
       while alike != 0 {
+        invariant bins.size == bin_count
+          and every k in 0..64 { not has_bit(alike, k) or at + k < end }
+
         offset = cue.start - spans[at + masks.first_set_bit(alike)].start
         alike = masks.clear_first_set_bit(alike)
 
@@ -169,6 +225,9 @@ simd fn vote(
 }
 
 fn master_beat(millis: Int, ratio: Ratio) -> Beat {
+  proved require millis.abs() <= 2 * latest_time
+  claim never panics
+
   beat(millis * ratio.denominator / ratio.numerator)
 }
 

@@ -1,6 +1,6 @@
 // A master track, made ready for other tracks to be aligned with it.
 
-import ./cue { Cue }
+import ./cue { Cue, max_cues }
 import ./matching { Span }
 import ./plan { Ratio, Scaler, same_speed }
 
@@ -25,6 +25,9 @@ pub type Master {
     intervals.size == durations.size
 
 pub fn Master.of(cues: [Cue]) -> Master {
+  claim never panics
+  claim result.cues == cues
+
   var durations = List.filled(cues.size + beats_at_once, u8(0)), intervals = copy durations
   for i, cue in cues {
     durations[i] = beat(cue.end - cue.start)
@@ -37,6 +40,10 @@ pub fn Master.of(cues: [Cue]) -> Master {
 // The master at a track's speed.
 pub data Scaled { master: read Master, ratio: Ratio, spans: [Span] }
 
+pub spec fn Scaled.is_sound(self) -> Bool {
+  0 < @spans.size <= max_cues and @spans.size == @master.cues.size
+}
+
 pub inline fn Master.at_speed<T: Owned>(self, ratio: Ratio, use: fn(Scaled) -> T) -> T {
   spans = if ratio == same_speed { [] } else { scale(@cues, ratio) }
   use(Scaled {
@@ -47,6 +54,9 @@ pub inline fn Master.at_speed<T: Owned>(self, ratio: Ratio, use: fn(Scaled) -> T
 }
 
 pub simd fn scale(cues: [Cue], ratio: Ratio) -> List<Span> {
+  claim never panics
+  claim result.size == cues.size
+
   if ratio == same_speed {
     return cues.map(cue => Span { start: cue.start, end: cue.end })
   }

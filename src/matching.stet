@@ -6,11 +6,14 @@
 // cue that's on screen at that moment, so the work grows with the number of cues and not with its
 // square.
 
+part proofs/matching
+
+import ./cue { latest_time, max_cues }
 import ./plan { Offset, Scene, Step }
 
 // A cue's start and end. A master's have been scaled to the track's speed.
 pub data Span { start: Edge, end: Edge }
-pub type Edge = Int where -(1 << 32) < it < 1 << 32
+pub type Edge = Int where 0 <= it <= 2 * latest_time
 
 // Two people who time the same line are seldom more milliseconds apart than this.
 pub const tolerance = 250
@@ -35,6 +38,9 @@ pub inline fn correction_cost(error: Int) -> Int { error.abs().bit_width() * 3 /
 
 // Both lists have to be in order of their starts.
 pub simd fn match_scene(cues: [Span], master: [Span], offset: Offset) -> Scene {
+  proved require cues.size <= max_cues and master.size <= max_cues
+  claim never panics
+
   // Every cue is accounted for once, and only by cues that the master has.
   claim result.steps.sum(step => step.own_cues) == cues.size
   claim result.first + result.steps.sum(step => step.master_cues) <= master.size
@@ -121,6 +127,10 @@ inline fn plain_step(cues: [Span], master: [Span], offset: Offset) -> Step? {
 // Returns the next cue after cue i that's plainly kept, and the master's cue for it. If there's
 // none, it returns the ends of both lists.
 fn next_kept(cues: [Span], master: [Span], offset: Offset, i: Size, j: Size) -> (Size, Size) {
+  proved require i < cues.size and j <= master.size
+  claim i < result.0 <= cues.size and j <= result.1 <= master.size
+  claim never panics
+
   var next = j
   for later in i + 1..cues.size {
     next = catch_up(master, next, cues[later].start - offset)
@@ -143,6 +153,8 @@ simd fn search_band(
   ends: Ends,
   band: Size = narrow_band,
 ) -> Scene {
+  proved require cues.size <= max_cues and master.size <= max_cues and band <= 1 << 20
+  claim never panics
   claim result.steps.sum(step => step.own_cues) == cues.size
   claim result.first + result.steps.sum(step => step.master_cues) <= master.size
 
@@ -151,20 +163,36 @@ simd fn search_band(
   last = rows[cues.size]
   cell_count = last.at + last.high - last.low + 1
   var costs = List.filled(cell_count, 0), choices = List.filled(cell_count, Step.new)
+  proof rows_follow(rows)
 
-  for j in rows[0].low..=rows[0].high {
+  for j in rows[0].low..rows[0].high + 1 {
+    invariant costs.size == cell_count and every cost in costs { 0 <= cost <= 2 * master.size }
+
     costs[j - rows[0].low] = if ends.is_first { 0 } else { j * base_cost(:dropped) }
   }
 
-  for i in 1..=cues.size {
+  for i in 1..cues.size + 1 {
+    invariant costs.size == cell_count and choices.size == cell_count
+    invariant are_filled(rows, costs, choices, master.size, i, rows.get(i)?.low else 0)
+
     row = rows[i]
-    for j in row.low..=row.high {
+    for j in row.low..row.high + 1 {
+      invariant costs.size == cell_count and choices.size == cell_count
+      invariant are_filled(rows, costs, choices, master.size, i, j)
+
       var best = unreachable, choice = Step.new
-      for step in Step.all {
+      for tried, step in Step.all {
+        invariant best == unreachable
+          or (0 <= best <= most_cost(i, j, master.size) and leads_back(rows, i, j, choice))
+        invariant tried <= Int(Step.new) or best < unreachable
+
         if step.own_cues > i { continue }
         from = rows[i - step.own_cues]
         column = j - step.master_cues
         if not (from.low <= column <= from.high) { continue }
+        prove 0
+          <= costs[from.at + column - from.low]
+          <= most_cost(i - step.own_cues, column, master.size)
         var cost = costs[from.at + column - from.low] + base_cost(step)
         if cost >= best { continue }
         if step.own_cues > 0 and step.master_cues > 0 {
@@ -181,12 +209,17 @@ simd fn search_band(
   }
 
   if not ends.is_last {
-    for column, edit cost in costs[last.at..] { cost -= column * base_cost(:dropped) }
+    for column, edit cost in costs[last.at..] {
+      invariant every k in last.at + column..costs.size { costs[k] >= 0 }
+
+      cost -= column * base_cost(:dropped)
+    }
   }
 
   var steps = List<Step>(), i: Size = cues.size
   var j = last.low + (costs[last.at..].find_min_by(cost => cost) else panic("a row is empty"))
   while i > 0 {
+    invariant i <= cues.size and rows[i].low <= j <= rows[i].high
     invariant i + steps.sum(step => step.own_cues) == cues.size
     invariant j + steps.sum(step => step.master_cues) <= master.size
 
@@ -202,7 +235,11 @@ simd fn search_band(
 // Each row reaches from the cue before it to the cue after it. So neighbors overlap, and there's
 // always a path, even where the track skips many of the master's cues.
 fn band_rows(cues: [Span], master: [Span], offset: Offset, band: Size) -> List<Row> {
-  claim every row in result { row.high <= master.size }
+  proved require cues.size <= max_cues and master.size <= max_cues and band <= 1 << 20
+  claim never panics
+  claim result.size == cues.size + 1
+    and are_rows(result)
+    and every row in result { row.high <= master.size }
 
   var rows = List<Row>(), at = 0
   var column = if cues.first() is some(cue) {
@@ -211,7 +248,18 @@ fn band_rows(cues: [Span], master: [Span], offset: Offset, band: Size) -> List<R
     0
   }
 
-  for i in 0..=cues.size {
+  for i in 0..cues.size + 1 {
+    invariant rows.size == i
+      and are_rows(rows)
+      and 0 <= column <= master.size
+      and 0 <= at <= (i << 22) + column
+    invariant every row in rows { row.high <= master.size }
+    invariant if rows.last() is some(last) {
+      at == last.end() and last.low <= max(column - band, 0) <= last.high
+    } else {
+      at == 0
+    }
+
     low = max(column - band, 0)
     if cues.get(i) is some(cue) {
       while column < master.size and master[column].start < cue.start - offset { column += 1 }

@@ -1,6 +1,7 @@
 // Finds the frame rate ratio between a track and the master.
 
 import ./anchors { Fit, window_size }
+import ./cue { max_cues }
 import ./grid { Rate }
 import ./master { Master }
 import ./matching { Span, tolerance }
@@ -43,14 +44,19 @@ pub inline fn find_ratio(
     misfit(excerpt, scaled.spans, anchors.measure(excerpt, scaled.spans, guess).offset)
   }))
 
-  best else panic("no ratio is close to itself")
+  best else probe.ratio
 }
 
 // Returns the first window that fits at some ratio, or else the best of the ratio that fits most.
 fn best_probe(cues: [Span], master: Master) -> Probe {
+  proved require cues.size <= max_cues and 0 < master.cues.size <= max_cues
+  claim never panics
+  claim result.from <= cues.size
+
   size = min(window_size, cues.size)
   count = min(probe_count, cues.size.ceil_div(window_size))
   froms = List.filled_by(count, probe => Size((cues.size - size) * (2 * probe + 1) / (2 * count)))
+  prove every from in froms { from + size <= cues.size } by { cases count }
 
   // Most tracks are within a few minutes of the master, where looking takes little time.
   for from in froms.first_items(2) {
@@ -64,6 +70,8 @@ fn best_probe(cues: [Span], master: Master) -> Probe {
   var best = Probe { ratio: same_speed, from: 0, fit: Fit { offset: 0, matches: 0, spread: 0 } }
   var most = 0
   for ratio in ratios {
+    invariant best.from <= cues.size
+
     probes = master.at_speed(ratio, scaled => froms.map(from => Probe {
       ratio,
       from,
@@ -83,9 +91,13 @@ fn best_probe(cues: [Span], master: Master) -> Probe {
 
 // Leaves out each ratio that an earlier one would drift from too little to lose the window.
 fn distinct_over(window: [Span]) -> List<Ratio> {
+  claim never panics
+
   time_taken = (window.last()?.start else 0) - (window.first()?.start else 0)
   var distinct = List<Ratio>(), kept = List<Int>()
   for ratio in ratios {
+    invariant every other in kept { 0 <= other <= 2_000_000 }
+
     own = in_millionths(ratio)
     gaps = kept.map(other => (own - other).abs())
     if gaps.any(gap => gap < near and gap * time_taken < tolerance * 1_000_000) { continue }
@@ -96,7 +108,12 @@ fn distinct_over(window: [Span]) -> List<Ratio> {
   distinct
 }
 
-fn in_millionths(ratio: Ratio) -> Int { 1_000_000 * ratio.numerator / ratio.denominator }
+fn in_millionths(ratio: Ratio) -> Int {
+  claim 500 <= result <= 2_000_000
+  claim never panics
+
+  1_000_000 * ratio.numerator / ratio.denominator
+}
 
 fn list_ratios() -> List<Ratio> {
   var found = List<Ratio>()
