@@ -2,7 +2,7 @@
 // else it takes to get the cues back is coded here, in the same way for every track.
 
 import ./bits { Corrupt, Reader, Writer, field_at, size_at }
-import ./cue { Cue, Time }
+import ./cue { Cue, Time, max_cues }
 import ./divisor { Divisor }
 import ./grid { Grid, Rate }
 import ./numbers { Number, numbers_at }
@@ -107,6 +107,7 @@ proof fn quotients_apart(low: Int, high: Int, divisor: Int, gap: Int) {
 }
 
 pub simd fn Edges.of(cues: [Cue], grid: Grid) -> Edges {
+  claim never panics
   claim result.spans(cues) and result.are_of(cues)
 
   ruler = Ruler(grid)
@@ -188,6 +189,8 @@ pub spec fn is_timeline_at(
 
 // Ends a track's coded timings, with the times that are off the grid and the file's order.
 pub fn Edges.finish(self, take writer: Writer, timeline: Timeline) -> List<u8> {
+  require timeline.cues.size <= max_cues
+  claim never panics
   claim 8 * result.size >= old writer.bit_count() and (old writer).begins(result)
   claim if @are_of(timeline.cues) {
     is_timeline_at(result, old writer.bit_count(), @grid, @ticks, timeline)

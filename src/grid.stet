@@ -1,7 +1,7 @@
 // Most tracks are timed to the frames of a video. Counting frames and not milliseconds saves about
 // five bits on every time, and hides the rounding that a change of frame rate leaves.
 
-import ./cue { Cue }
+import ./cue { Cue, max_cues }
 import ./divisor { Divisor }
 
 // `ticks` ticks last `millis` milliseconds. The coarsest comes first.
@@ -28,8 +28,12 @@ const sample_size = 192
 
 // Returns the coarsest grid that most of the times are on.
 pub fn detect(cues: [Cue]) -> Grid {
+  require cues.size <= max_cues
+  claim never panics
+
   count = min(cues.size, sample_size)
   step = (cues.size << 16) / max(count, 1)
+  prove every i in 0..count { i * step <= (count - 1) * step < cues.size << 16 }
   sample = List.filled_by(count, i => cues[(i * step) >> 16])
   for rate in Rate.all {
     (phase, hits) = best_phase(rate, sample)
@@ -41,10 +45,18 @@ pub fn detect(cues: [Cue]) -> Grid {
 
 // Returns the phase that puts the most times on a tick, and how many that is.
 fn best_phase(rate: Rate, cues: [Cue]) -> (Phase, Int) {
+  proved require cues.size <= sample_size
+  claim never panics
+
   (millis, ticks, by_millis) = (rate.millis, rate.ticks, Divisor(rate.millis))
   var counts = List.filled(millis, u16(0))
-  for cue in cues {
-    for time in [cue.start, cue.end] {
+  for i, cue in cues {
+    invariant counts.size == millis and every count in counts { count <= 2 * i }
+
+    for k, time in [cue.start, cue.end] {
+      invariant counts.size == millis and every count in counts { count <= 2 * i + k }
+
+      prove 0 <= time * ticks - by_millis.divide(time * ticks) * millis < millis by { cases rate }
       counts[time * ticks - by_millis.divide(time * ticks) * millis] += 1
     }
   }

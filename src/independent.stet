@@ -1,7 +1,7 @@
 // Stores a track's timings with no help from another track, as each cue's gap and duration.
 
 import ./bits { Corrupt, Reader, Writer, size_at }
-import ./cue { Cue }
+import ./cue { Cue, max_cues }
 import ./edges { Edges, Tick }
 import ./numbers { Number, numbers_at }
 import ./timeline { Timeline }
@@ -43,6 +43,8 @@ proof fn adds_up(ticks: [Int], gaps: [Int], durations: [Int], edge: Int) {
 }
 
 pub fn encode(timeline: Timeline, measured: Edges) -> List<u8> {
+  require timeline.cues.size <= max_cues, measured.ticks.size == 2 * timeline.cues.size
+  claim never panics
   claim if measured.spans(timeline.cues) { 8 * result.size >= least_bits(timeline.cues) }
   claim if measured.are_of(timeline.cues) { spells(result, timeline) }
 
@@ -84,6 +86,7 @@ pub spec fn least_bits(cues: [Cue]) -> Int {
 // Returns true if `encode` needs more bytes than this on any grid, which is quicker to tell than
 // how many it needs.
 pub simd fn surely_exceeds(cues: [Cue], size: Size) -> Bool {
+  claim never panics
   claim result == (least_bits(cues) > 8 * size)
 
   var bit_count = 0

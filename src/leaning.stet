@@ -4,7 +4,7 @@ part proofs/leaning
 part proofs/leaning_format
 
 import ./bits { Corrupt, Reader, Writer, field_at, signed_at, size_at }
-import ./cue { Cue, Time, latest_time }
+import ./cue { Cue, Time, latest_time, max_cues }
 import ./edges { Edges, Ruler, Tick }
 import ./numbers { Number, numbers_at }
 import ./plan { Offset, Plan, Ratio, Scaler, Scene, Step, Term }
@@ -65,16 +65,22 @@ spec fn spells_by(
 }
 
 pub simd fn encode(timeline: Timeline, measured: Edges, plan: Plan, master: [Cue]) -> List<u8> {
-  require role_counts(plan).sum() == measured.ticks.size
-  claim if measured.are_of(timeline.cues) and plan.fits(master.size) {
-    spells(result, master, timeline)
-  }
+  proved require timeline.cues.size <= max_cues
+    and master.size <= max_cues
+    and measured.are_of(timeline.cues)
+  proved require plan.cue_count() == timeline.cues.size
+    and plan.fits(master.size)
+    and plan.scenes.size <= max_cues + 1
+  claim spells(result, master, timeline)
+  claim never panics
 
+  proof counts_edges(plan.scenes)
   counts = role_counts(plan)
   prove counts[..] == demands(plan) and measured.ticks.size == edge_count(plan)
   var corrections = Corrections()
   for i, count in counts {
     invariant corrections.size == i and every k in 0..i { corrections[k].size == counts[k] }
+    invariant are_small(corrections)
 
     corrections.push(List.filled(count, 0))
   }
@@ -84,7 +90,7 @@ pub simd fn encode(timeline: Timeline, measured: Edges, plan: Plan, master: [Cue
   replay(plan, master, ruler, (edge, nth, aim) => {
     invariant corrections.size == role_count
       and every i in 0..role_count { corrections[i].size == demands(plan)[i] }
-    invariant are_corrected(aims, corrections, ticks, edge)
+    invariant are_corrected(aims, corrections, ticks, edge) and are_small(corrections)
 
     proof tally_passes(aims, edge)
     corrections[Int(aim.role)][nth] = ticks[edge] - aim.guess(ticks[..edge])
@@ -93,14 +99,13 @@ pub simd fn encode(timeline: Timeline, measured: Edges, plan: Plan, master: [Cue
   }
 
   prove corrections.map(list => list.size) == demands(plan)
+  proof stays_modest(plan, master.size)
   var writer = Writer()
   edges.put_grid(edit writer, measured.grid)
   put_plan(edit writer, plan)
   put_corrections(edit writer, corrections)
   coded = measured.finish(writer, timeline)
-  prove if measured.are_of(timeline.cues) and plan.fits(master.size) {
-    spells_by(coded, master, plan, ticks, timeline)
-  }
+  prove spells_by(coded, master, plan, ticks, timeline)
 
   coded
 }
@@ -275,6 +280,8 @@ inline fn moved(time: Time, scaler: Scaler, offset: Offset) -> Time {
 
 // Returns how many corrections `replay` asks for in each role.
 simd fn role_counts(plan: Plan) -> [Size; role_count] {
+  proved require edge_count(plan) <= 1 << 52
+  claim never panics
   claim result[0] == demand(plan.scenes, :start) and result[1] == result[0]
   claim result[2] == demand(plan.scenes, :split_point) and result[3] == result[2]
   claim result[4] == demand(plan.scenes, :gap) and result[5] == result[4]
@@ -308,6 +315,8 @@ simd fn role_counts(plan: Plan) -> [Size; role_count] {
 // stored.
 simd fn put_corrections(edit writer: Writer, take corrections: Corrections) {
   proved require corrections.size == role_count and corrections[0].size == corrections[1].size
+  proved require are_small(corrections)
+  claim never panics
   claim every data: List<u8> {
     if writer.begins(data) {
       (old writer).begins(data)
@@ -409,6 +418,8 @@ fn get_corrections(edit reader: Reader, counts: [Size; role_count]) -> Correctio
 // The steps of all the scenes are one list of numbers, in which the usual step is a zero. That's a
 // kept cue, or in a track of forced cues, a dropped one.
 simd fn put_plan(edit writer: Writer, plan: Plan) {
+  proved require is_modest(plan)
+  claim never panics
   claim every data: List<u8> {
     if writer.begins(data) {
       (old writer).begins(data)
@@ -419,11 +430,7 @@ simd fn put_plan(edit writer: Writer, plan: Plan) {
   writer.put_size(plan.ratio.numerator - 1)
   writer.put_size(plan.ratio.denominator - 1)
   writer.put_size(plan.scenes.size)
-  usual: Step = if plan.scenes.sum(scene => drop_surplus(scene.steps)) > 0 {
-    :dropped
-  } else {
-    :kept
-  }
+  usual: Step = if is_mostly_dropped(plan) { :dropped } else { :kept }
 
   writer.put(Int(usual), 1)
   var steps = List<Number>()
@@ -446,8 +453,17 @@ simd fn put_plan(edit writer: Writer, plan: Plan) {
   numbers.put(edit writer, steps)
 }
 
-inline fn drop_surplus(steps: [Step]) -> Int {
-  2 * steps.count(step => step is :dropped) - steps.size
+inline fn is_mostly_dropped(plan: Plan) -> Bool {
+  proved require is_modest(plan)
+
+  var surplus = 0
+  for s, scene in plan.scenes {
+    invariant surplus.abs() <= s << 31
+
+    surplus += 2 * scene.steps.count(step => step is :dropped) - scene.steps.size
+  }
+
+  surplus > 0
 }
 
 simd fn get_plan(edit reader: Reader) -> Plan fails Corrupt {

@@ -3,7 +3,7 @@
 import parallel
 import ./alignment
 import ./archive { Storage }
-import ./cue { Cue }
+import ./cue { Cue, max_cues }
 import ./edges { Edges }
 import ./grid
 import ./independent
@@ -92,6 +92,8 @@ fn encode_around(master: Size, tracks: [read Timeline]) -> List<Coded> {
 }
 
 fn encode_track(track: Timeline, is_master: Bool, master: Master) -> Coded {
+  require track.cues.size <= max_cues, master.cues.size <= max_cues
+  claim never panics
   claim if encode_alone(track) returns alone { is_no_worse(result, alone) }
   claim (result.storage is :master) == is_master
   claim result.decodes_to(track, master.cues)
@@ -116,6 +118,8 @@ fn encode_track(track: Timeline, is_master: Bool, master: Master) -> Coded {
 }
 
 fn encode_alone(track: Timeline) -> List<u8> {
+  require track.cues.size <= max_cues
+  claim never panics
   claim 8 * result.size >= independent.least_bits(track.cues)
   claim independent.spells(result, track)
 
@@ -123,6 +127,8 @@ fn encode_alone(track: Timeline) -> List<u8> {
 }
 
 fn encode_leaning(track: Timeline, master: Master) -> List<u8> {
+  require track.cues.size <= max_cues, master.cues.size <= max_cues
+  claim never panics
   claim leaning.spells(result, master.cues, track)
 
   plan = alignment.align(track.cues, master)

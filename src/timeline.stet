@@ -91,6 +91,8 @@ pub spec fn Timeline.has_jumps(self, jumps: [Int]) -> Bool {
 }
 
 pub fn Timeline.jumps(self) -> List<Int> {
+  claim never panics
+  claim every jump in result { jump.abs() <= @cues.size }
   claim @has_jumps(result)
 
   var jumps = List.filled(@cues.size, 0), next = 0

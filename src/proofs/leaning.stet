@@ -206,3 +206,42 @@ proof fn corrected_alike(aims: [Aim], corrections: [[Int]], one: [Int], other: [
     prove one[count - 1] == other[count - 1]
   }
 }
+
+spec fn are_small(corrections: [[Int]]) -> Bool {
+  every list in corrections {
+    every number in list { number.abs() < 1 << 29 }
+  }
+}
+
+spec fn is_modest(plan: Plan) -> Bool {
+  plan.scenes.size <= max_cues + 1
+    and every scene in plan.scenes { scene.first <= max_cues and scene.steps.size <= 2 * max_cues }
+}
+
+proof fn stays_modest(plan: Plan, master_size: Int) {
+  require plan.cue_count() <= max_cues,
+    master_size <= max_cues,
+    plan.fits(master_size),
+    plan.scenes.size <= max_cues + 1
+  claim is_modest(plan)
+
+  prove every scene in plan.scenes { scene.steps.size <= 2 * max_cues } by {
+    prove scene.steps.sum(step => step.own_cues) <= plan.cue_count()
+    prove scene.steps.size
+      <= scene.steps.sum(step => step.own_cues) + scene.steps.sum(step => step.master_cues)
+  }
+}
+
+// Each of the track's cues asks for two corrections.
+proof fn counts_edges(scenes: [Scene]) {
+  claim demand(scenes, :start) + demand(scenes, :split_point) + demand(scenes, :gap)
+    == scenes.sum(scene => scene.steps.sum(step => step.own_cues))
+
+  if scenes.last() is some(last) {
+    counts_edges(scenes[..scenes.size - 1])
+    prove scene_demand(last.steps, :start)
+        + scene_demand(last.steps, :split_point)
+        + scene_demand(last.steps, :gap)
+      == last.steps.sum(step => step.own_cues)
+  }
+}
