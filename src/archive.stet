@@ -85,6 +85,7 @@ pub data Section { offset: Size, fingerprint: Fingerprint }
 
 pub fn write(tracks: [Parts]) -> List<u8> {
   require every i in 1..tracks.size { tracks[i - 1].name < tracks[i].name }
+  claim never panics except [too_large]
 
   // The archive lists just these tracks, and has each one's sections where its entry says.
   claim directory_in(result) returns entries
@@ -114,10 +115,8 @@ pub fn write(tracks: [Parts]) -> List<u8> {
   }
 
   var archive = concat([magic, [latest.byte]])
-  archive.reserve_exact(
-    8 + directory.size + tracks.sum(track => track.timings.size + track.words.size)
-  )
-  archive.put_le32(u32(directory.size))
+  archive.reserve_exact(size_after_signature(directory, tracks))
+  archive.put_le32(u32.of(directory.size) else too_large())
   archive.put_le32(crc.crc32(0, directory))
   archive.extend(directory)
   spec head = archive
@@ -139,6 +138,18 @@ pub fn write(tracks: [Parts]) -> List<u8> {
   proof opens(archive, directory, rows)
   archive
 }
+
+fn size_after_signature(directory: [u8], tracks: [Parts]) -> Size {
+  var size: Size = 8 + directory.size
+  for track in tracks {
+    size = Size.of(size + track.timings.size + track.words.size) else too_large()
+  }
+
+  size
+}
+
+// The directory would be over 4 GB, or the archive larger than any memory.
+pub fn too_large() -> never { panic("the film is too large for one archive") }
 
 // What the directory says of a track.
 data Row {

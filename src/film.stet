@@ -4,7 +4,7 @@ part proofs/film
 
 import parallel
 import ./archive { Damage, Entry, Fingerprint, Name, Track, Version, directory_in }
-import ./cue { Cue }
+import ./cue { Cue, max_cues }
 import ./sharing
 import ./subtitles { Subtitles }
 import ./text_coder
@@ -31,6 +31,8 @@ pub type Prepared {
   claim gives_back(@timeline, @words, @file.contents)
 
 pub fn prepare(file: File) -> Prepared {
+  claim terminates
+
   // Any bytes can be prepared.
   claim never panics
   claim result.file == file
@@ -61,6 +63,9 @@ fn take_apart(contents: [u8]) -> (Timeline, List<u8>) {
 
 pub fn pack(tracks: [Prepared]) -> List<u8> {
   require every i in 1..tracks.size { tracks[i - 1].name < tracks[i].name }
+  require every track in tracks { track.timeline.cues.size <= max_cues }
+  claim terminates
+  claim never panics except [archive.too_large]
 
   // No archive is handed out unless it unpacks to just the files that were prepared, each with its
   // name.
@@ -77,6 +82,10 @@ pub fn pack(tracks: [Prepared]) -> List<u8> {
 }
 
 fn assemble(tracks: [Prepared]) -> List<u8> {
+  proved require every i in 1..tracks.size { tracks[i - 1].name < tracks[i].name }
+  proved require every track in tracks { track.timeline.cues.size <= max_cues }
+  claim never panics except [archive.too_large]
+
   // The check in `pack` always passes too.
   claim if holds(result, tracks) returns is_held { is_held }
 

@@ -219,6 +219,7 @@ simd fn search_band(
   var steps = List<Step>(), i: Size = cues.size
   var j = last.low + (costs[last.at..].find_min_by(cost => cost) else panic("a row is empty"))
   while i > 0 {
+    decreases i + j
     invariant i <= cues.size and rows[i].low <= j <= rows[i].high
     invariant i + steps.sum(step => step.own_cues) == cues.size
     invariant j + steps.sum(step => step.master_cues) <= master.size

@@ -9,19 +9,34 @@ import ./timeline { Timeline }
 // Only the middle of a long track is looked at: an eighth of it, and at least this many cues.
 const least_excerpt = 256
 
+// No real film comes near this.
+const max_score = 1 << 60
+
 // Returns up to `count` tracks, the likeliest first. It leaves out those that are far behind, and
 // those with just the rhythms of an earlier one.
 pub fn likely_masters(tracks: [read Timeline], count: Size) -> List<Size> {
+  claim never panics
+  claim result.size <= count and every i in result { i < tracks.size }
+  claim tracks.is_empty() or count == 0 or result.size > 0
+
   rhythms = tracks.map(track => rhythms_of(excerpt(track.cues)))
   var scores = count_shared(rhythms)
   for i, track in tracks {
-    scores[i] = scores[i] * track.cues.size / max(excerpt(track.cues).size, 1)
+    invariant scores.size == tracks.size and every score in scores { 0 <= score <= max_score }
+
+    scaled = scores[i].saturating_mul(track.cues.size) / max(excerpt(track.cues).size, 1)
+    scores[i] = min(scaled, max_score)
   }
 
   ranked =
     List.filled_by(tracks.size, i => Size(i)).sorted_by(i => (-scores[i], -tracks[i].cues.size))
+  prove every i in ranked { i < tracks.size }
   var likely = List<Size>()
-  for i in ranked.first_items(count) {
+  for k, i in ranked.first_items(count) {
+    invariant likely.size <= k
+      and (k == 0 or likely.size > 0)
+      and every other in likely { other < tracks.size }
+
     is_far_behind = 4 * scores[i] < 3 * scores[ranked[0]]
     is_repeat = likely.any(other => {
       tracks[other].cues.size == tracks[i].cues.size and rhythms[other] == rhythms[i]
@@ -40,8 +55,13 @@ fn excerpt(cues: [Cue]) -> [Cue] {
 
 // Returns for each track how many times another has one of its rhythms.
 fn count_shared(rhythms: [List<u32>]) -> List<Int> {
+  claim never panics
+  claim result.size == rhythms.size and every score in result { 0 <= score <= max_score }
+
   var owned = List<u64>()
   for track, own in rhythms {
+    invariant every owner in owned { u32.wrap(owner) < rhythms.size }
+
     owned.append(own.map(rhythm => (u64(rhythm) << 32) | u64(track)))
   }
 
@@ -49,9 +69,20 @@ fn count_shared(rhythms: [List<u32>]) -> List<Int> {
   owned.dedup()
 
   var scores = List.filled(rhythms.size, 0), from = 0
-  for to in 1..=owned.size {
+  prove every owner in owned { u32.wrap(owner) < rhythms.size }
+  for to in 1..owned.size + 1 {
+    invariant 0 <= from < to
+      and scores.size == rhythms.size
+      and every score in scores { 0 <= score <= max_score }
+
     if to < owned.size and owned[to] >> 32 == owned[from] >> 32 { continue }
-    for owner in owned[from..to] { scores[u32.wrap(owner)] += to - from - 1 }
+    for owner in owned[from..to] {
+      invariant scores.size == rhythms.size and every score in scores { 0 <= score <= max_score }
+
+      edit score = scores[u32.wrap(owner)]
+      score = min(score + (to - from - 1), max_score)
+    }
+
     from = to
   }
 
@@ -61,6 +92,8 @@ fn count_shared(rhythms: [List<u32>]) -> List<Int> {
 // A fine rhythm is shared by tracks that copy each other exactly, which saves the most. A coarse
 // one is also shared by those that are merely close.
 simd fn rhythms_of(cues: [Cue]) -> List<u32> {
+  claim never panics
+
   var rhythms = List<u32>()
   rhythms.reserve(2 * cues.size)
   for first in 0..cues.size - 1 {

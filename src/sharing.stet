@@ -19,6 +19,8 @@ const finalist_count = 3
 const trial_size = 8
 
 pub fn encode(tracks: [read Timeline]) -> List<Coded> {
+  require every track in tracks { track.cues.size <= max_cues }
+  claim never panics
   claim result.size == tracks.size
 
   // Each track's bytes decode to its timeline, given the master's cues if it leans on them.
@@ -70,6 +72,10 @@ spec fn is_no_worse(coded: Coded, alone: [u8]) -> Bool {
 }
 
 fn select_master(tracks: [read Timeline]) -> Size? {
+  proved require every track in tracks { track.cues.size <= max_cues }
+  claim never panics
+  claim if result is some(master) { master < tracks.size } else { tracks.is_empty() }
+
   finalists = rhythms.likely_masters(tracks, finalist_count)
   if finalists.size <= 1 { return finalists.first() }
 
@@ -77,22 +83,31 @@ fn select_master(tracks: [read Timeline]) -> Size? {
   // tracks on trial stands for several.
   others = List.filled_by(tracks.size, i => Size(i)).filter(i => not finalists.has(i))
   sample_size = min(others.size, trial_size - finalists.size)
+  prove every i in 0..sample_size { i * others.size / sample_size < others.size } by {
+    cases sample_size
+  }
+
   on_trial = finalists + List.filled_by(sample_size, i => others[i * others.size / sample_size])
+  prove every i in on_trial { i < tracks.size }
   finalists.min_by(master => {
     ready = Master.of(tracks[master].cues)
     sizes = parallel.map(on_trial, i => encode_track(tracks[i], i == master, ready).bytes.size)
-    sizes[..finalists.size].sum()
-      + sizes[finalists.size..].sum() * others.size / max(sample_size, 1)
+    (own, sampled) = (sizes[..finalists.size].sum(), sizes[finalists.size..].sum())
+    own.saturating_add(sampled.saturating_mul(others.size) / max(sample_size, 1))
   })
 }
 
 fn encode_around(master: Size, tracks: [read Timeline]) -> List<Coded> {
+  proved require master < tracks.size and every track in tracks { track.cues.size <= max_cues }
+  claim never panics
+
   ready = Master.of(tracks[master].cues)
   parallel.filled_by(tracks.size, i => encode_track(tracks[i], i == master, ready))
 }
 
 fn encode_track(track: Timeline, is_master: Bool, master: Master) -> Coded {
   require track.cues.size <= max_cues, master.cues.size <= max_cues
+  claim terminates
   claim never panics
   claim if encode_alone(track) returns alone { is_no_worse(result, alone) }
   claim (result.storage is :master) == is_master

@@ -104,12 +104,14 @@ pub fn decode(coded: [u8]) -> List<u8> fails Corrupt {
 
 // Each block has a vocabulary of its own. Nearly every track is just one.
 fn encode_blocks(words: [u8]) -> List<u8> {
+  claim terminates
   claim never panics
   claim number_at(result, 0, 8) == in_blocks and are_blocks_at(result, 8, words)
 
   var writer = Writer(), rest = words, limit = max_text_size
   writer.put(in_blocks, 8)
   loop {
+    decreases (rest.size, limit)
     invariant 0 < limit <= max_text_size
     invariant every data: List<u8> {
       if writer.begins(data) and are_blocks_at(data, writer.bit_count(), rest) {
@@ -119,7 +121,7 @@ fn encode_blocks(words: [u8]) -> List<u8> {
 
     block = rest.first_items(limit)
     if not put_block(edit writer, block) {
-      limit = max(block.size / 2, 1)
+      limit = block.size / 2
       continue
     }
 
@@ -132,6 +134,7 @@ fn encode_blocks(words: [u8]) -> List<u8> {
 // Writes nothing and returns false if it has too many different words.
 fn put_block(edit writer: Writer, block: [u8]) -> Bool {
   require block.size <= max_text_size
+  claim result or block.size > 1
   claim never panics
   claim result or identical(writer, old writer)
   claim every data: List<u8> {

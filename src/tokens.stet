@@ -94,7 +94,7 @@ pub spec fn text_of(meanings: [Meaning], tokens: [u16]) -> Meaning {
 // How many words there are once these tokens have come, or none if one comes before its turn.
 pub spec fn seen_after(seen: Int, tokens: [u16]) -> Int? {
   claim if result is some(count) {
-    count >= seen and every token in tokens { token < count }
+    seen <= count <= seen + tokens.size and every token in tokens { token < count }
   }
 
   last = tokens.last() else return seen
@@ -119,6 +119,7 @@ const max_starts = windows_at_once * stride + 64
 // Returns none if there are too many different words.
 pub fn cut(text: [u8]) -> Tokenized? {
   require text.size <= max_text_size
+  claim result is not none or text.size > max_words
   claim never panics
   claim if result is some(all) {
     text_of(all.meanings(), all.tokens).bytes == text
@@ -345,6 +346,8 @@ simd fn Index.add_all(edit self, padded: [u8], starts: [u32], edit tokens: List<
     and @is_of(padded, tokens)
     and reaches(padded, @added, starts[0])
   proved require @has_room(starts.size) and starts.size <= max_starts
+  proved require is_start(padded, starts[0])
+  claim @is_of(padded, tokens) and @added.size <= padded.size - margin - 64
   claim never panics
   claim @slots.size == old @slots.size
     and @hashed.size == old @hashed.size
@@ -354,6 +357,7 @@ simd fn Index.add_all(edit self, padded: [u8], starts: [u32], edit tokens: List<
 
   var first = 0
   while first + 1 < starts.size and @count - 1 <= max_words {
+    invariant @added.size <= padded.size - margin - 64
     invariant @slots.size == old @slots.size
       and @hashed.size == old @hashed.size
       and @words[0] == (old @words)[0]
@@ -474,6 +478,7 @@ simd fn add_hashed(
 // A long run of letters is spaced at its ends, and glued together between them.
 fn Index.add_long(edit self, padded: [u8], start: Size, size: Size, edit tokens: List<u16>) {
   proved require @has_room(0) and @count < max_count
+  claim @added.size <= start + size - margin
   claim never panics
   claim @slots.size == old @slots.size
     and @hashed.size == old @hashed.size
