@@ -66,7 +66,6 @@ fn plan_scenes(cues: [Span], scaled: Scaled) -> List<Scene> {
   cuts = find_cuts(cues, scaled)
   var scenes = List<Scene>()
   for i, cut in cuts {
-    invariant scenes.size == i
     invariant scenes.sum(scene => scene.steps.sum(step => step.own_cues))
       == (cuts.get(i)?.at else cues.size)
 
@@ -166,7 +165,6 @@ fn find_cuts(cues: [Span], scaled: Scaled) -> List<Cut> {
     }
   })
 
-  prove are_in_order(refined, cues.size)
   refined.dedup_by(cut => cut.offset)
   refined
 }

@@ -45,8 +45,6 @@ pub fn find(cues: [Span], scaled: Scaled) -> List<Anchor> {
   var anchors = List<Anchor>()
   var start = 0
   while start < cues.size {
-    invariant anchors.size <= start <= cues.size and are_in_order(anchors, start)
-
     // The last window reaches back, so that it's as long as the others.
     to = min(start + window_size, cues.size)
     from = max(to - window_size, 0)
@@ -199,9 +197,6 @@ simd fn vote(
       }
 
       alike &= u64.max_value() >> max(at + beats_at_once - end, 0)
-      prove every k in 0..64 { not has_bit(alike, k) or at + k < end } by {
-        cases max(at + beats_at_once - end, 0)
-      }
 
       while alike != 0 {
         invariant bins.size == bin_count

@@ -114,7 +114,6 @@ pub simd fn Edges.of(cues: [Cue], grid: Grid) -> Edges {
   var ticks: List<Tick> = List.filled(2 * cues.size, 0)
   var off_grid: List<Number> = List.filled(2 * cues.size, 0)
   for i, cue in cues {
-    invariant ticks.size == 2 * cues.size
     invariant every k in 0..i {
       (ticks[2 * k + 1] - ticks[2 * k]).abs() >= least_ticks(cues[k])
     }
@@ -123,8 +122,6 @@ pub simd fn Edges.of(cues: [Cue], grid: Grid) -> Edges {
       and are_times_of(cues[..i], grid, ticks[..2 * i], off_grid[..2 * i])
 
     proof ticks_apart(ruler, cue)
-    proof rules_grid(grid, ruler.nearest_tick(cue.start))
-    proof rules_grid(grid, ruler.nearest_tick(cue.end))
     (ticks[2 * i], off_grid[2 * i]) = ruler.measure(cue.start)
     (ticks[2 * i + 1], off_grid[2 * i + 1]) = ruler.measure(cue.end)
   }
@@ -218,19 +215,13 @@ pub simd fn get_timeline(edit reader: Reader, grid: Grid, ticks: [Tick]) -> Time
   off_grid = numbers.get(edit reader, ticks.size)
   var cues = List.filled(ticks.size / 2, Cue { start: 0, end: 0 })
   for i in 0..cues.size {
-    invariant cues.size == ticks.size / 2
     invariant are_times_of(cues[..i], grid, ticks[..2 * i], off_grid[..2 * i])
 
     proof rules_grid(grid, ticks[2 * i])
-    proof rules_grid(grid, ticks[2 * i + 1])
     cues[i] = Cue {
       start: ruler.locate(ticks[2 * i], off_grid[2 * i]) else fail Corrupt {},
       end: ruler.locate(ticks[2 * i + 1], off_grid[2 * i + 1]) else fail Corrupt {},
     }
-  }
-
-  prove every timeline: Timeline {
-    if are_times_of(timeline.cues, grid, ticks, off_grid) { timeline.cues == cues }
   }
 
   timeline = if reader.get(1) == 1 {

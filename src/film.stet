@@ -31,10 +31,9 @@ pub type Prepared {
   claim gives_back(@timeline, @words, @file.contents)
 
 pub fn prepare(file: File) -> Prepared {
-  claim terminates
-
   // Any bytes can be prepared.
   claim never panics
+  claim terminates
   claim result.file == file
 
   (timeline, coded) = take_apart(file.contents)
@@ -64,8 +63,10 @@ fn take_apart(contents: [u8]) -> (Timeline, List<u8>) {
 pub fn pack(tracks: [Prepared]) -> List<u8> {
   require every i in 1..tracks.size { tracks[i - 1].name < tracks[i].name }
   require every track in tracks { track.timeline.cues.size <= max_cues }
-  claim terminates
+
+  // Any film can be packed, unless it's too large for the format.
   claim never panics except [archive.too_large]
+  claim terminates
 
   // No archive is handed out unless it unpacks to just the files that were prepared, each with its
   // name.
@@ -95,8 +96,6 @@ fn assemble(tracks: [Prepared]) -> List<u8> {
     if coded[m].storage is :master {
       coded[i].decodes_to(tracks[i].timeline, tracks[m].timeline.cues)
     }
-  } by {
-    prove timelines[m] == tracks[m].timeline and timelines[i] == tracks[i].timeline
   }
 
   packed = archive.write(List.filled_by(tracks.size, i => archive.Parts {

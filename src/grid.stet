@@ -33,7 +33,6 @@ pub fn detect(cues: [Cue]) -> Grid {
 
   count = min(cues.size, sample_size)
   step = (cues.size << 16) / max(count, 1)
-  prove every i in 0..count { i * step <= (count - 1) * step < cues.size << 16 }
   sample = List.filled_by(count, i => cues[(i * step) >> 16])
   for rate in Rate.all {
     (phase, hits) = best_phase(rate, sample)
@@ -51,12 +50,9 @@ fn best_phase(rate: Rate, cues: [Cue]) -> (Phase, Int) {
   (millis, ticks, by_millis) = (rate.millis, rate.ticks, Divisor(rate.millis))
   var counts = List.filled(millis, u16(0))
   for i, cue in cues {
-    invariant counts.size == millis and every count in counts { count <= 2 * i }
-
     for k, time in [cue.start, cue.end] {
       invariant counts.size == millis and every count in counts { count <= 2 * i + k }
 
-      prove 0 <= time * ticks - by_millis.divide(time * ticks) * millis < millis by { cases rate }
       counts[time * ticks - by_millis.divide(time * ticks) * millis] += 1
     }
   }

@@ -37,9 +37,6 @@ proof fn adds_up(ticks: [Int], gaps: [Int], durations: [Int], edge: Int) {
   claim tick_of(gaps, durations, edge) == ticks[edge]
 
   if edge > 0 { adds_up(ticks, gaps, durations, edge - 1) }
-  prove edge == 2 * (edge / 2) + edge % 2
-    and gaps[edge / 2] + durations[edge / 2]
-      == ticks[2 * (edge / 2) + 1] - (if edge > 1 { ticks[2 * (edge / 2) - 1] } else { 0 })
 }
 
 pub fn encode(timeline: Timeline, measured: Edges) -> List<u8> {
@@ -90,9 +87,7 @@ pub simd fn surely_exceeds(cues: [Cue], size: Size) -> Bool {
   claim result == (least_bits(cues) > 8 * size)
 
   var bit_count = 0
-  for i, cue in cues {
-    invariant bit_count == least_bits(cues[..i]) and bit_count <= 8 * size
-
+  for cue in cues {
     bit_count += numbers.plain_digits(edges.least_ticks(cue))
     if bit_count > 8 * size { return true }
   }
@@ -125,6 +120,5 @@ pub fn decode(coded: [u8]) -> Timeline fails Corrupt {
     (ticks[2 * i], ticks[2 * i + 1]) = (start, last_end)
   }
 
-  prove ticks == wanted
   edges.get_timeline(edit reader, grid, ticks)
 }

@@ -335,7 +335,6 @@ simd fn put_corrections(edit writer: Writer, take corrections: Corrections) {
   writer.put(Int(are_moved), 1)
   if are_moved {
     for i, edit end in ends {
-      invariant ends.size == starts.size
       invariant every k in 0..ends.size {
         ends[k] == (old corrections)[1][k] - if k < i { starts[k] } else { 0 }
       }
@@ -347,13 +346,7 @@ simd fn put_corrections(edit writer: Writer, take corrections: Corrections) {
   corrections[Int(Role.start)] = starts
   spec (head, sizes) = (writer, (old corrections).map(list => list.size))
   prove if are_moved { moved_back(corrections)[1] == (old corrections)[1] }
-  prove if are_moved {
-    moved_back(corrections) == old corrections
-  } else {
-    corrections == old corrections
-  }
 
-  prove every number in (old corrections)[1] { number.abs() < 1 << 30 }
   for i, list in corrections {
     invariant every data: List<u8> {
       if writer.begins(data) {
@@ -366,8 +359,6 @@ simd fn put_corrections(edit writer: Writer, take corrections: Corrections) {
 
     numbers.put(edit writer, list)
   }
-
-  prove corrections[..role_count] == corrections
 }
 
 fn get_corrections(edit reader: Reader, counts: [Size; role_count]) -> Corrections fails Corrupt {
@@ -394,7 +385,6 @@ fn get_corrections(edit reader: Reader, counts: [Size; role_count]) -> Correctio
         and end == reader.position
     }
 
-    proof fewer_lists(reader.bytes, start, counts, i + 1, role_count)
     corrections.push(numbers.get(edit reader, count))
   }
 
@@ -515,7 +505,6 @@ simd fn get_plan(edit reader: Reader) -> Plan fails Corrupt {
   all_steps = numbers.get(edit reader, step_count)
   var rest = all_steps[..], scenes = List<Scene>()
   for s, (offset, first, size) in headers {
-    invariant step_total(scenes) + rest.size == all_steps.size
     invariant every plan: Plan {
       if plan_end(reader.bytes, old reader.position, plan) is not none {
         scenes == plan.scenes[..s] and rest == step_numbers(plan.scenes[s..], usual)
@@ -551,7 +540,6 @@ inline fn steps_of(own: [Number], usual: Size) -> List<Step> fails Corrupt {
   var steps = List.filled(own.size, Step.kept)
   for i, number in own {
     invariant steps.size == own.size
-    invariant every k in 0..i { Int(steps[k]) == own[k] ^ usual }
 
     steps[i] = Step.all.get(number ^ usual) else fail Corrupt {}
   }

@@ -254,7 +254,6 @@ fn band_rows(cues: [Span], master: [Span], offset: Offset, band: Size) -> List<R
       and are_rows(rows)
       and 0 <= column <= master.size
       and 0 <= at <= (i << 22) + column
-    invariant every row in rows { row.high <= master.size }
     invariant if rows.last() is some(last) {
       at == last.end() and last.low <= max(column - band, 0) <= last.high
     } else {

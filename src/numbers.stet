@@ -52,8 +52,6 @@ pub fn put(edit writer: Writer, numbers: [Number]) {
       }
     }
 
-    invariant writer.bit_count() >= old writer.bit_count() + least_bits(numbers[..done])
-
     batch = numbers[done..].first_items(batch_size)
     put_batch(edit writer, batch)
     done += batch.size
@@ -70,7 +68,6 @@ pub fn get(edit reader: Reader, count: Size) -> List<Number> fails Corrupt {
   var numbers = List<Number>()
   while numbers.size < count {
     invariant numbers.size == count or (numbers.size < count and numbers.size % batch_size == 0)
-    invariant reader.is_past(old reader)
     invariant if numbers_at(reader.bytes, old reader.position, count) is not none {
       numbers_at(reader.bytes, old reader.position, numbers.size) == (numbers, reader.position)
     }
@@ -192,8 +189,6 @@ simd fn put_each(edit writer: Writer, numbers: [Number]) {
 
   var counts = [u32(0); symbol_count], highest = 0
   for i, number in numbers {
-    invariant every count in counts { count <= i }
-    invariant 0 <= highest < symbol_count
     invariant every k in 0..i {
       symbol_of(numbers[k]) <= highest and counts[symbol_of(numbers[k])] > 0
     }
@@ -209,7 +204,6 @@ simd fn put_each(edit writer: Writer, numbers: [Number]) {
   code.fill_codewords(edit codewords)
 
   spec head = writer
-  prove code.is_valid(symbol_count)
   writer.make_room(numbers.size * (prefix_code.max_length + 30))
   for i, number in numbers {
     invariant writer.room() >= (numbers.size - i) * (prefix_code.max_length + 30)
@@ -271,7 +265,6 @@ simd fn get_each(edit reader: Reader, edit numbers: [Number]) fails Corrupt {
   table = make_table(code)
   var position = reader.position
   for i, edit number in numbers {
-    invariant reader.position <= position <= reader.position + 64 * i
     invariant if run_at(reader.bytes, reader.position, code.members, numbers.size) is not none {
       run_at(reader.bytes, reader.position, code.members, i) == (numbers[..i], position)
         and position <= 8 * reader.bytes.size

@@ -100,13 +100,9 @@ pub fn join(edit text: Tokenized) -> (List<Phrase>, List<u32>) {
   proof has_no_phrases(words.size, text.tokens)
   rounds = if looks_promising(text.tokens, sizes) { max_rounds } else { 0 }
   for round in 0..rounds {
-    invariant text.words == old text.words
-      and text.padded == old text.padded
-      and text.tokens.size <= old text.tokens.size
     invariant phrases.size <= max_phrases
       and are_built_up(phrases, words.size)
       and are_sizes_of(sizes, words, phrases)
-    invariant counts.size == sizes.size and are_counts_of(counts, text.tokens)
     invariant all_words(phrases, words.size, text.tokens) == old text.tokens
 
     hasher = Hasher(text.tokens.size, round)
@@ -117,11 +113,7 @@ pub fn join(edit text: Tokenized) -> (List<Phrase>, List<u32>) {
     for i, pair in found {
       invariant phrases == earlier + found[..i].map(each => each.phrase)
       invariant are_built_up(phrases, words.size) and are_sizes_of(sizes, words, phrases)
-      invariant every each in found {
-        sizes[each.phrase.first] + sizes[each.phrase.second] <= max_phrase_size
-      }
 
-      proof adds_size(sizes, words, phrases, pair.phrase)
       phrases.push(pair.phrase)
       sizes.push(sizes[pair.phrase.first] + sizes[pair.phrase.second])
     }
@@ -161,11 +153,7 @@ fn count_each(all: [u16], size: Size) -> List<u32> {
   claim result.size == size and are_counts_of(result, all)
 
   var counts = List.filled(size, u32(0))
-  for i, token in all {
-    invariant counts.size == size and are_counts_of(counts, all[..i])
-
-    counts[token] += 1
-  }
+  for token in all { counts[token] += 1 }
 
   counts
 }
@@ -194,11 +182,7 @@ fn total_saving(pairs: [Pair]) -> Int {
   claim never panics
 
   var total = 0
-  for i, pair in pairs {
-    invariant 0 <= total <= i << 32
-
-    total += pair.saving
-  }
+  for pair in pairs { total += pair.saving }
 
   total
 }
@@ -220,7 +204,6 @@ simd fn find_pairs(
   var tallies = List.filled(1 << hasher.slot_bits, u16(0))
   var common = List.filled(all.size / least_count + 1, u32(0)), common_count = 0
   for i in 1..all.size {
-    invariant common.size == all.size / least_count + 1 and tallies.size == 1 << hasher.slot_bits
     invariant common_count == tallies.count(tally => tally >= least_count)
       and tallies.sum() <= max(i - 1, 0)
     invariant every pair in common[..common_count] {
@@ -235,12 +218,10 @@ simd fn find_pairs(
     common_count += Int(tally == least_count)
   }
 
-  proof are_few(tallies)
   var pairs = List<Pair>()
   for pair in common[..common_count] {
     invariant (common_count > 0 or pairs.is_empty())
       and every each in pairs { 0 < each.saving < 1 << 32 }
-    invariant pairs.size <= most and every each in pairs { each.phrase.fits(sizes) }
 
     (first, second) = (u16.wrap(pair), u16(pair >> 16))
     count = Int(tallies[hasher.slot(pair)])
@@ -338,8 +319,6 @@ fn blank_unused(edit phrases: [Phrase], counts: [u32]) {
     if not is_used[word_count + i] { phrases[i] = Phrase { first: 0, second: 0 } }
     (is_used[phrases[i].first], is_used[phrases[i].second]) = (true, true)
   }
-
-  prove is_blanked(old phrases, phrases, is_used, counts, 0)
 }
 
 pub spec fn phrases_at(data: [u8], at: Int) -> ([Phrase], Int)? {
@@ -461,10 +440,6 @@ inline fn add_phrase(edit words: Spelled, first_number: Int, second_number: Int)
   words.bytes.grow_by(size, 0)
   words.bytes.copy_items(first.start, start, first_size)
   words.bytes.copy_items(second.start, start + first_size, second.size)
-  prove words.bytes
-    == old words.bytes
-      + (old words.bytes)[first.start..first.start + first_size]
-      + (old words.bytes)[second.start..second.start + second.size]
   words.pieces.push(Piece {
     start: u32(start),
     size: u16(size),

@@ -96,8 +96,7 @@ pub proof fn codeword_reads_back(
   require codeword.is_of(members, i), number_at(data, at, codeword.length) == codeword.bits
   claim member_at(data, at, members) == i
 
-  bits.joins(data, at, codeword.length, max_length - codeword.length)
-  prove begin_with(number_at(data, at, max_length), members, i) by { cases codeword.length }
+  prove begin_with(number_at(data, at, max_length), members, i)
   prove every j in 0..members.size {
     if j != i { not begin_with(number_at(data, at, max_length), members, j) }
   } by {
@@ -173,7 +172,6 @@ pub fn Code.of(counts: [u32]) -> Code {
     invariant keys.size == members.size and members.size <= symbol and are_rising(members)
     invariant every member in members { member.symbol < symbol and member.length == 0 }
     invariant every i, key in keys { owner(key) == i and key < 1 << 42 }
-    invariant every earlier in 0..symbol { counts[earlier] == 0 or has_symbol(members, earlier) }
 
     if count == 0 { continue }
     keys.push(u64(count) << max_length | u64(members.size))
@@ -183,10 +181,7 @@ pub fn Code.of(counts: [u32]) -> Code {
   if members.is_empty() { members.push(Member { symbol: 0, length: 0 }) }
   if members.size == 1 { return Code { members, longest: 0 } }
 
-  // The rarest symbols get the longest codewords.
-  spec unsorted = keys
   sorting.sort_u64s(edit keys)
-  proof permutation_distinct(keys, unsorted, key => owner(key))
   set_lengths(edit members, keys, length_counts(keys.map(key => Int(key >> max_length))))
   Code { longest: members[owner(keys[0])].length, members }
 }
@@ -215,10 +210,6 @@ fn set_lengths(edit members: [Member], keys: [u64], counts: LengthCounts) {
     invariant rank == counts[length..].sum() and 0 <= rank <= keys.size
     invariant share(members, 0, max_length + 1)
       == share_from(counts, length) + (keys.size - rank) * max_symbols
-    invariant every r in rank..keys.size { members[owner(keys[r])].length == 0 }
-    invariant every i, member in members { member.symbol == (old members)[i].symbol }
-    invariant every member in members { member.length <= members[owner(keys[0])].length }
-    invariant rank == 0 or members[owner(keys[0])].length >= length
 
     for i, key in keys[rank..rank + count] {
       invariant share(members, 0, max_length + 1)
@@ -226,7 +217,6 @@ fn set_lengths(edit members: [Member], keys: [u64], counts: LengthCounts) {
           + i * (max_symbols >> length)
           + (keys.size - rank - i) * max_symbols
       invariant every r in rank + i..keys.size { members[owner(keys[r])].length == 0 }
-      invariant every k, member in members { member.symbol == (old members)[k].symbol }
       invariant every member in members { member.length <= members[owner(keys[0])].length }
       invariant rank + i == 0 or members[owner(keys[0])].length >= length
 
@@ -352,7 +342,6 @@ pub fn Code.put(self, edit writer: Writer) {
   spec (head, first_length) = (writer, @members.size.bit_width())
   var next = 0, length = @members.size.bit_width()
   for i, member in @members {
-    invariant writer.bit_count() >= old writer.bit_count()
     invariant next == next_symbol(@members[..i])
       and length == last_length(@members[..i], first_length)
       and next >= i

@@ -158,7 +158,6 @@ inline fn choose_buckets(edit buckets: [Symbol], counts: [u32], kind: fn(Size) -
   keys.truncate(needed)
   sorting.sort_u32s(edit keys)
   prove every word, count in counts { count <= Int(buckets[word] < listed) or has_key(keys, word) }
-  prove every key in keys { key & 0xffff < buckets.size }
   var ranks = [0; Kind.all.size]
   for i, key in keys {
     invariant every rank in ranks { 0 <= rank <= i }
@@ -214,7 +213,6 @@ fn references_to(buckets: [Symbol]) -> List<Reference> {
   for number, bucket in buckets {
     invariant references.size == buckets.size
       and every k in 0..128 { filled[k] == bucket_size(buckets[..number], k) }
-    invariant every earlier in 0..number { references[earlier].is_in(buckets, earlier) }
 
     place = filled[bucket % listed]
     filled[bucket % listed] = place + 1
@@ -242,7 +240,6 @@ simd fn write_tokens(all: [u16], buckets: [Symbol]) -> (List<Symbol>, Writer) {
   places.make_room(16 * all.size)
   for i, token in all {
     invariant places.bit_count() <= 16 * i
-    invariant places.room() >= 16 * (all.size - i)
     invariant heads.size == all.size and heads[..i] == written_heads[..i]
     invariant latest == latest_of(buckets, all, i)
       and unlisted_before(buckets, latest) == firsts_before(written_heads, i)
@@ -259,7 +256,6 @@ simd fn write_tokens(all: [u16], buckets: [Symbol]) -> (List<Symbol>, Writer) {
     places.put_in_room((written >> 16) & 0xffff, Int(written & 31))
   }
 
-  prove heads == written_heads
   (heads, places)
 }
 
@@ -293,31 +289,12 @@ pub fn get(edit reader: Reader, take words: Spelled, size: Size) -> List<u8> fai
   heads = symbols.get(edit reader, size)
   places = reader.skip_section()
 
-  spec given = words
   var slots = take words.pieces, bytes = take words.bytes
   (shelves, slot_count) = shelves_of(buckets)
   slots.grow_to(slot_count, Piece { start: 0, size: 0, starts_spaced: false, ends_spaced: false })
   shelve(edit slots, buckets, shelves, proof_only(bytes.size))
   chosen = read_places(heads, reader.bytes, places, shelves, proof_only(buckets))
   bytes.grow_by(copied_at_once, 0)
-  prove every meanings: List<Meaning>, all: List<u16> {
-    if given.means(meanings)
-        and tokens_end(reader.bytes, old reader.position, meanings.size, all) is not none
-        and all.size <= size {
-      are_chosen(chosen, slots, bytes, meanings, all)
-    }
-  } by {
-    prove every i, token in all {
-      chosen[i] < slots.size and slots[chosen[i]] == given.pieces[token]
-    } by {
-      prove has_place(
-        buckets,
-        token,
-        heads[i],
-        place_at(reader.bytes, places.start, buckets, heads, i),
-      )
-    }
-  }
 
   write_text(chosen, slots, bytes, size)
 }
@@ -336,14 +313,6 @@ inline fn shelves_of(buckets: [Symbol]) -> ([Shelf; 128], Size) {
     invariant buckets.size <= slot_count <= (bucket + 1) * max_pieces
     invariant every k in 0..bucket {
       buckets.size <= shelves[k].first and shelves[k].first + bucket_size(buckets, k) <= slot_count
-    }
-
-    invariant every k in 0..bucket, j in 0..k {
-      shelves[j].first + bucket_size(buckets, j) <= shelves[k].first
-    }
-
-    invariant every k, shelf in shelves {
-      shelf.is_small() and if k < bucket or k == next_word { shelf.is_for(buckets, k) }
     }
 
     shelves[bucket] = Shelf {
@@ -383,9 +352,7 @@ inline fn shelve(
       free[k] == shelves[k].first + bucket_size(buckets[..word], k)
     }
 
-    invariant every piece in slots { piece.lies_within(byte_count) }
     invariant every k in word..buckets.size { slots[k] == (old slots)[k] }
-    invariant are_shelved(slots, old slots, buckets, shelves, word)
 
     proof has_own_slot(buckets, word)
 

@@ -30,7 +30,6 @@ pub fn likely_masters(tracks: [read Timeline], count: Size) -> List<Size> {
 
   ranked =
     List.filled_by(tracks.size, i => Size(i)).sorted_by(i => (-scores[i], -tracks[i].cues.size))
-  prove every i in ranked { i < tracks.size }
   var likely = List<Size>()
   for k, i in ranked.first_items(count) {
     invariant likely.size <= k

@@ -53,9 +53,6 @@ pub fn encode(tracks: [read Timeline]) -> List<Coded> {
 proof fn has_one_master(all: [Coded], master: Size) {
   require master < all.size, every i, coded in all { (coded.storage is :master) == (i == master) }
   claim all.count(coded => coded.storage is :master) == 1
-
-  prove all[..master].count(coded => coded.storage is :master) == 0
-  prove all[master + 1..].count(coded => coded.storage is :master) == 0
 }
 
 // Each decoder claims to return the timeline that its bytes spell.

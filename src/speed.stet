@@ -96,8 +96,6 @@ fn distinct_over(window: [Span]) -> List<Ratio> {
   time_taken = (window.last()?.start else 0) - (window.first()?.start else 0)
   var distinct = List<Ratio>(), kept = List<Int>()
   for ratio in ratios {
-    invariant every other in kept { 0 <= other <= 2_000_000 }
-
     own = in_millionths(ratio)
     gaps = kept.map(other => (own - other).abs())
     if gaps.any(gap => gap < near and gap * time_taken < tolerance * 1_000_000) { continue }

@@ -65,7 +65,6 @@ fn main_page(text: Tokenized) -> Page? {
   for i in 0..text.words.size by step {
     invariant i == sampled * step and every count in counts { count <= sampled }
 
-    prove sampled < 64
     (lead, second) = (text.padded[text.words[i].start()], text.padded[text.words[i].start() + 1])
     sampled += 1
     page = match lead {
@@ -257,25 +256,11 @@ inline fn letter_table(page: Page) -> [Letter; symbols.alphabet_size] {
   meanings[spaced_end] = Letter { bytes: ' ', size: 1, is_end: true, is_spaced: true }
   width: u8 = if page < first_wide_page { 2 } else { 3 }
   for low in 0..256 {
-    invariant every k in 0..low {
-      is_meaning(meanings[k], k, page)
-        and is_meaning(meanings[first_in_page + k], first_in_page + k, page)
-    }
-
-    invariant is_meaning(meanings[spaced_end], spaced_end, page)
-      and is_meaning(meanings[glued_end], glued_end, page)
-
     meanings[low] = Letter { bytes: u32(low), size: 1, is_end: false, is_spaced: false }
     meanings[first_in_page + low] = Letter {
       ..meanings[low],
       bytes: character(page, u8(low)),
       size: width,
-    }
-  }
-
-  prove every k in 0..symbols.alphabet_size { is_meaning(meanings[k], k, page) } by {
-    if first_in_page <= k < spaced_end {
-      prove is_meaning(meanings[first_in_page + (k - first_in_page)], k, page)
     }
   }
 

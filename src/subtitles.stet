@@ -194,10 +194,7 @@ fn put_escaped(plain: [u8], edit words: [u8]) -> Size {
   claim result <= words.size and words[..result] == escaped(plain)
 
   var at = 0
-  for i, byte in plain {
-    invariant at <= 2 * i
-    invariant 0 <= at <= words.size and words[..at] == escaped(plain[..i])
-
+  for byte in plain {
     words.store_le16(at, u16(byte) | (u16(literal_escape) << 8))
     at += 1 + Int(byte == escape)
   }
@@ -285,7 +282,6 @@ inline fn put_number(
       and result.1 == (line_number(file[..result.0]) else number)
   }
 
-  proof has_no_number(file, at)
   var end = at
   if numbering is :unnumbered {
     if at >= 3 and not file[at - 2 - Int(file[at - 2] == '\r')].is_digit() { return (at, number) }
@@ -293,7 +289,6 @@ inline fn put_number(
     (digits, count) = decimal(number + 1)
     proof has_number(file[..at], numbering, number)
     file.store_le64(at, digits)
-    prove file[at..at + 8] == bytes_of(digits)
     file.store_le16(at + count, if numbering is :with_crlf { 0x0a0d } else { 0x0a })
     return (at + count + 1 + Int(numbering is :with_crlf), number + 1)
   } else {
@@ -359,9 +354,6 @@ inline fn times_around(file: [u8], tip: Size) -> (Size, Timestamp, Timestamp)? {
       and usual.load_le64(13) & 0xff_ffff_ffff == arrow_bytes
       and parse_time(usual.load_le64(1), usual.load_le32(9), 2) is some(start)
       and parse_time(usual.load_le64(18), usual.load_le32(26), 2) is some(end) {
-    prove usual[1..13] == start.text()
-      and usual[13..18] == arrow.bytes
-      and usual[18..30] == end.text()
     return (tip - 15, start, end)
   }
 

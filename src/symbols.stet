@@ -131,7 +131,6 @@ fn count_each(symbols: [Symbol]) -> [u32; alphabet_size] {
   // With two tallies, a common symbol waits less for its last count to be stored.
   var even = [u32(0); alphabet_size], odd = [u32(0); alphabet_size]
   for i in 0..symbols.size / 2 {
-    invariant every k in 0..alphabet_size { even[k] <= i and odd[k] <= i }
     invariant every k in 0..2 * i { even[symbols[k]] + odd[symbols[k]] > 0 }
 
     even[symbols[2 * i]] += 1
@@ -139,12 +138,7 @@ fn count_each(symbols: [Symbol]) -> [u32; alphabet_size] {
   }
 
   if symbols.size % 2 == 1 { even[symbols[symbols.size - 1]] += 1 }
-  for i in 0..alphabet_size {
-    invariant every k in i..alphabet_size { even[k] <= max_size and odd[k] <= max_size }
-    invariant every symbol in symbols { even[symbol] > 0 or (symbol >= i and odd[symbol] > 0) }
-
-    even[i] += odd[i]
-  }
+  for i in 0..alphabet_size { even[i] += odd[i] }
 
   even
 }
@@ -192,7 +186,6 @@ fn get_members(edit reader: Reader) -> List<Member> fails Corrupt {
   count = reader.get_size(alphabet_size - 1) + 1
   spec start = reader.position
   for i in 0..count {
-    invariant members.size == i and reader.is_past(old reader)
     invariant next == next_symbol(members) and opened == last_opened(members)
     invariant first_members_at(reader.bytes, start, count) is none
       or first_members_at(reader.bytes, start, i) == (members, reader.position)
@@ -213,11 +206,7 @@ fn context_count(members: [Member]) -> Size {
   claim result == last_opened(members) + 1 and every member in members { member.context < result }
 
   var last: Context = 0
-  for i, member in members {
-    invariant last == last_opened(members[..i]) and every k in 0..i { members[k].context <= last }
-
-    last = max(last, member.context)
-  }
+  for member in members { last = max(last, member.context) }
 
   last + 1
 }
@@ -253,11 +242,9 @@ simd fn put_lanes(edit writer: Writer, symbols: [Symbol], members: [Member]) {
       }
     }
 
-    spec earlier = codewords
     code = Code.of(counts.chunk(context, members.size))
     code.put(edit writer)
     code.fill_codewords(edit codewords.chunk(context, members.size))
-    proof adds_row(earlier, codewords, counts, Book { members, codes }, code)
     spec codes.push(code.members)
   }
 
@@ -334,7 +321,6 @@ inline fn cells_of(
   var counts = List.filled(contexts * members.size, u32(0))
   for lane in 0..lanes {
     invariant every count in counts { count <= lane_start(symbols.size, lane, lanes) }
-    invariant cells.size == symbols.size and counts.size == contexts * members.size
     invariant every done in 0..lane {
       (from, to) =
         (lane_start(symbols.size, done, lanes), lane_start(symbols.size, done + 1, lanes))
@@ -347,7 +333,6 @@ inline fn cells_of(
 
     (from, to) = lane_bounds(symbols.size, lane, lanes)
     count_cells(symbols[from..to], rows, columns, edit cells[from..to], edit counts)
-    prove are_cells_of(cells[from..to], members, symbols[from..to])
   }
 
   (cells, counts)
@@ -378,12 +363,6 @@ inline fn count_cells(
 
   var row = u16(0)
   for i, symbol in symbols {
-    invariant row == if i == 0 { 0 } else { rows[symbols[i - 1]] }
-    invariant every k in 0..i {
-      cells[k] == columns[symbols[k]] + if k == 0 { 0 } else { rows[symbols[k - 1]] }
-    }
-
-    invariant every k in 0..i { cells[k] < counts.size and counts[cells[k]] > 0 }
     invariant every k, count in counts { 0 <= count - (old counts)[k] <= i }
 
     cell = row + columns[symbol]
@@ -410,11 +389,7 @@ simd fn write_lane(cells: [u16], codewords: [Codeword]) -> Writer {
   var writer = Writer(), at = 0
   writer.make_room(cells.size * prefix_code.max_length)
   while at + burst <= cells.size {
-    invariant writer.room() >= (count - at) * prefix_code.max_length
     invariant 0 <= at <= count and writer.bit_count() == bits_before(cells, codewords, at)
-    invariant every data: List<u8> {
-      if are_tidy and writer.begins(data) { has_codewords(data, cells, codewords, 0, at) }
-    }
 
     var value = u64(0), width = 0
     for k in 0..burst {
@@ -438,7 +413,6 @@ simd fn write_lane(cells: [u16], codewords: [Codeword]) -> Writer {
   }
 
   for i in at..cells.size {
-    invariant writer.room() >= (count - i) * prefix_code.max_length
     invariant writer.bit_count() == bits_before(cells, codewords, i)
     invariant every data: List<u8> {
       if are_tidy and writer.begins(data) { has_codewords(data, cells, codewords, 0, i) }
@@ -514,8 +488,6 @@ simd fn get_codes(edit reader: Reader, members: [Member]) -> List<Code> fails Co
   var codes = List<Code>()
   count = context_count(members)
   for context in 0..count {
-    invariant codes.size == context and reader.is_past(old reader)
-    invariant every code in codes { code.is_valid(members.size) }
     invariant if codes_at(reader.bytes, old reader.position, members.size, count) is not none {
       codes_at(reader.bytes, old reader.position, members.size, context) is some((found, end))
         and found == codes.map(code => code.members)
@@ -569,9 +541,7 @@ simd fn Table.of(members: List<Member>, codes: List<Code>) -> Table {
   var entries = List.filled(size, before[0]), place = 0
   for context, code in codes {
     invariant place == part_start(codes, context) and entries.size == size and is_closed(entries)
-    invariant has_parts(entries, before, members, codes, context)
 
-    proof parts_follow(codes, context + 1, codes.size)
     end = place + (1 << table_width(code))
     spec earlier = entries
     fill_part(edit entries[place..end], code, members, before, proof_only(size))
@@ -600,11 +570,6 @@ inline fn fill_part(
   code.fill_table(edit part, (column, length) => {
     Entry(members[column].symbol, length, before[members[column].context])
   })
-
-  prove every coded in code.members {
-    member = members[coded.symbol]
-    Entry(member.symbol, coded.length, before[member.context]).stands_for(coded, members, before)
-  }
 }
 
 fn table_width(code: Code) -> Int { max(code.longest, 1) }

@@ -67,7 +67,6 @@ pub fn encode(words: [u8]) -> List<u8> {
   claim result.size <= words.size + 1
 
   coded = encode_blocks(words)
-  proof bits.is_first_byte(coded)
   if coded.size <= words.size { coded } else { concat([[verbatim], words]) }
 }
 
@@ -78,7 +77,6 @@ pub fn decode(coded: [u8]) -> List<u8> fails Corrupt {
   }
 
   var reader = Reader(coded)
-  proof bits.is_first_byte(coded)
   method = reader.get(8)
   if method == verbatim { return copy coded[1..] }
   if method != in_blocks { fail Corrupt {} }
@@ -86,7 +84,6 @@ pub fn decode(coded: [u8]) -> List<u8> fails Corrupt {
   var words = List<u8>()
   loop {
     decreases 8 * reader.bytes.size - reader.position
-    invariant reader.bytes == coded
     invariant every all: List<u8> {
       if spells(coded, all) {
         all.starts_with(words) and are_blocks_at(coded, reader.position, all[words.size..])

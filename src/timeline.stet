@@ -44,15 +44,7 @@ fn places_by_start(cues: [Cue]) -> List<Size> {
 
   var places: List<Size> = List.filled_by(cues.size, place => place)
   places.sort_by(place => cues[place].start)
-  proof some_cue_moves(cues, places)
   places
-}
-
-proof fn some_cue_moves(cues: [Cue], places: [Size]) {
-  require places.size == cues.size, every place in places { place < cues.size }
-  require any i in 1..cues.size { cues[i - 1].start > cues[i].start }
-  require every i in 1..places.size { cues[places[i - 1]].start <= cues[places[i]].start }
-  claim are_moved(places)
 }
 
 pub fn Timeline.in_order(take cues: List<Cue>) -> Timeline { Timeline { cues, places: [] } }
@@ -65,12 +57,7 @@ pub fn Timeline.in_file_order(self) -> List<Cue> {
   claim every i, place in @places { result[place] == @cues[i] }
 
   var cues = copy @cues
-  for i, place in @places {
-    invariant cues.size == @cues.size and if i == 0 { cues == @cues }
-    invariant every k in 0..i { cues[@places[k]] == @cues[k] }
-
-    cues[place] = @cues[i]
-  }
+  for i, place in @places { cues[place] = @cues[i] }
 
   cues
 }
@@ -98,10 +85,6 @@ pub fn Timeline.jumps(self) -> List<Int> {
   var jumps = List.filled(@cues.size, 0), next = 0
   for i, place in @places {
     invariant next == if i == 0 { 0 } else { @places[i - 1] + 1 }
-    invariant jumps.size == @cues.size
-    invariant every k in 0..jumps.size {
-      jumps[k] == if k < i { jump_at(@places, k) } else { 0 }
-    }
 
     jumps[i] = place - next
     next = place + 1
@@ -116,22 +99,17 @@ pub fn Timeline.from_jumps(take cues: List<Cue>, jumps: [Int]) -> Timeline fails
     if timeline.cues == old cues and timeline.has_jumps(jumps) { succeeds and result == timeline }
   }
 
-  spec given = cues
   if jumps.size != cues.size { fail Corrupt {} }
   prove every timeline: Timeline {
     if timeline.has_jumps(jumps) and jumps.all(jump => jump == 0) {
       every i in 0..timeline.places.size { timeline.places[i] == i }
     }
-  } by {
-    no_jumps(timeline.places)
   }
 
   if jumps.all(jump => jump == 0) { return Timeline.in_order(cues) }
   var places = List<Size>(), is_taken = List.filled(cues.size, false), next: Size = 0
   for i, jump in jumps {
     invariant places.size == i and next == if i == 0 { 0 } else { places[i - 1] + 1 }
-    invariant are_distinct(places) and is_taken.size == cues.size
-    invariant every place in places { place < cues.size }
     invariant every place in 0..cues.size { is_taken[place] == places.has(place) }
     invariant every k in 0..i { jumps[k] == jump_at(places, k) }
     invariant every timeline: Timeline {
@@ -148,14 +126,4 @@ pub fn Timeline.from_jumps(take cues: List<Cue>, jumps: [Int]) -> Timeline fails
   }
 
   Timeline { cues, places }
-}
-
-proof fn no_jumps(places: [Size]) {
-  claim if every i in 0..places.size { jump_at(places, i) == 0 } {
-    every i in 0..places.size { places[i] == i }
-  }
-
-  if every i in 0..places.size { jump_at(places, i) == 0 } {
-    prove every i in 0..places.size { jump_at(places, i) == 0 and places[i] == i }
-  }
 }

@@ -146,13 +146,10 @@ pub fn cut(text: [u8]) -> Tokenized? {
   var index = Index(text.size), tokens = List<u16>()
   var starts = List.filled(max_starts, u32(margin))
   var at = 0
-  prove is_padded(padded) and padded[margin..margin + text.size] == text
   while at < text.size {
-    invariant index.has_room(min(text.size + 2, max_starts))
     invariant index.is_of(padded, tokens) and index.count - 1 <= max_words
     invariant reaches(padded, index.added, starts[0])
       and (at < text.size or starts[0] == margin + text.size)
-    invariant at >= 0 and starts.size == max_starts
     invariant at >= text.size or are_starts(padded, starts[..1], margin + max(at, 1))
 
     to = min(at + windows_at_once * stride, text.size)
@@ -162,8 +159,6 @@ pub fn cut(text: [u8]) -> Tokenized? {
       count += 1
     }
 
-    prove are_tokens(padded, starts[..count])
-    proof are_few(padded, starts[..count])
     index.add_all(padded, starts[..count], edit tokens)
     if index.count - 1 > max_words { return none }
 
@@ -396,7 +391,6 @@ inline fn Index.add_short(edit self, padded: [u8], count: Size, edit tokens: Lis
     add_hashed(padded, @hashed[..count], edit @slots, edit @words, @count, edit tokens[done..])
   @added = proof_only(@added + @hashed[..count].map(each => each.word))
   proof sees_more(old tokens, tokens[done..])
-  prove tokens == old tokens + tokens[done..]
 }
 
 // A run of letters ends with a space just if that space is implied.
@@ -413,8 +407,6 @@ simd fn hash_short(padded: [u8], starts: [u32], edit hashed: [Hashed]) -> Size {
     and every i in 0..result { is_word_of(padded, hashed[i].word, starts[i], starts[i + 1]) }
 
   for i in 0..starts.size - 1 {
-    invariant every k in 0..i { is_word_of(padded, hashed[k].word, starts[k], starts[k + 1]) }
-
     start = Int(starts[i])
     bytes = padded[start..start + max_word_size + 1]
     whole = Int(starts[i + 1]) - start
@@ -454,15 +446,7 @@ simd fn add_hashed(
 
   var word_count: Int = count
   for i, token in hashed {
-    invariant word_count <= count + i
-    invariant word_count >= count
-      and is_table(padded, slots, words, word_count)
-      and words[..count] == (old words)[..count]
     invariant seen_after(count - 1, tokens[..i]) == word_count - 1
-    invariant every k in 0..i {
-      tokens[k] + 1 < word_count
-        and meaning_in(padded, words[tokens[k] + 1]) == meaning_in(padded, hashed[k].word)
-    }
 
     invariant letter_count(words[1..word_count])
       <= letter_count((old words)[1..count]) + letter_count(hashed[..i].map(each => each.word))
@@ -504,7 +488,6 @@ fn Index.add_long(edit self, padded: [u8], start: Size, size: Size, edit tokens:
       and @hashed.size == old @hashed.size
       and @words[0] == (old @words)[0]
     invariant start < at < start + size and @is_of(padded, tokens)
-    invariant is_inside_run(padded, @added, at)
 
     if @count - 1 > max_words { return }
     proof adds_glued(padded, @added, Word(at, max_word_size, true), at)
@@ -565,8 +548,6 @@ inline fn find_or_add(
   bytes = padded[word.start()..word.start() + max_word_size]
   var slot = Int(hashed) & (slots.size - 1)
   for _ in 0..max_probes {
-    invariant slots == old slots and words == old words
-
     held = Int(slots[slot])
     stored = words[held]
     (position, other) = if held == 0 { (count, word) } else { (held, stored) }
@@ -574,8 +555,7 @@ inline fn find_or_add(
     differences = u64(masks.bitmask_x32(k => bytes[k] != theirs[k])) & ((u64(1) << word.size()) - 1)
     if differences | u64((other.packed ^ word.packed) & 127) == 0 {
       prove other.size() == word.size() and other.is_glued() == word.is_glued()
-      prove every k in 0..word.size() { bytes[k] == theirs[k] } by { cases word.size() }
-      proof mean_the_same(padded, word, other)
+      prove every k in 0..word.size() { bytes[k] == theirs[k] }
       slots[slot] = u16(position)
       words[count] = word
       return position

@@ -29,8 +29,6 @@ spec fn word_at(data: [u8], at: Int) -> u64 {
 proof fn loaded(data: [u8], at: Size) {
   claim if at + 8 <= data.size { data.load_be64(at) == word_at(data, at) }
   claim word_matches(word_at(data, at), data, 8 * at, 64)
-
-  stream.swapped_word_matches(data, at)
 }
 
 proof fn stored(data: [u8], at: Size, word: u64, width: Int) {
@@ -38,9 +36,6 @@ proof fn stored(data: [u8], at: Size, word: u64, width: Int) {
   claim ends_with(data, 8 * at + width, word, width)
 
   loaded(data, at)
-  prove every k in 0..width {
-    has_bit(word <<% (-width & 63), 63 - k) == has_bit(word, width - 1 - k)
-  }
 }
 
 proof fn appended(
@@ -94,8 +89,6 @@ proof fn counts_zeros(word: u64, data: [u8], at: Int) {
   require word_matches(word, data, at, max_width)
   claim zeros_at(data, at, max_width) == min(word.leading_zeros(), max_width)
 
-  spec zeros = zeros_at(data, at, max_width)
-  prove if zeros < max_width { has_bit(word, 63 - zeros) }
   prove if word.leading_zeros() < max_width { bit_at(data, at + word.leading_zeros()) == 1 }
 }
 
@@ -126,7 +119,6 @@ proof fn gamma_reads_back(data: [u8], at: Int, size: Size) {
   all_zeros(data, at, width - 1)
   joins(data, at + width - 1, 1, width - 1)
   prove bit_at(data, at + width - 1) == 1
-  prove zeros_at(data, at, max_width) == width - 1
 }
 
 proof fn has_bits(data: [u8], at: Int, value: u64, width: Int) {
@@ -153,18 +145,12 @@ proof fn section_is_copied(data: [u8], aligned: Writer, copied: Writer, section:
   claim aligned.begins(data) and section.begins(data[aligned.at..])
 
   has_bits(data, copied.bit_count(), u64(rest), width)
-  prove every k in 0..width { has_bit(u64(rest), k) == has_bit(section.pending, k) } by {
-    cases width
-  }
+  prove every k in 0..width { has_bit(u64(rest), k) == has_bit(section.pending, k) }
 
-  prove every k in 0..8 * aligned.at { bit_at(copied.bytes, k) == bit_at(aligned.bytes, k) }
   prove every k in 0..section.bit_count() {
     bit_at(data[aligned.at..], k) == bit_at(section.bytes, k)
   } by {
     prove bit_at(data[aligned.at..], k) == bit_at(data, 8 * aligned.at + k)
-    prove if k < 8 * section.at {
-      bit_at(copied.bytes, 8 * aligned.at + k) == bit_at(section.bytes, k)
-    }
   }
 }
 
@@ -184,10 +170,7 @@ pub proof fn splits(data: [u8], at: Int, high: Int, high_width: Int, low: Int, l
     number_at(data, at, high_width) == high and number_at(data, at + high_width, low_width) == low
   } by {
     joins(data, at, high_width, low_width)
-    cases low_width
   }
 }
 
-pub proof fn is_first_byte(data: [u8]) {
-  claim number_at(data, 0, 8) == (data.first() else 0) by { unfold number_at(data, 0, 8) 9 }
-}
+pub proof fn is_first_byte(data: [u8]) { claim number_at(data, 0, 8) == (data.first() else 0) }

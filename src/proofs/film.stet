@@ -31,22 +31,5 @@ proof fn all_are_held(packed: [u8], entries: [Entry], coded: [sharing.Coded], tr
   if entries.find_where(entry => entry.storage is :master) is some(m) {
     spec master = tracks[m].timeline.cues
     prove coded[m].decodes_to(tracks[m].timeline, master)
-    prove if master_in(packed, entries) returns found { found == master }
-    prove every i, track in tracks {
-      if holds_track(packed, entries[i], master, track) returns held { held }
-    } by {
-      is_held(packed, entries[i], coded[i], track, master)
-    }
   }
-}
-
-proof fn is_held(
-  packed: [u8],
-  entry: Entry,
-  coded: sharing.Coded,
-  track: Prepared,
-  master: List<Cue>,
-) {
-  require is_stored(packed, entry, coded, track), coded.decodes_to(track.timeline, master)
-  claim if holds_track(packed, entry, master, track) returns held { held }
 }

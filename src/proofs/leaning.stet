@@ -33,9 +33,6 @@ proof fn step_fits(scenes: [Scene], s: Int, k: Int, role: Role) {
       + scene_demand(scenes[s].steps[..k], role)
       + step_demand(scenes[s].steps[k], role)
     <= demand(scenes, role)
-
-  prove scene_demand(scenes[s].steps[..k + 1], role) <= scene_demand(scenes[s].steps, role)
-  prove demand(scenes[..s + 1], role) <= demand(scenes, role)
 }
 
 spec fn demands(plan: Plan) -> [Int] {
@@ -201,10 +198,7 @@ proof fn corrected_alike(aims: [Aim], corrections: [[Int]], one: [Int], other: [
   decreases count
   claim one[..count] == other[..count]
 
-  if count > 0 {
-    corrected_alike(aims, corrections, one, other, count - 1)
-    prove one[count - 1] == other[count - 1]
-  }
+  if count > 0 { corrected_alike(aims, corrections, one, other, count - 1) }
 }
 
 spec fn are_small(corrections: [[Int]]) -> Bool {
@@ -226,7 +220,6 @@ proof fn stays_modest(plan: Plan, master_size: Int) {
   claim is_modest(plan)
 
   prove every scene in plan.scenes { scene.steps.size <= 2 * max_cues } by {
-    prove scene.steps.sum(step => step.own_cues) <= plan.cue_count()
     prove scene.steps.size
       <= scene.steps.sum(step => step.own_cues) + scene.steps.sum(step => step.master_cues)
   }

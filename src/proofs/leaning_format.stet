@@ -85,11 +85,3 @@ spec fn lists_at(data: [u8], at: Int, sizes: [Int], count: Int) -> ([[Int]], Int
   (list, end) = try numbers_at(data, start, try sizes.get(count - 1))
   (before + [list], end)
 }
-
-proof fn fewer_lists(data: [u8], at: Int, sizes: [Int], fewer: Int, count: Int) {
-  require 0 <= fewer <= count
-  decreases count
-  claim lists_at(data, at, sizes, count) is none or lists_at(data, at, sizes, fewer) is not none
-
-  if fewer < count { fewer_lists(data, at, sizes, fewer, count - 1) }
-}

@@ -135,24 +135,6 @@ proof fn spreads_back(numbers: [Int], places: [Int], skips: [Int], values: [Int]
 
   prove every count in 0..=places.size {
     spread(skips, values, count) == numbers[..place_after(places, count)]
-  } by {
-    spreads_front(numbers, places, skips, values, count)
-  }
-}
-
-proof fn spreads_front(numbers: [Int], places: [Int], skips: [Int], values: [Int], count: Int) {
-  require are_nonzero_places(places, numbers), skips.size == places.size, values.size == places.size
-  require every k, place in places {
-    skips[k] == place - place_after(places, k) and values[k] == numbers[place]
-  }
-
-  require 0 <= count <= places.size
-  decreases count
-  claim spread(skips, values, count) == numbers[..place_after(places, count)]
-
-  if count > 0 {
-    spreads_front(numbers, places, skips, values, count - 1)
-    prove zeros(skips[count - 1]) == numbers[place_after(places, count - 1)..places[count - 1]]
   }
 }
 
@@ -160,7 +142,7 @@ proof fn spreads_front(numbers: [Int], places: [Int], skips: [Int], values: [Int
 proof fn symbol_keeps(number: Number) {
   spec (plain, symbol) = (plain_digits(number), symbol_of(number))
   claim symbol < symbol_count and plain_of(symbol) == plain and symbol % 2 == Int(number < 0)
-  claim least_of(symbol) + number.abs() % (1 << plain) == number.abs() by { cases plain }
+  claim least_of(symbol) + number.abs() % (1 << plain) == number.abs()
 }
 
 proof fn number_reads_back(
@@ -187,10 +169,6 @@ proof fn number_reads_back(
     }
   } by {
     bits.joins(data, at, codeword.length, plain)
-    prove number_at(data, at, codeword.length) == codeword.bits
-        and number_at(data, at + codeword.length, plain) == number.abs() % (1 << plain) by {
-      cases plain
-    }
 
     prove every i, member in members {
       if member.symbol == symbol_of(number) and codeword.is_of(members, i) {
@@ -202,7 +180,7 @@ proof fn number_reads_back(
   }
 
   symbol_keeps(number)
-  prove value == (codeword.bits << plain) + number.abs() % (1 << plain) by { cases plain }
+  prove value == (codeword.bits << plain) + number.abs() % (1 << plain)
 }
 
 spec fn is_table_of(table: [Entry], code: Code) -> Bool {

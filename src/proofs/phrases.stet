@@ -39,15 +39,6 @@ spec fn Phrase.fits(self, sizes: [u16]) -> Bool {
   @first < sizes.size and @second < sizes.size and sizes[@first] + sizes[@second] <= max_phrase_size
 }
 
-proof fn adds_size(sizes: [u16], words: [Meaning], phrases: [Phrase], phrase: Phrase) {
-  require are_sizes_of(sizes, words, phrases), phrase.fits(sizes)
-  claim are_sizes_of(
-    sizes + [sizes[phrase.first] + sizes[phrase.second]],
-    words,
-    phrases + [phrase],
-  )
-}
-
 // ## One round
 
 spec fn split_again(all: [u16], pairs: [Pair], first_number: Int) -> [u16] {
@@ -78,19 +69,6 @@ proof fn splits_the_rest(front: [u16], rest: [u16], pairs: [Pair], first_number:
   }
 }
 
-proof fn more_phrases(earlier: [Phrase], later: [Phrase], word_count: Int, token: u16) {
-  require token < word_count + earlier.size
-  decreases token
-  claim words_of(earlier + later, word_count, token) == words_of(earlier, word_count, token)
-
-  if earlier.get(token - word_count) is some(phrase)
-      and phrase.first < token
-      and phrase.second < token {
-    more_phrases(earlier, later, word_count, phrase.first)
-    more_phrases(earlier, later, word_count, phrase.second)
-  }
-}
-
 proof fn keeps_words(
   earlier: [Phrase],
   pairs: [Pair],
@@ -115,16 +93,6 @@ proof fn keeps_words(
   if all.last() is some(last) {
     spec front = split_again(all[..all.size - 1], pairs, first_number)
     keeps_words(earlier, pairs, word_count, front, all[..all.size - 1])
-    if pairs.get(last - first_number) is some(pair) {
-      more_phrases(earlier, later, word_count, pair.phrase.first)
-      more_phrases(earlier, later, word_count, pair.phrase.second)
-      prove unjoined == front + [pair.phrase.first] + [pair.phrase.second]
-      prove (earlier + later)[last - word_count] == pair.phrase
-      prove all_words(earlier, word_count, front + [pair.phrase.first])
-        == all_words(earlier, word_count, front) + words_of(earlier, word_count, pair.phrase.first)
-    } else {
-      more_phrases(earlier, later, word_count, last)
-    }
   }
 }
 
@@ -166,9 +134,6 @@ proof fn means_its_parts(words: [Meaning], phrases: [Phrase], token: Int) {
     } else {
       words[token]
     }
-
-  comes_before(words, phrases, max(token - words.size, 0))
-  if token >= words.size { comes_before(words, phrases, token - words.size + 1) }
 }
 
 proof fn stays_the_same(
@@ -209,7 +174,6 @@ proof fn means_its_words(words: [Meaning], phrases: [Phrase], front: [u16], toke
       (words_of(phrases, words.size, phrase.first), words_of(phrases, words.size, phrase.second))
     means_its_words(words, phrases, front, phrase.first)
     means_its_words(words, phrases, front + first, phrase.second)
-    prove front + words_of(phrases, words.size, token) == front + first + second
   }
 }
 
@@ -228,7 +192,6 @@ proof fn takes_no_turn(phrases: [Phrase], word_count: Int, front: [u16], token: 
       (words_of(phrases, word_count, phrase.first), words_of(phrases, word_count, phrase.second))
     takes_no_turn(phrases, word_count, front, phrase.first)
     takes_no_turn(phrases, word_count, front + first, phrase.second)
-    prove front + words_of(phrases, word_count, token) == front + first + second
   }
 }
 
@@ -292,8 +255,6 @@ proof fn stand_for_text(
       are_sound(words, after) and all_words(after, words.size, all) == plain
     }
   } by {
-    prove if before.size > 0 { before[0].first < words.size }
-    prove are_built_up(after, words.size)
     prove every i in 0..after.size {
       with_space(with_phrases(words, after)[words.size + i]).size <= max_phrase_size
     } by {
@@ -308,7 +269,6 @@ proof fn stand_for_text(
     prove every token in all {
       words_of(after, words.size, token) == words_of(before, words.size, token)
     } by {
-      prove counts[token] > 0
       stays_the_same(words, before, after, is_used, counts, token)
     }
 

@@ -11,23 +11,17 @@ proof fn codeword_fits(members: [Member], i: Size) {
       + share(members[..i], length, length + 1)
       + (max_symbols >> length)
     <= share(members, 0, max_length + 1)
-
-  prove share(members[..i + 1], length, length + 1) <= share(members, length, length + 1)
-  prove share(members, 0, length) + share(members, length, length + 1)
-    <= share(members, 0, max_length + 1)
 }
 
 proof fn part_fits(first: Int, length: Length, size: Size) {
   claim if first >= 0 and first + (max_symbols >> length) <= max_symbols {
     ((first * size) >> max_length) + (size >> length) <= size
-  } by {
-    cases length
   }
 }
 
 proof fn share_is_aligned(members: [Member], from: Int, to: Int, length: Length) {
   require to <= length + 1
-  claim share(members, from, to) % (max_symbols >> length) == 0 by { cases length }
+  claim share(members, from, to) % (max_symbols >> length) == 0
 
   if members.size > 0 {
     share_is_aligned(members[..members.size - 1], from, to, length)
@@ -39,7 +33,7 @@ proof fn is_aligned(members: [Member], i: Int) {
   require 0 <= i < members.size
 
   spec length = members[i].length
-  claim padded(members, i) % (max_symbols >> length) == 0 by { cases length }
+  claim padded(members, i) % (max_symbols >> length) == 0
 
   share_is_aligned(members, 0, length, length)
   share_is_aligned(members[..i], length, length + 1, length)
@@ -55,9 +49,7 @@ proof fn comes_before(members: [Member], i: Int, j: Int) {
   claim padded(members, i) + (max_symbols >> length) <= padded(members, j)
 
   prove share(members[..i + 1], length, length + 1) <= share(members, length, length + 1)
-  if length < other {
-    prove share(members, 0, length) + share(members, length, length + 1) <= share(members, 0, other)
-  } else {
+  if length == other {
     prove share(members[..i + 1], length, length + 1) <= share(members[..j], length, length + 1)
   }
 }
@@ -78,9 +70,6 @@ proof fn are_apart(members: [Member], i: Int, j: Int) {
 proof fn part_ends(first: Int, length: Length, next: Int, size: Size) {
   claim if first >= 0 and first + (max_symbols >> length) <= next {
     ((first * size) >> max_length) + (size >> length) <= (next * size) >> max_length
-  } by {
-    prove (first + (max_symbols >> length)) * size <= next * size
-    cases length
   }
 }
 
@@ -101,10 +90,7 @@ proof fn in_part(first: Int, length: Length, width: Length, high: Int, low: Int)
   require length <= width, first >= 0, first % (max_symbols >> length) == 0
   require high >= 0, 0 <= low < 1 << (max_length - width)
   require 0 <= (high << (max_length - width)) + low - first < max_symbols >> length
-  claim 0 <= high - ((first * (1 << width)) >> max_length) < (1 << width) >> length by {
-    cases width
-    cases length
-  }
+  claim 0 <= high - ((first * (1 << width)) >> max_length) < (1 << width) >> length
 }
 
 proof fn fewer_members(

@@ -191,14 +191,10 @@ proof fn all_in_turn(
     spec (token, latest) = (all[i], latest_of(buckets, all, i))
     fewer_turns(phrases, word_count, all, i + 1)
     turn_is_latest(phrases, word_count, buckets, all, i)
-    prove turn_after(phrases, word_count, all[..i]) == latest
     prove counts[token] >= all[..i].count(each => each == token) + 1
     if buckets[token] < listed and token >= latest {
       prove every word in latest..Int(token) { buckets[word] >= listed }
-      prove buckets[latest..token].count(bucket => bucket < listed) == 0
-    } else if buckets[token] < listed {
-      prove all[..i].count(each => each == token) > 0
-    }
+    } else if buckets[token] < listed {}
   }
 }
 
@@ -223,7 +219,4 @@ proof fn is_written(buckets: [Int], all: [u16], i: Int, reference: Reference) {
       and ((held >> 16) & 0xffff) >> width_of(buckets, head) == 0
       and has_place(buckets, all[i], head, (held >> 16) & 0xffff)
   }
-
-  prove bucket_size(buckets[..all[i] + 1], buckets[all[i]] % listed)
-    <= bucket_size(buckets, buckets[all[i]] % listed)
 }

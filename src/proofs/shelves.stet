@@ -53,12 +53,6 @@ proof fn has_own_slot(buckets: [Symbol], word: Int) {
       and (earlier == word
         or buckets[earlier] >= listed
         or unlisted_before(buckets, earlier) < unlisted_before(buckets, word))
-  } by {
-    spec head = buckets[earlier] % listed
-    prove bucket_size(buckets[..earlier + 1], head) <= bucket_size(buckets, head)
-    prove earlier == word
-      or bucket_size(buckets[..earlier + 1], head) <= bucket_size(buckets[..word], head)
-    prove earlier == word or unlisted_before(buckets, earlier + 1) <= unlisted_before(buckets, word)
   }
 }
 
@@ -77,13 +71,9 @@ proof fn takes_place(word: u64, data: [u8], loaded: Int, count: Int, width: Plac
 
   if count < 3 and width <= 16 and has_places(word, data, loaded, at, count) {
     bits.leads(word, data, at, width)
-    stream.shift_matches(word, data, at, 57 - word.trailing_zeros(), width)
-    prove u32.wrap(word.rotate_left(width)) & ((u32(1) << width) - 1)
-        == bits.leading(word, width) by {
-      cases width
-    }
+    prove u32.wrap(word.rotate_left(width)) & ((u32(1) << width) - 1) == bits.leading(word, width)
 
-    prove (word <<% width).trailing_zeros() == word.trailing_zeros() + width by { cases width }
+    prove (word <<% width).trailing_zeros() == word.trailing_zeros() + width
   }
 }
 

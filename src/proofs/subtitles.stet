@@ -96,12 +96,9 @@ proof fn has_number(above: [u8], numbering: Numbering, last: Int) {
 
   spec (digits, all) = (signed_decimal(last + 1), above + number_text(numbering, last))
   spec end = above.size + digits.size
-  number_reads_back(last + 1, 0)
-  is_shortened(last + 1)
   if above.last() is some(byte) and not byte.is_digit() {
     spec tail = all[max(end - max_number_digits, 0)..end]
     prove tail[tail.size - digits.size..] == digits and tail[tail.size - digits.size - 1] == byte
-    prove tail.find_last_where(each => not each.is_digit()) == tail.size - digits.size - 1
   }
 }
 
@@ -127,9 +124,7 @@ spec fn digit_count(number: Int) -> Int {
 
 proof fn is_shortened(number: Int) {
   require 0 < number <= quick_numbers
-  claim signed_decimal(number) == six_digits(number)[6 - digit_count(number)..] by {
-    cases digit_count(number)
-  }
+  claim signed_decimal(number) == six_digits(number)[6 - digit_count(number)..]
 
   claim every byte in signed_decimal(number) { byte.is_digit() }
 }
@@ -186,17 +181,13 @@ proof fn comes_after(
     copied == 0 or is_in_times(file, searched, copied)
   claim copied <= line and is_in_times(file, tip + 1, tip + 2 + end.size)
 
+  // This line has no tip before its own, so the last cue's tip is on an earlier line.
   prove every k in line..tip { file[k] != '>' } by {
     prove if k < tip - 3 {
       file[k] == start.text()[k - line]
     } else {
       file[k] == arrow.bytes[k - (tip - 3)]
     }
-  }
-
-  prove file[tip] == arrow.bytes[3] and file[tip + 1] == arrow.bytes[4]
-  prove every k in tip..tip + 2 + end.size { file[k] != '\n' } by {
-    prove if k >= tip + 2 { file[k] == end.text()[k - (tip + 2)] }
   }
 }
 
@@ -247,17 +238,7 @@ proof fn adds_cue(
 
   more_cues(cues, cue, words)
   adds_plain(cues + [cue], words, plain)
-  prove joined(cues + [cue], words + escaped(plain) + [escape])
-    == Joined { file: file[..line - number_size], done: cues.size, number, is_in_mark: true }
-  prove file[..line] == file[..line - number_size] + number_text(layout.numbering, number)
   prove file[..tip + 2 + end.size] == file[..line] + times_text(cue, layout)
-}
-
-proof fn fewer_words(cues: [Cue], words: [u8], fewer: Int) {
-  require 0 <= fewer <= words.size
-  claim joined(cues, words) is none or joined(cues, words[..fewer]) is not none
-
-  if fewer < words.size { fewer_words(cues, words[..words.size - 1], fewer) }
 }
 
 proof fn up_to_mark(cues: [Cue], words: [u8], copied: Size, mark_at: Size) {
@@ -278,6 +259,4 @@ proof fn up_to_mark(cues: [Cue], words: [u8], copied: Size, mark_at: Size) {
     or joined(cues, words[..mark_at + 2]) is not none
 
   adds_plain(cues, words[..copied], words[copied..mark_at])
-  prove words[..mark_at] == words[..copied] + escaped(words[copied..mark_at])
-  if mark_at + 2 <= words.size { fewer_words(cues, words, mark_at + 2) }
 }

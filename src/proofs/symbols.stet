@@ -190,35 +190,6 @@ spec fn are_codewords(codewords: [Codeword], counts: [u32], book: Book) -> Bool 
   }
 }
 
-proof fn adds_row(
-  earlier: [Codeword],
-  codewords: [Codeword],
-  counts: [u32],
-  book: Book,
-  code: Code,
-) {
-  spec (from, columns) = (book.codes.size * book.members.size, book.members.size)
-
-  require from + columns <= counts.size, codewords.size == counts.size, earlier.size == counts.size
-  require are_codewords(earlier, counts, book), codewords[..from] == earlier[..from]
-  require every column in 0..columns {
-    counts[from + column] == 0 or prefix_code.has_symbol(code.members, column)
-  }
-
-  require every i, member in code.members {
-    member.symbol < columns and codewords[from + member.symbol].is_of(code.members, i)
-  }
-
-  claim are_codewords(codewords, counts, Book { ..book, codes: book.codes + [code.members] })
-
-  prove every row in 0..book.codes.size { row * columns + columns <= from }
-  prove every cell in from..from + columns {
-    counts[cell] == 0 or is_codeword(codewords[cell], code.members, cell - from)
-  } by {
-    prove counts[from + (cell - from)] == 0 or prefix_code.has_symbol(code.members, cell - from)
-  }
-}
-
 spec fn bits_before(cells: [u16], codewords: [Codeword], count: Int) -> Int {
   decreases count
   claim 0 <= result <= max(count, 0) * prefix_code.max_length
@@ -251,9 +222,7 @@ proof fn adds_codeword(at: Int, value: u64, width: Int, codeword: Codeword) {
     bits.splits(data, at, value, width, codeword.bits, codeword.length)
   }
 
-  prove if is_tidy { both == (value << codeword.length) + codeword.bits } by {
-    cases codeword.length
-  }
+  prove if is_tidy { both == (value << codeword.length) + codeword.bits }
 }
 
 proof fn has_codeword(
@@ -277,8 +246,6 @@ proof fn has_codeword(
     and 0 <= column < book.members.size
     and book.members[column].symbol == lane[i]
   claim is_codeword(codeword_of(codewords, cells[i]), book.codes[row], column)
-
-  prove cells[i] == row * book.members.size + column
 }
 
 proof fn walks_back(
@@ -348,7 +315,6 @@ proof fn lane_reads_back(
     lane_at(data, at, book, lane.size) == (lane, end)
   }
 
-  prove cells.size == lane.size
   prove every i in 0..lane.size {
     codeword_of(codewords, cells[i]).bits >> codeword_of(codewords, cells[i]).length == 0
   } by {
@@ -362,7 +328,5 @@ proof fn lane_reads_back(
     prove every i in 0..lane.size { walk(data, start, book, i + 1)?.symbol == lane[i] } by {
       walks_back(data, start, book, lane, cells, counts, codewords, i + 1)
     }
-
-    prove range_list(0, lane.size).map(i => walk(data, start, book, i + 1)?.symbol else 0) == lane
   }
 }

@@ -56,14 +56,6 @@ spec fn part_start(codes: [Code], context: Int) -> Int {
   part_start(codes, context - 1) + (1 << table_width(codes[context - 1]))
 }
 
-proof fn parts_follow(codes: [Code], earlier: Int, later: Int) {
-  require 0 <= earlier <= later <= codes.size
-  decreases later
-  claim part_start(codes, earlier) <= part_start(codes, later)
-
-  if earlier < later { parts_follow(codes, earlier, later - 1) }
-}
-
 spec fn is_part_of(part: [Entry], code: Code, members: [Member], before: [Entry]) -> Bool {
   opaque
 
@@ -113,13 +105,6 @@ proof fn adds_part(
   require is_part_of(entries[from..to], codes[context], members, before)
 
   claim has_parts(entries, before, members, codes, context + 1)
-
-  prove every k in 0..context {
-    (start, end) = (part_start(codes, k), part_start(codes, k + 1))
-    start <= end <= from and entries[start..end] == earlier[start..end]
-  } by {
-    parts_follow(codes, k + 1, context)
-  }
 }
 
 spec fn lane_size(size: Int, lane: Int) -> Int {
@@ -204,7 +189,6 @@ proof fn reads_next(
     prefix_code.table_finds(data, at, code.members, i, width)
     bits.leads(word, data, at, width)
     prove word >> (64 - width) == bits.leading(word, width) by { cases width }
-    prove entry == part[number_at(data, at, width)]
     prove entry.stands_for(code.members[i], table.members, table.before)
   }
 }
@@ -228,12 +212,6 @@ proof fn steps_on(data: [u8], table: Table, lane: Lane, word: u64, loaded: Int, 
 
   spec used = word.trailing_zeros()
   reads_next(data, table, lane.start, count, lane.position + used, lane.last, word)
-  if walk(data, lane.start, table.book(), count + 1) is not none {
-    stream.shift_matches(word, data, lane.position + used, 57 - used, entry.length())
-    prove (word <<% entry.length()).trailing_zeros() == used + entry.length() by {
-      cases entry.length()
-    }
-  }
 }
 
 proof fn is_lane(data: [u8], at: Int, table: Table, size: Int) {
@@ -279,10 +257,6 @@ proof fn are_lanes(data: [u8], at: Int, table: Table, size: Int) {
         }
     }
   } by {
-    unfold lanes_at(data, at, table.book(), size, lane_count, lane_count) 5
-    is_lane(data, after_sections(data, at, 0), table, lane_size(size, 0))
-    is_lane(data, after_sections(data, at, 1), table, lane_size(size, 1))
     is_lane(data, after_sections(data, at, 2), table, lane_size(size, 2))
-    is_lane(data, after_sections(data, at, 3), table, lane_size(size, 3))
   }
 }

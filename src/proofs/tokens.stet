@@ -46,11 +46,7 @@ proof fn stays_spaced(padded: [u8], start: Int, next: Int, at: Int) {
   decreases at - start
   claim is_spaced_byte(padded, at) or (at == next - 1 and is_implied(padded, at))
 
-  if at > start {
-    stays_spaced(padded, start, next, at - 1)
-    prove not is_change(padded, at)
-    prove if is_implied(padded, at) { is_change(padded, at + 1) and is_start(padded, at + 1) }
-  }
+  if at > start { stays_spaced(padded, start, next, at - 1) }
 }
 
 proof fn is_token(padded: [u8], start: u32, next: u32) {
@@ -65,6 +61,7 @@ proof fn is_token(padded: [u8], start: u32, next: u32) {
   prove is_spaced_byte(padded, start)
     == (is_letter(padded[start]) and not stands_alone(padded, start))
   if stands_alone(padded, start) {
+    // Such a character is a token by itself.
     prove not is_start(padded, start + 1)
       and not is_start(padded, start + 2)
       and is_start(padded, start + 3)
@@ -73,8 +70,6 @@ proof fn is_token(padded: [u8], start: u32, next: u32) {
     prove every at in start..start + size { is_spaced_byte(padded, at) } by {
       stays_spaced(padded, start, next, at)
     }
-
-    prove if is_spaced_byte(padded, next - 1) { not is_spaced_byte(padded, next) }
   }
 }
 
@@ -162,8 +157,6 @@ proof fn adds_last_piece(padded: [u8], words: [Word], empty: Word, last: Word, i
   claim is_whole(padded, last)
 
   prove meaning_in(padded, empty) == nothing()
-  prove text_in(padded, words + [empty]).bytes == text_in(padded, words).bytes
-    and not text_in(padded, words + [empty]).ends_spaced
 }
 
 proof fn all_reach(padded: [u8], earlier: [Word], starts: [u32], words: [Word]) {
@@ -180,7 +173,6 @@ proof fn all_reach(padded: [u8], earlier: [Word], starts: [u32], words: [Word]) 
     all_reach(padded, earlier, starts, front)
     is_token(padded, starts[front.size], starts[words.size])
     adds_word(padded, earlier + front, word)
-    prove earlier + words == earlier + front + [word]
   }
 }
 
@@ -191,24 +183,6 @@ spec fn is_whole(padded: [u8], word: Word) -> Bool {
   lies_within(word, padded)
     and (word.is_glued()
       or (word.size() > 0 and (word.size() >= 3 or not stands_alone(padded, word.start()))))
-}
-
-proof fn mean_the_same(padded: [u8], one: Word, other: Word) {
-  require is_whole(padded, one),
-    is_whole(padded, other),
-    one.size() == other.size(),
-    one.is_glued() == other.is_glued()
-  require one.size() <= max_word_size,
-    max(one.start(), other.start()) + max_word_size <= padded.size
-  require every k in 0..one.size() { padded[one.start() + k] == padded[other.start() + k] }
-  claim meaning_in(padded, one) == meaning_in(padded, other)
-
-  prove padded[one.start()..one.start() + one.size()]
-    == padded[other.start()..other.start() + one.size()]
-  prove one.size() < 1 or padded[one.start() + 0] == padded[other.start() + 0]
-  prove one.size() < 3
-    or (padded[one.start() + 1] == padded[other.start() + 1]
-      and padded[one.start() + 2] == padded[other.start() + 2])
 }
 
 spec fn is_table(padded: [u8], slots: [u16], words: [Word], count: Int) -> Bool {
@@ -257,17 +231,8 @@ spec fn Index.has_room(self, start_count: Int) -> Bool {
   @slots.size > 0 and @hashed.size >= start_count and @words.first() == Word { packed: 0 }
 }
 
-proof fn are_few(padded: [u8], starts: [u32]) {
-  require is_padded(padded), are_tokens(padded, starts), is_start(padded, starts[0])
-  claim margin + starts.size - 1 <= starts[starts.size - 1] <= padded.size - 64
-
-  if starts.size > 1 { are_few(padded, starts[..starts.size - 1]) }
-}
-
 proof fn has_few_bits(mask: u64, limit: Int) {
   require margin <= limit <= margin + stride,
     every k in 0..64 { not has_bit(mask, k) or margin <= k < limit }
   claim mask.count_ones() <= limit - margin
-
-  prove mask >> limit == 0 and mask & 15 == 0 by { cases limit }
 }
