@@ -47,24 +47,28 @@ Archives are written in the second version of the format. Those in the first sti
 
 ## How sure it is
 
+The proofs are about films and archives in memory, except where a command is named. They suppose that memory and time don't run out, and that the libraries do what they say, as in sorting and CRC-32.
+
 **Proved**
-- A track only leans on the master if that makes its timings smaller than this program's independent coding of them, or than a quick lower bound on that. That the bound is right, and that a track does lean when it should, are only tested.
-- No bytes can make the directory's parser or the first version's decoders of timings and words panic, even with forged checksums. That doesn't cover memory or time, and a forged archive can decode to many thousand times its size.
-- Splitting a time into whole frames and the rest loses no millisecond.
-- `unpack` can only add files, and never replaces or removes one. `pack` only saves its archive after checking what's there. That the check refuses other files is only tested.
+- **Every file comes back.** Whatever bytes a film's files have, its archive unpacks to just those files, each with its name, and each can be extracted alone. Every coder of the second version is undone by its decoder, from single bits up to the directory. The `pack` command saves that very archive, made from a file for each name in the folder. Writing and printing the files that come out is only tested.
+- **Packing succeeds.** It comes to an end and doesn't panic, unless a track has 2^30 cues or the directory would take 4 GB. That covers coding the words, selecting the master and aligning. The code that reads the folder is only tested.
+- **One language never needs another.** Given the directory, a track comes out the same whatever has become of every byte outside its own sections and, if it leans, the master's timings. That `get` doesn't even read the other bytes is only tested.
+- **Sharing never costs room.** A film has one master. Each other track leans on it just when that makes its timings smaller than this program's independent coding of them. That says nothing of how good either coding is.
+- **A plan accounts for every cue once,** and only by cues that the master has. Whether it finds the true offsets is only tested.
+- **No archive can cause a panic,** in either version, even with forged checksums. That's proved of decoding a whole archive, which also comes to an end, and of the `get` and `list` commands. It leaves out the code in `unpack` that saves files, and `list`'s sums of cues, which could only overflow for a plan that's larger than memory. There's no bound on memory or time, and a forged archive can decode to many thousand times its size.
+- **`unpack` can only add files,** and never replaces or removes one. `pack` only saves its archive after checking what's there. That the check refuses other files is only tested.
 
 **Checked on every run**
-- `pack` decodes each track's words and compares the file that they give with the original. It then reads the new archive back and decodes its timings. It stops without saving unless all of that matches exactly.
 - A track is only written or printed if it has the original's size and CRC-32.
 - A track's name can't lead out of the folder that it's unpacked into.
+- `pack` still decodes each track and the new archive, and stops without saving unless all of it matches. That check is proved to pass, so it only guards against a slip of the machine or the compiler.
 
 **Only tested**
-- That packing succeeds and round-trips for any input, including cues that overlap, repeat or are out of order.
-- That no forged bytes make the second version's decoders panic, or the code that joins times and words in either version.
-- That separating and joining a file's times gives what the plain versions in the tests do.
-- That `get` reads only the directory, the track and the master's timings, and that damage elsewhere doesn't affect it.
-- Alignment: offsets up to ten hours, every pair of frame rates, inserted, cut and moved scenes, and tracks of 60,000 cues. The narrow band is compared with a full search, and the master with the best of all tracks. Neither is always the very best.
+- That archives from earlier releases still open, and give the files that were packed. The proofs only show that today's encoders and decoders agree with each other.
+- That a file's times are recognized, and how small the archives are. A file that was stored as words alone would meet every claim.
+- Alignment: offsets up to ten hours, every pair of frame rates, inserted, cut and moved scenes, and the time for tracks of 60,000 cues. The narrow band is compared with a full search, and the master with the best of all tracks. Neither is always the very best.
 - That a kill or a power cut leaves the old archive or the new one, and no partial track.
+- The catalog commands, and two commands that run at once.
 
 ## The code
 
@@ -78,4 +82,7 @@ Archives are written in the second version of the format. Those in the first sti
 | plan, leaning, independent, edges, grid, divisor | Coding timings, with a plan or without |
 | text_coder, tokens, spelling, phrases, references | Coding words |
 | numbers, symbols, prefix_code, bits | The Huffman codes that both use |
+| proofs/ | Lemmas, and the details of the format as spec functions. Each file is a part of one module |
 | version_1/ | The first version's arithmetic coders. Only the tests call their encoders |
+
+The format is written out in spec functions, such as `numbers_at`, which say what's at a position of some bytes. Each encoder claims that what it was given is there, and each decoder that it returns what's there. A change to a coder that leaves the format alone only has to keep its own claim.
