@@ -1,0 +1,42 @@
+// These tests call the commands on a fake disk, for faults that main.tests can't aim at one byte.
+import system { FakeDisk, OpenFile }
+import unix { FakeProcess }
+import ./samples { dialogue, retimed, subrip }
+
+with Fs, Disk, FileInfo, FileControl = FakeDisk.new()
+with Process = FakeProcess {}
+
+// A read fails if it includes this byte of a file.
+type BadSector { at: Int }
+
+BadSector is Disk {
+  forward open, open_like, open_to_change, open_above, save_target, draft, draft_in_turn, draft_like
+  forward create_to_replace, publish, copy_range, read_at_yielding, write_at, sync, sync_yielding
+  forward resize, reserve, truncate_and_reopen, size, stat_file, lock, is_locked, sync_parent
+  forward unlink, keep_open, free_space, close, real_path
+
+  fn read_at(self, file: OpenFile, at: Int, edit into: [u8]) -> Disk.read_at {
+    if at <= @at < at + into.size { :failed(:other) } else { Disk.read_at(file, at, edit into) }
+  }
+}
+
+// Packs a master, a track that leans on it and one that doesn't, and returns the archive.
+fn pack_film() -> List<u8> {
+  template = dialogue(1, 8)
+  io.make_folders("film")
+  io.save("film/de.srt", subrip(template, "Hallo"))
+  io.save("film/en.srt", subrip(retimed(template, time => time + 500), "Hello"))
+  io.save("film/notes", "None")
+  pack("film", "film.subs", 1)
+  io.read("film.subs")
+}
+
+test "a track that the disk can't read is reported, and the others are restored" {
+  packed = pack_film()
+  with Disk = BadSector { at: packed.size - 1 } {
+    expect problems_of(() => unpack("film.subs", "out", 1))
+      == ["film.subs: notes: its words are damaged", "film.subs: the system reported an error"]
+  }
+
+  expect io.list_names("out") == ["de.srt", "en.srt"]
+}
