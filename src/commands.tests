@@ -1,10 +1,11 @@
 // These tests call the commands on a fake disk, for faults that main.tests can't aim at one byte.
-import system { FakeDisk, OpenFile }
+import system { FakeDisk, FakeStdout, OpenFile }
 import unix { FakeProcess }
 import ./samples { dialogue, retimed, subrip }
 
 with Fs, Disk, FileInfo, FileControl = FakeDisk.new()
 with Process = FakeProcess {}
+with Stdout = FakeStdout.new()
 
 // A read fails if it includes this byte of a file.
 type BadSector { at: Int }
@@ -39,4 +40,23 @@ test "a track that the disk can't read is reported, and the others are restored"
   }
 
   expect io.list_names("out") == ["de.srt", "en.srt"]
+}
+
+test "wherever a byte can't be read, that costs just what changing it would" {
+  packed = pack_film()
+  at = each(archive.directory_in(packed)[0].timings.offset..packed.size)
+  var changed = copy packed
+  changed[at] ^= 1
+  io.save("film.subs", changed)
+  (by_unpack, by_list) = (unpack("film.subs", "expected", 2), list("film.subs"))
+
+  io.save("film.subs", packed)
+  with Disk = BadSector { at } {
+    cause: List<Text> = ["film.subs: the system reported an error"]
+    expect problems_of(() => unpack("film.subs", "out", 2)) == by_unpack + cause
+    expect problems_of(() => list("film.subs"))
+      == if by_list.is_empty() { [] } else { by_list + cause }
+  }
+
+  expect io.list_names("out") == io.list_names("expected")
 }
