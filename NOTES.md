@@ -23,6 +23,6 @@
 - `pack` replaces an existing archive, of either version of the format, or an empty file, and nothing else. Its output can't be inside its input, and nor can that of a catalog command.
 - `unpack` leaves a file that already has the right contents, so it can be run again. It reports one that differs, and goes on.
 - `unpack` saves a film's tracks together, and they appear once all are on disk. For more than 32 tracks it syncs the whole file system, so it also waits for what other programs have written there. A kill can leave hidden temporary files, which the next `unpack` removes.
-- Damage to one track, or a problem with one film of a catalog, is reported with exit code 1 and doesn't stop the rest. Damage to the master's timings also loses the tracks that lean on them, and damage to the directory loses the archive.
+- Damage to one track, or a problem with one film of a catalog, is reported with exit code 1 and doesn't stop the rest. Damage to the master's timings also loses the tracks that lean on them, and damage to the directory loses the archive. A part that the disk can't read counts as damaged, and the disk's error is reported too.
 - `pack` panics, and saves nothing, if a track has 2^30 cues or more, or the directory would take 4 GB.
 - `list` checks the timings and not the words. Bytes after an archive's last track are ignored.

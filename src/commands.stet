@@ -87,11 +87,11 @@ fn restore_all(
   size: Workers,
 ) -> List<Text> {
   file_changes.save_many((edit batch) => {
-    var problems = List<Text>()
+    var problems = List<Text>(), failures = List<Text>()
     film.unpack(
       entries,
       at_once,
-      (offset, length) => input.read_part(offset, length),
+      (offset, length) => input.salvage_part(offset, length, edit failures),
       (position, outcome) => {
         match outcome {
           :restored(file) => add_track(edit batch, output, file) catch e {
@@ -104,7 +104,7 @@ fn restore_all(
       },
     )
 
-    problems
+    problems + failures
   })
 }
 
@@ -141,16 +141,16 @@ pub fn list(source: Path) -> List<Text> {
   claim never panics except [prelude.Slice.sum]
 
   input = Source.of(io.open(source))
-  var rows = List<List<Text>>(), problems = List<Text>()
+  var rows = List<List<Text>>(), problems = List<Text>(), failures = List<Text>()
   for entry in input.read_directory(source) {
-    match listing.row(entry, (offset, size) => input.read_part(offset, size)) {
+    match listing.row(entry, (offset, size) => input.salvage_part(offset, size, edit failures)) {
       some(row) => rows.push(row)
       none => problems.push(damaged_track(source, entry.name, :timings))
     }
   }
 
   io.with_stdout(print => print(listing.format(rows)))
-  problems
+  problems + failures
 }
 
 // An archive in a file, with its size, or one that came through a pipe.
@@ -180,6 +180,15 @@ fn Source.read_part(self, offset: Size, size: Size) -> List<u8>? {
       file.read_exact(offset, size)
     }
     :piped(bytes) => archive.part_of(bytes, offset, size)
+  }
+}
+
+// What the disk can't read counts as missing, so that a bad sector doesn't cost the other tracks.
+// The reason is added to `failures`.
+fn Source.salvage_part(self, offset: Size, size: Size, edit failures: List<Text>) -> List<u8>? {
+  @read_part(offset, size) catch e {
+    failures.push_unique(e.unquoted())
+    none
   }
 }
 
