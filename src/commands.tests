@@ -60,3 +60,20 @@ test "wherever a byte can't be read, that costs just what changing it would" {
 
   expect io.list_names("out") == io.list_names("expected")
 }
+
+fn files_in(folder: Path) -> List<(Text, List<u8>)> {
+  io.list_names(folder).map(name => (name, io.read("{folder}/{name}")))
+}
+
+// This is the name that 00-template.srt has while it's being saved.
+const leftover = ".00-template.srt.5265e862d051d4db.saving~"
+
+test "a file that a killed unpack left behind comes back, if it was packed" {
+  Process.limits[:files] = (24, 24)
+  io.make_folders("film")
+  io.save("film/00-template.srt", "Whole")
+  io.save("film/{leftover}", "Wh")
+  pack("film", "film.subs", 1)
+  expect unpack("film.subs", "out", 1) == []
+  expect files_in("out") == files_in("film")
+}
