@@ -77,3 +77,30 @@ test "a file that a killed unpack left behind comes back, if it was packed" {
   expect unpack("film.subs", "out", 1) == []
   expect files_in("out") == files_in("film")
 }
+
+test "whatever killed unpacks have left in a film's folder, every file comes back" {
+  open_files = each(24, 1024)
+  Process.limits[:files] = (open_files, open_files)
+  io.make_folders("film")
+  for name in ["en.srt", ".hidden", "n".repeat(255)] { io.save("film/{name}", name) }
+
+  // The second round leaves the temporary files of temporary files.
+  kills = [each(0..16), each(3, 9, 15, 21, 27)]
+  for round, changes in kills {
+    pack("film", "film.subs", 1)
+    Disk.snapshot_at = changes
+    _ = unpack("film.subs", "killed{round}", 1)
+    if not Disk.has_snapshot() { continue }
+    for path, contents in Disk.at_snapshot().files {
+      if path.strip_prefix("killed{round}/") is some(name) and not io.exists("film/{name}") {
+        io.save("film/{name}", contents)
+      }
+    }
+  }
+
+  pack("film", "film.subs", 1)
+  for _ in 0..2 {
+    expect unpack("film.subs", "out", 1) == []
+    expect files_in("out") == files_in("film")
+  }
+}
