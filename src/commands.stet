@@ -1,6 +1,7 @@
 // What each command reads and writes.
 
 import file_changes { SaveBatch, SaveOptions }
+import file_trees { is_unfinished }
 import io
 import parallel
 import unix { Process }
@@ -58,7 +59,7 @@ pub fn unpack(source: Path, folder: Path, at_once: Workers, runs: Workers = 1) -
   ]
 
   input = Source.open(source)
-  entries = input.read_directory(source)
+  entries = input.read_directory(source).sorted_by(entry => turn_of(entry.name))
   output = io.Folder.open_or_create(folder)
 
   // The tracks of a batch share their syncs. If a name is taken meanwhile, the batch only says that
@@ -69,6 +70,12 @@ pub fn unpack(source: Path, folder: Path, at_once: Workers, runs: Workers = 1) -
   ) catch io.Error { reason: :exists, .. } {
     restore_all(source, input, entries, output, at_once, size)
   }
+}
+
+// A film's folder may have had the temporary file of a save that was killed. Saving a track removes
+// the file with its temporary name, so that one has to come later. It begins with one more dot.
+fn turn_of(name: Str) -> Size {
+  if is_unfinished(name) { name.skip(0, ".") } else { 0 }
 }
 
 // Each track holds a file open until its batch is committed. The program needs a few for itself,
@@ -94,8 +101,10 @@ fn restore_all(
       (offset, length) => input.salvage_part(offset, length, edit failures),
       (position, outcome) => {
         match outcome {
-          :restored(file) => add_track(edit batch, output, file) catch e {
-            problems.push(e.unquoted())
+          :restored(file) => {
+            // A track that's waiting in the batch may be using this name.
+            if is_unfinished(file.name) { batch.commit() }
+            add_track(edit batch, output, file) catch e { problems.push(e.unquoted()) }
           }
           :damaged(name, damage) => problems.push(damaged_track(source, name, damage))
         }
