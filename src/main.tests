@@ -173,3 +173,10 @@ test "two packs at once act as if one ran after the other" with scenarios {
     check_concurrent("pack film film.subs", "pack other film.subs")
   })
 }
+
+test "a track that's unpacked during a pack isn't replaced by the archive" with scenarios {
+  with_archive(() => {
+    write_file("out/notes", "")
+    check_concurrent("pack film out/en.srt", "unpack film.subs out", busy: ["busy"])
+  })
+}
