@@ -26,8 +26,13 @@ pub inline fn problems_of(command: fn() -> List<Text> fails Problem | io.Error) 
 
 // Here and in `unpack`, `at_once` tracks are in memory, and each can have a core.
 pub fn pack(folder: Path, target: Path, at_once: Workers) {
-  // It writes nothing but the archive, and only once it has looked at what's there.
-  claim before io.save(path, _, _) { check_replaceable(path) returned _ }
+  // It writes nothing but the archive. It only replaces a file if the name was taken when the
+  // archive was ready, and it has looked at what's there since.
+  claim before io.save(path, _, _) {
+    io.save_new(path) failed _
+      and after io.save_new(_, _, _) failed _ { check_replaceable(path) returned _ }
+  }
+
   claim never uses files except [files.read, io.save]
 
   // What it saves is what `film.pack` made of all that it read.
