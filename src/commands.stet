@@ -33,19 +33,28 @@ pub fn pack(folder: Path, target: Path, at_once: Workers) {
       and after io.save_new(_, _, _) failed _ { check_replaceable(path) returned _ }
   }
 
-  claim never uses files except [files.read, io.save]
+  claim never uses files except [files.read, io.save, io.save_new]
 
   // What it saves is what `film.pack` made of all that it read.
-  claim before io.save(_, saved, _) {
-    any film.pack(tracks) returned packed {
-      packed == saved
-        and any read_film(from, _) returned found { from == folder and identical(found, tracks) }
-    }
-  }
+  claim before io.save_new(_, saved, _) { is_archive_of(folder, saved) }
+  claim before io.save(_, saved, _) { is_archive_of(folder, saved) }
 
   check_apart(folder, target)
   check_replaceable(target)
-  io.save(target, film.pack(read_film(folder, at_once)))
+  packed = film.pack(read_film(folder, at_once))
+
+  // A subtitle file may have been saved there while the film was being packed.
+  io.save_new(target, packed) catch io.Error { reason: :exists, .. } {
+    check_replaceable(target)
+    io.save(target, packed)
+  }
+}
+
+spec fn is_archive_of(folder: Path, saved: [u8]) -> Bool {
+  any film.pack(tracks) returned packed {
+    packed == saved
+      and any read_film(from, _) returned found { from == folder and identical(found, tracks) }
+  }
 }
 
 // Restores every track that it can, and returns a message for each of the others. `runs` is how
