@@ -27,6 +27,10 @@ diff -r films restored
 (ulimit -n 64 && "$PROGRAM" unpack-catalog archives restored-again)
 diff -r films restored-again
 
+# Nor may the films that are under way at once.
+(ulimit -n 20 && "$PROGRAM" unpack-catalog archives restored-20)
+diff -r films restored-20
+
 for archive in archives/*; do check_alignment "$archive"; done
 "$PROGRAM" get archives/film-0000.subs 07-pal-extended.srt | cmp - films/film-0000/07-pal-extended.srt
 
