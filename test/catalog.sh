@@ -27,9 +27,13 @@ diff -r films restored
 (ulimit -n 64 && "$PROGRAM" unpack-catalog archives restored-again)
 diff -r films restored-again
 
-# Nor may the films that are under way at once.
-(ulimit -n 20 && "$PROGRAM" unpack-catalog archives restored-20)
-diff -r films restored-20
+# Nor may the films that are under way at once. A limit that's enough for one is enough for all.
+for film in $(seq 16); do mkdir -p "small/$film" && cp films/film-0000/0* "small/$film"; done
+for limit in 12 16 20 24 32 40 48 64 96; do
+  (ulimit -n "$limit" && "$PROGRAM" pack-catalog small "small-$limit.packed")
+  (ulimit -n "$limit" && "$PROGRAM" unpack-catalog "small-$limit.packed" "small-$limit")
+  diff -r small "small-$limit"
+done
 
 for archive in archives/*; do check_alignment "$archive"; done
 "$PROGRAM" get archives/film-0000.subs 07-pal-extended.srt | cmp - films/film-0000/07-pal-extended.srt
