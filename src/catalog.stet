@@ -26,7 +26,9 @@ pub fn unpack(archives: Path, output: Path) -> List<Text> {
 }
 
 // Spare threads give the cores work while others wait for the disk, as unpacking often does.
-fn threads_with(spare: Int) -> Int { min(cores.count() + min(spare, 8), 256) }
+fn threads_with(spare: Int) -> Int {
+  min(cores.count() + min(spare, 8), min(commands.most_runs(), 256))
+}
 
 inline fn for_each_entry(
   input: Path,
