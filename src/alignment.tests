@@ -94,3 +94,9 @@ test "any cues get a plan" (track: List<Cue>, master: List<Cue>) {
   found = plan_for(track.sorted_by(cue => cue.start), master.sorted_by(cue => cue.start))
   expect found.own_cues(_ => true) == track.size
 }
+
+test "a track whose cues all stay on screen longer is aligned" {
+  master = dialogue(9, 200)
+  found = plan_for(master.map(cue => Cue { start: cue.start + 5000, end: cue.end + 5500 }), master)
+  expect found.ratio == same_speed and outline(found) == [(5000, 200)] and kept(found) == 200
+}
