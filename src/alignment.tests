@@ -1,3 +1,4 @@
+import random
 import ./plan { Ratio }
 import ./samples { dialogue, retimed, reworked }
 
@@ -99,4 +100,50 @@ test "a track whose cues all stay on screen longer is aligned" {
   master = dialogue(9, 200)
   found = plan_for(master.map(cue => Cue { start: cue.start + 5000, end: cue.end + 5500 }), master)
   expect found.ratio == same_speed and outline(found) == [(5000, 200)] and kept(found) == 200
+}
+
+// What may become of a master's ends, while its starts are kept.
+type Ending = lengthened | merged | stacked
+
+fn with_ends(ending: Ending, percent: Int, seed: Int) -> (List<Cue>, List<Cue>) {
+  var rng = random.stream(seed, 2), master = List<Cue>(), track = List<Cue>(), may_merge = false
+  for cue in dialogue(seed, 300) {
+    is_changed = rng.below(100) < percent
+    later = Cue { ..cue, end: cue.end + i32(rng.between(300, 900)) }
+    master.push(cue)
+    match ending {
+      :lengthened if is_changed => track.push(later)
+      :merged if is_changed and may_merge => track[track.size - 1].end = cue.end
+      :stacked if is_changed => {
+        // Both have several cues that appear together, and leave one by one.
+        stack = List.filled_by(3, k => Cue { ..cue, end: later.end + i32(500 * k) })
+        master.extend(stack)
+        track.extend([cue] + stack)
+      }
+      else => track.push(cue)
+    }
+
+    may_merge = track.last() == cue
+  }
+
+  (track, master)
+}
+
+test "offsets, ratios and scenes are found, whatever has become of the ends" (
+  ending: Ending,
+  is_total: Bool,
+  seed: u16,
+) {
+  (own, master) = with_ends(ending, if is_total { 100 } else { seed % 100 }, seed)
+  (ratio, offset) = (speed.ratios[seed % 17], [0, 5000, 3_600_000][seed % 3])
+  cut = own[own.size / 2].start
+  track = own.map(cue => {
+    shift = offset + if cue.start >= cut { 60_000 } else { 0 }
+    Cue { start: i32(ratio.scale(cue.start) + shift), end: i32(ratio.scale(cue.end) + shift) }
+  })
+
+  found = plan_for(track, master)
+  expect found.ratio == ratio
+  expect found.scenes.map(scene => Int(scene.offset)) == [offset, offset + 60_000]
+  expect 10 * found.own_cues(step => step is :new) < track.size
 }
