@@ -16,7 +16,7 @@
 ## Other rules
 - A cue's times are `START --> END` at the beginning of a line, up to 99:59:59.999. Times that are spelled any other way, and files whose lines end with CR alone, stay among the words.
 - The ratios that are looked for are those between 23.976, 24, 25, 29.97 and 30 frames a second. Other slow drift is followed as a series of scenes.
-- A scene needs about a dozen of the master's cues to be recognized, and is looked for within 1,024 cues of where it's expected.
+- A scene needs about a dozen of the master's cues to be recognized, and is looked for within 1,024 cues of where it's expected. Where most cues end differently from the master's, or several appear together, it's recognized by its starts alone. Those have to agree within 48 ms, five in 24 have to be different moments, and it's looked for within 128 cues.
 - The master and a track's frame rate are chosen from samples of the cues, so neither is always the best.
 - When leaning and independent storage take the same space, the track is stored independently.
 - Every file in a film's folder is packed, whatever its name. A subfolder is refused and not skipped. Only names and contents are kept, and not modes or dates.

@@ -21,8 +21,18 @@ const bin_bits = 7
 const near_bins = 1 << 14
 const wide_bins = 1 << 16
 
-// How many cues have both times within the tolerance, and the offset that's typical of them. The
-// middle half of their own offsets are within `spread` of each other.
+// Starts alone often agree by chance, so it takes several, each within about a frame. Every pair of
+// them votes, so they have a narrower band too.
+const least_starts = 5
+const start_bin_bits = 5
+const start_tolerance = 48
+const start_band = 128
+
+// What makes a cue match the master's.
+pub type Clue = both_times | start
+
+// How many cues match, and the offset that's typical of them. The middle half of their own offsets
+// are within `spread` of each other.
 pub data Fit { offset: Offset, matches: Size, spread: Size }
 
 pub fn Fit.holds_for(self, cue_count: Size) -> Bool { 2 * @matches > cue_count }
@@ -71,7 +81,14 @@ pub fn locate(cues: [Span], from: Size, to: Size, scaled: Scaled, last_offset: O
     none => List.filled_by(window.size, i => (from + i) * scaled.spans.size / cues.size)
   }
 
-  better(near, measure(window, scaled.spans, vote(window, scaled, centers, wide_band, wide_bins)))
+  voted = vote(window, scaled, centers, wide_band, wide_bins)
+  wide = better(near, measure(window, scaled.spans, voted))
+  if wide.holds_for(window.size) { return wide }
+
+  // A language that takes longer to read, or merges most lines, only keeps the master's starts.
+  offset = vote_by_starts(window, scaled.spans, centers) else return wide
+  by_starts = measure(window, scaled.spans, offset, :start)
+  if 2 * by_starts.matches >= window.size { better(wide, by_starts) } else { wide }
 }
 
 pub fn locate_near(window: [Span], scaled: Scaled, offset: Offset) -> Fit {
@@ -98,7 +115,7 @@ fn places_of(window: [Span], spans: [Span], offset: Offset) -> List<Int> {
 }
 
 // The median is exact when most of the cues were copied from the master.
-pub simd fn measure(cues: [Span], spans: [Span], offset: Offset) -> Fit {
+pub simd fn measure(cues: [Span], spans: [Span], offset: Offset, clue: Clue = :both_times) -> Fit {
   proved require spans.size > 0
   claim never panics
   claim result.matches <= cues.size
@@ -109,13 +126,20 @@ pub simd fn measure(cues: [Span], spans: [Span], offset: Offset) -> Fit {
     invariant every k in 0..matches { (offset + errors[k]).abs() <= 2 * latest_time }
 
     error = cue.start - offset - nearest.start
-    is_match = matching.is_kept(cue, nearest, offset)
+    is_match = match clue {
+      :both_times => matching.is_kept(cue, nearest, offset)
+      :start => error.abs() <= start_tolerance
+    }
+
     errors[matches] = error
     matches += Int(is_match)
     exact += Int(is_match & (error == 0))
   })
 
   if 4 * exact >= 3 * matches { return Fit { offset, matches, spread: 0 } }
+
+  // So few may all be chance, which mustn't move the offset.
+  if 8 * matches < cues.size { return Fit { offset, matches, spread: 0 } }
   errors.truncate(matches)
   sorting.sort_ints(edit errors)
   prove errors[matches / 4] <= errors[3 * matches / 4]
@@ -217,6 +241,34 @@ simd fn vote(
   }
 
   winner
+}
+
+// The same, for every pair of starts. Cues that start together have one vote between them.
+fn vote_by_starts(window: [Span], spans: [Span], centers: [Int]) -> Offset? {
+  proved require centers.size == window.size and every center in centers { 0 <= center <= 1 << 60 }
+  claim never panics
+
+  var bins = List.filled(wide_bins, u8(0)), winner: Offset = 0, most = u8(0)
+  for i, cue in window {
+    if starts_with_last(window, i) { continue }
+    for j in max(centers[i] - start_band, 0)..min(centers[i] + start_band, spans.size) {
+      if starts_with_last(spans, j) { continue }
+      own = (cue.start - spans[j].start) >> start_bin_bits
+      for bin in own - 1..=own + 1 {
+        edit votes = bins[bin & (wide_bins - 1)]
+        votes = votes.saturating_add(1)
+        if votes > most {
+          (winner, most) = ((2 * bin + 1) << (start_bin_bits - 1), votes)
+        }
+      }
+    }
+  }
+
+  if most >= least_starts { winner } else { none }
+}
+
+inline fn starts_with_last(cues: [Span], i: Size) -> Bool {
+  i > 0 and cues[i].start - cues[i - 1].start <= start_tolerance
 }
 
 fn master_beat(millis: Int, ratio: Ratio) -> Beat {

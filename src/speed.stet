@@ -41,7 +41,8 @@ pub inline fn find_ratio(
     time = cues.get(probe.from + size / 2)?.start else 0
     drift = (time - probe.fit.offset) * (in_millionths(ratio) - in_millionths(probe.ratio))
     guess = Offset.of(probe.fit.offset - drift / in_millionths(probe.ratio)) else probe.fit.offset
-    misfit(excerpt, scaled.spans, anchors.measure(excerpt, scaled.spans, guess).offset)
+    found = anchors.locate(cues, probe.from, probe.from + size, scaled, guess)
+    misfit(excerpt, scaled.spans, anchors.measure(excerpt, scaled.spans, found.offset).offset)
   }))
 
   best else probe.ratio
@@ -51,7 +52,7 @@ pub inline fn find_ratio(
 fn best_probe(cues: [Span], master: Master) -> Probe {
   proved require cues.size <= max_cues and 0 < master.cues.size <= max_cues
   claim never panics
-  claim result.from <= cues.size
+  claim result.from + min(window_size, cues.size) <= cues.size
 
   size = min(window_size, cues.size)
   count = min(probe_count, cues.size.ceil_div(window_size))
@@ -70,7 +71,7 @@ fn best_probe(cues: [Span], master: Master) -> Probe {
   var best = Probe { ratio: same_speed, from: 0, fit: Fit { offset: 0, matches: 0, spread: 0 } }
   var most = 0
   for ratio in ratios {
-    invariant best.from <= cues.size
+    invariant best.from + size <= cues.size
 
     probes = master.at_speed(ratio, scaled => froms.map(from => Probe {
       ratio,
