@@ -147,3 +147,18 @@ test "offsets, ratios and scenes are found, whatever has become of the ends" (
   expect found.scenes.map(scene => Int(scene.offset)) == [offset, offset + 60_000]
   expect 10 * found.own_cues(step => step is :new) < track.size
 }
+
+test "a scene that's repeated many times doesn't pass over the whole master each time" {
+  var rng = random.new(1)
+  around = List.filled_by(24, i => {
+    start = 80 * i + if i < 12 { 0 } else { 440 }
+    Cue { start: i32(start), end: i32(start + 30 + rng.below(5000)) }
+  })
+
+  // The master has many cues at one moment, in the middle of those that are repeated.
+  crowd = List.filled_by(2000, _ => Cue { start: 1000, end: i32(1000 + rng.below(1_000_000)) })
+  master = around[..12] + crowd + around[12..]
+  track = List.filled_by(100, k => retimed(around, time => time + 3000 * k)).flatten()
+  steps = plan_for(track, master).scenes.sum(scene => scene.steps.size)
+  expect steps <= 5 * (track.size + master.size)
+}
