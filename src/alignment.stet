@@ -42,6 +42,10 @@ pub fn align(track: [Cue], master: Master) -> Plan {
   claim result.cue_count() == track.size
   claim result.fits(master.cues.size)
 
+  // However its scenes repeat, a plan grows in step with the two tracks.
+  claim result.scenes.sum(scene => scene.steps.sum(step => step.master_cues))
+    <= 4 * (track.size + master.cues.size)
+
   if master.cues.is_empty() {
     return Plan {
       ratio: same_speed,
