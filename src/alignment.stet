@@ -5,7 +5,7 @@
 import ./anchors
 import ./cue { Cue, max_cues }
 import ./master { Master, Scaled, scale }
-import ./matching { Span, correction_cost }
+import ./matching { Span, correction_cost, tolerance }
 import ./plan { Offset, Plan, Scene, Step, same_speed }
 import ./speed
 
@@ -22,6 +22,9 @@ const least_evidence = 24
 
 // Once cues have fit this much better than that, the rest of them aren't looked at.
 const enough_fit = 128
+
+// A scene is matched with the master's cues of its own time, and this many more on each side.
+const scene_margin = 8
 
 // A scene begins at this cue of the track. Its offset is exact if most cues of a window had it.
 data Cut { at: Size, offset: Offset, is_exact: Bool }
@@ -47,10 +50,7 @@ pub fn align(track: [Cue], master: Master) -> Plan {
     <= 4 * (track.size + master.cues.size)
 
   if master.cues.is_empty() {
-    return Plan {
-      ratio: same_speed,
-      scenes: [Scene { offset: 0, first: 0, steps: List.filled(track.size, :new) }],
-    }
+    return Plan { ratio: same_speed, scenes: [all_new(track.size)] }
   }
 
   cues = scale(track, same_speed)
@@ -67,16 +67,50 @@ fn plan_scenes(cues: [Span], scaled: Scaled) -> List<Scene> {
     scene.first + scene.steps.sum(step => step.master_cues) <= scaled.spans.size
   }
 
+  claim result.sum(scene => scene.steps.sum(step => step.master_cues))
+    <= 4 * (cues.size + scaled.spans.size)
+
   cuts = find_cuts(cues, scaled)
-  var scenes = List<Scene>()
+
+  // Scenes that kept passing over the same crowd of the master's cues would take quadratic time.
+  // No real track comes near this allowance, and beyond it they're stored as new.
+  var scenes = List<Scene>(), allowance = 4 * (cues.size + scaled.spans.size)
   for i, cut in cuts {
     invariant scenes.sum(scene => scene.steps.sum(step => step.own_cues))
       == (cuts.get(i)?.at else cues.size)
+    invariant 0 <= allowance
+      and scenes.sum(scene => scene.steps.sum(step => step.master_cues)) + allowance
+        <= 4 * (cues.size + scaled.spans.size)
 
-    scenes.push(plan_scene(scene_cues(cues, cuts, i), scaled.spans, cut.offset))
+    own = scene_cues(cues, cuts, i)
+    (from, to) = stretch_of(own, scaled.spans, cut.offset)
+    if to - from > allowance {
+      scenes.push(all_new(own.size))
+      continue
+    }
+
+    allowance -= to - from
+    scene = plan_scene(own, scaled.spans[from..to], cut.offset)
+    scenes.push(Scene { ..scene, first: from + scene.first })
   }
 
   scenes
+}
+
+fn all_new(size: Size) -> Scene {
+  Scene { offset: 0, first: 0, steps: List.filled(size, :new) }
+}
+
+// Returns where the master's cues begin and end that a scene's could follow.
+fn stretch_of(cues: [Span], master: [Span], offset: Offset) -> (Size, Size) {
+  proved require 0 < master.size <= max_cues
+  claim never panics
+  claim result.0 < result.1 <= master.size
+
+  (earliest, latest) = (cues.first()?.start else 0, cues.last()?.start else 0)
+  from = master.partition_point(other => other.start < earliest - offset)
+  count = master[from..].partition_point(other => other.start <= latest - offset + tolerance)
+  (max(from - scene_margin, 0), min(from + count + scene_margin, master.size))
 }
 
 // The cues of an inserted scene lie at one end of the scene beside it. Each would find some cue of

@@ -172,7 +172,10 @@ pub inline fn each_nearest(
         + Int(ahead[2].start < start)
     }
 
-    while after < spans.size and spans[after].start < start { after += 1 }
+    if after < spans.size and spans[after].start < start {
+      after += spans[after..].partition_point(other => other.start < start)
+    }
+
     (early, late) = (max(after - 1, 0), min(after, spans.size - 1))
     visit(
       i,

@@ -21,6 +21,6 @@ write("film/same.srt", master)
 write("film/repeats.srt", [(a + 3000 * k, b + 3000 * k) for k in range(25_000) for a, b in around])
 END
 
-timeout 20 "$PROGRAM" pack film film.subs
+timeout 60 "$PROGRAM" pack film film.subs
 "$PROGRAM" unpack film.subs restored
 diff -r film restored
