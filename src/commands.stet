@@ -35,9 +35,11 @@ pub fn pack(folder: Path, target: Path, at_once: Workers) {
 
   claim never uses files except [files.read, io.save, io.save_new]
 
-  // What it saves is what `film.pack` made of all that it read.
-  claim before io.save_new(_, saved, _) { is_archive_of(folder, saved) }
-  claim before io.save(_, saved, _) { is_archive_of(folder, saved) }
+  // What it saves is what `film.pack` made of all that it read, and it only succeeds once that's
+  // at the target.
+  claim before io.save_new(path, saved, _) { path == target and is_archive_of(folder, saved) }
+  claim before io.save(path, saved, _) { path == target and is_archive_of(folder, saved) }
+  claim if succeeds { io.save_new returned _ or io.save returned _ }
 
   check_apart(folder, target)
   check_replaceable(target)
@@ -267,16 +269,20 @@ spec fn are_named(tracks: [Prepared], names: [Text]) -> Bool {
 // next.
 fn read_track(folder: Path, name: Str) -> File {
   claim if succeeds {
-    result.name == name and any io.read(_, _) returned contents { contents == result.contents }
+    result.name == name and any io.read(from, _) returned contents {
+      from == track_path(folder, name) and contents == result.contents
+    }
   }
 
-  path: Path = "{folder}/{name}"
+  path = track_path(folder, name)
   if io.stat(path)?.kind is not some(:file) {
     fail Problem { message: "{path.display()}: a film's folder may only hold files" }
   }
 
   File { name, contents: io.read(path) }
 }
+
+fn track_path(folder: Path, name: Str) -> Path { "{folder}/{name}" }
 
 pub fn check_apart(input: Path, output: Path) {
   if io.is_within(output, input) {
@@ -286,17 +292,31 @@ pub fn check_apart(input: Path, output: Path) {
 
 // A slip on the command line mustn't replace a subtitle file with an archive.
 fn check_replaceable(target: Path) {
+  // It only passes if there's nothing there, an empty file, or one that begins as an archive does.
+  claim if succeeds {
+    any io.stat(path) returned found {
+      path == target
+        and if found is some(stat) {
+          stat.kind is :file and (stat.size == 0 or has_signature(target) returned true)
+        }
+    }
+  }
+
   stat = io.stat(target) else return
   if stat.kind is :file and stat.size == 0 { return }
-  if stat.kind is not :file or not has_signature(io.open(target)) {
+  if stat.kind is not :file or not has_signature(target) {
     fail Problem {
       message: "{target.display()}: it exists and isn't an archive, so it wasn't replaced",
     }
   }
 }
 
-fn has_signature(file: io.File) -> Bool {
-  start = file.read_exact(0, archive.signature_size) else return false
+fn has_signature(path: Path) -> Bool {
+  claim if succeeds and result {
+    any io.File.read_exact(_, at, _) returned some(start) { at == 0 and start.starts_with("SUBS") }
+  }
+
+  start = io.open(path).read_exact(0, archive.signature_size) else return false
   _ = archive.read_signature(start) catch _ { return false }
   true
 }

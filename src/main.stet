@@ -18,6 +18,9 @@ type Command =
 
 Command is cli.Cli
 
+// Whatever the command, files are only changed by these two, whose own claims say how.
+claim never uses files except [files.read, io.make_folders, commands.pack, commands.unpack]
+
 // Returns the problems that the command carried on after.
 fn run(command: Command) -> List<Text> {
   match command {
