@@ -1,9 +1,12 @@
 # Notes
 
 ## Open questions about the spec
-- **Which subtitle formats?** The spec names none. Cue times are recognized in SubRip (.srt) and WebVTT (.vtt) files, in UTF-8 or any other encoding that extends ASCII. Any other file (TTML, ASS, UTF-16) still comes back exactly, but is stored as words alone and shares no timings.
+- **Which subtitle formats?** The spec names none. Cue times are recognized in SubRip (.srt) and WebVTT (.vtt) files, in UTF-8 or any other encoding that extends ASCII. Any other file (TTML, ASS, UTF-16) still comes back exactly, but is stored as words alone and shares no timings. So are cues with tabs or extra spaces around their arrow, though WebVTT allows those. Recognizing them would take a new version of the format.
 - **May the words lean on the master too?** The spec only shares timings, so each track's words are compressed alone, even where two tracks are in the same language.
 - **How much room may speed cost?** The ticket asks for time first and sets no size. The words are now coded a word at a time, which shrinks the demo's archives but grows real prose by about a tenth (see README.md). The first version's text coder is still in src/version_1, if size should win for some tracks.
+- **Is there a largest track?** The spec gives none, so none is refused. A forged archive of 65 KB takes 1.3 GB to open, and one that exhausts memory ends the whole command, even for a catalog. Honest files shrink a lot too (1 GB of zeros takes 538 KB), so only a stated limit could refuse it. One is needed if archives may come from strangers.
+- **Should an empty folder replace a full archive?** Today `pack` replaces an archive with whatever the folder holds, even nothing, as after a failed copy. It could refuse to lose tracks unless it's told to.
+- **How good must the master be?** It's chosen for speed, by shared rhythms. Two identical tracks that are unrelated to the rest, such as a commentary in two formats, can win over tracks that are all loosely timed. That made such a film's timings up to a quarter larger. Trying more candidates would slow every pack.
 
 ## Rules that must always hold
 1. **I get back what I put in.** Every cue returns with its exact text, order and millisecond times, even when cues overlap. The whole file is the same, byte for byte.
@@ -17,12 +20,15 @@
 - A cue's times are `START --> END` at the beginning of a line, up to 99:59:59.999. Times that are spelled any other way, and files whose lines end with CR alone, stay among the words.
 - The ratios that are looked for are those between 23.976, 24, 25, 29.97 and 30 frames a second. Other slow drift is followed as a series of scenes.
 - A scene needs about a dozen of the master's cues to be recognized, and is looked for within 1,024 cues of where it's expected. Where most cues end differently from the master's, or several appear together, it's recognized by its starts alone. Those have to agree within 48 ms, five in 24 have to be different moments, and it's looked for within 128 cues.
+- A track's scenes may pass over four times as many of the master's cues as the two tracks have together. Scenes beyond that are stored as new cues.
 - The master and a track's frame rate are chosen from samples of the cues, so neither is always the best.
 - When leaning and independent storage take the same space, the track is stored independently.
 - Every file in a film's folder is packed, whatever its name. A subfolder is refused and not skipped. Only names and contents are kept, and not modes or dates.
 - `pack` replaces an existing archive, of either version of the format, or an empty file, and nothing else. Its output can't be inside its input, and nor can that of a catalog command.
 - `unpack` leaves a file that already has the right contents, so it can be run again. It reports one that differs, and goes on.
-- `unpack` saves a film's tracks together, and they appear once all are on disk. For more than 32 tracks it syncs the whole file system, so it also waits for what other programs have written there. A kill can leave hidden temporary files, which the next `unpack` removes.
+- `unpack` saves a film's tracks together, and they appear once all are on disk. For more than 32 tracks it syncs the whole file system, so it also waits for what other programs have written there. A kill can leave hidden temporary files, which the next `unpack` removes. If they're packed first, they come back like any other file.
+- `unpack` can read an archive from a pipe. `get` and `list` need a file.
+- A catalog works on fewer films at once if the limit on open files is low.
 - Damage to one track, or a problem with one film of a catalog, is reported with exit code 1 and doesn't stop the rest. Damage to the master's timings also loses the tracks that lean on them, and damage to the directory loses the archive. A part that the disk can't read counts as damaged, and the disk's error is reported too.
 - `pack` panics, and saves nothing, if a track has 2^30 cues or more, or the directory would take 4 GB.
 - `list` checks the timings and not the words. Bytes after an archive's last track are ignored.

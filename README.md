@@ -50,13 +50,13 @@ Archives are written in the second version of the format. Those in the first sti
 The proofs are about films and archives in memory, except where a command is named. They suppose that memory and time don't run out, and that the libraries do what they say, as in sorting and CRC-32.
 
 **Proved**
-- **Every file comes back.** Whatever bytes a film's files have, its archive unpacks to just those files, each with its name, and each can be extracted alone. Every coder of the second version is undone by its decoder, from single bits up to the directory. The `pack` command saves that very archive, made from a file for each name in the folder. Writing and printing the files that come out is only tested.
+- **Every file comes back.** Whatever bytes a film's files have, its archive unpacks to just those files, each with its name, and each can be extracted alone. Every coder of the second version is undone by its decoder, from single bits up to the directory. The `pack` command only succeeds once it has saved that very archive where it was told to, made from what it read under each name in the folder. Writing and printing the files that come out is only tested.
 - **Packing succeeds.** It comes to an end and doesn't panic, unless a track has 2^30 cues or the directory would take 4 GB. That covers coding the words, selecting the master and aligning. The code that reads the folder is only tested.
 - **One language never needs another.** Given the directory, a track comes out the same whatever has become of every byte outside its own sections and, if it leans, the master's timings. That `get` doesn't even read the other bytes is only tested.
 - **Sharing never costs room.** A film has one master. Each other track leans on it just when that makes its timings smaller than this program's independent coding of them. That says nothing of how good either coding is.
-- **A plan accounts for every cue once,** and only by cues that the master has. Whether it finds the true offsets is only tested.
-- **No archive can cause a panic,** in either version, even with forged checksums. That's proved of decoding a whole archive, which also comes to an end, and of the `get` and `list` commands. It leaves out the code in `unpack` that saves files, and `list`'s sums of cues, which could only overflow for a plan that's larger than memory. There's no bound on memory or time, and a forged archive can decode to many thousand times its size.
-- **`unpack` can only add files,** and never replaces or removes one. `pack` only saves its archive after checking what's there. That the check refuses other files is only tested.
+- **A plan accounts for every cue once,** and only by cues that the master has. It passes over at most four times as many of those as the two tracks have together. Whether it finds the true offsets, and the time that takes, are only tested.
+- **No archive can cause a panic,** in either version, even with forged checksums. That's proved of decoding a whole archive, which also comes to an end, and of the `get` and `list` commands. It leaves out the code in `unpack` that saves files, and `list`'s sums of cues, which could only overflow for a plan that's larger than memory. There's no bound on memory or time, and a forged archive can take 20,000 times its size in memory. Running out ends the command.
+- **No subtitle file is replaced.** Only `pack` and `unpack` change files, alone or for a catalog. `unpack` only saves under names that are free, though a save also clears away the temporary file of one that was killed. `pack` only replaces a file if it has looked there since the archive was ready, and found nothing, an empty file or one that begins with `SUBS`. Another program could still slip a file in between that look and the save.
 
 **Checked on every run**
 - A track is only written or printed if it has the original's size and CRC-32.
@@ -66,8 +66,9 @@ The proofs are about films and archives in memory, except where a command is nam
 **Only tested**
 - That archives from earlier releases still open, and give the files that were packed. The proofs only show that today's encoders and decoders agree with each other.
 - That a file's times are recognized, and how small the archives are. A file that was stored as words alone would meet every claim.
-- Alignment: offsets up to ten hours, every pair of frame rates, inserted, cut and moved scenes, and the time for tracks of 60,000 cues. The narrow band is compared with a full search, and the master with the best of all tracks. Neither is always the very best.
+- Alignment: offsets up to ten hours, every pair of frame rates, inserted, cut and moved scenes, tracks that only keep the master's starts, and the time for tracks of 60,000 cues, or 600,000 that were made to be slow. The narrow band is compared with a full search, and the master with the best of all tracks. Neither is always the very best.
 - That a kill or a power cut leaves the old archive or the new one, and no partial track.
+- That a part of an archive that the disk can't read only costs the tracks that need it.
 - The catalog commands, and two commands that run at once.
 
 ## The code
