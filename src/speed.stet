@@ -79,7 +79,9 @@ fn best_probe(cues: [Span], master: Master) -> Probe {
       fit: anchors.locate(cues, from, from + size, scaled, none),
     }))
 
+    prove probes.size <= probe_count and every probe in probes { probe.fit.matches <= window_size }
     matches = probes.sum(probe => probe.fit.matches)
+    prove matches <= probe_count * window_size
     if matches > most {
       (best, most) = (probes.max_by(probe => probe.fit.matches) else best, matches)
     }
