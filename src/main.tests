@@ -180,3 +180,52 @@ test "a track that's unpacked during a pack isn't replaced by the archive" with 
     check_concurrent("pack film out/en.srt", "unpack film.subs out", busy: ["busy"])
   })
 }
+
+fn refusal(archive: Str, missing: [Str]) -> CommandResult {
+  var stderr = ""
+  for name in missing {
+    stderr.add("subshare: {archive}: {name}: it's missing from the folder\n")
+  }
+
+  stderr.add(
+    "subshare: {archive}: it wasn't replaced. If the loss is meant, remove the archive first\n"
+  )
+  CommandResult { exit_code: 1, stderr }
+}
+
+test "an empty folder doesn't replace a full archive" with scenarios {
+  with_archive(() => {
+    packed = read_file_bytes("film.subs")
+    scenarios.main_host().edit_disk(disk => { disk.folders["empty"] = true })
+    expect run_command("pack empty film.subs") == refusal("film.subs", ["en.srt", "fr.vtt"])
+    expect read_file_bytes("film.subs") == packed
+  })
+}
+
+fn saying(words: Str) -> Text { "1\n00:00:01,000 --> 00:00:02,000\n{words}\n" }
+
+test "tracks may be changed or added, but not left out or renamed" with scenarios {
+  with_film(() => {
+    write_file("full/film/en.srt", saying("Hello"))
+    write_file("full/film/fr.srt", saying("Bonjour"))
+    expect run_command("pack-catalog full archives") == success
+
+    write_file("part/film/en.srt", saying("Hi"))
+    write_file("part/sequel/en.srt", saying("Again"))
+    expect run_command("pack-catalog part archives") == refusal("archives/film.subs", ["fr.srt"])
+    expect run_command("get archives/sequel.subs en.srt").stdout == saying("Again")
+
+    write_file("renamed/en.srt", saying("Hi"))
+    write_file("renamed/fr-FR.srt", saying("Bonjour"))
+    expect run_command("pack renamed archives/film.subs")
+      == refusal("archives/film.subs", ["fr.srt"])
+    expect run_command("get archives/film.subs fr.srt")
+      == CommandResult { stdout: saying("Bonjour") }
+
+    write_file("more/de.srt", saying("Hallo"))
+    write_file("more/en.srt", saying("Hello"))
+    write_file("more/fr.srt", saying("Salut"))
+    expect run_command("pack more archives/film.subs") == success
+    expect run_command("get archives/film.subs fr.srt") == CommandResult { stdout: saying("Salut") }
+  })
+}
