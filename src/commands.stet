@@ -33,6 +33,11 @@ pub fn pack(folder: Path, target: Path, at_once: Workers) {
       and after io.save_new(_, _, _) failed _ { check_replaceable(path) returned _ }
   }
 
+  // Nor does it replace an archive that lists a track which the new one lacks.
+  claim before io.save(path, _, _) {
+    after io.save_new(_, _, _) failed _ { loses_no_track(path) }
+  }
+
   claim never uses files except [files.read, io.save, io.save_new]
 
   // What it saves is what `film.pack` made of all that it read, and it only succeeds once that's
@@ -56,6 +61,18 @@ spec fn is_archive_of(folder: Path, saved: [u8]) -> Bool {
   any film.pack(tracks) returned packed {
     packed == saved
       and any read_film(from, _) returned found { from == folder and identical(found, tracks) }
+  }
+}
+
+// The directory there was found to be damaged, or to list only tracks that were packed.
+spec fn loses_no_track(path: Path) -> Bool {
+  Source.read_directory(_, path) failed Problem
+    or any Source.read_directory(_, from) returned entries { from == path and were_packed(entries) }
+}
+
+spec fn were_packed(entries: [Entry]) -> Bool {
+  every film.pack(tracks) returned _ {
+    every entry in entries { any track in tracks { track.name == entry.name } }
   }
 }
 

@@ -1,4 +1,5 @@
 // These tests run the real main on a simulated machine.
+import file_details
 import server/scenarios {
   CommandResult, check_all_or_nothing, check_concurrent, read_file, read_file_bytes, run_command,
   write_file,
@@ -181,7 +182,7 @@ test "a track that's unpacked during a pack isn't replaced by the archive" with 
   })
 }
 
-fn refusal(archive: Str, missing: [Str]) -> CommandResult {
+fn refusal(archive: Str, missing: [Text]) -> CommandResult {
   var stderr = ""
   for name in missing {
     stderr.add("subshare: {archive}: {name}: it's missing from the folder\n")
@@ -227,5 +228,73 @@ test "tracks may be changed or added, but not left out or renamed" with scenario
     write_file("more/fr.srt", saying("Salut"))
     expect run_command("pack more archives/film.subs") == success
     expect run_command("get archives/film.subs fr.srt") == CommandResult { stdout: saying("Salut") }
+  })
+}
+
+// The bits of `choice` say which of these names the folder gets. They're easily mixed up.
+fn write_film(folder: Str, choice: Int) -> List<Text> {
+  scenarios.main_host().edit_disk(disk => { disk.folders[folder] = true })
+  var names = List<Text>()
+  for i, name in ["EN.srt", "en.srt", "en.srt.bak"] {
+    if (choice >> i) & 1 == 0 { continue }
+    write_file("{folder}/{name}", saying(folder))
+    names.push(name)
+  }
+
+  names
+}
+
+test "an archive is replaced by just those folders that have all of its names" with scenarios {
+  with_film(() => {
+    listed = write_film("before", each(0..8))
+    present = write_film("after/film", each(0..8))
+    write_file("packed/notes", "")
+    expect run_command("pack before packed/film.subs") == success
+    packed = read_file_bytes("packed/film.subs")
+
+    outcome = run_command(each("pack after/film packed/film.subs", "pack-catalog after packed"))
+    missing = listed.filter(name => not present.has(name))
+    if missing.is_empty() {
+      expect outcome == success
+      for name in present {
+        expect run_command("get packed/film.subs {name}").stdout == saying("after/film")
+      }
+    } else {
+      expect outcome == refusal("packed/film.subs", missing)
+      expect read_file_bytes("packed/film.subs") == packed
+    }
+  })
+}
+
+test "every missing track is named, however many there are" with scenarios {
+  names = List.filled_by(40, i => "A.Film.With.A.Long.Title.2027.{i.zero_pad(2)}.srt")
+  with_film(() => {
+    for name in names { write_file("full/{name}", "") }
+    expect run_command("pack full film.subs") == success
+    expect run_command("pack film film.subs") == refusal("film.subs", names)
+  })
+}
+
+type Target = free | empty_file | archive | link_to_archive | link_to_nothing
+
+test "of two packs at once that each add a track, one is refused" with scenarios {
+  target = each(Target.all)
+  with_film(() => {
+    for path in ["base/en.srt", "one/en.srt", "one/de.srt", "two/en.srt", "two/sv.srt"] {
+      write_file(path, english)
+    }
+
+    if target is :link_to_archive | :link_to_nothing {
+      scenarios.main_host().run_function(() => {
+        file_details.make_symlink("linked.subs", "film.subs") catch _ { panic("no link") }
+      })
+    }
+
+    if target is :empty_file { write_file("film.subs", "") }
+    if target is :archive | :link_to_archive {
+      expect run_command("pack base film.subs") == success
+    }
+
+    check_concurrent("pack one film.subs", "pack two film.subs")
   })
 }
