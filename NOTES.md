@@ -5,7 +5,6 @@
 - **May the words lean on the master too?** The spec only shares timings, so each track's words are compressed alone, even where two tracks are in the same language.
 - **How much room may speed cost?** The ticket asks for time first and sets no size. The words are now coded a word at a time, which shrinks the demo's archives but grows real prose by about a tenth (see README.md). The first version's text coder is still in src/version_1, if size should win for some tracks.
 - **Is there a largest track?** The spec gives none, so none is refused. A forged archive of 65 KB takes 1.3 GB to open, and one that exhausts memory ends the whole command, even for a catalog. Honest files shrink a lot too (1 GB of zeros takes 538 KB), so only a stated limit could refuse it. One is needed if archives may come from strangers.
-- **Should an empty folder replace a full archive?** Today `pack` replaces an archive with whatever the folder holds, even nothing, as after a failed copy. It could refuse to lose tracks unless it's told to.
 - **How good must the master be?** It's chosen for speed, by shared rhythms. Two identical tracks that are unrelated to the rest, such as a commentary in two formats, can win over tracks that are all loosely timed. That made such a film's timings up to a quarter larger. Trying more candidates would slow every pack.
 
 ## Rules that must always hold
@@ -15,6 +14,7 @@
 4. **A retimed track still shares.** Constant offsets, frame rate ratios and inserted scenes are found, and the time that takes grows in step with the number of cues.
 5. **Damage is reported, and never handed to me as subtitles.** No archive can make the program panic, or make it write outside the folder that I named.
 6. **My files aren't destroyed.** No command replaces a subtitle file, and an archive is written whole or not at all.
+7. **Packing again never loses a track.** After any `pack` or `pack-catalog`, an archive still has a track under every name that it listed before. Two packs at once act as if one ran after the other.
 
 ## Other rules
 - A cue's times are `START --> END` at the beginning of a line, up to 99:59:59.999. Times that are spelled any other way, and files whose lines end with CR alone, stay among the words.
@@ -25,6 +25,8 @@
 - When leaning and independent storage take the same space, the track is stored independently.
 - Every file in a film's folder is packed, whatever its name. A subfolder is refused and not skipped. Only names and contents are kept, and not modes or dates.
 - `pack` replaces an existing archive, of either version of the format, or an empty file, and nothing else. Its output can't be inside its input, and nor can that of a catalog command.
+- An archive is only replaced if the folder has a file with the exact name of each track that it lists, even a damaged one. Otherwise it stays as it was, and each missing track gets a line. An archive whose directory is damaged is replaced, and one whose directory the disk can't read is refused.
+- `pack` locks the file that it replaces, as flock(1) does, and waits for whoever holds that lock. On a disk with no locks it compares the whole file instead, so all of it has to be readable.
 - `unpack` leaves a file that already has the right contents, so it can be run again. It reports one that differs, and goes on.
 - `unpack` saves a film's tracks together, and they appear once all are on disk. For more than 32 tracks it syncs the whole file system, so it also waits for what other programs have written there. A kill can leave hidden temporary files, which the next `unpack` removes. If they're packed first, they come back like any other file.
 - `unpack` can read an archive from a pipe. `get` and `list` need a file.

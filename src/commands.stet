@@ -1,6 +1,6 @@
 // What each command reads and writes.
 
-import file_changes { SaveBatch, SaveOptions }
+import file_changes { SaveBatch, SaveOptions, Snapshot }
 import file_trees { is_unfinished }
 import io
 import parallel
@@ -9,8 +9,9 @@ import ./archive { Damage, Entry }
 import ./film { File, Prepared }
 import ./listing
 
-// Something that stopped a command, in the user's words.
-pub data Problem { message: Text }
+// Something that stopped a command, in the user's words. Each cause gets a line of its own, since
+// a long line is cut short.
+pub data Problem { message: Text, causes: List<Text> = [] }
 
 pub type Workers = Int where it > 0
 
@@ -18,7 +19,7 @@ pub type Workers = Int where it > 0
 pub inline fn problems_of(command: fn() -> List<Text> fails Problem | io.Error) -> List<Text> {
   command() catch e {
     match e {
-      Problem(problem) => [problem.message]
+      Problem(problem) => problem.causes + [problem.message]
       io.Error(error) => [error.unquoted()]
     }
   }
@@ -33,28 +34,86 @@ pub fn pack(folder: Path, target: Path, at_once: Workers) {
       and after io.save_new(_, _, _) failed _ { check_replaceable(path) returned _ }
   }
 
-  // Nor does it replace an archive that lists a track which the new one lacks.
+  // Nor does it replace an archive that lists a track which the new one lacks. It looks for those
+  // once it has the lock, or else has noted what the file must still hold.
   claim before io.save(path, _, _) {
-    after io.save_new(_, _, _) failed _ { loses_no_track(path) }
+    io.File.lock returned _ and after io.File.lock(_, _, _) returned _ { loses_no_track(path) }
   }
 
-  claim never uses files except [files.read, io.save, io.save_new]
+  claim before Snapshot.replace_if_unchanged(found, path, _, _) {
+    found.bytes is none
+      or (file_changes.snapshot(path) returned _ and after file_changes.snapshot(_, _) returned _ {
+        check_replaceable(path) returned _ and loses_no_track(path)
+      })
+  }
+
+  claim before io.open_to_write(_, create, _) { not create }
+  claim never uses files except [
+    files.read,
+    io.save,
+    io.save_new,
+    Snapshot.replace_if_unchanged,
+    io.open_to_write,
+    io.File.lock,
+  ]
 
   // What it saves is what `film.pack` made of all that it read, and it only succeeds once that's
   // at the target.
   claim before io.save_new(path, saved, _) { path == target and is_archive_of(folder, saved) }
   claim before io.save(path, saved, _) { path == target and is_archive_of(folder, saved) }
-  claim if succeeds { io.save_new returned _ or io.save returned _ }
+  claim before Snapshot.replace_if_unchanged(_, path, saved, _) {
+    path == target and is_archive_of(folder, saved)
+  }
+
+  claim if succeeds {
+    io.save_new returned _ or io.save returned _ or Snapshot.replace_if_unchanged returned _
+  }
 
   check_apart(folder, target)
   check_replaceable(target)
-  packed = film.pack(read_film(folder, at_once))
-
-  // A subtitle file may have been saved there while the film was being packed.
+  tracks = read_film(folder, at_once)
+  packed = film.pack(tracks)
   io.save_new(target, packed) catch io.Error { reason: :exists, .. } {
-    check_replaceable(target)
-    io.save(target, packed)
+    while not replace_in_turn(target, packed, tracks) {}
   }
+}
+
+// Packs take turns by locking the file that they replace. Both of these return false if another
+// pack got there first.
+fn replace_in_turn(target: Path, packed: [u8], tracks: [Prepared]) -> Bool {
+  held = lock_file(target) else return replace_by_contents(target, packed, tracks)
+  current = io.stat(target) else return false
+  if not current.is_same_file(held.stat()) { return false }
+  check_nothing_lost(target, tracks)
+
+  // It's busy while another pack is finding out that the name is taken, and a save doesn't wait.
+  io.save(target, packed) catch io.Error { reason: :busy, .. } {
+    return replace_by_contents(target, packed, tracks)
+  }
+
+  true
+}
+
+// This needs no lock. It's the second choice because it reads the whole file, so one bad sector
+// stops it.
+fn replace_by_contents(target: Path, packed: [u8], tracks: [Prepared]) -> Bool {
+  found = file_changes.snapshot(target)
+  if found.bytes is not none { check_nothing_lost(target, tracks) }
+  found.replace_if_unchanged(target, packed) catch io.Error { reason: :changed, .. } {
+    return false
+  }
+
+  true
+}
+
+// Returns none for a link that leads nowhere yet, or on a disk that has no locks.
+fn lock_file(path: Path) -> io.File? {
+  file = io.open_to_write(path, create: false) catch io.Error { reason: :missing, .. } {
+    return none
+  }
+
+  file.lock() catch io.Error { reason: :unsupported, .. } { return none }
+  file
 }
 
 spec fn is_archive_of(folder: Path, saved: [u8]) -> Bool {
@@ -72,7 +131,9 @@ spec fn loses_no_track(path: Path) -> Bool {
 
 spec fn were_packed(entries: [Entry]) -> Bool {
   every film.pack(tracks) returned _ {
-    every entry in entries { any track in tracks { track.name == entry.name } }
+    every entry in entries {
+      any track in tracks { track.name == entry.name }
+    }
   }
 }
 
@@ -325,6 +386,23 @@ fn check_replaceable(target: Path) {
     fail Problem {
       message: "{target.display()}: it exists and isn't an archive, so it wasn't replaced",
     }
+  }
+}
+
+// The archive at the target may be the only copy of a track.
+fn check_nothing_lost(target: Path, tracks: [Prepared]) {
+  // A subtitle file may have been saved there while the film was being packed.
+  check_replaceable(target)
+
+  // A damaged directory has no tracks to lose, while one that the disk can't read just now may
+  // have.
+  entries = Source.of(io.open(target)).read_directory(target) catch Problem(_) { return }
+  names = Set.of(tracks.map(track => track.name))
+  missing = entries.filter(entry => not names.has(entry.name))
+  if missing.is_empty() { return }
+  fail Problem {
+    causes: missing.map(entry => "{target.display()}: {entry.name}: it's missing from the folder"),
+    message: "{target.display()}: it wasn't replaced. If the loss is meant, remove the archive first",
   }
 }
 

@@ -104,3 +104,41 @@ test "whatever killed unpacks have left in a film's folder, every file comes bac
     expect files_in("out") == files_in("film")
   }
 }
+
+test "an archive whose directory is damaged or cut short is replaced" {
+  var packed = pack_film()
+  at = each(archive.signature_size..archive.directory_in(packed)[0].timings.offset)
+  if each(false, true) { packed.truncate(at) } else { packed[at] ^= 1 }
+  io.save("film.subs", packed)
+  io.remove("film/notes")
+  pack("film", "film.subs", 1)
+  expect archive.directory_in(io.read("film.subs")).size == 2
+}
+
+test "a byte that can't be read only keeps an archive if it's in the directory" {
+  packed = pack_film()
+  io.save("film/more", "")
+  at = each(0..packed.size)
+  var problems = List<Text>()
+  with Disk = BadSector { at } {
+    problems = problems_of(() => {
+      pack("film", "film.subs", 1)
+      []
+    })
+  }
+
+  if at < archive.directory_in(packed)[0].timings.offset {
+    expect problems == ["film.subs: the system reported an error"]
+      and io.read("film.subs") == packed
+  } else {
+    expect problems == [] and archive.directory_in(io.read("film.subs")).size == 4
+  }
+}
+
+test "an archive is replaced on a disk that has no locks" {
+  _ = pack_film()
+  Disk.has_flock = false
+  io.save("film/more", "")
+  pack("film", "film.subs", 1)
+  expect archive.directory_in(io.read("film.subs")).size == 4
+}

@@ -89,7 +89,8 @@ test "an archive from the first release can be listed, read and replaced" with s
     expect run_command("list old.subs").stdout.lines().size == 9
     expect run_command("unpack old.subs out") == success
     expect run_command("get old.subs 04-pal.srt").stdout == read_file("out/04-pal.srt")
-    expect run_command("pack film old.subs") == success
+    expect run_command("pack film old.subs").stderr.contains("04-pal.srt: it's missing")
+    expect run_command("pack out old.subs") == success
   })
 }
 

@@ -30,7 +30,9 @@ diff -r films restored-again
 # Nor may the films that are under way at once. A limit that's enough for one is enough for all.
 for film in $(seq 16); do mkdir -p "small/$film" && cp films/film-0000/0* "small/$film"; done
 for limit in 12 16 20 24 32 40 48 64 96; do
-  (ulimit -n "$limit" && "$PROGRAM" pack-catalog small "small-$limit.packed")
+  for _ in new replaced; do
+    (ulimit -n "$limit" && "$PROGRAM" pack-catalog small "small-$limit.packed")
+  done
   (ulimit -n "$limit" && "$PROGRAM" unpack-catalog "small-$limit.packed" "small-$limit")
   diff -r small "small-$limit"
 done

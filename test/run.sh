@@ -13,3 +13,15 @@ diff -r film restored
 
 cat film.subs | "$PROGRAM" unpack /dev/stdin piped
 diff -r film piped
+
+# Packs that start together all succeed, unless one would lose a track that another has added.
+pack_together() {
+  rm -f raced.subs
+  for folder; do ("$PROGRAM" pack "$folder" raced.subs 2>> errors && echo packed) & done | wc -l
+}
+
+for name in a b c d; do mkdir "$name" && echo "$name" > "$name/$name.srt"; done
+for _ in $(seq 30); do
+  [ "$(pack_together a a a a)" -eq 4 ]
+  [ "$(pack_together a b c d)" -eq 1 ]
+done
