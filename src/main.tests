@@ -134,6 +134,17 @@ test "a catalog comes back, and one bad entry doesn't stop the rest" with scenar
   })
 }
 
+const empty_archive = "SUBS\u{2}\u{0}\u{0}\u{0}\u{0}\u{0}\u{0}\u{0}\u{0}"
+
+test "an archive whose name gives its film no folder is named" with scenarios {
+  name = each(".subs", "..subs", "...subs")
+  with_film(() => {
+    write_file("packed/{name}", empty_archive)
+    expect run_command("unpack-catalog packed out")
+      == failure("packed/{name}: its name without .subs can't be a folder's")
+  })
+}
+
 test "wrong inputs are refused" with scenarios {
   with_film(() => {
     expect run_command("pack none film.subs") == failure("none: no such file or folder")
