@@ -145,6 +145,18 @@ test "an archive whose name gives its film no folder is named" with scenarios {
   })
 }
 
+test "whatever an entry is called, a catalog goes on, and any problem names it" with scenarios {
+  name = "{each("", ".", "..", "...", " ", "a")}{each(".subs", ".subs.subs", ".SUBS", "subs")}"
+  with_film(() => {
+    write_file("packed/{name}", each(empty_archive, "", english))
+    expect run_command("pack film packed/z.subs") == success
+    outcome = run_command("unpack-catalog packed out")
+    expect outcome.stderr.lines().all(line => line.starts_with("subshare: packed/{name}: "))
+    expect outcome.exit_code == Int(not outcome.stderr.is_empty())
+    expect read_file("out/z/en.srt") == english
+  })
+}
+
 test "wrong inputs are refused" with scenarios {
   with_film(() => {
     expect run_command("pack none film.subs") == failure("none: no such file or folder")
