@@ -4,6 +4,7 @@
 
 import cores
 import io
+import ./archive { Name }
 import ./commands { Problem, Workers }
 
 const extension = ".subs"
@@ -19,8 +20,10 @@ pub fn unpack(archives: Path, output: Path) -> List<Text> {
   threads = threads_with(cores.count())
   for_each_entry(archives, output, threads, (name, at_once) => {
     source: Path = "{archives}/{name}"
-    film = name.strip_suffix(extension)
+    stem = name.strip_suffix(extension)
       else return ["{source.display()}: its name doesn't end with {extension}"]
+    film = Name.of(stem)
+      else return ["{source.display()}: its name without {extension} can't be a folder's"]
     commands.unpack(source, "{output}/{film}", at_once, threads)
   })
 }
