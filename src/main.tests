@@ -107,6 +107,20 @@ test "a damaged track is reported, and the others are restored" with scenarios {
   })
 }
 
+test "a track that's listed as too large is called that, though it's damaged too" with scenarios {
+  with_film(() => {
+    write_file("film.subs", concat([
+      "SUBS\u{2}\u{1a}\u{0}\u{0}\u{0}B|t\u{3}",
+      "\u{6}en.srt\u{2}\u{1000}\u{7f}PPPP",
+      [u8(0); 10],
+    ]))
+    outcome = run_command(each("get film.subs en.srt", "unpack film.subs out", "list film.subs"))
+    expect CommandResult { ..outcome, stdout: "" }
+      == failure("film.subs: en.srt: it's too large, at over 100,000,000 bytes")
+    expect not outcome.stdout.contains("en.srt") and read_file("out/en.srt") is none
+  })
+}
+
 test "no subtitle file is replaced" with scenarios {
   with_archive(() => {
     expect run_command("unpack film.subs film") == success
