@@ -3,7 +3,8 @@
 // between two changes is matched cue by cue.
 
 import ./anchors
-import ./cue { Cue, max_cues }
+import ./bounds { max_cues }
+import ./cue { Cue }
 import ./master { Master, Scaled, scale }
 import ./matching { Span, correction_cost, tolerance }
 import ./plan { Offset, Plan, Scene, Step, same_speed }

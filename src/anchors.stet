@@ -2,7 +2,8 @@
 
 import masks
 import sorted/numbers as sorting
-import ./cue { latest_time, max_cues }
+import ./bounds { max_cues }
+import ./cue { latest_time }
 import ./master { Beat, Scaled, beat, beats_at_once }
 import ./matching { Span, tolerance }
 import ./plan { Offset, Ratio }

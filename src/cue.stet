@@ -7,8 +7,5 @@ pub const latest_time = 359_999_999
 // narrow.
 pub type Time = i32 where 0 <= it <= latest_time
 
-// A track's timings can be coded if it has no more cues than this, which would take a 25 GB file.
-pub const max_cues = (1 << 30) - 1
-
 // Real files have cues that end before they start, so that's allowed.
 pub data Cue { start: Time, end: Time }

@@ -2,7 +2,8 @@
 // else it takes to get the cues back is coded here, in the same way for every track.
 
 import ./bits { Corrupt, Reader, Writer, field_at, size_at }
-import ./cue { Cue, Time, max_cues }
+import ./bounds { max_cues }
+import ./cue { Cue, Time }
 import ./divisor { Divisor }
 import ./grid { Grid, Rate }
 import ./numbers { Number, numbers_at }

@@ -4,7 +4,8 @@ part proofs/film
 
 import parallel
 import ./archive { Damage, Entry, Fingerprint, Name, Track, Version, directory_in }
-import ./cue { Cue, max_cues }
+import ./bounds { max_cues, max_track_size }
+import ./cue { Cue }
 import ./sharing
 import ./subtitles { Subtitles }
 import ./text_coder
@@ -294,6 +295,8 @@ fn decode_timeline(version: Version, track: Track, master: List<Cue>?) -> Timeli
 }
 
 fn rebuild(version: Version, timeline: Timeline, coded_words: [u8]) -> List<u8> fails Damage {
+  claim if succeeds { result.size <= max_track_size }
+
   words = match version {
     :first => old_text_coder.decode(coded_words) catch _ { fail :words }
     :second => text_coder.decode(coded_words) catch _ { fail :words }

@@ -1,7 +1,8 @@
 // Most tracks are timed to the frames of a video. Counting frames and not milliseconds saves about
 // five bits on every time, and hides the rounding that a change of frame rate leaves.
 
-import ./cue { Cue, max_cues }
+import ./bounds { max_cues }
+import ./cue { Cue }
 import ./divisor { Divisor }
 
 // `ticks` ticks last `millis` milliseconds. The coarsest comes first.

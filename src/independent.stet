@@ -1,7 +1,8 @@
 // Stores a track's timings with no help from another track, as each cue's gap and duration.
 
 import ./bits { Corrupt, Reader, Writer, size_at }
-import ./cue { Cue, max_cues }
+import ./bounds { max_cues }
+import ./cue { Cue }
 import ./edges { Edges, Tick }
 import ./numbers { Number, numbers_at }
 import ./timeline { Timeline }

@@ -4,7 +4,8 @@ part proofs/leaning
 part proofs/leaning_format
 
 import ./bits { Corrupt, Reader, Writer, field_at, signed_at, size_at }
-import ./cue { Cue, Time, latest_time, max_cues }
+import ./bounds { max_cues }
+import ./cue { Cue, Time, latest_time }
 import ./edges { Edges, Ruler, Tick }
 import ./numbers { Number, numbers_at }
 import ./plan { Offset, Plan, Ratio, Scaler, Scene, Step, Term }

@@ -1,6 +1,7 @@
 // A master track, made ready for other tracks to be aligned with it.
 
-import ./cue { Cue, max_cues }
+import ./bounds { max_cues }
+import ./cue { Cue }
 import ./matching { Span }
 import ./plan { Ratio, Scaler, same_speed }
 

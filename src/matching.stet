@@ -8,7 +8,8 @@
 
 part proofs/matching
 
-import ./cue { latest_time, max_cues }
+import ./bounds { max_cues }
+import ./cue { latest_time }
 import ./plan { Offset, Scene, Step }
 
 // A cue's start and end. A master's have been scaled to the track's speed.

@@ -8,6 +8,7 @@ part proofs/numbers
 
 import cursor/bits as stream { number_at }
 import ./bits { Corrupt, Reader, Writer, field_at }
+import ./bounds { max_cues }
 import ./prefix_code { Code, Codeword, Member, ShortLength, code_at, member_at }
 
 pub type Number = Int where -(1 << 30) < it < 1 << 30
@@ -59,6 +60,8 @@ pub fn put(edit writer: Writer, numbers: [Number]) {
 }
 
 pub fn get(edit reader: Reader, count: Size) -> List<Number> fails Corrupt {
+  // A count that comes from an archive has to be tested first.
+  proved require count <= 2 * max_cues
   claim never panics
   claim if succeeds { result.size == count and reader.is_past(old reader) }
   claim if numbers_at(reader.bytes, old reader.position, count) is some((numbers, end)) {

@@ -1,6 +1,7 @@
 // How a track's cues follow from the master's. A plan only supplies guesses, and the corrections
 // are stored beside it, so a poor plan costs space and never changes a time.
 
+import ./bounds { max_cues, max_scenes, max_steps }
 import ./cue { Time, latest_time }
 import ./divisor { Divisor }
 
@@ -58,6 +59,12 @@ pub data Plan { ratio: Ratio, scenes: List<Scene> }
 
 pub spec fn Plan.cue_count(self) -> Int {
   @scenes.sum(scene => scene.steps.sum(step => step.own_cues))
+}
+
+pub spec fn Plan.is_in_bounds(self) -> Bool {
+  @scenes.size <= max_scenes
+    and @scenes.sum(scene => scene.steps.size) <= max_steps
+    and @cue_count() <= max_cues
 }
 
 // No scene runs past the end of a master of this many cues.

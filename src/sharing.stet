@@ -3,7 +3,8 @@
 import parallel
 import ./alignment
 import ./archive { Storage }
-import ./cue { Cue, max_cues }
+import ./bounds { max_cues }
+import ./cue { Cue }
 import ./edges { Edges }
 import ./grid
 import ./independent

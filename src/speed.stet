@@ -1,7 +1,7 @@
 // Finds the frame rate ratio between a track and the master.
 
 import ./anchors { Fit, window_size }
-import ./cue { max_cues }
+import ./bounds { max_cues }
 import ./grid { Rate }
 import ./master { Master }
 import ./matching { Span, tolerance }

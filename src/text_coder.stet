@@ -5,6 +5,7 @@
 
 import cursor/bits as stream { number_at }
 import ./bits { Corrupt, Reader, Writer, field_at, size_at }
+import ./bounds { max_words_size }
 import ./phrases { with_phrases }
 import ./references
 import ./spelling
@@ -72,6 +73,7 @@ pub fn encode(words: [u8]) -> List<u8> {
 
 pub fn decode(coded: [u8]) -> List<u8> fails Corrupt {
   claim never panics
+  claim if succeeds { result.size <= max_words_size }
   claim every words: List<u8> {
     if spells(coded, words) { succeeds and result == words }
   }

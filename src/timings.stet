@@ -2,6 +2,7 @@
 
 import ./archive { Version }
 import ./bits { Corrupt }
+import ./bounds { max_cues }
 import ./cue { Cue }
 import ./independent
 import ./leaning
@@ -11,6 +12,8 @@ import ./version_1/independent as old_independent
 import ./version_1/leaning as old_leaning
 
 pub fn decode_alone(version: Version, coded: [u8]) -> Timeline fails Corrupt {
+  claim if succeeds { result.cues.size <= max_cues }
+
   match version {
     :first => old_independent.decode(coded)
     :second => independent.decode(coded)
@@ -18,6 +21,8 @@ pub fn decode_alone(version: Version, coded: [u8]) -> Timeline fails Corrupt {
 }
 
 pub fn decode_leaning(version: Version, coded: [u8], master: [Cue]) -> Timeline fails Corrupt {
+  claim if succeeds { result.cues.size <= max_cues }
+
   match version {
     :first => old_leaning.decode(coded, master)
     :second => leaning.decode(coded, master)
@@ -25,6 +30,8 @@ pub fn decode_leaning(version: Version, coded: [u8], master: [Cue]) -> Timeline 
 }
 
 pub fn plan_of(version: Version, coded: [u8]) -> Plan fails Corrupt {
+  claim if succeeds { result.is_in_bounds() }
+
   match version {
     :first => old_leaning.plan_of(coded)
     :second => leaning.plan_of(coded)

@@ -1,39 +1,65 @@
 #!/usr/bin/env python3
 """Gives the built program, $PROGRAM, archives that would decode to far more than a track may have.
 
-It starts in an empty folder.
+It starts in an empty folder. Run it by hand with --memory, which needs GNU time, to also check that
+no command takes over 1 GB beyond the archive's size.
 """
-import os, pathlib, shutil, subprocess
-from forgery import INDEPENDENT, MASTER, archive, cues, fingerprint, zeros
+import os, pathlib, shutil, subprocess, sys
+from forgery import DROPPED, INDEPENDENT, KEPT, LEANING, MASTER
+from forgery import archive, cues, fingerprint, old_timings, old_words, plan, zeros
 
 GOOD = b"No cues here.\n"
-WORDS, TIMINGS = "its words are damaged", "its timings are damaged"
+NO_CUES = {1: old_timings(0).finish(), 2: cues(0)}
+TIMER = ["time", "-q", "-f", "%M", "-o", "peak"] if "--memory" in sys.argv else []
 
 
-def run(*arguments, problem):
-    done = subprocess.run([os.environ["PROGRAM"], *arguments], capture_output=True)
-    expected = (1, f"subshare: packed/film.subs: bad: {problem}\n") if problem else (0, "")
+def run(*arguments, problem, piped=None):
+    command = [*TIMER, os.environ["PROGRAM"], *arguments]
+    done = subprocess.run(command, input=piped, capture_output=True)
+    if TIMER:
+        peak = 1024 * int(pathlib.Path("peak").read_text())
+        print(f"  {arguments[0]} took {peak // 10**6} MB")
+        assert peak <= 10**9 + os.path.getsize("packed/film.subs")
+    source = "/dev/stdin" if piped else "packed/film.subs"
+    expected = (1, f"subshare: {source}: bad: {problem}\n") if problem else (0, "")
     assert (done.returncode, done.stderr.decode()) == expected, (arguments, done.stderr)
     return done.stdout
 
 
-def check(title, version, storage, timings, words, problem):
+def check(title, version, storage=INDEPENDENT, timings=None, words=b"\0"):
     """The directory says that the track has 100 bytes. Only that track is lost."""
-    print(title)
-    good = ("good", MASTER, fingerprint(GOOD), cues(0), b"\0" + GOOD)
-    bad = ("bad", storage, fingerprint(bytes(100)), timings, words)
-    os.makedirs("packed")
-    pathlib.Path("packed/film.subs").write_bytes(archive(version, [bad, good]))
+    print(f"{title}, in version {version}")
+    problem = "its timings are damaged" if timings else "its words are damaged"
+    good = ("good", MASTER, fingerprint(GOOD), NO_CUES[version], b"\0" + GOOD)
+    bad = ("bad", storage, fingerprint(bytes(100)), timings or NO_CUES[version], words)
+    packed = archive(version, [bad, good])
+    os.mkdir("packed")
+    pathlib.Path("packed/film.subs").write_bytes(packed)
     pathlib.Path("packed/sequel.subs").write_bytes(archive(version, [good]))
 
     assert run("get", "packed/film.subs", "bad", problem=problem) == b""
-    assert b"\ngood " in run("list", "packed/film.subs", problem=problem != WORDS and problem)
+    assert b"\ngood " in run("list", "packed/film.subs", problem=problem if timings else None)
     run("unpack-catalog", "packed", "films", problem=problem)
-    for film in "films/film", "films/sequel":
+    run("unpack", "/dev/stdin", "films/piped", problem=problem, piped=packed)
+    for film in "films/film", "films/sequel", "films/piped":
         assert os.listdir(film) == ["good"] and pathlib.Path(film, "good").read_bytes() == GOOD
     shutil.rmtree("packed")
     shutil.rmtree("films")
 
 
-check("a billion zeros", 2, INDEPENDENT, cues(0), zeros(10**9), WORDS)
-check("20 million cues", 2, INDEPENDENT, cues(20_000_000), b"\0", TIMINGS)
+# There's a case for each count in either format that says how much is to be decoded.
+check("a billion zeros", 2, words=zeros(10**9))
+check("a block of zeros too many", 2, words=zeros(101_000_000))
+check("20 million cues", 2, timings=cues(20_000_000))
+check("20 million cues that lean", 2, LEANING, plan(KEPT, 1, 20_000_000))
+check("20 million scenes", 2, LEANING, plan(KEPT, 20_000_000, 0))
+check("200 million steps", 2, LEANING, plan(DROPPED, 100, 2_000_000))
+
+check("a billion bytes of words", 1, words=old_words(10**9))
+check("200 million cues", 1, timings=old_timings(200_000_000).run_on())
+check("5 million cues that lean", 1, LEANING, old_timings(1, 1, 1, 0, 0, 5_000_000).run_on())
+check("30 million scenes", 1, LEANING, old_timings(1, 1, 30_000_000).run_on())
+check("2 billion steps", 1, LEANING, old_timings(1, 1, 1, 0, 0, 2 * 10**9).run_on())
+
+for version in 1, 2:
+    check("one byte too many, stored as they are", version, words=bytes(1 + 100_000_001))

@@ -67,3 +67,61 @@ def zeros(size):
     middle = len(fewer) // 2
     block = more[middle:middle + len(more) - len(fewer)]
     return fewer[:middle] + block * (size // BLOCK_SIZE - 5) + fewer[middle:]
+
+
+KEPT, DROPPED = range(2)
+
+
+def plan(step, scene_count, steps_each):
+    """Leaning timings whose steps are all alike. They're only whole if they have no cues."""
+    head = FINEST_GRID + 2 * size_bits(0) + size_bits(scene_count) + str(step)
+    scene = 2 * size_bits(0) + size_bits(steps_each)
+    return to_bytes(head + scene * scene_count + number_bits(0, scene_count * steps_each) + "01")
+
+
+class OldEncoder:
+    """The first version's arithmetic coder. A model is known by its name."""
+
+    def __init__(self):
+        self.low, self.high, self.output, self.flags = 0, 0xFFFFFFFF, bytearray(), {}
+
+    def bit(self, bit, chance):
+        middle = self.low + ((self.high - self.low) * chance >> 16)
+        self.low, self.high = (self.low, middle) if bit else (middle + 1, self.high)
+        while self.low >> 24 == self.high >> 24:
+            self.output.append(self.low >> 24)
+            self.low, self.high = (self.low & 0xFFFFFF) << 8, (self.high & 0xFFFFFF) << 8 | 0xFF
+
+    def flag(self, name, bit):
+        chance, seen = self.flags.get(name, (32768, 0))
+        self.bit(bit, chance)
+        chance += int(((65504 if bit else 32) - chance) / (seen + 2))
+        self.flags[name] = chance, min(seen + 1, 250)
+
+    def numbers(self, model, *numbers):
+        for number in numbers:
+            self.flag((model, "zero"), number == 0)
+            if number == 0:
+                continue
+            self.flag((model, "negative"), False)
+            width, digits = f"{number.bit_length() - 1:05b}", f"{number:b}"[1:]
+            for i, digit in enumerate(width + digits[:3]):
+                self.flag((model, (width + digits)[:i]), digit == "1")
+            for digit in digits[3:]:
+                self.bit(digit == "1", 32768)
+        return self
+
+    def finish(self):
+        return bytes(self.output) + bytes([self.high >> 24])
+
+    def run_on(self):
+        """After this, billions of flags are set. So every number is 0, and every step is kept."""
+        return bytes(self.output) + self.low.to_bytes(4, "big") + bytes(4_000_000)
+
+
+def old_timings(*counts):
+    return OldEncoder().numbers("grid", 6, 0).numbers("counts", *counts)
+
+
+def old_words(size):
+    return b"\1" + OldEncoder().numbers("size", size).numbers("census", *[0] * 256).run_on()

@@ -5,6 +5,7 @@
 // that drive the arithmetic coder, and then each moves toward the turn that was taken.
 
 import /src/bits { Corrupt }
+import /src/bounds { max_words_size }
 import ./code_tree { Census, CodeTree, first_leaf }
 import ./models { Numbers }
 import ./range_coder { Bit, Chance, Decoder, Encoder }
@@ -23,6 +24,7 @@ pub fn encode(words: [u8]) -> List<u8> {
 
 pub fn decode(coded: [u8]) -> List<u8> fails Corrupt {
   claim never panics
+  claim if succeeds { result.size <= max_words_size }
 
   method = coded.first() else fail Corrupt {}
   if method == verbatim { return copy coded[1..] }
