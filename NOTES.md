@@ -4,7 +4,6 @@
 - **Which subtitle formats?** The spec names none. Cue times are recognized in SubRip (.srt) and WebVTT (.vtt) files, in UTF-8 or any other encoding that extends ASCII. Any other file (TTML, ASS, UTF-16) still comes back exactly, but is stored as words alone and shares no timings. So are cues with tabs or extra spaces around their arrow, though WebVTT allows those. Recognizing them would take a new version of the format.
 - **May the words lean on the master too?** The spec only shares timings, so each track's words are compressed alone, even where two tracks are in the same language.
 - **How much room may speed cost?** The ticket asks for time first and sets no size. The words are now coded a word at a time, which shrinks the demo's archives but grows real prose by about a tenth (see README.md). The first version's text coder is still in src/version_1, if size should win for some tracks.
-- **Is there a largest track?** The spec gives none, so none is refused. A forged archive of 65 KB takes 1.3 GB to open, and one that exhausts memory ends the whole command, even for a catalog. Honest files shrink a lot too (1 GB of zeros takes 538 KB), so only a stated limit could refuse it. One is needed if archives may come from strangers.
 - **How good must the master be?** It's chosen for speed, by shared rhythms. Two identical tracks that are unrelated to the rest, such as a commentary in two formats, can win over tracks that are all loosely timed. That made such a film's timings up to a quarter larger. Trying more candidates would slow every pack.
 
 ## Rules that must always hold
@@ -32,5 +31,7 @@
 - `unpack` can read an archive from a pipe. `get` and `list` need a file.
 - A catalog works on fewer films at once if the limit on open files is low.
 - Damage to one track, or a problem with one film of a catalog, is reported with exit code 1 and doesn't stop the rest. Damage to the master's timings also loses the tracks that lean on them, and damage to the directory loses the archive. A part that the disk can't read counts as damaged, and the disk's error is reported too.
-- `pack` panics, and saves nothing, if a track has 2^30 cues or more, or the directory would take 4 GB.
+- `pack` refuses a film that has a file of over 100,000,000 bytes, and names the first such file as too large.
+- A track to which the directory gives over 100,000,000 bytes is reported as too large, ahead of any damage to it, in either version. If it's the master, the tracks that lean on it still use its timings.
+- `pack` panics, and saves nothing, if the directory would take 4 GB.
 - `list` checks the timings and not the words. Bytes after an archive's last track are ignored.

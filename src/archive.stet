@@ -17,6 +17,7 @@ part proofs/archive
 import crc
 import cursor
 import leb128
+import ./bounds { max_track_size }
 
 const magic = "SUBS"
 pub const signature_size = 5
@@ -35,6 +36,7 @@ pub table Damage | message: Str {
   not_an_archive | "it isn't a subtitle archive"
   other_version  | "it's in a version of the format that this program doesn't know"
   directory      | "its directory is damaged"
+  too_large      | "it's too large, at over 100,000,000 bytes"
   timings        | "its timings are damaged"
   master         | "the master's timings, which it leans on, are damaged"
   words          | "its words are damaged"
@@ -80,6 +82,8 @@ pub data Entry {
   timings: Section,
   words: Section,
 }
+
+pub fn Entry.is_too_large(self) -> Bool { @original.size > max_track_size }
 
 pub data Section { offset: Size, fingerprint: Fingerprint }
 
@@ -320,5 +324,7 @@ fn read_fingerprint(edit fields: cursor.Cursor) -> Fingerprint {
     }
   }
 
-  Fingerprint { size: fields.varint_size(), checksum: fields.le32() }
+  // A size that's beyond any file's is still only that track's problem.
+  size = Size.of(fields.varint()) else (1 << 56)
+  Fingerprint { size, checksum: fields.le32() }
 }

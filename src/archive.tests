@@ -43,11 +43,13 @@ test "any byte that's changed or cut off is noticed" {
 }
 
 // The directory's checksum is right, as it would be in an archive that was made to do harm.
-fn with_names(names: [Str]) -> List<u8> {
+fn with_names(names: [Str], size: u64 = 0) -> List<u8> {
   var directory = List<u8>()
   for name in names {
     cursor.put_length_prefixed(edit directory, name)
-    directory.extend([u8(0); 16])
+    directory.push(0)
+    leb128.put(edit directory, size)
+    directory.extend([u8(0); 14])
   }
 
   concat([
@@ -63,6 +65,11 @@ test "a name that could leave the folder or replace another track is refused" {
   expect read_all(with_names(["a", "b"])).size == 2
   expect read_all(with_names([each("", ".", "..", "../a", "/a", "a\u{0}")])) fails :directory
   expect read_all(with_names(["a", "a"])) fails :directory
+}
+
+test "any size over 100,000,000 is too large, and leaves the directory whole" (any_size: u64) {
+  size = each(any_size, 100_000_000, 100_000_001, u64.max_value())
+  expect directory_in(with_names(["a"], size))[0].is_too_large() == (size > 100_000_000)
 }
 
 test "other files and other versions are told apart" {

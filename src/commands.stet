@@ -6,6 +6,7 @@ import io
 import parallel
 import unix { Process }
 import ./archive { Damage, Entry }
+import ./bounds { max_track_size }
 import ./film { File, Prepared }
 import ./listing
 
@@ -254,6 +255,11 @@ pub fn list(source: Path) -> List<Text> {
   input = Source.of(io.open(source))
   var rows = List<List<Text>>(), problems = List<Text>(), failures = List<Text>()
   for entry in input.read_directory(source) {
+    if entry.is_too_large() {
+      problems.push(damaged_track(source, entry.name, :too_large))
+      continue
+    }
+
     match listing.row(entry, (offset, size) => input.salvage_part(offset, size, edit failures)) {
       some(row) => rows.push(row)
       none => problems.push(damaged_track(source, entry.name, :timings))
@@ -357,7 +363,11 @@ fn read_track(folder: Path, name: Str) -> File {
     fail Problem { message: "{path.display()}: a film's folder may only hold files" }
   }
 
-  File { name, contents: io.read(path) }
+  contents = io.read(path, max_track_size) catch io.Error { reason: :too_large, .. } {
+    fail unreadable(path, :too_large)
+  }
+
+  File { name, contents }
 }
 
 fn track_path(folder: Path, name: Str) -> Path { "{folder}/{name}" }

@@ -13,7 +13,7 @@ import ./timeline { Timeline }
 import ./timings
 import ./version_1/text_coder as old_text_coder
 
-pub data File { name: Name, contents: List<u8> }
+pub data File { name: Name, contents: List<u8> } where contents.size <= max_track_size
 
 // One damaged track doesn't stop the others from being restored.
 pub type Outcome = restored(File) | damaged(Name, Damage)
@@ -175,6 +175,7 @@ pub fn extract<E>(
   entries: [Entry],
   fetch: fn(Size, Size) -> List<u8>? fails E,
 ) -> List<u8> {
+  if entry.is_too_large() { fail Damage.too_large }
   master = if entry.storage is :leaning { read_master(entries, fetch) } else { none }
   restore(entry.version, entry.read_track(fetch), master)
 }
@@ -219,6 +220,7 @@ fn outcome_in(packed: [u8], entries: [Entry], entry: Entry) -> Outcome {
 type Fetched = whole(Track) | damaged(Damage)
 
 fn fetch_track<E>(entry: Entry, fetch: fn(Size, Size) -> List<u8>? fails E) -> Fetched fails E {
+  if entry.is_too_large() { return :damaged(:too_large) }
   :whole(entry.read_track(fetch) catch Damage(damage) { return :damaged(damage) })
 }
 

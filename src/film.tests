@@ -106,6 +106,15 @@ test "damage to the master's timings only costs the tracks that need them" {
   ]
 }
 
+test "a master that's listed as too large costs no other track" {
+  files = sample_film()
+  var tracks = files.map(file => prepare(file))
+  (size, damage) = each((100_000_000, Damage.mismatch), (100_000_001, Damage.too_large))
+  tracks[1].original.size = size
+  expect unpacked(assemble(tracks))
+    == [:restored(files[0]), :damaged("en.srt", damage), :restored(files[2]), :restored(files[3])]
+}
+
 // An archive that was made to do harm has the right checksums, so its bytes reach the decoders.
 test "a forged track is refused or comes out right, and never panics" {
   files = sample_film()
