@@ -304,5 +304,9 @@ fn rebuild(version: Version, timeline: Timeline, coded_words: [u8]) -> List<u8> 
     :second => text_coder.decode(coded_words) catch _ { fail :words }
   }
 
-  subtitles.join(timeline.in_file_order(), words) catch _ { fail :mismatch }
+  // The first test keeps down the memory that joining sets aside, and the second is exact.
+  if subtitles.least_file_size(timeline.cues.size, words.size) > max_track_size { fail :words }
+  contents = subtitles.join(timeline.in_file_order(), words) catch _ { fail :mismatch }
+  if contents.size > max_track_size { fail :words }
+  contents
 }

@@ -8,6 +8,7 @@ part proofs/subtitles
 part proofs/timestamps
 
 import masks
+import ./bounds { least_cue_size }
 import ./cue { Cue, Time }
 
 // A mark is this byte, and then either a Layout or `literal_escape`.
@@ -61,9 +62,16 @@ pub spec fn make_up(cues: [Cue], words: [u8], file: [u8]) -> Bool {
     and not all.is_in_mark
 }
 
+// No file with this many cues and bytes of words is smaller.
+pub fn least_file_size(cue_count: Size, words_size: Size) -> Int {
+  cue_count * (least_cue_size - 1) + words_size.ceil_div(2)
+}
+
 pub simd fn separate(file: [u8]) -> Subtitles {
   claim never panics
   claim make_up(result.cues, result.words, file)
+  claim 2 * result.cues.size <= result.words.size
+    and least_file_size(result.cues.size, result.words.size) <= file.size
 
   has_escapes = file.has(escape)
   var words = List.filled(file.size * (1 + Int(has_escapes)) + window, u8(0)), at = 0

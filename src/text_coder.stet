@@ -71,16 +71,17 @@ pub fn encode(words: [u8]) -> List<u8> {
   if coded.size <= words.size { coded } else { concat([[verbatim], words]) }
 }
 
-pub fn decode(coded: [u8]) -> List<u8> fails Corrupt {
+// Fails if there are more than `most` bytes.
+pub fn decode(coded: [u8], most: Size = max_words_size) -> List<u8> fails Corrupt {
   claim never panics
-  claim if succeeds { result.size <= max_words_size }
+  claim if succeeds { result.size <= most }
   claim every words: List<u8> {
-    if spells(coded, words) { succeeds and result == words }
+    if spells(coded, words) and words.size <= most { succeeds and result == words }
   }
 
   var reader = Reader(coded)
   method = reader.get(8)
-  if method == verbatim { return copy coded[1..] }
+  if method == verbatim and coded.size - 1 <= most { return copy coded[1..] }
   if method != in_blocks { fail Corrupt {} }
 
   var words = List<u8>()
@@ -93,6 +94,7 @@ pub fn decode(coded: [u8]) -> List<u8> fails Corrupt {
     }
 
     block = get_block(edit reader)
+    if words.size + block.size > most { fail Corrupt {} }
     if words.is_empty() { words = block } else { words.append(block) }
     if reader.get(1) == 0 { break }
   }

@@ -8,6 +8,12 @@ test "any bytes come back" (words: List<u8>) {
 
 test "any text comes back" (words: Text) { expect decode(encode_blocks(words)) == words.bytes }
 
+test "words are refused if they have one byte too many" (part: List<u8>) {
+  words = List.filled(each(1, 100), concat([part, " "])).flatten()
+  expect decode(encode(words), words.size) == words
+  expect decode(encode(words), words.size - 1) fails Corrupt {}
+}
+
 test "noise comes back, and hardly grows" {
   var rng = random.new(1)
   noise = rng.bytes(20_000)
@@ -41,6 +47,7 @@ test "any mix of sayings comes back" (choices: List<u8>) {
 test "a text with too many words for one block comes back" {
   words = List.filled_by(40_000, i => "{i}").join(" ")
   expect decode(encode_blocks(words)) == words.bytes
+  expect decode(encode_blocks(words), words.size - 1) fails Corrupt {}
 }
 
 test "words are learned as well in any script" {

@@ -11,3 +11,23 @@ status=0
 [ "$status" -eq 1 ]
 [ "$(cat errors)" = "subshare: films/large/zeros: it's too large, at over 100,000,000 bytes" ]
 [ "$(ls -A packed)" = small.subs ]
+
+# These have the most words and the most cues that a track can have, and words that don't shrink.
+mkdir film
+python3 - <<'END'
+import random
+size = 100_000_000
+open("film/marks", "wb").write(b"\1" * size)
+open("film/noise", "wb").write(random.Random(1).randbytes(size))
+
+clock = lambda t: f"{t // 60000:02}:{t // 1000 % 60:02}.{t % 1000:03}"
+cues = "".join(f"{clock(900 * i)} --> {clock(900 * i + i * i % 800)}\n" for i in range(3000))
+for name in "de.vtt", "en.vtt":
+    open(f"film/{name}", "w").write((cues * (size // len(cues) + 1))[:size])
+END
+
+"$PROGRAM" pack film film.subs
+"$PROGRAM" list film.subs > list
+[ "$(grep -c ' 4166666' list)" -eq 2 ]
+"$PROGRAM" unpack film.subs restored
+diff -r film restored

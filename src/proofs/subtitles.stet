@@ -9,7 +9,10 @@ spec fn joined(cues: [Cue], words: [u8]) -> Joined? {
   opaque
 
   claim if result is some(all) {
-    0 <= all.done and 2 * all.done + Int(all.is_in_mark) <= words.size
+    0 <= all.done
+      and 2 * all.done + Int(all.is_in_mark) <= words.size
+      and words.size + 2 * (least_cue_size - 1) * all.done
+        <= 2 * all.file.size + Int(all.is_in_mark)
   }
 
   byte = words.last() else return Joined { file: [], done: 0, number: 0 }
@@ -46,6 +49,8 @@ spec fn escaped(plain: [u8]) -> [u8] {
 
 spec fn times_text(cue: Cue, layout: Layout) -> [u8] {
   opaque
+
+  claim result.size >= least_cue_size
 
   time_text(cue.start, layout.start) + arrow.bytes + time_text(cue.end, layout.end)
 }

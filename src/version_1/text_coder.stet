@@ -22,14 +22,15 @@ pub fn encode(words: [u8]) -> List<u8> {
   if coded.size < words.size { concat([[modeled], coded]) } else { concat([[verbatim], words]) }
 }
 
-pub fn decode(coded: [u8]) -> List<u8> fails Corrupt {
+// Fails if there are more than `most` bytes.
+pub fn decode(coded: [u8], most: Size = max_words_size) -> List<u8> fails Corrupt {
   claim never panics
-  claim if succeeds { result.size <= max_words_size }
+  claim if succeeds { result.size <= most }
 
   method = coded.first() else fail Corrupt {}
-  if method == verbatim { return copy coded[1..] }
+  if method == verbatim and coded.size - 1 <= most { return copy coded[1..] }
   if method != modeled { fail Corrupt {} }
-  decode_modeled(coded[1..])
+  decode_modeled(coded[1..], most)
 }
 
 fn encode_modeled(words: [u8]) -> List<u8> {
@@ -60,9 +61,10 @@ fn encode_modeled(words: [u8]) -> List<u8> {
   encoder.finish()
 }
 
-fn decode_modeled(coded: [u8]) -> List<u8> fails Corrupt {
+fn decode_modeled(coded: [u8], most: Size = max_words_size) -> List<u8> fails Corrupt {
   var decoder = Decoder(coded), sizes = Numbers()
   size = Size.of(sizes.get(edit decoder)) else fail Corrupt {}
+  if size > most { fail Corrupt {} }
   tree = CodeTree(Census.get(edit decoder))
 
   var model = Model(size), words = List<u8>()

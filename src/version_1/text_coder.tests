@@ -9,6 +9,12 @@ test "any text comes back" (words: Text) {
   expect decode_modeled(encode_modeled(words)) == words.bytes
 }
 
+test "words are refused if they have one byte too many" (part: List<u8>) {
+  words = List.filled(each(1, 100), concat([part, " "])).flatten()
+  expect decode(encode(words), words.size) == words
+  expect decode(encode(words), words.size - 1) fails Corrupt {}
+}
+
 test "noise comes back, and hardly grows" {
   var rng = random.new(1)
   noise = rng.bytes(20_000)
