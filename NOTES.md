@@ -33,6 +33,6 @@
 - Damage to one track, or a problem with one film of a catalog, is reported with exit code 1 and doesn't stop the rest. Damage to the master's timings also loses the tracks that lean on them, and damage to the directory loses the archive. A part that the disk can't read counts as damaged, and the disk's error is reported too.
 - `pack` refuses a film that has a file of over 100,000,000 bytes, and names the first such file as too large.
 - A track to which the directory gives over 100,000,000 bytes is reported as too large, ahead of any damage to it, in either version. If it's the master, the tracks that lean on it still use its timings.
-- A track that would decode to over 100,000,000 bytes is damaged, whatever size the directory gives.
+- A track that would decode to over 100,000,000 bytes is damaged, whatever size the directory gives. Its timings alone show that, and so `list` does, if they have more cues, scenes or steps than src/bounds.stet allows.
 - `pack` panics, and saves nothing, if the directory would take 4 GB.
 - `list` checks the timings and not the words. Bytes after an archive's last track are ignored.

@@ -42,6 +42,9 @@ pub fn align(track: [Cue], master: Master) -> Plan {
   claim never panics
   claim result.scenes.size <= track.size + 1
 
+  // A decoder will accept it.
+  claim result.is_in_bounds()
+
   // Every cue is accounted for once, and only by cues that the master has.
   claim result.cue_count() == track.size
   claim result.fits(master.cues.size)
@@ -56,13 +59,28 @@ pub fn align(track: [Cue], master: Master) -> Plan {
 
   cues = scale(track, same_speed)
   ratio = speed.find_ratio(cues, master, (part, spans, offset) => total_misfit(part, spans, offset))
-  Plan { ratio, scenes: master.at_speed(ratio, scaled => plan_scenes(cues, scaled)) }
+  scenes = master.at_speed(ratio, scaled => plan_scenes(cues, scaled))
+  proof has_few_steps(scenes)
+  Plan { ratio, scenes }
+}
+
+// Every step takes a cue of one track or the other.
+proof fn has_few_steps(scenes: [Scene]) {
+  claim scenes.sum(scene => scene.steps.size)
+    <= scenes.sum(scene => scene.steps.sum(step => step.own_cues))
+      + scenes.sum(scene => scene.steps.sum(step => step.master_cues))
+
+  if scenes.last() is some(last) {
+    has_few_steps(scenes[..scenes.size - 1])
+    prove last.steps.size
+      <= last.steps.sum(step => step.own_cues) + last.steps.sum(step => step.master_cues)
+  }
 }
 
 fn plan_scenes(cues: [Span], scaled: Scaled) -> List<Scene> {
   proved require scaled.is_sound() and cues.size <= max_cues
   claim never panics
-  claim result.size <= cues.size + 1
+  claim result.size <= cues.size.ceil_div(anchors.window_size) + 1
   claim result.sum(scene => scene.steps.sum(step => step.own_cues)) == cues.size
   claim every scene in result {
     scene.first + scene.steps.sum(step => step.master_cues) <= scaled.spans.size
@@ -165,7 +183,8 @@ fn scene_cues(cues: [Span], cuts: [Cut], scene: Size) -> [Span] {
 fn find_cuts(cues: [Span], scaled: Scaled) -> List<Cut> {
   proved require scaled.is_sound() and cues.size <= max_cues
   claim never panics
-  claim result.size <= cues.size + 1 and are_in_order(result, cues.size)
+  claim result.size <= cues.size.ceil_div(anchors.window_size) + 1
+    and are_in_order(result, cues.size)
   claim result.size > 0 and result[0].at == 0
 
   (found, master) = (anchors.find(cues, scaled), scaled.spans)

@@ -51,11 +51,14 @@ pub spec fn are_in_order(anchors: [Anchor], cue_count: Int) -> Bool {
 pub fn find(cues: [Span], scaled: Scaled) -> List<Anchor> {
   proved require scaled.is_sound() and cues.size <= max_cues
   claim never panics
-  claim result.size <= cues.size and are_in_order(result, cues.size)
+  claim result.size <= cues.size.ceil_div(window_size) and are_in_order(result, cues.size)
 
   var anchors = List<Anchor>()
   var start = 0
   while start < cues.size {
+    invariant anchors.size <= start.ceil_div(window_size)
+      and (start == cues.size or start % window_size == 0)
+
     // The last window reaches back, so that it's as long as the others.
     to = min(start + window_size, cues.size)
     from = max(to - window_size, 0)

@@ -205,7 +205,9 @@ pub fn Edges.finish(self, take writer: Writer, timeline: Timeline) -> List<u8> {
 
 // Reads what `Edges.finish` wrote.
 pub simd fn get_timeline(edit reader: Reader, grid: Grid, ticks: [Tick]) -> Timeline fails Corrupt {
+  proved require ticks.size <= 2 * max_cues
   claim never panics
+  claim if succeeds { result.cues.size <= max_cues }
   claim every timeline: Timeline {
     if is_timeline_at(reader.bytes, old reader.position, grid, ticks, timeline) {
       succeeds and result == timeline

@@ -30,6 +30,7 @@ pub type Prepared {
   // It has its file's name and fingerprint, and decodes to its contents.
   claim @name == @file.name and @original == Fingerprint.of(@file.contents)
   claim gives_back(@timeline, @words, @file.contents)
+  claim @timeline.cues.size <= max_cues
 
 pub fn prepare(file: File) -> Prepared {
   // Any bytes can be prepared.
@@ -52,7 +53,9 @@ pub fn prepare(file: File) -> Prepared {
 }
 
 fn take_apart(contents: [u8]) -> (Timeline, List<u8>) {
+  proved require contents.size <= max_track_size
   claim never panics
+  claim result.0.cues.size <= max_cues
 
   // The check in `prepare` always passes. It stays there in case the machine or the compiler slips.
   claim if gives_back(result.0, result.1, contents) returns is_same { is_same }
@@ -63,7 +66,6 @@ fn take_apart(contents: [u8]) -> (Timeline, List<u8>) {
 
 pub fn pack(tracks: [Prepared]) -> List<u8> {
   require every i in 1..tracks.size { tracks[i - 1].name < tracks[i].name }
-  require every track in tracks { track.timeline.cues.size <= max_cues }
 
   // Any film can be packed, unless it's too large for the format.
   claim never panics except [archive.too_large]
@@ -85,7 +87,6 @@ pub fn pack(tracks: [Prepared]) -> List<u8> {
 
 fn assemble(tracks: [Prepared]) -> List<u8> {
   proved require every i in 1..tracks.size { tracks[i - 1].name < tracks[i].name }
-  proved require every track in tracks { track.timeline.cues.size <= max_cues }
   claim never panics except [archive.too_large]
 
   // The check in `pack` always passes too.

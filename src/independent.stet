@@ -15,7 +15,9 @@ pub spec fn spells(data: [u8], timeline: Timeline) -> Bool {
   (gaps, durations_start) = numbers_at(data, gaps_start, count) else return false
   (durations, end) = numbers_at(data, durations_start, count) else return false
   ticks = range_list(0, 2 * count).map(edge => tick_of(gaps, durations, edge))
-  ticks.all(tick => 0 <= tick < 1 << 29) and edges.is_timeline_at(data, end, grid, ticks, timeline)
+  count <= max_cues
+    and ticks.all(tick => 0 <= tick < 1 << 29)
+    and edges.is_timeline_at(data, end, grid, ticks, timeline)
 }
 
 // The edges are each cue's start and then its end.
@@ -105,7 +107,7 @@ pub fn decode(coded: [u8]) -> Timeline fails Corrupt {
 
   var reader = Reader(coded)
   grid = edges.get_grid(edit reader)
-  count = reader.get_size()
+  count = reader.get_size(max_cues)
   gaps = numbers.get(edit reader, count)
   durations = numbers.get(edit reader, count)
 

@@ -4,7 +4,7 @@ part proofs/leaning
 part proofs/leaning_format
 
 import ./bits { Corrupt, Reader, Writer, field_at, signed_at, size_at }
-import ./bounds { max_cues }
+import ./bounds { max_cues, max_scenes, max_steps }
 import ./cue { Cue, Time, latest_time }
 import ./edges { Edges, Ruler, Tick }
 import ./numbers { Number, numbers_at }
@@ -60,6 +60,7 @@ spec fn spells_by(
   (corrections, end) = corrections_at(data, corrections_start, demands(plan)) else return false
   aims = aims_of(plan, master, Ruler(grid))
   plan.fits(master.size)
+    and plan.is_in_bounds()
     and ticks.size == edge_count(plan)
     and are_corrected(aims, corrections, ticks, ticks.size)
     and edges.is_timeline_at(data, end, grid, ticks, timeline)
@@ -71,7 +72,7 @@ pub simd fn encode(timeline: Timeline, measured: Edges, plan: Plan, master: [Cue
     and measured.are_of(timeline.cues)
   proved require plan.cue_count() == timeline.cues.size
     and plan.fits(master.size)
-    and plan.scenes.size <= max_cues + 1
+    and plan.is_in_bounds()
   claim spells(result, master, timeline)
   claim never panics
 
@@ -114,6 +115,7 @@ pub simd fn encode(timeline: Timeline, measured: Edges, plan: Plan, master: [Cue
 pub simd fn decode(coded: [u8], master: [Cue]) -> Timeline fails Corrupt {
   claim never panics
   claim terminates
+  claim if succeeds { result.cues.size <= max_cues }
   claim every timeline: Timeline {
     if spells(coded, master, timeline) { succeeds and result == timeline }
   }
@@ -121,6 +123,7 @@ pub simd fn decode(coded: [u8], master: [Cue]) -> Timeline fails Corrupt {
   var reader = Reader(coded)
   grid = edges.get_grid(edit reader)
   plan = get_plan(edit reader)
+  proof counts_edges(plan.scenes)
   counts = role_counts(plan)
   prove counts[..] == demands(plan)
   corrections = get_corrections(edit reader, counts)
@@ -133,6 +136,7 @@ inline fn corrected(plan: Plan, master: [Cue], ruler: Ruler, corrections: Correc
     and every i in 0..role_count { corrections[i].size == demands(plan)[i] }
   spec aims = aims_of(plan, master, ruler)
   claim never panics
+  claim if succeeds { result.size == edge_count(plan) }
   claim every wanted: List<Tick> {
     if plan.fits(master.size)
         and wanted.size == edge_count(plan)
@@ -169,6 +173,7 @@ inline fn corrected(plan: Plan, master: [Cue], ruler: Ruler, corrections: Correc
 // The plan comes before the corrections, so reading it doesn't take the master.
 pub fn plan_of(coded: [u8]) -> Plan fails Corrupt {
   claim never panics
+  claim if succeeds { result.is_in_bounds() }
 
   var reader = Reader(coded)
   _ = edges.get_grid(edit reader)
@@ -364,6 +369,7 @@ simd fn put_corrections(edit writer: Writer, take corrections: Corrections) {
 
 fn get_corrections(edit reader: Reader, counts: [Size; role_count]) -> Corrections fails Corrupt {
   proved require counts[Int(Role.end)] == counts[Int(Role.start)]
+  proved require every count in counts { count <= max_cues }
   claim never panics
   claim if succeeds {
     result.size == role_count and every i in 0..role_count { result[i].size == counts[i] }
@@ -458,10 +464,10 @@ inline fn is_mostly_dropped(plan: Plan) -> Bool {
 }
 
 simd fn get_plan(edit reader: Reader) -> Plan fails Corrupt {
-  claim if succeeds { step_total(result.scenes) <= 1 << 48 }
+  claim if succeeds { result.is_in_bounds() }
   claim reader.bytes == (old reader).bytes
   claim every plan: Plan {
-    if plan_end(reader.bytes, old reader.position, plan) is some(end) {
+    if plan_end(reader.bytes, old reader.position, plan) is some(end) and plan.is_in_bounds() {
       succeeds and result == plan and reader.position == end
     }
   }
@@ -470,14 +476,14 @@ simd fn get_plan(edit reader: Reader) -> Plan fails Corrupt {
   denominator = Term.of(reader.get_size() + 1) else fail Corrupt {}
   if numerator > 2 * denominator { fail Corrupt {} }
 
-  scene_count = reader.get_size()
+  scene_count = reader.get_size(max_scenes)
   usual = reader.get(1)
   var headers = List<(Offset, Size, Size)>(), step_count: Size = 0
   spec start = reader.position
   for s in 0..scene_count {
     invariant reader.bytes == (old reader).bytes and headers.size == s
     invariant every plan: Plan {
-      if plan_end(reader.bytes, old reader.position, plan) is not none {
+      if plan_end(reader.bytes, old reader.position, plan) is not none and plan.is_in_bounds() {
         plan.scenes.size == scene_count
           and headers_end(reader.bytes, start, plan.scenes, s) == reader.position
           and step_count == step_total(plan.scenes[..s])
@@ -488,9 +494,9 @@ simd fn get_plan(edit reader: Reader) -> Plan fails Corrupt {
     }
 
     prove every plan: Plan {
-      if plan_end(reader.bytes, old reader.position, plan) is not none {
+      if plan_end(reader.bytes, old reader.position, plan) is not none and plan.is_in_bounds() {
         headers_end(reader.bytes, start, plan.scenes, s + 1) is not none
-          and step_total(plan.scenes[..s + 1]) <= 1 << 48
+          and step_total(plan.scenes[..s + 1]) <= max_steps
       }
     } by {
       fewer_headers(reader.bytes, start, plan.scenes, s + 1, scene_count)
@@ -498,22 +504,23 @@ simd fn get_plan(edit reader: Reader) -> Plan fails Corrupt {
 
     offset = Offset.of(reader.get_signed()) else fail Corrupt {}
     first = reader.get_size()
-    size = reader.get_size()
+    size = reader.get_size(max_steps - step_count)
     headers.push((offset, first, size))
-    step_count = Size.of(step_count + size) else fail Corrupt {}
+    step_count += size
   }
 
-  all_steps = numbers.get(edit reader, step_count)
+  all_steps = numbers.get_bytes(edit reader, step_count)
   var rest = all_steps[..], scenes = List<Scene>()
   for s, (offset, first, size) in headers {
+    invariant scenes.size == s and step_total(scenes) + rest.size == step_count
     invariant every plan: Plan {
-      if plan_end(reader.bytes, old reader.position, plan) is not none {
+      if plan_end(reader.bytes, old reader.position, plan) is not none and plan.is_in_bounds() {
         scenes == plan.scenes[..s] and rest == step_numbers(plan.scenes[s..], usual)
       }
     }
 
     prove every plan: Plan {
-      if plan_end(reader.bytes, old reader.position, plan) is not none {
+      if plan_end(reader.bytes, old reader.position, plan) is not none and plan.is_in_bounds() {
         size <= rest.size
           and rest[..size] == plan.scenes[s].steps.map(step => step_number(step, usual))
           and rest[size..] == step_numbers(plan.scenes[s + 1..], usual)
@@ -527,10 +534,12 @@ simd fn get_plan(edit reader: Reader) -> Plan fails Corrupt {
     rest = rest[size..]
   }
 
-  Plan { ratio: Ratio { numerator, denominator }, scenes }
+  decoded = Plan { ratio: Ratio { numerator, denominator }, scenes }
+  if decoded.has_too_many_cues() { fail Corrupt {} }
+  decoded
 }
 
-inline fn steps_of(own: [Number], usual: Size) -> List<Step> fails Corrupt {
+inline fn steps_of(own: [u8], usual: Size) -> List<Step> fails Corrupt {
   claim if succeeds { result.size == own.size }
   claim every steps: List<Step> {
     if usual <= 1 and own == steps.map(step => step_number(step, usual)) {
@@ -542,7 +551,7 @@ inline fn steps_of(own: [Number], usual: Size) -> List<Step> fails Corrupt {
   for i, number in own {
     invariant steps.size == own.size
 
-    steps[i] = Step.all.get(number ^ usual) else fail Corrupt {}
+    steps[i] = Step.all.get(Int(number) ^ usual) else fail Corrupt {}
   }
 
   steps

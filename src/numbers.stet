@@ -8,7 +8,7 @@ part proofs/numbers
 
 import cursor/bits as stream { number_at }
 import ./bits { Corrupt, Reader, Writer, field_at }
-import ./bounds { max_cues }
+import ./bounds { max_cues, max_steps }
 import ./prefix_code { Code, Codeword, Member, ShortLength, code_at, member_at }
 
 pub type Number = Int where -(1 << 30) < it < 1 << 30
@@ -82,6 +82,38 @@ pub fn get(edit reader: Reader, count: Size) -> List<Number> fails Corrupt {
   }
 
   numbers
+}
+
+// Reads the same into an eighth of the memory, and fails unless each number fits in a byte.
+pub fn get_bytes(edit reader: Reader, count: Size) -> List<u8> fails Corrupt {
+  proved require count <= max_steps
+  claim never panics
+  claim if succeeds { result.size == count and reader.is_past(old reader) }
+  claim if numbers_at(reader.bytes, old reader.position, count) is some((numbers, end))
+      and every number in numbers { 0 <= number < 256 } {
+    succeeds and result == numbers and reader.position == end
+  }
+
+  var bytes = List<u8>()
+  while bytes.size < count {
+    invariant bytes.size == count or (bytes.size < count and bytes.size % batch_size == 0)
+    invariant if numbers_at(reader.bytes, old reader.position, count) is not none {
+      numbers_at(reader.bytes, old reader.position, bytes.size) == (bytes, reader.position)
+    }
+
+    proof fewer_batches(
+      reader.bytes,
+      old reader.position,
+      min(bytes.size + batch_size, count),
+      count,
+    )
+    var batch: List<Number> = List.filled(min(count - bytes.size, batch_size), 0)
+    get_batch(edit reader, edit batch)
+    if not batch.all(number => 0 <= number < 256) { fail Corrupt {} }
+    bytes.append(batch.map(number => u8(number)))
+  }
+
+  bytes
 }
 
 // Returns how many of a number's digits are written as they are. It can't take fewer bits.

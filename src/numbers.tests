@@ -40,7 +40,21 @@ test "a small number that keeps coming costs almost nothing" {
   expect encoded(List.filled(1000, number)).size <= 4
 }
 
-test "bytes that no encoder wrote don't panic or fill the memory" (coded: List<u8>, count: Size) {
+test "numbers come back as bytes, unless one doesn't fit" (bytes: List<u8>, last: Number) {
+  numbers: List<Number> =
+    List.filled(batch_size - 3, Number(1)) + bytes.map(byte => Number(byte)) + [last]
+  coded = encoded(numbers)
+  var reader = Reader(coded)
+  if 0 <= last < 256 {
+    expect get_bytes(edit reader, numbers.size) == numbers.map(number => u8(number))
+  } else {
+    expect get_bytes(edit reader, numbers.size) fails Corrupt {}
+  }
+}
+
+type Count = Int where 0 <= it <= 2 * max_cues
+
+test "bytes that no encoder wrote don't panic or fill the memory" (coded: List<u8>, count: Count) {
   numbers = decoded(coded, count) catch _ { [] }
   expect numbers.size <= batch_size * coded.size
 }

@@ -78,3 +78,24 @@ pub spec fn Plan.fits(self, master_size: Int) -> Bool {
 pub fn Plan.own_cues(self, is_counted: fn(Step) -> Bool) -> Int {
   @scenes.sum(scene => scene.steps.sum(step => if is_counted(step) { step.own_cues } else { 0 }))
 }
+
+pub fn Plan.has_too_many_cues(self) -> Bool {
+  claim never panics
+  claim result == (@cue_count() > max_cues)
+
+  var count = 0
+  for s, scene in @scenes {
+    invariant count <= max_cues
+      and count == @scenes[..s].sum(done => done.steps.sum(step => step.own_cues))
+
+    spec earlier = count
+    for k, step in scene.steps {
+      invariant count <= max_cues and count == earlier + scene.steps[..k].sum(done => done.own_cues)
+
+      count += step.own_cues
+      if count > max_cues { return true }
+    }
+  }
+
+  false
+}

@@ -216,7 +216,7 @@ proof fn stays_modest(plan: Plan, master_size: Int) {
   require plan.cue_count() <= max_cues,
     master_size <= max_cues,
     plan.fits(master_size),
-    plan.scenes.size <= max_cues + 1
+    plan.scenes.size <= max_scenes
   claim is_modest(plan)
 
   prove every scene in plan.scenes { scene.steps.size <= 2 * max_cues } by {

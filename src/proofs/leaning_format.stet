@@ -45,6 +45,7 @@ spec fn step_number(step: Step, usual: Int) -> Int {
 
 spec fn step_numbers(scenes: [Scene], usual: Int) -> [Int] {
   claim result.size == step_total(scenes)
+  claim every number in result { 0 <= number < 256 }
 
   last = scenes.last() else return []
   step_numbers(scenes[..scenes.size - 1], usual) + last.steps.map(step => step_number(step, usual))

@@ -87,7 +87,9 @@ spec fn Entry.stands_for(self, member: Member) -> Bool {
 proof fn fewer_batches(data: [u8], at: Int, fewer: Int, count: Int) {
   require fewer == count or (0 <= fewer < count and fewer % batch_size == 0)
   decreases count
-  claim numbers_at(data, at, count) is none or numbers_at(data, at, fewer) is not none
+  claim if numbers_at(data, at, count) is some((all, _)) {
+    numbers_at(data, at, fewer) is some((first, _)) and first == all[..first.size]
+  }
 
   if fewer < count {
     fewer_batches(data, at, fewer, (count - 1) / batch_size * batch_size)

@@ -1,6 +1,7 @@
 // Stores a track's timings with no help from another track, as each cue's gap and duration.
 
 import /src/bits { Corrupt }
+import /src/bounds { max_cues }
 import /src/cue { Cue, Time }
 import /src/grid { Grid }
 import /src/timeline { Timeline }
@@ -31,6 +32,7 @@ pub fn decode(coded: [u8]) -> Timeline fails Corrupt {
   var decoder = Decoder(coded), counts = Numbers()
   var times = TimeModel.get_header(edit decoder)
   count = Size.of(counts.get(edit decoder)) else fail Corrupt {}
+  if count > max_cues { fail Corrupt {} }
 
   var cues = List<Cue>(), last_end: Time = 0
   for _ in 0..count {

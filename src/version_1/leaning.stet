@@ -1,6 +1,7 @@
 // Stores a track's timings as a plan, and the corrections to the times that it guesses.
 
 import /src/bits { Corrupt }
+import /src/bounds { max_cues, max_scenes, max_steps }
 import /src/cue { Cue, Time }
 import /src/grid { Grid }
 import /src/plan { Offset, Plan, Ratio, Scene, Step, Term }
@@ -62,10 +63,17 @@ inline fn replay(
   master: [Cue],
   correct: fn(Role, Guess) -> Time fails Corrupt,
 ) -> List<Cue> fails Corrupt {
+  claim if succeeds { result.size == plan.cue_count() }
+
   var cues = List<Cue>(), last_end: Time = 0, last_guess = 0
-  for scene in plan.scenes {
+  for s, scene in plan.scenes {
+    invariant cues.size == plan.scenes[..s].sum(done => done.steps.sum(step => step.own_cues))
+
     var next = scene.first
-    for step in scene.steps {
+    spec earlier = cues.size
+    for k, step in scene.steps {
+      invariant cues.size == earlier + scene.steps[..k].sum(done => done.own_cues)
+
       sources = master.slice(next, next + step.master_cues) else fail Corrupt {}
       next += sources.size
       if step is :dropped { continue }
@@ -113,22 +121,34 @@ fn put_plan(edit encoder: Encoder, plan: Plan) {
 }
 
 fn get_plan(edit decoder: Decoder) -> Plan fails Corrupt {
+  claim if succeeds { result.is_in_bounds() }
+
   var numbers = Numbers(), steps = StepModel(), scenes = List<Scene>()
   numerator = Term.of(numbers.get(edit decoder)) else fail Corrupt {}
   denominator = Term.of(numbers.get(edit decoder)) else fail Corrupt {}
   if numerator > 2 * denominator { fail Corrupt {} }
   scene_count = Size.of(numbers.get(edit decoder)) else fail Corrupt {}
-  for _ in 0..scene_count {
+  if scene_count > max_scenes { fail Corrupt {} }
+  var step_total = 0
+  for s in 0..scene_count {
+    invariant scenes.size == s
+      and scenes.sum(scene => scene.steps.size) == step_total
+      and step_total <= max_steps
+
     decoder.check_not_past_end()
     offset = Offset.of(numbers.get(edit decoder)) else fail Corrupt {}
     first = Size.of(numbers.get(edit decoder)) else fail Corrupt {}
     step_count = Size.of(numbers.get(edit decoder)) else fail Corrupt {}
+    step_total += step_count
+    if step_total > max_steps { fail Corrupt {} }
     var scene = Scene { offset, first, steps: [] }
     for _ in 0..step_count { scene.steps.push(steps.get(edit decoder)) }
     scenes.push(scene)
   }
 
-  Plan { ratio: Ratio { numerator, denominator }, scenes }
+  decoded = Plan { ratio: Ratio { numerator, denominator }, scenes }
+  if decoded.has_too_many_cues() { fail Corrupt {} }
+  decoded
 }
 
 const step_kinds = Step.all.size
