@@ -67,6 +67,11 @@ test "a name that could leave the folder or replace another track is refused" {
   expect read_all(with_names(["a", "a"])) fails :directory
 }
 
+test "so is one that no folder could hold" {
+  expect read_all(with_names(["n".repeat(1024)])).size == 1
+  expect read_all(with_names(["n".repeat(1025)])) fails :directory
+}
+
 test "any size over 100,000,000 is too large, and leaves the directory whole" (any_size: u64) {
   size = each(any_size, 100_000_000, 100_000_001, u64.max_value())
   expect directory_in(with_names(["a"], size))[0].is_too_large() == (size > 100_000_000)

@@ -1,6 +1,9 @@
 // These tests call the commands on a fake disk, for faults that main.tests can't aim at one byte.
+import crc
+import leb128
 import system { FakeDisk, FakeStdout, OpenFile }
 import unix { FakeProcess }
+import ./bounds { max_words_size }
 import ./samples { dialogue, retimed, subrip }
 
 with Fs, Disk, FileInfo, FileControl = FakeDisk.new()
@@ -141,4 +144,24 @@ test "an archive is replaced on a disk that has no locks" {
   io.save("film/more", "")
   pack("film", "film.subs", 1)
   expect archive.directory_in(io.read("film.subs")).size == 4
+}
+
+test "a section that's larger than any track's isn't even read" {
+  size = max_words_size + 2
+  var directory = concat([[3], "bad", [u8(0); 11]])
+  leb128.put(edit directory, u64(size))
+  directory.put_le32(0)
+  head = concat([
+    "SUBS",
+    [2],
+    u32(directory.size).le_bytes(),
+    crc.crc32(0, directory).le_bytes(),
+    directory,
+  ])
+  io.save("film.subs", head)
+  io.open_to_write("film.subs").resize(head.size + size)
+  with Disk = BadSector { at: head.size } {
+    expect unpack("film.subs", "out", 1) == ["film.subs: bad: its words are damaged"]
+    expect get("film.subs", "bad") fails Problem { .. }
+  }
 }

@@ -63,3 +63,15 @@ check("2 billion steps", 1, LEANING, old_timings(1, 1, 1, 0, 0, 2 * 10**9).run_o
 
 for version in 1, 2:
     check("one byte too many, stored as they are", version, words=bytes(1 + 100_000_001))
+
+# These archives are large themselves, and only their memory is of interest.
+if TIMER:
+    check("a section of 1.2 GB", 2, words=bytes(1_200_000_000))
+
+    print("12 million tracks")
+    nothing = fingerprint(b"")
+    names = [f"{i:06x}" for i in range(12_000_000)] + ["bad"]
+    os.mkdir("packed")
+    pathlib.Path("packed/film.subs").write_bytes(
+        archive(2, [(name, MASTER, nothing, b"", b"") for name in names]))
+    run("get", "packed/film.subs", "bad", problem="its timings are damaged")
