@@ -7,13 +7,14 @@
 - **How good must the master be?** It's chosen for speed, by shared rhythms. Two identical tracks that are unrelated to the rest, such as a commentary in two formats, can win over tracks that are all loosely timed. That made such a film's timings up to a quarter larger. Trying more candidates would slow every pack.
 
 ## Rules that must always hold
-1. **I get back what I put in.** Every cue returns with its exact text, order and millisecond times, even when cues overlap. The whole file is the same, byte for byte.
+1. **I get back what I put in.** Every cue returns with its exact text, order and millisecond times, even when cues overlap. The whole file is the same, byte for byte, for every file of up to 100,000,000 bytes.
 2. **One language never needs another.** A track decodes from its own data and the master's timings alone.
 3. **Sharing never costs me space.** A track is stored independently whenever leaning on the master would be larger.
 4. **A retimed track still shares.** Constant offsets, frame rate ratios and inserted scenes are found, and the time that takes grows in step with the number of cues.
 5. **Damage is reported, and never handed to me as subtitles.** No archive can make the program panic, or make it write outside the folder that I named.
 6. **My files aren't destroyed.** No command replaces a subtitle file, and an archive is written whole or not at all.
 7. **Packing again never loses a track.** After any `pack` or `pack-catalog`, an archive still has a track under every name that it listed before. Two packs at once act as if one ran after the other.
+8. **One bad archive never uses up memory or stops the rest of a catalog.** No archive, of either version, makes decoding one track take over 1 GB beyond the archive's own size.
 
 ## Other rules
 - A cue's times are `START --> END` at the beginning of a line, up to 99:59:59.999. Times that are spelled any other way, and files whose lines end with CR alone, stay among the words.
@@ -34,5 +35,6 @@
 - `pack` refuses a film that has a file of over 100,000,000 bytes, and names the first such file as too large.
 - A track to which the directory gives over 100,000,000 bytes is reported as too large, ahead of any damage to it, in either version. If it's the master, the tracks that lean on it still use its timings.
 - A track that would decode to over 100,000,000 bytes is damaged, whatever size the directory gives. Its timings alone show that, and so `list` does, if they have more cues, scenes or steps than src/bounds.stet allows.
+- A section that's larger than any track's is damaged, and isn't read. A directory with a name of over 1,024 bytes is damaged.
 - `pack` panics, and saves nothing, if the directory would take 4 GB.
 - `list` checks the timings and not the words. Bytes after an archive's last track are ignored.

@@ -17,7 +17,7 @@ part proofs/archive
 import crc
 import cursor
 import leb128
-import ./bounds { max_track_size }
+import ./bounds { max_name_size, max_track_size }
 
 const magic = "SUBS"
 pub const signature_size = 5
@@ -45,7 +45,8 @@ pub table Damage | message: Str {
 
 // One name in a folder, which can't lead to any other folder.
 pub type Name = Text
-  where not (it.is_empty() or it == "." or it == ".." or it.has('/') or it.has(0))
+  where not (it.is_empty() or it == "." or it == ".." or it.has('/') or it.has(0)),
+    it.size <= max_name_size
 
 // The master's timings are stored just as an independent track's are.
 pub type Storage = master | leaning | independent
@@ -202,7 +203,11 @@ pub fn directory_in(archive: [u8]) -> List<Entry> fails Damage {
 }
 
 // Here and below, `fetch(offset, size)` returns that part of the archive, or none if it ends first.
-pub fn read_directory<E>(fetch: fn(Size, Size) -> List<u8>? fails E) -> List<Entry> {
+// Given `only` one track's name, it keeps little more than the entries that this track needs.
+pub fn read_directory<E>(
+  only: Str? = none,
+  fetch: fn(Size, Size) -> List<u8>? fails E,
+) -> List<Entry> {
   header = fetch(0, header_size) else fail Damage.not_an_archive
   if header.size != header_size { fail Damage.not_an_archive }
   version = read_signature(header[..signature_size])
@@ -210,7 +215,7 @@ pub fn read_directory<E>(fetch: fn(Size, Size) -> List<u8>? fails E) -> List<Ent
   fingerprint = Fingerprint { size: header.load_le32(5), checksum: header.load_le32(9) }
   section = Section { offset: header_size, fingerprint }
   directory = section.read(fetch) else fail Damage.directory
-  parse_directory(version, directory) catch _ { fail Damage.directory }
+  parse_directory(version, directory, only) catch _ { fail Damage.directory }
 }
 
 pub fn read_signature(signature: [u8]) -> Version fails Damage {
@@ -245,10 +250,10 @@ pub fn part_of(archive: [u8], offset: Size, size: Size) -> List<u8>? {
   copy (try archive.slice(offset, offset + size))
 }
 
-fn parse_directory(version: Version, directory: [u8]) -> List<Entry> {
+fn parse_directory(version: Version, directory: [u8], only: Str?) -> List<Entry> {
   claim never panics
   claim every rows: List<Row> {
-    if is_directory_of(directory, rows) {
+    if only is none and is_directory_of(directory, rows) {
       succeeds and are_entries_of(result, version, header_size + directory.size, rows)
     }
   }
@@ -257,7 +262,7 @@ fn parse_directory(version: Version, directory: [u8]) -> List<Entry> {
   var offset = header_size + directory.size
   while not fields.is_at_end() {
     invariant every rows: List<Row> {
-      if is_directory_of(directory, rows) {
+      if only is none and is_directory_of(directory, rows) {
         entries.size <= rows.size
           and fields.rest == rows[entries.size..].flat_map(row_bytes)
           and offset == header_size + directory.size + sections_size(rows, entries.size)
@@ -268,7 +273,7 @@ fn parse_directory(version: Version, directory: [u8]) -> List<Entry> {
     }
 
     prove every rows: List<Row> {
-      if is_directory_of(directory, rows) {
+      if only is none and is_directory_of(directory, rows) {
         entries.size < rows.size
           and fields.rest
             == row_bytes(rows[entries.size]) + rows[entries.size + 1..].flat_map(row_bytes)
@@ -280,6 +285,7 @@ fn parse_directory(version: Version, directory: [u8]) -> List<Entry> {
 
     Row { name, storage, original, timings, words } = take read_row(edit fields)
     if entries.last() is some(previous) and previous.name >= name { fail Damage.directory }
+    if only is some(wanted) and not is_last_needed(entries, wanted) { _ = entries.pop() }
     start = Size.of(offset) else fail Damage.directory
     middle = Size.of(start + timings.size) else fail Damage.directory
     offset = middle + words.size
@@ -294,6 +300,12 @@ fn parse_directory(version: Version, directory: [u8]) -> List<Entry> {
   }
 
   entries
+}
+
+// A track needs its own entry, and the first master's.
+fn is_last_needed(entries: [Entry], track: Str) -> Bool {
+  last = entries.last() else return false
+  last.name == track or entries.find_where(entry => entry.storage is :master) == entries.size - 1
 }
 
 fn read_row(edit fields: cursor.Cursor) -> Row {

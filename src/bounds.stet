@@ -17,3 +17,10 @@ pub const max_scenes = max_cues / 16
 // A plan needs at most 9 * max_cues steps. Earlier releases could pass over the master's cues any
 // number of times, so this is higher: their decoder needed over 1 GB for more.
 pub const max_steps = 1 << 27
+
+// Coding adds at most a byte to the words. The timings take less than that even if each of a cue's
+// five numbers takes 45 bits, and each step 10.
+pub const max_section_size = max_words_size + 1
+
+// File systems allow 255 characters in a name, and UTF-8 takes at most four bytes for each.
+pub const max_name_size = 1024

@@ -6,7 +6,7 @@ import io
 import parallel
 import unix { Process }
 import ./archive { Damage, Entry }
-import ./bounds { max_track_size }
+import ./bounds { max_section_size, max_track_size }
 import ./film { File, Prepared }
 import ./listing
 
@@ -127,7 +127,9 @@ spec fn is_archive_of(folder: Path, saved: [u8]) -> Bool {
 // The directory there was found to be damaged, or to list only tracks that were packed.
 spec fn loses_no_track(path: Path) -> Bool {
   Source.read_directory(_, path) failed Problem
-    or any Source.read_directory(_, from) returned entries { from == path and were_packed(entries) }
+    or any Source.read_directory(_, from, only) returned entries {
+      from == path and only is none and were_packed(entries)
+    }
 }
 
 spec fn were_packed(entries: [Entry]) -> Bool {
@@ -232,13 +234,13 @@ pub fn get(source: Path, name: Str) {
   claim never panics
 
   input = Source.of(io.open(source))
-  entries = input.read_directory(source)
+  entries = input.read_directory(source, name)
   entry = entries.first_where(entry => entry.name == name)
     else fail Problem { message: "{source.display()}: it has no track named {name}" }
   contents = film.extract(
     entry,
     entries,
-    (offset, size) => input.read_part(offset, size),
+    (offset, size) => input.read_section(offset, size),
   ) catch Damage(damage) {
     fail Problem { message: damaged_track(source, name, damage) }
   }
@@ -282,8 +284,8 @@ fn Source.open(path: Path) -> Source {
   if io.stat(path)?.kind is some(:file) { Source.of(io.open(path)) } else { :piped(io.read(path)) }
 }
 
-fn Source.read_directory(self, path: Path) -> List<Entry> {
-  archive.read_directory((offset, size) => @read_part(offset, size)) catch Damage(damage) {
+fn Source.read_directory(self, path: Path, only: Str? = none) -> List<Entry> {
+  archive.read_directory(only, (offset, size) => @read_part(offset, size)) catch Damage(damage) {
     fail unreadable(path, damage)
   }
 }
@@ -300,10 +302,15 @@ fn Source.read_part(self, offset: Size, size: Size) -> List<u8>? {
   }
 }
 
+// A section that no track could have counts as missing, even if the archive is that large.
+fn Source.read_section(self, offset: Size, size: Size) -> List<u8>? {
+  if size > max_section_size { none } else { @read_part(offset, size) }
+}
+
 // What the disk can't read counts as missing, so that a bad sector doesn't cost the other tracks.
 // The reason is added to `failures`.
 fn Source.salvage_part(self, offset: Size, size: Size, edit failures: List<Text>) -> List<u8>? {
-  @read_part(offset, size) catch e {
+  @read_section(offset, size) catch e {
     failures.push_unique(e.unquoted())
     none
   }
