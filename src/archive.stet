@@ -317,6 +317,9 @@ fn read_row(edit fields: cursor.Cursor) -> Row {
   }
 
   text = fields.length_prefixed().utf8() else fail Damage.directory
+
+  // `Name.of` would copy it before testing this.
+  if text.size > max_name_size { fail Damage.directory }
   Row {
     name: Name.of(text) else fail Damage.directory,
     storage: Storage.all.get(fields.u8()) else fail Damage.directory,
