@@ -85,7 +85,7 @@ pub fn get(edit reader: Reader, count: Size) -> List<Number> fails Corrupt {
 }
 
 // Reads the same into an eighth of the memory, and fails unless each number fits in a byte.
-pub fn get_bytes(edit reader: Reader, count: Size) -> List<u8> fails Corrupt {
+pub simd fn get_bytes(edit reader: Reader, count: Size) -> List<u8> fails Corrupt {
   proved require count <= max_steps
   claim never panics
   claim if succeeds { result.size == count and reader.is_past(old reader) }
@@ -109,8 +109,8 @@ pub fn get_bytes(edit reader: Reader, count: Size) -> List<u8> fails Corrupt {
     )
     var batch: List<Number> = List.filled(min(count - bytes.size, batch_size), 0)
     get_batch(edit reader, edit batch)
-    if not batch.all(number => 0 <= number < 256) { fail Corrupt {} }
-    bytes.append(batch.map(number => u8(number)))
+    if batch.count(number => number >> 8 != 0) > 0 { fail Corrupt {} }
+    bytes.append(batch.map(number => u8.wrap(number)))
   }
 
   bytes
