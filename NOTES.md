@@ -1,10 +1,7 @@
 # Notes
 
 ## Open questions about the spec
-- **Which subtitle formats?** The spec names none. Cue times are recognized in SubRip (.srt) and WebVTT (.vtt) files, in UTF-8 or any other encoding that extends ASCII. Any other file (TTML, ASS, UTF-16) still comes back exactly, but is stored as words alone and shares no timings. So are cues with tabs or extra spaces around their arrow, though WebVTT allows those. Recognizing them would take a new version of the format.
-- **May the words lean on the master too?** The spec only shares timings, so each track's words are compressed alone, even where two tracks are in the same language.
-- **How much room may speed cost?** The ticket asks for time first and sets no size. The words are now coded a word at a time, which shrinks the demo's archives but grows real prose by about a tenth (see README.md). The first version's text coder is still in src/version_1, if size should win for some tracks.
-- **How good must the master be?** It's chosen for speed, by shared rhythms. Two identical tracks that are unrelated to the rest, such as a commentary in two formats, can win over tracks that are all loosely timed. That made such a film's timings up to a quarter larger. Trying more candidates would slow every pack.
+- **Is there a greatest number of tracks?** None is given, so none is refused. `unpack` holds about 200 bytes for each, and `list` about 700, or more if a name is long. So a forged archive of 24 MB, which lists a million, takes 200 MB to unpack and 700 MB to list, and one of gigabytes could still use up memory. `get` only holds the directory's bytes.
 
 ## Rules that must always hold
 1. **I get back what I put in.** Every cue returns with its exact text, order and millisecond times, even when cues overlap. The whole file is the same, byte for byte, for every file of up to 100,000,000 bytes.

@@ -29,6 +29,18 @@ A film is a folder of tracks, and a catalog is a folder of films. The exit code 
 
 `file`, `words` and `timings` are sizes in bytes. `kept`, `split`, `merged` and `new` count the track's own cues. The master's times are multiplied by `ratio`, and `offset` is the milliseconds added to them in the first scene.
 
+Packing again replaces an archive, but only if the folder has a file for every track that it lists. To drop or rename a track, remove the archive first.
+
+## Limits
+
+- **A track may have at most 100,000,000 bytes.** `pack` refuses a film with a larger file. In an archive of either version, a track that's listed as larger is reported as too large, and one that would decode to more as damaged. The other tracks and films go on.
+- **Decoding a track takes under 1 GB** beyond the archive's size, even if it was forged. The most that has been measured is about 400 MB. `unpack` decodes a track on each core at once, and `unpack-catalog` up to two. They and `list` also need some hundreds of bytes for each track that's listed.
+- **Times are only recognized in SubRip and WebVTT,** in UTF-8 or another encoding that extends ASCII, with one space on each side of the arrow. Other files (TTML, ASS, UTF-16) and other spellings come back exactly, but are stored as words and share no timings.
+- **Words never lean on another track,** even one in the same language.
+- **Words are coded for speed,** which costs real prose about a tenth more room than the format's first version did, and some scripts more.
+- **The master isn't always the best.** Two identical tracks that are unrelated to the rest can win over tracks that are all loosely timed, which has made a film's timings up to a quarter larger.
+- **A track with six or more cues at every moment may go unaligned.** It still comes back exactly.
+
 ## Size and speed
 
 These are for the demo's made-up films, of 40 tracks and about 1,500 cues, on four cores. No real subtitles were at hand.
@@ -50,13 +62,15 @@ Archives are written in the second version of the format. Those in the first sti
 The proofs are about films and archives in memory, except where a command is named. They suppose that memory and time don't run out, and that the libraries do what they say, as in sorting and CRC-32.
 
 **Proved**
-- **Every file comes back.** Whatever bytes a film's files have, its archive unpacks to just those files, each with its name, and each can be extracted alone. Every coder of the second version is undone by its decoder, from single bits up to the directory. The `pack` command only succeeds once it has saved that very archive where it was told to, made from what it read under each name in the folder. Writing and printing the files that come out is only tested.
-- **Packing succeeds.** It comes to an end and doesn't panic, unless a track has 2^30 cues or the directory would take 4 GB. That covers coding the words, selecting the master and aligning. The code that reads the folder is only tested.
+- **Every file comes back.** Whatever bytes a film's files have, up to 100,000,000 in each, its archive unpacks to just those files, each with its name, and each can be extracted alone. Every coder of the second version is undone by its decoder, from single bits up to the directory. The `pack` command only succeeds once it has saved that very archive where it was told to, made from what it read under each name in the folder. Reading a track's parts from the archive's file, and writing or printing what comes out, are only tested.
+- **Packing succeeds.** For files within the limit, it comes to an end and doesn't panic, unless the directory would take 4 GB. That covers coding the words, selecting the master and aligning. The code that reads the folder is only tested.
 - **One language never needs another.** Given the directory, a track comes out the same whatever has become of every byte outside its own sections and, if it leans, the master's timings. That `get` doesn't even read the other bytes is only tested.
 - **Sharing never costs room.** A film has one master. Each other track leans on it just when that makes its timings smaller than this program's independent coding of them. That says nothing of how good either coding is.
 - **A plan accounts for every cue once,** and only by cues that the master has. It passes over at most four times as many of those as the two tracks have together. Whether it finds the true offsets, and the time that takes, are only tested.
-- **No archive can cause a panic,** in either version, even with forged checksums. That's proved of decoding a whole archive, which also comes to an end, and of the `get` and `list` commands. It leaves out the code in `unpack` that saves files, and `list`'s sums of cues, which could only overflow for a plan that's larger than memory. There's no bound on memory or time, and a forged archive can take 20,000 times its size in memory. Running out ends the command.
+- **No archive can cause a panic,** in either version, even with forged checksums. That's proved of decoding a whole archive, which also comes to an end, and of the `get` and `list` commands. It leaves out the code in `unpack` that saves files, and `list`'s sums of cues, which could only overflow for a plan that's larger than memory.
+- **Nothing decodes to more than a track may have.** In either version, no file comes out with over 100,000,000 bytes, and no decoder returns more words, cues, scenes or steps than src/bounds.stet allows. The memory that they take on the way is only measured.
 - **No subtitle file is replaced.** Only `pack` and `unpack` change files, alone or for a catalog. `unpack` only saves under names that are free, though a save also clears away the temporary file of one that was killed. `pack` only replaces a file if it has looked there since the archive was ready, and found nothing, an empty file or one that begins with `SUBS`. Another program could still slip a file in between that look and the save.
+- **Packing again keeps every track's name.** `pack` only replaces a file once it has read the directory, and found that it's damaged or lists only tracks that are in the new archive. That two packs take turns, and that a folder which has every track is accepted, are only tested.
 
 **Checked on every run**
 - A track is only written or printed if it has the original's size and CRC-32.
@@ -69,6 +83,7 @@ The proofs are about films and archives in memory, except where a command is nam
 - Alignment: offsets up to ten hours, every pair of frame rates, inserted, cut and moved scenes, tracks that only keep the master's starts, and the time for tracks of 60,000 cues, or 600,000 that were made to be slow. The narrow band is compared with a full search, and the master with the best of all tracks. Neither is always the very best.
 - That a kill or a power cut leaves the old archive or the new one, and no partial track.
 - That a part of an archive that the disk can't read only costs the tracks that need it.
+- The messages for tracks that are too large, and that decoding one takes under 1 GB. To measure that, run test/forged.py with `--memory` in an empty folder, with the built program's path in `PROGRAM`.
 - The catalog commands, and two commands that run at once.
 
 ## The code
@@ -77,6 +92,7 @@ The proofs are about films and archives in memory, except where a command is nam
 |-|-|
 | main, commands, catalog, listing | The command line, and all reading and writing |
 | film, archive, timings | Packing and unpacking, the archive's layout, and its versions |
+| bounds | How large a track and each of its parts may be |
 | subtitles, cue, timeline | Separating a file's times from its words, and putting cues in order |
 | sharing, rhythms | Selecting the master, and deciding which tracks lean on it |
 | alignment, master, speed, anchors, matching | Finding a plan: its ratio, its scenes, and each cue's step |
