@@ -39,6 +39,7 @@ pub fn encode(timeline: Timeline, grid: Grid, plan: Plan, master: [Cue]) -> List
 
 pub fn decode(coded: [u8], master: [Cue]) -> Timeline fails Corrupt {
   claim never panics
+  claim if succeeds { result.cues.size <= max_cues }
 
   var decoder = Decoder(coded)
   var times = TimeModel.get_header(edit decoder)

@@ -12,6 +12,8 @@ pub fn put(edit encoder: Encoder, timeline: Timeline) {
 }
 
 pub fn get(edit decoder: Decoder, take cues: List<Cue>) -> Timeline fails Corrupt {
+  claim if succeeds { result.cues == old cues }
+
   var model = Numbers(), jumps = List<Int>()
   for _ in 0..cues.size { jumps.push(model.get(edit decoder)) }
   Timeline.from_jumps(cues, jumps)
