@@ -68,6 +68,7 @@ inline fn replay(
 
   var cues = List<Cue>(), last_end: Time = 0, last_guess = 0
   for s, scene in plan.scenes {
+    // Each step adds just its own cues, so the bound on a plan is one on them too.
     invariant cues.size == plan.scenes[..s].sum(done => done.steps.sum(step => step.own_cues))
 
     var next = scene.first
