@@ -1,7 +1,7 @@
 # Notes
 
 ## Open questions about the spec
-- **Is there a greatest number of tracks?** None is given, so none is refused. `unpack` holds about 200 bytes for each, and `list` about 700, or more if a name is long. So a forged archive of 24 MB, which lists a million, takes 200 MB to unpack and 700 MB to list, and one of gigabytes could still use up memory. `get` only holds the directory's bytes.
+- **Is there a greatest number of cues in a film?** None is given. A change has to make what `pack` would, so like `pack` it holds the cues and coded words of all the tracks. Rule 8 holds for decoding each one, but a small archive of thousands of whole tracks, each with millions of cues, could use up memory when it's changed. It would stay as it was.
 
 ## Rules that must always hold
 1. **I get back what I put in.** Every cue returns with its exact text, order and millisecond times, even when cues overlap. The whole file is the same, byte for byte, for every file of up to 100,000,000 bytes.
@@ -12,6 +12,9 @@
 6. **My files aren't destroyed.** No command replaces a subtitle file, and an archive is written whole or not at all.
 7. **Packing again never loses a track.** After any `pack` or `pack-catalog`, an archive still has a track under every name that it listed before. Two packs at once act as if one ran after the other.
 8. **One bad archive never uses up memory or stops the rest of a catalog.** No archive, of either version, makes decoding one track take over 1 GB beyond the archive's own size.
+9. **A change does all that I asked or nothing.** After `add`, `replace`, `rename` or `remove`, the archive is as it was, or is byte for byte what `pack` makes of the resulting tracks. Every track that I didn't name still comes back byte for byte, whatever became of the master.
+10. **No change undoes another.** Changes and packs that run at once act as if one ran after the other, and none fails just because another is running. So when changes to different tracks run at once, each one that exits with 0 is in the archive afterwards.
+11. **A change never turns a damaged track into one that passes as whole with the wrong contents.**
 
 ## Other rules
 - A cue's times are `START --> END` at the beginning of a line, up to 99:59:59.999. Times that are spelled any other way, and files whose lines end with CR alone, stay among the words.
@@ -23,7 +26,11 @@
 - Every file in a film's folder is packed, whatever its name. A subfolder is refused and not skipped. Only names and contents are kept, and not modes or dates.
 - `pack` replaces an existing archive, of either version of the format, or an empty file, and nothing else. Its output can't be inside its input, and nor can that of a catalog command.
 - An archive is only replaced if the folder has a file with the exact name of each track that it lists, even a damaged one. Otherwise it stays as it was, and each missing track gets a line. An archive whose directory is damaged is replaced, and one whose directory the disk can't read is refused.
-- `pack` locks the file that it replaces, as flock(1) does, and waits for whoever holds that lock. On a disk with no locks it compares the whole file instead, so all of it has to be readable.
+- `pack` and the changes lock the file that they replace, as flock(1) does, and wait for whoever holds that lock. On a disk with no locks they compare the whole file instead, so all of it has to be readable.
+- A change is refused if its archive is missing, isn't one or has a damaged directory; a name to add, or the new name, is taken, even by the old one; a name to replace, rename or remove isn't there exactly; a name is given twice; the new name is empty, `.` or `..`, or has a slash or over 255 bytes; or a file is unreadable, too large, not a regular file or the archive itself, by any link. Each problem with a name or a file gets a line, and damage is only looked for if there are none.
+- A file that's given by a symbolic link gets the link's name. A track's name that begins with a dash has to come after `--`.
+- A track that's damaged or too large can be replaced or removed. If any would stay, even renamed, the change is refused, and each gets a line under the name that it has now.
+- When `replace` is given a master whose timings are damaged, the tracks that lean on it are decoded against the new file's times. Each that comes out with its recorded size and checksum counts as whole.
 - `unpack` leaves a file that already has the right contents, so it can be run again. It reports one that differs, and goes on.
 - `unpack` saves a film's tracks together, and they appear once all are on disk. For more than 32 tracks it syncs the whole file system, so it also waits for what other programs have written there. A kill can leave hidden temporary files, which the next `unpack` removes. If they're packed first, they come back like any other file.
 - `unpack` can read an archive from a pipe. `get` and `list` need a file.
@@ -33,5 +40,5 @@
 - A track to which the directory gives over 100,000,000 bytes is reported as too large, ahead of any damage to it, in either version. If it's the master, the tracks that lean on it still use its timings.
 - A track that would decode to over 100,000,000 bytes is damaged, whatever size the directory gives. Its timings alone show that, and so `list` does, if they have more cues, scenes or steps than src/bounds.stet allows.
 - A section that's larger than any track's is damaged, and isn't read. A directory with a name of over 1,024 bytes is damaged.
-- `pack` panics, and saves nothing, if the directory would take 4 GB.
+- A film has at most 10,000 tracks. `pack` and `add` refuse to exceed that, and every command refuses an archive that lists more, so it's never replaced. Each says "too many tracks". A directory counts as damaged instead if its checksum is wrong, or one of its first 10,001 entries is.
 - `list` checks the timings and not the words. Bytes after an archive's last track are ignored.
