@@ -17,7 +17,7 @@ part proofs/archive
 import crc
 import cursor
 import leb128
-import ./bounds { max_name_size, max_track_size }
+import ./bounds { max_name_size, max_track_size, max_tracks }
 
 const magic = "SUBS"
 pub const signature_size = 5
@@ -36,6 +36,7 @@ pub table Damage | message: Str {
   not_an_archive | "it isn't a subtitle archive"
   other_version  | "it's in a version of the format that this program doesn't know"
   directory      | "its directory is damaged"
+  too_many       | "it has too many tracks, at over 10,000"
   too_large      | "it's too large, at over 100,000,000 bytes"
   timings        | "its timings are damaged"
   master         | "the master's timings, which it leans on, are damaged"
@@ -89,6 +90,7 @@ pub fn Entry.is_too_large(self) -> Bool { @original.size > max_track_size }
 pub data Section { offset: Size, fingerprint: Fingerprint }
 
 pub fn write(tracks: [Parts]) -> List<u8> {
+  require tracks.size <= max_tracks
   require every i in 1..tracks.size { tracks[i - 1].name < tracks[i].name }
   claim never panics except [too_large]
 
@@ -215,7 +217,7 @@ pub fn read_directory<E>(
   fingerprint = Fingerprint { size: header.load_le32(5), checksum: header.load_le32(9) }
   section = Section { offset: header_size, fingerprint }
   directory = section.read(fetch) else fail Damage.directory
-  parse_directory(version, directory, only) catch _ { fail Damage.directory }
+  parse_directory(version, directory, only) catch cursor.Error(_) { fail Damage.directory }
 }
 
 pub fn read_signature(signature: [u8]) -> Version fails Damage {
@@ -259,7 +261,7 @@ fn parse_directory(version: Version, directory: [u8], only: Str?) -> List<Entry>
   }
 
   var fields = cursor.new(directory), entries = List<Entry>()
-  var offset = header_size + directory.size
+  var offset = header_size + directory.size, count = 0
   while not fields.is_at_end() {
     invariant every rows: List<Row> {
       if only is none and is_directory_of(directory, rows) {
@@ -285,6 +287,8 @@ fn parse_directory(version: Version, directory: [u8], only: Str?) -> List<Entry>
 
     Row { name, storage, original, timings, words } = take read_row(edit fields)
     if entries.last() is some(previous) and previous.name >= name { fail Damage.directory }
+    count += 1
+    if count > max_tracks { fail Damage.too_many }
     if only is some(wanted) and not is_last_needed(entries, wanted) { _ = entries.pop() }
     start = Size.of(offset) else fail Damage.directory
     middle = Size.of(start + timings.size) else fail Damage.directory

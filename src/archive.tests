@@ -100,3 +100,14 @@ test "other files and other versions are told apart" {
   expect read_all("1\n00:00:01,000 --> 00:00:02,000\n") fails :not_an_archive
   expect read_all(concat([magic, [3], [u8(0); 8]])) fails :other_version
 }
+
+test "a directory may list 10,000 tracks, and no more, in either version" {
+  names = List.filled_by(10_001, i => i.zero_pad(5))
+  var most = with_names(names[1..].map(name => name[..]))
+  var more = with_names(names.map(name => name[..]))
+  version = each(Version.all)
+  most[4] = version.byte
+  more[4] = version.byte
+  expect directory_in(most).size == 10_000
+  expect directory_in(more) fails :too_many
+}

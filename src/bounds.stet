@@ -1,7 +1,8 @@
-// How large a track may be, and so each of its parts. A few bytes can ask for any amount of memory,
-// so a decoder tests every count against these before it acts on it. Lowering one would shut out
-// archives that have already been written.
+// How large a film and a track may be, and so each of their parts. A few bytes can ask for any
+// amount of memory, so a decoder tests every count against these before it acts on it. Lowering one
+// would shut out archives that have already been written.
 
+pub const max_tracks = 10_000
 pub const max_track_size = 100_000_000
 
 // A byte that looks like the start of a cue's mark takes two among the words.

@@ -6,7 +6,7 @@ import io
 import parallel
 import unix { Process }
 import ./archive { Damage, Entry }
-import ./bounds { max_section_size, max_track_size }
+import ./bounds { max_section_size, max_track_size, max_tracks }
 import ./film { File, Prepared }
 import ./listing
 
@@ -126,10 +126,11 @@ spec fn is_archive_of(folder: Path, saved: [u8]) -> Bool {
 
 // The directory there was found to be damaged, or to list only tracks that were packed.
 spec fn loses_no_track(path: Path) -> Bool {
-  Source.read_directory(_, path) failed Problem
-    or any Source.read_directory(_, from, only) returned entries {
-      from == path and only is none and were_packed(entries)
-    }
+  io.open(path) returned _
+    and (Source.entries failed Damage.directory
+      or Source.entries failed Damage.not_an_archive
+      or Source.entries failed Damage.other_version
+      or any Source.entries(_, only) returned entries { only is none and were_packed(entries) })
 }
 
 spec fn were_packed(entries: [Entry]) -> Bool {
@@ -285,9 +286,11 @@ fn Source.open(path: Path) -> Source {
 }
 
 fn Source.read_directory(self, path: Path, only: Str? = none) -> List<Entry> {
-  archive.read_directory(only, (offset, size) => @read_part(offset, size)) catch Damage(damage) {
-    fail unreadable(path, damage)
-  }
+  @entries(only) catch Damage(damage) { fail unreadable(path, damage) }
+}
+
+fn Source.entries(self, only: Str? = none) -> List<Entry> {
+  archive.read_directory(only, (offset, size) => @read_part(offset, size))
 }
 
 // The size comes from the archive, so it's tested before any memory is set aside for it.
@@ -327,6 +330,7 @@ fn read_film(folder: Path, at_once: Workers) -> List<Prepared> {
   }
 
   names = io.list_names(folder)
+  if names.size > max_tracks { fail unreadable(folder, :too_many) }
   var tracks = List<Prepared>()
   while tracks.size < names.size {
     invariant tracks.size <= names.size and are_named(tracks, names[..tracks.size])
@@ -413,7 +417,11 @@ fn check_nothing_lost(target: Path, tracks: [Prepared]) {
 
   // A damaged directory has no tracks to lose, while one that the disk can't read just now may
   // have.
-  entries = Source.of(io.open(target)).read_directory(target) catch Problem(_) { return }
+  entries = Source.of(io.open(target)).entries() catch Damage(damage) {
+    if damage is :too_many { fail unreadable(target, damage) }
+    return
+  }
+
   names = Set.of(tracks.map(track => track.name))
   missing = entries.filter(entry => not names.has(entry.name))
   if missing.is_empty() { return }

@@ -4,7 +4,7 @@ part proofs/film
 
 import parallel
 import ./archive { Damage, Entry, Fingerprint, Name, Track, Version, directory_in }
-import ./bounds { max_cues, max_track_size }
+import ./bounds { max_cues, max_track_size, max_tracks }
 import ./cue { Cue }
 import ./sharing
 import ./subtitles { Subtitles }
@@ -65,6 +65,7 @@ fn take_apart(contents: [u8]) -> (Timeline, List<u8>) {
 }
 
 pub fn pack(tracks: [Prepared]) -> List<u8> {
+  require tracks.size <= max_tracks
   require every i in 1..tracks.size { tracks[i - 1].name < tracks[i].name }
 
   // Any film can be packed, unless it's too large for the format.
@@ -86,6 +87,7 @@ pub fn pack(tracks: [Prepared]) -> List<u8> {
 }
 
 fn assemble(tracks: [Prepared]) -> List<u8> {
+  proved require tracks.size <= max_tracks
   proved require every i in 1..tracks.size { tracks[i - 1].name < tracks[i].name }
   claim never panics except [archive.too_large]
 

@@ -13,7 +13,7 @@ NO_CUES = {1: old_timings(0).finish(), 2: cues(0)}
 TIMER = ["time", "-q", "-f", "%M", "-o", "peak"] if "--memory" in sys.argv else []
 
 
-def run(*arguments, problem, piped=None):
+def run(*arguments, problem, piped=None, track="bad: "):
     command = [*TIMER, os.environ["PROGRAM"], *arguments]
     done = subprocess.run(command, input=piped, capture_output=True)
     if TIMER:
@@ -21,7 +21,7 @@ def run(*arguments, problem, piped=None):
         print(f"  {arguments[0]} took {peak // 10**6} MB")
         assert peak <= 10**9 + os.path.getsize("packed/film.subs")
     source = "/dev/stdin" if piped else "packed/film.subs"
-    expected = (1, f"subshare: {source}: bad: {problem}\n") if problem else (0, "")
+    expected = (1, f"subshare: {source}: {track}{problem}\n") if problem else (0, "")
     assert (done.returncode, done.stderr.decode()) == expected, (arguments, done.stderr)
     return done.stdout
 
@@ -74,4 +74,4 @@ if TIMER:
     os.mkdir("packed")
     pathlib.Path("packed/film.subs").write_bytes(
         archive(2, [(name, MASTER, nothing, b"", b"") for name in names]))
-    run("get", "packed/film.subs", "bad", problem="its timings are damaged")
+    run("get", "packed/film.subs", "bad", problem="it has too many tracks, at over 10,000", track="")

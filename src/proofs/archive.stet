@@ -48,6 +48,7 @@ proof fn sections_grow(rows: [Row], fewer: Int, count: Int) {
 
 spec fn is_directory_of(directory: [u8], rows: [Row]) -> Bool {
   directory == rows.flat_map(row_bytes)
+    and rows.size <= max_tracks
     and sections_size(rows, rows.size) <= 1 << 48
     and every i in 1..rows.size { rows[i - 1].name < rows[i].name }
 }

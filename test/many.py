@@ -1,0 +1,56 @@
+#!/usr/bin/env python3
+"""Gives the built program, $PROGRAM, the most tracks that a film may have, and more.
+
+It starts in an empty folder.
+"""
+import os, pathlib, subprocess
+from forgery import MASTER, archive, fingerprint
+
+
+def run(*arguments, too_many=None, piped=None):
+    done = subprocess.run([os.environ["PROGRAM"], *arguments], input=piped, capture_output=True)
+    message = f"subshare: {too_many}: it has too many tracks, at over 10,000\n"
+    expected = (1, message) if too_many else (0, "")
+    assert (done.returncode, done.stderr.decode()) == expected, (arguments[:3], done.stderr)
+    return done.stdout
+
+
+def write(path, contents):
+    os.makedirs(os.path.dirname(path), exist_ok=True)
+    pathlib.Path(path).write_bytes(contents)
+
+
+def read(path):
+    return pathlib.Path(path).read_bytes()
+
+
+for i in range(10_000):
+    write(f"films/full/{i}.srt", f"1\n00:00:01,000 --> 00:00:02,000\n{i}\n".encode())
+run("pack", "films/full", "full.subs")
+full = read("full.subs")
+assert run("list", "full.subs").count(b"\n") == 10_001
+assert run("get", "full.subs", "9999.srt") == read("films/full/9999.srt")
+
+write("films/full/more.srt", b"")
+write("films/small/en.srt", b"Hello")
+run("pack", "films/full", "full.subs", too_many="films/full")
+assert read("full.subs") == full
+run("pack-catalog", "films", "packed", too_many="films/full")
+assert os.listdir("packed") == ["small.subs"]
+
+write("others/film/00000", b"")
+for version in 1, 2:
+    forged = archive(version, [(f"{i:05}", MASTER, fingerprint(b""), b"", b"") for i in range(10_001)])
+    write("packed/film.subs", forged)
+    for arguments in [
+        ("get", "packed/film.subs", "00000"),
+        ("list", "packed/film.subs"),
+        ("unpack", "packed/film.subs", "out/film"),
+        ("unpack-catalog", "packed", "out"),
+        ("pack", "others/film", "packed/film.subs"),
+        ("pack-catalog", "others", "packed"),
+    ]:
+        assert run(*arguments, too_many="packed/film.subs") == b""
+        assert read("packed/film.subs") == forged
+    run("unpack", "/dev/stdin", "out/film", too_many="/dev/stdin", piped=forged)
+    assert os.listdir("out") == ["small"]
