@@ -205,11 +205,7 @@ pub fn directory_in(archive: [u8]) -> List<Entry> fails Damage {
 }
 
 // Here and below, `fetch(offset, size)` returns that part of the archive, or none if it ends first.
-// Given `only` one track's name, it keeps little more than the entries that this track needs.
-pub fn read_directory<E>(
-  only: Str? = none,
-  fetch: fn(Size, Size) -> List<u8>? fails E,
-) -> List<Entry> {
+pub fn read_directory<E>(fetch: fn(Size, Size) -> List<u8>? fails E) -> List<Entry> {
   header = fetch(0, header_size) else fail Damage.not_an_archive
   if header.size != header_size { fail Damage.not_an_archive }
   version = read_signature(header[..signature_size])
@@ -217,7 +213,7 @@ pub fn read_directory<E>(
   fingerprint = Fingerprint { size: header.load_le32(5), checksum: header.load_le32(9) }
   section = Section { offset: header_size, fingerprint }
   directory = section.read(fetch) else fail Damage.directory
-  parse_directory(version, directory, only) catch cursor.Error(_) { fail Damage.directory }
+  parse_directory(version, directory) catch cursor.Error(_) { fail Damage.directory }
 }
 
 pub fn read_signature(signature: [u8]) -> Version fails Damage {
@@ -252,19 +248,19 @@ pub fn part_of(archive: [u8], offset: Size, size: Size) -> List<u8>? {
   copy (try archive.slice(offset, offset + size))
 }
 
-fn parse_directory(version: Version, directory: [u8], only: Str?) -> List<Entry> {
+fn parse_directory(version: Version, directory: [u8]) -> List<Entry> {
   claim never panics
   claim every rows: List<Row> {
-    if only is none and is_directory_of(directory, rows) {
+    if is_directory_of(directory, rows) {
       succeeds and are_entries_of(result, version, header_size + directory.size, rows)
     }
   }
 
   var fields = cursor.new(directory), entries = List<Entry>()
-  var offset = header_size + directory.size, count = 0
+  var offset = header_size + directory.size
   while not fields.is_at_end() {
     invariant every rows: List<Row> {
-      if only is none and is_directory_of(directory, rows) {
+      if is_directory_of(directory, rows) {
         entries.size <= rows.size
           and fields.rest == rows[entries.size..].flat_map(row_bytes)
           and offset == header_size + directory.size + sections_size(rows, entries.size)
@@ -275,7 +271,7 @@ fn parse_directory(version: Version, directory: [u8], only: Str?) -> List<Entry>
     }
 
     prove every rows: List<Row> {
-      if only is none and is_directory_of(directory, rows) {
+      if is_directory_of(directory, rows) {
         entries.size < rows.size
           and fields.rest
             == row_bytes(rows[entries.size]) + rows[entries.size + 1..].flat_map(row_bytes)
@@ -287,9 +283,7 @@ fn parse_directory(version: Version, directory: [u8], only: Str?) -> List<Entry>
 
     Row { name, storage, original, timings, words } = take read_row(edit fields)
     if entries.last() is some(previous) and previous.name >= name { fail Damage.directory }
-    count += 1
-    if count > max_tracks { fail Damage.too_many }
-    if only is some(wanted) and not is_last_needed(entries, wanted) { _ = entries.pop() }
+    if entries.size >= max_tracks { fail Damage.too_many }
     start = Size.of(offset) else fail Damage.directory
     middle = Size.of(start + timings.size) else fail Damage.directory
     offset = middle + words.size
@@ -304,12 +298,6 @@ fn parse_directory(version: Version, directory: [u8], only: Str?) -> List<Entry>
   }
 
   entries
-}
-
-// A track needs its own entry, and the first master's.
-fn is_last_needed(entries: [Entry], track: Str) -> Bool {
-  last = entries.last() else return false
-  last.name == track or entries.find_where(entry => entry.storage is :master) == entries.size - 1
 }
 
 fn read_row(edit fields: cursor.Cursor) -> Row {

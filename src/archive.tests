@@ -32,25 +32,6 @@ test "tracks come back" (parts: List<(Storage, Fingerprint, List<u8>, List<u8>)>
   expect read_all(write_all(tracks)) == tracks
 }
 
-test "a directory that's read for one track has what that needs" (
-  storages: List<Storage>,
-  which: u8,
-) {
-  archive = write_all(List.filled_by(storages.size, i => Track {
-    ..sample(i.zero_pad(6)),
-    storage: storages[i],
-  }))
-
-  name = (which % (storages.size + 1)).zero_pad(6)
-  all = directory_in(archive)
-  few = read_directory(name, (offset, size) => part_of(archive, offset, size))
-  expect few.size <= 3
-  expect few.first_where(entry => entry.name == name)
-    == all.first_where(entry => entry.name == name)
-  expect few.first_where(entry => entry.storage is :master)
-    == all.first_where(entry => entry.storage is :master)
-}
-
 test "any byte that's changed or cut off is noticed" {
   archive = write_all([sample("de.srt"), sample("en.srt")])
   for at in 0..archive.size {

@@ -130,7 +130,7 @@ spec fn loses_no_track(path: Path) -> Bool {
     and (Source.entries failed Damage.directory
       or Source.entries failed Damage.not_an_archive
       or Source.entries failed Damage.other_version
-      or any Source.entries(_, only) returned entries { only is none and were_packed(entries) })
+      or any Source.entries(_) returned entries { were_packed(entries) })
 }
 
 spec fn were_packed(entries: [Entry]) -> Bool {
@@ -235,7 +235,7 @@ pub fn get(source: Path, name: Str) {
   claim never panics
 
   input = Source.of(io.open(source))
-  entries = input.read_directory(source, name)
+  entries = input.read_directory(source)
   entry = entries.first_where(entry => entry.name == name)
     else fail Problem { message: "{source.display()}: it has no track named {name}" }
   contents = film.extract(
@@ -285,12 +285,12 @@ fn Source.open(path: Path) -> Source {
   if io.stat(path)?.kind is some(:file) { Source.of(io.open(path)) } else { :piped(io.read(path)) }
 }
 
-fn Source.read_directory(self, path: Path, only: Str? = none) -> List<Entry> {
-  @entries(only) catch Damage(damage) { fail unreadable(path, damage) }
+fn Source.read_directory(self, path: Path) -> List<Entry> {
+  @entries() catch Damage(damage) { fail unreadable(path, damage) }
 }
 
-fn Source.entries(self, only: Str? = none) -> List<Entry> {
-  archive.read_directory(only, (offset, size) => @read_part(offset, size))
+fn Source.entries(self) -> List<Entry> {
+  archive.read_directory((offset, size) => @read_part(offset, size))
 }
 
 // The size comes from the archive, so it's tested before any memory is set aside for it.
