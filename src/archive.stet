@@ -23,6 +23,12 @@ const magic = "SUBS"
 pub const signature_size = 5
 const header_size = 13
 
+// A size may be spelled with up to ten bytes.
+const max_row_size = (10 + max_name_size) + 1 + 3 * (10 + 4)
+
+// This much of a directory is enough to show that it lists too many tracks.
+const most_read = (max_tracks + 1) * max_row_size
+
 // The versions have the same layout, and differ in how the sections are coded. Only the latest is
 // written.
 pub table Version | byte: u8 {
@@ -212,7 +218,7 @@ pub fn read_directory<E>(fetch: fn(Size, Size) -> List<u8>? fails E) -> List<Ent
 
   fingerprint = Fingerprint { size: header.load_le32(5), checksum: header.load_le32(9) }
   section = Section { offset: header_size, fingerprint }
-  directory = section.read(fetch) else fail Damage.directory
+  directory = section.read_start(fetch) else fail Damage.directory
   parse_directory(version, directory) catch cursor.Error(_) { fail Damage.directory }
 }
 
@@ -231,6 +237,19 @@ pub fn Entry.read_track<E>(self, fetch: fn(Size, Size) -> List<u8>? fails E) -> 
 pub fn Section.read<E>(self, fetch: fn(Size, Size) -> List<u8>? fails E) -> List<u8>? {
   bytes = try fetch(@offset, @fingerprint.size)
   if Fingerprint.of(bytes) == @fingerprint { bytes } else { none }
+}
+
+// The same, but it only keeps the first `most_read` bytes.
+fn Section.read_start<E>(self, fetch: fn(Size, Size) -> List<u8>? fails E) -> List<u8>? {
+  if @fingerprint.size <= most_read { return @read(fetch) }
+  start = try fetch(@offset, most_read)
+  var checksum = crc.crc32(0, start)
+  for at in most_read..@fingerprint.size by most_read {
+    piece = try fetch(@offset + at, min(most_read, @fingerprint.size - at))
+    checksum = crc.crc32(checksum, piece)
+  }
+
+  if checksum == @fingerprint.checksum { start } else { none }
 }
 
 // Two archives have the same bytes there, or both end too soon.

@@ -92,3 +92,16 @@ test "a directory may list 10,000 tracks, and no more, in either version" {
   expect directory_in(most).size == 10_000
   expect directory_in(more) fails :too_many
 }
+
+test "a directory that's too long to hold is still checked to its end" {
+  names = List.filled_by(each(10_001, 25_000), i => i.zero_pad(5) + "n".repeat(1019))
+  var archive = with_names(names.map(name => name[..]), u64.max_value())
+  expect read_directory((offset, size) => {
+    expect size < 11_000_000
+    part_of(archive, offset, size)
+  }) fails :too_many
+
+  expect directory_in(archive[..archive.size - 1]) fails :directory
+  archive[archive.size - 1] ^= 1
+  expect directory_in(archive) fails :directory
+}

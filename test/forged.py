@@ -75,3 +75,4 @@ if TIMER:
     pathlib.Path("packed/film.subs").write_bytes(
         archive(2, [(name, MASTER, nothing, b"", b"") for name in names]))
     run("get", "packed/film.subs", "bad", problem="it has too many tracks, at over 10,000", track="")
+    assert int(pathlib.Path("peak").read_text()) < 50_000
