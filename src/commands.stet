@@ -43,7 +43,7 @@ pub fn pack(folder: Path, target: Path, at_once: Workers) {
 
   claim before Snapshot.replace_if_unchanged(found, path, _, _) {
     found.bytes is none
-      or (file_changes.snapshot(path) returned _ and after file_changes.snapshot(_, _) returned _ {
+      or (take_turn(_, path) returned _ and after take_turn(_, _) returned _ {
         check_replaceable(path) returned _ and loses_no_track(path)
       })
   }
@@ -79,42 +79,48 @@ pub fn pack(folder: Path, target: Path, at_once: Workers) {
   }
 }
 
-// Packs take turns by locking the file that they replace. Both of these return false if another
-// pack got there first.
+// Returns false if another command got there first.
 fn replace_in_turn(target: Path, packed: [u8], tracks: [Prepared]) -> Bool {
-  held = lock_file(target) else return replace_by_contents(target, packed, tracks)
-  current = io.stat(target) else return false
-  if not current.is_same_file(held.stat()) { return false }
-  check_nothing_lost(target, tracks)
-
-  // It's busy while another pack is finding out that the name is taken, and a save doesn't wait.
-  io.save(target, packed) catch io.Error { reason: :busy, .. } {
-    return replace_by_contents(target, packed, tracks)
+  // The name may be taken by a link that leads nowhere yet.
+  file = io.open_to_write(target, create: false) catch io.Error { reason: :missing, .. } {
+    return replace_by_contents(none, target, packed)
   }
 
-  true
+  held = take_turn(file, target) else return false
+  check_nothing_lost(held, target, tracks)
+  finish_turn(held, target, packed)
 }
 
-// This needs no lock. It's the second choice because it reads the whole file, so one bad sector
-// stops it.
-fn replace_by_contents(target: Path, packed: [u8], tracks: [Prepared]) -> Bool {
-  found = file_changes.snapshot(target)
-  if found.bytes is not none { check_nothing_lost(target, tracks) }
-  found.replace_if_unchanged(target, packed) catch io.Error { reason: :changed, .. } {
+// Commands take turns by locking the file that they replace, for as long as they keep the result.
+// It's none if that file was replaced while they waited.
+fn take_turn(take file: io.File, target: Path) -> Source? {
+  // This is the second choice because it reads the whole file, so one bad sector stops it.
+  file.lock() catch io.Error { reason: :unsupported, .. } { return :loaded(file.read_all()) }
+  current = try io.stat(target)
+  if current.is_same_file(file.stat()) { Source.of(file) } else { none }
+}
+
+// Returns false, and saves nothing, if there was no lock and another command got there first.
+fn finish_turn(take held: Source, target: Path, packed: [u8]) -> Bool {
+  match take held {
+    :loaded(bytes) => replace_by_contents(bytes, target, packed)
+    :file(file, _) => {
+      // It's busy while a pack is finding out that the name is taken, and a save doesn't wait.
+      io.save(target, packed) catch io.Error { reason: :busy, .. } {
+        return replace_by_contents(file.read_all(), target, packed)
+      }
+
+      true
+    }
+  }
+}
+
+fn replace_by_contents(take bytes: List<u8>?, target: Path, packed: [u8]) -> Bool {
+  Snapshot { bytes }.replace_if_unchanged(target, packed) catch io.Error { reason: :changed, .. } {
     return false
   }
 
   true
-}
-
-// Returns none for a link that leads nowhere yet, or on a disk that has no locks.
-fn lock_file(path: Path) -> io.File? {
-  file = io.open_to_write(path, create: false) catch io.Error { reason: :missing, .. } {
-    return none
-  }
-
-  file.lock() catch io.Error { reason: :unsupported, .. } { return none }
-  file
 }
 
 spec fn is_archive_of(folder: Path, saved: [u8]) -> Bool {
@@ -126,7 +132,7 @@ spec fn is_archive_of(folder: Path, saved: [u8]) -> Bool {
 
 // The directory there was found to be damaged, or to list only tracks that were packed.
 spec fn loses_no_track(path: Path) -> Bool {
-  io.open(path) returned _
+  take_turn(_, path) returned _
     and (Source.entries failed Damage.directory
       or Source.entries failed Damage.not_an_archive
       or Source.entries failed Damage.other_version
@@ -273,8 +279,8 @@ pub fn list(source: Path) -> List<Text> {
   problems + failures
 }
 
-// An archive in a file, with its size, or one that came through a pipe.
-type Source = file(io.File, Size) | piped(List<u8>)
+// An archive in a file, with its size, or one that was read whole, as from a pipe.
+type Source = file(io.File, Size) | loaded(List<u8>)
 
 fn Source.of(take file: io.File) -> Source {
   size = file.size()
@@ -282,7 +288,7 @@ fn Source.of(take file: io.File) -> Source {
 }
 
 fn Source.open(path: Path) -> Source {
-  if io.stat(path)?.kind is some(:file) { Source.of(io.open(path)) } else { :piped(io.read(path)) }
+  if io.stat(path)?.kind is some(:file) { Source.of(io.open(path)) } else { :loaded(io.read(path)) }
 }
 
 fn Source.read_directory(self, path: Path) -> List<Entry> {
@@ -301,7 +307,7 @@ fn Source.read_part(self, offset: Size, size: Size) -> List<u8>? {
     } else {
       file.read_exact(offset, size)
     }
-    :piped(bytes) => archive.part_of(bytes, offset, size)
+    :loaded(bytes) => archive.part_of(bytes, offset, size)
   }
 }
 
@@ -411,13 +417,13 @@ fn check_replaceable(target: Path) {
 }
 
 // The archive at the target may be the only copy of a track.
-fn check_nothing_lost(target: Path, tracks: [Prepared]) {
+fn check_nothing_lost(held: Source, target: Path, tracks: [Prepared]) {
   // A subtitle file may have been saved there while the film was being packed.
   check_replaceable(target)
 
   // A damaged directory has no tracks to lose, while one that the disk can't read just now may
   // have.
-  entries = Source.of(io.open(target)).entries() catch Damage(damage) {
+  entries = held.entries() catch Damage(damage) {
     if damage is :too_many { fail unreadable(target, damage) }
     return
   }

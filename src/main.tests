@@ -4,6 +4,7 @@ import server/scenarios {
   CommandResult, check_all_or_nothing, check_concurrent, read_file, read_file_bytes, run_command,
   write_file,
 }
+import tasks
 import ./samples { dialogue, retimed, reworked, subrip }
 
 const english = """
@@ -334,5 +335,25 @@ test "of two packs at once that each add a track, one is refused" with scenarios
     }
 
     check_concurrent("pack one film.subs", "pack two film.subs")
+  })
+}
+
+test "of three packs at once through a link to nothing, just one succeeds" with scenarios {
+  has_locks = each(true, false)
+  with_film(() => {
+    scenarios.main_host().edit_disk(disk => { disk.has_flock = has_locks })
+    scenarios.main_host().run_function(() => {
+      file_details.make_symlink("linked.subs", "film.subs") catch _ { panic("no link") }
+    })
+
+    names: List<Text> = ["de.srt", "en.srt", "sv.srt"]
+    for name in names { write_file("only-{name}/{name}", english) }
+    outcomes = simulate(only: [], () => {
+      tasks.map(names, name => run_command("pack only-{name} film.subs"))
+    })
+
+    winner = outcomes.find(success) else panic("all were refused")
+    expect outcomes.count(outcome => outcome == refusal("film.subs", [names[winner]])) == 2
+    expect run_command("get film.subs {names[winner]}").stdout == english
   })
 }
