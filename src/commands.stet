@@ -7,6 +7,7 @@ import parallel
 import unix { Process }
 import ./archive { Damage, Entry }
 import ./bounds { max_section_size, max_track_size, max_tracks }
+import ./changes { Change, Damaged }
 import ./film { File, Prepared }
 import ./listing
 
@@ -43,7 +44,7 @@ pub fn pack(folder: Path, target: Path, at_once: Workers) {
 
   claim before Snapshot.replace_if_unchanged(found, path, _, _) {
     found.bytes is none
-      or (take_turn(_, path) returned _ and after take_turn(_, _) returned _ {
+      or (take_turn(_, path, _) returned _ and after take_turn(_, _, _) returned _ {
         check_replaceable(path) returned _ and loses_no_track(path)
       })
   }
@@ -92,10 +93,16 @@ fn replace_in_turn(target: Path, packed: [u8], tracks: [Prepared]) -> Bool {
 }
 
 // Commands take turns by locking the file that they replace, for as long as they keep the result.
-// It's none if that file was replaced while they waited.
-fn take_turn(take file: io.File, target: Path) -> Source? {
-  // This is the second choice because it reads the whole file, so one bad sector stops it.
-  file.lock() catch io.Error { reason: :unsupported, .. } { return :loaded(file.read_all()) }
+// It's none if the wait ran out, or that file was replaced meanwhile.
+fn take_turn(take file: io.File, target: Path, wait: Duration = forever) -> Source? {
+  file.lock(wait) catch e {
+    if e.reason is :busy { return none }
+    if e.reason is not :unsupported { fail e }
+
+    // This is the second choice because it reads the whole file, so one bad sector stops it.
+    return :loaded(file.read_all())
+  }
+
   current = try io.stat(target)
   if current.is_same_file(file.stat()) { Source.of(file) } else { none }
 }
@@ -132,7 +139,7 @@ spec fn is_archive_of(folder: Path, saved: [u8]) -> Bool {
 
 // The directory there was found to be damaged, or to list only tracks that were packed.
 spec fn loses_no_track(path: Path) -> Bool {
-  take_turn(_, path) returned _
+  take_turn(_, path, _) returned _
     and (Source.entries failed Damage.directory
       or Source.entries failed Damage.not_an_archive
       or Source.entries failed Damage.other_version
@@ -145,6 +152,50 @@ spec fn were_packed(entries: [Entry]) -> Bool {
       any track in tracks { track.name == entry.name }
     }
   }
+}
+
+pub type Request = remove(List<Text>)
+
+// Replaces an archive with the one that `pack` would make of its tracks after the change.
+pub fn change(target: Path, request: Request, at_once: Workers) {
+  while not change_in_turn(target, request, at_once) {}
+}
+
+// Returns false if another command got there first.
+fn change_in_turn(target: Path, request: Request, at_once: Workers) -> Bool {
+  if io.stat(target) is some(stat) and stat.kind is not :file {
+    fail unreadable(target, :not_an_archive)
+  }
+
+  // A wait with no end would say so after a while, and a change prints nothing.
+  held = take_turn(io.open_to_write(target, create: false), target, 1h) else return false
+  entries = held.read_directory(target)
+  wanted = read_change(request)
+  problems = wanted.refusals(entries).map(refusal => "{target.display()}: {refusal}")
+  if not problems.is_empty() { fail unchanged(target, problems) }
+
+  var failures = List<Text>()
+  tracks = changes.apply(
+    wanted,
+    entries,
+    at_once,
+    (offset, size) => held.salvage_part(offset, size, edit failures),
+  ) catch damaged {
+    lines = damaged.tracks.map(((name, damage)) => damaged_track(target, name, damage))
+    fail unchanged(target, lines + failures)
+  }
+
+  finish_turn(held, target, film.pack(tracks))
+}
+
+fn read_change(request: Request) -> Change {
+  match request {
+    :remove(names) => Change { dropped: names }
+  }
+}
+
+fn unchanged(target: Path, take causes: List<Text>) -> Problem {
+  Problem { causes, message: "{target.display()}: it wasn't changed" }
 }
 
 // Restores every track that it can, and returns a message for each of the others. `runs` is how

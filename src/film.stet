@@ -220,14 +220,14 @@ fn outcome_in(packed: [u8], entries: [Entry], entry: Entry) -> Outcome {
   )
 }
 
-type Fetched = whole(Track) | damaged(Damage)
+pub type Fetched = whole(Track) | damaged(Damage)
 
-fn fetch_track<E>(entry: Entry, fetch: fn(Size, Size) -> List<u8>? fails E) -> Fetched fails E {
+pub fn fetch_track<E>(entry: Entry, fetch: fn(Size, Size) -> List<u8>? fails E) -> Fetched fails E {
   if entry.is_too_large() { return :damaged(:too_large) }
   :whole(entry.read_track(fetch) catch Damage(damage) { return :damaged(damage) })
 }
 
-fn outcome_of(entry: Entry, fetched: Fetched, master: List<Cue>?) -> Outcome {
+pub fn outcome_of(entry: Entry, fetched: Fetched, master: List<Cue>?) -> Outcome {
   contents = match fetched {
     :whole(track) => restore(entry.version, track, master) catch damage {
       return :damaged(entry.name, damage)
@@ -270,7 +270,7 @@ fn master_in(packed: [u8], entries: [Entry]) -> List<Cue>? {
 }
 
 // Returns the master's cues in order of time, or none if they're damaged.
-fn read_master<E>(entries: [Entry], fetch: fn(Size, Size) -> List<u8>? fails E) -> List<Cue>? {
+pub fn read_master<E>(entries: [Entry], fetch: fn(Size, Size) -> List<u8>? fails E) -> List<Cue>? {
   master = try entries.first_where(entry => entry.storage is :master)
   coded = try master.timings.read(fetch)
   timeline = timings.decode_alone(master.version, coded) catch _ { return none }

@@ -13,13 +13,22 @@ type Command =
   | unpack(archive: cli.File, folder: cli.File)          // restore all of an archive's tracks
   | get(archive: cli.File, track: Text)                  // print one track
   | list(archive: cli.File)                              // show how each track is stored
+  | remove(archive: cli.File, tracks: Tracks)            // drop tracks
   | pack_catalog(films: cli.File, archives: cli.File)    // pack each folder in FILMS
   | unpack_catalog(archives: cli.File, films: cli.File)  // unpack each archive in ARCHIVES
 
+type Tracks = List<Text> where it.size > 0
+
 Command is cli.Cli
 
-// Whatever the command, files are only changed by these two, whose own claims say how.
-claim never uses files except [files.read, io.make_folders, commands.pack, commands.unpack]
+// Whatever the command, files are only changed by these three, whose own claims say how.
+claim never uses files except [
+  files.read,
+  io.make_folders,
+  commands.pack,
+  commands.unpack,
+  commands.change,
+]
 
 // Returns the problems that the command carried on after.
 fn run(command: Command) -> List<Text> {
@@ -28,6 +37,7 @@ fn run(command: Command) -> List<Text> {
     :unpack(archive, folder) => return commands.unpack(archive.path(), folder.path(), cores.count())
     :get(archive, track) => commands.get(archive.path(), track)
     :list(archive) => return commands.list(archive.path())
+    :remove(archive, tracks) => commands.change(archive.path(), :remove(tracks), cores.count())
     :pack_catalog(films, archives) => return catalog.pack(films.path(), archives.path())
     :unpack_catalog(archives, films) => return catalog.unpack(archives.path(), films.path())
   }

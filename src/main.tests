@@ -1,10 +1,12 @@
 // These tests run the real main on a simulated machine.
 import file_details
+import io
 import server/scenarios {
   CommandResult, check_all_or_nothing, check_concurrent, read_file, read_file_bytes, run_command,
   write_file,
 }
 import tasks
+import ./archive
 import ./samples { dialogue, retimed, reworked, subrip }
 
 const english = """
@@ -355,5 +357,138 @@ test "of three packs at once through a link to nothing, just one succeeds" with 
     winner = outcomes.find(success) else panic("all were refused")
     expect outcomes.count(outcome => outcome == refusal("film.subs", [names[winner]])) == 2
     expect run_command("get film.subs {names[winner]}").stdout == english
+  })
+}
+
+// The first is the master, which the next two lean on.
+fn sample_tracks() -> List<(Text, List<u8>)> {
+  template = dialogue(1, 40)
+  [
+    ("en.srt", subrip(template, "Hello")),
+    ("de.srt", subrip(reworked(template, 1), "Hallo")),
+    ("fr.srt", subrip(reworked(retimed(template, time => time + 2000), 2), "Salut")),
+    ("notes", copy "None".bytes),
+  ]
+}
+
+// What `pack` makes of a folder with just these tracks.
+fn packed_from(tracks: [(Text, List<u8>)]) -> List<u8> {
+  scenarios.main_host().run_function(() => {
+    for path in ["model", "model.subs"] {
+      io.remove_tree("./{path}") catch _ { panic("still there") }
+    }
+
+    io.make_folders("model") catch _ { panic("no folder") }
+  })
+
+  for (name, contents) in tracks { write_file("model/{name}", contents) }
+  expect run_command("pack model model.subs") == success
+  read_file_bytes("model.subs") else panic("no archive")
+}
+
+fn with_tracks(scene: fn(List<(Text, List<u8>)>)) {
+  with_film(() => {
+    write_file("film.subs", packed_from(sample_tracks()))
+    scene(sample_tracks())
+  })
+}
+
+fn expect_change(command: Str, tracks: [(Text, List<u8>)]) {
+  expect run_command(command) == success
+  expect read_file_bytes("film.subs") == packed_from(tracks)
+}
+
+fn expect_refused(command: Str, problems: [Text]) {
+  packed = read_file_bytes("film.subs")
+  lines = problems.map(problem => "subshare: {problem}\n").join("")
+  expect run_command(command)
+    == CommandResult { exit_code: 1, stderr: "{lines}subshare: film.subs: it wasn't changed\n" }
+  expect read_file_bytes("film.subs") == packed
+}
+
+test "any tracks can be removed, even the master or all of them" with scenarios {
+  choice = each(1..16)
+  with_tracks(tracks => {
+    var names = List<Text>(), rest = List<(Text, List<u8>)>()
+    for i, track in tracks {
+      if (choice >> i) & 1 == 1 { names.push(track.0) } else { rest.push(track) }
+    }
+
+    expect_change("remove film.subs {names.join(" ")}", rest)
+  })
+}
+
+test "nothing is removed unless each name is there exactly, and is given once" with scenarios {
+  with_tracks(_ => {
+    expect_refused("remove film.subs de.srt EN.srt fr ./notes", [
+      "film.subs: it has no track named EN.srt",
+      "film.subs: it has no track named fr",
+      "film.subs: it has no track named ./notes",
+    ])
+    expect_refused("remove film.subs de.srt notes de.srt", [
+      "film.subs: the same name is given twice: de.srt",
+    ])
+    expect run_command(each("remove film.subs", "remove")).exit_code == 2
+  })
+}
+
+// Flips a bit in one of a track's sections.
+fn damage(name: Str, section: fn(archive.Entry) -> archive.Section) {
+  var packed = read_file_bytes("film.subs") else panic("no archive")
+  entry =
+    archive.directory_in(packed).first_where(entry => entry.name == name) else panic("no track")
+  packed[section(entry).offset] ^= 1
+  write_file("film.subs", packed)
+}
+
+fn lost_with_master(name: Str) -> Text {
+  "film.subs: {name}: the master's timings, which it leans on, are damaged"
+}
+
+test "damaged tracks can be removed, but only all together" with scenarios {
+  with_tracks(tracks => {
+    damage("en.srt", entry => entry.timings)
+    expect_refused("remove film.subs notes", [
+      lost_with_master("de.srt"),
+      "film.subs: en.srt: its timings are damaged",
+      lost_with_master("fr.srt"),
+    ])
+    expect_refused("remove film.subs en.srt de.srt", [lost_with_master("fr.srt")])
+    expect_change("remove film.subs fr.srt en.srt de.srt", tracks[3..])
+  })
+}
+
+test "a master whose words are damaged is removed at no cost to the others" with scenarios {
+  with_tracks(tracks => {
+    damage("en.srt", entry => entry.words)
+    expect_change("remove film.subs en.srt", tracks[1..])
+  })
+}
+
+test "a change makes an archive from the first release a second-version one" with scenarios {
+  with_film(() => {
+    write_file("film.subs", version_1)
+    names = archive.directory_in(version_1).map(entry => "{entry.name}")
+    rest = names[1..].map(name => (name, run_command("get film.subs {name}").stdout.into_bytes()))
+    expect_change("remove film.subs {names[0]}", rest)
+  })
+}
+
+test "only an archive with a whole directory is changed" with scenarios {
+  with_tracks(_ => {
+    packed = read_file_bytes("film.subs") else panic("no archive")
+    write_file("cut.subs", packed[..20])
+    write_file("empty.subs", "")
+    (target, problem) = each(
+      ("none.subs", "no such file or folder"),
+      ("film", "it isn't a subtitle archive"),
+      ("film/en.srt", "it isn't a subtitle archive"),
+      ("empty.subs", "it isn't a subtitle archive"),
+      ("cut.subs", "its directory is damaged"),
+    )
+
+    before = read_file_bytes(target)
+    expect run_command("remove {target} en.srt") == failure("{target}: {problem}")
+    expect read_file_bytes(target) == before
   })
 }

@@ -1,0 +1,66 @@
+// Works out the tracks that an archive has after a change, or why the change is refused.
+
+import parallel
+import ./archive { Damage, Entry, Name }
+import ./cue { Cue }
+import ./film { Fetched, File, Prepared }
+
+pub data Change { dropped: List<Text> = [] }
+
+// Returns a message for each name that stands in the way of the change.
+pub fn Change.refusals(self, entries: [Entry]) -> List<Text> {
+  listed = Set.of(entries.map(entry => entry.name[..]))
+  var messages = Set<Text>()
+  for name in repeats(@dropped) { messages.add("the same name is given twice: {name}") }
+  for name in @dropped {
+    if not listed.has(name) { messages.add("it has no track named {name}") }
+  }
+
+  messages.keys()
+}
+
+fn repeats(names: [Text]) -> List<Text> {
+  var seen = Set<Text>()
+  names.filter(name => not seen.add(name))
+}
+
+// The tracks that would stay, but can't be restored.
+pub data Damaged { tracks: List<(Name, Damage)> }
+
+// Returns the film's tracks after the change, in order of name. Each one that stays is restored to
+// its file and prepared afresh, `at_once` at a time, so nothing is left of how it was stored.
+pub inline fn apply<E>(
+  take change: Change,
+  entries: [Entry],
+  at_once: Int,
+  fetch: fn(Size, Size) -> List<u8>? fails E,
+) -> List<Prepared> {
+  require at_once > 0
+
+  master = film.read_master(entries, fetch)
+  dropped = Set.of(change.dropped)
+  staying = entries.filter(entry => not dropped.has(entry.name))
+  var tracks = List<Prepared>(), damaged = List<(Name, Damage)>()
+  for group in staying.chunks(at_once) {
+    fetched = group.map(entry => film.fetch_track(entry, fetch))
+    carried = parallel.filled_by(group.size, i => carry_over(group[i], fetched[i], master))
+    for each in take carried {
+      match take each {
+        :whole(track) => tracks.push(track)
+        :damaged(name, damage) => damaged.push((name, damage))
+      }
+    }
+  }
+
+  if not damaged.is_empty() { fail Damaged { tracks: damaged } }
+  tracks
+}
+
+type Carried = whole(Prepared) | damaged(Name, Damage)
+
+fn carry_over(entry: Entry, fetched: Fetched, master: List<Cue>?) -> Carried {
+  match take film.outcome_of(entry, fetched, master) {
+    :restored(file) => :whole(film.prepare(file))
+    :damaged(name, damage) => :damaged(name, damage)
+  }
+}
