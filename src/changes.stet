@@ -1,11 +1,17 @@
 // Works out the tracks that an archive has after a change, or why the change is refused.
 
 import parallel
+import system
 import ./archive { Damage, Entry, Name }
 import ./cue { Cue }
 import ./film { Fetched, File, Prepared }
 
-pub data Change { dropped: List<Text> = [] }
+// The most that a folder is sure to allow, so that a renamed track can still be unpacked.
+const max_new_name_bytes = 255
+
+pub data Change { dropped: List<Text> = [], renamed: Renaming? = none }
+
+pub data Renaming { from: Text, to: Text }
 
 // Returns a message for each name that stands in the way of the change.
 pub fn Change.refusals(self, entries: [Entry]) -> List<Text> {
@@ -16,7 +22,20 @@ pub fn Change.refusals(self, entries: [Entry]) -> List<Text> {
     if not listed.has(name) { messages.add("it has no track named {name}") }
   }
 
+  if @renamed is some(Renaming { from, to }) {
+    if not listed.has(from) { messages.add("it has no track named {from}") }
+    if listed.has(to) { messages.add("it already has a track named {to}") }
+    if not is_good_name(to) {
+      messages.add("a name can't be empty, . or .., or have a slash or over 255 bytes: \"{to}\"")
+    }
+  }
+
   messages.keys()
+}
+
+// A byte that isn't UTF-8 takes four in the text.
+fn is_good_name(name: Str) -> Bool {
+  Name.of(name) is not none and system.raw_name_bytes(name).size <= max_new_name_bytes
 }
 
 fn repeats(names: [Text]) -> List<Text> {
@@ -29,6 +48,7 @@ pub data Damaged { tracks: List<(Name, Damage)> }
 
 // Returns the film's tracks after the change, in order of name. Each one that stays is restored to
 // its file and prepared afresh, `at_once` at a time, so nothing is left of how it was stored.
+// The change mustn't have any refusals.
 pub inline fn apply<E>(
   take change: Change,
   entries: [Entry],
@@ -43,7 +63,10 @@ pub inline fn apply<E>(
   var tracks = List<Prepared>(), damaged = List<(Name, Damage)>()
   for group in staying.chunks(at_once) {
     fetched = group.map(entry => film.fetch_track(entry, fetch))
-    carried = parallel.filled_by(group.size, i => carry_over(group[i], fetched[i], master))
+    carried = parallel.filled_by(group.size, i => {
+      carry_over(group[i], fetched[i], master, change.renamed)
+    })
+
     for each in take carried {
       match take each {
         :whole(track) => tracks.push(track)
@@ -53,14 +76,19 @@ pub inline fn apply<E>(
   }
 
   if not damaged.is_empty() { fail Damaged { tracks: damaged } }
+  tracks.sort_by(track => track.name[..])
   tracks
 }
 
 type Carried = whole(Prepared) | damaged(Name, Damage)
 
-fn carry_over(entry: Entry, fetched: Fetched, master: List<Cue>?) -> Carried {
+fn carry_over(entry: Entry, fetched: Fetched, master: List<Cue>?, renamed: Renaming?) -> Carried {
   match take film.outcome_of(entry, fetched, master) {
-    :restored(file) => :whole(film.prepare(file))
+    :restored(file) => :whole(film.prepare(File { ..file, name: name_after(entry.name, renamed) }))
     :damaged(name, damage) => :damaged(name, damage)
   }
+}
+
+fn name_after(name: Name, renamed: Renaming?) -> Name {
+  if renamed is some(Renaming { from, to }) and from == name { Name(to) } else { name }
 }

@@ -7,7 +7,7 @@ import parallel
 import unix { Process }
 import ./archive { Damage, Entry }
 import ./bounds { max_section_size, max_track_size, max_tracks }
-import ./changes { Change, Damaged }
+import ./changes { Change, Renaming }
 import ./film { File, Prepared }
 import ./listing
 
@@ -154,7 +154,7 @@ spec fn were_packed(entries: [Entry]) -> Bool {
   }
 }
 
-pub type Request = remove(List<Text>)
+pub type Request = rename(Text, Text) | remove(List<Text>)
 
 // Replaces an archive with the one that `pack` would make of its tracks after the change.
 pub fn change(target: Path, request: Request, at_once: Workers) {
@@ -190,6 +190,7 @@ fn change_in_turn(target: Path, request: Request, at_once: Workers) -> Bool {
 
 fn read_change(request: Request) -> Change {
   match request {
+    :rename(from, to) => Change { renamed: Renaming { from, to } }
     :remove(names) => Change { dropped: names }
   }
 }

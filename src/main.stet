@@ -13,6 +13,7 @@ type Command =
   | unpack(archive: cli.File, folder: cli.File)          // restore all of an archive's tracks
   | get(archive: cli.File, track: Text)                  // print one track
   | list(archive: cli.File)                              // show how each track is stored
+  | rename(archive: cli.File, old: Text, new: Text)      // rename one track
   | remove(archive: cli.File, tracks: Tracks)            // drop tracks
   | pack_catalog(films: cli.File, archives: cli.File)    // pack each folder in FILMS
   | unpack_catalog(archives: cli.File, films: cli.File)  // unpack each archive in ARCHIVES
@@ -37,6 +38,7 @@ fn run(command: Command) -> List<Text> {
     :unpack(archive, folder) => return commands.unpack(archive.path(), folder.path(), cores.count())
     :get(archive, track) => commands.get(archive.path(), track)
     :list(archive) => return commands.list(archive.path())
+    :rename(archive, from, to) => commands.change(archive.path(), :rename(from, to), cores.count())
     :remove(archive, tracks) => commands.change(archive.path(), :remove(tracks), cores.count())
     :pack_catalog(films, archives) => return catalog.pack(films.path(), archives.path())
     :unpack_catalog(archives, films) => return catalog.unpack(archives.path(), films.path())

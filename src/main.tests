@@ -492,3 +492,38 @@ test "only an archive with a whole directory is changed" with scenarios {
     expect read_file_bytes(target) == before
   })
 }
+
+test "any track can be renamed, to anywhere in the order" with scenarios {
+  (which, name) = (each(0..4), each("a.srt", "EN.srt", "...", "-z", "é".repeat(127) + "z"))
+  with_tracks(tracks => {
+    var renamed = copy tracks
+    renamed[which].0 = name
+    expect_change("rename film.subs -- {tracks[which].0} {name}", renamed)
+  })
+}
+
+test "a track is only renamed if it's there, and the new name is free and sound" with scenarios {
+  with_tracks(_ => {
+    expect_refused("rename film.subs DE.srt it.srt", ["film.subs: it has no track named DE.srt"])
+    for name in ["de.srt", "notes"] {
+      expect_refused("rename film.subs de.srt {name}", [
+        "film.subs: it already has a track named {name}",
+      ])
+    }
+
+    for name in ["", ".", "..", "a/b", "a/", "n".repeat(256), "é".repeat(128)] {
+      expect_refused("rename film.subs de.srt '{name}'", [
+        "film.subs: a name can't be empty, . or .., or have a slash or over 255 bytes: \"{name}\"",
+      ])
+    }
+
+    expect run_command("rename film.subs de.srt").exit_code == 2
+  })
+}
+
+test "a damaged track isn't renamed" with scenarios {
+  with_tracks(_ => {
+    damage("de.srt", entry => entry.words)
+    expect_refused("rename film.subs de.srt at.srt", ["film.subs: de.srt: its words are damaged"])
+  })
+}
