@@ -3,23 +3,40 @@
 import parallel
 import system
 import ./archive { Damage, Entry, Name }
+import ./bounds { max_tracks }
 import ./cue { Cue }
 import ./film { Fetched, File, Prepared }
 
 // The most that a folder is sure to allow, so that a renamed track can still be unpacked.
 const max_new_name_bytes = 255
 
-pub data Change { dropped: List<Text> = [], renamed: Renaming? = none }
+// A track that's replaced is both dropped and given.
+pub data Change { dropped: List<Text> = [], given: List<Prepared> = [], renamed: Renaming? = none }
 
 pub data Renaming { from: Text, to: Text }
 
-// Returns a message for each name that stands in the way of the change.
+// Returns a message for each thing that stands in the way of the change.
 pub fn Change.refusals(self, entries: [Entry]) -> List<Text> {
   listed = Set.of(entries.map(entry => entry.name[..]))
+  dropped = Set.of(@dropped)
+  given: List<Text> = @given.map(track => track.name)
   var messages = Set<Text>()
-  for name in repeats(@dropped) { messages.add("the same name is given twice: {name}") }
+  for name in repeats(@dropped) + repeats(given) {
+    messages.add("the same name is given twice: {name}")
+  }
+
   for name in @dropped {
     if not listed.has(name) { messages.add("it has no track named {name}") }
+  }
+
+  for name in given {
+    if listed.has(name) and not dropped.has(name) {
+      messages.add("it already has a track named {name}")
+    }
+  }
+
+  if entries.size - @dropped.size + given.size > max_tracks {
+    messages.add("it would have too many tracks, at over 10,000")
   }
 
   if @renamed is some(Renaming { from, to }) {
@@ -60,7 +77,7 @@ pub inline fn apply<E>(
   master = film.read_master(entries, fetch)
   dropped = Set.of(change.dropped)
   staying = entries.filter(entry => not dropped.has(entry.name))
-  var tracks = List<Prepared>(), damaged = List<(Name, Damage)>()
+  var tracks = take change.given, damaged = List<(Name, Damage)>()
   for group in staying.chunks(at_once) {
     fetched = group.map(entry => film.fetch_track(entry, fetch))
     carried = parallel.filled_by(group.size, i => {

@@ -4,8 +4,9 @@ import file_changes { SaveBatch, SaveOptions, Snapshot }
 import file_trees { is_unfinished }
 import io
 import parallel
+import system
 import unix { Process }
-import ./archive { Damage, Entry }
+import ./archive { Damage, Entry, Name }
 import ./bounds { max_section_size, max_track_size, max_tracks }
 import ./changes { Change, Renaming }
 import ./film { File, Prepared }
@@ -154,7 +155,7 @@ spec fn were_packed(entries: [Entry]) -> Bool {
   }
 }
 
-pub type Request = rename(Text, Text) | remove(List<Text>)
+pub type Request = add(List<Path>) | replace(List<Path>) | rename(Text, Text) | remove(List<Text>)
 
 // Replaces an archive with the one that `pack` would make of its tracks after the change.
 pub fn change(target: Path, request: Request, at_once: Workers) {
@@ -170,8 +171,9 @@ fn change_in_turn(target: Path, request: Request, at_once: Workers) -> Bool {
   // A wait with no end would say so after a while, and a change prints nothing.
   held = take_turn(io.open_to_write(target, create: false), target, 1h) else return false
   entries = held.read_directory(target)
-  wanted = read_change(request)
-  problems = wanted.refusals(entries).map(refusal => "{target.display()}: {refusal}")
+  var problems = List<Text>()
+  wanted = read_change(request, target, at_once, edit problems)
+  problems += wanted.refusals(entries).map(refusal => "{target.display()}: {refusal}")
   if not problems.is_empty() { fail unchanged(target, problems) }
 
   var failures = List<Text>()
@@ -188,12 +190,59 @@ fn change_in_turn(target: Path, request: Request, at_once: Workers) -> Bool {
   finish_turn(held, target, film.pack(tracks))
 }
 
-fn read_change(request: Request) -> Change {
+// Here and below, a file that can't be a track is left out, and the reason is added to `problems`.
+fn read_change(
+  request: Request,
+  target: Path,
+  at_once: Workers,
+  edit problems: List<Text>,
+) -> Change {
   match request {
+    :add(paths) => Change { given: read_given(paths, target, at_once, edit problems) }
+    :replace(paths) => {
+      given = read_given(paths, target, at_once, edit problems)
+      Change { dropped: given.map(track => track.name), given }
+    }
     :rename(from, to) => Change { renamed: Renaming { from, to } }
     :remove(names) => Change { dropped: names }
   }
 }
+
+fn read_given(
+  paths: [Path],
+  target: Path,
+  at_once: Workers,
+  edit problems: List<Text>,
+) -> List<Prepared> {
+  var tracks = List<Prepared>()
+  for group in paths.chunks(at_once) {
+    var files = List<File>()
+    for path in group {
+      problems += problems_of(() => {
+        files.push(read_given_file(path, target))
+        []
+      })
+    }
+
+    tracks.append(parallel.map(files, file => film.prepare(file)))
+  }
+
+  tracks
+}
+
+// Outside of its turn, a change could miss that the file is the archive, as another replaced it.
+fn read_given_file(path: Path, target: Path) -> File {
+  not_a_file = Problem { message: "{path.display()}: it isn't a regular file" }
+  if io.stat(path) is some(stat) and stat.kind is not :file { fail not_a_file }
+  if io.is_same_file(path, target) {
+    fail Problem { message: "{path.display()}: it's the archive itself" }
+  }
+
+  File { name: last_name(path) else fail not_a_file, contents: read_contents(path) }
+}
+
+// It's spelled as a folder's listing would spell it, even if it isn't UTF-8.
+fn last_name(path: Path) -> Name? { Name.of(system.decode_file_name((try path.name()).bytes)) }
 
 fn unchanged(target: Path, take causes: List<Text>) -> Problem {
   Problem { causes, message: "{target.display()}: it wasn't changed" }
@@ -432,11 +481,13 @@ fn read_track(folder: Path, name: Str) -> File {
     fail Problem { message: "{path.display()}: a film's folder may only hold files" }
   }
 
-  contents = io.read(path, max_track_size) catch io.Error { reason: :too_large, .. } {
+  File { name, contents: read_contents(path) }
+}
+
+fn read_contents(path: Path) -> List<u8> {
+  io.read(path, max_track_size) catch io.Error { reason: :too_large, .. } {
     fail unreadable(path, :too_large)
   }
-
-  File { name, contents }
 }
 
 fn track_path(folder: Path, name: Str) -> Path { "{folder}/{name}" }

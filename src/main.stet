@@ -5,7 +5,7 @@ import cores
 import io
 import system
 import ./catalog
-import ./commands
+import ./commands { Request }
 
 // Compresses a film's subtitle tracks by sharing their timings.
 type Command =
@@ -13,11 +13,14 @@ type Command =
   | unpack(archive: cli.File, folder: cli.File)          // restore all of an archive's tracks
   | get(archive: cli.File, track: Text)                  // print one track
   | list(archive: cli.File)                              // show how each track is stored
+  | add(archive: cli.File, files: Files)                 // add each file as a track
+  | replace(archive: cli.File, files: Files)             // give tracks new contents
   | rename(archive: cli.File, old: Text, new: Text)      // rename one track
   | remove(archive: cli.File, tracks: Tracks)            // drop tracks
   | pack_catalog(films: cli.File, archives: cli.File)    // pack each folder in FILMS
   | unpack_catalog(archives: cli.File, films: cli.File)  // unpack each archive in ARCHIVES
 
+type Files = List<cli.File> where it.size > 0
 type Tracks = List<Text> where it.size > 0
 
 Command is cli.Cli
@@ -38,13 +41,19 @@ fn run(command: Command) -> List<Text> {
     :unpack(archive, folder) => return commands.unpack(archive.path(), folder.path(), cores.count())
     :get(archive, track) => commands.get(archive.path(), track)
     :list(archive) => return commands.list(archive.path())
-    :rename(archive, from, to) => commands.change(archive.path(), :rename(from, to), cores.count())
-    :remove(archive, tracks) => commands.change(archive.path(), :remove(tracks), cores.count())
+    :add(archive, files) => change(archive, :add(files.map(file => file.path())))
+    :replace(archive, files) => change(archive, :replace(files.map(file => file.path())))
+    :rename(archive, from, to) => change(archive, :rename(from, to))
+    :remove(archive, tracks) => change(archive, :remove(tracks))
     :pack_catalog(films, archives) => return catalog.pack(films.path(), archives.path())
     :unpack_catalog(archives, films) => return catalog.unpack(archives.path(), films.path())
   }
 
   []
+}
+
+fn change(archive: cli.File, request: Request) {
+  commands.change(archive.path(), request, cores.count())
 }
 
 fn main() -> u8 {

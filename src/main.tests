@@ -7,7 +7,7 @@ import server/scenarios {
 }
 import tasks
 import ./archive
-import ./samples { dialogue, retimed, reworked, subrip }
+import ./samples { dialogue, retimed, reworked, subrip, timestamp }
 
 const english = """
   1
@@ -110,13 +110,15 @@ test "a damaged track is reported, and the others are restored" with scenarios {
   })
 }
 
+const too_large: List<u8> = concat([
+  "SUBS\u{2}\u{1a}\u{0}\u{0}\u{0}B|t\u{3}",
+  "\u{6}en.srt\u{2}\u{1000}\u{7f}PPPP",
+  [u8(0); 10],
+])
+
 test "a track that's listed as too large is called that, though it's damaged too" with scenarios {
   with_film(() => {
-    write_file("film.subs", concat([
-      "SUBS\u{2}\u{1a}\u{0}\u{0}\u{0}B|t\u{3}",
-      "\u{6}en.srt\u{2}\u{1000}\u{7f}PPPP",
-      [u8(0); 10],
-    ]))
+    write_file("film.subs", too_large)
     outcome = run_command(each("get film.subs en.srt", "unpack film.subs out", "list film.subs"))
     expect CommandResult { ..outcome, stdout: "" }
       == failure("film.subs: en.srt: it's too large, at over 100,000,000 bytes")
@@ -525,5 +527,134 @@ test "a damaged track isn't renamed" with scenarios {
   with_tracks(_ => {
     damage("de.srt", entry => entry.words)
     expect_refused("rename film.subs de.srt at.srt", ["film.subs: de.srt: its words are damaged"])
+  })
+}
+
+test "tracks are added under the last part of their paths, in any order" with scenarios {
+  with_tracks(tracks => {
+    write_file("film.subs", packed_from([]))
+    for i, (name, contents) in tracks { write_file("late/{i}/{name}", contents) }
+    expect_change("add film.subs late/2/fr.srt", [tracks[2]])
+    expect_change("add film.subs late/3/notes ./late/0/en.srt late/0/../1/de.srt", tracks)
+  })
+}
+
+test "any track can be replaced, even the master by one from another film" with scenarios {
+  which = each(0..4)
+  with_tracks(tracks => {
+    var replaced = copy tracks
+    replaced[which].1 = subrip(dialogue(2, 30), "Hi")
+    write_file("fix/{tracks[which].0}", replaced[which].1)
+    if each(false, true) { damage(tracks[which].0, entry => entry.words) }
+    expect_change("replace film.subs fix/{tracks[which].0}", replaced)
+  })
+}
+
+test "a name to add has to be free, one to replace has to be there, and neither may repeat"
+    with scenarios {
+  with_tracks(_ => {
+    for path in ["a/en.srt", "a/it.srt", "b/en.srt", "b/it.srt"] { write_file(path, english) }
+    expect_refused("add film.subs a/it.srt a/en.srt", [
+      "film.subs: it already has a track named en.srt",
+    ])
+    expect_refused("replace film.subs a/en.srt a/it.srt", [
+      "film.subs: it has no track named it.srt",
+    ])
+    expect_refused("add film.subs a/it.srt b/it.srt", [
+      "film.subs: the same name is given twice: it.srt",
+    ])
+    expect_refused("replace film.subs a/en.srt b/en.srt", [
+      "film.subs: the same name is given twice: en.srt",
+    ])
+    expect run_command(each("add film.subs", "replace film.subs")).exit_code == 2
+  })
+}
+
+test "each file that can't be a track is named, and nothing is changed" with scenarios {
+  with_tracks(_ => {
+    write_file("late/it.srt", english)
+    scenarios.main_host().run_function(() => {
+      file_details.make_symlink("film.subs", "link.srt") catch _ { panic("no link") }
+    })
+
+    (command, good) = each(("add", "late/it.srt"), ("replace", "film/en.srt"))
+    expect_refused("{command} film.subs {good} none.srt late . ./film.subs link.srt", [
+      "none.srt: no such file or folder",
+      "late: it isn't a regular file",
+      ".: it isn't a regular file",
+      "./film.subs: it's the archive itself",
+      "link.srt: it's the archive itself",
+    ])
+  })
+}
+
+test "a track that's listed as too large can be replaced or removed, but can't stay"
+    with scenarios {
+  with_film(() => {
+    write_file("film.subs", too_large)
+    expect_refused(each("add film.subs film/fr.vtt", "rename film.subs en.srt de.srt"), [
+      "film.subs: en.srt: it's too large, at over 100,000,000 bytes",
+    ])
+    expect_change("replace film.subs film/en.srt", [("en.srt", copy english.bytes)])
+    write_file("film.subs", too_large)
+    expect_change("remove film.subs en.srt", [])
+  })
+}
+
+// Sixteen cues that all say one word, `delay` milliseconds late.
+fn greeting(word: Str, count: Int = 16, delay: Int = 0) -> Text {
+  times = [
+    (24_098, 29_389),
+    (29_472, 35_252),
+    (43_218, 48_809),
+    (50_082, 51_022),
+    (51_105, 56_450),
+    (56_533, 61_218),
+    (61_301, 63_367),
+    (67_366, 69_441),
+    (69_524, 70_481),
+    (70_564, 76_239),
+    (76_322, 77_409),
+    (77_492, 83_197),
+    (89_747, 94_077),
+    (100_748, 106_307),
+    (106_390, 110_217),
+    (110_300, 112_246),
+  ]
+  List
+    .filled_by(count, i => {
+      "{i + 1}\n{timestamp(times[i].0 + delay)} --> {timestamp(times[i].1 + delay)}\n{word}\n"
+    })
+    .join("\n")
+}
+
+test "a lost film is mended, added to, renamed and trimmed" with scenarios {
+  with_film(() => {
+    write_file(
+      "film.subs",
+      "SUBS\u{2}\u{17}\u{0}\u{0}\u{0}YTCt\u{6}en.srt\u{0}(0026\u{4}PPPP\u{4}PPPPlostlost",
+    )
+    write_file("fix/en.srt", greeting("Hello"))
+    write_file("late/en.srt", greeting("Hi", 1))
+    write_file("late/de.srt", greeting("Hallo"))
+    write_file("late/fr.srt", greeting("Bonjour", delay: 2000))
+    write_file("late/it.srt", greeting("Ciao", 2))
+
+    expect_refused("add film.subs late/fr.srt", ["film.subs: en.srt: its timings are damaged"])
+    expect run_command("replace film.subs fix/en.srt") == success
+    expect_refused("add film.subs late/de.srt late/en.srt", [
+      "film.subs: it already has a track named en.srt",
+    ])
+    expect run_command("add film.subs late/it.srt late/de.srt late/fr.srt") == success
+    expect run_command("rename film.subs fr.srt fr-FR.srt") == success
+    expect_refused("remove film.subs it.srt fr.srt", ["film.subs: it has no track named fr.srt"])
+    expect run_command("remove film.subs de.srt") == success
+    expect run_command("list film.subs").stdout == """
+      track      stored   file  words  timings  cues  kept  split  merged  new  scenes  ratio  offset
+      en.srt     master    630     51       59    16
+      fr-FR.srt  leaning   662     54        9    16    16      0       0    0       1    1/1    2000
+      it.srt     leaning    75     18        4     2     2      0       0    0       1    1/1       0
+
+      """
   })
 }
