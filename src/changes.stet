@@ -5,7 +5,7 @@ import system
 import ./archive { Damage, Entry, Name }
 import ./bounds { max_tracks }
 import ./cue { Cue }
-import ./film { Fetched, File, Prepared }
+import ./film { Fetched, File, Outcome, Prepared }
 
 // The most that a folder is sure to allow, so that a renamed track can still be unpacked.
 const max_new_name_bytes = 255
@@ -75,13 +75,14 @@ pub inline fn apply<E>(
   require at_once > 0
 
   master = film.read_master(entries, fetch)
+  stand_in = if master is none { new_times_of_master(change.given, entries) } else { none }
   dropped = Set.of(change.dropped)
   staying = entries.filter(entry => not dropped.has(entry.name))
   var tracks = take change.given, damaged = List<(Name, Damage)>()
   for group in staying.chunks(at_once) {
     fetched = group.map(entry => film.fetch_track(entry, fetch))
     carried = parallel.filled_by(group.size, i => {
-      carry_over(group[i], fetched[i], master, change.renamed)
+      carry_over(restore(group[i], fetched[i], master, stand_in), change.renamed)
     })
 
     for each in take carried {
@@ -97,11 +98,25 @@ pub inline fn apply<E>(
   tracks
 }
 
+fn new_times_of_master(given: [Prepared], entries: [Entry]) -> List<Cue>? {
+  master = try entries.first_where(entry => entry.storage is :master)
+  copy (try given.first_where(track => track.name == master.name)).timeline.cues
+}
+
+// A track that's lost with the master's timings is tried against the times that stand in for them.
+// If those aren't the same, it's the master's damage that gets reported, and not its own.
+fn restore(entry: Entry, fetched: Fetched, master: List<Cue>?, stand_in: List<Cue>?) -> Outcome {
+  outcome = film.outcome_of(entry, fetched, master)
+  if outcome is not :damaged(_, :master) { return outcome }
+  retried = film.outcome_of(entry, fetched, stand_in)
+  if retried is :restored(_) { retried } else { outcome }
+}
+
 type Carried = whole(Prepared) | damaged(Name, Damage)
 
-fn carry_over(entry: Entry, fetched: Fetched, master: List<Cue>?, renamed: Renaming?) -> Carried {
-  match take film.outcome_of(entry, fetched, master) {
-    :restored(file) => :whole(film.prepare(File { ..file, name: name_after(entry.name, renamed) }))
+fn carry_over(take outcome: Outcome, renamed: Renaming?) -> Carried {
+  match take outcome {
+    :restored(file) => :whole(film.prepare(File { ..file, name: name_after(file.name, renamed) }))
     :damaged(name, damage) => :damaged(name, damage)
   }
 }

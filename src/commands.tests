@@ -165,3 +165,24 @@ test "a section that's larger than any track's isn't even read" {
     expect get("film.subs", "bad") fails Problem { .. }
   }
 }
+
+test "a byte that can't be read is mended by replacing its track, and is never passed over" {
+  packed = pack_film()
+  entries = archive.directory_in(packed)
+  at = each(entries[0].timings.offset..packed.size)
+  hit = entries.last_where(entry => entry.timings.offset <= at) else panic("no track")
+  io.save("more", "")
+  with Disk = BadSector { at } {
+    problems = problems_of(() => {
+      change("film.subs", :add(["more"]), 2)
+      []
+    })
+
+    expect problems.any(problem => problem.starts_with("film.subs: {hit.name}: its "))
+    expect problems.last_items(2)
+      == ["film.subs: the system reported an error", "film.subs: it wasn't changed"]
+  }
+
+  with Disk = BadSector { at } { change("film.subs", :replace(["film/{hit.name}"]), 2) }
+  expect io.read("film.subs") == packed
+}

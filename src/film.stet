@@ -23,7 +23,7 @@ pub type Outcome = restored(File) | damaged(Name, Damage)
 pub type Prepared {
   pub readonly name: Name,
   original: Fingerprint,
-  timeline: Timeline,
+  pub readonly timeline: Timeline,
   words: List<u8>,
   pub readonly file: ProofOnly<File>,
 }

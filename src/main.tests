@@ -658,3 +658,52 @@ test "a lost film is mended, added to, renamed and trimmed" with scenarios {
       """
   })
 }
+
+test "a file with a damaged master's times brings back the tracks that lean on it" with scenarios {
+  with_tracks(tracks => {
+    damage("en.srt", entry => entry.timings)
+    var mended = copy tracks
+    mended[0].1 = subrip(dialogue(1, 40), each("Hello", "Corrected"))
+    write_file("fix/en.srt", mended[0].1)
+    expect_change("replace film.subs fix/en.srt", mended)
+  })
+}
+
+test "so it does in an archive from the first release" with scenarios {
+  with_film(() => {
+    write_file("film.subs", version_1)
+    entries = archive.directory_in(version_1)
+    master = entries.first_where(entry => entry.storage is :master) else panic("no master")
+    expect entries.any(entry => entry.storage is :leaning)
+    expect run_command("unpack film.subs out") == success
+    expect run_command("pack out whole.subs") == success
+
+    damage(master.name, entry => entry.timings)
+    expect run_command("replace film.subs out/{master.name}") == success
+    expect read_file_bytes("film.subs") == read_file_bytes("whole.subs")
+  })
+}
+
+test "other times bring back none, and nor do the right ones under another name" with scenarios {
+  with_tracks(tracks => {
+    damage("en.srt", entry => entry.timings)
+    template = dialogue(1, 40)
+    times = each(retimed(template, time => time + 1), template[1..], dialogue(2, 40), [])
+    write_file("fix/en.srt", subrip(times, "Hello"))
+    write_file("fix/notes", tracks[0].1)
+    expect_refused("replace film.subs fix/notes fix/en.srt", [
+      lost_with_master("de.srt"),
+      lost_with_master("fr.srt"),
+    ])
+  })
+}
+
+test "a track with damage of its own isn't brought back, but can be replaced too" with scenarios {
+  with_tracks(tracks => {
+    damage("en.srt", entry => entry.timings)
+    damage("de.srt", entry => entry.timings)
+    for (name, contents) in tracks { write_file("fix/{name}", contents) }
+    expect_refused("replace film.subs fix/en.srt", ["film.subs: de.srt: its timings are damaged"])
+    expect_change("replace film.subs fix/en.srt fix/de.srt", tracks)
+  })
+}
