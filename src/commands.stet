@@ -536,7 +536,7 @@ fn check_nothing_lost(held: Source, target: Path, tracks: [Prepared]) {
   if missing.is_empty() { return }
   fail Problem {
     causes: missing.map(entry => "{target.display()}: {entry.name}: it's missing from the folder"),
-    message: "{target.display()}: it wasn't replaced. If the loss is meant, remove the archive first",
+    message: "{target.display()}: it wasn't replaced. If that's meant, use `remove` or `rename` first",
   }
 }
 

@@ -232,7 +232,7 @@ fn refusal(archive: Str, missing: [Text]) -> CommandResult {
   }
 
   stderr.add(
-    "subshare: {archive}: it wasn't replaced. If the loss is meant, remove the archive first\n"
+    "subshare: {archive}: it wasn't replaced. If that's meant, use `remove` or `rename` first\n"
   )
   CommandResult { exit_code: 1, stderr }
 }
