@@ -707,3 +707,85 @@ test "a track with damage of its own isn't brought back, but can be replaced too
     expect_change("replace film.subs fix/en.srt fix/de.srt", tracks)
   })
 }
+
+const each_change: List<Text> = [
+  "add film.subs late/it.srt",
+  "replace film.subs late/en.srt",
+  "rename film.subs fr.vtt ca.vtt",
+  "remove film.subs fr.vtt",
+]
+
+fn with_late_tracks(scene: fn()) {
+  with_archive(() => {
+    write_file("late/it.srt", saying("Ciao"))
+    write_file("late/en.srt", saying("Hi"))
+    scene()
+  })
+}
+
+test "whatever fails, a change is made whole or not at all" with scenarios {
+  with_late_tracks(() => check_all_or_nothing(each(each_change)))
+}
+
+test "a change and another, or a pack, act as if one ran after the other" with scenarios {
+  change = each(each_change)
+  with_late_tracks(() => {
+    has_locks = each(true, false)
+    scenarios.main_host().edit_disk(disk => { disk.has_flock = has_locks })
+    check_concurrent(change, each(each_change + ["pack film film.subs"]))
+  })
+}
+
+test "so do a pack and a change that starts during it" with scenarios {
+  with_late_tracks(() => {
+    write_file("film/de.srt", saying("Hallo"))
+    check_concurrent(each("pack film film.subs", "pack late film.subs"), each(each_change))
+  })
+}
+
+test "a command that reads sees the archive from before a change or after it" with scenarios {
+  reader = each("get film.subs en.srt", "list film.subs", "unpack film.subs out")
+  with_late_tracks(() => {
+    change = "replace film.subs late/en.srt"
+    if each(true, false) {
+      check_concurrent(reader, change)
+    } else {
+      check_concurrent(change, reader)
+    }
+  })
+}
+
+test "the archive isn't added to itself, even while it's being replaced" with scenarios {
+  with_late_tracks(() => {
+    has_locks = each(true, false)
+    scenarios.main_host().edit_disk(disk => { disk.has_flock = has_locks })
+    check_concurrent("add film.subs film.subs", "remove film.subs fr.vtt")
+  })
+}
+
+test "changes to different tracks at once all succeed, and none undoes another" with scenarios {
+  has_locks = each(true, false)
+  with_tracks(tracks => {
+    scenarios.main_host().edit_disk(disk => { disk.has_flock = has_locks })
+    write_file("late/it.srt", english)
+    write_file("late/de.srt", french)
+    lines: List<Text> = [
+      "add film.subs late/it.srt",
+      "replace film.subs late/de.srt",
+      "rename film.subs fr.srt ca.srt",
+      "remove film.subs en.srt",
+      "pack late film.subs",
+    ]
+    outcomes = simulate(only: [], () => tasks.map(lines, line => run_command(line)))
+
+    // Whenever its turn comes, the pack would lose the notes.
+    expect outcomes[..4].all(outcome => outcome == success)
+    expect outcomes[4].stderr.contains("notes: it's missing")
+    expect read_file_bytes("film.subs") == packed_from([
+      ("it.srt", copy english.bytes),
+      ("de.srt", copy french.bytes),
+      ("ca.srt", tracks[2].1),
+      tracks[3],
+    ])
+  })
+}

@@ -25,3 +25,28 @@ for _ in $(seq 30); do
   [ "$(pack_together a a a a)" -eq 4 ]
   [ "$(pack_together a b c d)" -eq 1 ]
 done
+
+# So do changes to different tracks, among packs that are refused, and all of them are kept.
+mkdir before after late
+for i in $(seq 6); do
+  for name in old gone moved; do echo "$name $i" > "before/$name$i"; done
+  for name in old new; do echo "late $name $i" | tee "late/$name$i" > "after/$name$i"; done
+  cp "before/moved$i" "after/renamed$i"
+done
+
+"$PROGRAM" pack after after.subs
+change() { "$PROGRAM" "$@" >> printed 2>&1 || echo "$* failed" >> printed; }
+for _ in $(seq 10); do
+  rm -f raced.subs
+  "$PROGRAM" pack before raced.subs
+  for i in $(seq 6); do
+    change add raced.subs "late/new$i" &
+    change replace raced.subs "late/old$i" &
+    change rename raced.subs "moved$i" "renamed$i" &
+    change remove raced.subs "gone$i" &
+    "$PROGRAM" pack a raced.subs 2>> errors &
+  done
+  wait
+  diff printed /dev/null
+  cmp raced.subs after.subs
+done
