@@ -186,3 +186,85 @@ test "a byte that can't be read is mended by replacing its track, and is never p
   with Disk = BadSector { at } { change("film.subs", :replace(["film/{hit.name}"]), 2) }
   expect io.read("film.subs") == packed
 }
+
+// With so few names and times, steps often meet the same track, and tracks lean on one another.
+type Language = de | en | fr | sv
+type Times = template | late | unrelated | empty
+type Few<T> = List<T> where 1 <= it.size <= 3
+
+type Step =
+  | add(Few<(Language, Times)>)
+  | replace(Few<(Language, Times)>)
+  | rename(Language, Language)
+  | remove(Few<Language>)
+
+fn contents_of(language: Language, times: Times) -> List<u8> {
+  cues = match times {
+    :template => dialogue(1, 16)
+    :late => retimed(dialogue(1, 16), time => time + 500)
+    :unrelated => dialogue(2, 12)
+    :empty => []
+  }
+
+  subrip(cues, language.name)
+}
+
+// The ticket's rules, on a plain map. Returns none if the step is refused.
+fn model_after(film: Map<Language, List<u8>>, step: Step) -> Map<Language, List<u8>>? {
+  var after = copy film, seen = Set<Language>()
+  match step {
+    :add(files) | :replace(files) => for (language, times) in files {
+      if not seen.add(language) or film.has(language) != (step is :replace(_)) { return none }
+      after[language] = contents_of(language, times)
+    }
+    :rename(from, to) => {
+      if film.has(to) { return none }
+      after[to] = try after.swap_remove(from)
+    }
+    :remove(languages) => for language in languages { _ = try after.swap_remove(language) }
+  }
+
+  after
+}
+
+fn save_files(files: [(Language, Times)]) -> List<Path> {
+  files.map(((language, times)) => {
+    io.make_folders("given/{times.name}")
+    path: Path = "given/{times.name}/{language.name}"
+    io.save(path, contents_of(language, times))
+    path
+  })
+}
+
+fn request_for(step: Step) -> Request {
+  match step {
+    :add(files) => :add(save_files(files))
+    :replace(files) => :replace(save_files(files))
+    :rename(from, to) => :rename(from.name, to.name)
+    :remove(languages) => :remove(languages.map(language => "{language.name}"))
+  }
+}
+
+test "after any changes, the archive is what pack makes of a plain model's tracks" (
+  steps: List<Step>,
+) {
+  io.make_folders("model")
+  pack("model", "film.subs", 1)
+  var model = Map<Language, List<u8>>()
+  for step in [Step.add([(:de, :late), (:en, :template)])] + steps {
+    match model_after(model, step) {
+      some(after) => {
+        change("film.subs", request_for(step), 2)
+        model = after
+      }
+      none => expect change("film.subs", request_for(step), 2) fails Problem { .. }
+    }
+
+    io.remove_tree("model")
+    io.remove("model.subs")
+    io.make_folders("model")
+    for language, contents in model { io.save("model/{language.name}", contents) }
+    pack("model", "model.subs", 1)
+    expect io.read("film.subs") == io.read("model.subs")
+  }
+}

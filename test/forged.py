@@ -43,6 +43,9 @@ def check(title, version, storage=INDEPENDENT, timings=None, words=b"\0"):
     run("unpack", "/dev/stdin", "films/piped", problem=problem, piped=packed)
     for film in "films/film", "films/sequel", "films/piped":
         assert os.listdir(film) == ["good"] and pathlib.Path(film, "good").read_bytes() == GOOD
+
+    run("remove", "packed/film.subs", "bad", problem=None)
+    assert run("get", "packed/film.subs", "good", problem=None) == GOOD
     shutil.rmtree("packed")
     shutil.rmtree("films")
 

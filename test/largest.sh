@@ -12,6 +12,11 @@ status=0
 [ "$(cat errors)" = "subshare: films/large/zeros: it's too large, at over 100,000,000 bytes" ]
 [ "$(ls -A packed)" = small.subs ]
 
+status=0
+"$PROGRAM" add packed/small.subs films/large/zeros 2> errors || status=$?
+[ "$status" -eq 1 ]
+grep -q "films/large/zeros: it's too large" errors
+
 # These have the most words and the most cues that a track can have, and words that don't shrink.
 mkdir film
 python3 - <<'END'
@@ -31,3 +36,9 @@ END
 [ "$(grep -c ' 4166666' list)" -eq 2 ]
 "$PROGRAM" unpack film.subs restored
 diff -r film restored
+
+# A change can be given such tracks, and carries them over.
+cp film.subs changed.subs
+"$PROGRAM" remove changed.subs de.vtt marks
+"$PROGRAM" add changed.subs film/de.vtt film/marks
+cmp changed.subs film.subs

@@ -31,7 +31,21 @@ full = read("full.subs")
 assert run("list", "full.subs").count(b"\n") == 10_001
 assert run("get", "full.subs", "9999.srt") == read("films/full/9999.srt")
 
+# Every track can be named at once, and an archive can be filled again to the last place.
+names = os.listdir("films/full")
+paths = [f"films/full/{name}" for name in names]
+run("replace", "full.subs", *paths)
+run("rename", "full.subs", "0.srt", "z")
+run("remove", "full.subs", "z")
+run("add", "full.subs", "films/full/0.srt")
+assert read("full.subs") == full
+run("remove", "full.subs", *names)
+run("add", "full.subs", *paths)
+assert read("full.subs") == full
+
 write("films/full/more.srt", b"")
+done = subprocess.run([os.environ["PROGRAM"], "add", "full.subs", "films/full/more.srt"], capture_output=True)
+assert done.returncode == 1 and b"full.subs: it would have too many tracks" in done.stderr
 write("films/small/en.srt", b"Hello")
 run("pack", "films/full", "full.subs", too_many="films/full")
 assert read("full.subs") == full
@@ -49,6 +63,10 @@ for version in 1, 2:
         ("unpack-catalog", "packed", "out"),
         ("pack", "others/film", "packed/film.subs"),
         ("pack-catalog", "others", "packed"),
+        ("add", "packed/film.subs", "films/small/en.srt"),
+        ("replace", "packed/film.subs", "others/film/00000"),
+        ("rename", "packed/film.subs", "00000", "z"),
+        ("remove", "packed/film.subs", "00000"),
     ]:
         assert run(*arguments, too_many="packed/film.subs") == b""
         assert read("packed/film.subs") == forged

@@ -14,6 +14,32 @@ diff -r film restored
 cat film.subs | "$PROGRAM" unpack /dev/stdin piped
 diff -r film piped
 
+# A name's bytes are kept and counted as they are, even if they aren't UTF-8.
+latin=$(printf 'caf\351.srt')
+longest=$(head -c 255 /dev/zero | tr '\0' '\351')
+echo Hello > "film/$latin"
+"$PROGRAM" add film.subs "film/$latin"
+"$PROGRAM" rename film.subs en.srt "$longest"
+mv film/en.srt "film/$longest"
+"$PROGRAM" pack film expected.subs
+cmp film.subs expected.subs
+
+# None of these waits for a pipe, or reads a device.
+refused() {
+  problem=$1 status=0
+  shift
+  timeout 60 "$PROGRAM" "$@" 2> errors || status=$?
+  [ "$status" -eq 1 ] && grep -q "$problem" errors && cmp film.subs expected.subs
+}
+
+mkfifo pipe
+ln film.subs linked
+refused "over 255 bytes" rename film.subs empty.srt "${longest}n"
+refused "pipe: it isn't a regular file" add film.subs pipe
+refused "zero: it isn't a regular file" add film.subs /dev/zero
+refused "linked: it's the archive itself" add film.subs linked
+refused "pipe: it isn't a subtitle archive" remove pipe empty.srt
+
 # Packs that start together all succeed, unless one would lose a track that another has added.
 pack_together() {
   rm -f raced.subs
