@@ -63,33 +63,32 @@ fn repeats(names: [Text]) -> List<Text> {
 // The tracks that would stay, but can't be restored.
 pub data Damaged { tracks: List<(Name, Damage)> }
 
-// Returns the film's tracks after the change, in order of name. Each one that stays is restored to
-// its file and prepared afresh, `at_once` at a time, so nothing is left of how it was stored.
-// The change mustn't have any refusals.
+// Returns the film's tracks after the change, which mustn't have any refusals. Each one that stays
+// is restored to its file and prepared afresh, so nothing is left of how it was stored. A core only
+// holds one of those files at a time.
 pub inline fn apply<E>(
   take change: Change,
   entries: [Entry],
-  at_once: Int,
   fetch: fn(Size, Size) -> List<u8>? fails E,
 ) -> List<Prepared> {
-  require at_once > 0
-
   master = film.read_master(entries, fetch)
   stand_in = if master is none { new_times_of_master(change.given, entries) } else { none }
   dropped = Set.of(change.dropped)
   staying = entries.filter(entry => not dropped.has(entry.name))
-  var tracks = take change.given, damaged = List<(Name, Damage)>()
-  for group in staying.chunks(at_once) {
-    fetched = group.map(entry => film.fetch_track(entry, fetch))
-    carried = parallel.filled_by(group.size, i => {
-      carry_over(restore(group[i], fetched[i], master, stand_in), change.renamed)
-    })
+  fetched = staying.map(entry => film.fetch_track(entry, fetch))
+  carried = parallel.filled_by(staying.size, i => {
+    carry_over(restore(staying[i], fetched[i], master, stand_in), change.renamed)
+  })
 
-    for each in take carried {
-      match take each {
-        :whole(track) => tracks.push(track)
-        :damaged(name, damage) => damaged.push((name, damage))
-      }
+  gather(take change.given, carried)
+}
+
+fn gather(take given: List<Prepared>, take carried: List<Carried>) -> List<Prepared> {
+  var tracks = given, damaged = List<(Name, Damage)>()
+  for each in take carried {
+    match take each {
+      :whole(track) => tracks.push(track)
+      :damaged(name, damage) => damaged.push((name, damage))
     }
   }
 

@@ -180,7 +180,6 @@ fn change_in_turn(target: Path, request: Request, at_once: Workers) -> Bool {
   tracks = changes.apply(
     wanted,
     entries,
-    at_once,
     (offset, size) => held.salvage_part(offset, size, edit failures),
   ) catch damaged {
     lines = damaged.tracks.map(((name, damage)) => damaged_track(target, name, damage))
