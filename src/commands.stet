@@ -50,7 +50,7 @@ pub fn pack(folder: Path, target: Path, at_once: Workers) {
       })
   }
 
-  claim before io.open_to_write(_, create, _) { not create }
+  claim before io.open_to_write(path, create, _) { path == target and not create }
   claim never uses files except [
     files.read,
     io.save,
@@ -138,12 +138,12 @@ spec fn is_archive_of(folder: Path, saved: [u8]) -> Bool {
   }
 }
 
-// The directory there was found to be damaged, or to list only tracks that were packed.
+// The directory there was found to be damaged or cut short, or to list only tracks that were
+// packed.
 spec fn loses_no_track(path: Path) -> Bool {
-  take_turn(_, path, _) returned _
+  check_nothing_lost(_, path, _) returned _
     and (Source.entries failed Damage.directory
       or Source.entries failed Damage.not_an_archive
-      or Source.entries failed Damage.other_version
       or any Source.entries(_) returned entries { were_packed(entries) })
 }
 
@@ -526,8 +526,8 @@ fn check_nothing_lost(held: Source, target: Path, tracks: [Prepared]) {
   // A damaged directory has no tracks to lose, while one that the disk can't read just now may
   // have.
   entries = held.entries() catch Damage(damage) {
-    if damage is :too_many { fail unreadable(target, damage) }
-    return
+    if damage is :directory | :not_an_archive { return }
+    fail unreadable(target, damage)
   }
 
   names = Set.of(tracks.map(track => track.name))

@@ -3,6 +3,8 @@
 part of archive
 
 spec fn fingerprint_bytes(fingerprint: Fingerprint) -> List<u8> {
+  claim result.size <= 14
+
   leb128.encoding(fingerprint.size) + four_bytes(fingerprint.checksum)
 }
 
@@ -11,7 +13,7 @@ spec fn four_bytes(number: u32) -> List<u8> {
 }
 
 spec fn row_bytes(row: Row) -> List<u8> {
-  claim result.size > 0
+  claim 0 < result.size <= max_row_size
 
   leb128.encoding(row.name.size)
     + row.name.bytes
@@ -70,6 +72,13 @@ spec fn are_entries_of(entries: [Entry], version: Version, start: Int, rows: [Ro
   entries.size == rows.size and every i, entry in entries { entry.is_of(version, start, rows, i) }
 }
 
+proof fn rows_are_short(rows: [Row]) {
+  decreases rows.size
+  claim rows.flat_map(row_bytes).size <= rows.size * max_row_size
+
+  if not rows.is_empty() { rows_are_short(rows[1..]) }
+}
+
 proof fn opens(archive: [u8], directory: [u8], rows: List<Row>) {
   spec start = header_size + directory.size
 
@@ -79,4 +88,6 @@ proof fn opens(archive: [u8], directory: [u8], rows: List<Row>) {
   require archive.load_le32(5) == directory.size, archive.load_le32(9) == crc.crc32(0, directory)
 
   claim directory_in(archive) returns entries and are_entries_of(entries, latest, start, rows)
+
+  rows_are_short(rows)
 }
