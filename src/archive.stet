@@ -206,6 +206,7 @@ pub spec fn Section.has(self, archive: [u8], bytes: [u8]) -> Bool {
 pub fn directory_in(archive: [u8]) -> List<Entry> fails Damage {
   claim never panics
   claim terminates
+  claim if succeeds { result.size <= max_tracks }
 
   read_directory((offset, size) => part_of(archive, offset, size))
 }
@@ -269,6 +270,10 @@ pub fn part_of(archive: [u8], offset: Size, size: Size) -> List<u8>? {
 
 fn parse_directory(version: Version, directory: [u8]) -> List<Entry> {
   claim never panics
+
+  // It never takes the start of a longer directory for the whole.
+  claim if succeeds { directory.size < most_read }
+  claim if succeeds { result.size <= max_tracks }
   claim every rows: List<Row> {
     if is_directory_of(directory, rows) {
       succeeds and are_entries_of(result, version, header_size + directory.size, rows)
@@ -278,6 +283,8 @@ fn parse_directory(version: Version, directory: [u8]) -> List<Entry> {
   var fields = cursor.new(directory), entries = List<Entry>()
   var offset = header_size + directory.size
   while not fields.is_at_end() {
+    invariant entries.size <= max_tracks
+    invariant directory.size - fields.remaining() <= entries.size * max_row_size
     invariant every rows: List<Row> {
       if is_directory_of(directory, rows) {
         entries.size <= rows.size
@@ -320,7 +327,10 @@ fn parse_directory(version: Version, directory: [u8]) -> List<Entry> {
 }
 
 fn read_row(edit fields: cursor.Cursor) -> Row {
-  claim if succeeds { fields.remaining() < old fields.remaining() }
+  claim if succeeds {
+    0 < old fields.remaining() - fields.remaining() <= max_row_size
+  }
+
   claim every row: Row {
     if (old fields.rest).starts_with(row_bytes(row)) {
       succeeds and result == row and old fields.rest == row_bytes(row) + fields.rest
@@ -341,7 +351,7 @@ fn read_row(edit fields: cursor.Cursor) -> Row {
 }
 
 fn read_fingerprint(edit fields: cursor.Cursor) -> Fingerprint {
-  claim fields.remaining() <= old fields.remaining()
+  claim 0 <= old fields.remaining() - fields.remaining() <= 14
   claim every fingerprint: Fingerprint {
     if (old fields.rest).starts_with(fingerprint_bytes(fingerprint)) {
       succeeds

@@ -1,8 +1,10 @@
 // Works out the tracks that an archive has after a change, or why the change is refused.
 
+part proofs/changes
+
 import parallel
 import system
-import ./archive { Damage, Entry, Name }
+import ./archive { Damage, Entry, Fingerprint, Name, directory_in }
 import ./bounds { max_tracks }
 import ./cue { Cue }
 import ./film { Fetched, File, Outcome, Prepared }
@@ -71,22 +73,82 @@ pub inline fn apply<E>(
   entries: [Entry],
   fetch: fn(Size, Size) -> List<u8>? fails E,
 ) -> List<Prepared> {
-  master = film.read_master(entries, fetch)
-  stand_in = if master is none { new_times_of_master(change.given, entries) } else { none }
   dropped = Set.of(change.dropped)
-  staying = entries.filter(entry => not dropped.has(entry.name))
-  fetched = staying.map(entry => film.fetch_track(entry, fetch))
-  carried = parallel.filled_by(staying.size, i => {
-    carry_over(restore(staying[i], fetched[i], master, stand_in), change.renamed)
+  master = film.read_master(entries, fetch)
+  fetched = entries.map(entry => if dropped.has(entry.name) {
+    none
+  } else {
+    film.fetch_track(entry, fetch)
   })
+
+  apply_fetched(change, entries, fetched, master)
+}
+
+// Nothing has been fetched of the tracks that are dropped.
+fn apply_fetched(
+  take change: Change,
+  entries: [Entry],
+  fetched: [Fetched?],
+  master: List<Cue>?,
+) -> List<Prepared> {
+  proved require fetched.size == entries.size and every i, entry in entries {
+    (fetched[i] is none) == change.dropped.has(entry.name)
+      and if fetched[i] is some(:whole(track)) { track.original == entry.original }
+  }
+
+  // Every track that was given is there, and so is every one that stays, with the size and checksum
+  // that were recorded for it. There are no others, so damage can't come out as a whole track.
+  claim if succeeds { are_tracks_after(result, old change, entries) }
+
+  // One that `unpack` would restore keeps its very bytes, and if all of them would, it succeeds.
+  claim every i, entry in entries {
+    if succeeds
+        and fetched[i] is some(stored)
+        and film.outcome_of(entry, stored, master) returns usual
+        and usual is :restored(file) {
+      any track in result { is_same_track(track.file, file, old change) }
+    }
+  }
+
+  claim if every i, entry in entries {
+    if fetched[i] is some(stored) { film.outcome_of(entry, stored, master) is :restored(_) }
+  } {
+    succeeds
+  }
+
+  stand_in = if master is none { new_times_of_master(change.given, entries) } else { none }
+  carried = parallel.filled_by(entries.size, i => {
+    stored = fetched[i] else return Carried.dropped
+    carry_over(restore(entries[i], stored, master, stand_in), change.renamed)
+  })
+
+  prove every i, entry in entries {
+    (carried[i] is :dropped) == change.dropped.has(entry.name)
+      and if carried[i] is :whole(track) { stands_for(track.file, entry, change) }
+  }
+
+  prove every i, entry in entries {
+    if fetched[i] is some(stored)
+        and film.outcome_of(entry, stored, master) returns usual
+        and usual is :restored(file) {
+      carried[i] is :whole(track) and is_same_track(track.file, file, change)
+    }
+  }
 
   gather(take change.given, carried)
 }
 
 fn gather(take given: List<Prepared>, take carried: List<Carried>) -> List<Prepared> {
+  claim succeeds == every each in old carried { each is not :damaged(_, _) }
+  claim if succeeds { is_gathered(result, old given, old carried) }
+
   var tracks = given, damaged = List<(Name, Damage)>()
-  for each in take carried {
+  for i, each in take carried {
+    invariant damaged.is_empty() == every done in (old carried)[..i] { done is not :damaged(_, _) }
+    invariant if damaged.is_empty() { is_gathered(tracks, old given, (old carried)[..i]) }
+
     match take each {
+      :dropped => {}
       :whole(track) => tracks.push(track)
       :damaged(name, damage) => damaged.push((name, damage))
     }
@@ -105,13 +167,23 @@ fn new_times_of_master(given: [Prepared], entries: [Entry]) -> List<Cue>? {
 // A track that's lost with the master's timings is tried against the times that stand in for them.
 // If those aren't the same, it's the master's damage that gets reported, and not its own.
 fn restore(entry: Entry, fetched: Fetched, master: List<Cue>?, stand_in: List<Cue>?) -> Outcome {
+  claim if result is :restored(file) {
+    file.name == entry.name
+      and fetched is :whole(track)
+      and Fingerprint.of(file.contents) == track.original
+  }
+
+  claim if film.outcome_of(entry, fetched, master) returns usual and usual is :restored(_) {
+    result == usual
+  }
+
   outcome = film.outcome_of(entry, fetched, master)
   if outcome is not :damaged(_, :master) { return outcome }
   retried = film.outcome_of(entry, fetched, stand_in)
   if retried is :restored(_) { retried } else { outcome }
 }
 
-type Carried = whole(Prepared) | damaged(Name, Damage)
+type Carried = dropped | whole(Prepared) | damaged(Name, Damage)
 
 fn carry_over(take outcome: Outcome, renamed: Renaming?) -> Carried {
   match take outcome {

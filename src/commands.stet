@@ -110,6 +110,16 @@ fn take_turn(take file: io.File, target: Path, wait: Duration = forever) -> Sour
 
 // Returns false, and saves nothing, if there was no lock and another command got there first.
 fn finish_turn(take held: Source, target: Path, packed: [u8]) -> Bool {
+  claim before io.save(path, saved, _) { path == target and saved == packed }
+  claim before Snapshot.replace_if_unchanged(_, path, saved, _) {
+    path == target and saved == packed
+  }
+
+  claim never uses files except [files.read, io.save, Snapshot.replace_if_unchanged]
+  claim if succeeds {
+    result == (io.save returned _ or Snapshot.replace_if_unchanged returned _)
+  }
+
   match take held {
     :loaded(bytes) => replace_by_contents(bytes, target, packed)
     :file(file, _) => {
@@ -159,11 +169,29 @@ pub type Request = add(List<Path>) | replace(List<Path>) | rename(Text, Text) | 
 
 // Replaces an archive with the one that `pack` would make of its tracks after the change.
 pub fn change(target: Path, request: Request, at_once: Workers) {
+  claim if succeeds { change_in_turn returned true }
+
   while not change_in_turn(target, request, at_once) {}
 }
 
 // Returns false if another command got there first.
 fn change_in_turn(target: Path, request: Request, at_once: Workers) -> Bool {
+  // It writes nothing but the archive, and at most once. It only returns true if it has.
+  claim before io.open_to_write(path, create, _) { path == target and not create }
+  claim never uses files except [files.read, io.open_to_write, io.File.lock, finish_turn]
+  claim finish_turn.calls.size <= 1
+  claim if succeeds and result { finish_turn returned true }
+
+  // It reads the directory in its turn, and saves the tracks that the change makes of that one's.
+  claim before Source.read_directory(_, _) { take_turn returned some(_) }
+  claim before finish_turn(_, path, saved) { path == target and is_changed_archive(request, saved) }
+
+  // One file or name that's refused stops all of it.
+  claim before finish_turn(_, _, _) {
+    read_given_file never failed
+      and any Change.refusals(_, _) returned messages { messages.is_empty() }
+  }
+
   if io.stat(target) is some(stat) and stat.kind is not :file {
     fail unreadable(target, :not_an_archive)
   }
@@ -187,6 +215,18 @@ fn change_in_turn(target: Path, request: Request, at_once: Workers) -> Bool {
   }
 
   finish_turn(held, target, film.pack(tracks))
+}
+
+spec fn is_changed_archive(request: Request, saved: [u8]) -> Bool {
+  any Source.read_directory(_, _) returned entries {
+    any read_change(asked, _, _, _) returned wanted {
+      any film.pack(tracks) returned packed {
+        identical(asked, request)
+          and packed == saved
+          and changes.are_tracks_after(tracks, wanted, entries)
+      }
+    }
+  }
 }
 
 // Here and below, a file that can't be a track is left out, and the reason is added to `problems`.
@@ -215,8 +255,12 @@ fn read_given(
 ) -> List<Prepared> {
   var tracks = List<Prepared>()
   for group in paths.chunks(at_once) {
+    invariant read_given_file never failed or not problems.is_empty()
+
     var files = List<File>()
     for path in group {
+      invariant read_given_file never failed or not problems.is_empty()
+
       problems += problems_of(() => {
         files.push(read_given_file(path, target))
         []

@@ -29,8 +29,8 @@ pub type Prepared {
 }
   // It has its file's name and fingerprint, and decodes to its contents.
   claim @name == @file.name and @original == Fingerprint.of(@file.contents)
-  claim gives_back(@timeline, @words, @file.contents)
   claim @timeline.cues.size <= max_cues
+  claim gives_back(@timeline, @words, @file.contents)
 
 pub fn prepare(file: File) -> Prepared {
   // Any bytes can be prepared.
@@ -211,7 +211,7 @@ pub proof fn needs_no_other_track(packed: [u8], changed: [u8], entries: [Entry],
   claim outcome_in(changed, entries, entry) == outcome_in(packed, entries, entry)
 }
 
-fn outcome_in(packed: [u8], entries: [Entry], entry: Entry) -> Outcome {
+pub fn outcome_in(packed: [u8], entries: [Entry], entry: Entry) -> Outcome {
   master = master_in(packed, entries)
   outcome_of(
     entry,
@@ -223,6 +223,8 @@ fn outcome_in(packed: [u8], entries: [Entry], entry: Entry) -> Outcome {
 pub type Fetched = whole(Track) | damaged(Damage)
 
 pub fn fetch_track<E>(entry: Entry, fetch: fn(Size, Size) -> List<u8>? fails E) -> Fetched fails E {
+  claim if succeeds and result is :whole(track) { track.original == entry.original }
+
   if entry.is_too_large() { return :damaged(:too_large) }
   :whole(entry.read_track(fetch) catch Damage(damage) { return :damaged(damage) })
 }
