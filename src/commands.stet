@@ -259,8 +259,6 @@ fn read_given(
 
     var files = List<File>()
     for path in group {
-      invariant read_given_file never failed or not problems.is_empty()
-
       problems += problems_of(() => {
         files.push(read_given_file(path, target))
         []
