@@ -26,14 +26,14 @@
 - Every file in a film's folder is packed, whatever its name. A subfolder is refused and not skipped. Only names and contents are kept, and not modes or dates.
 - `pack` replaces an existing archive, of either version of the format, or an empty file, and nothing else. Its output can't be inside its input, and nor can that of a catalog command.
 - An archive is only replaced if the folder has a file with the exact name of each track that it lists, even a damaged one. Otherwise it stays as it was, and each missing track gets a line. An archive whose directory is damaged is replaced, and one whose directory the disk can't read is refused.
-- `pack` and the changes lock the file that they replace, as flock(1) does, and wait for whoever holds that lock. On a disk with no locks they compare the whole file instead, so all of it has to be readable.
+- `pack` and the changes lock the file that they replace, as flock(1) does, and wait for whoever holds that lock. On a disk with no locks they compare the whole file instead, so all of it has to be readable, and is held in memory. They also do that if they save just as a pack is finding out that the name is taken.
 - A change is refused if its archive is missing, isn't one or has a damaged directory; a name to add, or the new name, is taken, even by the old one; a name to replace, rename or remove isn't there exactly; a name is given twice; the new name is empty, `.` or `..`, or has a slash or over 255 bytes; or a file is unreadable, too large, not a regular file or the archive itself, by any link. Each problem with a name or a file gets a line, and damage is only looked for if there are none.
 - A file that's given by a symbolic link gets the link's name. A track's name that begins with a dash has to come after `--`.
 - A track that's damaged or too large can be replaced or removed. If any would stay, even renamed, the change is refused, and each gets a line under the name that it has now.
 - When `replace` is given a master whose timings are damaged, the tracks that lean on it are decoded against the new file's times. Each that comes out with its recorded size and checksum counts as whole.
 - `unpack` leaves a file that already has the right contents, so it can be run again. It reports one that differs, and goes on.
 - `unpack` saves a film's tracks together, and they appear once all are on disk. For more than 32 tracks it syncs the whole file system, so it also waits for what other programs have written there. A kill can leave hidden temporary files, which the next `unpack` removes. If they're packed first, they come back like any other file.
-- `unpack` can read an archive from a pipe. `get` and `list` need a file.
+- `unpack` can read an archive from a pipe, and then holds all of its bytes. The other commands need a file.
 - A catalog works on fewer films at once if the limit on open files is low.
 - Damage to one track, or a problem with one film of a catalog, is reported with exit code 1 and doesn't stop the rest. Damage to the master's timings also loses the tracks that lean on them, and damage to the directory loses the archive. A part that the disk can't read counts as damaged, and the disk's error is reported too.
 - `pack` refuses a film that has a file of over 100,000,000 bytes, and names the first such file as too large.
