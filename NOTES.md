@@ -1,7 +1,7 @@
 # Notes
 
 ## Open questions about the spec
-- **Is there a greatest number of cues in a film?** None is given. A change has to make what `pack` would, so like `pack` it holds the cues and coded words of all the tracks. Rule 8 holds for decoding each one, but a small archive of thousands of whole tracks, each with millions of cues, could use up memory when it's changed. It would stay as it was.
+- **May a backup replace a subtitle file?** The ticket says that a file at `--backup`'s PATH is replaced, and rule 6 that no subtitle file is. Rule 6 is kept, so the change is refused if the file there is subtitles, and any other file is replaced. "Other rules" says how they're told apart. Subtitles in a rare format, under a name that doesn't show it, would be missed.
 
 ## Rules that must always hold
 1. **I get back what I put in.** Every cue returns with its exact text, order and millisecond times, even when cues overlap. The whole file is the same, byte for byte, for every file of up to 100,000,000 bytes.
@@ -15,6 +15,8 @@
 9. **A change does all that I asked or nothing.** After `add`, `replace`, `rename` or `remove`, the archive is as it was, or is byte for byte what `pack` makes of the resulting tracks. Every track that I didn't name still comes back byte for byte, whatever became of the master.
 10. **No change undoes another.** Changes and packs that run at once act as if one ran after the other, and none fails just because another is running. So when changes to different tracks run at once, each one that exits with 0 is in the archive afterwards.
 11. **A change never turns a damaged track into one that passes as whole with the wrong contents.**
+12. **A backup is what my change replaced.** When a change with `--backup` exits with 0, the backup that it saved is exactly the archive that it replaced, even if other changes were running.
+13. **No backup, no change.** With `--backup`, the archive never changes unless its backup has been saved, and is safely on disk. A kill never leaves part of a backup at its path, and a change that's refused leaves that path as it was.
 
 ## Other rules
 - A cue's times are `START --> END` at the beginning of a line, up to 99:59:59.999. Times that are spelled any other way, and files whose lines end with CR alone, stay among the words.
@@ -31,6 +33,11 @@
 - A file that's given by a symbolic link gets the link's name. A track's name that begins with a dash has to come after `--`.
 - A track that's damaged or too large can be replaced or removed. If any would stay, even renamed, the change is refused, and each gets a line under the name that it has now.
 - When `replace` is given a master whose timings are damaged, the tracks that lean on it are decoded against the new file's times. Each that comes out with its recorded size and checksum counts as whole.
+- A backup can't be saved over the archive, by any link, or over a subtitle file, anything but a regular file, or a file that can't be read and written. Nor can it if the disk can't read all of the archive. Those are only looked for if nothing else refuses the change.
+- For a backup, a subtitle file is one that doesn't begin as an archive does, and has the name of one of the film's tracks, before or after the change; or a subtitle format's extension; or SubRip, WebVTT, ASS or TTML in it, even in UTF-16.
+- A backup is saved through a symbolic link. A new one gets the archive's permissions, less the umask, and its owner may write it. One that replaces a file keeps that file's.
+- The changed archive is written beside the old one before the backup is saved, so a full disk doesn't cost the last backup. A kill or a disk error after that can leave the new backup, and the archive as it was.
+- A change takes turns at its backup's path too. While another command is using that, or has locked the file there, it lets go of the archive and tries again.
 - `unpack` leaves a file that already has the right contents, so it can be run again. It reports one that differs, and goes on.
 - `unpack` saves a film's tracks together, and they appear once all are on disk. For more than 32 tracks it syncs the whole file system, so it also waits for what other programs have written there. A kill can leave hidden temporary files, which the next `unpack` removes. If they're packed first, they come back like any other file.
 - `unpack` can read an archive from a pipe, and then holds all of its bytes. The other commands need a file.

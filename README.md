@@ -44,7 +44,8 @@ A damaged track can be replaced or removed, and a change is refused if any would
 
 - **A film may have at most 10,000 tracks.** `pack` and `add` refuse to exceed that, and every command refuses an archive that lists more.
 - **A track may have at most 100,000,000 bytes.** `pack`, `add` and `replace` refuse a larger file. In an archive of either version, a track that's listed as larger is reported as too large, and one that would decode to more as damaged. The other tracks and films go on.
-- **Decoding a track takes under 1 GB** beyond the archive's size, even if it was forged. The most that has been measured is about 400 MB. `unpack` decodes a track on each core at once, and `unpack-catalog` up to two. A change does too, and like `pack` it holds the cues and coded words of the whole film.
+- **Decoding a track takes under 1 GB** beyond the archive's size, even if it was forged. The most that has been measured is about 400 MB. `unpack` decodes a track on each core at once, and `unpack-catalog` up to two. A change decodes one on each core too.
+- **A change may need as much memory as packing the film does.** Both hold the cues and coded words of every track, and a film has no greatest number of cues. The 1 GB is only for decoding one track.
 - **Times are only recognized in SubRip and WebVTT,** in UTF-8 or another encoding that extends ASCII, with one space on each side of the arrow. Other files (TTML, ASS, UTF-16) and other spellings come back exactly, but are stored as words and share no timings.
 - **Words never lean on another track,** even one in the same language.
 - **Words are coded for speed,** which costs real prose about a tenth more room than the format's first version did, and some scripts more.
