@@ -35,6 +35,7 @@
 - When `replace` is given a master whose timings are damaged, the tracks that lean on it are decoded against the new file's times. Each that comes out with its recorded size and checksum counts as whole.
 - A backup can't be saved over the archive, by any link, or over a subtitle file, anything but a regular file, or a file that can't be read and written. Nor can it if the disk can't read all of the archive. Those are only looked for if nothing else refuses the change.
 - For a backup, a subtitle file is one that doesn't begin as an archive does, and has the name of one of the film's tracks, before or after the change; or a subtitle format's extension; or SubRip, WebVTT, ASS or TTML in it, even in UTF-16.
+- If `--backup` is given twice, the last one counts.
 - A backup is saved through a symbolic link. A new one gets the archive's permissions, less the umask, and its owner may write it. One that replaces a file keeps that file's.
 - The changed archive is written beside the old one before the backup is saved, so a full disk doesn't cost the last backup. A kill or a disk error after that can leave the new backup, and the archive as it was.
 - A change takes turns at its backup's path too. While another command is using that, or has locked the file there, it lets go of the archive and tries again.

@@ -7,6 +7,7 @@ import parallel
 import system
 import unix { Process }
 import ./archive { Damage, Entry, Name }
+import ./backups
 import ./bounds { max_section_size, max_track_size, max_tracks }
 import ./changes { Change, Renaming }
 import ./film { File, Prepared }
@@ -168,19 +169,28 @@ spec fn were_packed(entries: [Entry]) -> Bool {
 pub type Request = add(List<Path>) | replace(List<Path>) | rename(Text, Text) | remove(List<Text>)
 
 // Replaces an archive with the one that `pack` would make of its tracks after the change.
-pub fn change(target: Path, request: Request, at_once: Workers) {
+pub fn change(target: Path, request: Request, at_once: Workers, backup: Path? = none) {
   claim if succeeds { change_in_turn returned true }
 
-  while not change_in_turn(target, request, at_once) {}
+  while not change_in_turn(target, request, at_once, backup) {}
 }
 
 // Returns false if another command got there first.
-fn change_in_turn(target: Path, request: Request, at_once: Workers) -> Bool {
-  // It writes nothing but the archive, and at most once. It only returns true if it has.
+fn change_in_turn(target: Path, request: Request, at_once: Workers, backup: Path?) -> Bool {
+  // It writes nothing but the archive and any backup, and at most once. It only returns true if it
+  // has.
   claim before io.open_to_write(path, create, _) { path == target and not create }
-  claim never uses files except [files.read, io.open_to_write, io.File.lock, finish_turn]
-  claim finish_turn.calls.size <= 1
-  claim if succeeds and result { finish_turn returned true }
+  claim never uses files except [
+    files.read,
+    io.open_to_write,
+    io.File.lock,
+    finish_turn,
+    backups.replace_archive,
+  ]
+  claim finish_turn.calls.size + backups.replace_archive.calls.size <= 1
+  claim if succeeds and result {
+    finish_turn returned true or backups.replace_archive returned _
+  }
 
   // It reads the directory in its turn, and saves the tracks that the change makes of that one's.
   claim before Source.read_directory(_, _) { take_turn returned some(_) }
@@ -214,7 +224,14 @@ fn change_in_turn(target: Path, request: Request, at_once: Workers) -> Bool {
     fail unchanged(target, lines + failures)
   }
 
-  finish_turn(held, target, film.pack(tracks))
+  packed = film.pack(tracks)
+  path = backup else return finish_turn(held, target, packed)
+  names: List<Text> = entries.map(entry => entry.name) + tracks.map(track => track.name)
+  backups.replace_archive(target, packed, path, names) catch backups.NotSaved { cause } {
+    fail unchanged(target, [cause, "{path.display()}: the backup couldn't be saved"])
+  }
+
+  true
 }
 
 spec fn is_changed_archive(request: Request, saved: [u8]) -> Bool {

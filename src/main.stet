@@ -9,21 +9,26 @@ import ./commands { Request }
 
 // Compresses a film's subtitle tracks by sharing their timings.
 type Command =
-  | pack(folder: cli.File, archive: cli.File)            // pack the tracks in a film's folder
-  | unpack(archive: cli.File, folder: cli.File)          // restore all of an archive's tracks
-  | get(archive: cli.File, track: Text)                  // print one track
-  | list(archive: cli.File)                              // show how each track is stored
-  | add(archive: cli.File, files: Files)                 // add each file as a track
-  | replace(archive: cli.File, files: Files)             // give tracks new contents
-  | rename(archive: cli.File, old: Text, new: Text)      // rename one track
-  | remove(archive: cli.File, tracks: Tracks)            // drop tracks
-  | pack_catalog(films: cli.File, archives: cli.File)    // pack each folder in FILMS
-  | unpack_catalog(archives: cli.File, films: cli.File)  // unpack each archive in ARCHIVES
+  | pack(folder: cli.File, archive: cli.File)                  // pack the tracks in a film's folder
+  | unpack(archive: cli.File, folder: cli.File)                // restore all of an archive's tracks
+  | get(archive: cli.File, track: Text)                        // print one track
+  | list(archive: cli.File)                                    // show how each track is stored
+  | add(archive: cli.File, files: Files, Changing)             // add each file as a track
+  | replace(archive: cli.File, files: Files, Changing)         // give tracks new contents
+  | rename(archive: cli.File, old: Text, new: Text, Changing)  // rename one track
+  | remove(archive: cli.File, tracks: Tracks, Changing)        // drop tracks
+  | pack_catalog(films: cli.File, archives: cli.File)          // pack each folder in FILMS
+  | unpack_catalog(archives: cli.File, films: cli.File)        // unpack each archive in ARCHIVES
 
 type Files = List<cli.File> where it.size > 0
 type Tracks = List<Text> where it.size > 0
 
+data Changing {
+  backup: cli.File?,  // first save the archive there, as it was before this change
+}
+
 Command is cli.Cli
+Changing is cli.Cli { backup as "--backup PATH" }
 
 // Whatever the command, files are only changed by these three, whose own claims say how.
 claim never uses files except [
@@ -41,10 +46,10 @@ fn run(command: Command) -> List<Text> {
     :unpack(archive, folder) => return commands.unpack(archive.path(), folder.path(), cores.count())
     :get(archive, track) => commands.get(archive.path(), track)
     :list(archive) => return commands.list(archive.path())
-    :add(archive, files) => change(archive, :add(files.map(file => file.path())))
-    :replace(archive, files) => change(archive, :replace(files.map(file => file.path())))
-    :rename(archive, from, to) => change(archive, :rename(from, to))
-    :remove(archive, tracks) => change(archive, :remove(tracks))
+    :add(archive, files, options) => change(archive, :add(paths_of(files)), options)
+    :replace(archive, files, options) => change(archive, :replace(paths_of(files)), options)
+    :rename(archive, from, to, options) => change(archive, :rename(from, to), options)
+    :remove(archive, tracks, options) => change(archive, :remove(tracks), options)
     :pack_catalog(films, archives) => return catalog.pack(films.path(), archives.path())
     :unpack_catalog(archives, films) => return catalog.unpack(archives.path(), films.path())
   }
@@ -52,8 +57,10 @@ fn run(command: Command) -> List<Text> {
   []
 }
 
-fn change(archive: cli.File, request: Request) {
-  commands.change(archive.path(), request, cores.count())
+fn paths_of(files: Files) -> List<Path> { files.map(file => file.path()) }
+
+fn change(archive: cli.File, request: Request, options: Changing) {
+  commands.change(archive.path(), request, cores.count(), options.backup?.path())
 }
 
 fn main() -> u8 {
