@@ -28,7 +28,7 @@
 - Every file in a film's folder is packed, whatever its name. A subfolder is refused and not skipped. Only names and contents are kept, and not modes or dates.
 - `pack` replaces an existing archive, of either version of the format, or an empty file, and nothing else. Its output can't be inside its input, and nor can that of a catalog command.
 - An archive is only replaced if the folder has a file with the exact name of each track that it lists, even a damaged one. Otherwise it stays as it was, and each missing track gets a line. An archive whose directory is damaged is replaced, and one whose directory the disk can't read is refused.
-- `pack` and the changes lock the file that they replace, as flock(1) does, and wait for whoever holds that lock. On a disk with no locks they compare the whole file instead, so all of it has to be readable, and is held in memory. They also do that if they save just as a pack is finding out that the name is taken.
+- `pack` and the changes lock the file that they replace, as flock(1) does, and wait for whoever holds that lock. On a disk with no locks they compare the whole file instead, so all of it has to be readable, and is held in memory. They also do that if they save just as a pack or a backup is finding out that the file is taken.
 - A change is refused if its archive is missing, isn't one or has a damaged directory; a name to add, or the new name, is taken, even by the old one; a name to replace, rename or remove isn't there exactly; a name is given twice; the new name is empty, `.` or `..`, or has a slash or over 255 bytes; or a file is unreadable, too large, not a regular file or the archive itself, by any link. Each problem with a name or a file gets a line, and damage is only looked for if there are none.
 - A file that's given by a symbolic link gets the link's name. A track's name that begins with a dash has to come after `--`.
 - A track that's damaged or too large can be replaced or removed. If any would stay, even renamed, the change is refused, and each gets a line under the name that it has now.

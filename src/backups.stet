@@ -1,7 +1,9 @@
 // Replaces an archive, once a copy of it is safely on disk.
 
-import file_changes
+import file_changes { Writer }
+import file_details
 import io
+import system { OpenFile, Overwrite }
 import ./archive
 import ./bounds { max_track_size }
 import ./formats
@@ -9,25 +11,88 @@ import ./formats
 // The backup wasn't saved, and so the archive wasn't replaced.
 pub data NotSaved { cause: Text }
 
-// `names` are those of the film's tracks. The caller has to have its turn at the archive.
-pub fn replace_archive(target: Path, packed: [u8], backup: Path, names: [Text]) {
-  file_changes.save_by_writer(target, (edit writer) => {
-    // This comes first, so that a change which the disk has no room for doesn't cost the last
-    // backup.
-    writer.add(packed)
-    writer.sync()
-    save_copy(target, backup, names) catch io.Error(e) { fail NotSaved { cause: e.unquoted() } }
-  })
+// Another command is using the archive or the backup's path, or got there first. Nothing was saved.
+pub data TurnTaken {}
+
+// The caller has either locked the archive, or else gives what it must still hold as `expected`.
+// `names` are those of the film's tracks.
+pub fn replace_archive(target: Path, expected: [u8]?, packed: [u8], backup: Path, names: [Text]) {
+  // A new backup is as private as the archive.
+  new_mode = (file_details.metadata_of(io.open(target)).mode & 0o777) | 0o600
+
+  // Check warns that the other file ports go around this provider, but only drafts matter to it.
+  with Disk = SavesInTurn { new_mode } {
+    save_in_turn(target, (edit writer) => {
+      if expected is some(bytes) and io.read(target) != bytes { fail TurnTaken {} }
+
+      // This comes first, so that a change with no room on the disk doesn't cost the last backup.
+      writer.add(packed)
+      writer.sync()
+      save_copy(target, backup, names) catch io.Error(e) { fail NotSaved { cause: e.unquoted() } }
+    })
+  }
 }
 
 fn save_copy(target: Path, backup: Path, names: [Text]) {
   if io.is_same_file(backup, target) { fail refusal(backup, "it's the archive itself") }
-  if io.stat(backup) is some(stat) {
-    if stat.kind is not :file { fail refusal(backup, "it isn't a regular file") }
-    if is_subtitle_file(backup, names) { fail refusal(backup, "it's a subtitle file") }
+  if io.stat(backup) is some(stat) and stat.kind is not :file {
+    fail refusal(backup, "it isn't a regular file")
   }
 
-  io.copy_file(target, backup)
+  // The file there may be an archive that's being changed. Its lock has to outlast the save.
+  var locked: io.File? = none
+  save_in_turn(backup, (edit writer) => {
+    if io.stat(backup) is not none {
+      if is_subtitle_file(backup, names) { fail refusal(backup, "it's a subtitle file") }
+      locked = lock_now(backup)
+    }
+
+    io.open(target).read_with(chunk => writer.add(chunk))
+  })
+
+  _ = take locked
+}
+
+fn lock_now(path: Path) -> io.File {
+  file = io.open_to_write(path, create: false)
+  file.lock(0s) catch e {
+    if e.reason is :busy { fail TurnTaken {} }
+    if e.reason is not :unsupported { fail e }
+  }
+
+  file
+}
+
+// This has to run under `SavesInTurn`. Like `lock_now` it doesn't wait, since two changes may each
+// hold what the other needs.
+fn save_in_turn(path: Path, fill: fn(edit Writer) fails NotSaved | TurnTaken | io.Error) {
+  var has_turn = false
+  file_changes.save_by_writer(path, (edit writer) => {
+    has_turn = true
+    fill(edit writer)
+  }) catch io.Error(e) {
+    // Later on, `busy` means something that won't pass, as that the file is a mount point.
+    if e.reason is :busy and not has_turn { fail TurnTaken {} }
+    fail e
+  }
+}
+
+// Has each save take the turn at its name that `replace_if_unchanged` does, which works even on a
+// disk with no locks. No call in std lets a second file be saved during that turn.
+type SavesInTurn { new_mode: Int }
+
+SavesInTurn is Disk {
+  forward open, open_like, open_to_change, open_above, save_target, draft_in_turn, draft_like
+  forward create_to_replace, publish, copy_range, read_at, read_at_yielding, write_at, sync
+  forward sync_yielding, resize, reserve, truncate_and_reopen, size, stat_file, lock, is_locked
+  forward sync_parent, unlink, keep_open, free_space, close, real_path
+
+  fn draft(self, folder: OpenFile, name: [u8], overwrite: Overwrite, _mode: Int?) -> Disk.draft {
+    match Disk.draft_in_turn(folder, name, overwrite, @new_mode) {
+      :ok(file) => :ok(file)
+      :failed(reason) => :failed(reason)
+    }
+  }
 }
 
 fn refusal(backup: Path, reason: Str) -> NotSaved {

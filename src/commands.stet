@@ -5,6 +5,7 @@ import file_trees { is_unfinished }
 import io
 import parallel
 import system
+import tasks
 import unix { Process }
 import ./archive { Damage, Entry, Name }
 import ./backups
@@ -124,7 +125,8 @@ fn finish_turn(take held: Source, target: Path, packed: [u8]) -> Bool {
   match take held {
     :loaded(bytes) => replace_by_contents(bytes, target, packed)
     :file(file, _) => {
-      // It's busy while a pack is finding out that the name is taken, and a save doesn't wait.
+      // It's busy while a pack or a backup is finding out that the file is taken, and a save
+      // doesn't wait.
       io.save(target, packed) catch io.Error { reason: :busy, .. } {
         return replace_by_contents(file.read_all(), target, packed)
       }
@@ -172,7 +174,21 @@ pub type Request = add(List<Path>) | replace(List<Path>) | rename(Text, Text) | 
 pub fn change(target: Path, request: Request, at_once: Workers, backup: Path? = none) {
   claim if succeeds { change_in_turn returned true }
 
-  while not change_in_turn(target, request, at_once, backup) {}
+  started = Clock.monotonic()
+  loop {
+    is_done = change_in_turn(target, request, at_once, backup) catch backups.TurnTaken(_) {
+      give_way(Clock.monotonic() - started)
+      false
+    }
+
+    if is_done { return }
+  }
+}
+
+// The pause is random, and grows with the time spent so far, so that of two changes that keep
+// getting in each other's way, one soon has time to finish.
+fn give_way(spent: Duration) {
+  _ = tasks.sleep(Duration.from_ms(1 + Random.below(spent.ms().clamp(10, 10_000))))
 }
 
 // Returns false if another command got there first.
@@ -227,7 +243,8 @@ fn change_in_turn(target: Path, request: Request, at_once: Workers, backup: Path
   packed = film.pack(tracks)
   path = backup else return finish_turn(held, target, packed)
   names: List<Text> = entries.map(entry => entry.name) + tracks.map(track => track.name)
-  backups.replace_archive(target, packed, path, names) catch backups.NotSaved { cause } {
+  expected: [u8]? = if held is :loaded(bytes) { bytes[..] } else { none }
+  backups.replace_archive(target, expected, packed, path, names) catch backups.NotSaved { cause } {
     fail unchanged(target, [cause, "{path.display()}: the backup couldn't be saved"])
   }
 

@@ -1,5 +1,6 @@
 // These tests call the commands on a fake disk, for faults that main.tests can't aim at one byte.
 import crc
+import file_details
 import leb128
 import system { FakeDisk, FakeStdout, OpenFile }
 import unix { FakeProcess }
@@ -267,4 +268,14 @@ test "after any changes, the archive is what pack makes of a plain model's track
     pack("model", "model.subs", 1)
     expect io.read("film.subs") == io.read("model.subs")
   }
+}
+
+test "a new backup is as private as the archive, and an old one keeps its permissions" {
+  _ = pack_film()
+  file_details.chmod("film.subs", 0o600)
+  change("film.subs", :remove(["notes"]), 1, "undo.subs")
+  expect file_details.metadata_of(io.open("undo.subs")).mode == 0o600
+  file_details.chmod("undo.subs", 0o640)
+  change("film.subs", :remove(["de.srt"]), 1, "undo.subs")
+  expect file_details.metadata_of(io.open("undo.subs")).mode == 0o640
 }

@@ -950,3 +950,65 @@ test "--backup needs a path, and is only for changes" with scenarios {
     }
   })
 }
+
+fn with_or_without_locks() {
+  has_locks = each(true, false)
+  scenarios.main_host().edit_disk(disk => { disk.has_flock = has_locks })
+}
+
+test "a change with a backup takes turns with others, whichever is refused" with scenarios {
+  with_late_tracks(() => {
+    with_or_without_locks()
+    write_file("undo.subs", empty_archive)
+    check_concurrent(
+      "remove film.subs fr.vtt --backup undo.subs",
+      each(
+        "add film.subs late/it.srt",
+        "add film.subs late/it.srt --backup undo.subs",
+        "rename film.subs fr.vtt ca.vtt",
+        "rename film.subs fr.vtt ca.vtt --backup other.subs",
+        "remove film.subs en.srt --backup film.subs",
+        "pack film film.subs",
+      ),
+    )
+  })
+}
+
+test "so it does with a command that's saving at the backup's path" with scenarios {
+  change = "remove film.subs fr.vtt --backup out/b"
+  with_late_tracks(() => {
+    with_or_without_locks()
+    write_file("out/notes", "")
+    write_file("one/b", english)
+    (first, other) = each(
+      ("pack late out/b", "remove out/b it.srt"),
+      ("pack late out/b", "remove out/b en.srt --backup film.subs"),
+      ("pack one one.subs", "pack late out/b"),
+      ("pack one one.subs", "unpack one.subs out"),
+    )
+
+    expect run_command(first) == success
+    (paused, running) = if each(true, false) { (change, other) } else { (other, change) }
+    check_concurrent(paused, running, busy: if other.starts_with("unpack") { ["busy"] } else { [] })
+  })
+}
+
+test "the backups of changes at once are the archive's every state, one each" with scenarios {
+  with_tracks(tracks => {
+    with_or_without_locks()
+    outcomes = simulate(only: [], () => {
+      tasks.map(tracks, ((name, _)) => run_command("remove film.subs {name} --backup {name}.subs"))
+    })
+
+    expect outcomes.all(outcome => outcome == success)
+    var left = copy tracks
+    while not left.is_empty() {
+      state = packed_from(left)
+      next = left.find_where(((name, _)) => read_file_bytes("{name}.subs") == state)
+        else panic("no backup has this state")
+      _ = left.remove(next)
+    }
+
+    expect read_file_bytes("film.subs") == packed_from([])
+  })
+}
