@@ -16,12 +16,17 @@ type BadSector { at: Int }
 
 BadSector is Disk {
   forward open, open_like, open_to_change, open_above, save_target, draft, draft_in_turn, draft_like
-  forward create_to_replace, publish, copy_range, read_at_yielding, write_at, sync, sync_yielding
+  forward create_to_replace, publish, copy_range, write_at, sync, sync_yielding
   forward resize, reserve, truncate_and_reopen, size, stat_file, lock, is_locked, sync_parent
   forward unlink, keep_open, free_space, close, real_path
 
   fn read_at(self, file: OpenFile, at: Int, edit into: [u8]) -> Disk.read_at {
     if at <= @at < at + into.size { :failed(:other) } else { Disk.read_at(file, at, edit into) }
+  }
+
+  fn read_at_yielding(self, file: OpenFile, at: Int, edit into: [u8]) -> Disk.read_at_yielding {
+    if at <= @at < at + into.size { return :failed(:other) }
+    Disk.read_at_yielding(file, at, edit into)
   }
 }
 
@@ -248,17 +253,21 @@ fn request_for(step: Step) -> Request {
 
 test "after any changes, the archive is what pack makes of a plain model's tracks" (
   steps: List<Step>,
+  has_backup: Bool,
 ) {
   io.make_folders("model")
   pack("model", "film.subs", 1)
-  var model = Map<Language, List<u8>>()
+  pack("model", "model.subs", 1)
+  backup: Path? = if has_backup { "undo.subs" } else { none }
+  var model = Map<Language, List<u8>>(), replaced: List<u8>? = none
   for step in [Step.add([(:de, :late), (:en, :template)])] + steps {
     match model_after(model, step) {
       some(after) => {
-        change("film.subs", request_for(step), 2)
+        change("film.subs", request_for(step), 2, backup)
         model = after
+        if has_backup { replaced = io.read("model.subs") }
       }
-      none => expect change("film.subs", request_for(step), 2) fails Problem { .. }
+      none => expect change("film.subs", request_for(step), 2, backup) fails Problem { .. }
     }
 
     io.remove_tree("model")
@@ -267,6 +276,7 @@ test "after any changes, the archive is what pack makes of a plain model's track
     for language, contents in model { io.save("model/{language.name}", contents) }
     pack("model", "model.subs", 1)
     expect io.read("film.subs") == io.read("model.subs")
+    expect Fs.files.get("undo.subs") == replaced
   }
 }
 
@@ -278,4 +288,49 @@ test "a new backup is as private as the archive, and an old one keeps its permis
   file_details.chmod("undo.subs", 0o640)
   change("film.subs", :remove(["de.srt"]), 1, "undo.subs")
   expect file_details.metadata_of(io.open("undo.subs")).mode == 0o640
+}
+
+fn remove_notes(backup: Path) -> List<Text> {
+  problems_of(() => {
+    change("film.subs", :remove(["notes"]), 1, backup)
+    []
+  })
+}
+
+test "a byte that can't be read can't be backed up, even if its track is going" {
+  packed = pack_film()
+  with Disk = BadSector { at: packed.size - 1 } {
+    expect remove_notes("undo.subs") == [
+      "film.subs: the system reported an error",
+      "undo.subs: the backup couldn't be saved",
+      "film.subs: it wasn't changed",
+    ]
+  }
+
+  expect io.read("film.subs") == packed and io.list_names(".") == ["film", "film.subs"]
+}
+
+type Fault = kill | power_cut | disk_error
+
+test "whatever fails, a backup is whole, and it's there if the archive has changed" {
+  packed = pack_film()
+  io.make_folders("backups")
+  earlier: List<u8>? = each(none, copy "An earlier backup".bytes)
+  if earlier is some(bytes) { io.save("backups/undo.subs", bytes) }
+
+  (start, most_steps) = (Disk.changes_tried, 24)
+  (fault, step) = (each(Fault.all), each(0..most_steps))
+  match fault {
+    :kill => Disk.snapshot_at = step
+    :power_cut => Disk.power_loss_after = step
+    :disk_error => Disk.failing_changes = [step]
+  }
+
+  problems = remove_notes("backups/undo.subs")
+  expect Disk.changes_tried - start < most_steps
+  if fault is :power_cut { Disk.restart(each(0..10)) }
+  files = if Disk.has_snapshot() { Disk.at_snapshot().files } else { Disk.files }
+  (backup, is_changed) = (files.get("backups/undo.subs"), files.get("film.subs") != packed)
+  expect backup == packed or (backup == earlier and not is_changed)
+  expect is_changed or Disk.has_snapshot() or not problems.is_empty()
 }

@@ -1012,3 +1012,13 @@ test "the backups of changes at once are the archive's every state, one each" wi
     expect read_file_bytes("film.subs") == packed_from([])
   })
 }
+
+test "whatever fails, a change with a backup is made whole or not at all" with scenarios {
+  with_late_tracks(() => {
+    check_all_or_nothing(
+      "{each(each_change)} --backup undo.subs",
+      reads: ["list film.subs"],
+      ignored_files: ["undo.subs"],
+    )
+  })
+}

@@ -37,8 +37,9 @@ END
 "$PROGRAM" unpack film.subs restored
 diff -r film restored
 
-# A change can be given such tracks, and carries them over.
+# A change can be given such tracks, and carries them over, with a backup.
 cp film.subs changed.subs
-"$PROGRAM" remove changed.subs de.vtt marks
+"$PROGRAM" remove changed.subs de.vtt marks --backup undo.subs
+cmp undo.subs film.subs
 "$PROGRAM" add changed.subs film/de.vtt film/marks
 cmp changed.subs film.subs

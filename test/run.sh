@@ -39,6 +39,11 @@ refused "pipe: it isn't a regular file" add film.subs pipe
 refused "zero: it isn't a regular file" add film.subs /dev/zero
 refused "linked: it's the archive itself" add film.subs linked
 refused "pipe: it isn't a subtitle archive" remove pipe empty.srt
+refused "pipe: it isn't a regular file" remove film.subs empty.srt --backup pipe
+refused "null: it isn't a regular file" remove film.subs empty.srt --backup /dev/null
+refused "linked: it's the archive itself" remove film.subs empty.srt --backup linked
+refused "it's a subtitle file" remove film.subs empty.srt --backup "film/$latin"
+refused "nowhere/undo.subs: no such file" remove film.subs empty.srt --backup nowhere/undo.subs
 
 # Packs that start together all succeed, unless one would lose a track that another has added.
 pack_together() {
@@ -75,4 +80,20 @@ for _ in $(seq 10); do
   wait
   diff printed /dev/null
   cmp raced.subs after.subs
+done
+
+# Each backup has one track fewer than the one before it, and each change made the next from its own.
+for _ in $(seq 10); do
+  rm -rf raced.subs backups
+  mkdir backups
+  "$PROGRAM" pack before raced.subs
+  cp raced.subs replayed.subs
+  for name in $(ls before); do change remove raced.subs "$name" --backup "backups/$name" & done
+  wait
+  diff printed /dev/null
+  for name in $(ls -S backups); do
+    cmp "backups/$name" replayed.subs
+    "$PROGRAM" remove replayed.subs "$name"
+  done
+  cmp raced.subs replayed.subs
 done
