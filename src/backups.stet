@@ -17,31 +17,60 @@ pub data TurnTaken {}
 // The caller has either locked the archive, or else gives what it must still hold as `expected`.
 // `names` are those of the film's tracks.
 pub fn replace_archive(target: Path, expected: [u8]?, packed: [u8], backup: Path, names: [Text]) {
-  // A new backup is as private as the archive.
-  new_mode = (file_details.metadata_of(io.open(target)).mode & 0o777) | 0o600
-
-  // Check warns that the other file ports go around this provider, but only drafts matter to it.
-  with Disk = SavesInTurn { new_mode } {
-    save_in_turn(target, (edit writer) => {
-      if expected is some(bytes) and io.read(target) != bytes { fail TurnTaken {} }
-
-      // This comes first, so that a change with no room on the disk doesn't cost the last backup.
-      writer.add(packed)
-      writer.sync()
-      save_copy(target, backup, names) catch io.Error(e) { fail NotSaved { cause: e.unquoted() } }
-    })
+  // It writes nothing but those two files, each whole and synced.
+  claim before file_changes.save_by_writer(path, durable, _) {
+    durable and (path == target or path == backup)
   }
+
+  claim before io.open_to_write(path, create, _) { path == backup and not create }
+  claim never uses files except [
+    files.read,
+    save_in_turn,
+    Writer.add,
+    Writer.sync,
+    io.open_to_write,
+    io.File.lock,
+  ]
+
+  claim if succeeds { file_changes.save_by_writer(target) returned _ }
+
+  save_in_turn(target, none, (edit writer) => {
+    // The archive is only replaced if this succeeds, and so only once the backup has been saved.
+    claim if succeeds { save_copy(target, backup) returned _ }
+    claim before save_copy(_, _, _) {
+      Writer.add.calls.size == 1 and Writer.add(_, packed) returned _
+    }
+
+    claim after save_copy(_, _, _) returned _ { Writer.add never called }
+
+    if expected is some(bytes) and io.read(target) != bytes { fail TurnTaken {} }
+
+    // This comes first, so that a change with no room on the disk doesn't cost the last backup.
+    writer.add(packed)
+    writer.sync()
+    save_copy(target, backup, names) catch io.Error(e) { fail NotSaved { cause: e.unquoted() } }
+  })
 }
 
 fn save_copy(target: Path, backup: Path, names: [Text]) {
+  claim if succeeds { file_changes.save_by_writer(backup) returned _ }
+  claim before save_in_turn(_, _, _) { io.is_same_file(backup, target) returned false }
+
   if io.is_same_file(backup, target) { fail refusal(backup, "it's the archive itself") }
   if io.stat(backup) is some(stat) and stat.kind is not :file {
     fail refusal(backup, "it isn't a regular file")
   }
 
+  // A new backup is as private as the archive.
+  new_mode = (file_details.metadata_of(io.open(target)).mode & 0o777) | 0o600
+
   // The file there may be an archive that's being changed. Its lock has to outlast the save.
   var locked: io.File? = none
-  save_in_turn(backup, (edit writer) => {
+  save_in_turn(backup, new_mode, (edit writer) => {
+    claim if succeeds {
+      io.stat(backup) returned none or is_subtitle_file(backup) returned false
+    }
+
     if io.stat(backup) is not none {
       if is_subtitle_file(backup, names) { fail refusal(backup, "it's a subtitle file") }
       locked = lock_now(backup)
@@ -63,23 +92,31 @@ fn lock_now(path: Path) -> io.File {
   file
 }
 
-// This has to run under `SavesInTurn`. Like `lock_now` it doesn't wait, since two changes may each
-// hold what the other needs.
-fn save_in_turn(path: Path, fill: fn(edit Writer) fails NotSaved | TurnTaken | io.Error) {
+// Saves what `fill` writes, or nothing if it fails. Like `lock_now` it doesn't wait for its turn,
+// since two changes may each hold what the other needs.
+fn save_in_turn(
+  path: Path,
+  new_mode: Int?,
+  fill: fn(edit Writer) fails NotSaved | TurnTaken | io.Error,
+) {
   var has_turn = false
-  file_changes.save_by_writer(path, (edit writer) => {
-    has_turn = true
-    fill(edit writer)
-  }) catch io.Error(e) {
-    // Later on, `busy` means something that won't pass, as that the file is a mount point.
-    if e.reason is :busy and not has_turn { fail TurnTaken {} }
-    fail e
+
+  // Check warns that `fill` and the other file ports go around this provider. They're meant to.
+  with Disk = SavesInTurn { new_mode } {
+    file_changes.save_by_writer(path, (edit writer) => {
+      has_turn = true
+      fill(edit writer)
+    }) catch io.Error(e) {
+      // Later on, `busy` means something that won't pass, as that the file is a mount point.
+      if e.reason is :busy and not has_turn { fail TurnTaken {} }
+      fail e
+    }
   }
 }
 
 // Has each save take the turn at its name that `replace_if_unchanged` does, which works even on a
 // disk with no locks. No call in std lets a second file be saved during that turn.
-type SavesInTurn { new_mode: Int }
+type SavesInTurn { new_mode: Int? }
 
 SavesInTurn is Disk {
   forward open, open_like, open_to_change, open_above, save_target, draft_in_turn, draft_like

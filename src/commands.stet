@@ -173,6 +173,7 @@ pub type Request = add(List<Path>) | replace(List<Path>) | rename(Text, Text) | 
 // Replaces an archive with the one that `pack` would make of its tracks after the change.
 pub fn change(target: Path, request: Request, at_once: Workers, backup: Path? = none) {
   claim if succeeds { change_in_turn returned true }
+  claim before change_in_turn(path, _, _, copy_path) { path == target and copy_path == backup }
 
   started = Clock.monotonic()
   loop {
@@ -195,7 +196,10 @@ fn give_way(spent: Duration) {
 fn change_in_turn(target: Path, request: Request, at_once: Workers, backup: Path?) -> Bool {
   // It writes nothing but the archive and any backup, and at most once. It only returns true if it
   // has.
-  claim before io.open_to_write(path, create, _) { path == target and not create }
+  claim before io.open_to_write(path, create, _) {
+    (path == target or backup == path) and not create
+  }
+
   claim never uses files except [
     files.read,
     io.open_to_write,
@@ -203,6 +207,7 @@ fn change_in_turn(target: Path, request: Request, at_once: Workers, backup: Path
     finish_turn,
     backups.replace_archive,
   ]
+
   claim finish_turn.calls.size + backups.replace_archive.calls.size <= 1
   claim if succeeds and result {
     finish_turn returned true or backups.replace_archive returned _
@@ -211,11 +216,14 @@ fn change_in_turn(target: Path, request: Request, at_once: Workers, backup: Path
   // It reads the directory in its turn, and saves the tracks that the change makes of that one's.
   claim before Source.read_directory(_, _) { take_turn returned some(_) }
   claim before finish_turn(_, path, saved) { path == target and is_changed_archive(request, saved) }
+  claim before backups.replace_archive(path, _, saved, _, _) {
+    path == target and is_changed_archive(request, saved)
+  }
 
-  // One file or name that's refused stops all of it.
-  claim before finish_turn(_, _, _) {
-    read_given_file never failed
-      and any Change.refusals(_, _) returned messages { messages.is_empty() }
+  // One file or name that's refused stops all of it, and a backup that's asked for isn't left out.
+  claim before finish_turn(_, _, _) { was_nothing_refused() and backup is none }
+  claim before backups.replace_archive(_, _, _, path, _) {
+    was_nothing_refused() and backup == path
   }
 
   if io.stat(target) is some(stat) and stat.kind is not :file {
@@ -249,6 +257,11 @@ fn change_in_turn(target: Path, request: Request, at_once: Workers, backup: Path
   }
 
   true
+}
+
+spec fn was_nothing_refused() -> Bool {
+  read_given_file never failed
+    and any Change.refusals(_, _) returned messages { messages.is_empty() }
 }
 
 spec fn is_changed_archive(request: Request, saved: [u8]) -> Bool {
