@@ -17,7 +17,7 @@ It selects a master track and aligns the others with it, finding constant offset
     out/subshare add tmp/film.subs late/sv.srt       # one file or more
     out/subshare replace tmp/film.subs fix/sv.srt
     out/subshare rename tmp/film.subs sv.srt sv-SE.srt
-    out/subshare remove tmp/film.subs sv-SE.srt
+    out/subshare remove tmp/film.subs sv-SE.srt --backup tmp/undo.subs
 
     out/subshare pack-catalog tmp/films tmp/archives
     out/subshare unpack-catalog tmp/archives tmp/restored
@@ -37,6 +37,8 @@ A film is a folder of tracks, and a catalog is a folder of films. The exit code 
 Packing again replaces an archive, but only if the folder has a file for every track that it lists. To drop or rename a track, use `remove` or `rename` first.
 
 `add`, `replace`, `rename` and `remove` print nothing. They make the archive just what `pack` would make of the resulting tracks, or else leave it as it was. A file's track is named by the last part of its path. Changes and packs that run at once take turns.
+
+Each takes `--backup PATH`, before or after its other arguments. That first saves the archive at PATH, byte for byte as it was just before this change, even if others are running. A change that's refused leaves PATH as it was, and one whose backup can't be saved is refused. A file that's already at PATH is replaced, unless it's the archive itself or a subtitle file.
 
 A damaged track can be replaced or removed, and a change is refused if any would stay. If the master's timings are damaged, `replace` it with the original file, or one that has the same times, and the tracks that lean on it come back too.
 
@@ -77,12 +79,13 @@ The proofs are about films and archives in memory, except where a command is nam
 - **Packing succeeds.** For a film within the limits, it comes to an end and doesn't panic, unless the archive would be too large for the format's sizes. That covers coding the words, selecting the master and aligning. The code that reads the folder is only tested.
 - **A change keeps every other track.** Each track that could be unpacked before, and isn't replaced or removed, unpacks to the same bytes afterwards, under its new name if it was renamed.
 - **A change is whole, and hides no damage.** It saves nothing if a file or a name was refused, and only succeeds once it has saved. What it saves is packed from just the tracks that were given and those that stay, and each that stays has the size and CRC-32 that were recorded for it. Damage that kept both would go unnoticed, here as in `unpack`. Damage to the tracks that go doesn't stop it, if all that stay can be unpacked. Turning the arguments and their files into those tracks, and which of them are refused, are only tested.
+- **No backup, no change.** With `--backup`, a change only finishes saving the archive once a whole, synced save at PATH has succeeded, and it saves nothing there if a file or a name was refused. That the backup has the very bytes of the archive that was replaced, and passing PATH on from the command line, are only tested.
 - **One language never needs another.** Given the directory, a track comes out the same whatever has become of every byte outside its own sections and, if it leans, the master's timings. That `get` doesn't even read the other bytes is only tested.
 - **Sharing never costs room.** A film has one master. Each other track leans on it just when that makes its timings smaller than this program's independent coding of them. That says nothing of how good either coding is.
 - **A plan accounts for every cue once,** and only by cues that the master has. It passes over at most four times as many of those as the two tracks have together. Whether it finds the true offsets, and the time that takes, are only tested.
 - **No archive can cause a panic,** in either version, even with forged checksums. That's proved of decoding a whole archive, which also comes to an end, and of the `get` and `list` commands. It leaves out the four changes, the code in `unpack` that saves files, and `list`'s sums of cues, which could only overflow for a plan that's larger than memory.
 - **Nothing decodes to more than a track may have.** In either version, no file comes out with over 100,000,000 bytes, and no decoder returns more words, cues, scenes or steps than src/bounds.stet allows. No directory is read with over 10,000 entries. The memory that they take on the way is only measured.
-- **No subtitle file is replaced.** Only `pack`, `unpack` and the four changes write files, alone or for a catalog. A change only saves at its archive's path, once it has read a directory there. `unpack` only saves under names that are free, though a save also clears away the temporary file of one that was killed. `pack` only replaces a file if it has looked there since the archive was ready, and found nothing, an empty file or one that begins with `SUBS`. Another program could still slip a file in between that look and the save.
+- **No subtitle file is replaced.** Only `pack`, `unpack` and the four changes write files, alone or for a catalog. A change only saves at its archive's path and its backup's, once it has read the archive's directory. A backup only replaces a file that it has looked at and judged not to be subtitles. That judgment goes by names and contents, is only tested, and could miss a rare format. `unpack` only saves under names that are free, though a save also clears away the temporary file of one that was killed. `pack` only replaces a file if it has looked there since the archive was ready, and found nothing, an empty file or one that begins with `SUBS`. Another program could still slip a file in between that look and the save.
 - **Packing again keeps every track's name.** `pack` only replaces a file once it has read the directory, and found that it's damaged or lists only tracks that are in the new archive. That two packs take turns, and that a folder which has every track is accepted, are only tested.
 
 **Checked on every run**
@@ -95,7 +98,7 @@ The proofs are about films and archives in memory, except where a command is nam
 - That a file's times are recognized, and how small the archives are. A file that was stored as words alone would meet every claim.
 - Alignment: offsets up to ten hours, every pair of frame rates, inserted, cut and moved scenes, tracks that only keep the master's starts, and the time for tracks of 60,000 cues, or 600,000 that were made to be slow. The narrow band is compared with a full search, and the master with the best of all tracks. Neither is always the very best.
 - That a changed archive is byte for byte what `pack` makes of a folder, against a plain model, and that replacing a damaged master brings back the tracks that lean on it.
-- That a kill or a power cut leaves the old archive or the new one, and no partial track.
+- That a kill or a power cut leaves the old archive or the new one, and no partial track or backup.
 - That a part of an archive that the disk can't read only costs the tracks that need it.
 - The messages for tracks that are too large or too many, and that decoding one takes under 1 GB. To measure that, run test/forged.py with `--memory` in an empty folder, with the built program's path in `PROGRAM`.
 - The catalog commands, and that commands which run at once take turns and lose no change.
@@ -107,6 +110,7 @@ The proofs are about films and archives in memory, except where a command is nam
 | main, commands, catalog, listing | The command line, and all reading and writing |
 | film, archive, timings | Packing and unpacking, the archive's layout, and its versions |
 | changes | Which changes are refused, and the tracks that one leaves |
+| backups, formats | Saving a backup in a change's turn, and the subtitle files that it mustn't replace |
 | bounds | How large a film, a track and each of its parts may be |
 | subtitles, cue, timeline | Separating a file's times from its words, and putting cues in order |
 | sharing, rhythms | Selecting the master, and deciding which tracks lean on it |
