@@ -72,21 +72,25 @@ Archives are written in the second version of the format. Those in the first sti
 
 ## How sure it is
 
-The proofs are about films and archives in memory, except where a command is named. They suppose that memory and time don't run out, and that the libraries do what they say, as in sorting and CRC-32.
+The proofs are about films and archives in memory, except where a command is named. They share these gaps:
+- They suppose that memory and time don't run out, and that the libraries do what they say, as in sorting, CRC-32 and saving a file whole. An archive that's named as /dev/stdin or the like isn't saved whole, so a kill or a full disk can ruin it.
+- They follow paths, and not the files behind them. If another program moves a file or changes a link while a command runs, the command may replace a file that it never looked at.
+- Reading the command line, reading a track's parts from the archive's file, and writing or printing what comes out are only tested.
 
 **Proved**
-- **Every file comes back.** Whatever bytes a film's files have, for up to 10,000 files of 100,000,000 bytes, its archive unpacks to just those files, each with its name, and each can be extracted alone. Every coder of the second version is undone by its decoder, from single bits up to the directory, which `get` reads just as every other command does. The `pack` command only succeeds once it has saved that very archive where it was told to, made from what it read under each name in the folder. Reading a track's parts from the archive's file, and writing or printing what comes out, are only tested.
-- **Packing succeeds.** For a film within the limits, it comes to an end and doesn't panic, unless the archive would be too large for the format's sizes. That covers coding the words, selecting the master and aligning. The code that reads the folder is only tested.
+- **Every file comes back.** A film's archive unpacks to just its files, each with its name and bytes, and each can be extracted alone. That holds for any contents, in up to 10,000 files of 100,000,000 bytes. `pack` only succeeds once it has saved that archive at the given path, made from what it read under each name in the folder.
+- **Packing succeeds.** For a film within the limits, it comes to an end and doesn't panic, unless the archive would be too large for the format. That reading the folder and saving the archive succeed is only tested.
 - **A change keeps every other track.** Each track that could be unpacked before, and isn't replaced or removed, unpacks to the same bytes afterwards, under its new name if it was renamed.
-- **A change is whole, and hides no damage.** It saves nothing if a file or a name was refused, and only succeeds once it has saved. What it saves is packed from just the tracks that were given and those that stay, and each that stays has the size and CRC-32 that were recorded for it. Damage that kept both would go unnoticed, here as in `unpack`. Damage to the tracks that go doesn't stop it, if all that stay can be unpacked. Turning the arguments and their files into those tracks, and which of them are refused, are only tested.
-- **No backup, no change.** With `--backup`, a change only finishes saving the archive once a whole, synced save at PATH has succeeded, and it saves nothing there if a file or a name was refused. That the backup has the very bytes of the archive that was replaced, and passing PATH on from the command line, are only tested.
-- **One language never needs another.** Given the directory, a track comes out the same whatever has become of every byte outside its own sections and, if it leans, the master's timings. That `get` doesn't even read the other bytes is only tested.
+- **A change is whole, and hides no damage.** It saves nothing if a file or a name was refused, and only succeeds once it has saved. The new archive has just the tracks that were given and those that stay. Each that stays has its recorded size and CRC-32, so only damage that kept both would go unnoticed. Damage to the tracks that go doesn't stop it, if all that stay can be unpacked. Reading the given files, and which files and names are refused, are only tested.
+- **A change saves no backup if a track's file or name was refused.** The other rules for `--backup` are only tested, as listed below.
+- **One language never needs another.** A track needs only the directory, its own data and, if it leans, the master's timings. It comes out the same whatever has become of the other bytes. That `get` doesn't even read them is only tested.
 - **Sharing never costs room.** A film has one master. Each other track leans on it just when that makes its timings smaller than this program's independent coding of them. That says nothing of how good either coding is.
-- **A plan accounts for every cue once,** and only by cues that the master has. It passes over at most four times as many of those as the two tracks have together. Whether it finds the true offsets, and the time that takes, are only tested.
-- **No archive can cause a panic,** in either version, even with forged checksums. That's proved of decoding a whole archive, which also comes to an end, and of the `get` and `list` commands. It leaves out the four changes, the code in `unpack` that saves files, and `list`'s sums of cues, which could only overflow for a plan that's larger than memory.
+- **Alignment accounts for every cue once,** as new or by cues that the master has. It passes over at most four times as many of the master's cues as the two tracks have together. Whether it finds the true offsets, and the time that takes, are only tested.
+- **No archive can make decoding, `get` or `list` panic,** in either version, even with forged checksums. Decoding also comes to an end. The one exception is `list`'s sums of cues, which could only overflow for a track that's larger than memory. The rest of `unpack`, and the four changes, are only tested for panics.
 - **Nothing decodes to more than a track may have.** In either version, no file comes out with over 100,000,000 bytes, and no decoder returns more words, cues, scenes or steps than src/bounds.stet allows. No directory is read with over 10,000 entries. The memory that they take on the way is only measured.
-- **No subtitle file is replaced.** Only `pack`, `unpack` and the four changes write files, alone or for a catalog. A change only saves at its archive's path and its backup's, once it has read the archive's directory. A backup only replaces a file that it has looked at and judged not to be subtitles. That judgment goes by names and contents, is only tested, and could miss a rare format. `unpack` only saves under names that are free, though a save also clears away the temporary file of one that was killed. `pack` only replaces a file if it has looked there since the archive was ready, and found nothing, an empty file or one that begins with `SUBS`. Another program could still slip a file in between that look and the save.
-- **Packing again keeps every track's name.** `pack` only replaces a file once it has read the directory, and found that it's damaged or lists only tracks that are in the new archive. That two packs take turns, and that a folder which has every track is accepted, are only tested.
+- **`pack` and `unpack` replace no subtitle file.** `pack` only replaces a file that it found to be empty or to begin with `SUBS`. `unpack` only saves under names that are free, though it also clears away the temporary file of a save that was killed.
+- **A change only writes its archive and its backup,** once it has read the archive's directory. Nothing but packing, unpacking and the four changes writes a file.
+- **Packing again keeps every track's name.** `pack` only replaces an archive once it has read the directory, and found that it's damaged or lists only tracks that are in the new one. That a folder which has every track is accepted is only tested.
 
 **Checked on every run**
 - A track is only written or printed if it has the original's size and CRC-32.
@@ -98,6 +102,8 @@ The proofs are about films and archives in memory, except where a command is nam
 - That a file's times are recognized, and how small the archives are. A file that was stored as words alone would meet every claim.
 - Alignment: offsets up to ten hours, every pair of frame rates, inserted, cut and moved scenes, tracks that only keep the master's starts, and the time for tracks of 60,000 cues, or 600,000 that were made to be slow. The narrow band is compared with a full search, and the master with the best of all tracks. Neither is always the very best.
 - That a changed archive is byte for byte what `pack` makes of a folder, against a plain model, and that replacing a damaged master brings back the tracks that lean on it.
+- That with `--backup` the archive never changes unless its backup has been saved, and that the backup has the old archive's very bytes. It's proved that the backup's step fails unless it has saved and synced a file at PATH, but not that this failure stops the archive's save.
+- That a backup doesn't replace a subtitle file. Those are told by their names and contents. Under a name such as de.txt, one can be missed if it's in another format, or is SubRip whose times aren't recognized.
 - That a kill or a power cut leaves the old archive or the new one, and no partial track or backup.
 - That a part of an archive that the disk can't read only costs the tracks that need it.
 - The messages for tracks that are too large or too many, and that decoding one takes under 1 GB. To measure that, run test/forged.py with `--memory` in an empty folder, with the built program's path in `PROGRAM`.
