@@ -65,3 +65,72 @@ Each of these was tried. Most are gaps that README.md or NOTES.md names.
 ### What's called proved
 
 README.md said that "No backup, no change" was proved, but no claim ties the backup's failure to the archive's save. In a scratch copy, `save_in_turn` in src/backups.stet was made to ignore a `NotSaved` from `fill` when saving the archive. All 702 claims were still proved, and `remove … --backup nowhere/u` changed the archive and exited with 0. Sparing a subtitle file at PATH rests on the same helper. The committed helper is right, and README.md now calls that step only tested.
+
+## 2027-01-08, a second review, of commit 03dbdec
+
+Four more bugs. The code hasn't changed, so the four above are still there. As before, film.subs is the demo's first film, packed.
+
+### Bugs, worst first
+
+**1. A running `pack` silently undoes a correction, even one that's in its folder too.** Correct a file just after a pack has begun, and `replace` its track:
+
+    subshare pack films/film-0000 film.subs &
+    sleep 0.003; echo FIXED >> films/film-0000/01-copy.srt
+    subshare replace film.subs films/film-0000/01-copy.srt; wait
+    subshare get film.subs 01-copy.srt | grep -c FIXED
+
+- Right: 1. By rule 10, the two act as if one ran after the other, and either order leaves the corrected track in the archive.
+- Seen: 0, in 100 runs of 100. Both exit with 0 and print nothing, and the archive has the old track. With a film of `make_catalog.py FOLDER 1 40 30000`, `sleep 0.05` did it in 20 of 20.
+- With that larger film, a track that's deleted from the folder and then dropped by `remove` comes back in the same way. A second `pack` of the corrected folder is undone too, against rule 7, if the first is slower (`taskset -c 0`, and `sleep 0.08`).
+
+**2. An archive with zeros after its first five bytes passes as a whole film with no tracks.**
+
+    dd if=/dev/zero of=film.subs bs=1 seek=5 count=8 conv=notrunc
+    subshare unpack film.subs out
+    subshare add film.subs sv.srt
+
+- Right: exit code 1 from both, and the archive as it was. Rule 5 says that damage is reported, and a change is refused if the directory is damaged. NOTES.md lets bytes after the last track be ignored, but here those are the whole film.
+- Seen: `unpack` exits with 0 and leaves an empty folder, and `list` exits with 0. So does `add`, which leaves an archive of sv.srt alone, though the 40 tracks' entries and data had been whole.
+- The zeros have to begin at just that byte, and can run on to the file's end. `unpack` reported every other run of zeros or 0xff that was tried in the header.
+
+**3. A constant offset isn't found between tracks that have a cue for each word.** These have about three cues a second, for 25 minutes. Run this Python beside an empty folder named words, then pack that and `list` it:
+
+    import itertools, random
+    random.seed(1)
+    times = list(itertools.accumulate(random.randint(150, 450) for _ in range(5001)))
+    clock = lambda t: f"{t // 3600000:02}:{t // 60000 % 60:02}:{t // 1000 % 60:02},{t % 1000:03}"
+    for offset in 0, 500, 2000, 60000:
+        with open(f"words/{offset}.srt", "w") as file:
+            for a, b in zip(times, times[1:]):
+                file.write(f"{clock(a + offset)} --> {clock(b + offset)}\nword\n\n")
+
+- Right: three tracks lean on the master, with all 5,000 cues kept and a few dozen bytes of timings each, by rule 4. They're exact copies, no cues overlap, and each offset is well within 1,024 cues.
+- Seen: all three are independent, with about 5,283 bytes of timings each. No data is lost.
+- In 20 such films with pauses between sentences, an offset of half a second was missed every time, and so was the ratio 960/1001. With cues of 0.5 to 1.5 s, that ratio was missed in 10 of 20. With cues of 1.5 to 4 s, nothing was missed.
+
+**4. A large file under a track's name costs `unpack` its whole size in memory, and can stop a catalog.** archives/ has 200 copies of film.subs, from 100.subs to 299.subs. The limit on memory stands in for a small machine:
+
+    mkdir -p out/100; truncate -s 6G out/100/01-copy.srt
+    (ulimit -v 4000000; subshare unpack-catalog archives out)
+
+- Right: a line for that file, exit code 1, and every other track restored. NOTES.md says that `unpack` reports a file that differs and goes on, and that one film's problem doesn't stop the rest. Without that file, the catalog unpacks under the same limit.
+- Seen: "stopped: Memory", exit code 102, and no track of any film restored. With no limit the answer is right, but takes 6 GB and 8 s, where such a catalog otherwise takes 13 MB and 1 s.
+- An archive can bring this about, by naming a track after a video that's in the folder.
+
+### For the owner to decide
+
+- **Two unpacks into one folder don't take turns.** In each of 200 tries, one or both exited with 1 and "it's busy", though every track was there and whole. The tests allow that, but README.md says that "commands which run at once take turns".
+- **A change drops any bytes after the last track,** with no warning. After `cat one.subs two.subs > both.subs`, a `remove` from both.subs lost all of the second film.
+- **`unpack` reads all of a pipe before it sees that it isn't an archive.** 3 GB of zeros took 3 GB of memory.
+- **A link that leads nowhere yet lets `pack` put its archive inside its input.** After `ln -s film/in.subs out.subs`, `pack film out.subs` exits with 0. It's only refused the second time.
+
+### What held up
+
+- Archives from two earlier builds, b0f6830 (the first version) and 80d27b8 (the second). For 1,310 random films with odd times, numbers and encodings, each unpacked exactly, listed alike, and after changes matched a fresh `pack`.
+- 364 errors injected into the system calls of `pack` and `unpack`. None left a wrong file or a false success, and running `unpack` again always finished the job.
+- Unreadable and read-only archives, tracks, folders and backups, tried as root without its right to ignore file modes.
+- 200 unpacks while the archive was being changed, and two `pack-catalog` runs at once.
+- Catalogs with 26 odd names of films, links among the archives and the output, and a pipe among the archives. A film whose name has over 250 bytes is refused.
+- Full and closed output, low limits on open files, and 10,000 names in one change.
+- Texts at the edges of a block's size and of its vocabulary. Forged archives with 40 tracks near the decoders' limits took at most 824 MB and 10 s.
+- Alignment of reversed, shuffled and repeated tracks, halves of a film, roll-up captions, stray cues at 99 hours and 49 breaks for adverts. Tracks with every cue split in three, or a drift of 1%, went unaligned. All came back exactly.
