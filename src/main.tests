@@ -891,6 +891,21 @@ test "a backup doesn't replace a subtitle file" with scenarios {
   })
 }
 
+const not_replaced = "it exists and isn't an archive, so it wasn't replaced"
+
+test "a track that's taken for the backup's path by a slip is kept" with scenarios {
+  with_archive(() => {
+    czech = each("\{0}\{25}Ahoj\n", english.replace("\n", "\r"))
+    write_file("late/cs.txt", czech)
+    write_file("late/pl.txt", "\{0}\{25}Witaj\n")
+    expect_no_backup("add film.subs late/pl.txt", "late/cs.txt", not_replaced)
+
+    write_file("undo", "")
+    expect run_command("add film.subs late/cs.txt late/pl.txt --backup undo") == success
+    expect run_command("get film.subs cs.txt") == CommandResult { stdout: czech }
+  })
+}
+
 test "a change that's refused saves no backup" with scenarios {
   with_tracks(_ => {
     if each(true, false) { write_file("undo.subs", empty_archive) }
