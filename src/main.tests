@@ -906,6 +906,44 @@ test "a track that's taken for the backup's path by a slip is kept" with scenari
   })
 }
 
+table Start     | bytes: Str {
+  anything      | ""
+  no_version    | "SUBS"
+  first_version | "SUBS\u{1}"
+  latest        | "SUBS\u{2}"
+  unknown       | "SUBS\u{3}"
+  subtitles     | english
+}
+
+table Spelling | file: Str {
+  archive      | "undo.subs"
+  track        | "en.srt"
+  plain        | "cs.txt"
+}
+
+test "whatever a file holds and is called, it's only replaced if it's empty or an archive" (
+  rest: List<u8>,
+  start: Start,
+  name: Spelling,
+  writer: Int,
+) with scenarios {
+  contents = concat([start.bytes, rest])
+  may_replace =
+    contents.is_empty() or contents.starts_with("SUBS\u{1}") or contents.starts_with("SUBS\u{2}")
+  path = "other/{name.file}"
+  commands = each_change.map(change => "{change} --backup {path}") + ["pack film {path}"]
+  with_late_tracks(() => {
+    write_file(path, contents)
+    outcome = run_command(commands[writer.floor_mod(commands.size)])
+    if may_replace {
+      expect outcome == success and read_file_bytes(path) != contents
+    } else {
+      expect outcome.exit_code == 1 and outcome.stderr.contains("{path}: {not_replaced}")
+      expect read_file_bytes(path) == contents
+    }
+  })
+}
+
 test "a change that's refused saves no backup" with scenarios {
   with_tracks(_ => {
     if each(true, false) { write_file("undo.subs", empty_archive) }
