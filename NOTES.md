@@ -1,7 +1,7 @@
 # Notes
 
 ## Open questions about the spec
-- **May a backup replace a subtitle file?** The ticket says that a file at `--backup`'s PATH is replaced, and rule 6 that no subtitle file is. Rule 6 is kept, so the change is refused if the file there is subtitles, and any other file is replaced. "Other rules" says how they're told apart. Subtitles in a rare format, under a name that doesn't show it, would be missed.
+None.
 
 ## Rules that must always hold
 1. **I get back what I put in.** Every cue returns with its exact text, order and millisecond times, even when cues overlap. The whole file is the same, byte for byte, for every file of up to 100,000,000 bytes.
@@ -9,7 +9,7 @@
 3. **Sharing never costs me space.** A track is stored independently whenever leaning on the master would be larger.
 4. **A retimed track still shares.** Constant offsets, frame rate ratios and inserted scenes are found, and the time that takes grows in step with the number of cues.
 5. **Damage is reported, and never handed to me as subtitles.** No archive can make the program panic, or make it write outside the folder that I named.
-6. **My files aren't destroyed.** No command replaces a subtitle file, and an archive is written whole or not at all.
+6. **My files aren't destroyed.** No command replaces a file that's neither empty nor an archive, and an archive is written whole or not at all.
 7. **Packing again never loses a track.** After any `pack` or `pack-catalog`, an archive still has a track under every name that it listed before. Two packs at once act as if one ran after the other.
 8. **One bad archive never uses up memory or stops the rest of a catalog.** No archive, of either version, makes decoding one track take over 1 GB beyond the archive's own size.
 9. **A change does all that I asked or nothing.** After `add`, `replace`, `rename` or `remove`, the archive is as it was, or is byte for byte what `pack` makes of the resulting tracks. Every track that I didn't name still comes back byte for byte, whatever became of the master.
@@ -26,15 +26,15 @@
 - The master and a track's frame rate are chosen from samples of the cues, so neither is always the best.
 - When leaning and independent storage take the same space, the track is stored independently.
 - Every file in a film's folder is packed, whatever its name. A subfolder is refused and not skipped. Only names and contents are kept, and not modes or dates.
-- `pack` replaces an existing archive, of either version of the format, or an empty file, and nothing else. Its output can't be inside its input, and nor can that of a catalog command.
+- `pack` and a backup take a file for an archive if its first five bytes are those of either version of the format, whatever its name and however damaged the rest is.
+- `pack`'s output can't be inside its input, and nor can that of a catalog command.
 - An archive is only replaced if the folder has a file with the exact name of each track that it lists, even a damaged one. Otherwise it stays as it was, and each missing track gets a line. An archive whose directory is damaged is replaced, and one whose directory the disk can't read is refused.
 - `pack` and the changes lock the file that they replace, as flock(1) does, and wait for whoever holds that lock. On a disk with no locks they compare the whole file instead, so all of it has to be readable, and is held in memory. They also do that if they save just as a pack or a backup is finding out that the file is taken.
 - A change is refused if its archive is missing, isn't one or has a damaged directory; a name to add, or the new name, is taken, even by the old one; a name to replace, rename or remove isn't there exactly; a name is given twice; the new name is empty, `.` or `..`, or has a slash or over 255 bytes; or a file is unreadable, too large, not a regular file or the archive itself, by any link. Each problem with a name or a file gets a line, and damage is only looked for if there are none.
 - A file that's given by a symbolic link gets the link's name. A track's name that begins with a dash has to come after `--`.
 - A track that's damaged or too large can be replaced or removed. If any would stay, even renamed, the change is refused, and each gets a line under the name that it has now.
 - When `replace` is given a master whose timings are damaged, the tracks that lean on it are decoded against the new file's times. Each that comes out with its recorded size and checksum counts as whole.
-- A backup can't be saved over the archive, by any link, or over a subtitle file, anything but a regular file, or a file that can't be read and written. Nor can it if the disk can't read all of the archive. Those are only looked for if nothing else refuses the change.
-- For a backup, a subtitle file is one that doesn't begin as an archive does, and has the name of one of the film's tracks, before or after the change; or a subtitle format's extension; or SubRip, WebVTT, ASS or TTML in it, even in UTF-16.
+- A backup can't be saved over the archive, by any link, or over a file that can't be read and written. Nor can it if the disk can't read all of the archive. Those are only looked for if nothing else refuses the change.
 - If `--backup` is given twice, the last one counts.
 - A backup is saved through a symbolic link. A new one gets the archive's permissions, less the umask, and its owner may write it. One that replaces a file keeps that file's.
 - The changed archive is written beside the old one before the backup is saved, so a full disk doesn't cost the last backup. A kill or a disk error after that can leave the new backup, and the archive as it was.

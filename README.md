@@ -38,7 +38,7 @@ Packing again replaces an archive, but only if the folder has a file for every t
 
 `add`, `replace`, `rename` and `remove` print nothing. They make the archive just what `pack` would make of the resulting tracks, or else leave it as it was. A file's track is named by the last part of its path. Changes and packs that run at once take turns.
 
-Each takes `--backup PATH`, before or after its other arguments. That first saves the archive at PATH, byte for byte as it was just before this change, even if others are running. A change that's refused leaves PATH as it was, and one whose backup can't be saved is refused. A file that's already at PATH is replaced, unless it's the archive itself or a subtitle file.
+Each takes `--backup PATH`, before or after its other arguments. That first saves the archive at PATH, byte for byte as it was just before this change, even if others are running. A change that's refused leaves PATH as it was, and one whose backup can't be saved is refused. A file that's already at PATH is only replaced if it's empty or another archive, even a damaged one or another film's. Any other file refuses the change.
 
 A damaged track can be replaced or removed, and a change is refused if any would stay. If the master's timings are damaged, `replace` it with the original file, or one that has the same times, and the tracks that lean on it come back too.
 
@@ -103,7 +103,7 @@ The proofs are about films and archives in memory, except where a command is nam
 - Alignment: offsets up to ten hours, every pair of frame rates, inserted, cut and moved scenes, tracks that only keep the master's starts, and the time for tracks of 60,000 cues, or 600,000 that were made to be slow. The narrow band is compared with a full search, and the master with the best of all tracks. Neither is always the very best.
 - That a changed archive is byte for byte what `pack` makes of a folder, against a plain model, and that replacing a damaged master brings back the tracks that lean on it.
 - That with `--backup` the archive never changes unless its backup has been saved, and that the backup has the old archive's very bytes. It's proved that the backup's step fails unless it has saved and synced a file at PATH, but not that this failure stops the archive's save.
-- That a backup doesn't replace a subtitle file. Those are told by their names and contents. Under a name such as de.txt, one can be missed if it's in another format, or is SubRip whose times aren't recognized.
+- That a backup only replaces an empty file or an archive.
 - That a kill or a power cut leaves the old archive or the new one, and no partial track or backup.
 - That a part of an archive that the disk can't read only costs the tracks that need it.
 - The messages for tracks that are too large or too many, and that decoding one takes under 1 GB. To measure that, run test/forged.py with `--memory` in an empty folder, with the built program's path in `PROGRAM`.
@@ -116,7 +116,7 @@ The proofs are about films and archives in memory, except where a command is nam
 | main, commands, catalog, listing | The command line, and all reading and writing |
 | film, archive, timings | Packing and unpacking, the archive's layout, and its versions |
 | changes | Which changes are refused, and the tracks that one leaves |
-| backups, formats | Saving a backup in a change's turn, and the subtitle files that it mustn't replace |
+| replacing, backups | Which files may be replaced, and saving a backup in a change's turn |
 | bounds | How large a film, a track and each of its parts may be |
 | subtitles, cue, timeline | Separating a file's times from its words, and putting cues in order |
 | sharing, rhythms | Selecting the master, and deciding which tracks lean on it |

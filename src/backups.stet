@@ -4,9 +4,8 @@ import file_changes { Writer }
 import file_details
 import io
 import system { OpenFile, Overwrite }
-import ./archive
-import ./bounds { max_track_size }
-import ./formats
+import ./commands { Problem }
+import ./replacing { check_replaceable }
 
 // The backup wasn't saved, and so the archive wasn't replaced.
 pub data NotSaved { cause: Text }
@@ -15,8 +14,7 @@ pub data NotSaved { cause: Text }
 pub data TurnTaken {}
 
 // The caller has either locked the archive, or else gives what it must still hold as `expected`.
-// `names` are those of the film's tracks.
-pub fn replace_archive(target: Path, expected: [u8]?, packed: [u8], backup: Path, names: [Text]) {
+pub fn replace_archive(target: Path, expected: [u8]?, packed: [u8], backup: Path) {
   // It writes nothing but those two files, each whole and synced.
   claim before file_changes.save_by_writer(path, durable, _) {
     durable and (path == target or path == backup)
@@ -37,28 +35,28 @@ pub fn replace_archive(target: Path, expected: [u8]?, packed: [u8], backup: Path
   save_in_turn(target, none, (edit writer) => {
     // The archive is only replaced if this succeeds, and so only once the backup has been saved.
     claim if succeeds { save_copy(target, backup) returned _ }
-    claim before save_copy(_, _, _) {
+    claim before save_copy(_, _) {
       Writer.add.calls.size == 1 and Writer.add(_, packed) returned _
     }
 
-    claim after save_copy(_, _, _) returned _ { Writer.add never called }
+    claim after save_copy(_, _) returned _ { Writer.add never called }
 
     if expected is some(bytes) and io.read(target) != bytes { fail TurnTaken {} }
 
     // This comes first, so that a change with no room on the disk doesn't cost the last backup.
     writer.add(packed)
     writer.sync()
-    save_copy(target, backup, names) catch io.Error(e) { fail NotSaved { cause: e.unquoted() } }
+    save_copy(target, backup) catch io.Error(e) { fail NotSaved { cause: e.unquoted() } }
   })
 }
 
-fn save_copy(target: Path, backup: Path, names: [Text]) {
+fn save_copy(target: Path, backup: Path) {
   claim if succeeds { file_changes.save_by_writer(backup) returned _ }
   claim before save_in_turn(_, _, _) { io.is_same_file(backup, target) returned false }
 
   if io.is_same_file(backup, target) { fail refusal(backup, "it's the archive itself") }
   if io.stat(backup) is some(stat) and stat.kind is not :file {
-    fail refusal(backup, "it isn't a regular file")
+    fail refusal(backup, "it isn't a regular file, so it isn't an archive")
   }
 
   // A new backup is as private as the archive.
@@ -67,15 +65,10 @@ fn save_copy(target: Path, backup: Path, names: [Text]) {
   // The file there may be an archive that's being changed. Its lock has to outlast the save.
   var locked: io.File? = none
   save_in_turn(backup, new_mode, (edit writer) => {
-    claim if succeeds {
-      io.stat(backup) returned none or is_subtitle_file(backup) returned false
-    }
+    claim if succeeds { check_replaceable(backup) returned _ }
 
-    if io.stat(backup) is not none {
-      if is_subtitle_file(backup, names) { fail refusal(backup, "it's a subtitle file") }
-      locked = lock_now(backup)
-    }
-
+    check_replaceable(backup) catch Problem(problem) { fail NotSaved { cause: problem.message } }
+    if io.stat(backup) is not none { locked = lock_now(backup) }
     io.open(target).read_with(chunk => writer.add(chunk))
   })
 
@@ -134,22 +127,4 @@ SavesInTurn is Disk {
 
 fn refusal(backup: Path, reason: Str) -> NotSaved {
   NotSaved { cause: "{backup.display()}: {reason}" }
-}
-
-fn is_subtitle_file(path: Path, names: [Text]) -> Bool {
-  file = io.open(path)
-  if file.read_exact(0, archive.signature_size) is some(start) and is_signature(start) {
-    return false
-  }
-
-  // It's the file behind any link that would be replaced.
-  real_path = io.real_path(path)
-  name = real_path.cut_last('/').1 else real_path
-  if names.has(name) or formats.is_subtitle_name(name) { return true }
-  formats.has_subtitles(file.reader(max_bytes: max_track_size).read_all())
-}
-
-fn is_signature(start: [u8]) -> Bool {
-  _ = archive.read_signature(start) catch _ { return false }
-  true
 }

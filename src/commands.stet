@@ -13,6 +13,7 @@ import ./bounds { max_section_size, max_track_size, max_tracks }
 import ./changes { Change, Renaming }
 import ./film { File, Prepared }
 import ./listing
+import ./replacing { check_replaceable }
 
 // Something that stopped a command, in the user's words. Each cause gets a line of its own, since
 // a long line is cut short.
@@ -216,15 +217,13 @@ fn change_in_turn(target: Path, request: Request, at_once: Workers, backup: Path
   // It reads the directory in its turn, and saves the tracks that the change makes of that one's.
   claim before Source.read_directory(_, _) { take_turn returned some(_) }
   claim before finish_turn(_, path, saved) { path == target and is_changed_archive(request, saved) }
-  claim before backups.replace_archive(path, _, saved, _, _) {
+  claim before backups.replace_archive(path, _, saved, _) {
     path == target and is_changed_archive(request, saved)
   }
 
   // One file or name that's refused stops all of it, and a backup that's asked for isn't left out.
   claim before finish_turn(_, _, _) { was_nothing_refused() and backup is none }
-  claim before backups.replace_archive(_, _, _, path, _) {
-    was_nothing_refused() and backup == path
-  }
+  claim before backups.replace_archive(_, _, _, path) { was_nothing_refused() and backup == path }
 
   if io.stat(target) is some(stat) and stat.kind is not :file {
     fail unreadable(target, :not_an_archive)
@@ -250,9 +249,8 @@ fn change_in_turn(target: Path, request: Request, at_once: Workers, backup: Path
 
   packed = film.pack(tracks)
   path = backup else return finish_turn(held, target, packed)
-  names: List<Text> = entries.map(entry => entry.name) + tracks.map(track => track.name)
   expected: [u8]? = if held is :loaded(bytes) { bytes[..] } else { none }
-  backups.replace_archive(target, expected, packed, path, names) catch backups.NotSaved { cause } {
+  backups.replace_archive(target, expected, packed, path) catch backups.NotSaved { cause } {
     fail unchanged(target, [cause, "{path.display()}: the backup couldn't be saved"])
   }
 
@@ -586,27 +584,6 @@ pub fn check_apart(input: Path, output: Path) {
   }
 }
 
-// A slip on the command line mustn't replace a subtitle file with an archive.
-fn check_replaceable(target: Path) {
-  // It only passes if there's nothing there, an empty file, or one that begins as an archive does.
-  claim if succeeds {
-    any io.stat(path) returned found {
-      path == target
-        and if found is some(stat) {
-          stat.kind is :file and (stat.size == 0 or has_signature(target) returned true)
-        }
-    }
-  }
-
-  stat = io.stat(target) else return
-  if stat.kind is :file and stat.size == 0 { return }
-  if stat.kind is not :file or not has_signature(target) {
-    fail Problem {
-      message: "{target.display()}: it exists and isn't an archive, so it wasn't replaced",
-    }
-  }
-}
-
 // The archive at the target may be the only copy of a track.
 fn check_nothing_lost(held: Source, target: Path, tracks: [Prepared]) {
   // A subtitle file may have been saved there while the film was being packed.
@@ -626,16 +603,6 @@ fn check_nothing_lost(held: Source, target: Path, tracks: [Prepared]) {
     causes: missing.map(entry => "{target.display()}: {entry.name}: it's missing from the folder"),
     message: "{target.display()}: it wasn't replaced. If that's meant, use `remove` or `rename` first",
   }
-}
-
-fn has_signature(path: Path) -> Bool {
-  claim if succeeds and result {
-    any io.File.read_exact(_, at, _) returned some(start) { at == 0 and start.starts_with("SUBS") }
-  }
-
-  start = io.open(path).read_exact(0, archive.signature_size) else return false
-  _ = archive.read_signature(start) catch _ { return false }
-  true
 }
 
 // A file that's already just right is no obstacle, so an unpack that was cut short can be run

@@ -315,7 +315,7 @@ type Fault = kill | power_cut | disk_error
 test "whatever fails, a backup is whole, and it's there if the archive has changed" {
   packed = pack_film()
   io.make_folders("backups")
-  earlier: List<u8>? = each(none, copy "An earlier backup".bytes)
+  earlier: List<u8>? = each(none, copy "SUBS\u{2}, an earlier backup".bytes)
   if earlier is some(bytes) { io.save("backups/undo.subs", bytes) }
 
   (start, most_steps) = (Disk.changes_tried, 24)

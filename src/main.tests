@@ -834,10 +834,10 @@ fn make_link(to: Path, at: Path) {
   })
 }
 
-test "each change saves a backup, in place of an archive or another file" with scenarios {
+test "each change saves a backup, in place of an archive or an empty file" with scenarios {
   with_late_tracks(() => {
     if each(true, false) {
-      write_file("undo.subs", each("", "Old notes", empty_archive + french))
+      write_file("undo.subs", each("", empty_archive, empty_archive + french))
     }
 
     expect_backup(each(each_change))
@@ -872,9 +872,13 @@ test "a change is refused if its backup can't be saved" with scenarios {
       expect_no_backup(change, path, "it's the archive itself")
     }
 
-    for path in ["late", "/dev/null"] { expect_no_backup(change, path, "it isn't a regular file") }
+    for path in ["late", "/dev/null"] {
+      expect_no_backup(change, path, "it isn't a regular file, so it isn't an archive")
+    }
   })
 }
+
+const not_replaced = "it exists and isn't an archive, so it wasn't replaced"
 
 test "a backup doesn't replace a subtitle file" with scenarios {
   with_tracks(_ => {
@@ -884,14 +888,12 @@ test "a backup doesn't replace a subtitle file" with scenarios {
     for path in [
       "film/en.srt", "other/ja.ass", "other/en.txt", "other/notes", "late/credits", "link",
     ] {
-      expect_no_backup("add film.subs late/credits", path, "it's a subtitle file")
+      expect_no_backup("add film.subs late/credits", path, not_replaced)
     }
 
-    expect_no_backup("remove film.subs notes", "other/notes", "it's a subtitle file")
+    expect_no_backup("remove film.subs notes", "other/notes", not_replaced)
   })
 }
-
-const not_replaced = "it exists and isn't an archive, so it wasn't replaced"
 
 test "a track that's taken for the backup's path by a slip is kept" with scenarios {
   with_archive(() => {

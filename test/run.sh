@@ -42,7 +42,7 @@ refused "pipe: it isn't a subtitle archive" remove pipe empty.srt
 refused "pipe: it isn't a regular file" remove film.subs empty.srt --backup pipe
 refused "null: it isn't a regular file" remove film.subs empty.srt --backup /dev/null
 refused "linked: it's the archive itself" remove film.subs empty.srt --backup linked
-refused "it's a subtitle file" remove film.subs empty.srt --backup "film/$latin"
+refused "isn't an archive" remove film.subs empty.srt --backup "film/$latin"
 refused "nowhere/undo.subs: no such file" remove film.subs empty.srt --backup nowhere/undo.subs
 
 # Packs that start together all succeed, unless one would lose a track that another has added.
