@@ -5,6 +5,7 @@ import server/scenarios {
   CommandResult, check_all_or_nothing, check_concurrent, read_file, read_file_bytes, run_command,
   write_file,
 }
+import sim
 import tasks
 import ./archive
 import ./samples { dialogue, retimed, reworked, subrip, timestamp }
@@ -1075,5 +1076,53 @@ test "whatever fails, a change with a backup is made whole or not at all" with s
       reads: ["list film.subs"],
       ignored_files: ["undo.subs"],
     )
+  })
+}
+
+// No command here makes as many file operations.
+const most_operations = 150
+
+// Pauses a command before its nth file operation, while `meddle` does what another program might.
+// Returns none if the command ended first.
+fn run_interrupted(command: Str, n: Int, meddle: concurrent fn() fails io.Error) -> CommandResult? {
+  (outcome, paused) = sim.pause_at_file_operation(
+    n,
+    1m,
+    () => run_command(command),
+    _ => {
+      scenarios.main_host().run_function(() => meddle() catch e { panic("{e}") })
+      true
+    },
+  )
+
+  expect paused is none or n < most_operations
+  if paused is none { none } else { outcome }
+}
+
+fn point_link(to: Path) {
+  file_details.make_symlink(to, "new-link")
+  io.rename("new-link", "current.subs")
+}
+
+// The two films only have en.srt in common.
+fn with_two_films(scene: fn()) {
+  with_film(() => {
+    write_file("sequel/en.srt", saying("Again"))
+    write_file("sequel/de.srt", saying("Wieder"))
+    expect run_command("pack film one.subs") == success
+    expect run_command("pack sequel two.subs") == success
+    make_link("one.subs", "current.subs")
+    scene()
+  })
+}
+
+test "a link that's switched during a change costs neither film its other tracks" with scenarios {
+  with_two_films(() => {
+    _ = run_interrupted("remove current.subs en.srt", each(1..=most_operations), () => {
+      point_link("two.subs")
+    })
+
+    expect run_command("get one.subs fr.vtt").stdout == french
+    expect run_command("get two.subs de.srt").stdout == saying("Wieder")
   })
 }
