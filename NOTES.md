@@ -17,6 +17,7 @@ None.
 11. **A change never turns a damaged track into one that passes as whole with the wrong contents.**
 12. **A backup is what my change replaced.** When a change with `--backup` exits with 0, the backup that it saved is exactly the archive that it replaced, even if other changes were running.
 13. **No backup, no change.** With `--backup`, the archive never changes unless its backup has been saved, and is safely on disk. A kill never leaves part of a backup at its path, and a change that's refused leaves that path as it was.
+14. **A command only replaces the archive that it read.** If a link is switched or an archive is moved into place meanwhile, one of the two archives gets just the change that I asked for, or it's refused and no file is changed. README.md gives the limits.
 
 ## Other rules
 - A cue's times are `START --> END` at the beginning of a line, up to 99:59:59.999. Times that are spelled any other way, and files whose lines end with CR alone, stay among the words.
@@ -29,7 +30,8 @@ None.
 - `pack` and a backup take a file for an archive if its first five bytes are those of either version of the format, whatever its name and however damaged the rest is.
 - `pack`'s output can't be inside its input, and nor can that of a catalog command.
 - An archive is only replaced if the folder has a file with the exact name of each track that it lists, even a damaged one. Otherwise it stays as it was, and each missing track gets a line. An archive whose directory is damaged is replaced, and one whose directory the disk can't read is refused.
-- `pack` and the changes lock the file that they replace, as flock(1) does, and wait for whoever holds that lock. On a disk with no locks they compare the whole file instead, so all of it has to be readable, and is held in memory. They also do that if they save just as a pack or a backup is finding out that the file is taken.
+- `pack` and the changes lock the file that they replace, as flock(1) does, and wait for whoever holds that lock. On a disk with no locks they go ahead, and all but the first to save start again.
+- A command only saves over the very file that it looked at, with the same size and date. If another program has switched a link, or moved or copied a file there, it starts again with what's there now. A link that's switched once the save has begun doesn't affect it, and one that's switched away and back can have it refused.
 - A change is refused if its archive is missing, isn't one or has a damaged directory; a name to add, or the new name, is taken, even by the old one; a name to replace, rename or remove isn't there exactly; a name is given twice; the new name is empty, `.` or `..`, or has a slash or over 255 bytes; or a file is unreadable, too large, not a regular file or the archive itself, by any link. Each problem with a name or a file gets a line, and damage is only looked for if there are none.
 - A file that's given by a symbolic link gets the link's name. A track's name that begins with a dash has to come after `--`.
 - A track that's damaged or too large can be replaced or removed. If any would stay, even renamed, the change is refused, and each gets a line under the name that it has now.

@@ -48,6 +48,7 @@ A damaged track can be replaced or removed, and a change is refused if any would
 - **A track may have at most 100,000,000 bytes.** `pack`, `add` and `replace` refuse a larger file. In an archive of either version, a track that's listed as larger is reported as too large, and one that would decode to more as damaged. The other tracks and films go on.
 - **Decoding a track takes under 1 GB** beyond the archive's size, even if it was forged. The most that has been measured is about 400 MB. `unpack` decodes a track on each core at once, and `unpack-catalog` up to two. A change decodes one on each core too.
 - **A change may need as much memory as packing the film does.** Both hold the cues and coded words of every track, and a film has no greatest number of cues. The 1 GB is only for decoding one track.
+- **A file that's put in place in the last instant before a save can't be seen.** `mv` and `cp` take no lock, so a command looks for the file that it read just before the rename that replaces it. What arrives between the two is lost. With `--backup`, an archive that arrives while the backup is being put in place is seen, but if the change is then refused, PATH keeps its new copy of the earlier archive. Switching a link is safe at any moment.
 - **Times are only recognized in SubRip and WebVTT,** in UTF-8 or another encoding that extends ASCII, with one space on each side of the arrow. Other files (TTML, ASS, UTF-16) and other spellings come back exactly, but are stored as words and share no timings.
 - **Words never lean on another track,** even one in the same language.
 - **Words are coded for speed,** which costs real prose about a tenth more room than the format's first version did, and some scripts more.
@@ -74,7 +75,7 @@ Archives are written in the second version of the format. Those in the first sti
 
 The proofs are about films and archives in memory, except where a command is named. They share these gaps:
 - They suppose that memory and time don't run out, and that the libraries do what they say, as in sorting, CRC-32 and saving a file whole. An archive that's named as /dev/stdin or the like isn't saved whole, so a kill or a full disk can ruin it.
-- They follow paths, and not the files behind them. If another program moves a file or changes a link while a command runs, the command may replace a file that it never looked at.
+- They show that a save is told which file the command looked at. That it then replaces no other, if a file is moved or a link is switched, is only tested.
 - Reading the command line, reading a track's parts from the archive's file, and writing or printing what comes out are only tested.
 
 **Proved**
@@ -88,7 +89,7 @@ The proofs are about films and archives in memory, except where a command is nam
 - **Alignment accounts for every cue once,** as new or by cues that the master has. It passes over at most four times as many of the master's cues as the two tracks have together. Whether it finds the true offsets, and the time that takes, are only tested.
 - **No archive can make decoding, `get` or `list` panic,** in either version, even with forged checksums. Decoding also comes to an end. The one exception is `list`'s sums of cues, which could only overflow for a track that's larger than memory. The rest of `unpack`, and the four changes, are only tested for panics.
 - **Nothing decodes to more than a track may have.** In either version, no file comes out with over 100,000,000 bytes, and no decoder returns more words, cues, scenes or steps than src/bounds.stet allows. No directory is read with over 10,000 entries. The memory that they take on the way is only measured.
-- **`pack` and `unpack` replace no subtitle file.** `pack` only replaces a file that it found to be empty or to begin with `SUBS`. `unpack` only saves under names that are free, though it also clears away the temporary file of a save that was killed.
+- **`pack`, a backup and `unpack` replace no subtitle file.** `pack` and a backup only replace a file that they found to be empty or to begin with `SUBS`. `unpack` only saves under names that are free, though it also clears away the temporary file of a save that was killed.
 - **A change only writes its archive and its backup,** once it has read the archive's directory. Nothing but packing, unpacking and the four changes writes a file.
 - **Packing again keeps every track's name.** `pack` only replaces an archive once it has read the directory, and found that it's damaged or lists only tracks that are in the new one. That a folder which has every track is accepted is only tested.
 
@@ -103,7 +104,6 @@ The proofs are about films and archives in memory, except where a command is nam
 - Alignment: offsets up to ten hours, every pair of frame rates, inserted, cut and moved scenes, tracks that only keep the master's starts, and the time for tracks of 60,000 cues, or 600,000 that were made to be slow. The narrow band is compared with a full search, and the master with the best of all tracks. Neither is always the very best.
 - That a changed archive is byte for byte what `pack` makes of a folder, against a plain model, and that replacing a damaged master brings back the tracks that lean on it.
 - That with `--backup` the archive never changes unless its backup has been saved, and that the backup has the old archive's very bytes. It's proved that the backup's step fails unless it has saved and synced a file at PATH, but not that this failure stops the archive's save.
-- That a backup only replaces an empty file or an archive.
 - That a kill or a power cut leaves the old archive or the new one, and no partial track or backup.
 - That a part of an archive that the disk can't read only costs the tracks that need it.
 - The messages for tracks that are too large or too many, and that decoding one takes under 1 GB. To measure that, run test/forged.py with `--memory` in an empty folder, with the built program's path in `PROGRAM`.
@@ -116,7 +116,7 @@ The proofs are about films and archives in memory, except where a command is nam
 | main, commands, catalog, listing | The command line, and all reading and writing |
 | film, archive, timings | Packing and unpacking, the archive's layout, and its versions |
 | changes | Which changes are refused, and the tracks that one leaves |
-| replacing, backups | Which files may be replaced, and saving a backup in a change's turn |
+| replacing, backups | Which files may be replaced, taking turns at one, and saving a backup in a change's turn |
 | bounds | How large a film, a track and each of its parts may be |
 | subtitles, cue, timeline | Separating a file's times from its words, and putting cues in order |
 | sharing, rhythms | Selecting the master, and deciding which tracks lean on it |

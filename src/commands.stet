@@ -1,6 +1,6 @@
 // What each command reads and writes.
 
-import file_changes { SaveBatch, SaveOptions, Snapshot }
+import file_changes { SaveBatch, SaveOptions, Writer }
 import file_trees { is_unfinished }
 import io
 import parallel
@@ -13,7 +13,7 @@ import ./bounds { max_section_size, max_track_size, max_tracks }
 import ./changes { Change, Renaming }
 import ./film { File, Prepared }
 import ./listing
-import ./replacing { check_replaceable }
+import ./replacing { Found, TurnTaken }
 
 // Something that stopped a command, in the user's words. Each cause gets a line of its own, since
 // a long line is cut short.
@@ -33,116 +33,93 @@ pub inline fn problems_of(command: fn() -> List<Text> fails Problem | io.Error) 
 
 // Here and in `unpack`, `at_once` tracks are in memory, and each can have a core.
 pub fn pack(folder: Path, target: Path, at_once: Workers) {
-  // It writes nothing but the archive. It only replaces a file if the name was taken when the
-  // archive was ready, and it has looked at what's there since.
-  claim before io.save(path, _, _) {
-    io.save_new(path) failed _
-      and after io.save_new(_, _, _) failed _ { check_replaceable(path) returned _ }
-  }
-
-  // Nor does it replace an archive that lists a track which the new one lacks. It looks for those
-  // once it has the lock, or else has noted what the file must still hold.
-  claim before io.save(path, _, _) {
-    io.File.lock returned _ and after io.File.lock(_, _, _) returned _ { loses_no_track(path) }
-  }
-
-  claim before Snapshot.replace_if_unchanged(found, path, _, _) {
-    found.bytes is none
-      or (take_turn(_, path, _) returned _ and after take_turn(_, _, _) returned _ {
-        check_replaceable(path) returned _ and loses_no_track(path)
-      })
-  }
-
+  // It writes nothing but the archive.
   claim before io.open_to_write(path, create, _) { path == target and not create }
   claim never uses files except [
     files.read,
-    io.save,
     io.save_new,
-    Snapshot.replace_if_unchanged,
+    save_archive,
     io.open_to_write,
     io.File.lock,
   ]
 
+  // It only replaces a file that it found to be replaceable. Nor does it replace an archive that
+  // lists a track which the new one lacks, and it looks for those in its turn.
+  claim before save_archive(path, expected, _) {
+    replacing.was_replaceable(path, expected)
+      and (expected is none
+        or (Found.take_turn returned true
+          and after Found.take_turn(_, _, _) returned true { loses_no_track(path) }))
+  }
+
   // What it saves is what `film.pack` made of all that it read, and it only succeeds once that's
   // at the target.
   claim before io.save_new(path, saved, _) { path == target and is_archive_of(folder, saved) }
-  claim before io.save(path, saved, _) { path == target and is_archive_of(folder, saved) }
-  claim before Snapshot.replace_if_unchanged(_, path, saved, _) {
-    path == target and is_archive_of(folder, saved)
-  }
-
-  claim if succeeds {
-    io.save_new returned _ or io.save returned _ or Snapshot.replace_if_unchanged returned _
-  }
+  claim before save_archive(path, _, saved) { path == target and is_archive_of(folder, saved) }
+  claim if succeeds { io.save_new returned _ or save_archive returned _ }
 
   check_apart(folder, target)
-  check_replaceable(target)
+  _ = replacing.find_replaceable(target)
   tracks = read_film(folder, at_once)
   packed = film.pack(tracks)
   io.save_new(target, packed) catch io.Error { reason: :exists, .. } {
-    while not replace_in_turn(target, packed, tracks) {}
+    until_done(() => replace_in_turn(target, packed, tracks))
   }
 }
 
 // Returns false if another command got there first.
 fn replace_in_turn(target: Path, packed: [u8], tracks: [Prepared]) -> Bool {
   // The name may be taken by a link that leads nowhere yet.
-  file = io.open_to_write(target, create: false) catch io.Error { reason: :missing, .. } {
-    return replace_by_contents(none, target, packed)
+  found = replacing.find_replaceable(target)
+  if found is some(held) {
+    if not held.take_turn(target, forever) { return false }
+    check_nothing_lost(Source.held(held), target, tracks)
   }
 
-  held = take_turn(file, target) else return false
-  check_nothing_lost(held, target, tracks)
-  finish_turn(held, target, packed)
-}
-
-// Commands take turns by locking the file that they replace, for as long as they keep the result.
-// It's none if the wait ran out, or that file was replaced meanwhile.
-fn take_turn(take file: io.File, target: Path, wait: Duration = forever) -> Source? {
-  file.lock(wait) catch e {
-    if e.reason is :busy { return none }
-    if e.reason is not :unsupported { fail e }
-
-    // This is the second choice because it reads the whole file, so one bad sector stops it.
-    return :loaded(file.read_all())
-  }
-
-  current = try io.stat(target)
-  if current.is_same_file(file.stat()) { Source.of(file) } else { none }
-}
-
-// Returns false, and saves nothing, if there was no lock and another command got there first.
-fn finish_turn(take held: Source, target: Path, packed: [u8]) -> Bool {
-  claim before io.save(path, saved, _) { path == target and saved == packed }
-  claim before Snapshot.replace_if_unchanged(_, path, saved, _) {
-    path == target and saved == packed
-  }
-
-  claim never uses files except [files.read, io.save, Snapshot.replace_if_unchanged]
-  claim if succeeds {
-    result == (io.save returned _ or Snapshot.replace_if_unchanged returned _)
-  }
-
-  match take held {
-    :loaded(bytes) => replace_by_contents(bytes, target, packed)
-    :file(file, _) => {
-      // It's busy while a pack or a backup is finding out that the file is taken, and a save
-      // doesn't wait.
-      io.save(target, packed) catch io.Error { reason: :busy, .. } {
-        return replace_by_contents(file.read_all(), target, packed)
-      }
-
-      true
-    }
-  }
-}
-
-fn replace_by_contents(take bytes: List<u8>?, target: Path, packed: [u8]) -> Bool {
-  Snapshot { bytes }.replace_if_unchanged(target, packed) catch io.Error { reason: :changed, .. } {
-    return false
-  }
-
+  save_archive(target, found?.stat, packed)
+  _ = take found
   true
+}
+
+fn save_archive(target: Path, expected: io.Stat?, packed: [u8]) {
+  claim before replacing.save(path, replaced, _, _) { path == target and replaced == expected }
+  claim before io.save(path, saved, _) { path == target and saved == packed }
+  claim never uses files except [files.read, replacing.save, Writer.add, io.save]
+  claim if succeeds {
+    file_changes.save_by_writer(target) returned _ or io.save returned _
+  }
+
+  replacing.save(target, expected, none, (edit writer) => {
+    claim if succeeds {
+      Writer.add.calls.size == 1 and Writer.add(_, packed) returned _
+    }
+
+    writer.add(packed)
+  }) catch io.Error(e) {
+    if e.reason is not :invalid or not target.display().starts_with("/dev/") { fail e }
+
+    // A name such as /dev/stdout stays with one open file, which can only be written directly.
+    io.save(target, packed)
+  }
+}
+
+// Repeats an attempt for as long as it returns false, or finds that its turn was taken.
+inline fn until_done(attempt: fn() -> Bool fails TurnTaken | Problem | io.Error) {
+  started = Clock.monotonic()
+  loop {
+    is_done = attempt() catch TurnTaken(_) {
+      give_way(Clock.monotonic() - started)
+      false
+    }
+
+    if is_done { return }
+  }
+}
+
+// The pause is random, and grows with the time spent so far, so that of two commands that keep
+// getting in each other's way, one soon has time to finish.
+fn give_way(spent: Duration) {
+  _ = tasks.sleep(Duration.from_ms(1 + Random.below(spent.ms().clamp(10, 10_000))))
 }
 
 spec fn is_archive_of(folder: Path, saved: [u8]) -> Bool {
@@ -176,21 +153,7 @@ pub fn change(target: Path, request: Request, at_once: Workers, backup: Path? = 
   claim if succeeds { change_in_turn returned true }
   claim before change_in_turn(path, _, _, copy_path) { path == target and copy_path == backup }
 
-  started = Clock.monotonic()
-  loop {
-    is_done = change_in_turn(target, request, at_once, backup) catch backups.TurnTaken(_) {
-      give_way(Clock.monotonic() - started)
-      false
-    }
-
-    if is_done { return }
-  }
-}
-
-// The pause is random, and grows with the time spent so far, so that of two changes that keep
-// getting in each other's way, one soon has time to finish.
-fn give_way(spent: Duration) {
-  _ = tasks.sleep(Duration.from_ms(1 + Random.below(spent.ms().clamp(10, 10_000))))
+  until_done(() => change_in_turn(target, request, at_once, backup))
 }
 
 // Returns false if another command got there first.
@@ -205,24 +168,27 @@ fn change_in_turn(target: Path, request: Request, at_once: Workers, backup: Path
     files.read,
     io.open_to_write,
     io.File.lock,
-    finish_turn,
+    save_archive,
     backups.replace_archive,
   ]
 
-  claim finish_turn.calls.size + backups.replace_archive.calls.size <= 1
+  claim save_archive.calls.size + backups.replace_archive.calls.size <= 1
   claim if succeeds and result {
-    finish_turn returned true or backups.replace_archive returned _
+    save_archive returned _ or backups.replace_archive returned _
   }
 
   // It reads the directory in its turn, and saves the tracks that the change makes of that one's.
-  claim before Source.read_directory(_, _) { take_turn returned some(_) }
-  claim before finish_turn(_, path, saved) { path == target and is_changed_archive(request, saved) }
+  claim before Source.read_directory(_, _) { Found.take_turn returned true }
+  claim before save_archive(path, _, saved) {
+    path == target and is_changed_archive(request, saved)
+  }
+
   claim before backups.replace_archive(path, _, saved, _) {
     path == target and is_changed_archive(request, saved)
   }
 
   // One file or name that's refused stops all of it, and a backup that's asked for isn't left out.
-  claim before finish_turn(_, _, _) { was_nothing_refused() and backup is none }
+  claim before save_archive(_, _, _) { was_nothing_refused() and backup is none }
   claim before backups.replace_archive(_, _, _, path) { was_nothing_refused() and backup == path }
 
   if io.stat(target) is some(stat) and stat.kind is not :file {
@@ -230,8 +196,10 @@ fn change_in_turn(target: Path, request: Request, at_once: Workers, backup: Path
   }
 
   // A wait with no end would say so after a while, and a change prints nothing.
-  held = take_turn(io.open_to_write(target, create: false), target, 1h) else return false
-  entries = held.read_directory(target)
+  held = Found.at(target)
+  if not held.take_turn(target, 1h) { return false }
+  input = Source.held(held)
+  entries = input.read_directory(target)
   var problems = List<Text>()
   wanted = read_change(request, target, at_once, edit problems)
   problems += wanted.refusals(entries).map(refusal => "{target.display()}: {refusal}")
@@ -241,17 +209,20 @@ fn change_in_turn(target: Path, request: Request, at_once: Workers, backup: Path
   tracks = changes.apply(
     wanted,
     entries,
-    (offset, size) => held.salvage_part(offset, size, edit failures),
+    (offset, size) => input.salvage_part(offset, size, edit failures),
   ) catch damaged {
     lines = damaged.tracks.map(((name, damage)) => damaged_track(target, name, damage))
     fail unchanged(target, lines + failures)
   }
 
   packed = film.pack(tracks)
-  path = backup else return finish_turn(held, target, packed)
-  expected: [u8]? = if held is :loaded(bytes) { bytes[..] } else { none }
-  backups.replace_archive(target, expected, packed, path) catch backups.NotSaved { cause } {
-    fail unchanged(target, [cause, "{path.display()}: the backup couldn't be saved"])
+  match backup {
+    none => save_archive(target, held.stat, packed)
+    some(path) => backups.replace_archive(
+      target, held, packed, path,
+    ) catch backups.NotSaved { cause } {
+      fail unchanged(target, [cause, "{path.display()}: the backup couldn't be saved"])
+    }
   }
 
   true
@@ -466,8 +437,9 @@ pub fn list(source: Path) -> List<Text> {
   problems + failures
 }
 
-// An archive in a file, with its size, or one that was read whole, as from a pipe.
-type Source = file(io.File, Size) | loaded(List<u8>)
+// An archive in a file, with its size; one that's about to be replaced; or one that was read whole,
+// as from a pipe.
+type Source = file(io.File, Size) | held(read Found) | loaded(List<u8>)
 
 fn Source.of(take file: io.File) -> Source {
   size = file.size()
@@ -486,16 +458,17 @@ fn Source.entries(self) -> List<Entry> {
   archive.read_directory((offset, size) => @read_part(offset, size))
 }
 
-// The size comes from the archive, so it's tested before any memory is set aside for it.
 fn Source.read_part(self, offset: Size, size: Size) -> List<u8>? {
   match self {
-    :file(file, file_size) => if offset + size > file_size {
-      none
-    } else {
-      file.read_exact(offset, size)
-    }
+    :file(file, file_size) => part_of_file(file, file_size, offset, size)
+    :held(found) => part_of_file(found.file, found.stat.size, offset, size)
     :loaded(bytes) => archive.part_of(bytes, offset, size)
   }
+}
+
+// The size comes from the archive, so it's tested before any memory is set aside for it.
+fn part_of_file(file: io.File, file_size: Int, offset: Size, size: Size) -> List<u8>? {
+  if offset + size > file_size { none } else { file.read_exact(offset, size) }
 }
 
 // A section that no track could have counts as missing, even if the archive is that large.
@@ -586,9 +559,6 @@ pub fn check_apart(input: Path, output: Path) {
 
 // The archive at the target may be the only copy of a track.
 fn check_nothing_lost(held: Source, target: Path, tracks: [Prepared]) {
-  // A subtitle file may have been saved there while the film was being packed.
-  check_replaceable(target)
-
   // A damaged directory has no tracks to lose, while one that the disk can't read just now may
   // have.
   entries = held.entries() catch Damage(damage) {

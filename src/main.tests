@@ -1168,6 +1168,7 @@ test "what another program does to a file comes before a command or after it" wi
     for name in ["en.srt", "fr.vtt"] { write_file("more/{name}", saying("Changed")) }
     start = aftermath(success)
     on_host(() => meddle(how))
+    refused = aftermath(CommandResult { exit_code: 1 })
     meddled_first = aftermath(run_command(command))
     restore(start)
     outcome = run_command(command)
@@ -1179,6 +1180,9 @@ test "what another program does to a file comes before a command or after it" wi
       restore(start)
       found = aftermath(run_interrupted(command, n, () => meddle(how)) else break)
       if found == meddled_first or found == meddled_last { continue }
+
+      // An archive that's overwritten as it's being read looks damaged.
+      if how is :copy_archive and found == refused { continue }
       if found == Aftermath { ..meddled_first, backup: start.archives[0] }
           and found.exit_code == 1 {
         backed_up_in_vain += 1

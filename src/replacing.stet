@@ -1,36 +1,149 @@
-// Which files an archive or a backup may replace.
+// Replaces a file in its turn, and only if it's still the one that a command looked at.
 
+import file_changes { Writer }
 import io
+import system { At, OpenFile, Overwrite }
+import unix { FileInfo }
 import ./archive
 import ./commands { Problem }
 
-// A slip on the command line mustn't replace a subtitle file with an archive.
-pub fn check_replaceable(target: Path) {
-  // It only passes if there's nothing there, an empty file, or one that begins as an archive does.
-  claim if succeeds {
-    any io.stat(path) returned found {
-      path == target
-        and if found is some(stat) {
-          stat.kind is :file and (stat.size == 0 or has_signature(target) returned true)
-        }
+// Another command is using the file, or something has taken its place. Nothing was saved.
+pub data TurnTaken {}
+
+// A file, as it was when it was opened. While it's open, no other file can be given its identity.
+pub type Found { pub readonly file: io.File, pub readonly stat: io.Stat }
+
+pub fn Found.at(path: Path) -> Found {
+  file = io.open_to_write(path, create: false)
+  stat = file.stat()
+  Found { file, stat }
+}
+
+pub fn Found.is_at(self, path: Path) -> Bool { io.stat(path) == @stat }
+
+// Commands take turns by locking the file that they replace, for as long as they keep it open. It
+// returns false if the wait ran out, or that file was replaced meanwhile. On a disk with no locks
+// they all go ahead, and `save` only lets the first of them finish.
+pub fn Found.take_turn(self, path: Path, wait: Duration) -> Bool {
+  @file.lock(wait) catch e {
+    if e.reason is :busy { return false }
+    if e.reason is not :unsupported { fail e }
+  }
+
+  @is_at(path)
+}
+
+// Returns none if nothing is there. A slip on the command line mustn't replace a subtitle file.
+pub fn find_replaceable(path: Path) -> Found? {
+  claim if succeeds and result is not none { last is_replaceable returned true }
+  claim if succeeds and result is none { io.stat(path) returned none }
+
+  stat = try io.stat(path)
+
+  // No other file is even opened for writing.
+  if stat.kind is :file and is_replaceable(io.open(path)) {
+    found = Found.at(path)
+    if is_replaceable(found.file) { return found }
+  }
+
+  fail Problem {
+    message: "{path.display()}: it exists and isn't an archive, so it wasn't replaced",
+  }
+}
+
+pub spec fn was_replaceable(path: Path, expected: io.Stat?) -> Bool {
+  any find_replaceable(at) returned found { at == path and found?.stat == expected }
+}
+
+fn is_replaceable(file: io.File) -> Bool {
+  // It's empty, or it begins as an archive does.
+  claim if succeeds and result {
+    io.File.size returned 0 or any io.File.read_exact(_, at, _) returned some(start) {
+      at == 0 and start.starts_with("SUBS")
     }
   }
 
-  stat = io.stat(target) else return
-  if stat.kind is :file and stat.size == 0 { return }
-  if stat.kind is not :file or not has_signature(target) {
-    fail Problem {
-      message: "{target.display()}: it exists and isn't an archive, so it wasn't replaced",
+  if file.size() == 0 { return true }
+  start = file.read_exact(0, archive.signature_size) else return false
+  _ = archive.read_signature(start) catch _ { return false }
+  true
+}
+
+// Saves what `fill` writes in place of the file that's expected, or else saves nothing. It doesn't
+// wait for its turn at the name, since two changes may each hold what the other needs.
+pub fn save<E>(
+  path: Path,
+  expected: io.Stat?,
+  new_mode: Int?,
+  fill: fn(edit Writer) fails E | io.Error,
+) {
+  var has_turn = false
+
+  // Check warns that `fill` and the other file ports go around this provider. They're meant to.
+  with Disk = SavesInTurn { expected, new_mode } {
+    file_changes.save_by_writer(path, (edit writer) => {
+      has_turn = true
+      fill(edit writer)
+    }) catch io.Error(e) {
+      // Later on, `busy` means something that won't pass, as that the file is a mount point.
+      if e.reason is :busy and not has_turn { fail TurnTaken {} }
+      if e.reason is :changed and io.stat(path) != expected { fail TurnTaken {} }
+      fail e
     }
   }
 }
 
-fn has_signature(path: Path) -> Bool {
-  claim if succeeds and result {
-    any io.File.read_exact(_, at, _) returned some(start) { at == 0 and start.starts_with("SUBS") }
+// Has each save take the turn at its name that `replace_if_unchanged` does, which works even on a
+// disk with no locks. No call in std lets a second file be saved during that turn.
+//
+// A path can lead elsewhere at any moment. So what's expected is looked for at `place`, which is
+// the name in an open folder that the draft will be given.
+type SavesInTurn { expected: io.Stat?, new_mode: Int?, place: At? = none }
+
+SavesInTurn is Disk {
+  forward open, open_like, open_to_change, open_above, save_target, draft_in_turn, draft_like
+  forward create_to_replace, copy_range, read_at, read_at_yielding, write_at, sync
+  forward sync_yielding, resize, reserve, truncate_and_reopen, size, stat_file, lock, is_locked
+  forward sync_parent, unlink, keep_open, free_space, close, real_path
+
+  fn draft(
+    edit self,
+    folder: OpenFile,
+    name: [u8],
+    overwrite: Overwrite,
+    _mode: Int?,
+  ) -> Disk.draft {
+    @place = folder.entry(name)
+    file = match take Disk.draft_in_turn(folder, name, overwrite, @new_mode) {
+      :ok(file) => file
+      :failed(reason) => return :failed(reason)
+    }
+
+    reason = @obstacle() else return :ok(file)
+    _ = Disk.unlink(file)
+    :failed(reason)
   }
 
-  start = io.open(path).read_exact(0, archive.signature_size) else return false
-  _ = archive.read_signature(start) catch _ { return false }
-  true
+  fn publish(self, draft: OpenFile, even_if_canceled: Bool, stays_open: Bool) -> Disk.publish {
+    if @obstacle() is some(reason) { return :failed(reason) }
+    Disk.publish(draft, even_if_canceled, stays_open)
+  }
+}
+
+// Returns none if the draft's place has just what's expected.
+fn SavesInTurn.obstacle(self) -> system.FsError? {
+  place = @place else panic("a save has no draft")
+  current: io.Stat? = match FileInfo.stat(place, false) {
+    :ok(unix.Metadata { kind, size, modified, device, inode, .. }) => io.Stat {
+      kind,
+      size,
+      modified,
+      device,
+      inode,
+    }
+    :failed(:missing) => none
+    :failed(reason) => return reason
+  }
+
+  if current == @expected { none } else { :changed }
 }

@@ -13,6 +13,8 @@ diff -r film restored
 
 cat film.subs | "$PROGRAM" unpack /dev/stdin piped
 diff -r film piped
+"$PROGRAM" pack film /dev/stdout > printed.subs
+cmp film.subs printed.subs
 
 # A name's bytes are kept and counted as they are, even if they aren't UTF-8.
 latin=$(printf 'caf\351.srt')
