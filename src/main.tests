@@ -1208,3 +1208,35 @@ fn restore(start: Aftermath) {
     io.remove("undo.subs")
   })
 }
+
+// Pauses a pack before its nth file operation, while the folder is corrected and another command
+// is run. Both have to succeed. Returns false if the pack ended first.
+fn correct_during(pack: Str, n: Int, correct: concurrent fn() fails io.Error, other: Str) -> Bool {
+  (first, second) = sim.pause_at_file_operation(
+    n,
+    5s,
+    () => run_command(pack),
+    _ => {
+      on_host(correct)
+      run_command(other)
+    },
+  )
+
+  expect first == success and (second is none or (second == success and n < most_operations))
+  second is not none
+}
+
+test "a running pack doesn't undo a correction" with scenarios {
+  with_archive(() => {
+    is_corrected = correct_during(
+      "pack film film.subs",
+      each(1..=most_operations),
+      () => io.save("film/en.srt", saying("Fixed")),
+      "replace film.subs film/en.srt",
+    )
+
+    if is_corrected {
+      expect run_command("get film.subs en.srt").stdout == saying("Fixed")
+    }
+  })
+}
