@@ -1240,3 +1240,55 @@ test "a running pack doesn't undo a correction" with scenarios {
     }
   })
 }
+
+// What's done in the film's folder, and the command that then does the same to the archive.
+table Correction | command: Str {
+  replace        | "replace packed/film.subs films/film/en.srt"
+  add            | "add packed/film.subs films/film/de.srt"
+  remove_first   | "remove packed/film.subs en.srt"
+  remove_last    | "remove packed/film.subs fr.vtt"
+  rename         | "rename packed/film.subs fr.vtt ca.vtt"
+  pack           | "pack films/film packed/film.subs"
+  first_pack     | "pack-catalog films packed"         // There's no archive yet.
+  revert         | "pack films/film packed/film.subs"  // The archive's bytes stay the same.
+}
+
+fn correct(how: Correction) {
+  match how {
+    :replace | :pack | :first_pack => io.save("films/film/en.srt", saying("Fixed"))
+    :add => io.save("films/film/de.srt", saying("Hallo"))
+    :remove_first => io.remove("films/film/en.srt")
+    :remove_last => io.remove("films/film/fr.vtt")
+    :rename => io.rename("films/film/fr.vtt", "films/film/ca.vtt")
+    :revert => io.save("films/film/en.srt", english)
+  }
+}
+
+test "whenever a correction comes during a pack, the archive ends up like the folder"
+    with scenarios {
+  (pack, how) =
+    (each("pack films/film packed/film.subs", "pack-catalog films packed"), each(Correction.all))
+  with_archive(() => {
+    with_or_without_locks()
+    reset_catalog(how)
+    on_host(() => correct(how))
+    expect run_command("pack films/film expected.subs") == success
+    for n in 1..=most_operations {
+      reset_catalog(how)
+      if not correct_during(pack, n, () => correct(how), how.command) { break }
+      expect read_file_bytes("packed/film.subs") == read_file_bytes("expected.subs")
+    }
+  })
+}
+
+fn reset_catalog(how: Correction) {
+  on_host(() => {
+    io.remove_tree("films")
+    io.remove_tree("packed")
+    io.make_folders("packed")
+    if how is not :first_pack { io.copy_file("film.subs", "packed/film.subs") }
+  })
+
+  write_file("films/film/en.srt", if how is :revert { saying("Wrong") } else { english })
+  write_file("films/film/fr.vtt", french)
+}
