@@ -13,7 +13,7 @@ None.
 7. **Packing again never loses a track.** After any `pack` or `pack-catalog`, an archive still has a track under every name that it listed before. Two packs at once act as if one ran after the other.
 8. **One bad archive never uses up memory or stops the rest of a catalog.** No archive, of either version, makes decoding one track take over 1 GB beyond the archive's own size.
 9. **A change does all that I asked or nothing.** After `add`, `replace`, `rename` or `remove`, the archive is as it was, or is byte for byte what `pack` makes of the resulting tracks. Every track that I didn't name still comes back byte for byte, whatever became of the master.
-10. **No change undoes another.** Changes and packs that run at once act as if one ran after the other, and none fails just because another is running. So when changes to different tracks run at once, each one that exits with 0 is in the archive afterwards.
+10. **No change undoes another.** Changes and packs that run at once act as if one ran after the other, including what they read from my folder, and none fails just because another is running. So when changes to different tracks run at once, each one that exits with 0 is in the archive afterwards.
 11. **A change never turns a damaged track into one that passes as whole with the wrong contents.**
 12. **A backup is what my change replaced.** When a change with `--backup` exits with 0, the backup that it saved is exactly the archive that it replaced, even if other changes were running.
 13. **No backup, no change.** With `--backup`, the archive never changes unless its backup has been saved, and is safely on disk. A kill never leaves part of a backup at its path, and a change that's refused leaves that path as it was.
@@ -31,6 +31,7 @@ None.
 - `pack`'s output can't be inside its input, and nor can that of a catalog command.
 - An archive is only replaced if the folder has a file with the exact name of each track that it lists, even a damaged one. Otherwise it stays as it was, and each missing track gets a line. An archive whose directory is damaged is replaced, and one whose directory the disk can't read is refused.
 - `pack` and the changes lock the file that they replace, as flock(1) does, and wait for whoever holds that lock. On a disk with no locks they go ahead, and all but the first to save start again.
+- `pack` holds nobody up while it first reads the folder. If the archive has been saved meanwhile, it reads the folder again, and the others wait. It also starts again if a file that it listed has gone. A pack that finishes between deleting a file and starting its `remove` is refused, like any that lacks a track.
 - A command only saves over the very file that it looked at, with the same size and date. If another program has switched a link, or moved or copied a file there, it starts again with what's there now. A link that's switched once the save has begun doesn't affect it, and one that's switched away and back can have it refused.
 - A change is refused if its archive is missing, isn't one or has a damaged directory; a name to add, or the new name, is taken, even by the old one; a name to replace, rename or remove isn't there exactly; a name is given twice; the new name is empty, `.` or `..`, or has a slash or over 255 bytes; or a file is unreadable, too large, not a regular file or the archive itself, by any link. Each problem with a name or a file gets a line, and damage is only looked for if there are none.
 - A file that's given by a symbolic link gets the link's name. A track's name that begins with a dash has to come after `--`.

@@ -36,7 +36,7 @@ A film is a folder of tracks, and a catalog is a folder of films. The exit code 
 
 Packing again replaces an archive, but only if the folder has a file for every track that it lists. To drop or rename a track, use `remove` or `rename` first.
 
-`add`, `replace`, `rename` and `remove` print nothing. They make the archive just what `pack` would make of the resulting tracks, or else leave it as it was. A file's track is named by the last part of its path. Changes and packs that run at once take turns.
+`add`, `replace`, `rename` and `remove` print nothing. They make the archive just what `pack` would make of the resulting tracks, or else leave it as it was. A file's track is named by the last part of its path. Changes and packs that run at once act as if one ran after the other, so a track that's corrected in the folder and in the archive stays corrected, even during a `pack`.
 
 Each takes `--backup PATH`, before or after its other arguments. That first saves the archive at PATH, byte for byte as it was just before this change, even if others are running. A change that's refused leaves PATH as it was, and one whose backup can't be saved is refused. A file that's already at PATH is only replaced if it's empty or another archive, even a damaged one or another film's. Any other file refuses the change.
 
@@ -107,7 +107,7 @@ The proofs are about films and archives in memory, except where a command is nam
 - That a kill or a power cut leaves the old archive or the new one, and no partial track or backup.
 - That a part of an archive that the disk can't read only costs the tracks that need it.
 - The messages for tracks that are too large or too many, and that decoding one takes under 1 GB. To measure that, run test/forged.py with `--memory` in an empty folder, with the built program's path in `PROGRAM`.
-- The catalog commands, and that commands which run at once take turns and lose no change.
+- The catalog commands, and that packs and changes which run at once take turns and lose no change or correction.
 
 ## The code
 

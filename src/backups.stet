@@ -79,8 +79,6 @@ fn save_copy(target: Path, held: Found, backup: Path) {
     // This is the last chance to leave the earlier backup, if the archive can't be saved after all.
     if not held.is_at(target) { fail TurnTaken {} }
   })
-
-  _ = take earlier
 }
 
 fn refusal(backup: Path, reason: Str) -> Problem {

@@ -43,41 +43,72 @@ pub fn pack(folder: Path, target: Path, at_once: Workers) {
     io.File.lock,
   ]
 
-  // It only replaces a file that it found to be replaceable. Nor does it replace an archive that
-  // lists a track which the new one lacks, and it looks for those in its turn.
-  claim before save_archive(path, expected, _) {
-    replacing.was_replaceable(path, expected)
-      and (expected is none
-        or (Found.take_turn returned true
-          and after Found.take_turn(_, _, _) returned true { loses_no_track(path) }))
+  // It only replaces a file that it found to be replaceable, and only succeeds once it has saved.
+  claim before pack_over(found, from, path, _) {
+    from == folder and path == target and replacing.was_replaceable(path, found?.stat)
   }
 
-  // What it saves is what `film.pack` made of all that it read, and it only succeeds once that's
-  // at the target.
-  claim before io.save_new(path, saved, _) { path == target and is_archive_of(folder, saved) }
-  claim before save_archive(path, _, saved) { path == target and is_archive_of(folder, saved) }
-  claim if succeeds { io.save_new returned _ or save_archive returned _ }
+  claim never uses save_archive except [pack_over]
+  claim if succeeds { pack_over returned true }
 
   check_apart(folder, target)
-  _ = replacing.find_replaceable(target)
-  tracks = read_film(folder, at_once)
-  packed = film.pack(tracks)
-  io.save_new(target, packed) catch io.Error { reason: :exists, .. } {
-    until_done(() => replace_in_turn(target, packed, tracks))
+
+  // At first it reads the folder out of turn, since a `remove` may have to come before it can do
+  // without a file that was just deleted. Then it keeps the others waiting, so that it can finish.
+  until_done(() => {
+    pack_over(replacing.find_replaceable(target), folder, target, at_once)
+      or pack_over(find_in_turn(target), folder, target, at_once)
+  })
+}
+
+fn find_in_turn(target: Path) -> Found? {
+  claim if succeeds { replacing.was_replaceable(target, result?.stat) }
+
+  loop {
+    found = try replacing.find_replaceable(target)
+    if found.take_turn(target, forever) { return found }
   }
 }
 
-// Returns false if another command got there first.
-fn replace_in_turn(target: Path, packed: [u8], tracks: [Prepared]) -> Bool {
-  // The name may be taken by a link that leads nowhere yet.
-  found = replacing.find_replaceable(target)
-  if found is some(held) {
-    if not held.take_turn(target, forever) { return false }
-    check_nothing_lost(Source.held(held), target, tracks)
+// Returns false if another command has replaced what was `found` at the target. That one may have
+// read the folder later than this did. It takes the file, so that its lock ends with the call.
+fn pack_over(take found: Found?, folder: Path, target: Path, at_once: Workers) -> Bool {
+  // What it saves is what `film.pack` made of all that it has read since that file was found. It
+  // only returns true once that's at the target.
+  claim before io.save_new(path, saved, _) {
+    path == target and is_archive_of(folder, saved) and found is none
   }
 
-  save_archive(target, found?.stat, packed)
-  _ = take found
+  claim before save_archive(path, expected, saved) {
+    path == target and is_archive_of(folder, saved) and expected == found?.stat
+  }
+
+  claim if succeeds and result { io.save_new returned _ or save_archive returned _ }
+
+  // It doesn't replace an archive that lists a track which the new one lacks, and it looks for
+  // those in its turn.
+  claim before save_archive(path, expected, _) {
+    expected is none
+      or (Found.take_turn returned true
+        and after Found.take_turn(_, _, _) returned true { loses_no_track(path) })
+  }
+
+  tracks = read_film(folder, at_once)
+  packed = film.pack(tracks)
+  match found {
+    some(held) => {
+      if not held.take_turn(target, forever) { return false }
+      check_nothing_lost(Source.held(held), target, tracks)
+      save_archive(target, held.stat, packed)
+    }
+    none => io.save_new(target, packed) catch io.Error { reason: :exists, .. } {
+      if io.stat(target) is not none { return false }
+
+      // The name is taken by a link that leads nowhere yet.
+      save_archive(target, none, packed)
+    }
+  }
+
   true
 }
 
@@ -507,7 +538,11 @@ fn read_film(folder: Path, at_once: Workers) -> List<Prepared> {
       invariant files.size == i and every k, file in files { file.name == names[tracks.size + k] }
       invariant every file in files { was_read(folder, file) }
 
-      files.push(read_track(folder, name))
+      files.push(read_track(folder, name) catch e {
+        // It may have been deleted or renamed since the folder was listed.
+        if not io.list_names(folder).has(name) { fail TurnTaken {} }
+        fail e
+      })
     }
 
     prepared = parallel.map(files, file => film.prepare(file))

@@ -7,7 +7,7 @@ import unix { FileInfo }
 import ./archive
 import ./commands { Problem }
 
-// Another command is using the file, or something has taken its place. Nothing was saved.
+// Another command is using a file, or it's no longer in its place. Nothing was saved.
 pub data TurnTaken {}
 
 // A file, as it was when it was opened. While it's open, no other file can be given its identity.
