@@ -157,6 +157,24 @@ test "a catalog comes back, and one bad entry doesn't stop the rest" with scenar
 
 const empty_archive = "SUBS\u{2}\u{0}\u{0}\u{0}\u{0}\u{0}\u{0}\u{0}\u{0}"
 
+test "an archive whose header is zeros isn't taken for an empty film" with scenarios {
+  damaged = each(
+    "{empty_archive}\u{6}en.srt\u{0}(0026\u{4}PPPP\u{4}PPPPlostlost",
+    "SUBS\u{1}{"\u{0}".repeat(9)}",
+  )
+
+  with_late_tracks(() => {
+    write_file("film.subs", damaged)
+    readers: List<Text> = ["list film.subs", "unpack film.subs out", "get film.subs en.srt"]
+    for command in readers + each_change {
+      expect run_command(command) == failure("film.subs: its directory is damaged")
+      expect read_file("film.subs") == damaged
+    }
+
+    expect run_command("pack film film.subs") == success
+  })
+}
+
 test "an archive whose name gives its film no folder is named" with scenarios {
   name = each(".subs", "..subs", "...subs")
   with_film(() => {
