@@ -208,6 +208,9 @@ pub fn directory_in(archive: [u8]) -> List<Entry> fails Damage {
   claim terminates
   claim if succeeds { result.size <= max_tracks }
 
+  // Only a header alone is an empty film, so no damage can make a film's tracks pass for none.
+  claim if succeeds and result.is_empty() { archive.size == header_size }
+
   read_directory((offset, size) => part_of(archive, offset, size))
 }
 

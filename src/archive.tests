@@ -42,6 +42,25 @@ test "any byte that's changed or cut off is noticed" {
   }
 }
 
+test "no run of equal bytes passes for a film with other tracks" {
+  archive = write_all([sample("de.srt"), sample("en.srt")])
+  (version, filler) = (each(Version.all), each(u8(0), u8(0xff)))
+  for from in signature_size..archive.size {
+    for to in from..=archive.size {
+      var changed = copy archive
+      changed[4] = version.byte
+      for at in from..to { changed[at] = filler }
+      tracks = read_all(changed) catch _ { continue }
+      expect tracks == read_all(archive)
+    }
+  }
+}
+
+test "an empty film opens, and bytes after a last track are ignored" {
+  expect read_all(concat([magic, [each(Version.all).byte], [u8(0); 8]])) == []
+  expect read_all(concat([write_all([sample("en.srt")]), "more"])) == [sample("en.srt")]
+}
+
 // The directory's checksum is right, as it would be in an archive that was made to do harm.
 fn with_names(names: [Str], size: u64 = 0) -> List<u8> {
   var directory = List<u8>()
