@@ -8,7 +8,7 @@ None.
 2. **One language never needs another.** A track decodes from its own data and the master's timings alone.
 3. **Sharing never costs me space.** A track is stored independently whenever leaning on the master would be larger.
 4. **A retimed track still shares.** Constant offsets, frame rate ratios and inserted scenes are found, and the time that takes grows in step with the number of cues.
-5. **Damage is reported, and never handed to me as subtitles.** No archive can make the program panic, or make it write outside the folder that I named.
+5. **Damage is reported, and never handed to me as subtitles or as an empty film.** No archive can make the program panic, or make it write outside the folder that I named.
 6. **My files aren't destroyed.** No command replaces a file that's neither empty nor an archive, and an archive is written whole or not at all.
 7. **Packing again never loses a track.** After any `pack` or `pack-catalog`, an archive still has a track under every name that it listed before. Two packs at once act as if one ran after the other.
 8. **One bad archive never uses up memory or stops the rest of a catalog.** No archive, of either version, makes decoding one track take over 1 GB beyond the archive's own size.
@@ -52,4 +52,4 @@ None.
 - A track that would decode to over 100,000,000 bytes is damaged, whatever size the directory gives. Its timings alone show that, and so `list` does, if they have more cues, scenes or steps than src/bounds.stet allows.
 - A section that's larger than any track's is damaged, and isn't read. A directory with a name of over 1,024 bytes is damaged.
 - A film has at most 10,000 tracks. `pack` and `add` refuse to exceed that, and every command refuses an archive that lists more, so it's never replaced. Each says "too many tracks". A directory counts as damaged instead if its checksum is wrong, or one of its first 10,001 entries is.
-- `list` checks the timings and not the words. Bytes after an archive's last track are ignored.
+- `list` checks the timings and not the words. Bytes after an archive's last track are ignored, but one that lists no tracks and is longer than 13 bytes has a damaged directory.

@@ -88,6 +88,7 @@ The proofs are about films and archives in memory, except where a command is nam
 - **Sharing never costs room.** A film has one master. Each other track leans on it just when that makes its timings smaller than this program's independent coding of them. That says nothing of how good either coding is.
 - **Alignment accounts for every cue once,** as new or by cues that the master has. It passes over at most four times as many of the master's cues as the two tracks have together. Whether it finds the true offsets, and the time that takes, are only tested.
 - **No archive can make decoding, `get` or `list` panic,** in either version, even with forged checksums. Decoding also comes to an end. The one exception is `list`'s sums of cues, which could only overflow for a track that's larger than memory. The rest of `unpack`, and the four changes, are only tested for panics.
+- **Damage doesn't pass as an empty film.** An archive only opens with no tracks if it has just 13 bytes.
 - **Nothing decodes to more than a track may have.** In either version, no file comes out with over 100,000,000 bytes, and no decoder returns more words, cues, scenes or steps than src/bounds.stet allows. No directory is read with over 10,000 entries. The memory that they take on the way is only measured.
 - **`pack`, a backup and `unpack` replace no subtitle file.** `pack` and a backup only replace a file that they found to be empty or to begin with `SUBS`. `unpack` only saves under names that are free, though it also clears away the temporary file of a save that was killed.
 - **A change only writes its archive and its backup,** once it has read the archive's directory. Nothing but packing, unpacking and the four changes writes a file.

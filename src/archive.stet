@@ -223,6 +223,9 @@ pub fn read_directory<E>(fetch: fn(Size, Size) -> List<u8>? fails E) -> List<Ent
   fingerprint = Fingerprint { size: header.load_le32(5), checksum: header.load_le32(9) }
   section = Section { offset: header_size, fingerprint }
   directory = section.read_start(fetch) else fail Damage.directory
+
+  // A header that's been wiped with zeros has an empty directory's size, and its checksum too.
+  if directory.is_empty() and fetch(header_size, 1) is not none { fail Damage.directory }
   parse_directory(version, directory) catch cursor.Error(_) { fail Damage.directory }
 }
 

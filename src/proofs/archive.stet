@@ -83,6 +83,7 @@ proof fn opens(archive: [u8], directory: [u8], rows: List<Row>) {
   spec start = header_size + directory.size
 
   require is_directory_of(directory, rows), directory.size < 1 << 32, start <= archive.size
+  require if rows.is_empty() { archive.size == start }
   require archive[..signature_size] == magic.bytes + [latest.byte],
     archive[header_size..start] == directory
   require archive.load_le32(5) == directory.size, archive.load_le32(9) == crc.crc32(0, directory)
