@@ -86,6 +86,34 @@ test "the list says how each track follows the master" with scenarios {
   })
 }
 
+test "a copy of a track with a cue for each word is listed with every cue kept" with scenarios {
+  times = [
+    218, 659, 841, 1121, 1331, 1734, 2114, 2505, 2849, 3106, 3304, 3703, 3867, 4216, 4587, 4738,
+    5116, 5402, 5669, 5871, 6183, 6348, 6509, 6672, 7099, 7253, 7598, 7858, 8224, 8388, 8808, 9071,
+    9445, 9848, 10281, 10550, 10876, 11144, 11406, 11791, 12089, 12250, 12613, 13047, 13248, 13493,
+    13794, 14005, 14325, 14731, 15097, 15506, 15753, 16058, 16353, 16803, 17208, 17616, 17967,
+    18134, 18529,
+  ]
+
+  with_film(() => {
+    for (name, delay) in [("en.srt", 0), ("late.srt", 500)] {
+      cues = List.filled_by(
+        60,
+        i => "{timestamp(times[i] + delay)} --> {timestamp(times[i + 1] + delay)}\nword\n\n",
+      )
+      write_file("words/{name}", cues.join(""))
+    }
+
+    expect run_command("pack words words.subs") == success
+    expect run_command("list words.subs").stdout == """
+      track     stored   file  words  timings  cues  kept  split  merged  new  scenes  ratio  offset
+      en.srt    master   2160     64       79    60
+      late.srt  leaning  2160     64        9    60    60      0       0    0       1    1/1     500
+
+      """
+  })
+}
+
 const version_1: [u8] = embed "../test/golden/version-1.subs"
 
 test "an archive from the first release can be listed, read and replaced" with scenarios {

@@ -14,6 +14,19 @@ pub fn dialogue(seed: Int, count: Size) -> List<Cue> {
   cues
 }
 
+// Cues of `shortest` to three times that many milliseconds, back to back. With pauses, they come in
+// sentences of about eight.
+pub fn words(seed: Int, count: Size, shortest: Int, has_pauses: Bool = false) -> List<Cue> {
+  var rng = random.new(seed), cues = List<Cue>(), time = 0
+  for _ in 0..count {
+    start = time + if has_pauses and rng.below(8) == 0 { rng.between(300, 3000) } else { 0 }
+    time = start + rng.between(shortest, 3 * shortest)
+    cues.push(Cue { start: i32(start), end: i32(time) })
+  }
+
+  cues
+}
+
 pub fn retimed(cues: [Cue], change: fn(Int) -> Int) -> List<Cue> {
   cues.map(cue => Cue { start: i32(change(cue.start)), end: i32(change(cue.end)) })
 }

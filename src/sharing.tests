@@ -1,4 +1,4 @@
-import ./samples { dialogue, retimed, reworked }
+import ./samples { dialogue, retimed, reworked, words }
 import ./cue { Cue }
 
 fn timelines(tracks: [List<Cue>]) -> List<Timeline> { tracks.map(cues => Timeline.of(cues)) }
@@ -56,4 +56,11 @@ test "so it is among long tracks, of which only some are looked at" {
   var tracks = List.filled_by(11, seed => reworked(template, seed, jitter: 20 * (seed % 4)))
   tracks.insert(9, template)
   expect select_master(timelines(tracks).map(track => track)) == 9
+}
+
+test "copies of a track with a cue for each word lean on it, in a few dozen bytes" {
+  template = words(1, 5000, 150, has_pauses: each(false, true))
+  copies = [0, 500, 2000, 60_000].map(offset => retimed(template, time => time + offset))
+  coded = encode_all(timelines(copies + [retimed(template, time => (time * 960 + 500) / 1001)]))
+  expect coded.count(track => track.storage is :leaning and track.bytes.size <= 24) == 4
 }
