@@ -1,6 +1,6 @@
 import random
 import ./plan { Ratio }
-import ./samples { dialogue, retimed, reworked }
+import ./samples { dialogue, retimed, reworked, words }
 
 fn plan_for(track: [Cue], master: [Cue]) -> Plan { align(track, Master.of(master)) }
 
@@ -161,4 +161,36 @@ test "a scene that's repeated many times doesn't pass over the whole master each
   track = List.filled_by(100, k => retimed(around, time => time + 3000 * k)).flatten()
   steps = plan_for(track, master).scenes.sum(scene => scene.steps.size)
   expect steps <= 5 * (track.size + master.size)
+}
+
+// The shortest cues of a track last this many milliseconds.
+const paces = [20, 40, 80, 150, 300, 500, 700, 1000, 1500, 3000]
+
+test "a copy keeps every cue at its ratio and offset, however long the cues are" (
+  seed: u16,
+  has_pauses: Bool,
+) {
+  ratio = speed.ratios[seed % 17]
+  offset = [0, 130, 500, 2000, 60_000, 3_600_000][seed % 6]
+  for shortest in paces {
+    master = words(seed, 300, shortest, has_pauses)
+    found = plan_for(retimed(master, time => ratio.scale(i32(time)) + offset), master)
+    expect found.ratio == ratio and outline(found) == [(offset, 300)] and kept(found) == 300
+  }
+}
+
+test "so it does on both sides of a scene that was cut" (seed: u16, has_pauses: Bool) {
+  for shortest in paces {
+    master = words(seed, 300, shortest, has_pauses)
+    length = master[200].start - master[100].start
+    found = plan_for(master[..100] + retimed(master[200..], time => time - length), master)
+    expect found.scenes.map(scene => Int(scene.offset)) == [0, -length] and kept(found) == 200
+  }
+}
+
+test "and if only a song at its start has short cues" (seed: u16) {
+  song = words(seed, 60, 150)
+  master = song + retimed(dialogue(seed, 200), time => time + song[59].end)
+  found = plan_for(retimed(master, time => time + 2000), master)
+  expect outline(found) == [(2000, 260)] and kept(found) == 260
 }
