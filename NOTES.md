@@ -7,7 +7,7 @@ None.
 1. **I get back what I put in.** Every cue returns with its exact text, order and millisecond times, even when cues overlap. The whole file is the same, byte for byte, for every file of up to 100,000,000 bytes.
 2. **One language never needs another.** A track decodes from its own data and the master's timings alone.
 3. **Sharing never costs me space.** A track is stored independently whenever leaning on the master would be larger.
-4. **A retimed track still shares.** Constant offsets, frame rate ratios and inserted scenes are found, and the time that takes grows in step with the number of cues.
+4. **A retimed track still shares.** Constant offsets, frame rate ratios and inserted scenes are found, even with a cue for each word, and the time that takes grows in step with the number of cues.
 5. **Damage is reported, and never handed to me as subtitles or as an empty film.** No archive can make the program panic, or make it write outside the folder that I named.
 6. **My files aren't destroyed.** No command replaces a file that's neither empty nor an archive, and an archive is written whole or not at all.
 7. **Packing again never loses a track.** After any `pack` or `pack-catalog`, an archive still has a track under every name that it listed before. Two packs at once act as if one ran after the other.
@@ -23,6 +23,7 @@ None.
 - A cue's times are `START --> END` at the beginning of a line, up to 99:59:59.999. Times that are spelled any other way, and files whose lines end with CR alone, stay among the words.
 - The ratios that are looked for are those between 23.976, 24, 25, 29.97 and 30 frames a second. Other slow drift is followed as a series of scenes.
 - A scene needs about a dozen of the master's cues to be recognized, and is looked for within 1,024 cues of where it's expected. Where most cues end differently from the master's, or several appear together, it's recognized by its starts alone. Those have to agree within 48 ms, five in 24 have to be different moments, and it's looked for within 128 cues.
+- Where most cues start within 2.5 s of the one before, times have to agree more closely to count as the same: within a sixteenth of the usual interval and an eighth of how much the intervals vary, or else 2 ms. A track that can't be aligned that way is tried with the usual 250 ms.
 - A track's scenes may pass over four times as many of the master's cues as the two tracks have together. Scenes beyond that are stored as new cues.
 - The master and a track's frame rate are chosen from samples of the cues, so neither is always the best.
 - When leaning and independent storage take the same space, the track is stored independently.

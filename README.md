@@ -53,6 +53,7 @@ A damaged track can be replaced or removed, and a change is refused if any would
 - **Words never lean on another track,** even one in the same language.
 - **Words are coded for speed,** which costs real prose about a tenth more room than the format's first version did, and some scripts more.
 - **The master isn't always the best.** Two identical tracks that are unrelated to the rest can win over tracks that are all loosely timed, which has made a film's timings up to a quarter larger.
+- **Cues may be as short as 20 ms,** so tracks with a cue for each word share too. Shorter ones may go unaligned, and so may short cues that all have nearly the same length, or that were retimed by more than about a sixteenth of it. With cues under 150 ms, a copy at another frame rate is often made the master, which costs the original about two bits a cue.
 - **A track with six or more cues at every moment may go unaligned.** It still comes back exactly.
 
 ## Size and speed
@@ -102,7 +103,7 @@ The proofs are about films and archives in memory, except where a command is nam
 **Only tested**
 - That archives from earlier releases still open, and give the files that were packed. The proofs only show that today's encoders and decoders agree with each other.
 - That a file's times are recognized, and how small the archives are. A file that was stored as words alone would meet every claim.
-- Alignment: offsets up to ten hours, every pair of frame rates, inserted, cut and moved scenes, tracks that only keep the master's starts, and the time for tracks of 60,000 cues, or 600,000 that were made to be slow. The narrow band is compared with a full search, and the master with the best of all tracks. Neither is always the very best.
+- Alignment: offsets up to ten hours, every pair of frame rates, cues from 20 ms to 9 s, inserted, cut and moved scenes, tracks that only keep the master's starts, and the time for tracks of 60,000 cues, or 600,000 that were made to be slow. The narrow band is compared with a full search, and the master with the best of all tracks. Neither is always the very best.
 - That a changed archive is byte for byte what `pack` makes of a folder, against a plain model, and that replacing a damaged master brings back the tracks that lean on it.
 - That with `--backup` the archive never changes unless its backup has been saved, and that the backup has the old archive's very bytes. It's proved that the backup's step fails unless it has saved and synced a file at PATH, but not that this failure stops the archive's save.
 - That a kill or a power cut leaves the old archive or the new one, and no partial track or backup.

@@ -6,7 +6,7 @@ import ./anchors
 import ./bounds { max_cues }
 import ./cue { Cue }
 import ./master { Master, Scaled, scale }
-import ./matching { Span, correction_cost, tolerance }
+import ./matching { Rigor, Span, correction_cost, tolerance }
 import ./plan { Offset, Plan, Scene, Step, same_speed }
 import ./speed
 
@@ -58,8 +58,9 @@ pub fn align(track: [Cue], master: Master) -> Plan {
   }
 
   cues = scale(track, same_speed)
-  ratio = speed.find_ratio(cues, master, (part, spans, offset) => total_misfit(part, spans, offset))
-  scenes = master.at_speed(ratio, scaled => plan_scenes(cues, scaled))
+  (ratio, rigor) =
+    speed.find_ratio(cues, master, (part, spans, offset) => total_misfit(part, spans, offset))
+  scenes = master.at_speed(ratio, scaled => plan_scenes(cues, scaled, rigor))
   proof has_few_steps(scenes)
   Plan { ratio, scenes }
 }
@@ -77,7 +78,7 @@ proof fn has_few_steps(scenes: [Scene]) {
   }
 }
 
-fn plan_scenes(cues: [Span], scaled: Scaled) -> List<Scene> {
+fn plan_scenes(cues: [Span], scaled: Scaled, rigor: Rigor) -> List<Scene> {
   proved require scaled.is_sound() and cues.size <= max_cues
   claim never panics
   claim result.size <= cues.size.ceil_div(anchors.window_size) + 1
@@ -89,7 +90,7 @@ fn plan_scenes(cues: [Span], scaled: Scaled) -> List<Scene> {
   claim result.sum(scene => scene.steps.sum(step => step.master_cues))
     <= 4 * (cues.size + scaled.spans.size)
 
-  cuts = find_cuts(cues, scaled)
+  cuts = find_cuts(cues, scaled, rigor)
 
   // Scenes that kept passing over the same crowd of the master's cues would take quadratic time.
   // No real track comes near this allowance, and beyond it they're stored as new.
@@ -109,7 +110,7 @@ fn plan_scenes(cues: [Span], scaled: Scaled) -> List<Scene> {
     }
 
     allowance -= to - from
-    scene = plan_scene(own, scaled.spans[from..to], cut.offset)
+    scene = plan_scene(own, scaled.spans[from..to], cut.offset, rigor)
     scenes.push(Scene { ..scene, first: from + scene.first })
   }
 
@@ -134,7 +135,7 @@ fn stretch_of(cues: [Span], master: [Span], offset: Offset) -> (Size, Size) {
 
 // The cues of an inserted scene lie at one end of the scene beside it. Each would find some cue of
 // the master to lean on, but its corrections would cost more than its own times do.
-fn plan_scene(cues: [Span], master: [Span], offset: Offset) -> Scene {
+fn plan_scene(cues: [Span], master: [Span], offset: Offset, rigor: Rigor) -> Scene {
   proved require cues.size <= max_cues and 0 < master.size <= max_cues
   claim never panics
   claim result.steps.sum(step => step.own_cues) == cues.size
@@ -143,7 +144,7 @@ fn plan_scene(cues: [Span], master: [Span], offset: Offset) -> Scene {
   to = cues.size
     - unrelated_run(cues.size, count => misfits(cues.last_items(count), master, offset).reversed())
   from = unrelated_run(to, count => misfits(cues[..count], master, offset))
-  scene = matching.match_scene(cues[from..to], master, offset)
+  scene = matching.match_scene(cues[from..to], master, offset, rigor.leeway(cues))
   Scene {
     ..scene,
     steps: List.filled(from, Step.new) + scene.steps + List.filled(cues.size - to, Step.new),
@@ -180,14 +181,14 @@ fn scene_cues(cues: [Span], cuts: [Cut], scene: Size) -> [Span] {
 
 // An anchor with a new offset only starts a scene if that saves more than a scene costs. So one
 // frame is enough in a track that copies the master exactly, while a loosely timed one can wander.
-fn find_cuts(cues: [Span], scaled: Scaled) -> List<Cut> {
+fn find_cuts(cues: [Span], scaled: Scaled, rigor: Rigor) -> List<Cut> {
   proved require scaled.is_sound() and cues.size <= max_cues
   claim never panics
   claim result.size <= cues.size.ceil_div(anchors.window_size) + 1
     and are_in_order(result, cues.size)
   claim result.size > 0 and result[0].at == 0
 
-  (found, master) = (anchors.find(cues, scaled), scaled.spans)
+  (found, master) = (anchors.find(cues, scaled, rigor), scaled.spans)
   var cuts = List<Cut>()
   var current = Cut { at: 0, offset: found.first()?.fit.offset else 0, is_exact: false }
   for i, anchor in found {

@@ -164,7 +164,7 @@ test "a scene that's repeated many times doesn't pass over the whole master each
 }
 
 // The shortest cues of a track last this many milliseconds.
-const paces = [20, 40, 80, 150, 300, 500, 700, 1000, 1500, 3000]
+const paces = [20, 40, 80, 150, 300, 500, 700, 1000, 1250, 1500, 3000]
 
 test "a copy keeps every cue at its ratio and offset, however long the cues are" (
   seed: u16,

@@ -5,7 +5,7 @@ import sorted/numbers as sorting
 import ./bounds { max_cues }
 import ./cue { latest_time }
 import ./master { Beat, Scaled, beat, beats_at_once }
-import ./matching { Span, tolerance }
+import ./matching { Leeway, Rigor, Span, tolerance }
 import ./plan { Offset, Ratio }
 
 // Enough cues that a chance match is rare, and few enough to fit inside most scenes.
@@ -16,16 +16,14 @@ pub const window_size = 24
 const near_band = 60
 const wide_band = 1024
 
-// Votes are counted in bins of 128 ms. Offsets that are 35 minutes apart share a bin in the near
-// band, and 140 minutes in the wide one.
-const bin_bits = 7
+// Votes are counted in bins of over half the leeway, which is usually 128 ms. Offsets that are 35
+// minutes apart then share a bin in the near band, and 140 minutes in the wide one.
 const near_bins = 1 << 14
 const wide_bins = 1 << 16
 
 // Starts alone often agree by chance, so it takes several, each within about a frame. Every pair of
 // them votes, so they have a narrower band too.
 const least_starts = 5
-const start_bin_bits = 5
 const start_tolerance = 48
 const start_band = 128
 
@@ -48,7 +46,7 @@ pub spec fn are_in_order(anchors: [Anchor], cue_count: Int) -> Bool {
 }
 
 // Here and below, the cues have to be in order of their starts, and the master can't be empty.
-pub fn find(cues: [Span], scaled: Scaled) -> List<Anchor> {
+pub fn find(cues: [Span], scaled: Scaled, rigor: Rigor) -> List<Anchor> {
   proved require scaled.is_sound() and cues.size <= max_cues
   claim never panics
   claim result.size <= cues.size.ceil_div(window_size) and are_in_order(result, cues.size)
@@ -62,7 +60,7 @@ pub fn find(cues: [Span], scaled: Scaled) -> List<Anchor> {
     // The last window reaches back, so that it's as long as the others.
     to = min(start + window_size, cues.size)
     from = max(to - window_size, 0)
-    fit = locate(cues, from, to, scaled, anchors.last()?.fit.offset)
+    fit = locate(cues, from, to, scaled, anchors.last()?.fit.offset, rigor)
     if 3 * fit.matches >= to - from { anchors.push(Anchor { from, to, fit }) }
     start = to
   }
@@ -71,13 +69,21 @@ pub fn find(cues: [Span], scaled: Scaled) -> List<Anchor> {
 }
 
 // Tries the last offset that worked, and only searches if that doesn't fit.
-pub fn locate(cues: [Span], from: Size, to: Size, scaled: Scaled, last_offset: Offset?) -> Fit {
+pub fn locate(
+  cues: [Span],
+  from: Size,
+  to: Size,
+  scaled: Scaled,
+  last_offset: Offset?,
+  rigor: Rigor,
+) -> Fit {
   proved require scaled.is_sound() and cues.size <= max_cues and from <= to <= cues.size
   claim never panics
   claim result.matches <= to - from
 
   window = cues[from..to]
-  near = locate_near(window, scaled, last_offset else 0)
+  leeway = rigor.leeway(window)
+  near = locate_near(window, scaled, last_offset else 0, leeway)
   if near.holds_for(window.size) { return near }
 
   centers = match last_offset {
@@ -85,26 +91,29 @@ pub fn locate(cues: [Span], from: Size, to: Size, scaled: Scaled, last_offset: O
     none => List.filled_by(window.size, i => (from + i) * scaled.spans.size / cues.size)
   }
 
-  voted = vote(window, scaled, centers, wide_band, wide_bins)
-  wide = better(near, measure(window, scaled.spans, voted))
+  voted = vote(window, scaled, centers, wide_band, wide_bins, leeway)
+  wide = better(near, measure(window, scaled.spans, voted, leeway))
   if wide.holds_for(window.size) { return wide }
 
   // A language that takes longer to read, or merges most lines, only keeps the master's starts.
-  offset = vote_by_starts(window, scaled.spans, centers) else return wide
-  by_starts = measure(window, scaled.spans, offset, :start)
+  offset = vote_by_starts(window, scaled.spans, centers, start_leeway(leeway)) else return wide
+  by_starts = measure(window, scaled.spans, offset, start_leeway(leeway), :start)
   if 2 * by_starts.matches >= window.size { better(wide, by_starts) } else { wide }
 }
 
-pub fn locate_near(window: [Span], scaled: Scaled, offset: Offset) -> Fit {
+pub fn locate_near(window: [Span], scaled: Scaled, offset: Offset, leeway: Leeway) -> Fit {
   proved require scaled.is_sound() and window.size <= max_cues
   claim never panics
   claim result.matches <= window.size
 
-  held = measure(window, scaled.spans, offset)
+  held = measure(window, scaled.spans, offset, leeway)
   if held.holds_for(window.size) { return held }
-  voted = vote(window, scaled, places_of(window, scaled.spans, offset), near_band, near_bins)
-  better(held, measure(window, scaled.spans, voted))
+  voted =
+    vote(window, scaled, places_of(window, scaled.spans, offset), near_band, near_bins, leeway)
+  better(held, measure(window, scaled.spans, voted, leeway))
 }
+
+fn start_leeway(leeway: Leeway) -> Leeway { max(leeway * start_tolerance / tolerance, 2) }
 
 fn better(first: Fit, second: Fit) -> Fit {
   if second.matches > first.matches { second } else { first }
@@ -119,7 +128,13 @@ fn places_of(window: [Span], spans: [Span], offset: Offset) -> List<Int> {
 }
 
 // The median is exact when most of the cues were copied from the master.
-pub simd fn measure(cues: [Span], spans: [Span], offset: Offset, clue: Clue = :both_times) -> Fit {
+pub simd fn measure(
+  cues: [Span],
+  spans: [Span],
+  offset: Offset,
+  leeway: Leeway = tolerance,
+  clue: Clue = :both_times,
+) -> Fit {
   proved require spans.size > 0
   claim never panics
   claim result.matches <= cues.size
@@ -131,8 +146,8 @@ pub simd fn measure(cues: [Span], spans: [Span], offset: Offset, clue: Clue = :b
 
     error = cue.start - offset - nearest.start
     is_match = match clue {
-      :both_times => matching.is_kept(cue, nearest, offset)
-      :start => error.abs() <= start_tolerance
+      :both_times => matching.is_kept(cue, nearest, offset, leeway)
+      :start => error.abs() <= leeway
     }
 
     errors[matches] = error
@@ -197,6 +212,7 @@ simd fn vote(
   centers: [Int],
   band: Size,
   bin_count: Size,
+  leeway: Leeway,
 ) -> Offset {
   proved require scaled.is_sound()
     and window.size <= max_cues
@@ -213,6 +229,7 @@ simd fn vote(
   master_time = spans[spans.size - 1].start - spans[0].start
   is_sparse = time_taken * spans.size > 2 * window.size * master_time
 
+  bin_bits = leeway.bit_width() - 1
   var bins = List.filled(bin_count, u8(0)), winner: Offset = 0, most = u8(0)
   for i, cue in window {
     next = window.get(i + 1) else cue
@@ -221,10 +238,14 @@ simd fn vote(
     next_duration = master_beat(next.end - next.start, ratio)
     end = min(centers[i] + band, spans.size)
     for at in max(centers[i] - band, 0)..end by beats_at_once {
-      var alike = close_beats(scaled.master.durations[at..at + beats_at_once], duration)
+      var alike = close_beats(scaled.master.durations[at..at + beats_at_once], duration, leeway)
       if not is_sparse and i + 1 < window.size {
-        alike &= close_beats(scaled.master.intervals[at..at + beats_at_once], interval)
-          & close_beats(scaled.master.durations[at + 1..at + 1 + beats_at_once], next_duration)
+        alike &= close_beats(scaled.master.intervals[at..at + beats_at_once], interval, leeway)
+          & close_beats(
+            scaled.master.durations[at + 1..at + 1 + beats_at_once],
+            next_duration,
+            leeway,
+          )
       }
 
       alike &= u64.max_value() >> max(at + beats_at_once - end, 0)
@@ -251,31 +272,30 @@ simd fn vote(
 }
 
 // The same, for every pair of starts. Cues that start together have one vote between them.
-fn vote_by_starts(window: [Span], spans: [Span], centers: [Int]) -> Offset? {
+fn vote_by_starts(window: [Span], spans: [Span], centers: [Int], leeway: Leeway) -> Offset? {
   proved require centers.size == window.size and every center in centers { 0 <= center <= 1 << 60 }
   claim never panics
 
+  bin_bits = leeway.bit_width() - 1
   var bins = List.filled(wide_bins, u8(0)), winner: Offset = 0, most = u8(0)
   for i, cue in window {
-    if starts_with_last(window, i) { continue }
+    if starts_with_last(window, i, leeway) { continue }
     for j in max(centers[i] - start_band, 0)..min(centers[i] + start_band, spans.size) {
-      if starts_with_last(spans, j) { continue }
-      own = (cue.start - spans[j].start) >> start_bin_bits
+      if starts_with_last(spans, j, leeway) { continue }
+      own = (cue.start - spans[j].start) >> bin_bits
       for bin in own - 1..=own + 1 {
         edit votes = bins[bin & (wide_bins - 1)]
         votes = votes.saturating_add(1)
-        if votes > most {
-          (winner, most) = ((2 * bin + 1) << (start_bin_bits - 1), votes)
-        }
+        if votes > most { (winner, most) = (bin, votes) }
       }
     }
   }
 
-  if most >= least_starts { winner } else { none }
+  if most >= least_starts { (2 * winner + 1) << (bin_bits - 1) } else { none }
 }
 
-inline fn starts_with_last(cues: [Span], i: Size) -> Bool {
-  i > 0 and cues[i].start - cues[i - 1].start <= start_tolerance
+inline fn starts_with_last(cues: [Span], i: Size, leeway: Leeway) -> Bool {
+  i > 0 and cues[i].start - cues[i - 1].start <= leeway
 }
 
 fn master_beat(millis: Int, ratio: Ratio) -> Beat {
@@ -285,8 +305,8 @@ fn master_beat(millis: Int, ratio: Ratio) -> Beat {
   beat(millis * ratio.denominator / ratio.numerator)
 }
 
-inline fn close_beats(beats: [Beat], own: Beat) -> u64 {
+inline fn close_beats(beats: [Beat], own: Beat, leeway: Leeway) -> u64 {
   require beats.size == beats_at_once
 
-  masks.bitmask_x64(k => max(beats[k], own) - min(beats[k], own) <= beat(tolerance) + 1)
+  masks.bitmask_x64(k => max(beats[k], own) - min(beats[k], own) <= beat(leeway) + 1)
 }

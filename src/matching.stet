@@ -8,6 +8,7 @@
 
 part proofs/matching
 
+import sorted/numbers as sorting
 import ./bounds { max_cues }
 import ./cue { latest_time }
 import ./plan { Offset, Scene, Step }
@@ -18,6 +19,50 @@ pub type Edge = Int where 0 <= it <= 2 * latest_time
 
 // Two people who time the same line are seldom more milliseconds apart than this.
 pub const tolerance = 250
+
+// How far a time may be from the master's, and still be taken for the same.
+pub type Leeway = Int where 2 <= it <= tolerance
+
+// Where cues come quickly, most times are within the tolerance of some cue's just by chance. So a
+// track is aligned strictly, with less leeway there, unless it's too loosely timed for that.
+pub type Rigor = strict | loose
+
+// Cues come quickly if most start within this many milliseconds of the one before.
+const quick_interval = 2500
+
+pub simd fn Rigor.leeway(self, cues: [Span]) -> Leeway {
+  claim never panics
+
+  if self is :loose { return tolerance }
+
+  // Cues that start together count as one.
+  var quick = 0, slow = 0
+  for i in 1..cues.size {
+    interval = cues[i].start - cues[i - 1].start
+    quick += Int((interval > 0) & (interval < quick_interval))
+    slow += Int(interval >= quick_interval)
+  }
+
+  if quick <= slow { tolerance } else { quick_leeway(cues) }
+}
+
+// It's a small part of the usual interval, and of how much the intervals vary. Otherwise cues that
+// once fell in step by chance would stay so.
+fn quick_leeway(cues: [Span]) -> Leeway {
+  claim never panics
+
+  var intervals = List<u32>()
+  for i in 1..cues.size {
+    interval = cues[i].start - cues[i - 1].start
+    if interval > 0 { intervals.push(u32(interval)) }
+  }
+
+  if intervals.is_empty() { return tolerance }
+  sorting.sort_u32s(edit intervals)
+  median: Int = intervals[intervals.size / 2]
+  spread: Int = intervals[3 * intervals.size / 4] - intervals[intervals.size / 4]
+  min(median / 16, spread / 8).clamp(2, tolerance)
+}
 
 // How many columns a row has on each side of the master's cue.
 pub const narrow_band = 3
@@ -38,7 +83,12 @@ pub table base_cost(step: Step) -> Int {
 pub inline fn correction_cost(error: Int) -> Int { error.abs().bit_width() * 3 / 2 }
 
 // Both lists have to be in order of their starts.
-pub simd fn match_scene(cues: [Span], master: [Span], offset: Offset) -> Scene {
+pub simd fn match_scene(
+  cues: [Span],
+  master: [Span],
+  offset: Offset,
+  leeway: Leeway = tolerance,
+) -> Scene {
   proved require cues.size <= max_cues and master.size <= max_cues
   claim never panics
 
@@ -57,20 +107,20 @@ pub simd fn match_scene(cues: [Span], master: [Span], offset: Offset) -> Scene {
     invariant i == steps.sum(step => step.own_cues) and i <= cues.size
     invariant j == first + steps.sum(step => step.master_cues) and j <= master.size
 
-    run = kept_run(cues[i..], master[j..], offset)
+    run = kept_run(cues[i..], master[j..], offset, leeway)
     steps.grow_by(run, :kept)
     (i, j) = (i + run, j + run)
     if i == cues.size { break }
 
-    next = catch_up(master, j, cues[i].start - offset)
-    if plain_step(cues[i..], master[next..], offset) is some(step) {
+    next = catch_up(master, j, cues[i].start - offset, leeway)
+    if plain_step(cues[i..], master[next..], offset, leeway) is some(step) {
       if next > j { steps.grow_by(next - j, :dropped) }
       steps.push(step)
       (i, j) = (i + step.own_cues, next + step.master_cues)
       continue
     }
 
-    (own_end, master_end) = next_kept(cues, master, offset, i, next)
+    (own_end, master_end) = next_kept(cues, master, offset, leeway, i, next)
     ends = Ends { is_first: i == 0, is_last: own_end == cues.size }
     found = search_band(cues[i..own_end], master[j..master_end], offset, ends)
     steps.grow_by(found.first, :dropped)
@@ -86,56 +136,70 @@ pub simd fn match_scene(cues: [Span], master: [Span], offset: Offset) -> Scene {
   Scene { offset, first: first + skipped, steps }
 }
 
-inline fn is_close(own: Edge, theirs: Edge, offset: Offset) -> Bool {
-  u64.wrap(own - offset - theirs + tolerance) <= 2 * tolerance
+inline fn is_close(own: Edge, theirs: Edge, offset: Offset, leeway: Leeway) -> Bool {
+  u64.wrap(own - offset - theirs + leeway) <= u64(2 * leeway)
 }
 
-pub inline fn is_kept(cue: Span, other: Span, offset: Offset) -> Bool {
-  is_close(cue.start, other.start, offset) & is_close(cue.end, other.end, offset)
+pub inline fn is_kept(cue: Span, other: Span, offset: Offset, leeway: Leeway) -> Bool {
+  is_close(cue.start, other.start, offset, leeway) & is_close(cue.end, other.end, offset, leeway)
 }
 
 // Returns how many cues at the front are each close to the master's.
-inline fn kept_run(cues: [Span], master: [Span], offset: Offset) -> Size {
+inline fn kept_run(cues: [Span], master: [Span], offset: Offset, leeway: Leeway) -> Size {
   most = min(cues.size, master.size)
   var run = 0
-  while run < most and is_kept(cues[run], master[run], offset) { run += 1 }
+  while run < most and is_kept(cues[run], master[run], offset, leeway) { run += 1 }
   run
 }
 
 // Returns the first of the master's cues from `from` on that doesn't start well before a time.
-inline fn catch_up(master: [Span], from: Size, time: Int) -> Size {
+inline fn catch_up(master: [Span], from: Size, time: Int, leeway: Leeway) -> Size {
   var next = from
-  while next < master.size and master[next].start < time - tolerance { next += 1 }
+  while next < master.size and master[next].start < time - leeway { next += 1 }
   next
 }
 
 // Returns the step that the first cue takes from the master's first, if that takes no search.
-inline fn plain_step(cues: [Span], master: [Span], offset: Offset) -> Step? {
+inline fn plain_step(cues: [Span], master: [Span], offset: Offset, leeway: Leeway) -> Step? {
   if cues.is_empty() or master.is_empty() { return none }
-  if not is_close(cues[0].start, master[0].start, offset) { return none }
-  if is_close(cues[0].end, master[0].end, offset) { return :kept }
+  if not is_close(cues[0].start, master[0].start, offset, leeway) { return none }
+  if is_close(cues[0].end, master[0].end, offset, leeway) { return :kept }
 
   // An end was moved if the cues after it are in step.
-  if cues.size > 1 and master.size > 1 and is_close(cues[1].start, master[1].start, offset) {
+  if cues.size > 1
+      and master.size > 1
+      and is_close(cues[1].start, master[1].start, offset, leeway) {
     return :kept
   }
 
-  if cues.size > 1 and is_close(cues[1].end, master[0].end, offset) { return :split_in_two }
-  if master.size > 1 and is_close(cues[0].end, master[1].end, offset) { return :merged_from_two }
+  if cues.size > 1 and is_close(cues[1].end, master[0].end, offset, leeway) { return :split_in_two }
+  if master.size > 1 and is_close(cues[0].end, master[1].end, offset, leeway) {
+    return :merged_from_two
+  }
+
   none
 }
 
 // Returns the next cue after cue i that's plainly kept, and the master's cue for it. If there's
 // none, it returns the ends of both lists.
-fn next_kept(cues: [Span], master: [Span], offset: Offset, i: Size, j: Size) -> (Size, Size) {
+fn next_kept(
+  cues: [Span],
+  master: [Span],
+  offset: Offset,
+  leeway: Leeway,
+  i: Size,
+  j: Size,
+) -> (Size, Size) {
   proved require i < cues.size and j <= master.size
   claim i < result.0 <= cues.size and j <= result.1 <= master.size
   claim never panics
 
   var next = j
   for later in i + 1..cues.size {
-    next = catch_up(master, next, cues[later].start - offset)
-    if next < master.size and is_kept(cues[later], master[next], offset) { return (later, next) }
+    next = catch_up(master, next, cues[later].start - offset, leeway)
+    if next < master.size and is_kept(cues[later], master[next], offset, leeway) {
+      return (later, next)
+    }
   }
 
   (cues.size, master.size)

@@ -4,7 +4,7 @@ import ./anchors { Fit, window_size }
 import ./bounds { max_cues }
 import ./grid { Rate }
 import ./master { Master }
-import ./matching { Span, tolerance }
+import ./matching { Leeway, Rigor, Span, tolerance }
 import ./plan { Offset, Ratio, same_speed }
 
 const frame_rates: List<Rate> = [:fps_23_976, :fps_24, :fps_25, :fps_29_97, :fps_30]
@@ -20,18 +20,30 @@ const probe_count = 5
 const near = 3000
 const excerpt_reach = 72
 
+// With less leeway than this, a window is so brief that it can fit exactly at a near ratio too.
+const least_sure_leeway = 24
+
 // A window, beginning at cue `from`, and how it fits at a ratio.
 data Probe { ratio: Ratio, from: Size, fit: Fit }
 
-// `misfit(cues, master, offset)` estimates what some cues cost.
+// It also returns the rigor that the track is to be aligned with. `misfit(cues, master, offset)`
+// estimates what some cues cost.
 pub inline fn find_ratio(
   cues: [Span],
   master: Master,
   misfit: fn([Span], [Span], Offset) -> Int,
-) -> Ratio {
-  probe = best_probe(cues, master)
+) -> (Ratio, Rigor) {
   size = min(window_size, cues.size)
-  if probe.fit.holds_for(window_size) and probe.fit.spread == 0 { return probe.ratio }
+  var rigor = Rigor.strict, probe = best_probe(cues, master, rigor)
+  if not probe.fit.holds_for(size) and has_quick_probe(cues) {
+    rigor = :loose
+    probe = best_probe(cues, master, rigor)
+  }
+
+  is_exact = probe.fit.holds_for(window_size) and probe.fit.spread == 0
+  if is_exact and rigor.leeway(cues[probe.from..probe.from + size]) >= least_sure_leeway {
+    return (probe.ratio, rigor)
+  }
 
   excerpt =
     cues[max(probe.from - excerpt_reach, 0)..min(probe.from + size + excerpt_reach, cues.size)]
@@ -41,29 +53,51 @@ pub inline fn find_ratio(
     time = cues.get(probe.from + size / 2)?.start else 0
     drift = (time - probe.fit.offset) * (in_millionths(ratio) - in_millionths(probe.ratio))
     guess = Offset.of(probe.fit.offset - drift / in_millionths(probe.ratio)) else probe.fit.offset
-    found = anchors.locate(cues, probe.from, probe.from + size, scaled, guess)
+    found = anchors.locate(cues, probe.from, probe.from + size, scaled, guess, rigor)
     misfit(excerpt, scaled.spans, anchors.measure(excerpt, scaled.spans, found.offset).offset)
   }))
 
-  best else probe.ratio
+  (best else probe.ratio, rigor)
+}
+
+// Returns where the windows begin that each ratio is tried on.
+fn probe_starts(cue_count: Size) -> List<Size> {
+  proved require cue_count <= max_cues
+  claim never panics
+  claim result.size <= probe_count
+    and every from in result { from + min(window_size, cue_count) <= cue_count }
+
+  size = min(window_size, cue_count)
+  count = min(probe_count, cue_count.ceil_div(window_size))
+  froms = List.filled_by(count, probe => Size((cue_count - size) * (2 * probe + 1) / (2 * count)))
+  prove every from in froms { from + size <= cue_count } by { cases count }
+  froms
+}
+
+// If there's none, the rigor makes no difference to `best_probe`.
+fn has_quick_probe(cues: [Span]) -> Bool {
+  proved require cues.size <= max_cues
+  claim never panics
+
+  probe_starts(cues.size)
+    .any(from => Rigor.strict.leeway(cues[from..].first_items(window_size)) < tolerance)
 }
 
 // Returns the first window that fits at some ratio, or else the best of the ratio that fits most.
-fn best_probe(cues: [Span], master: Master) -> Probe {
+fn best_probe(cues: [Span], master: Master, rigor: Rigor) -> Probe {
   proved require cues.size <= max_cues and 0 < master.cues.size <= max_cues
   claim never panics
   claim result.from + min(window_size, cues.size) <= cues.size
 
   size = min(window_size, cues.size)
-  count = min(probe_count, cues.size.ceil_div(window_size))
-  froms = List.filled_by(count, probe => Size((cues.size - size) * (2 * probe + 1) / (2 * count)))
-  prove every from in froms { from + size <= cues.size } by { cases count }
+  froms = probe_starts(cues.size)
 
   // Most tracks are within a few minutes of the master, where looking takes little time.
   for from in froms.first_items(2) {
     window = cues[from..from + size]
-    for ratio in distinct_over(window) {
-      fit = master.at_speed(ratio, scaled => anchors.locate_near(window, scaled, 0))
+    leeway = rigor.leeway(window)
+    for ratio in distinct_over(window, leeway) {
+      fit = master.at_speed(ratio, scaled => anchors.locate_near(window, scaled, 0, leeway))
       if fit.holds_for(size) { return Probe { ratio, from, fit } }
     }
   }
@@ -76,7 +110,7 @@ fn best_probe(cues: [Span], master: Master) -> Probe {
     probes = master.at_speed(ratio, scaled => froms.map(from => Probe {
       ratio,
       from,
-      fit: anchors.locate(cues, from, from + size, scaled, none),
+      fit: anchors.locate(cues, from, from + size, scaled, none, rigor),
     }))
 
     prove probes.size <= probe_count and every probe in probes { probe.fit.matches <= window_size }
@@ -86,14 +120,14 @@ fn best_probe(cues: [Span], master: Master) -> Probe {
       (best, most) = (probes.max_by(probe => probe.fit.matches) else best, matches)
     }
 
-    if 2 * matches > count * size { break }
+    if 2 * matches > froms.size * size { break }
   }
 
   best
 }
 
 // Leaves out each ratio that an earlier one would drift from too little to lose the window.
-fn distinct_over(window: [Span]) -> List<Ratio> {
+fn distinct_over(window: [Span], leeway: Leeway) -> List<Ratio> {
   claim never panics
 
   time_taken = (window.last()?.start else 0) - (window.first()?.start else 0)
@@ -101,7 +135,7 @@ fn distinct_over(window: [Span]) -> List<Ratio> {
   for ratio in ratios {
     own = in_millionths(ratio)
     gaps = kept.map(other => (own - other).abs())
-    if gaps.any(gap => gap < near and gap * time_taken < tolerance * 1_000_000) { continue }
+    if gaps.any(gap => gap < near and gap * time_taken < leeway * 1_000_000) { continue }
     distinct.push(ratio)
     kept.push(own)
   }
