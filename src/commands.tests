@@ -310,6 +310,17 @@ test "a byte that can't be read can't be backed up, even if its track is going" 
   expect io.read("film.subs") == packed and io.list_names(".") == ["film", "film.subs"]
 }
 
+test "a killed save's file and the one that it was for can't be each other's backup" {
+  packed = pack_film()
+  temporary: Path = ".film.subs.db70219d4c357c50.saving~"
+  io.save(temporary, packed)
+  is_changed = each(true, false)
+  target: Path = if is_changed { temporary } else { "film.subs" }
+  backup: Path = if is_changed { "film.subs" } else { temporary }
+  expect change(target, :remove(["notes"]), 1, backup) fails Problem { .. }
+  expect io.read(target) == packed and io.read(backup) == packed
+}
+
 type Fault = kill | power_cut | disk_error
 
 test "whatever fails, a backup is whole, and it's there if the archive has changed" {
