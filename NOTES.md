@@ -38,7 +38,7 @@ None.
 - A file that's given by a symbolic link gets the link's name. A track's name that begins with a dash has to come after `--`.
 - A track that's damaged or too large can be replaced or removed. If any would stay, even renamed, the change is refused, and each gets a line under the name that it has now.
 - When `replace` is given a master whose timings are damaged, the tracks that lean on it are decoded against the new file's times. Each that comes out with its recorded size and checksum counts as whole.
-- A backup can't be saved over the archive, by any link, or over a file that can't be read and written. Nor can it if the disk can't read all of the archive. Those are only looked for if nothing else refuses the change.
+- A backup can't be saved over the archive, by any link, or over a file that can't be read and written. Nor can it if the disk can't read all of the archive, or if either file is the hidden one that a killed save left. Those are only looked for if nothing else refuses the change.
 - If `--backup` is given twice, the last one counts.
 - A backup is saved through a symbolic link. A new one gets the archive's permissions, less the umask, and its owner may write it. One that replaces a file keeps that file's.
 - The changed archive is written beside the old one before the backup is saved, so a full disk doesn't cost the last backup. A kill or a disk error after that can leave the new backup, and the archive as it was.

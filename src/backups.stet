@@ -2,6 +2,7 @@
 
 import file_changes { Writer }
 import file_details
+import file_trees { is_unfinished }
 import io
 import ./commands { Problem }
 import ./replacing { Found, TurnTaken }
@@ -27,6 +28,11 @@ pub fn replace_archive(target: Path, held: Found, packed: [u8], backup: Path) {
   ]
 
   claim if succeeds { file_changes.save_by_writer(target) returned _ }
+
+  // Saving either file would clear the other away, if that were its temporary file.
+  if has_temporary_name(target) or has_temporary_name(backup) {
+    fail NotSaved { cause: "rename the temporary file of a save before using it with --backup" }
+  }
 
   replacing.save(target, held.stat, none, (edit writer) => {
     // The archive is only replaced if this succeeds, and so only once the backup has been saved.
@@ -79,6 +85,12 @@ fn save_copy(target: Path, held: Found, backup: Path) {
     // This is the last chance to leave the earlier backup, if the archive can't be saved after all.
     if not held.is_at(target) { fail TurnTaken {} }
   })
+}
+
+// If the path leads nowhere, saving there says why.
+fn has_temporary_name(path: Path) -> Bool {
+  real_path = io.real_path(path) catch _ { return false }
+  is_unfinished(real_path.cut_last('/').1 else real_path)
 }
 
 fn refusal(backup: Path, reason: Str) -> Problem {
