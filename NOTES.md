@@ -33,7 +33,7 @@ None.
 - An archive is only replaced if the folder has a file with the exact name of each track that it lists, even a damaged one. Otherwise it stays as it was, and each missing track gets a line. An archive whose directory is damaged is replaced, and one whose directory the disk can't read is refused.
 - `pack` and the changes lock the file that they replace, as flock(1) does, and wait for whoever holds that lock. On a disk with no locks they go ahead, and all but the first to save start again.
 - `pack` holds nobody up while it first reads the folder. If the archive has been saved meanwhile, it reads the folder again, and the others wait. It also starts again if a file that it listed has gone. A pack that finishes between deleting a file and starting its `remove` is refused, like any that lacks a track.
-- A command only saves over the very file that it looked at, with the same size and date. If another program has switched a link, or moved or copied a file there, it starts again with what's there now. A link that's switched once the save has begun doesn't affect it, and one that's switched away and back can have it refused.
+- A command only saves over the very file that it looked at, with the same size and date. If another program has switched a link, or moved or copied a file there, it starts again with what's there now. If a link is switched late in the save, the first archive gets the change. One that's switched away and back can have it refused.
 - A change is refused if its archive is missing, isn't one or has a damaged directory; a name to add, or the new name, is taken, even by the old one; a name to replace, rename or remove isn't there exactly; a name is given twice; the new name is empty, `.` or `..`, or has a slash or over 255 bytes; or a file is unreadable, too large, not a regular file or the archive itself, by any link. Each problem with a name or a file gets a line, and damage is only looked for if there are none.
 - A file that's given by a symbolic link gets the link's name. A track's name that begins with a dash has to come after `--`.
 - A track that's damaged or too large can be replaced or removed. If any would stay, even renamed, the change is refused, and each gets a line under the name that it has now.

@@ -53,7 +53,7 @@ A damaged track can be replaced or removed, and a change is refused if any would
 - **Words never lean on another track,** even one in the same language.
 - **Words are coded for speed,** which costs real prose about a tenth more room than the format's first version did, and some scripts more.
 - **The master isn't always the best.** Two identical tracks that are unrelated to the rest can win over tracks that are all loosely timed, which has made a film's timings up to a quarter larger.
-- **Cues may be as short as 20 ms,** so tracks with a cue for each word share too. Shorter ones may go unaligned, and so may short cues that all have nearly the same length, or that were retimed by more than about a sixteenth of it. With cues under 150 ms, a copy at another frame rate is often made the master, which costs the original about two bits a cue.
+- **Cues may be as short as 20 ms,** so tracks with a cue for each word share too. Shorter ones may go unaligned, and so may short cues that all have nearly the same length, or whose times each stray from the master's by more than about a sixteenth of that length. With cues under 150 ms, a copy at another frame rate is often made the master, which costs the original about two bits a cue.
 - **A track with six or more cues at every moment may go unaligned.** It still comes back exactly.
 
 ## Size and speed

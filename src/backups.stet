@@ -28,6 +28,7 @@ pub fn replace_archive(target: Path, held: Found, packed: [u8], backup: Path) {
   ]
 
   claim if succeeds { file_changes.save_by_writer(target) returned _ }
+  claim before replacing.save(path, expected, _, _) { path == backup or expected == held.stat }
 
   // Saving either file would clear the other away, if that were its temporary file.
   if has_temporary_name(target) or has_temporary_name(backup) {

@@ -218,6 +218,15 @@ fn change_in_turn(target: Path, request: Request, at_once: Workers, backup: Path
     path == target and is_changed_archive(request, saved)
   }
 
+  // What it replaces is the file that it opened.
+  claim before save_archive(_, expected, _) {
+    any Found.at(path) returned opened { path == target and expected == opened.stat }
+  }
+
+  claim before backups.replace_archive(_, replaced, _, _) {
+    any Found.at(path) returned opened { path == target and replaced.stat == opened.stat }
+  }
+
   // One file or name that's refused stops all of it, and a backup that's asked for isn't left out.
   claim before save_archive(_, _, _) { was_nothing_refused() and backup is none }
   claim before backups.replace_archive(_, _, _, path) { was_nothing_refused() and backup == path }
