@@ -35,7 +35,11 @@ pub fn Found.take_turn(self, path: Path, wait: Duration) -> Bool {
 
 // Returns none if nothing is there. A slip on the command line mustn't replace a subtitle file.
 pub fn find_replaceable(path: Path) -> Found? {
-  claim if succeeds and result is not none { last is_replaceable returned true }
+  claim if succeeds and result is some(found) {
+    any Found.at(at) returned opened { at == path and opened.stat == found.stat }
+      and after Found.at(_) returned _ { is_replaceable returned true }
+  }
+
   claim if succeeds and result is none { io.stat(path) returned none }
 
   stat = try io.stat(path)
