@@ -23,7 +23,7 @@ README.md's limits, and the other rules below, give the known exceptions.
 
 ### Sharing timings
 - A cue's times are `START --> END` at the beginning of a line, up to 99:59:59.999. Times that are spelled any other way, and files whose lines end with CR alone, stay among the words.
-- The ratios that are looked for are those between 23.976, 24, 25, 29.97 and 30 frames a second. Other slow drift is followed as a series of scenes.
+- The ratios that are looked for are those between 23.976, 24, 25, 29.97 and 30 frames a second. Other slow drift is followed as a series of scenes. A track that drifts by 1%, or has every cue split in three, may go unaligned.
 - A scene needs about a dozen of the master's cues to be recognized, and is looked for within 1,024 cues of where it's expected. Where most cues end differently from the master's, or several appear together, it's recognized by its starts alone. Those have to agree within 48 ms, five in 24 have to be different moments, and it's looked for within 128 cues.
 - Where most cues start within 2.5 s of the one before, times have to agree more closely to count as the same: within a sixteenth of the usual interval and an eighth of how much the intervals vary, or else 2 ms. A track that can't be aligned that way is tried with the usual 250 ms.
 - A track's scenes may pass over four times as many of the master's cues as the two tracks have together. Scenes beyond that are stored as new cues.
@@ -33,15 +33,16 @@ README.md's limits, and the other rules below, give the known exceptions.
 ### Packing
 - Every file in a film's folder is packed, whatever its name. A subfolder is refused and not skipped. Only names and contents are kept, and not modes or dates.
 - `pack` refuses a film that has a file of over 100,000,000 bytes, and names the first such file as too large.
-- `pack`'s output can't be inside its input, and nor can that of a catalog command.
+- `pack`'s output can't be inside its input, and nor can that of a catalog command. But a link that leads nowhere yet lets `pack` save there.
+- `pack` refuses a link that leads out of the film's folder, and a catalog command one that leads out of the catalog's. `add` accepts such a link.
 - `pack` and a backup take a file for an archive if its first five bytes are those of either version of the format, whatever its name and however damaged the rest is.
-- An archive is only replaced if the folder has a file with the exact name of each track that it lists, even a damaged one. Otherwise it stays as it was, and each missing track gets a line. An archive whose directory is damaged is replaced, and one whose directory the disk can't read is refused.
-- A catalog works on fewer films at once if the limit on open files is low.
+- An archive is only replaced if the folder has a file with the exact name of each track that it lists, even a damaged one. Otherwise it stays as it was, and each missing track gets a line. An archive whose directory is damaged, even in one byte, is replaced with no warning, and one whose directory the disk can't read is refused.
+- A catalog works on fewer films at once if the limit on open files is low. It refuses a film whose name has over 250 bytes.
 
 ### Unpacking
-- `unpack` leaves a file that already has the right contents, so it can be run again. It reports one that differs, and goes on.
+- `unpack` leaves a file that already has the right contents, so it can be run again. It reports one that differs, and goes on. It reads all of such a file, so a huge one can use up the memory and stop a whole catalog.
 - `unpack` saves a film's tracks together, and they appear once all are on disk. For more than 32 tracks it syncs the whole file system, so it also waits for what other programs have written there. A kill can leave hidden temporary files, which the next `unpack` removes. If they're packed first, they come back like any other file.
-- `unpack` can read an archive from a pipe, and then holds all of its bytes. The other commands need a file.
+- `unpack` can read an archive from a pipe, and then holds all of its bytes, before it even sees whether it's an archive. The other commands need a file.
 
 ### Changes
 - A change is refused if its archive is missing, isn't one or has a damaged directory; a name to add, or the new name, is taken, even by the old one; a name to replace, rename or remove isn't there exactly; a name is given twice; the new name is empty, `.` or `..`, or has a slash or over 255 bytes; or a file is unreadable, too large, not a regular file or the archive itself, by any link. Each problem with a name or a file gets a line, and damage is only looked for if there are none.
@@ -52,7 +53,7 @@ README.md's limits, and the other rules below, give the known exceptions.
 ### Backups
 - A backup can't be saved over the archive, by any link, or over a file that can't be read and written. Nor can it if the disk can't read all of the archive, or if either file is the hidden one that a killed save left. Those are only looked for if nothing else refuses the change.
 - If `--backup` is given twice, the last one counts.
-- A backup is saved through a symbolic link. A new one gets the archive's permissions, less the umask, and its owner may write it. One that replaces a file keeps that file's.
+- A backup is saved through a symbolic link. A new one gets the archive's permissions, less the umask, but not its group, and its owner may write it. One that replaces a file keeps that file's permissions. So a backup can be less private than its archive.
 - The changed archive is written beside the old one before the backup is saved, so a full disk doesn't cost the last backup. A kill or a disk error after that can leave the new backup, and the archive as it was.
 
 ### Commands at once
@@ -60,10 +61,11 @@ README.md's limits, and the other rules below, give the known exceptions.
 - `pack` holds nobody up while it first reads the folder. If the archive has been saved meanwhile, it reads the folder again, and the others wait. It also starts again if a file that it listed has gone. A pack that finishes between deleting a file and starting its `remove` is refused, like any that lacks a track.
 - A change takes turns at its backup's path too. While another command is using that, or has locked the file there, it lets go of the archive and tries again.
 - A command only saves over the very file that it looked at, with the same size and date. If another program has switched a link, or moved or copied a file there, it starts again with what's there now. If a link is switched late in the save, the first archive gets the change. One that's switched away and back can have it refused.
+- Two unpacks into one folder don't take turns. Either can fail with "it's busy", though neither leaves a partial track.
 
 ### Damage
 - Damage to one track, or a problem with one film of a catalog, is reported with exit code 1 and doesn't stop the rest. Damage to the master's timings also loses the tracks that lean on them, and damage to the directory loses the archive. A part that the disk can't read counts as damaged, and the disk's error is reported too.
-- `list` checks the timings and not the words. Bytes after an archive's last track are ignored, but one that lists no tracks and is longer than 13 bytes has a damaged directory.
+- Bytes after an archive's last track are ignored, but one that lists no tracks and is longer than 13 bytes has a damaged directory.
 - A track to which the directory gives over 100,000,000 bytes is reported as too large, ahead of any damage to it, in either version. If it's the master, the tracks that lean on it still use its timings.
 - A track that would decode to over 100,000,000 bytes is damaged, whatever size the directory gives. Its timings alone show that, and so `list` does, if they have more cues, scenes or steps than src/bounds.stet allows.
 - A section that's larger than any track's is damaged, and isn't read. A directory with a name of over 1,024 bytes is damaged.

@@ -49,6 +49,10 @@ A damaged track can be replaced or removed, and a change is refused if any would
 - **Decoding a track takes under 1 GB** beyond the archive's size, even if it was forged. The most that has been measured is about 400 MB. `unpack` decodes a track on each core at once, and `unpack-catalog` up to two. A change decodes one on each core too.
 - **A change may need as much memory as packing the film does.** Both hold the cues and coded words of every track, and a film has no greatest number of cues. The 1 GB is only for decoding one track.
 - **A file that's put in place in the last instant before a save can't be seen.** `mv` and `cp` take no lock, so a command looks for the file that it read just before the rename that replaces it. What arrives between the two is lost. With `--backup`, an archive that arrives while the backup is being put in place is seen, but if the change is then refused, PATH keeps its new copy of the earlier archive. Switching a link is safe at any moment.
+- **An archive that's named as /dev/stdin or /dev/fd/N is written in place,** so a kill or a full disk can ruin it. `pack FOLDER /dev/stdout >> film.subs` appends, and the file still gives its old tracks.
+- **Exit code 1 after a failed sync can leave the archive or the backup changed.**
+- **A change drops any bytes after the last track,** such as a second archive that was appended.
+- **`list` doesn't check the words,** so it can pass an archive that's been cut short. Use `unpack` to check one before you delete its originals.
 - **Times are only recognized in SubRip and WebVTT,** in UTF-8 or another encoding that extends ASCII, with one space on each side of the arrow. Other files (TTML, ASS, UTF-16) and other spellings come back exactly, but are stored as words and share no timings.
 - **Words never lean on another track,** even one in the same language.
 - **Words are coded for speed,** which costs real prose about a tenth more room than the format's first version did, and some scripts more.
