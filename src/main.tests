@@ -169,6 +169,34 @@ test "no subtitle file is replaced" with scenarios {
   })
 }
 
+test "an edited track outlasts an unpack, and an odd one a rename to a name with a dash"
+    with scenarios {
+  original = "\u{feff}1\r\n00:00:05,000 --> 00:00:09,000\r\nWho's there?\r\n\r\n"
+    + "2\r\n00:00:06,500 --> 00:00:07,000\r\n- Me!\r\n\r\n"
+    + "7\r\n00:00:01,000 --> 00:00:00,900\r\n[knocking]"
+  translated = "WEBVTT\n\nNOTE relu\n\nporte\n00:05.000 --> 00:09.000 line:0\nQui est là ?\n\n"
+    + "00:06.500 --> 00:00:07.000\n- Moi !\n"
+  with_film(() => {
+    write_file("film/en.srt", original)
+    write_file("film/fr.vtt", translated)
+    write_file("out/en.srt", "My own edit\n")
+    expect run_command("pack film film.subs") == success
+    expect run_command("unpack film.subs out") == failure("out/en.srt: it already exists")
+    expect read_file("out/en.srt") == "My own edit\n" and read_file("out/fr.vtt") == translated
+    expect run_command("pack out again.subs") == success
+    expect run_command("get again.subs fr.vtt") == CommandResult { stdout: translated }
+
+    expect run_command("rename film.subs -- en.srt -en.srt") == success
+    expect_refused("remove film.subs --backup ./film.subs -- -en.srt", [
+      "./film.subs: it's the archive itself",
+      "./film.subs: the backup couldn't be saved",
+    ])
+    expect run_command("get film.subs -- -en.srt") == CommandResult { stdout: original }
+    expect run_command("pack film film/film.subs")
+      == failure("film/film.subs: the output can't be inside the input")
+  })
+}
+
 test "a catalog comes back, and one bad entry doesn't stop the rest" with scenarios {
   with_film(() => {
     for name in ["a", "b", "d"] { write_file("films/{name}/en.srt", "{english}{name}") }
