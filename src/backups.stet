@@ -4,7 +4,7 @@ import file_changes { Writer }
 import file_details
 import file_trees { is_unfinished }
 import io
-import ./commands { Problem }
+import ./problem { Problem }
 import ./replacing { Found, TurnTaken }
 
 // The backup wasn't saved, and so the archive wasn't replaced.
@@ -67,13 +67,13 @@ fn save_copy(target: Path, held: Found, backup: Path) {
   }
 
   if io.stat(backup) is some(stat) and stat.kind is not :file {
-    fail refusal(backup, "it isn't a regular file, so it isn't an archive")
+    fail Problem.at(backup, "it isn't a regular file, so it isn't an archive")
   }
 
   // The file there may be an archive that's being changed, so this takes a turn at it too.
   earlier = replacing.find_replaceable(backup)
   if earlier is some(found) {
-    if found.stat.is_same_file(held.stat) { fail refusal(backup, "it's the archive itself") }
+    if found.stat.is_same_file(held.stat) { fail Problem.at(backup, "it's the archive itself") }
     if not found.take_turn(backup, 0s) { fail TurnTaken {} }
   }
 
@@ -92,8 +92,4 @@ fn save_copy(target: Path, held: Found, backup: Path) {
 fn has_temporary_name(path: Path) -> Bool {
   real_path = io.real_path(path) catch _ { return false }
   is_unfinished(real_path.cut_last('/').1 else real_path)
-}
-
-fn refusal(backup: Path, reason: Str) -> Problem {
-  Problem { message: "{backup.display()}: {reason}" }
 }

@@ -5,7 +5,8 @@
 import cores
 import io
 import ./archive { Name }
-import ./commands { Problem, Workers }
+import ./commands { Workers }
+import ./problem { Problem, problems_of }
 
 const extension = ".subs"
 
@@ -21,9 +22,9 @@ pub fn unpack(archives: Path, output: Path) -> List<Text> {
   for_each_entry(archives, output, threads, (name, at_once) => {
     source: Path = "{archives}/{name}"
     stem = name.strip_suffix(extension)
-      else return ["{source.display()}: its name doesn't end with {extension}"]
-    film = Name.of(stem)
-      else return ["{source.display()}: its name without {extension} can't be a folder's"]
+      else fail Problem.at(source, "its name doesn't end with {extension}")
+    film =
+      Name.of(stem) else fail Problem.at(source, "its name without {extension} can't be a folder's")
     commands.unpack(source, "{output}/{film}", at_once, threads)
   })
 }
@@ -49,7 +50,7 @@ inline fn for_each_entry(
   with Queue = Progress { problems: List.filled(names.size, []) } {
     cores.each(min(names.size, threads), _ => {
       while Queue.take_next() is some(i) {
-        Queue.report(i, commands.problems_of(() => convert(names[i], at_once)))
+        Queue.report(i, problems_of(() => convert(names[i], at_once)))
       }
     })
 

@@ -13,23 +13,10 @@ import ./bounds { max_section_size, max_track_size, max_tracks }
 import ./changes { Change, Renaming }
 import ./film { File, Prepared }
 import ./listing
+import ./problem { Problem, damaged_track, message_about, problems_of }
 import ./replacing { Found, TurnTaken }
 
-// Something that stopped a command, in the user's words. Each cause gets a line of its own, since
-// a long line is cut short.
-pub data Problem { message: Text, causes: List<Text> = [] }
-
 pub type Workers = Int where it > 0
-
-// Runs a command that returns the problems it carried on after, or else fails with one.
-pub inline fn problems_of(command: fn() -> List<Text> fails Problem | io.Error) -> List<Text> {
-  command() catch e {
-    match e {
-      Problem(problem) => problem.causes + [problem.message]
-      io.Error(error) => [error.unquoted()]
-    }
-  }
-}
 
 // Here and in `unpack`, `at_once` tracks are in memory, and each can have a core.
 pub fn pack(folder: Path, target: Path, at_once: Workers) {
@@ -232,7 +219,7 @@ fn change_in_turn(target: Path, request: Request, at_once: Workers, backup: Path
   claim before backups.replace_archive(_, _, _, path) { was_nothing_refused() and backup == path }
 
   if io.stat(target) is some(stat) and stat.kind is not :file {
-    fail unreadable(target, :not_an_archive)
+    fail Problem.at(target, Damage.not_an_archive.message)
   }
 
   // A wait with no end would say so after a while, and a change prints nothing.
@@ -242,7 +229,7 @@ fn change_in_turn(target: Path, request: Request, at_once: Workers, backup: Path
   entries = input.read_directory(target)
   var problems = List<Text>()
   wanted = read_change(request, target, at_once, edit problems)
-  problems += wanted.refusals(entries).map(refusal => "{target.display()}: {refusal}")
+  problems += wanted.refusals(entries).map(refusal => message_about(target, refusal))
   if not problems.is_empty() { fail unchanged(target, problems) }
 
   var failures = List<Text>()
@@ -329,11 +316,9 @@ fn read_given(
 
 // Outside of its turn, a change could miss that the file is the archive, as another replaced it.
 fn read_given_file(path: Path, target: Path) -> File {
-  not_a_file = Problem { message: "{path.display()}: it isn't a regular file" }
+  not_a_file = Problem.at(path, "it isn't a regular file")
   if io.stat(path) is some(stat) and stat.kind is not :file { fail not_a_file }
-  if io.is_same_file(path, target) {
-    fail Problem { message: "{path.display()}: it's the archive itself" }
-  }
+  if io.is_same_file(path, target) { fail Problem.at(path, "it's the archive itself") }
 
   File { name: last_name(path) else fail not_a_file, contents: read_contents(path) }
 }
@@ -342,7 +327,7 @@ fn read_given_file(path: Path, target: Path) -> File {
 fn last_name(path: Path) -> Name? { Name.of(system.decode_file_name((try path.name()).bytes)) }
 
 fn unchanged(target: Path, take causes: List<Text>) -> Problem {
-  Problem { causes, message: "{target.display()}: it wasn't changed" }
+  Problem.at(target, "it wasn't changed", causes)
 }
 
 // Restores every track that it can, and returns a message for each of the others. `runs` is how
@@ -441,7 +426,7 @@ pub fn get(source: Path, name: Str) {
   input = Source.of(io.open(source))
   entries = input.read_directory(source)
   entry = entries.first_where(entry => entry.name == name)
-    else fail Problem { message: "{source.display()}: it has no track named {name}" }
+    else fail Problem.at(source, "it has no track named {name}")
   contents = film.extract(
     entry,
     entries,
@@ -491,7 +476,7 @@ fn Source.open(path: Path) -> Source {
 }
 
 fn Source.read_directory(self, path: Path) -> List<Entry> {
-  @entries() catch Damage(damage) { fail unreadable(path, damage) }
+  @entries() catch Damage(damage) { fail Problem.at(path, damage.message) }
 }
 
 fn Source.entries(self) -> List<Entry> {
@@ -536,7 +521,7 @@ fn read_film(folder: Path, at_once: Workers) -> List<Prepared> {
   }
 
   names = io.list_names(folder)
-  if names.size > max_tracks { fail unreadable(folder, :too_many) }
+  if names.size > max_tracks { fail Problem.at(folder, Damage.too_many.message) }
   var tracks = List<Prepared>()
   while tracks.size < names.size {
     invariant tracks.size <= names.size and are_named(tracks, names[..tracks.size])
@@ -581,7 +566,7 @@ fn read_track(folder: Path, name: Str) -> File {
 
   path = track_path(folder, name)
   if io.stat(path)?.kind is not some(:file) {
-    fail Problem { message: "{path.display()}: a film's folder may only hold files" }
+    fail Problem.at(path, "a film's folder may only hold files")
   }
 
   File { name, contents: read_contents(path) }
@@ -589,7 +574,7 @@ fn read_track(folder: Path, name: Str) -> File {
 
 fn read_contents(path: Path) -> List<u8> {
   io.read(path, max_track_size) catch io.Error { reason: :too_large, .. } {
-    fail unreadable(path, :too_large)
+    fail Problem.at(path, Damage.too_large.message)
   }
 }
 
@@ -597,7 +582,7 @@ fn track_path(folder: Path, name: Str) -> Path { "{folder}/{name}" }
 
 pub fn check_apart(input: Path, output: Path) {
   if io.is_within(output, input) {
-    fail Problem { message: "{output.display()}: the output can't be inside the input" }
+    fail Problem.at(output, "the output can't be inside the input")
   }
 }
 
@@ -607,16 +592,17 @@ fn check_nothing_lost(held: Source, target: Path, tracks: [Prepared]) {
   // have.
   entries = held.entries() catch Damage(damage) {
     if damage is :directory | :not_an_archive { return }
-    fail unreadable(target, damage)
+    fail Problem.at(target, damage.message)
   }
 
   names = Set.of(tracks.map(track => track.name))
   missing = entries.filter(entry => not names.has(entry.name))
   if missing.is_empty() { return }
-  fail Problem {
-    causes: missing.map(entry => "{target.display()}: {entry.name}: it's missing from the folder"),
-    message: "{target.display()}: it wasn't replaced. If that's meant, use `remove` or `rename` first",
-  }
+  fail Problem.at(
+    target,
+    "it wasn't replaced. If that's meant, use `remove` or `rename` first",
+    missing.map(entry => message_about(target, "{entry.name}: it's missing from the folder")),
+  )
 }
 
 // A file that's already just right is no obstacle, so an unpack that was cut short can be run
@@ -626,12 +612,4 @@ fn save_unless_taken(folder: io.Folder, file: File) {
     if e.reason is not :exists or folder.read(file.name) != file.contents { fail e }
     folder.sync()
   }
-}
-
-fn unreadable(source: Path, damage: Damage) -> Problem {
-  Problem { message: "{source.display()}: {damage.message}" }
-}
-
-fn damaged_track(source: Path, name: Str, damage: Damage) -> Text {
-  "{source.display()}: {name}: {damage.message}"
 }

@@ -6,6 +6,7 @@ import io
 import system
 import ./catalog
 import ./commands { Request }
+import ./problem { problems_of }
 
 // Compresses a film's subtitle tracks by sharing their timings.
 type Command =
@@ -65,7 +66,7 @@ fn change(archive: cli.File, request: Request, options: Changing) {
 
 fn main() -> u8 {
   command = cli.read<Command>("subshare") catch e { return cli.report(e) }
-  problems = commands.problems_of(() => run(command))
+  problems = problems_of(() => run(command))
   for problem in problems {
     _ = io.report(1, "subshare: {system.unquoted_line(problem)}")
   }

@@ -5,7 +5,7 @@ import io
 import system { At, OpenFile, Overwrite }
 import unix { FileInfo }
 import ./archive
-import ./commands { Problem }
+import ./problem { Problem }
 
 // Another command is using a file, or it's no longer in its place. Nothing was saved.
 pub data TurnTaken {}
@@ -50,9 +50,7 @@ pub fn find_replaceable(path: Path) -> Found? {
     if is_replaceable(found.file) { return found }
   }
 
-  fail Problem {
-    message: "{path.display()}: it exists and isn't an archive, so it wasn't replaced",
-  }
+  fail Problem.at(path, "it exists and isn't an archive, so it wasn't replaced")
 }
 
 pub spec fn was_replaceable(path: Path, expected: io.Stat?) -> Bool {
