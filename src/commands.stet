@@ -15,6 +15,7 @@ import ./film { File, Prepared }
 import ./listing
 import ./problem { Problem, damaged_track, message_about, problems_of }
 import ./replacing { Found, TurnTaken }
+import ./source { Source, with_file_or_pipe }
 
 pub type Workers = Int where it > 0
 
@@ -85,7 +86,7 @@ fn pack_over(take found: Found?, folder: Path, target: Path, at_once: Workers) -
   match found {
     some(held) => {
       if not held.take_turn(target, forever) { return false }
-      check_nothing_lost(Source.held(held), target, tracks)
+      check_nothing_lost(held.source(), target, tracks)
       save_archive(target, held.stat, packed)
     }
     none => io.save_new(target, packed) catch io.Error { reason: :exists, .. } {
@@ -225,7 +226,7 @@ fn change_in_turn(target: Path, request: Request, at_once: Workers, backup: Path
   // A wait with no end would say so after a while, and a change prints nothing.
   held = Found.at(target)
   if not held.take_turn(target, 1h) { return false }
-  input = Source.held(held)
+  input = held.source()
   entries = input.read_directory(target)
   var problems = List<Text>()
   wanted = read_change(request, target, at_once, edit problems)
@@ -345,18 +346,19 @@ pub fn unpack(source: Path, folder: Path, at_once: Workers, runs: Workers = 1) -
     SaveBatch.commit,
   ]
 
-  input = Source.open(source)
-  entries = input.read_directory(source).sorted_by(entry => turn_of(entry.name))
-  output = io.Folder.open_or_create(folder)
+  with_file_or_pipe(source, input => {
+    entries = input.read_directory(source).sorted_by(entry => turn_of(entry.name))
+    output = io.Folder.open_or_create(folder)
 
-  // The tracks of a batch share their syncs. If a name is taken meanwhile, the batch only says that
-  // one was, so they're all gone through again.
-  size = batch_size(runs)
-  restore_all(
-    source, input, entries, output, at_once, size,
-  ) catch io.Error { reason: :exists, .. } {
-    restore_all(source, input, entries, output, at_once, size)
-  }
+    // The tracks of a batch share their syncs. If a name is taken meanwhile, the batch only says
+    // that one was, so they're all gone through again.
+    size = batch_size(runs)
+    restore_all(
+      source, input, entries, output, at_once, size,
+    ) catch io.Error { reason: :exists, .. } {
+      restore_all(source, input, entries, output, at_once, size)
+    }
+  })
 }
 
 // A film's folder may have had the temporary file of a save that was killed. Saving a track removes
@@ -423,7 +425,8 @@ pub fn get(source: Path, name: Str) {
   // No archive can crash it, even one that was forged to have the right checksums.
   claim never panics
 
-  input = Source.of(io.open(source))
+  file = io.open(source)
+  input = Source.of(file)
   entries = input.read_directory(source)
   entry = entries.first_where(entry => entry.name == name)
     else fail Problem.at(source, "it has no track named {name}")
@@ -444,7 +447,8 @@ pub fn list(source: Path) -> List<Text> {
   // Nor can one crash this. To overflow a sum of cues, a plan would have to be larger than memory.
   claim never panics except [prelude.Slice.sum]
 
-  input = Source.of(io.open(source))
+  file = io.open(source)
+  input = Source.of(file)
   var rows = List<List<Text>>(), problems = List<Text>(), failures = List<Text>()
   for entry in input.read_directory(source) {
     if entry.is_too_large() {
@@ -460,54 +464,6 @@ pub fn list(source: Path) -> List<Text> {
 
   io.with_stdout(print => print(listing.format(rows)))
   problems + failures
-}
-
-// An archive in a file, with its size; one that's about to be replaced; or one that was read whole,
-// as from a pipe.
-type Source = file(io.File, Size) | held(read Found) | loaded(List<u8>)
-
-fn Source.of(take file: io.File) -> Source {
-  size = file.size()
-  :file(file, size)
-}
-
-fn Source.open(path: Path) -> Source {
-  if io.stat(path)?.kind is some(:file) { Source.of(io.open(path)) } else { :loaded(io.read(path)) }
-}
-
-fn Source.read_directory(self, path: Path) -> List<Entry> {
-  @entries() catch Damage(damage) { fail Problem.at(path, damage.message) }
-}
-
-fn Source.entries(self) -> List<Entry> {
-  archive.read_directory((offset, size) => @read_part(offset, size))
-}
-
-fn Source.read_part(self, offset: Size, size: Size) -> List<u8>? {
-  match self {
-    :file(file, file_size) => part_of_file(file, file_size, offset, size)
-    :held(found) => part_of_file(found.file, found.stat.size, offset, size)
-    :loaded(bytes) => archive.part_of(bytes, offset, size)
-  }
-}
-
-// The size comes from the archive, so it's tested before any memory is set aside for it.
-fn part_of_file(file: io.File, file_size: Int, offset: Size, size: Size) -> List<u8>? {
-  if offset + size > file_size { none } else { file.read_exact(offset, size) }
-}
-
-// A section that no track could have counts as missing, even if the archive is that large.
-fn Source.read_section(self, offset: Size, size: Size) -> List<u8>? {
-  if size > max_section_size { none } else { @read_part(offset, size) }
-}
-
-// What the disk can't read counts as missing, so that a bad sector doesn't cost the other tracks.
-// The reason is added to `failures`.
-fn Source.salvage_part(self, offset: Size, size: Size, edit failures: List<Text>) -> List<u8>? {
-  @read_section(offset, size) catch e {
-    failures.push_unique(e.unquoted())
-    none
-  }
 }
 
 fn read_film(folder: Path, at_once: Workers) -> List<Prepared> {

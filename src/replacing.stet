@@ -6,6 +6,7 @@ import system { At, OpenFile, Overwrite }
 import unix { FileInfo }
 import ./archive
 import ./problem { Problem }
+import ./source { Source }
 
 // Another command is using a file, or it's no longer in its place. Nothing was saved.
 pub data TurnTaken {}
@@ -18,6 +19,8 @@ pub fn Found.at(path: Path) -> Found {
   stat = file.stat()
   Found { file, stat }
 }
+
+pub fn Found.source(self) -> Source { :file(@file, @stat.size) }
 
 pub fn Found.is_at(self, path: Path) -> Bool { io.stat(path) == @stat }
 
