@@ -5,7 +5,7 @@ import file_details
 import file_trees { is_unfinished }
 import io
 import ./problem { Problem }
-import ./replacing { Found, TurnTaken }
+import ./replacing { Found, StartAgain }
 
 // The backup wasn't saved, and so the archive wasn't replaced.
 pub data NotSaved { cause: Text }
@@ -51,7 +51,7 @@ pub fn replace_archive(target: Path, held: Found, packed: [u8], backup: Path) {
       match e {
         io.Error(error) => fail NotSaved { cause: error.unquoted() }
         Problem(problem) => fail NotSaved { cause: problem.message }
-        TurnTaken(taken) => fail taken
+        StartAgain(reason) => fail reason
       }
     }
   })
@@ -74,7 +74,7 @@ fn save_copy(target: Path, held: Found, backup: Path) {
   earlier = replacing.find_replaceable(backup)
   if earlier is some(found) {
     if found.stat.is_same_file(held.stat) { fail Problem.at(backup, "it's the archive itself") }
-    if not found.take_turn(backup, 0s) { fail TurnTaken {} }
+    if not found.take_turn(backup, 0s) { fail StartAgain.collided }
   }
 
   // A new backup is as private as the archive.
@@ -84,7 +84,7 @@ fn save_copy(target: Path, held: Found, backup: Path) {
     writer.sync()
 
     // This is the last chance to leave the earlier backup, if the archive can't be saved after all.
-    if not held.is_at(target) { fail TurnTaken {} }
+    if not held.is_at(target) { fail StartAgain.collided }
   })
 }
 

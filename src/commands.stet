@@ -14,7 +14,7 @@ import ./changes { Change, Renaming }
 import ./film { File, Prepared }
 import ./listing
 import ./problem { Problem, damaged_track, message_about, problems_of }
-import ./replacing { Found, TurnTaken }
+import ./replacing { Found, StartAgain }
 import ./source { Source, with_file_or_pipe }
 
 pub type Workers = Int where it > 0
@@ -37,32 +37,25 @@ pub fn pack(folder: Path, target: Path, at_once: Workers) {
   }
 
   claim never uses save_archive except [pack_over]
-  claim if succeeds { pack_over returned true }
+  claim if succeeds { pack_over returned _ }
 
   check_apart(folder, target)
 
   // At first it reads the folder out of turn, since a `remove` may have to come before it can do
   // without a file that was just deleted. Then it keeps the others waiting, so that it can finish.
-  until_done(() => {
-    pack_over(replacing.find_replaceable(target), folder, target, at_once)
-      or pack_over(find_in_turn(target), folder, target, at_once)
+  replacing.until_done(() => {
+    found = replacing.find_replaceable(target)
+    pack_over(found, folder, target, at_once) catch StartAgain.overtaken {
+      pack_over(replacing.find_in_turn(target), folder, target, at_once)
+    }
   })
 }
 
-fn find_in_turn(target: Path) -> Found? {
-  claim if succeeds { replacing.was_replaceable(target, result?.stat) }
-
-  loop {
-    found = try replacing.find_replaceable(target)
-    if found.take_turn(target, forever) { return found }
-  }
-}
-
-// Returns false if another command has replaced what was `found` at the target. That one may have
+// It's overtaken if another command has replaced what was `found` at the target. That one may have
 // read the folder later than this did. It takes the file, so that its lock ends with the call.
-fn pack_over(take found: Found?, folder: Path, target: Path, at_once: Workers) -> Bool {
+fn pack_over(take found: Found?, folder: Path, target: Path, at_once: Workers) {
   // What it saves is what `film.pack` made of all that it has read since that file was found. It
-  // only returns true once that's at the target.
+  // only succeeds once that's at the target.
   claim before io.save_new(path, saved, _) {
     path == target and is_archive_of(folder, saved) and found is none
   }
@@ -71,7 +64,7 @@ fn pack_over(take found: Found?, folder: Path, target: Path, at_once: Workers) -
     path == target and is_archive_of(folder, saved) and expected == found?.stat
   }
 
-  claim if succeeds and result { io.save_new returned _ or save_archive returned _ }
+  claim if succeeds { io.save_new returned _ or save_archive returned _ }
 
   // It doesn't replace an archive that lists a track which the new one lacks, and it looks for
   // those in its turn.
@@ -85,19 +78,17 @@ fn pack_over(take found: Found?, folder: Path, target: Path, at_once: Workers) -
   packed = film.pack(tracks)
   match found {
     some(held) => {
-      if not held.take_turn(target, forever) { return false }
+      if not held.take_turn(target, forever) { fail StartAgain.overtaken }
       check_nothing_lost(held.source(), target, tracks)
       save_archive(target, held.stat, packed)
     }
     none => io.save_new(target, packed) catch io.Error { reason: :exists, .. } {
-      if io.stat(target) is not none { return false }
+      if io.stat(target) is not none { fail StartAgain.overtaken }
 
       // The name is taken by a link that leads nowhere yet.
       save_archive(target, none, packed)
     }
   }
-
-  true
 }
 
 fn save_archive(target: Path, expected: io.Stat?, packed: [u8]) {
@@ -120,25 +111,6 @@ fn save_archive(target: Path, expected: io.Stat?, packed: [u8]) {
     // A name such as /dev/stdout stays with one open file, which can only be written directly.
     io.save(target, packed)
   }
-}
-
-// Repeats an attempt for as long as it returns false, or finds that its turn was taken.
-inline fn until_done(attempt: fn() -> Bool fails TurnTaken | Problem | io.Error) {
-  started = Clock.monotonic()
-  loop {
-    is_done = attempt() catch TurnTaken(_) {
-      give_way(Clock.monotonic() - started)
-      false
-    }
-
-    if is_done { return }
-  }
-}
-
-// The pause is random, and grows with the time spent so far, so that of two commands that keep
-// getting in each other's way, one soon has time to finish.
-fn give_way(spent: Duration) {
-  _ = tasks.sleep(Duration.from_ms(1 + Random.below(spent.ms().clamp(10, 10_000))))
 }
 
 spec fn is_archive_of(folder: Path, saved: [u8]) -> Bool {
@@ -169,16 +141,14 @@ pub type Request = add(List<Path>) | replace(List<Path>) | rename(Text, Text) | 
 
 // Replaces an archive with the one that `pack` would make of its tracks after the change.
 pub fn change(target: Path, request: Request, at_once: Workers, backup: Path? = none) {
-  claim if succeeds { change_in_turn returned true }
+  claim if succeeds { change_in_turn returned _ }
   claim before change_in_turn(path, _, _, copy_path) { path == target and copy_path == backup }
 
-  until_done(() => change_in_turn(target, request, at_once, backup))
+  replacing.until_done(() => change_in_turn(target, request, at_once, backup))
 }
 
-// Returns false if another command got there first.
-fn change_in_turn(target: Path, request: Request, at_once: Workers, backup: Path?) -> Bool {
-  // It writes nothing but the archive and any backup, and at most once. It only returns true if it
-  // has.
+fn change_in_turn(target: Path, request: Request, at_once: Workers, backup: Path?) {
+  // It writes nothing but the archive and any backup, and at most once. It only succeeds if it has.
   claim before io.open_to_write(path, create, _) {
     (path == target or backup == path) and not create
   }
@@ -192,7 +162,7 @@ fn change_in_turn(target: Path, request: Request, at_once: Workers, backup: Path
   ]
 
   claim save_archive.calls.size + backups.replace_archive.calls.size <= 1
-  claim if succeeds and result {
+  claim if succeeds {
     save_archive returned _ or backups.replace_archive returned _
   }
 
@@ -225,7 +195,7 @@ fn change_in_turn(target: Path, request: Request, at_once: Workers, backup: Path
 
   // A wait with no end would say so after a while, and a change prints nothing.
   held = Found.at(target)
-  if not held.take_turn(target, 1h) { return false }
+  if not held.take_turn(target, 1h) { fail StartAgain.overtaken }
   input = held.source()
   entries = input.read_directory(target)
   var problems = List<Text>()
@@ -252,8 +222,6 @@ fn change_in_turn(target: Path, request: Request, at_once: Workers, backup: Path
       fail unchanged(target, [cause, "{path.display()}: the backup couldn't be saved"])
     }
   }
-
-  true
 }
 
 spec fn was_nothing_refused() -> Bool {
@@ -490,7 +458,7 @@ fn read_film(folder: Path, at_once: Workers) -> List<Prepared> {
 
       files.push(read_track(folder, name) catch e {
         // It may have been deleted or renamed since the folder was listed.
-        if not io.list_names(folder).has(name) { fail TurnTaken {} }
+        if not io.list_names(folder).has(name) { fail StartAgain.file_gone }
         fail e
       })
     }

@@ -1,15 +1,46 @@
-// Replaces a file in its turn, and only if it's still the one that a command looked at.
+// Replaces a file in its turn, and only if it's still the one that a command looked at. If it
+// isn't, the command starts again.
 
 import file_changes { Writer }
 import io
 import system { At, OpenFile, Overwrite }
+import tasks
 import unix { FileInfo }
 import ./archive
 import ./problem { Problem }
 import ./source { Source }
 
-// Another command is using a file, or it's no longer in its place. Nothing was saved.
-pub data TurnTaken {}
+// Why an attempt was given up. It has saved nothing at its target.
+pub table StartAgain | gives_way: Bool {
+  // Another command had its turn first. That one has been waited for already.
+  overtaken          | false
+
+  // Another program is using a file that the save needs, or has replaced one during the save.
+  collided           | true
+
+  // A file has gone from the film's folder since that was listed. The `remove` or `rename` of its
+  // track may be about to come.
+  file_gone          | true
+}
+
+// Repeats an attempt for as long as it fails with `StartAgain`.
+pub inline fn until_done(attempt: fn() fails StartAgain | Problem | io.Error) {
+  started = Clock.monotonic()
+  loop {
+    attempt() catch StartAgain(reason) {
+      if reason.gives_way { give_way(Clock.monotonic() - started) }
+      continue
+    }
+
+    return
+  }
+}
+
+// The pause is random, and grows with the time spent so far, so that of two commands that keep
+// getting in each other's way, one soon has time to finish.
+fn give_way(spent: Duration) {
+  _ = tasks.sleep(Duration.from_ms(1 + Random.below(spent.ms().clamp(10, 10_000))))
+}
 
 // A file, as it was when it was opened. While it's open, no other file can be given its identity.
 pub type Found { pub readonly file: io.File, pub readonly stat: io.Stat }
@@ -56,6 +87,16 @@ pub fn find_replaceable(path: Path) -> Found? {
   fail Problem.at(path, "it exists and isn't an archive, so it wasn't replaced")
 }
 
+// Finds a file as `find_replaceable` does, and keeps other commands waiting while it's open.
+pub fn find_in_turn(target: Path) -> Found? {
+  claim if succeeds { was_replaceable(target, result?.stat) }
+
+  loop {
+    found = try find_replaceable(target)
+    if found.take_turn(target, forever) { return found }
+  }
+}
+
 pub spec fn was_replaceable(path: Path, expected: io.Stat?) -> Bool {
   any find_replaceable(at) returned found { at == path and found?.stat == expected }
 }
@@ -91,8 +132,8 @@ pub fn save<E>(
       fill(edit writer)
     }) catch io.Error(e) {
       // Later on, `busy` means something that won't pass, as that the file is a mount point.
-      if e.reason is :busy and not has_turn { fail TurnTaken {} }
-      if e.reason is :changed and io.stat(path) != expected { fail TurnTaken {} }
+      if e.reason is :busy and not has_turn { fail StartAgain.collided }
+      if e.reason is :changed and io.stat(path) != expected { fail StartAgain.collided }
       fail e
     }
   }
