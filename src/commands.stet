@@ -14,7 +14,7 @@ import ./changes { Change, Renaming }
 import ./film { File, Prepared }
 import ./listing
 import ./problem { Problem, damaged_track, message_about, problems_of }
-import ./replacing { Found, StartAgain }
+import ./replacing { Found, StartAgain, save_archive }
 import ./source { Source, with_file_or_pipe }
 
 pub type Workers = Int where it > 0
@@ -88,28 +88,6 @@ fn pack_over(take found: Found?, folder: Path, target: Path, at_once: Workers) {
       // The name is taken by a link that leads nowhere yet.
       save_archive(target, none, packed)
     }
-  }
-}
-
-fn save_archive(target: Path, expected: io.Stat?, packed: [u8]) {
-  claim before replacing.save(path, replaced, _, _) { path == target and replaced == expected }
-  claim before io.save(path, saved, _) { path == target and saved == packed }
-  claim never uses files except [files.read, replacing.save, Writer.add, io.save]
-  claim if succeeds {
-    file_changes.save_by_writer(target) returned _ or io.save returned _
-  }
-
-  replacing.save(target, expected, none, (edit writer) => {
-    claim if succeeds {
-      Writer.add.calls.size == 1 and Writer.add(_, packed) returned _
-    }
-
-    writer.add(packed)
-  }) catch io.Error(e) {
-    if e.reason is not :invalid or not target.display().starts_with("/dev/") { fail e }
-
-    // A name such as /dev/stdout stays with one open file, which can only be written directly.
-    io.save(target, packed)
   }
 }
 

@@ -115,6 +115,36 @@ fn is_replaceable(file: io.File) -> Bool {
   true
 }
 
+// Saves an archive whole, or else in place if the target is a stream.
+pub fn save_archive(target: Path, expected: io.Stat?, packed: [u8]) {
+  claim before save(path, replaced, _, _) { path == target and replaced == expected }
+  claim before io.save(path, saved, _) { path == target and saved == packed }
+  claim never uses files except [files.read, save, Writer.add, io.save]
+  claim if succeeds {
+    file_changes.save_by_writer(target) returned _ or io.save returned _
+  }
+
+  save_whole(target, expected, packed) catch io.Error(e) {
+    if is_stream(target, e) { io.save(target, packed) } else { fail e }
+  }
+}
+
+fn save_whole(target: Path, expected: io.Stat?, packed: [u8]) {
+  save(target, expected, none, (edit writer) => {
+    claim if succeeds {
+      Writer.add.calls.size == 1 and Writer.add(_, packed) returned _
+    }
+
+    writer.add(packed)
+  })
+}
+
+// A name such as /dev/stdout stays with one open file, so no other can be put in its place. Only
+// trying that tells it from an ordinary file in /dev/shm.
+fn is_stream(path: Path, refusal: io.Error) -> Bool {
+  refusal.reason is :invalid and path.display().starts_with("/dev/")
+}
+
 // Saves what `fill` writes in place of the file that's expected, or else saves nothing. It doesn't
 // wait for its turn at the name, since two changes may each hold what the other needs.
 pub fn save<E>(
