@@ -35,6 +35,7 @@ pub fn replace_archive(target: Path, held: Found, packed: [u8], backup: Path) {
     fail NotSaved { cause: "rename the temporary file of a save before using it with --backup" }
   }
 
+  // allow(unused-provider): the backup's save takes its own turn, and expects its own file.
   replacing.save(target, held.stat, none, (edit writer) => {
     // The archive is only replaced if this succeeds, and so only once the backup has been saved.
     claim if succeeds { save_copy(target, _, backup) returned _ }
@@ -79,6 +80,8 @@ fn save_copy(target: Path, held: Found, backup: Path) {
 
   // A new backup is as private as the archive.
   new_mode = (file_details.metadata_of(held.file).mode & 0o777) | 0o600
+
+  // allow(unused-provider): writing the draft needs nothing of `SavesInTurn`.
   replacing.save(backup, earlier?.stat, new_mode, (edit writer) => {
     held.file.read_with(chunk => writer.add(chunk))
     writer.sync()

@@ -130,6 +130,7 @@ pub fn save_archive(target: Path, expected: io.Stat?, packed: [u8]) {
 }
 
 fn save_whole(target: Path, expected: io.Stat?, packed: [u8]) {
+  // allow(unused-provider): writing the draft needs nothing of `SavesInTurn`.
   save(target, expected, none, (edit writer) => {
     claim if succeeds {
       Writer.add.calls.size == 1 and Writer.add(_, packed) returned _
@@ -147,6 +148,8 @@ fn is_stream(path: Path, refusal: io.Error) -> Bool {
 
 // Saves what `fill` writes in place of the file that's expected, or else saves nothing. It doesn't
 // wait for its turn at the name, since two changes may each hold what the other needs.
+//
+// `fill` is meant to go around the provider here, so each caller allows the warning about that.
 pub fn save<E>(
   path: Path,
   expected: io.Stat?,
@@ -155,7 +158,7 @@ pub fn save<E>(
 ) {
   var has_turn = false
 
-  // Check warns that `fill` and the other file ports go around this provider. They're meant to.
+  // allow(bypassed-provider): it only has to see the draft being made and put in place.
   with Disk = SavesInTurn { expected, new_mode } {
     file_changes.save_by_writer(path, (edit writer) => {
       has_turn = true
