@@ -5,8 +5,10 @@
 import cores
 import io
 import ./archive { Name }
-import ./commands { Workers }
+import ./commands
+import ./commands/unpacking
 import ./problem { Problem, problems_of }
+import ./workers { Workers }
 
 const extension = ".subs"
 
@@ -25,13 +27,13 @@ pub fn unpack(archives: Path, output: Path) -> List<Text> {
       else fail Problem.at(source, "its name doesn't end with {extension}")
     film =
       Name.of(stem) else fail Problem.at(source, "its name without {extension} can't be a folder's")
-    commands.unpack(source, "{output}/{film}", at_once, threads)
+    unpacking.unpack(source, "{output}/{film}", at_once, threads)
   })
 }
 
 // Spare threads give the cores work while others wait for the disk, as unpacking often does.
 fn threads_with(spare: Int) -> Int {
-  min(cores.count() + min(spare, 8), min(commands.most_runs(), 256))
+  min(cores.count() + min(spare, 8), min(workers.most_runs(), 256))
 }
 
 inline fn for_each_entry(

@@ -1,7 +1,5 @@
-// What each command reads and writes.
+// The commands that save an archive.
 
-import file_changes { SaveBatch, SaveOptions, Writer }
-import file_trees { is_unfinished }
 import io
 import parallel
 import system
@@ -15,11 +13,10 @@ import ./film { File, Prepared }
 import ./listing
 import ./problem { Problem, damaged_track, message_about, problems_of }
 import ./replacing { Found, StartAgain, save_archive }
-import ./source { Source, with_file_or_pipe }
+import ./source { Source }
+import ./workers { Workers }
 
-pub type Workers = Int where it > 0
-
-// Here and in `unpack`, `at_once` tracks are in memory, and each can have a core.
+// `at_once` tracks are in memory, and each can have a core.
 pub fn pack(folder: Path, target: Path, at_once: Workers) {
   // It writes nothing but the archive.
   claim before io.open_to_write(path, create, _) { path == target and not create }
@@ -277,141 +274,6 @@ fn unchanged(target: Path, take causes: List<Text>) -> Problem {
   Problem.at(target, "it wasn't changed", causes)
 }
 
-// Restores every track that it can, and returns a message for each of the others. `runs` is how
-// many of these calls may be under way at the same time.
-pub fn unpack(source: Path, folder: Path, at_once: Workers, runs: Workers = 1) -> List<Text> {
-  // It only adds files, and can't replace or remove one.
-  claim before SaveBatch.stage(_, _, _, options, _) { options.overwrite is :nothing }
-  claim never uses files except [
-    files.read,
-    io.Folder.open_or_create,
-    io.Folder.save_new,
-    io.Folder.sync,
-    file_changes.save_many,
-    SaveBatch.stage,
-    SaveBatch.commit,
-  ]
-
-  with_file_or_pipe(source, input => {
-    entries = input.read_directory(source).sorted_by(entry => turn_of(entry.name))
-    output = io.Folder.open_or_create(folder)
-
-    // The tracks of a batch share their syncs. If a name is taken meanwhile, the batch only says
-    // that one was, so they're all gone through again.
-    size = batch_size(runs)
-    restore_all(
-      source, input, entries, output, at_once, size,
-    ) catch io.Error { reason: :exists, .. } {
-      restore_all(source, input, entries, output, at_once, size)
-    }
-  })
-}
-
-// A film's folder may have had the temporary file of a save that was killed. Saving a track removes
-// the file with its temporary name, so that one has to come later. It begins with one more dot.
-fn turn_of(name: Str) -> Size {
-  if is_unfinished(name) { name.skip(0, ".") } else { 0 }
-}
-
-// How many open files the program needs for itself, and each run of `pack` or `unpack` does.
-const program_files = 16
-const run_files = 8
-
-// How many runs can be under way at the same time, each with a batch of at least one track.
-pub fn most_runs() -> Workers { max(spare_files() / (run_files + 1), 1) }
-
-// Each track holds a file open until its batch is committed.
-fn batch_size(runs: Workers) -> Workers { (spare_files() / runs - run_files).clamp(1, 128) }
-
-fn spare_files() -> Int {
-  :ok(limit, _) = Process.resource_limit(:files) else return 0
-  limit - program_files
-}
-
-fn restore_all(
-  source: Path,
-  input: Source,
-  entries: [Entry],
-  output: io.Folder,
-  at_once: Workers,
-  size: Workers,
-) -> List<Text> {
-  file_changes.save_many((edit batch) => {
-    var problems = List<Text>(), failures = List<Text>()
-    film.unpack(
-      entries,
-      at_once,
-      (offset, length) => input.salvage_part(offset, length, edit failures),
-      (position, outcome) => {
-        match outcome {
-          :restored(file) => {
-            // A track that's waiting in the batch may be using this name.
-            if is_unfinished(file.name) { batch.commit() }
-            add_track(edit batch, output, file) catch e { problems.push(e.unquoted()) }
-          }
-          :damaged(name, damage) => problems.push(damaged_track(source, name, damage))
-        }
-
-        if (position + 1) % size == 0 { batch.commit() }
-      },
-    )
-
-    problems + failures
-  })
-}
-
-fn add_track(edit batch: SaveBatch, folder: io.Folder, file: File) {
-  if folder.exists(file.name) { return save_unless_taken(folder, file) }
-  options = SaveOptions { mode: 0o666, overwrite: :nothing }
-  batch.stage(folder, file.name, options, add => add(file.contents))
-}
-
-// Prints one track, reading only as much of the archive as that needs.
-pub fn get(source: Path, name: Str) {
-  // No archive can crash it, even one that was forged to have the right checksums.
-  claim never panics
-
-  file = io.open(source)
-  input = Source.of(file)
-  entries = input.read_directory(source)
-  entry = entries.first_where(entry => entry.name == name)
-    else fail Problem.at(source, "it has no track named {name}")
-  contents = film.extract(
-    entry,
-    entries,
-    (offset, size) => input.read_section(offset, size),
-  ) catch Damage(damage) {
-    fail Problem { message: damaged_track(source, name, damage) }
-  }
-
-  io.with_stdout(print => print(contents))
-}
-
-// Prints a line for each track whose timings are whole, and returns a message for each of the
-// others.
-pub fn list(source: Path) -> List<Text> {
-  // Nor can one crash this. To overflow a sum of cues, a plan would have to be larger than memory.
-  claim never panics except [prelude.Slice.sum]
-
-  file = io.open(source)
-  input = Source.of(file)
-  var rows = List<List<Text>>(), problems = List<Text>(), failures = List<Text>()
-  for entry in input.read_directory(source) {
-    if entry.is_too_large() {
-      problems.push(damaged_track(source, entry.name, :too_large))
-      continue
-    }
-
-    match listing.row(entry, (offset, size) => input.salvage_part(offset, size, edit failures)) {
-      some(row) => rows.push(row)
-      none => problems.push(damaged_track(source, entry.name, :timings))
-    }
-  }
-
-  io.with_stdout(print => print(listing.format(rows)))
-  problems + failures
-}
-
 fn read_film(folder: Path, at_once: Workers) -> List<Prepared> {
   // There's a track for each name in the folder, which has what was read from that file.
   claim if succeeds {
@@ -505,13 +367,4 @@ fn check_nothing_lost(held: Source, target: Path, tracks: [Prepared]) {
     "it wasn't replaced. If that's meant, use `remove` or `rename` first",
     missing.map(entry => message_about(target, "{entry.name}: it's missing from the folder")),
   )
-}
-
-// A file that's already just right is no obstacle, so an unpack that was cut short can be run
-// again.
-fn save_unless_taken(folder: io.Folder, file: File) {
-  folder.save_new(file.name, file.contents) catch e {
-    if e.reason is not :exists or folder.read(file.name) != file.contents { fail e }
-    folder.sync()
-  }
 }

@@ -3,8 +3,10 @@ import crc
 import file_details
 import leb128
 import system { FakeDisk, FakeStdout, OpenFile }
-import unix { FakeProcess }
+import unix { FakeProcess, Process }
 import ./bounds { max_words_size }
+import ./commands/printing { get, list }
+import ./commands/unpacking { unpack }
 import ./samples { dialogue, retimed, subrip }
 
 with Fs, Disk, FileInfo, FileControl = FakeDisk.new()

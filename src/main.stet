@@ -6,6 +6,8 @@ import io
 import system
 import ./catalog
 import ./commands { Request }
+import ./commands/printing
+import ./commands/unpacking
 import ./problem { problems_of }
 
 // Compresses a film's subtitle tracks by sharing their timings.
@@ -36,7 +38,7 @@ claim never uses files except [
   files.read,
   io.make_folders,
   commands.pack,
-  commands.unpack,
+  unpacking.unpack,
   commands.change,
 ]
 
@@ -44,9 +46,10 @@ claim never uses files except [
 fn run(command: Command) -> List<Text> {
   match command {
     :pack(folder, archive) => commands.pack(folder.path(), archive.path(), cores.count())
-    :unpack(archive, folder) => return commands.unpack(archive.path(), folder.path(), cores.count())
-    :get(archive, track) => commands.get(archive.path(), track)
-    :list(archive) => return commands.list(archive.path())
+    :unpack(archive, folder) =>
+      return unpacking.unpack(archive.path(), folder.path(), cores.count())
+    :get(archive, track) => printing.get(archive.path(), track)
+    :list(archive) => return printing.list(archive.path())
     :add(archive, files, options) => change(archive, :add(paths_of(files)), options)
     :replace(archive, files, options) => change(archive, :replace(paths_of(files)), options)
     :rename(archive, from, to, options) => change(archive, :rename(from, to), options)
