@@ -1,12 +1,17 @@
 // These tests call the commands on a fake disk, for faults that main.tests can't aim at one byte.
 import crc
 import file_details
+import io
 import leb128
 import system { FakeDisk, FakeStdout, OpenFile }
 import unix { FakeProcess, Process }
+import ./archive
 import ./bounds { max_words_size }
+import ./commands/changing { Request, change }
+import ./commands/packing { pack }
 import ./commands/printing { get, list }
 import ./commands/unpacking { unpack }
+import ./problem { Problem, problems_of }
 import ./samples { dialogue, retimed, subrip }
 
 with Fs, Disk, FileInfo, FileControl = FakeDisk.new()

@@ -4,8 +4,9 @@ import cli
 import cores
 import io
 import system
-import ./catalog
-import ./commands { Request }
+import ./commands/catalog
+import ./commands/changing { Request }
+import ./commands/packing
 import ./commands/printing
 import ./commands/unpacking
 import ./problem { problems_of }
@@ -37,15 +38,15 @@ Changing is cli.Cli { backup as "--backup PATH" }
 claim never uses files except [
   files.read,
   io.make_folders,
-  commands.pack,
+  packing.pack,
   unpacking.unpack,
-  commands.change,
+  changing.change,
 ]
 
 // Returns the problems that the command carried on after.
 fn run(command: Command) -> List<Text> {
   match command {
-    :pack(folder, archive) => commands.pack(folder.path(), archive.path(), cores.count())
+    :pack(folder, archive) => packing.pack(folder.path(), archive.path(), cores.count())
     :unpack(archive, folder) =>
       return unpacking.unpack(archive.path(), folder.path(), cores.count())
     :get(archive, track) => printing.get(archive.path(), track)
@@ -64,7 +65,7 @@ fn run(command: Command) -> List<Text> {
 fn paths_of(files: Files) -> List<Path> { files.map(file => file.path()) }
 
 fn change(archive: cli.File, request: Request, options: Changing) {
-  commands.change(archive.path(), request, cores.count(), options.backup?.path())
+  changing.change(archive.path(), request, cores.count(), options.backup?.path())
 }
 
 fn main() -> u8 {

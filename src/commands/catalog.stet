@@ -4,17 +4,17 @@
 
 import cores
 import io
-import ./archive { Name }
-import ./commands
-import ./commands/unpacking
-import ./problem { Problem, problems_of }
-import ./workers { Workers }
+import /src/archive { Name }
+import /src/problem { Problem, problems_of }
+import /src/workers { Workers }
+import ./packing
+import ./unpacking
 
 const extension = ".subs"
 
 pub fn pack(catalog: Path, output: Path) -> List<Text> {
   for_each_entry(catalog, output, threads_with(cores.count().ceil_div(4)), (name, at_once) => {
-    commands.pack("{catalog}/{name}", "{output}/{name}{extension}", at_once)
+    packing.pack("{catalog}/{name}", "{output}/{name}{extension}", at_once)
     []
   })
 }
@@ -42,7 +42,7 @@ inline fn for_each_entry(
   threads: Int,
   convert: concurrent fn(Str, Workers) -> List<Text> fails Problem | io.Error,
 ) -> List<Text> {
-  commands.check_apart(input, output)
+  packing.check_apart(input, output)
   names = io.list_names(input)
   io.make_folders(output)
 
