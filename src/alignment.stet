@@ -5,9 +5,11 @@
 import ./anchors
 import ./bounds { max_cues }
 import ./cue { Cue }
+import ./leeway { Rigor, tolerance }
 import ./master { Master, Scaled, scale }
-import ./matching { Rigor, Span, correction_cost, tolerance }
+import ./matching { correction_cost }
 import ./plan { Offset, Plan, Scene, Step, same_speed }
+import ./span { Span }
 import ./speed
 
 // In the same rough bits as a step's cost.

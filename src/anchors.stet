@@ -4,9 +4,11 @@ import masks
 import sorted/numbers as sorting
 import ./bounds { max_cues }
 import ./cue { latest_time }
+import ./leeway { Leeway, Rigor, start_leeway, tolerance }
 import ./master { Beat, Scaled, beat, beats_at_once }
-import ./matching { Leeway, Rigor, Span, tolerance }
+import ./matching
 import ./plan { Offset, Ratio }
+import ./span { Span }
 
 // Enough cues that a chance match is rare, and few enough to fit inside most scenes.
 pub const window_size = 24
@@ -21,10 +23,9 @@ const wide_band = 1024
 const near_bins = 1 << 14
 const wide_bins = 1 << 16
 
-// Starts alone often agree by chance, so it takes several, each within about a frame. Every pair of
-// them votes, so they have a narrower band too.
+// Starts alone often agree by chance, so it takes several. Every pair of them votes, so they have a
+// narrower band too.
 const least_starts = 5
-const start_tolerance = 48
 const start_band = 128
 
 // What makes a cue match the master's.
@@ -112,8 +113,6 @@ pub fn locate_near(window: [Span], scaled: Scaled, offset: Offset, leeway: Leewa
     vote(window, scaled, places_of(window, scaled.spans, offset), near_band, near_bins, leeway)
   better(held, measure(window, scaled.spans, voted, leeway))
 }
-
-fn start_leeway(leeway: Leeway) -> Leeway { max(leeway * start_tolerance / tolerance, 2) }
 
 fn better(first: Fit, second: Fit) -> Fit {
   if second.matches > first.matches { second } else { first }

@@ -2,8 +2,8 @@
 
 import ./bounds { max_cues }
 import ./cue { Cue }
-import ./matching { Span }
 import ./plan { Ratio, Scaler, same_speed }
+import ./span { Span }
 
 // How long a cue lasts, or how long it is until the next one starts, in units of 32 ms. All that
 // are over eight seconds are alike. Being bytes, many can be compared at once.

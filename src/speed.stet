@@ -3,9 +3,10 @@
 import ./anchors { Fit, window_size }
 import ./bounds { max_cues }
 import ./grid { Rate }
+import ./leeway { Leeway, Rigor, tolerance }
 import ./master { Master }
-import ./matching { Leeway, Rigor, Span, tolerance }
 import ./plan { Offset, Ratio, same_speed }
+import ./span { Span }
 
 const frame_rates: List<Rate> = [:fps_23_976, :fps_24, :fps_25, :fps_29_97, :fps_30]
 
