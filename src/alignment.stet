@@ -222,7 +222,7 @@ fn find_cuts(cues: [Span], scaled: Scaled, rigor: Rigor) -> List<Cut> {
     if cuts[i].is_exact { return cuts[i] }
     Cut {
       ..cuts[i],
-      offset: anchors.measure(scene_cues(cues, cuts, i), master, cuts[i].offset).offset,
+      offset: anchors.refine_offset(scene_cues(cues, cuts, i), master, cuts[i].offset),
     }
   })
 

@@ -18,8 +18,9 @@ pub const window_size = 24
 const near_band = 60
 const wide_band = 1024
 
-// Votes are counted in bins of over half the leeway, which is usually 128 ms. Offsets that are 35
-// minutes apart then share a bin in the near band, and 140 minutes in the wide one.
+// Votes are counted in bins, whose width is the leeway rounded down to a power of two. For the
+// usual leeway of 250 ms, a bin is 128 ms wide. Offsets that are 35 minutes apart then share a bin
+// in the near band, and 140 minutes in the wide one.
 const near_bins = 1 << 14
 const wide_bins = 1 << 16
 
@@ -126,12 +127,21 @@ fn places_of(window: [Span], spans: [Span], offset: Offset) -> List<Int> {
   window.map(cue => spans.partition_point(other => other.start < cue.start - offset))
 }
 
+// Improves on the offset that a window gave, with the longer run of cues around it.
+//
+// It allows the whole tolerance, even in a strict track. Less leeway is for telling the true offset
+// from chance ones by counting matches, and that's been done. Here only the median counts, and less
+// leeway would leave out the very cues that show the window's offset to be a little off.
+pub inline fn refine_offset(cues: [Span], spans: [Span], offset: Offset) -> Offset {
+  measure(cues, spans, offset, tolerance).offset
+}
+
 // The median is exact when most of the cues were copied from the master.
 pub simd fn measure(
   cues: [Span],
   spans: [Span],
   offset: Offset,
-  leeway: Leeway = tolerance,
+  leeway: Leeway,
   clue: Clue = :both_times,
 ) -> Fit {
   proved require spans.size > 0
@@ -270,7 +280,8 @@ simd fn vote(
   winner
 }
 
-// The same, for every pair of starts. Cues that start together have one vote between them.
+// Votes as `vote` does, with every pair of starts. Cues that start together have one vote between
+// them.
 fn vote_by_starts(window: [Span], spans: [Span], centers: [Int], leeway: Leeway) -> Offset? {
   proved require centers.size == window.size and every center in centers { 0 <= center <= 1 << 60 }
   claim never panics
@@ -290,7 +301,10 @@ fn vote_by_starts(window: [Span], spans: [Span], centers: [Int], leeway: Leeway)
     }
   }
 
-  if most >= least_starts { (2 * winner + 1) << (bin_bits - 1) } else { none }
+  if most < least_starts { return none }
+
+  // The winner is a bin's number. The offset is that bin's middle, at `winner` and a half widths.
+  (2 * winner + 1) << (bin_bits - 1)
 }
 
 inline fn starts_with_last(cues: [Span], i: Size, leeway: Leeway) -> Bool {

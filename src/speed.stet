@@ -55,7 +55,7 @@ pub inline fn find_ratio(
     drift = (time - probe.fit.offset) * (in_millionths(ratio) - in_millionths(probe.ratio))
     guess = Offset.of(probe.fit.offset - drift / in_millionths(probe.ratio)) else probe.fit.offset
     found = anchors.locate(cues, probe.from, probe.from + size, scaled, guess, rigor)
-    misfit(excerpt, scaled.spans, anchors.measure(excerpt, scaled.spans, found.offset).offset)
+    misfit(excerpt, scaled.spans, anchors.refine_offset(excerpt, scaled.spans, found.offset))
   }))
 
   (best else probe.ratio, rigor)
