@@ -34,18 +34,43 @@ pub inline fn find_ratio(
   master: Master,
   misfit: fn([Span], [Span], Offset) -> Int,
 ) -> (Ratio, Rigor) {
+  (rigor, probe) = choose_rigor(cues, master)
+  if probe.settles_ratio(cues, rigor) { return (probe.ratio, rigor) }
+  (best_near_ratio(cues, master, probe, rigor, misfit), rigor)
+}
+
+// A track is aligned strictly, unless no window fits that way and more leeway could help. It also
+// returns the best probe with that rigor.
+fn choose_rigor(cues: [Span], master: Master) -> (Rigor, Probe) {
+  proved require cues.size <= max_cues and 0 < master.cues.size <= max_cues
+  claim never panics
+  claim result.1.from + min(window_size, cues.size) <= cues.size
+
+  strict = best_probe(cues, master, :strict)
+  if strict.fit.holds_for(min(window_size, cues.size)) or not has_quick_probe(cues) {
+    return (:strict, strict)
+  }
+
+  (:loose, best_probe(cues, master, :loose))
+}
+
+// Its window fits exactly, and lasts too long to do that at a near ratio too.
+inline fn Probe.settles_ratio(self, cues: [Span], rigor: Rigor) -> Bool {
+  @fit.holds_for(window_size)
+    and @fit.spread == 0
+    and rigor.leeway(cues[@from..].first_items(window_size)) >= least_sure_leeway
+}
+
+// Of the probe's ratio and those near it, returns the one that best fits the cues around its
+// window.
+inline fn best_near_ratio(
+  cues: [Span],
+  master: Master,
+  probe: Probe,
+  rigor: Rigor,
+  misfit: fn([Span], [Span], Offset) -> Int,
+) -> Ratio {
   size = min(window_size, cues.size)
-  var rigor = Rigor.strict, probe = best_probe(cues, master, rigor)
-  if not probe.fit.holds_for(size) and has_quick_probe(cues) {
-    rigor = :loose
-    probe = best_probe(cues, master, rigor)
-  }
-
-  is_exact = probe.fit.holds_for(window_size) and probe.fit.spread == 0
-  if is_exact and rigor.leeway(cues[probe.from..probe.from + size]) >= least_sure_leeway {
-    return (probe.ratio, rigor)
-  }
-
   excerpt =
     cues[max(probe.from - excerpt_reach, 0)..min(probe.from + size + excerpt_reach, cues.size)]
   close = ratios.filter(ratio => (in_millionths(ratio) - in_millionths(probe.ratio)).abs() < near)
@@ -58,7 +83,7 @@ pub inline fn find_ratio(
     misfit(excerpt, scaled.spans, anchors.refine_offset(excerpt, scaled.spans, found.offset))
   }))
 
-  (best else probe.ratio, rigor)
+  best else probe.ratio
 }
 
 // Returns where the windows begin that each ratio is tried on.
