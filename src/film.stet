@@ -1,6 +1,7 @@
 // Packs a film's subtitle files into an archive, and gets them out again.
 
 part proofs/film
+part proofs/film_in_memory
 
 import parallel
 import ./archive { Damage, Entry, Fingerprint, Name, Track, Version, directory_in }
@@ -114,11 +115,6 @@ fn assemble(tracks: [Prepared]) -> List<u8> {
   packed
 }
 
-pub spec fn are_restored(outcomes: [Outcome], tracks: [Prepared]) -> Bool {
-  outcomes.size == tracks.size
-    and every i, track in tracks { outcomes[i] is :restored(file) and file == track.file }
-}
-
 // Passes on each track in turn, with its position. Only `at_once` of them are in memory, and are
 // decoded in parallel.
 pub inline fn unpack<E>(
@@ -140,37 +136,6 @@ pub inline fn unpack<E>(
   }
 }
 
-// What `unpack` makes of an archive that's in memory. The claims about whole archives go through
-// here, since the commands also wait for files.
-pub fn unpack_all(packed: [u8], at_once: Int) -> List<Outcome> fails Damage {
-  require at_once > 0
-
-  // No archive can crash it or keep it in a loop for good.
-  claim never panics
-  claim terminates
-  claim if directory_in(packed) returns entries {
-    succeeds
-      and result.size == entries.size
-      and every i, entry in entries { result[i] == outcome_in(packed, entries, entry) }
-  }
-
-  entries = directory_in(packed)
-  var outcomes = List<Outcome>()
-  unpack(
-    entries,
-    at_once,
-    (offset, size) => archive.part_of(packed, offset, size),
-    (position, outcome) => {
-      invariant outcomes.size == position and position <= entries.size
-      invariant every i, done in outcomes { done == outcome_in(packed, entries, entries[i]) }
-
-      outcomes.push(outcome)
-    },
-  )
-
-  outcomes
-}
-
 // Restores one track. It fetches that track's sections, and the master's timings if it leans on
 // them.
 pub fn extract<E>(
@@ -181,43 +146,6 @@ pub fn extract<E>(
   if entry.is_too_large() { fail Damage.too_large }
   master = if entry.storage is :leaning { read_master(entries, fetch) } else { none }
   restore(entry.version, entry.read_track(fetch), master)
-}
-
-// The same for `extract`, given the track's position.
-fn extract_at(packed: [u8], position: Size) -> File fails Damage {
-  entries = directory_in(packed)
-  entry = entries.get(position) else fail :directory
-  File { name: entry.name, contents: extract_from(packed, entries, entry) }
-}
-
-fn extract_from(packed: [u8], entries: [Entry], entry: Entry) -> List<u8> fails Damage {
-  extract(entry, entries, (offset, size) => archive.part_of(packed, offset, size))
-}
-
-// A track needs only its own sections, and the master's timings if it leans on them. It comes out
-// the same whatever has become of the other bytes, whether it's extracted or unpacked.
-pub proof fn needs_no_other_track(packed: [u8], changed: [u8], entries: [Entry], entry: Entry) {
-  require entry.timings.is_alike_in(packed, changed), entry.words.is_alike_in(packed, changed)
-  require if entry.storage is :leaning {
-    every other in entries {
-      if other.storage is :master { other.timings.is_alike_in(packed, changed) }
-    }
-  }
-
-  claim if extract_from(packed, entries, entry) returns contents {
-    extract_from(changed, entries, entry) == contents
-  }
-
-  claim outcome_in(changed, entries, entry) == outcome_in(packed, entries, entry)
-}
-
-pub fn outcome_in(packed: [u8], entries: [Entry], entry: Entry) -> Outcome {
-  master = master_in(packed, entries)
-  outcome_of(
-    entry,
-    fetch_track(entry, (offset, size) => archive.part_of(packed, offset, size)),
-    master,
-  )
 }
 
 pub type Fetched = whole(Track) | damaged(Damage)
