@@ -240,6 +240,10 @@ pub fn Entry.read_track<E>(self, fetch: fn(Size, Size) -> List<u8>? fails E) -> 
   Track { name: @name, storage: @storage, original: @original, timings, words }
 }
 
+pub fn Entry.track_in(self, archive: [u8]) -> Track fails Damage {
+  @read_track((offset, size) => part_of(archive, offset, size))
+}
+
 // Returns none if the section is missing or has changed.
 pub fn Section.read<E>(self, fetch: fn(Size, Size) -> List<u8>? fails E) -> List<u8>? {
   bytes = try fetch(@offset, @fingerprint.size)
@@ -269,7 +273,7 @@ pub spec fn Section.is_alike_in(self, one: [u8], other: [u8]) -> Bool {
   }
 }
 
-// The `fetch` of an archive that's in memory.
+// The `fetch` of an archive that's in memory. A reader's form that ends in `_in` passes it for you.
 pub fn part_of(archive: [u8], offset: Size, size: Size) -> List<u8>? {
   copy (try archive.slice(offset, offset + size))
 }

@@ -19,8 +19,7 @@ fn write_all(tracks: [Track]) -> List<u8> {
 }
 
 fn read_all(archive: [u8]) -> List<Track> {
-  entries = read_directory((offset, size) => part_of(archive, offset, size))
-  entries.map(entry => entry.read_track((offset, size) => part_of(archive, offset, size)))
+  directory_in(archive).map(entry => entry.track_in(archive))
 }
 
 test "tracks come back" (parts: List<(Storage, Fingerprint, List<u8>, List<u8>)>) {

@@ -183,9 +183,7 @@ fn holds(packed: [u8], tracks: [Prepared]) -> Bool {
 }
 
 fn holds_track(packed: [u8], entry: Entry, master: List<Cue>?, wanted: Prepared) -> Bool {
-  track = entry.read_track((offset, size) => archive.part_of(packed, offset, size)) catch _ {
-    return false
-  }
+  track = entry.track_in(packed) catch _ { return false }
 
   timeline = decode_timeline(entry.version, track, master) catch _ { return false }
   entry.version == archive.latest
@@ -195,7 +193,7 @@ fn holds_track(packed: [u8], entry: Entry, master: List<Cue>?, wanted: Prepared)
     and timeline == wanted.timeline
 }
 
-fn master_in(packed: [u8], entries: [Entry]) -> List<Cue>? {
+pub fn master_in(packed: [u8], entries: [Entry]) -> List<Cue>? {
   read_master(entries, (offset, size) => archive.part_of(packed, offset, size))
 }
 

@@ -42,12 +42,8 @@ fn sample_film() -> List<File> {
   ]
 }
 
-fn directory_of(packed: [u8]) -> List<Entry> {
-  archive.read_directory((offset, size) => archive.part_of(packed, offset, size))
-}
-
 test "retimed, reworked and odd tracks lean on the master, and come back exactly" {
-  expect directory_of(packed_from(sample_film())).map(entry => entry.storage)
+  expect directory_in(packed_from(sample_film())).map(entry => entry.storage)
     == [:leaning, :master, :leaning, :independent]
   expect_round_trip(sample_film())
 }
@@ -69,8 +65,8 @@ test "the checks before saving notice a track that wouldn't come back" {
 
 test "no track takes more room in a film than in an archive of its own" (extra: List<Cue>) {
   files = sample_film() + [File { name: "sv.srt", contents: subrip(extra, "Hej") }]
-  for i, entry in directory_of(packed_from(files)) {
-    alone = directory_of(packed_from([files[i]]))[0]
+  for i, entry in directory_in(packed_from(files)) {
+    alone = directory_in(packed_from([files[i]]))[0]
     expect entry.timings.fingerprint.size <= alone.timings.fingerprint.size
     expect entry.words.fingerprint == alone.words.fingerprint
   }
@@ -79,7 +75,7 @@ test "no track takes more room in a film than in an archive of its own" (extra: 
 test "a track is decoded from its own sections and the master's timings alone" {
   files = sample_film()
   packed = packed_from(files)
-  entries = directory_of(packed)
+  entries = directory_in(packed)
   for i, entry in entries {
     var fetched = List<Int>()
     contents = extract(entry, entries, (offset, size) => {
@@ -97,7 +93,7 @@ test "a track is decoded from its own sections and the master's timings alone" {
 test "damage to the master's timings only costs the tracks that need them" {
   files = sample_film()
   var packed = packed_from(files)
-  packed[directory_of(packed)[1].timings.offset] ^= 1
+  packed[directory_in(packed)[1].timings.offset] ^= 1
   expect unpacked(packed) == [
     :damaged("de.srt", :master),
     :damaged("en.srt", :timings),
@@ -119,10 +115,10 @@ test "a master that's listed as too large costs no other track" {
 test "a forged track is refused or comes out right, and never panics" {
   files = sample_film()
   packed = packed_from(files)
-  entries = directory_of(packed)
-  master = read_master(entries, (offset, size) => archive.part_of(packed, offset, size))
+  entries = directory_in(packed)
+  master = master_in(packed, entries)
   i = each(0, 1)
-  track = entries[i].read_track((offset, size) => archive.part_of(packed, offset, size))
+  track = entries[i].track_in(packed)
   for at in 0..track.timings.size + track.words.size {
     var forged = copy track
     flip = u8(1) << (at % 8)
@@ -167,10 +163,10 @@ test "a track with any bytes forged is refused or comes out right" (
   changes: List<(Bool, u8, u8, u8)>,
 ) {
   packed = if is_old { version_1 } else { version_2 }
-  entries = directory_of(packed)
-  master = read_master(entries, (offset, size) => archive.part_of(packed, offset, size))
+  entries = directory_in(packed)
+  master = master_in(packed, entries)
   entry = entries[which % entries.size]
-  var track = entry.read_track((offset, size) => archive.part_of(packed, offset, size))
+  var track = entry.track_in(packed)
   for (is_in_words, at, spread, byte) in changes.first_items(3) {
     edit section = if is_in_words { track.words } else { track.timings }
     section[(Int(at) << (spread % 6)) % section.size] = byte

@@ -44,11 +44,8 @@ fn tracks_after(packed: [u8], entries: [Entry], change: Change) -> List<Prepared
 
   prove every entry in entries {
     if film.outcome_in(packed, entries, entry) returns outcome {
-      outcome == film.outcome_of(
-        entry,
-        film.fetch_track(entry, (offset, size) => archive.part_of(packed, offset, size)),
-        film.read_master(entries, (offset, size) => archive.part_of(packed, offset, size)),
-      )
+      outcome
+        == film.outcome_of(entry, film.fetched_in(packed, entry), film.master_in(packed, entries))
     }
   }
 

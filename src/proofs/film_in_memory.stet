@@ -41,11 +41,11 @@ pub fn unpack_all(packed: [u8], at_once: Int) -> List<Outcome> fails Damage {
 // What `unpack` makes of one of its tracks.
 pub fn outcome_in(packed: [u8], entries: [Entry], entry: Entry) -> Outcome {
   master = master_in(packed, entries)
-  outcome_of(
-    entry,
-    fetch_track(entry, (offset, size) => archive.part_of(packed, offset, size)),
-    master,
-  )
+  outcome_of(entry, fetched_in(packed, entry), master)
+}
+
+pub fn fetched_in(packed: [u8], entry: Entry) -> Fetched {
+  fetch_track(entry, (offset, size) => archive.part_of(packed, offset, size))
 }
 
 // What `extract` makes of an archive that's in memory, given the track's position.
