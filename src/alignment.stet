@@ -6,7 +6,7 @@ import ./anchors
 import ./bounds { max_cues }
 import ./cue { Cue }
 import ./leeway { Rigor, tolerance }
-import ./master { Master, Scaled, scale }
+import ./master { Master, ScaledMaster, scale }
 import ./matching { correction_cost }
 import ./plan { Offset, Plan, Scene, Step, same_speed }
 import ./span { Span }
@@ -80,7 +80,7 @@ proof fn has_few_steps(scenes: [Scene]) {
   }
 }
 
-fn plan_scenes(cues: [Span], scaled: Scaled, rigor: Rigor) -> List<Scene> {
+fn plan_scenes(cues: [Span], scaled: ScaledMaster, rigor: Rigor) -> List<Scene> {
   proved require scaled.is_sound() and cues.size <= max_cues
   claim never panics
   claim result.size <= cues.size.ceil_div(anchors.window_size) + 1
@@ -183,7 +183,7 @@ fn scene_cues(cues: [Span], cuts: [Cut], scene: Size) -> [Span] {
 
 // An anchor with a new offset only starts a scene if that saves more than a scene costs. So one
 // frame is enough in a track that copies the master exactly, while a loosely timed one can wander.
-fn find_cuts(cues: [Span], scaled: Scaled, rigor: Rigor) -> List<Cut> {
+fn find_cuts(cues: [Span], scaled: ScaledMaster, rigor: Rigor) -> List<Cut> {
   proved require scaled.is_sound() and cues.size <= max_cues
   claim never panics
   claim result.size <= cues.size.ceil_div(anchors.window_size) + 1

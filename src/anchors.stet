@@ -5,7 +5,7 @@ import sorted/numbers as sorting
 import ./bounds { max_cues }
 import ./cue { latest_time }
 import ./leeway { Leeway, Rigor, start_leeway, tolerance }
-import ./master { Beat, Scaled, beat, beats_at_once }
+import ./master { Beat, ScaledMaster, beat, beats_at_once }
 import ./matching
 import ./plan { Offset, Ratio }
 import ./span { Span }
@@ -48,7 +48,7 @@ pub spec fn are_in_order(anchors: [Anchor], cue_count: Int) -> Bool {
 }
 
 // Here and below, the cues have to be in order of their starts, and the master can't be empty.
-pub fn find(cues: [Span], scaled: Scaled, rigor: Rigor) -> List<Anchor> {
+pub fn find(cues: [Span], scaled: ScaledMaster, rigor: Rigor) -> List<Anchor> {
   proved require scaled.is_sound() and cues.size <= max_cues
   claim never panics
   claim result.size <= cues.size.ceil_div(window_size) and are_in_order(result, cues.size)
@@ -75,7 +75,7 @@ pub fn locate(
   cues: [Span],
   from: Size,
   to: Size,
-  scaled: Scaled,
+  scaled: ScaledMaster,
   last_offset: Offset?,
   rigor: Rigor,
 ) -> Fit {
@@ -103,7 +103,7 @@ pub fn locate(
   if 2 * by_starts.matches >= window.size { better(wide, by_starts) } else { wide }
 }
 
-pub fn locate_near(window: [Span], scaled: Scaled, offset: Offset, leeway: Leeway) -> Fit {
+pub fn locate_near(window: [Span], scaled: ScaledMaster, offset: Offset, leeway: Leeway) -> Fit {
   proved require scaled.is_sound() and window.size <= max_cues
   claim never panics
   claim result.matches <= window.size
@@ -217,7 +217,7 @@ pub inline fn each_nearest(
 // looks around the master's cue `centers[i]`.
 simd fn vote(
   window: [Span],
-  scaled: Scaled,
+  scaled: ScaledMaster,
   centers: [Int],
   band: Size,
   bin_count: Size,

@@ -39,15 +39,15 @@ pub fn Master.of(cues: [Cue]) -> Master {
 }
 
 // The master at a track's speed.
-pub data Scaled { master: read Master, ratio: Ratio, spans: [Span] }
+pub data ScaledMaster { master: read Master, ratio: Ratio, spans: [Span] }
 
-pub spec fn Scaled.is_sound(self) -> Bool {
+pub spec fn ScaledMaster.is_sound(self) -> Bool {
   0 < @spans.size <= max_cues and @spans.size == @master.cues.size
 }
 
-pub inline fn Master.at_speed<T: Owned>(self, ratio: Ratio, use: fn(Scaled) -> T) -> T {
+pub inline fn Master.at_speed<T: Owned>(self, ratio: Ratio, use: fn(ScaledMaster) -> T) -> T {
   spans = if ratio == same_speed { [] } else { scale(@cues, ratio) }
-  use(Scaled {
+  use(ScaledMaster {
     master: self,
     ratio,
     spans: if ratio == same_speed { @spans[..] } else { spans[..] },

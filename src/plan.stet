@@ -12,7 +12,7 @@ pub type Term = Int where 1 <= it <= 2000
 
 pub const same_speed = Ratio { numerator: 1, denominator: 1 }
 
-pub fn Ratio.scale(self, time: Time) -> Scaled {
+pub fn Ratio.scale(self, time: Time) -> ScaledTime {
   (time * @numerator + @denominator / 2) / @denominator
 }
 
@@ -30,14 +30,14 @@ pub fn Scaler.new(ratio: Ratio) -> Scaler {
   }
 }
 
-pub inline fn Scaler.scale(self, time: Time) -> Scaled {
+pub inline fn Scaler.scale(self, time: Time) -> ScaledTime {
   claim never panics
 
   prove (time * @numerator + @half) / @denominator.value <= 2 * latest_time
   @denominator.divide(time * @numerator + @half)
 }
 
-pub type Scaled = Int where 0 <= it <= 2 * latest_time
+pub type ScaledTime = Int where 0 <= it <= 2 * latest_time
 
 // Each step uses up some of the master's cues, and accounts for some of the track's own.
 pub table Step      | master_cues: Size | own_cues: Size {

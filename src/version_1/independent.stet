@@ -1,4 +1,5 @@
-// Stores a track's timings with no help from another track, as each cue's gap and duration.
+// The first version's coder of timings that lean on no other track, which is kept so that old
+// archives still open. It stores each cue's gap and duration.
 
 import /src/bits { Corrupt }
 import /src/bounds { max_cues }

@@ -1,4 +1,5 @@
-// Stores a track's timings as a plan, and the corrections to the times that it guesses.
+// The first version's coder of timings that lean on the master, which is kept so that old archives
+// still open. It stores a plan, and the corrections to the times that it guesses.
 
 import /src/bits { Corrupt }
 import /src/bounds { max_cues, max_scenes, max_steps }

@@ -1,4 +1,4 @@
-// Compresses a track's words, using nothing from any other track.
+// The first version's coder of a track's words, which is kept so that old archives still open.
 //
 // Each byte is spelled as turns in a Huffman tree. At every fork, four contexts vote on the turn:
 // no earlier character, the last one, the last two and the last four. The votes add up to the odds
