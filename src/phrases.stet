@@ -80,7 +80,7 @@ pub spec fn are_counts_of(counts: [u32], all: [u16]) -> Bool {
 pub fn join(edit text: Tokenized) -> (List<Phrase>, List<u32>) {
   proved require seen_after(0, text.tokens) == text.words.size
   proved require every word in text.words { word.size() <= tokens.max_word_size }
-  proved require text.tokens.size <= tokens.max_text_size and text.words.size <= 1 << 15
+  proved require text.tokens.size <= tokens.max_text_size and text.words.size <= tokens.max_words
   claim never panics
   claim result.0.size <= max_phrases and are_built_up(result.0, text.words.size)
   claim every word in 0..text.words.size {

@@ -26,12 +26,21 @@ const bucket_count = Kind.all.size * buckets_per_kind
 const next_word = u16(bucket_count)
 const no_bucket = u16(bucket_count)
 
-// This is added to a listed word's bucket.
-const listed = u16(128)
+// A table of buckets has this many entries, which is the next power of two after `no_bucket`. So a
+// symbol's low bits can be its index with no test, even in a forged text.
+const table_size = 128
+
+// This bit, above those, is added to a listed word's bucket.
+const listed = u16(table_size)
 
 // A separator that's this common, as the break between two cues is, has a code of its own for what
 // follows it.
 const least_for_context = 200
+
+// Such a separator's symbol is the key of its context. All other symbols share these two keys,
+// which are negative so that they can't be any symbol's.
+const after_word = -1
+const after_rare_separator = -2
 
 // How a token is written: its symbol, its place and the place's width. Above those is a word's
 // number plus one, unless it's listed, so a word is new if that's higher than any before.
@@ -111,7 +120,8 @@ pub fn put(edit writer: Writer, text: Tokenized, phrases: [Phrase], counts: [u32
   proof all_in_turn(phrases, text.words.size, buckets, counts, text.tokens)
   (heads, places) = write_tokens(text.tokens, buckets)
   symbols.put(edit writer, heads, (symbol, count) => {
-    if symbol >= buckets_per_kind { -1 } else if count >= least_for_context { symbol } else { -2 }
+    if symbol >= buckets_per_kind { return after_word }
+    if count >= least_for_context { symbol } else { after_rare_separator }
   })
 
   writer.put_section(places)
@@ -182,22 +192,22 @@ inline fn choose_buckets(edit buckets: [Symbol], counts: [u32], kind: fn(Size) -
 const max_pieces = 1 << 22
 
 // Returns how many bits a place takes in each bucket.
-fn widths_of(buckets: [Symbol]) -> [u8; 128] {
+fn widths_of(buckets: [Symbol]) -> [u8; table_size] {
   claim every bucket in 0..bucket_count { bucket_size(buckets, bucket) <= 1 << result[bucket] }
-  claim every bucket in 0..128 { result[bucket] == width_of(buckets, bucket) }
+  claim every bucket in 0..table_size { result[bucket] == width_of(buckets, bucket) }
   claim if buckets.size <= max_pieces {
     every width in result { width <= 22 }
   }
 
-  var sizes = [u32(0); 128]
+  var sizes = [u32(0); table_size]
   for i, bucket in buckets {
-    invariant every k in 0..128 { sizes[k] == bucket_size(buckets[..i], k) }
+    invariant every k in 0..table_size { sizes[k] == bucket_size(buckets[..i], k) }
 
     sizes[bucket % listed] += 1
   }
 
   sizes[no_bucket] = 0
-  var widths = [u8(0); 128]
+  var widths = [u8(0); table_size]
   for bucket, size in sizes { widths[bucket] = u8((max(size, 1) - 1).bit_width()) }
   widths
 }
@@ -209,10 +219,10 @@ fn references_to(buckets: [Symbol]) -> List<Reference> {
     and every number, reference in result { reference.is_in(buckets, number) }
 
   widths = widths_of(buckets)
-  var filled = [u16(0); 128], references = List.filled(buckets.size, Reference { packed: 0 })
+  var filled = [u16(0); table_size], references = List.filled(buckets.size, Reference { packed: 0 })
   for number, bucket in buckets {
     invariant references.size == buckets.size
-      and every k in 0..128 { filled[k] == bucket_size(buckets[..number], k) }
+      and every k in 0..table_size { filled[k] == bucket_size(buckets[..number], k) }
 
     place = filled[bucket % listed]
     filled[bucket % listed] = place + 1
@@ -252,7 +262,7 @@ simd fn write_tokens(all: [u16], buckets: [Symbol]) -> (List<Symbol>, Writer) {
     held = references[token].packed
     written = if held >> 32 > latest { u64(next_word) << 8 } else { held }
     latest = max(latest, held >> 32)
-    heads[i] = u16((written >> 8) & 127)
+    heads[i] = u16((written >> 8) & (table_size - 1))
     places.put_in_room((written >> 16) & 0xffff, Int(written & 31))
   }
 
@@ -301,13 +311,13 @@ pub fn get(edit reader: Reader, take words: Spelled, size: Size) -> List<u8> fai
 
 // The slots have the words that aren't listed, for `next_word`, and then each bucket's. Also
 // returns how many there are.
-inline fn shelves_of(buckets: [Symbol]) -> ([Shelf; 128], Size) {
+inline fn shelves_of(buckets: [Symbol]) -> ([Shelf; table_size], Size) {
   proved require buckets.size <= max_pieces
   claim are_shelves_of(result.0, buckets)
     and have_room(result.0, buckets, result.1)
     and result.1 <= 1 << 30
 
-  var shelves = [Shelf { first: 0, width: 0, place_mask: 0, is_next_word: true }; 128]
+  var shelves = [Shelf { first: 0, width: 0, place_mask: 0, is_next_word: true }; table_size]
   var slot_count = buckets.size
   for bucket, width in widths_of(buckets)[..bucket_count] {
     invariant buckets.size <= slot_count <= (bucket + 1) * max_pieces
@@ -332,7 +342,7 @@ inline fn shelves_of(buckets: [Symbol]) -> ([Shelf; 128], Size) {
 inline fn shelve(
   edit slots: [Piece],
   buckets: [Symbol],
-  shelves: [Shelf; 128],
+  shelves: [Shelf; table_size],
   byte_count: ProofOnly<Int>,
 ) {
   proved require have_room(shelves, buckets, slots.size)
@@ -345,7 +355,7 @@ inline fn shelve(
 
   var free = shelves.map(shelf => shelf.first), unlisted = 0
   for word, bucket in buckets {
-    invariant free.size == 128
+    invariant free.size == table_size
       and 0 <= unlisted <= word
       and unlisted == unlisted_before(buckets, word)
     invariant every k in 0..bucket_count {
@@ -429,7 +439,7 @@ simd fn read_places(
   heads: [Symbol],
   coded: [u8],
   places: bits.Section,
-  shelves: [Shelf; 128],
+  shelves: [Shelf; table_size],
   buckets: ProofOnly<List<Symbol>>,
 ) -> List<u32> fails Corrupt {
   proved require heads.size <= tokens.max_text_size and places.start <= 1 << 51
@@ -476,8 +486,8 @@ simd fn read_places(
         }
       }
 
-      proof takes_place(word, coded, position, i - at, shelves[heads[i] % 128].width)
-      slots[i] = shelves[heads[i] % 128].next_slot(edit word, edit unseen)
+      proof takes_place(word, coded, position, i - at, shelves[heads[i] % table_size].width)
+      slots[i] = shelves[heads[i] % table_size].next_slot(edit word, edit unseen)
     }
 
     position += word.trailing_zeros()
@@ -498,8 +508,8 @@ simd fn read_places(
       }
     }
 
-    proof takes_place(word, coded, position, i - at, shelves[heads[i] % 128].width)
-    slots[i] = shelves[heads[i] % 128].next_slot(edit word, edit unseen)
+    proof takes_place(word, coded, position, i - at, shelves[heads[i] % table_size].width)
+    slots[i] = shelves[heads[i] % table_size].next_slot(edit word, edit unseen)
   }
 
   if position + word.trailing_zeros() != places.end { fail Corrupt {} }

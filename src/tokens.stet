@@ -12,7 +12,7 @@ import masks
 
 pub const max_text_size = 1 << 20
 pub const max_word_size = 32
-const max_words = 1 << 15
+pub const max_words = 1 << 15
 
 // A word's first place in the padded text. It's one number, so that it's quick to store.
 pub type Word { packed: u32 }

@@ -93,7 +93,7 @@ spec fn has_key(keys: [u32], word: Int) -> Bool {
 spec fn Reference.is_for(self, number: Int, bucket: Int, width: Int, place: Int) -> Bool {
   @packed >> 32 == (if bucket < listed { number + 1 } else { 0 })
     and (@packed >> 16) & 0xffff == place
-    and (@packed >> 8) & 127 == bucket % listed
+    and (@packed >> 8) & (table_size - 1) == bucket % listed
     and @packed & 31 == width
 }
 
@@ -214,7 +214,7 @@ proof fn is_written(buckets: [Int], all: [u16], i: Int, reference: Reference) {
   claim if head == next_word {
     has_place(buckets, all[i], head, unlisted_before(buckets, latest))
   } else {
-    (held >> 8) & 127 == head
+    (held >> 8) & (table_size - 1) == head
       and held & 31 == width_of(buckets, head)
       and ((held >> 16) & 0xffff) >> width_of(buckets, head) == 0
       and has_place(buckets, all[i], head, (held >> 16) & 0xffff)

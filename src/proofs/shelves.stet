@@ -9,14 +9,14 @@ spec fn Shelf.is_for(self, buckets: [Int], head: Int) -> Bool {
     and (head != next_word or @first == 0)
 }
 
-spec fn are_shelves_of(shelves: [Shelf; 128], buckets: [Int]) -> Bool {
+spec fn are_shelves_of(shelves: [Shelf; table_size], buckets: [Int]) -> Bool {
   every head, shelf in shelves {
     shelf.is_small() and (head > next_word or shelf.is_for(buckets, head))
   }
 }
 
 // The buckets' slots come after the words' own, and don't overlap.
-spec fn have_room(shelves: [Shelf; 128], buckets: [Int], slot_count: Int) -> Bool {
+spec fn have_room(shelves: [Shelf; table_size], buckets: [Int], slot_count: Int) -> Bool {
   buckets.size <= slot_count
     and (every k in 0..bucket_count {
       buckets.size <= shelves[k].first and shelves[k].first + bucket_size(buckets, k) <= slot_count
@@ -31,7 +31,7 @@ spec fn are_shelved(
   slots: [Piece],
   pieces: [Piece],
   buckets: [Symbol],
-  shelves: [Shelf; 128],
+  shelves: [Shelf; table_size],
   count: Int,
 ) -> Bool {
   count <= buckets.size <= pieces.size and every word in 0..count {
