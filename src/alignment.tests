@@ -179,7 +179,10 @@ test "a copy keeps every cue at its ratio and offset, however long the cues are"
   }
 }
 
-test "so it does on both sides of a scene that was cut" (seed: u16, has_pauses: Bool) {
+test "a copy keeps every cue on both sides of a cut scene, however long the cues are" (
+  seed: u16,
+  has_pauses: Bool,
+) {
   for shortest in paces {
     master = words(seed, 300, shortest, has_pauses)
     length = master[200].start - master[100].start
@@ -188,7 +191,7 @@ test "so it does on both sides of a scene that was cut" (seed: u16, has_pauses: 
   }
 }
 
-test "and if only a song at its start has short cues" (seed: u16) {
+test "a copy keeps every cue if only a song at its start has short cues" (seed: u16) {
   song = words(seed, 60, 150)
   master = song + retimed(dialogue(seed, 200), time => time + song[59].end)
   found = plan_for(retimed(master, time => time + 2000), master)

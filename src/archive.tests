@@ -85,7 +85,7 @@ test "a name that could leave the folder or replace another track is refused" {
   expect read_all(with_names(["a", "a"])) fails :directory
 }
 
-test "so is one that no folder could hold" {
+test "a name that no folder could hold is refused" {
   expect read_all(with_names(["n".repeat(1024)])).size == 1
   expect read_all(with_names(["n".repeat(1025)])) fails :directory
 }

@@ -152,7 +152,7 @@ test "an archive from the first release still unpacks" {
   expect fingerprint_of_all(version_1) == Fingerprint { size: 39431, checksum: 270295699 }
 }
 
-test "so does one from the second" {
+test "an archive from the second release still unpacks" {
   expect fingerprint_of_all(version_2) == Fingerprint { size: 114592, checksum: 312787263 }
 }
 

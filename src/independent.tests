@@ -27,7 +27,10 @@ test "a size that's surely exceeded is exceeded" (cues: List<Cue>, on: Grid) {
   expect not surely_exceeds(cues, encoded(cues, on).size)
 }
 
-test "so it is when the digits of durations are all that there is to code" (on: Grid, power: u8) {
+test "a size that's surely exceeded is exceeded, when only durations' digits take room" (
+  on: Grid,
+  power: u8,
+) {
   duration = 43 << (power % 12)
   cues = List.filled_by(500, i => Cue { start: i32(duration * i), end: i32(duration * (i + 1)) })
   expect not surely_exceeds(cues, encoded(cues, on).size)

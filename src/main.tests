@@ -745,7 +745,7 @@ test "a file with a damaged master's times brings back the tracks that lean on i
   })
 }
 
-test "so it does in an archive from the first release" with scenarios {
+test "replacing a damaged master brings back its tracks in a first-version archive" with scenarios {
   with_film(() => {
     write_file("film.subs", version_1)
     entries = archive.directory_in(version_1)
@@ -760,7 +760,8 @@ test "so it does in an archive from the first release" with scenarios {
   })
 }
 
-test "other times bring back none, and nor do the right ones under another name" with scenarios {
+test "a damaged master isn't mended by other times, or by its own under another name"
+    with scenarios {
   with_tracks(tracks => {
     damage("en.srt", entry => entry.timings)
     template = dialogue(1, 40)
@@ -812,7 +813,7 @@ test "a change and another, or a pack, act as if one ran after the other" with s
   })
 }
 
-test "so do a pack and a change that starts during it" with scenarios {
+test "a pack and a change that starts during it act as if one ran after the other" with scenarios {
   with_late_tracks(() => {
     write_file("film/de.srt", saying("Hallo"))
     check_concurrent(each("pack film film.subs", "pack late film.subs"), each(each_change))
@@ -1105,7 +1106,7 @@ test "a change with a backup takes turns with others, whichever is refused" with
   })
 }
 
-test "so it does with a command that's saving at the backup's path" with scenarios {
+test "a change takes turns with a command that's saving at its backup's path" with scenarios {
   change = "remove film.subs fr.vtt --backup out/b"
   with_late_tracks(() => {
     with_or_without_locks()

@@ -18,7 +18,7 @@ fn expect_round_trip(numbers: [Number]) {
 
 test "numbers come back" (numbers: List<Number>) { expect_round_trip(numbers) }
 
-test "so they do among runs of zeros, across several batches" (runs: List<(u8, Number)>) {
+test "numbers come back among runs of zeros, across several batches" (runs: List<(u8, Number)>) {
   var numbers: List<Number> = List.filled(batch_size - 100, 0)
   for (zeros, number) in runs {
     numbers.grow_by(zeros, 0)

@@ -26,7 +26,7 @@ test "each symbol's codeword leads back to it" (counts: List<u32>) {
   expect_codewords_lead_to_their_symbols(counts.first_items(max_symbols))
 }
 
-test "so it does in the most lopsided codes" {
+test "each symbol's codeword leads back to it in the most lopsided codes" {
   size = each(12, 33, 500, max_symbols)
   expect_codewords_lead_to_their_symbols(List.filled_by(size, i => u32(1) << max(31 - i, 0)))
 }

@@ -19,6 +19,13 @@ test "the template is selected as the master, wherever it stands" {
     == List.filled_by(8, i => if i == at { Storage.master } else { Storage.leaning })
 }
 
+test "the template is selected as the master among long tracks, of which only some are looked at" {
+  template = dialogue(3, 600)
+  var tracks = List.filled_by(11, seed => reworked(template, seed, jitter: 20 * (seed % 4)))
+  tracks.insert(9, template)
+  expect select_master(timelines(tracks).map(track => track)) == 9
+}
+
 test "the master is within a twentieth of the best that trying every track finds" (seed: u8) {
   template = dialogue(seed, 100)
   tracks =
@@ -49,13 +56,6 @@ test "a film has one master, and each track decodes from it" (tracks: List<List<
 
     expect timeline.in_file_order() == tracks[i]
   }
-}
-
-test "so it is among long tracks, of which only some are looked at" {
-  template = dialogue(3, 600)
-  var tracks = List.filled_by(11, seed => reworked(template, seed, jitter: 20 * (seed % 4)))
-  tracks.insert(9, template)
-  expect select_master(timelines(tracks).map(track => track)) == 9
 }
 
 test "copies of a track with a cue for each word lean on it, in a few dozen bytes" {

@@ -20,7 +20,7 @@ fn expect_round_trip(text: [u8]) -> Size {
 
 test "the words of any bytes come back" (text: List<u8>) { _ = expect_round_trip(text) }
 
-test "so they do among words of a script's page" (noise: List<u8>, script: u8) {
+test "any bytes come back among words of a script's page" (noise: List<u8>, script: u8) {
   words = ["да нет ёж мой", "ναι όχι ώρα", "हाँ नहीं मेरे", "ไปไหนมา", "どこへ"][script % 5]
   _ = expect_round_trip(concat([words, noise, words]))
 }

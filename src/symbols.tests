@@ -15,7 +15,7 @@ test "symbols come back" (symbols: List<Symbol>, contexts: u8) {
   _ = expect_round_trip(symbols, Int(contexts) + 1)
 }
 
-test "so they do in lanes, however many are left over" {
+test "symbols come back in lanes, however many are left over" {
   size = least_size_for_lanes + each(-1..=lane_count * burst)
   var rng = random.new(size)
   symbols = List.filled_by(size, _ => Symbol(rng.below(1 + rng.below(alphabet_size))))

@@ -52,7 +52,7 @@ fn Piece.bytes(self) -> List<u8> {
   }
 }
 
-test "so is any mix of pieces, at the start or across two batches" (
+test "any mix of pieces is spelled by its tokens, at the start or across two batches" (
   mix: List<Piece>,
   is_late: Bool,
 ) {
@@ -60,7 +60,7 @@ test "so is any mix of pieces, at the start or across two batches" (
   expect_tokens_spell(concat([before, mix.flat_map(piece => piece.bytes())]))
 }
 
-test "so are words that all have the same hash" {
+test "words that all have the same hash are spelled by their tokens" {
   expect_tokens_spell(List.filled_by(200, i => "aaaaaaaa{(i % 50).zero_pad(2)}aaaaaaaa").join(" "))
 }
 

@@ -17,7 +17,7 @@ test "each byte's route leads to its leaf" (census: Census) {
   expect_routes_reach_their_bytes(census)
 }
 
-test "so it does in the most lopsided trees" {
+test "each byte's route leads to its leaf in the most lopsided trees" {
   var census = Census.of("")
   for byte, edit width in census.widths { width = (byte + 1).clamp(1, max_count_width) }
   expect_routes_reach_their_bytes(census)

@@ -24,6 +24,14 @@ test "cues come back exactly, however wrong the plan is" (
   expect decode(encode(Timeline.of(cues), on, any_plan, master), master).in_file_order() == cues
 }
 
+test "cues come back exactly after the worst guesses that a plan can make" {
+  (earliest, latest) = (Cue { start: 0, end: 0 }, Cue { start: 359_999_999, end: 359_999_999 })
+  (cue, source, offset) = each((earliest, latest, (1 << 30) - 1), (latest, earliest, 1 - (1 << 30)))
+  worst = one_scene(Ratio { numerator: 2, denominator: 1 }, offset, [:split_in_two])
+  expect decode(encode(Timeline.of([cue, cue]), grid.finest, worst, [source]), [source]).cues
+    == [cue, cue]
+}
+
 test "a thousand cues that follow the master take a few bytes" {
   master = dialogue(1, 1000)
   cues = retimed(master, time => (time * 24 + 12) / 25 + 5000)
@@ -53,12 +61,4 @@ test "a plan that needs more cues than the master has is refused" {
   master = dialogue(1, 2)
   coded = encode(Timeline.of(master), grid.finest, one_scene(same_speed, 0, [:kept, :kept]), master)
   expect decode(coded, master[..1]) fails Corrupt {}
-}
-
-test "so they do after the worst guesses that a plan can make" {
-  (earliest, latest) = (Cue { start: 0, end: 0 }, Cue { start: 359_999_999, end: 359_999_999 })
-  (cue, source, offset) = each((earliest, latest, (1 << 30) - 1), (latest, earliest, 1 - (1 << 30)))
-  worst = one_scene(Ratio { numerator: 2, denominator: 1 }, offset, [:split_in_two])
-  expect decode(encode(Timeline.of([cue, cue]), grid.finest, worst, [source]), [source]).cues
-    == [cue, cue]
 }
