@@ -44,6 +44,8 @@ fn with_archive(scene: fn()) {
   })
 }
 
+fn read_archive(path: Str) -> List<u8> { read_file_bytes(path) else panic("no archive") }
+
 fn failure(message: Str) -> CommandResult {
   CommandResult { exit_code: 1, stderr: "subshare: {message}\n" }
 }
@@ -129,7 +131,7 @@ test "an archive from the first release can be listed, read and replaced" with s
 
 test "a damaged track is reported, and the others are restored" with scenarios {
   with_archive(() => {
-    packed = read_file_bytes("film.subs") else panic("no archive")
+    packed = read_archive("film.subs")
     write_file("film.subs", packed[..packed.size - 1])
     expect run_command("unpack film.subs out")
       == failure("film.subs: fr.vtt: its words are damaged")
@@ -403,11 +405,7 @@ test "of two packs at once that each add a track, one is refused" with scenarios
       write_file(path, english)
     }
 
-    if target is :link_to_archive | :link_to_nothing {
-      scenarios.main_host().run_function(() => {
-        file_details.make_symlink("linked.subs", "film.subs") catch _ { panic("no link") }
-      })
-    }
+    if target is :link_to_archive | :link_to_nothing { make_link("linked.subs", "film.subs") }
 
     if target is :empty_file { write_file("film.subs", "") }
     if target is :archive | :link_to_archive {
@@ -419,12 +417,9 @@ test "of two packs at once that each add a track, one is refused" with scenarios
 }
 
 test "of three packs at once through a link to nothing, just one succeeds" with scenarios {
-  has_locks = each(true, false)
   with_film(() => {
-    scenarios.main_host().edit_disk(disk => { disk.has_flock = has_locks })
-    scenarios.main_host().run_function(() => {
-      file_details.make_symlink("linked.subs", "film.subs") catch _ { panic("no link") }
-    })
+    with_or_without_locks()
+    make_link("linked.subs", "film.subs")
 
     names: List<Text> = ["de.srt", "en.srt", "sv.srt"]
     for name in names { write_file("only-{name}/{name}", english) }
@@ -451,17 +446,14 @@ fn sample_tracks() -> List<(Text, List<u8>)> {
 
 // What `pack` makes of a folder with just these tracks.
 fn packed_from(tracks: [(Text, List<u8>)]) -> List<u8> {
-  scenarios.main_host().run_function(() => {
-    for path in ["model", "model.subs"] {
-      io.remove_tree("./{path}") catch _ { panic("still there") }
-    }
-
-    io.make_folders("model") catch _ { panic("no folder") }
+  on_host(() => {
+    for path in ["model", "model.subs"] { io.remove_tree("./{path}") }
+    io.make_folders("model")
   })
 
   for (name, contents) in tracks { write_file("model/{name}", contents) }
   expect run_command("pack model model.subs") == success
-  read_file_bytes("model.subs") else panic("no archive")
+  read_archive("model.subs")
 }
 
 fn with_tracks(scene: fn(List<(Text, List<u8>)>)) {
@@ -512,7 +504,7 @@ test "nothing is removed unless each name is there exactly, and is given once" w
 
 // Flips a bit in one of a track's sections.
 fn damage(name: Str, section: fn(archive.Entry) -> archive.Section) {
-  var packed = read_file_bytes("film.subs") else panic("no archive")
+  var packed = read_archive("film.subs")
   entry =
     archive.directory_in(packed).first_where(entry => entry.name == name) else panic("no track")
   packed[section(entry).offset] ^= 1
@@ -554,7 +546,7 @@ test "a change makes an archive from the first release a second-version one" wit
 
 test "only an archive with a whole directory is changed" with scenarios {
   with_tracks(_ => {
-    packed = read_file_bytes("film.subs") else panic("no archive")
+    packed = read_archive("film.subs")
     write_file("cut.subs", packed[..20])
     write_file("empty.subs", "")
     (target, problem) = each(
@@ -649,9 +641,7 @@ test "a name to add has to be free, one to replace has to be there, and neither 
 test "each file that can't be a track is named, and nothing is changed" with scenarios {
   with_tracks(_ => {
     write_file("late/it.srt", english)
-    scenarios.main_host().run_function(() => {
-      file_details.make_symlink("film.subs", "link.srt") catch _ { panic("no link") }
-    })
+    make_link("film.subs", "link.srt")
 
     (command, good) = each(("add", "late/it.srt"), ("replace", "film/en.srt"))
     expect_refused("{command} film.subs {good} none.srt late . ./film.subs link.srt", [
@@ -807,8 +797,7 @@ test "whatever fails, a change is made whole or not at all" with scenarios {
 test "a change and another, or a pack, act as if one ran after the other" with scenarios {
   change = each(each_change)
   with_late_tracks(() => {
-    has_locks = each(true, false)
-    scenarios.main_host().edit_disk(disk => { disk.has_flock = has_locks })
+    with_or_without_locks()
     check_concurrent(change, each(each_change + ["pack film film.subs"]))
   })
 }
@@ -834,16 +823,14 @@ test "a command that reads sees the archive from before a change or after it" wi
 
 test "the archive isn't added to itself, even while it's being replaced" with scenarios {
   with_late_tracks(() => {
-    has_locks = each(true, false)
-    scenarios.main_host().edit_disk(disk => { disk.has_flock = has_locks })
+    with_or_without_locks()
     check_concurrent("add film.subs film.subs", "remove film.subs fr.vtt")
   })
 }
 
 test "changes to different tracks at once all succeed, and none undoes another" with scenarios {
-  has_locks = each(true, false)
   with_tracks(tracks => {
-    scenarios.main_host().edit_disk(disk => { disk.has_flock = has_locks })
+    with_or_without_locks()
     write_file("late/it.srt", english)
     write_file("late/de.srt", french)
     lines: List<Text> = [
@@ -897,7 +884,7 @@ fn expect_no_backup(change: Str, path: Str, reason: Str) {
 
 // It also checks that the option makes no difference to the archive.
 fn expect_backup(change: Str) {
-  before = read_file_bytes("film.subs") else panic("no archive")
+  before = read_archive("film.subs")
   expect run_command(change) == success
   after = read_file_bytes("film.subs")
   write_file("film.subs", before)
@@ -905,11 +892,7 @@ fn expect_backup(change: Str) {
   expect read_file_bytes("undo.subs") == before and read_file_bytes("film.subs") == after
 }
 
-fn make_link(to: Path, at: Path) {
-  scenarios.main_host().run_function(() => {
-    file_details.make_symlink(to, at) catch _ { panic("no link") }
-  })
-}
+fn make_link(to: Path, at: Path) { on_host(() => file_details.make_symlink(to, at)) }
 
 test "each change saves a backup, in place of an archive or an empty file" with scenarios {
   with_late_tracks(() => {
@@ -1047,10 +1030,10 @@ test "a disk with no room for the change or its backup keeps the last backup" wi
   with_archive(() => {
     write_file("late/it.srt", subrip(dialogue(1, 100), "Ciao"))
     write_file("undo.subs", empty_archive)
-    before = read_file_bytes("film.subs") else panic("no archive")
+    before = read_archive("film.subs")
     write_file("copy.subs", before)
     expect run_command("add copy.subs late/it.srt") == success
-    after = read_file_bytes("copy.subs") else panic("no archive")
+    after = read_archive("copy.subs")
 
     // The fake only counts the room that a command freed once the next one runs.
     _ = run_command("list film.subs")
