@@ -2,16 +2,18 @@
 import file_changes
 import file_details
 import io
+import sim
+import tasks
 import server/scenarios {
   CommandResult, check_all_or_nothing, check_concurrent, read_file, read_file_bytes, run_command,
   write_file,
 }
-import sim
-import tasks
 import ./archive
 import ./samples { dialogue, retimed, reworked, subrip, timestamp }
 
-const english = """
+// Files to pack, and archives to read.
+
+pub const english = """
   1
   00:00:01,000 --> 00:00:04,000
   Who's there?
@@ -25,10 +27,41 @@ const english = """
   [knocking]
   """
 
-const french = "WEBVTT\r\n\r\n00:01.000 --> 00:04.000 line:0\r\nQui est là ?\r\n"
-const success = CommandResult {}
+pub const french = "WEBVTT\r\n\r\n00:01.000 --> 00:04.000 line:0\r\nQui est là ?\r\n"
 
-fn with_film(scene: fn()) {
+pub fn saying(words: Str) -> Text { "1\n00:00:01,000 --> 00:00:02,000\n{words}\n" }
+
+// The first is the master, which the next two lean on.
+fn sample_tracks() -> List<(Text, List<u8>)> {
+  template = dialogue(1, 40)
+  [
+    ("en.srt", subrip(template, "Hello")),
+    ("de.srt", subrip(reworked(template, 1), "Hallo")),
+    ("fr.srt", subrip(reworked(retimed(template, time => time + 2000), 2), "Salut")),
+    ("notes", copy "None".bytes),
+  ]
+}
+
+pub const empty_archive = "SUBS\u{2}\u{0}\u{0}\u{0}\u{0}\u{0}\u{0}\u{0}\u{0}"
+
+pub const too_large: List<u8> = concat([
+  "SUBS\u{2}\u{1a}\u{0}\u{0}\u{0}B|t\u{3}",
+  "\u{6}en.srt\u{2}\u{1000}\u{7f}PPPP",
+  [u8(0); 10],
+])
+
+pub const version_1: [u8] = embed "../test/golden/version-1.subs"
+
+pub const each_change: List<Text> = [
+  "add film.subs late/it.srt",
+  "replace film.subs late/en.srt",
+  "rename film.subs fr.vtt ca.vtt",
+  "remove film.subs fr.vtt",
+]
+
+// Machines to start from.
+
+pub fn with_film(scene: fn()) {
   scenarios.run(
     main,
     autostart: false,
@@ -37,17 +70,98 @@ fn with_film(scene: fn()) {
   )
 }
 
-fn with_archive(scene: fn()) {
+pub fn with_archive(scene: fn()) {
   with_film(() => {
     expect run_command("pack film film.subs") == success
     scene()
   })
 }
 
-fn read_archive(path: Str) -> List<u8> { read_file_bytes(path) else panic("no archive") }
+pub fn with_late_tracks(scene: fn()) {
+  with_archive(() => {
+    write_file("late/it.srt", saying("Ciao"))
+    write_file("late/en.srt", saying("Hi"))
+    scene()
+  })
+}
 
-fn failure(message: Str) -> CommandResult {
+pub fn with_tracks(scene: fn(List<(Text, List<u8>)>)) {
+  with_film(() => {
+    write_file("film.subs", packed_from(sample_tracks()))
+    scene(sample_tracks())
+  })
+}
+
+pub fn with_or_without_locks() {
+  has_locks = each(true, false)
+  scenarios.main_host().edit_disk(disk => { disk.has_flock = has_locks })
+}
+
+// Working with a machine's files.
+
+pub fn on_host(action: fn() fails io.Error) {
+  scenarios.main_host().run_function(() => action() catch e { panic("{e}") })
+}
+
+pub fn make_link(to: Path, at: Path) { on_host(() => file_details.make_symlink(to, at)) }
+
+pub fn read_archive(path: Str) -> List<u8> { read_file_bytes(path) else panic("no archive") }
+
+// What `pack` makes of a folder with just these tracks.
+pub fn packed_from(tracks: [(Text, List<u8>)]) -> List<u8> {
+  on_host(() => {
+    for path in ["model", "model.subs"] { io.remove_tree("./{path}") }
+    io.make_folders("model")
+  })
+
+  for (name, contents) in tracks { write_file("model/{name}", contents) }
+  expect run_command("pack model model.subs") == success
+  read_archive("model.subs")
+}
+
+// Flips a bit in one of a track's sections.
+pub fn damage(name: Str, section: fn(archive.Entry) -> archive.Section) {
+  var packed = read_archive("film.subs")
+  entry =
+    archive.directory_in(packed).first_where(entry => entry.name == name) else panic("no track")
+  packed[section(entry).offset] ^= 1
+  write_file("film.subs", packed)
+}
+
+// No command here makes as many file operations.
+pub const most_operations = 150
+
+// What a command should do.
+
+pub const success = CommandResult {}
+
+pub fn failure(message: Str) -> CommandResult {
   CommandResult { exit_code: 1, stderr: "subshare: {message}\n" }
+}
+
+pub fn refusal(archive: Str, missing: [Text]) -> CommandResult {
+  var stderr = ""
+  for name in missing {
+    stderr.add("subshare: {archive}: {name}: it's missing from the folder\n")
+  }
+
+  stderr.add(
+    "subshare: {archive}: it wasn't replaced. If that's meant, use `remove` or `rename` first\n"
+  )
+  CommandResult { exit_code: 1, stderr }
+}
+
+pub fn expect_change(command: Str, tracks: [(Text, List<u8>)]) {
+  expect run_command(command) == success
+  expect read_file_bytes("film.subs") == packed_from(tracks)
+}
+
+pub fn expect_refused(command: Str, problems: [Text]) {
+  packed = read_file_bytes("film.subs")
+  lines = problems.map(problem => "subshare: {problem}\n").join("")
+  expect run_command(command)
+    == CommandResult { exit_code: 1, stderr: "{lines}subshare: film.subs: it wasn't changed\n" }
+  expect read_file_bytes("film.subs") == packed
 }
 
 test "a film comes back exactly, with its overlapping and misplaced cues" with scenarios {
@@ -116,8 +230,6 @@ test "a copy of a track with a cue for each word is listed with every cue kept" 
   })
 }
 
-const version_1: [u8] = embed "../test/golden/version-1.subs"
-
 test "an archive from the first release can be listed, read and replaced" with scenarios {
   with_film(() => {
     write_file("old.subs", version_1)
@@ -141,12 +253,6 @@ test "a damaged track is reported, and the others are restored" with scenarios {
     expect run_command("get film.subs en.srt") == CommandResult { stdout: english }
   })
 }
-
-const too_large: List<u8> = concat([
-  "SUBS\u{2}\u{1a}\u{0}\u{0}\u{0}B|t\u{3}",
-  "\u{6}en.srt\u{2}\u{1000}\u{7f}PPPP",
-  [u8(0); 10],
-])
 
 test "a track that's listed as too large is called that, though it's damaged too" with scenarios {
   with_film(() => {
@@ -212,8 +318,6 @@ test "a catalog comes back, and one bad entry doesn't stop the rest" with scenar
       == failure("films/packed: the output can't be inside the input")
   })
 }
-
-const empty_archive = "SUBS\u{2}\u{0}\u{0}\u{0}\u{0}\u{0}\u{0}\u{0}\u{0}"
 
 test "an archive whose header is zeros isn't taken for an empty film" with scenarios {
   damaged = each(
@@ -303,18 +407,6 @@ test "a track that's unpacked during a pack isn't replaced by the archive" with 
   })
 }
 
-fn refusal(archive: Str, missing: [Text]) -> CommandResult {
-  var stderr = ""
-  for name in missing {
-    stderr.add("subshare: {archive}: {name}: it's missing from the folder\n")
-  }
-
-  stderr.add(
-    "subshare: {archive}: it wasn't replaced. If that's meant, use `remove` or `rename` first\n"
-  )
-  CommandResult { exit_code: 1, stderr }
-}
-
 test "an empty folder doesn't replace a full archive" with scenarios {
   with_archive(() => {
     packed = read_file_bytes("film.subs")
@@ -323,8 +415,6 @@ test "an empty folder doesn't replace a full archive" with scenarios {
     expect read_file_bytes("film.subs") == packed
   })
 }
-
-fn saying(words: Str) -> Text { "1\n00:00:01,000 --> 00:00:02,000\n{words}\n" }
 
 test "tracks may be changed or added, but not left out or renamed" with scenarios {
   with_film(() => {
@@ -433,49 +523,6 @@ test "of three packs at once through a link to nothing, just one succeeds" with 
   })
 }
 
-// The first is the master, which the next two lean on.
-fn sample_tracks() -> List<(Text, List<u8>)> {
-  template = dialogue(1, 40)
-  [
-    ("en.srt", subrip(template, "Hello")),
-    ("de.srt", subrip(reworked(template, 1), "Hallo")),
-    ("fr.srt", subrip(reworked(retimed(template, time => time + 2000), 2), "Salut")),
-    ("notes", copy "None".bytes),
-  ]
-}
-
-// What `pack` makes of a folder with just these tracks.
-fn packed_from(tracks: [(Text, List<u8>)]) -> List<u8> {
-  on_host(() => {
-    for path in ["model", "model.subs"] { io.remove_tree("./{path}") }
-    io.make_folders("model")
-  })
-
-  for (name, contents) in tracks { write_file("model/{name}", contents) }
-  expect run_command("pack model model.subs") == success
-  read_archive("model.subs")
-}
-
-fn with_tracks(scene: fn(List<(Text, List<u8>)>)) {
-  with_film(() => {
-    write_file("film.subs", packed_from(sample_tracks()))
-    scene(sample_tracks())
-  })
-}
-
-fn expect_change(command: Str, tracks: [(Text, List<u8>)]) {
-  expect run_command(command) == success
-  expect read_file_bytes("film.subs") == packed_from(tracks)
-}
-
-fn expect_refused(command: Str, problems: [Text]) {
-  packed = read_file_bytes("film.subs")
-  lines = problems.map(problem => "subshare: {problem}\n").join("")
-  expect run_command(command)
-    == CommandResult { exit_code: 1, stderr: "{lines}subshare: film.subs: it wasn't changed\n" }
-  expect read_file_bytes("film.subs") == packed
-}
-
 test "any tracks can be removed, even the master or all of them" with scenarios {
   choice = each(1..16)
   with_tracks(tracks => {
@@ -500,15 +547,6 @@ test "nothing is removed unless each name is there exactly, and is given once" w
     ])
     expect run_command(each("remove film.subs", "remove")).exit_code == 2
   })
-}
-
-// Flips a bit in one of a track's sections.
-fn damage(name: Str, section: fn(archive.Entry) -> archive.Section) {
-  var packed = read_archive("film.subs")
-  entry =
-    archive.directory_in(packed).first_where(entry => entry.name == name) else panic("no track")
-  packed[section(entry).offset] ^= 1
-  write_file("film.subs", packed)
 }
 
 fn lost_with_master(name: Str) -> Text {
@@ -775,21 +813,6 @@ test "a track with damage of its own isn't brought back, but can be replaced too
   })
 }
 
-const each_change: List<Text> = [
-  "add film.subs late/it.srt",
-  "replace film.subs late/en.srt",
-  "rename film.subs fr.vtt ca.vtt",
-  "remove film.subs fr.vtt",
-]
-
-fn with_late_tracks(scene: fn()) {
-  with_archive(() => {
-    write_file("late/it.srt", saying("Ciao"))
-    write_file("late/en.srt", saying("Hi"))
-    scene()
-  })
-}
-
 test "whatever fails, a change is made whole or not at all" with scenarios {
   with_late_tracks(() => check_all_or_nothing(each(each_change)))
 }
@@ -891,8 +914,6 @@ fn expect_backup(change: Str) {
   expect run_command("{change} --backup undo.subs") == success
   expect read_file_bytes("undo.subs") == before and read_file_bytes("film.subs") == after
 }
-
-fn make_link(to: Path, at: Path) { on_host(() => file_details.make_symlink(to, at)) }
 
 test "each change saves a backup, in place of an archive or an empty file" with scenarios {
   with_late_tracks(() => {
@@ -1066,11 +1087,6 @@ test "--backup needs a path, and is only for changes" with scenarios {
   })
 }
 
-fn with_or_without_locks() {
-  has_locks = each(true, false)
-  scenarios.main_host().edit_disk(disk => { disk.has_flock = has_locks })
-}
-
 test "a change with a backup takes turns with others, whichever is refused" with scenarios {
   with_late_tracks(() => {
     with_or_without_locks()
@@ -1137,13 +1153,6 @@ test "whatever fails, a change with a backup is made whole or not at all" with s
     )
   })
 }
-
-fn on_host(action: fn() fails io.Error) {
-  scenarios.main_host().run_function(() => action() catch e { panic("{e}") })
-}
-
-// No command here makes as many file operations.
-const most_operations = 150
 
 // Pauses a command before its nth file operation, while `action` does what another program might.
 // Returns none if the command ended first.
