@@ -1,4 +1,5 @@
-// These tests run the real main on a simulated machine.
+// These tests run the real main on a simulated machine. Those in scenes/ do too, a subject to a
+// file, and share the helpers here.
 import file_changes
 import file_details
 import io
@@ -171,65 +172,6 @@ test "a film comes back exactly, with its overlapping and misplaced cues" with s
   })
 }
 
-test "one track can be printed" with scenarios {
-  with_archive(() => {
-    expect run_command("get film.subs fr.vtt") == CommandResult { stdout: french }
-    expect run_command("get film.subs de.srt") == failure("film.subs: it has no track named de.srt")
-    expect run_command("get film/en.srt en.srt")
-      == failure("film/en.srt: it isn't a subtitle archive")
-  })
-}
-
-test "the list says how each track follows the master" with scenarios {
-  template = dialogue(1, 100)
-  pal = retimed(
-    template,
-    time => (time * 24 + 12) / 25 + if time > template[49].end { 90_000 } else { 500 },
-  )
-  with_film(() => {
-    write_file("film/en.srt", subrip(template, "Hello"))
-    write_file("film/de.srt", subrip(pal, "Hallo"))
-    write_file("film/es.srt", subrip(reworked(template, 1), "Hola"))
-    expect run_command("pack film film.subs") == success
-    expect run_command("list film.subs").stdout == """
-      track   stored       file  words  timings  cues  kept  split  merged  new  scenes  ratio  offset
-      de.srt  leaning      4192    147       19   100   100      0       0    0       2  24/25     500
-      en.srt  master       4192    147      293   100
-      es.srt  leaning      3968    146       53    97    75     16       6    0       1    1/1       0
-      fr.vtt  independent    57     37        6     1
-
-      """
-  })
-}
-
-test "a copy of a track with a cue for each word is listed with every cue kept" with scenarios {
-  times = [
-    218, 659, 841, 1121, 1331, 1734, 2114, 2505, 2849, 3106, 3304, 3703, 3867, 4216, 4587, 4738,
-    5116, 5402, 5669, 5871, 6183, 6348, 6509, 6672, 7099, 7253, 7598, 7858, 8224, 8388, 8808, 9071,
-    9445, 9848, 10281, 10550, 10876, 11144, 11406, 11791, 12089, 12250, 12613, 13047, 13248, 13493,
-    13794, 14005, 14325, 14731, 15097, 15506, 15753, 16058, 16353, 16803, 17208, 17616, 17967,
-    18134, 18529,
-  ]
-
-  with_film(() => {
-    for (name, delay) in [("en.srt", 0), ("late.srt", 500)] {
-      cues = List.filled_by(
-        60,
-        i => "{timestamp(times[i] + delay)} --> {timestamp(times[i + 1] + delay)}\nword\n\n",
-      )
-      write_file("words/{name}", cues.join(""))
-    }
-
-    expect run_command("pack words words.subs") == success
-    expect run_command("list words.subs").stdout == """
-      track     stored   file  words  timings  cues  kept  split  merged  new  scenes  ratio  offset
-      en.srt    master   2160     64       79    60
-      late.srt  leaning  2160     64        9    60    60      0       0    0       1    1/1     500
-
-      """
-  })
-}
-
 test "an archive from the first release can be listed, read and replaced" with scenarios {
   with_film(() => {
     write_file("old.subs", version_1)
@@ -305,20 +247,6 @@ test "an edited track outlasts an unpack, and an odd one a rename to a name with
   })
 }
 
-test "a catalog comes back, and one bad entry doesn't stop the rest" with scenarios {
-  with_film(() => {
-    for name in ["a", "b", "d"] { write_file("films/{name}/en.srt", "{english}{name}") }
-    write_file("films/c", "")
-    expect run_command("pack-catalog films packed") == failure("films/c: it isn't a folder")
-    write_file("packed/notes", "")
-    expect run_command("unpack-catalog packed out")
-      == failure("packed/notes: its name doesn't end with .subs")
-    for name in ["a", "b", "d"] { expect read_file("out/{name}/en.srt") == "{english}{name}" }
-    expect run_command("pack-catalog films films/packed")
-      == failure("films/packed: the output can't be inside the input")
-  })
-}
-
 test "an archive whose header is zeros isn't taken for an empty film" with scenarios {
   damaged = each(
     "{empty_archive}\u{6}en.srt\u{0}(0026\u{4}PPPP\u{4}PPPPlostlost",
@@ -337,27 +265,6 @@ test "an archive whose header is zeros isn't taken for an empty film" with scena
   })
 }
 
-test "an archive whose name gives its film no folder is named" with scenarios {
-  name = each(".subs", "..subs", "...subs")
-  with_film(() => {
-    write_file("packed/{name}", empty_archive)
-    expect run_command("unpack-catalog packed out")
-      == failure("packed/{name}: its name without .subs can't be a folder's")
-  })
-}
-
-test "whatever an entry is called, a catalog goes on, and any problem names it" with scenarios {
-  name = "{each("", ".", "..", "...", " ", "a")}{each(".subs", ".subs.subs", ".SUBS", "subs")}"
-  with_film(() => {
-    write_file("packed/{name}", each(empty_archive, "", english))
-    expect run_command("pack film packed/z.subs") == success
-    outcome = run_command("unpack-catalog packed out")
-    expect outcome.stderr.lines().all(line => line.starts_with("subshare: packed/{name}: "))
-    expect outcome.exit_code == Int(not outcome.stderr.is_empty())
-    expect read_file("out/z/en.srt") == english
-  })
-}
-
 test "wrong inputs are refused" with scenarios {
   with_film(() => {
     expect run_command("pack none film.subs") == failure("none: no such file or folder")
@@ -368,21 +275,6 @@ test "wrong inputs are refused" with scenarios {
       == failure("film/extras: a film's folder may only hold files")
     expect read_file("film.subs") is none
     expect run_command("pack film").exit_code == 2
-  })
-}
-
-test "whatever fails, the archive is the old one or the new one" with scenarios {
-  with_archive(() => {
-    write_file("film/de.srt", english)
-    check_all_or_nothing("pack film film.subs")
-  })
-}
-
-test "an unpack that's cut short leaves no partial track, and can be run again" with scenarios {
-  with_film(() => {
-    write_file("single/en.srt", english)
-    expect run_command("pack single single.subs") == success
-    check_all_or_nothing("unpack single.subs out")
   })
 }
 
@@ -404,85 +296,6 @@ test "a track that's unpacked during a pack isn't replaced by the archive" with 
   with_archive(() => {
     write_file("out/notes", "")
     check_concurrent("pack film out/en.srt", "unpack film.subs out", busy: ["busy"])
-  })
-}
-
-test "an empty folder doesn't replace a full archive" with scenarios {
-  with_archive(() => {
-    packed = read_file_bytes("film.subs")
-    scenarios.main_host().edit_disk(disk => { disk.folders["empty"] = true })
-    expect run_command("pack empty film.subs") == refusal("film.subs", ["en.srt", "fr.vtt"])
-    expect read_file_bytes("film.subs") == packed
-  })
-}
-
-test "tracks may be changed or added, but not left out or renamed" with scenarios {
-  with_film(() => {
-    write_file("full/film/en.srt", saying("Hello"))
-    write_file("full/film/fr.srt", saying("Bonjour"))
-    expect run_command("pack-catalog full archives") == success
-
-    write_file("part/film/en.srt", saying("Hi"))
-    write_file("part/sequel/en.srt", saying("Again"))
-    expect run_command("pack-catalog part archives") == refusal("archives/film.subs", ["fr.srt"])
-    expect run_command("get archives/sequel.subs en.srt").stdout == saying("Again")
-
-    write_file("renamed/en.srt", saying("Hi"))
-    write_file("renamed/fr-FR.srt", saying("Bonjour"))
-    expect run_command("pack renamed archives/film.subs")
-      == refusal("archives/film.subs", ["fr.srt"])
-    expect run_command("get archives/film.subs fr.srt")
-      == CommandResult { stdout: saying("Bonjour") }
-
-    write_file("more/de.srt", saying("Hallo"))
-    write_file("more/en.srt", saying("Hello"))
-    write_file("more/fr.srt", saying("Salut"))
-    expect run_command("pack more archives/film.subs") == success
-    expect run_command("get archives/film.subs fr.srt") == CommandResult { stdout: saying("Salut") }
-  })
-}
-
-// The bits of `choice` say which of these names the folder gets. They're easily mixed up.
-fn write_film(folder: Str, choice: Int) -> List<Text> {
-  scenarios.main_host().edit_disk(disk => { disk.folders[folder] = true })
-  var names = List<Text>()
-  for i, name in ["EN.srt", "en.srt", "en.srt.bak"] {
-    if (choice >> i) & 1 == 0 { continue }
-    write_file("{folder}/{name}", saying(folder))
-    names.push(name)
-  }
-
-  names
-}
-
-test "an archive is replaced by just those folders that have all of its names" with scenarios {
-  with_film(() => {
-    listed = write_film("before", each(0..8))
-    present = write_film("after/film", each(0..8))
-    write_file("packed/notes", "")
-    expect run_command("pack before packed/film.subs") == success
-    packed = read_file_bytes("packed/film.subs")
-
-    outcome = run_command(each("pack after/film packed/film.subs", "pack-catalog after packed"))
-    missing = listed.filter(name => not present.has(name))
-    if missing.is_empty() {
-      expect outcome == success
-      for name in present {
-        expect run_command("get packed/film.subs {name}").stdout == saying("after/film")
-      }
-    } else {
-      expect outcome == refusal("packed/film.subs", missing)
-      expect read_file_bytes("packed/film.subs") == packed
-    }
-  })
-}
-
-test "every missing track is named, however many there are" with scenarios {
-  names = List.filled_by(40, i => "A.Film.With.A.Long.Title.2027.{i.zero_pad(2)}.srt")
-  with_film(() => {
-    for name in names { write_file("full/{name}", "") }
-    expect run_command("pack full film.subs") == success
-    expect run_command("pack film film.subs") == refusal("film.subs", names)
   })
 }
 
