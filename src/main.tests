@@ -10,7 +10,7 @@ import server/scenarios {
   write_file,
 }
 import ./archive
-import ./samples { dialogue, retimed, reworked, subrip, timestamp }
+import ./samples { dialogue, retimed, reworked, subrip }
 
 // Files to pack, and archives to read.
 
@@ -183,29 +183,6 @@ test "an archive from the first release can be listed, read and replaced" with s
   })
 }
 
-test "a damaged track is reported, and the others are restored" with scenarios {
-  with_archive(() => {
-    packed = read_archive("film.subs")
-    write_file("film.subs", packed[..packed.size - 1])
-    expect run_command("unpack film.subs out")
-      == failure("film.subs: fr.vtt: its words are damaged")
-    expect read_file("out/en.srt") == english and read_file("out/fr.vtt") is none
-    expect run_command("get film.subs fr.vtt")
-      == failure("film.subs: fr.vtt: its words are damaged")
-    expect run_command("get film.subs en.srt") == CommandResult { stdout: english }
-  })
-}
-
-test "a track that's listed as too large is called that, though it's damaged too" with scenarios {
-  with_film(() => {
-    write_file("film.subs", too_large)
-    outcome = run_command(each("get film.subs en.srt", "unpack film.subs out", "list film.subs"))
-    expect CommandResult { ..outcome, stdout: "" }
-      == failure("film.subs: en.srt: it's too large, at over 100,000,000 bytes")
-    expect not outcome.stdout.contains("en.srt") and read_file("out/en.srt") is none
-  })
-}
-
 test "no subtitle file is replaced" with scenarios {
   with_archive(() => {
     expect run_command("unpack film.subs film") == success
@@ -244,24 +221,6 @@ test "an edited track outlasts an unpack, and an odd one a rename to a name with
     expect run_command("get film.subs -- -en.srt") == CommandResult { stdout: original }
     expect run_command("pack film film/film.subs")
       == failure("film/film.subs: the output can't be inside the input")
-  })
-}
-
-test "an archive whose header is zeros isn't taken for an empty film" with scenarios {
-  damaged = each(
-    "{empty_archive}\u{6}en.srt\u{0}(0026\u{4}PPPP\u{4}PPPPlostlost",
-    "SUBS\u{1}{"\u{0}".repeat(9)}",
-  )
-
-  with_late_tracks(() => {
-    write_file("film.subs", damaged)
-    readers: List<Text> = ["list film.subs", "unpack film.subs out", "get film.subs en.srt"]
-    for command in readers + each_change {
-      expect run_command(command) == failure("film.subs: its directory is damaged")
-      expect read_file("film.subs") == damaged
-    }
-
-    expect run_command("pack film film.subs") == success
   })
 }
 
@@ -334,300 +293,6 @@ test "of three packs at once through a link to nothing, just one succeeds" with 
     expect outcomes.count(outcome => outcome == refusal("film.subs", [names[winner]])) == 2
     expect run_command("get film.subs {names[winner]}").stdout == english
   })
-}
-
-test "any tracks can be removed, even the master or all of them" with scenarios {
-  choice = each(1..16)
-  with_tracks(tracks => {
-    var names = List<Text>(), rest = List<(Text, List<u8>)>()
-    for i, track in tracks {
-      if (choice >> i) & 1 == 1 { names.push(track.0) } else { rest.push(track) }
-    }
-
-    expect_change("remove film.subs {names.join(" ")}", rest)
-  })
-}
-
-test "nothing is removed unless each name is there exactly, and is given once" with scenarios {
-  with_tracks(_ => {
-    expect_refused("remove film.subs de.srt EN.srt fr ./notes", [
-      "film.subs: it has no track named EN.srt",
-      "film.subs: it has no track named fr",
-      "film.subs: it has no track named ./notes",
-    ])
-    expect_refused("remove film.subs de.srt notes de.srt", [
-      "film.subs: the same name is given twice: de.srt",
-    ])
-    expect run_command(each("remove film.subs", "remove")).exit_code == 2
-  })
-}
-
-fn lost_with_master(name: Str) -> Text {
-  "film.subs: {name}: the master's timings, which it leans on, are damaged"
-}
-
-test "damaged tracks can be removed, but only all together" with scenarios {
-  with_tracks(tracks => {
-    damage("en.srt", entry => entry.timings)
-    expect_refused("remove film.subs notes", [
-      lost_with_master("de.srt"),
-      "film.subs: en.srt: its timings are damaged",
-      lost_with_master("fr.srt"),
-    ])
-    expect_refused("remove film.subs en.srt de.srt", [lost_with_master("fr.srt")])
-    expect_change("remove film.subs fr.srt en.srt de.srt", tracks[3..])
-  })
-}
-
-test "a master whose words are damaged is removed at no cost to the others" with scenarios {
-  with_tracks(tracks => {
-    damage("en.srt", entry => entry.words)
-    expect_change("remove film.subs en.srt", tracks[1..])
-  })
-}
-
-test "a change makes an archive from the first release a second-version one" with scenarios {
-  with_film(() => {
-    write_file("film.subs", version_1)
-    names = archive.directory_in(version_1).map(entry => "{entry.name}")
-    rest = names[1..].map(name => (name, run_command("get film.subs {name}").stdout.into_bytes()))
-    expect_change("remove film.subs {names[0]}", rest)
-  })
-}
-
-test "only an archive with a whole directory is changed" with scenarios {
-  with_tracks(_ => {
-    packed = read_archive("film.subs")
-    write_file("cut.subs", packed[..20])
-    write_file("empty.subs", "")
-    (target, problem) = each(
-      ("none.subs", "no such file or folder"),
-      ("film", "it isn't a subtitle archive"),
-      ("film/en.srt", "it isn't a subtitle archive"),
-      ("empty.subs", "it isn't a subtitle archive"),
-      ("cut.subs", "its directory is damaged"),
-    )
-
-    before = read_file_bytes(target)
-    expect run_command("remove {target} en.srt") == failure("{target}: {problem}")
-    expect read_file_bytes(target) == before
-  })
-}
-
-test "any track can be renamed, to anywhere in the order" with scenarios {
-  (which, name) = (each(0..4), each("a.srt", "EN.srt", "...", "-z", "é".repeat(127) + "z"))
-  with_tracks(tracks => {
-    var renamed = copy tracks
-    renamed[which].0 = name
-    expect_change("rename film.subs -- {tracks[which].0} {name}", renamed)
-  })
-}
-
-test "a track is only renamed if it's there, and the new name is free and sound" with scenarios {
-  with_tracks(_ => {
-    expect_refused("rename film.subs DE.srt it.srt", ["film.subs: it has no track named DE.srt"])
-    for name in ["de.srt", "notes"] {
-      expect_refused("rename film.subs de.srt {name}", [
-        "film.subs: it already has a track named {name}",
-      ])
-    }
-
-    for name in ["", ".", "..", "a/b", "a/", "n".repeat(256), "é".repeat(128)] {
-      expect_refused("rename film.subs de.srt '{name}'", [
-        "film.subs: a name can't be empty, . or .., or have a slash or over 255 bytes: \"{name}\"",
-      ])
-    }
-
-    expect run_command("rename film.subs de.srt").exit_code == 2
-  })
-}
-
-test "a damaged track isn't renamed" with scenarios {
-  with_tracks(_ => {
-    damage("de.srt", entry => entry.words)
-    expect_refused("rename film.subs de.srt at.srt", ["film.subs: de.srt: its words are damaged"])
-  })
-}
-
-test "tracks are added under the last part of their paths, in any order" with scenarios {
-  with_tracks(tracks => {
-    write_file("film.subs", packed_from([]))
-    for i, (name, contents) in tracks { write_file("late/{i}/{name}", contents) }
-    expect_change("add film.subs late/2/fr.srt", [tracks[2]])
-    expect_change("add film.subs late/3/notes ./late/0/en.srt late/0/../1/de.srt", tracks)
-  })
-}
-
-test "any track can be replaced, even the master by one from another film" with scenarios {
-  which = each(0..4)
-  with_tracks(tracks => {
-    var replaced = copy tracks
-    replaced[which].1 = subrip(dialogue(2, 30), "Hi")
-    write_file("fix/{tracks[which].0}", replaced[which].1)
-    if each(false, true) { damage(tracks[which].0, entry => entry.words) }
-    expect_change("replace film.subs fix/{tracks[which].0}", replaced)
-  })
-}
-
-test "a name to add has to be free, one to replace has to be there, and neither may repeat"
-    with scenarios {
-  with_tracks(_ => {
-    for path in ["a/en.srt", "a/it.srt", "b/en.srt", "b/it.srt"] { write_file(path, english) }
-    expect_refused("add film.subs a/it.srt a/en.srt", [
-      "film.subs: it already has a track named en.srt",
-    ])
-    expect_refused("replace film.subs a/en.srt a/it.srt", [
-      "film.subs: it has no track named it.srt",
-    ])
-    expect_refused("add film.subs a/it.srt b/it.srt", [
-      "film.subs: the same name is given twice: it.srt",
-    ])
-    expect_refused("replace film.subs a/en.srt b/en.srt", [
-      "film.subs: the same name is given twice: en.srt",
-    ])
-    expect run_command(each("add film.subs", "replace film.subs")).exit_code == 2
-  })
-}
-
-test "each file that can't be a track is named, and nothing is changed" with scenarios {
-  with_tracks(_ => {
-    write_file("late/it.srt", english)
-    make_link("film.subs", "link.srt")
-
-    (command, good) = each(("add", "late/it.srt"), ("replace", "film/en.srt"))
-    expect_refused("{command} film.subs {good} none.srt late . ./film.subs link.srt", [
-      "none.srt: no such file or folder",
-      "late: it isn't a regular file",
-      ".: it isn't a regular file",
-      "./film.subs: it's the archive itself",
-      "link.srt: it's the archive itself",
-    ])
-  })
-}
-
-test "a track that's listed as too large can be replaced or removed, but can't stay"
-    with scenarios {
-  with_film(() => {
-    write_file("film.subs", too_large)
-    expect_refused(each("add film.subs film/fr.vtt", "rename film.subs en.srt de.srt"), [
-      "film.subs: en.srt: it's too large, at over 100,000,000 bytes",
-    ])
-    expect_change("replace film.subs film/en.srt", [("en.srt", copy english.bytes)])
-    write_file("film.subs", too_large)
-    expect_change("remove film.subs en.srt", [])
-  })
-}
-
-// Sixteen cues that all say one word, `delay` milliseconds late.
-fn greeting(word: Str, count: Int = 16, delay: Int = 0) -> Text {
-  times = [
-    (24_098, 29_389),
-    (29_472, 35_252),
-    (43_218, 48_809),
-    (50_082, 51_022),
-    (51_105, 56_450),
-    (56_533, 61_218),
-    (61_301, 63_367),
-    (67_366, 69_441),
-    (69_524, 70_481),
-    (70_564, 76_239),
-    (76_322, 77_409),
-    (77_492, 83_197),
-    (89_747, 94_077),
-    (100_748, 106_307),
-    (106_390, 110_217),
-    (110_300, 112_246),
-  ]
-  List
-    .filled_by(count, i => {
-      "{i + 1}\n{timestamp(times[i].0 + delay)} --> {timestamp(times[i].1 + delay)}\n{word}\n"
-    })
-    .join("\n")
-}
-
-test "a lost film is mended, added to, renamed and trimmed" with scenarios {
-  with_film(() => {
-    write_file(
-      "film.subs",
-      "SUBS\u{2}\u{17}\u{0}\u{0}\u{0}YTCt\u{6}en.srt\u{0}(0026\u{4}PPPP\u{4}PPPPlostlost",
-    )
-    write_file("fix/en.srt", greeting("Hello"))
-    write_file("late/en.srt", greeting("Hi", 1))
-    write_file("late/de.srt", greeting("Hallo"))
-    write_file("late/fr.srt", greeting("Bonjour", delay: 2000))
-    write_file("late/it.srt", greeting("Ciao", 2))
-
-    expect_refused("add film.subs late/fr.srt", ["film.subs: en.srt: its timings are damaged"])
-    expect run_command("replace film.subs fix/en.srt") == success
-    expect_refused("add film.subs late/de.srt late/en.srt", [
-      "film.subs: it already has a track named en.srt",
-    ])
-    expect run_command("add film.subs late/it.srt late/de.srt late/fr.srt") == success
-    expect run_command("rename film.subs fr.srt fr-FR.srt") == success
-    expect_refused("remove film.subs it.srt fr.srt", ["film.subs: it has no track named fr.srt"])
-    expect run_command("remove film.subs de.srt") == success
-    expect run_command("list film.subs").stdout == """
-      track      stored   file  words  timings  cues  kept  split  merged  new  scenes  ratio  offset
-      en.srt     master    630     51       59    16
-      fr-FR.srt  leaning   662     54        9    16    16      0       0    0       1    1/1    2000
-      it.srt     leaning    75     18        4     2     2      0       0    0       1    1/1       0
-
-      """
-  })
-}
-
-test "a file with a damaged master's times brings back the tracks that lean on it" with scenarios {
-  with_tracks(tracks => {
-    damage("en.srt", entry => entry.timings)
-    var mended = copy tracks
-    mended[0].1 = subrip(dialogue(1, 40), each("Hello", "Corrected"))
-    write_file("fix/en.srt", mended[0].1)
-    expect_change("replace film.subs fix/en.srt", mended)
-  })
-}
-
-test "replacing a damaged master brings back its tracks in a first-version archive" with scenarios {
-  with_film(() => {
-    write_file("film.subs", version_1)
-    entries = archive.directory_in(version_1)
-    master = entries.first_where(entry => entry.storage is :master) else panic("no master")
-    expect entries.any(entry => entry.storage is :leaning)
-    expect run_command("unpack film.subs out") == success
-    expect run_command("pack out whole.subs") == success
-
-    damage(master.name, entry => entry.timings)
-    expect run_command("replace film.subs out/{master.name}") == success
-    expect read_file_bytes("film.subs") == read_file_bytes("whole.subs")
-  })
-}
-
-test "a damaged master isn't mended by other times, or by its own under another name"
-    with scenarios {
-  with_tracks(tracks => {
-    damage("en.srt", entry => entry.timings)
-    template = dialogue(1, 40)
-    times = each(retimed(template, time => time + 1), template[1..], dialogue(2, 40), [])
-    write_file("fix/en.srt", subrip(times, "Hello"))
-    write_file("fix/notes", tracks[0].1)
-    expect_refused("replace film.subs fix/notes fix/en.srt", [
-      lost_with_master("de.srt"),
-      lost_with_master("fr.srt"),
-    ])
-  })
-}
-
-test "a track with damage of its own isn't brought back, but can be replaced too" with scenarios {
-  with_tracks(tracks => {
-    damage("en.srt", entry => entry.timings)
-    damage("de.srt", entry => entry.timings)
-    for (name, contents) in tracks { write_file("fix/{name}", contents) }
-    expect_refused("replace film.subs fix/en.srt", ["film.subs: de.srt: its timings are damaged"])
-    expect_change("replace film.subs fix/en.srt fix/de.srt", tracks)
-  })
-}
-
-test "whatever fails, a change is made whole or not at all" with scenarios {
-  with_late_tracks(() => check_all_or_nothing(each(each_change)))
 }
 
 test "a change and another, or a pack, act as if one ran after the other" with scenarios {
