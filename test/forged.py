@@ -4,32 +4,31 @@
 It starts in an empty folder. Run it by hand with --memory, which needs GNU time, to also check that
 no command takes over 1 GB beyond the archive's size.
 """
-import os, pathlib, shutil, subprocess, sys
+import os, pathlib, shutil, sys
 from forgery import DROPPED, INDEPENDENT, KEPT, LEANING, MASTER
 from forgery import archive, cues, fingerprint, old_timings, old_words, plan, zeros
+from program import run
 
 GOOD = b"No cues here.\n"
 NO_CUES = {1: old_timings(0).finish(), 2: cues(0)}
 TIMER = ["time", "-q", "-f", "%M", "-o", "peak"] if "--memory" in sys.argv else []
 
 
-def run(*arguments, problem, piped=None, track="bad: "):
-    command = [*TIMER, os.environ["PROGRAM"], *arguments]
-    done = subprocess.run(command, input=piped, capture_output=True)
+def measure(*arguments, **options):
+    """Runs a command, and with --memory also checks how much it took."""
+    printed = run(*arguments, under=TIMER, **options)
     if TIMER:
         peak = 1024 * int(pathlib.Path("peak").read_text())
         print(f"  {arguments[0]} took {peak // 10**6} MB")
         assert peak <= 10**9 + os.path.getsize("packed/film.subs")
-    source = "/dev/stdin" if piped else "packed/film.subs"
-    expected = (1, f"subshare: {source}: {track}{problem}\n") if problem else (0, "")
-    assert (done.returncode, done.stderr.decode()) == expected, (arguments, done.stderr)
-    return done.stdout
+    return printed
 
 
 def check(title, version, storage=INDEPENDENT, timings=None, words=b"\0"):
     """The directory says that the track has 100 bytes. Only that track is lost."""
     print(f"{title}, in version {version}")
-    problem = "its timings are damaged" if timings else "its words are damaged"
+    damage = "its timings are damaged" if timings else "its words are damaged"
+    problem = f"packed/film.subs: bad: {damage}"
     good = ("good", MASTER, fingerprint(GOOD), NO_CUES[version], b"\0" + GOOD)
     bad = ("bad", storage, fingerprint(bytes(100)), timings or NO_CUES[version], words)
     packed = archive(version, [bad, good])
@@ -37,15 +36,15 @@ def check(title, version, storage=INDEPENDENT, timings=None, words=b"\0"):
     pathlib.Path("packed/film.subs").write_bytes(packed)
     pathlib.Path("packed/sequel.subs").write_bytes(archive(version, [good]))
 
-    assert run("get", "packed/film.subs", "bad", problem=problem) == b""
-    assert b"\ngood " in run("list", "packed/film.subs", problem=problem if timings else None)
-    run("unpack-catalog", "packed", "films", problem=problem)
-    run("unpack", "/dev/stdin", "films/piped", problem=problem, piped=packed)
+    assert measure("get", "packed/film.subs", "bad", problem=problem) == b""
+    assert b"\ngood " in measure("list", "packed/film.subs", problem=problem if timings else None)
+    measure("unpack-catalog", "packed", "films", problem=problem)
+    measure("unpack", "/dev/stdin", "films/piped", problem=f"/dev/stdin: bad: {damage}", piped=packed)
     for film in "films/film", "films/sequel", "films/piped":
         assert os.listdir(film) == ["good"] and pathlib.Path(film, "good").read_bytes() == GOOD
 
-    run("remove", "packed/film.subs", "bad", problem=None)
-    assert run("get", "packed/film.subs", "good", problem=None) == GOOD
+    measure("remove", "packed/film.subs", "bad")
+    assert measure("get", "packed/film.subs", "good") == GOOD
     shutil.rmtree("packed")
     shutil.rmtree("films")
 
@@ -77,5 +76,6 @@ if TIMER:
     os.mkdir("packed")
     pathlib.Path("packed/film.subs").write_bytes(
         archive(2, [(name, MASTER, nothing, b"", b"") for name in names]))
-    run("get", "packed/film.subs", "bad", problem="it has too many tracks, at over 10,000", track="")
+    measure("get", "packed/film.subs", "bad",
+            problem="packed/film.subs: it has too many tracks, at over 10,000")
     assert int(pathlib.Path("peak").read_text()) < 50_000

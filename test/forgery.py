@@ -1,5 +1,6 @@
 """Writes the parts of archives that pack would refuse to make, with the right checksums."""
-import os, pathlib, struct, subprocess, tempfile, zlib
+import os, pathlib, struct, tempfile, zlib
+from program import run
 
 MASTER, LEANING, INDEPENDENT = range(3)
 BLOCK_SIZE = 1 << 20
@@ -56,7 +57,7 @@ def packed_words(contents):
     with tempfile.TemporaryDirectory() as top:
         os.mkdir(f"{top}/film")
         pathlib.Path(f"{top}/film/track").write_bytes(contents)
-        subprocess.run([os.environ["PROGRAM"], "pack", f"{top}/film", f"{top}/packed"], check=True)
+        run("pack", f"{top}/film", f"{top}/packed")
         packed = pathlib.Path(f"{top}/packed").read_bytes()
     return packed[13 + struct.unpack_from("<I", packed, 5)[0] + len(cues(0)):]
 

@@ -3,16 +3,13 @@
 
 It starts in an empty folder.
 """
-import os, pathlib, subprocess
+import os, pathlib
 from forgery import MASTER, archive, fingerprint
+from program import attempt, run
 
 
-def run(*arguments, too_many=None, piped=None):
-    done = subprocess.run([os.environ["PROGRAM"], *arguments], input=piped, capture_output=True)
-    message = f"subshare: {too_many}: it has too many tracks, at over 10,000\n"
-    expected = (1, message) if too_many else (0, "")
-    assert (done.returncode, done.stderr.decode()) == expected, (arguments[:3], done.stderr)
-    return done.stdout
+def too_many(path):
+    return f"{path}: it has too many tracks, at over 10,000"
 
 
 def write(path, contents):
@@ -44,12 +41,12 @@ run("add", "full.subs", *paths)
 assert read("full.subs") == full
 
 write("films/full/more.srt", b"")
-done = subprocess.run([os.environ["PROGRAM"], "add", "full.subs", "films/full/more.srt"], capture_output=True)
+done = attempt("add", "full.subs", "films/full/more.srt")
 assert done.returncode == 1 and b"full.subs: it would have too many tracks" in done.stderr
 write("films/small/en.srt", b"Hello")
-run("pack", "films/full", "full.subs", too_many="films/full")
+run("pack", "films/full", "full.subs", problem=too_many("films/full"))
 assert read("full.subs") == full
-run("pack-catalog", "films", "packed", too_many="films/full")
+run("pack-catalog", "films", "packed", problem=too_many("films/full"))
 assert os.listdir("packed") == ["small.subs"]
 
 write("others/film/00000", b"")
@@ -68,7 +65,7 @@ for version in 1, 2:
         ("rename", "packed/film.subs", "00000", "z"),
         ("remove", "packed/film.subs", "00000"),
     ]:
-        assert run(*arguments, too_many="packed/film.subs") == b""
+        assert run(*arguments, problem=too_many("packed/film.subs")) == b""
         assert read("packed/film.subs") == forged
-    run("unpack", "/dev/stdin", "out/film", too_many="/dev/stdin", piped=forged)
+    run("unpack", "/dev/stdin", "out/film", problem=too_many("/dev/stdin"), piped=forged)
     assert os.listdir("out") == ["small"]

@@ -3,18 +3,15 @@
 
 It starts in an empty folder.
 """
-import itertools, os, pathlib, subprocess, threading
-
-
-def run(*arguments):
-    return subprocess.run([os.environ["PROGRAM"], *arguments], capture_output=True, timeout=60).returncode
+import itertools, os, pathlib, threading
+from program import attempt, run
 
 
 def packed(name, tracks):
     os.mkdir(name)
     for track in tracks:
         pathlib.Path(name, track).write_text(name[:3] + track)
-    assert run("pack", name, f"{name}.subs") == 0
+    run("pack", name, f"{name}.subs", timeout=60)
     return pathlib.Path(f"{name}.subs").read_bytes()
 
 
@@ -46,7 +43,7 @@ for link, targets, path in ("film", [first, second], "film"), ("folder", "ab", "
     ]:
         for file, contents in (first, one), (second, two), (backup, b""):
             file.write_bytes(contents)
-        code = run(*arguments)
+        code = attempt(*arguments, timeout=60).returncode
         found = first.read_bytes(), second.read_bytes(), backup.read_bytes()
         assert found in outcomes if code == 0 else (code, found) == (1, (one, two, b"")), arguments
         assert os.listdir("a") == os.listdir("b") == ["film.subs"]
