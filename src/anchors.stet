@@ -280,8 +280,7 @@ simd fn vote(
   winner
 }
 
-// Votes as `vote` does, with every pair of starts. Cues that start together have one vote between
-// them.
+// Votes as `vote` does, with every pair of starts. Cues that start together share one vote.
 fn vote_by_starts(window: [Span], spans: [Span], centers: [Int], leeway: Leeway) -> Offset? {
   proved require centers.size == window.size and every center in centers { 0 <= center <= 1 << 60 }
   claim never panics

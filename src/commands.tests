@@ -1,4 +1,4 @@
-// These tests call the commands on a fake disk, for faults that main.tests can't aim at one byte.
+// These tests call the commands on a fake disk, for faults that a scene can't aim at one byte.
 import crc
 import file_details
 import io
@@ -222,7 +222,7 @@ fn contents_of(language: Language, times: Times) -> List<u8> {
   subrip(cues, language.name)
 }
 
-// The ticket's rules, on a plain map. Returns none if the step is refused.
+// The rules for changes, on a plain map. Returns none if the step is refused.
 fn model_after(film: Map<Language, List<u8>>, step: Step) -> Map<Language, List<u8>>? {
   var after = copy film, seen = Set<Language>()
   match step {

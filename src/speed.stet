@@ -61,8 +61,7 @@ inline fn Probe.settles_ratio(self, cues: [Span], rigor: Rigor) -> Bool {
     and rigor.leeway(cues[@from..].first_items(window_size)) >= least_sure_leeway
 }
 
-// Of the probe's ratio and those near it, returns the one that best fits the cues around its
-// window.
+// Returns the probe's ratio or a near one, whichever best fits the cues around its window.
 inline fn best_near_ratio(
   cues: [Span],
   master: Master,
