@@ -43,7 +43,7 @@ A made-up film of 40 tracks shrinks from 4.5 MB to 0.65 MB, where `xz -9e` gives
 
 ## What is proved
 
-- **Every file comes back,** with its name and bytes, whatever it holds. Any film within the limits can be packed, and `pack` only succeeds once it has saved the archive.
+- **Every file comes back,** with its name and bytes, whatever it holds. `pack` only succeeds once it has saved an archive of all the files in the folder.
 - **One language never needs another.** A track needs only the archive's directory, its own data and the master's timings.
 - **Sharing never costs room.** A track only leans if that makes its timings smaller than storing them independently.
 - **A change keeps every other track,** byte for byte. It saves nothing if a file or a name is refused, or if a track that stays doesn't have its recorded size and CRC-32.
@@ -60,7 +60,7 @@ The proofs suppose that memory doesn't run out, and that the libraries do what t
 - Only tests show that archives from earlier releases still open, which changes are refused, and that a changed archive is just what `pack` would make.
 - Only tests show that a backup has the old archive's bytes, and that the archive stays as it was if the backup fails.
 - Kills, power cuts, disk errors, commands that run at once, and files that are moved during a command are only tested.
-- The catalog commands are only tested, and so is that a whole `pack`, `unpack` or change never crashes.
+- The catalog commands are only tested, and so is that `pack`, `unpack` and the changes succeed when they should, and never crash.
 
 ## Limits
 
