@@ -2,7 +2,7 @@
 import server/scenarios {
   CommandResult, check_all_or_nothing, read_file_bytes, run_command, write_file,
 }
-import /src/main { english, refusal, saying, success, with_archive, with_film }
+import /src/main { english, expect_change, refusal, saying, success, with_archive, with_film }
 
 // The bits of `choice` say which of these names the folder gets. They're easily mixed up.
 fn write_film(folder: Str, choice: Int) -> List<Text> {
@@ -40,6 +40,29 @@ test "tracks may be changed or added, but not left out or renamed" with scenario
     write_file("more/fr.srt", saying("Salut"))
     expect run_command("pack more archives/film.subs") == success
     expect run_command("get archives/film.subs fr.srt") == CommandResult { stdout: saying("Salut") }
+  })
+}
+
+test "a replaced archive has just the new bytes, even if they're fewer" with scenarios {
+  cue = "1\n00:00:03,000 --> 00:00:05,500\n"
+  (en, fr, sv) = ("{cue}Evening\n", "{cue}Bonsoir\n", "{cue}God kväll\n")
+  with_film(() => {
+    write_file("first/en.srt", "{cue}Good evening to all of you, and welcome\n")
+    write_file("first/fr.srt", fr)
+    write_file("corrected/en.srt", en)
+    write_file("corrected/fr.srt", fr)
+    write_file("corrected/sv.srt", sv)
+    expect run_command("pack first film.subs") == success
+    expect run_command("pack corrected film.subs") == success
+    expect run_command("get film.subs sv.srt") == CommandResult { stdout: sv }
+
+    expect run_command("remove film.subs sv.srt") == success
+    expect_change("rename film.subs fr.srt fr-CA.srt --backup undo.subs", [
+      ("en.srt", copy en.bytes),
+      ("fr-CA.srt", copy fr.bytes),
+    ])
+    expect run_command("get film.subs fr-CA.srt") == CommandResult { stdout: fr }
+    expect run_command("get undo.subs en.srt") == CommandResult { stdout: en }
   })
 }
 
