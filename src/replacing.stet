@@ -118,10 +118,15 @@ fn is_replaceable(file: io.File) -> Bool {
 // Saves an archive whole, or else in place if the target is a stream.
 pub fn save_archive(target: Path, expected: io.Stat?, packed: [u8]) {
   claim before save(path, replaced, _, _) { path == target and replaced == expected }
-  claim before io.save(path, saved, _) { path == target and saved == packed }
   claim never uses files except [files.read, save, Writer.add, io.save]
+
+  // Whichever helper does the writing, it writes just `packed`, once, and only succeeds if it has.
+  claim before Writer.add(_, written) { written == packed }
+  claim before io.save(path, saved, _) { path == target and saved == packed }
+  claim file_changes.save_by_writer.calls.size <= 1 and Writer.add.calls.size <= 1
+  claim io.save.calls.size <= 1
   claim if succeeds {
-    file_changes.save_by_writer(target) returned _ or io.save returned _
+    (file_changes.save_by_writer(target) returned _ and Writer.add returned _) or io.save returned _
   }
 
   save_whole(target, expected, packed) catch io.Error(e) {
