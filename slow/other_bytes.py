@@ -7,6 +7,7 @@ Run it when the code that saves an archive is reshaped, and reword any slip whos
 import pathlib, re, shutil, subprocess, sys, tempfile
 
 PACKING, CHANGING = "commands/packing", "commands/changing"
+REFUSAL = re.compile(r"^(src/\S+): (not proved|this claim is false|error: other-route)", re.M)
 
 
 def cut(module, call):
@@ -29,6 +30,12 @@ SLIPS = {
     "a stream is handed too little": [cut("replacing", "io.save(target, packed)")],
     "a draft is handed too little": [cut("replacing", "writer.add(packed)")],
     "a draft is handed too little before a backup": [cut("backups", "writer.add(packed)")],
+    "a new helper is handed too little before a backup": [
+        ("backups", "  if has_temporary_name(target)",
+         "  helper(target, held, packed.first_items(1_000_000), backup)\n}\n\n"
+         "fn helper(target: Path, held: Found, packed: [u8], backup: Path) {\n"
+         "  if has_temporary_name(target)"),
+    ],
     "a draft is filled twice": [followed("replacing", "fill(edit writer)", "fill(edit writer)")],
     "a draft is left empty": [
         ("replacing", "fill(edit writer)", "if expected is not none { fill(edit writer) }"),
@@ -92,7 +99,7 @@ for title, edits in SLIPS.items():
         continue
 
     # It doesn't count if the edit just fails to compile.
-    refusal = re.search(r"^(src/\S+): (not proved|error: other-route)", done.stdout, re.MULTILINE)
+    refusal = REFUSAL.search(done.stdout)
     assert refusal, done.stdout
     print(f"refused at {refusal[1]}: {title}", flush=True)
 

@@ -27,8 +27,19 @@ pub fn replace_archive(target: Path, held: Found, packed: [u8], backup: Path) {
     io.File.lock,
   ]
 
-  claim if succeeds { file_changes.save_by_writer(target) returned _ }
+  claim if succeeds {
+    file_changes.save_by_writer(target) returned _ and save_copy returned _
+  }
+
   claim before replacing.save(path, expected, _, _) { path == backup or expected == held.stat }
+
+  // Apart from the backup, it writes just `packed`, once. No later save takes that one's place.
+  claim before save_copy(_, _, _) {
+    Writer.add.calls.size == 1 and Writer.add(_, packed) returned _
+  }
+
+  claim after save_copy(_, _, _) returned _ { Writer.add never called }
+  claim before file_changes.save_by_writer(_, _, _) { file_changes.save_by_writer never called }
 
   // Saving either file would clear the other away, if that were its temporary file.
   if has_temporary_name(target) or has_temporary_name(backup) {
@@ -39,11 +50,9 @@ pub fn replace_archive(target: Path, held: Found, packed: [u8], backup: Path) {
   replacing.save(target, held.stat, none, (edit writer) => {
     // The archive is only replaced if this succeeds, and so only once the backup has been saved.
     claim if succeeds { save_copy(target, _, backup) returned _ }
-    claim before save_copy(_, _, _) {
-      Writer.add.calls.size == 1 and Writer.add(_, packed) returned _
-    }
 
-    claim after save_copy(_, _, _) returned _ { Writer.add never called }
+    // None of the backup's bytes go into the archive.
+    claim if succeeds { writer.position() == (old writer).position() + packed.size }
 
     // This comes first, so that a change with no room on the disk doesn't cost the last backup.
     writer.add(packed)
