@@ -56,11 +56,7 @@ SLIPS = {
          "_ = Disk.resize(draft, 1_000_000); Disk.publish(draft,"),
     ],
     "the disk is handed too little": [
-        ("replacing", " write_at,", ""),
-        ("replacing", "  fn publish(",
-         "  fn write_at(self, file: OpenFile, at: Int, data: [u8]) -> Disk.write_at {\n"
-         "    Disk.write_at(file, at, data.first_items(1_000_000))\n"
-         "  }\n\n  fn publish("),
+        ("replacing", "(file, at, data)", "(file, at, data.first_items(1_000_000))"),
     ],
     "a changed archive is saved over": [
         followed(CHANGING, "change_in_turn(target, request, at_once, backup))",

@@ -161,6 +161,9 @@ pub fn save<E>(
   new_mode: Int?,
   fill: fn(edit Writer) fails E | io.Error,
 ) {
+  // Only `fill` chooses what's written.
+  claim never uses files except [files.read, file_changes.save_by_writer, fill]
+
   var has_turn = false
 
   // allow(bypassed-provider): it only has to see the draft being made and put in place.
@@ -186,7 +189,7 @@ type SavesInTurn { expected: io.Stat?, new_mode: Int?, place: At? = none }
 
 SavesInTurn is Disk {
   forward open, open_like, open_to_change, open_above, save_target, draft_in_turn, draft_like
-  forward create_to_replace, copy_range, read_at, read_at_yielding, write_at, sync
+  forward create_to_replace, copy_range, read_at, read_at_yielding, sync
   forward sync_yielding, resize, reserve, truncate_and_reopen, size, stat_file, lock, is_locked
   forward sync_parent, unlink, keep_open, free_space, close, real_path
 
@@ -197,6 +200,8 @@ SavesInTurn is Disk {
     overwrite: Overwrite,
     _mode: Int?,
   ) -> Disk.draft {
+    claim never uses files except [files.read, Disk.draft_in_turn, Disk.unlink]
+
     @place = folder.entry(name)
     file = match take Disk.draft_in_turn(folder, name, overwrite, @new_mode) {
       :ok(file) => file
@@ -208,7 +213,18 @@ SavesInTurn is Disk {
     :failed(reason)
   }
 
+  // It's spelled out, so that claims can say that the bytes are passed on as they are.
+  fn write_at(self, file: OpenFile, at: Int, data: [u8]) -> Disk.write_at {
+    claim never uses files except [Disk.write_at]
+    claim before Disk.write_at(_, offset, written) { offset == at and written == data }
+    claim Disk.write_at returned result
+
+    Disk.write_at(file, at, data)
+  }
+
   fn publish(self, draft: OpenFile, even_if_canceled: Bool, stays_open: Bool) -> Disk.publish {
+    claim never uses files except [files.read, Disk.publish]
+
     if @obstacle() is some(reason) { return :failed(reason) }
     Disk.publish(draft, even_if_canceled, stays_open)
   }
