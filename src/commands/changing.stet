@@ -19,6 +19,7 @@ pub type Request = add(List<Path>) | replace(List<Path>) | rename(Text, Text) | 
 pub fn change(target: Path, request: Request, at_once: Workers, backup: Path? = none) {
   claim if succeeds { change_in_turn returned _ }
   claim before change_in_turn(path, _, _, copy_path) { path == target and copy_path == backup }
+  claim never uses files except [change_in_turn]
 
   replacing.until_done(() => change_in_turn(target, request, at_once, backup))
 }
