@@ -14,7 +14,7 @@ README.md's limits, and the other rules below, give the known exceptions.
 6. **A bad archive harms nothing else.** No archive, of either version, makes the program panic, write outside the folder that I named, stop the rest of a catalog, or take over 1 GB beyond the archive's own size to decode one track.
 7. **My files aren't destroyed.** No command replaces a file that's neither empty nor an archive.
 8. **Packing again never loses a track.** After any `pack` or `pack-catalog`, an archive still has a track under every name that it listed before.
-9. **An archive is saved whole or not at all,** and so is a backup, even if the command is killed. After `add`, `replace`, `rename` or `remove`, the archive is as it was, or is byte for byte what `pack` makes of the resulting tracks. Every track that I didn't name still comes back byte for byte, whatever became of the master.
+9. **An archive is saved whole or not at all,** and so is a backup, even if the command is killed. When `pack` or a change succeeds, what it wrote is exactly the archive that it made. After `add`, `replace`, `rename` or `remove`, the archive is as it was, or is byte for byte what `pack` makes of the resulting tracks. Every track that I didn't name still comes back byte for byte, whatever became of the master.
 10. **No command undoes another.** Packs and changes that run at once act as if one ran after the other, including what they read from my folder, and none fails just because another is running. So each change to a different track that exits with 0 is in the archive afterwards, and any change that exits with 0 has backed up, if it was asked to, exactly the archive that it replaced.
 11. **No backup, no change.** With `--backup`, the archive never changes unless its backup has been saved, and is safely on disk. A change that's refused leaves the backup's path as it was.
 12. **A command only replaces the archive that it read.** If a link is switched or an archive is moved into place meanwhile, one of the two archives gets just the change that I asked for, or it's refused and no file is changed.

@@ -44,6 +44,7 @@ A made-up film of 40 tracks shrinks from 4.5 MB to 0.65 MB, where `xz -9e` gives
 ## What is proved
 
 - **Every file comes back,** with its name and bytes, whatever it holds. `pack` only succeeds once it has saved an archive of all the files in the folder.
+- **What's saved is what was packed.** `pack` and the changes only succeed once they've written exactly the archive that they made, whether it's new or replaces one, with a backup or without.
 - **One language never needs another.** A track needs only the archive's directory, its own data and the master's timings.
 - **Sharing never costs room.** A track only leans if that makes its timings smaller than storing them independently.
 - **A change keeps every other track,** byte for byte. It saves nothing if a file or a name is refused, or if a track that stays doesn't have its recorded size and CRC-32.
@@ -55,7 +56,7 @@ The proofs suppose that memory doesn't run out, and that the libraries do what t
 
 ## What is only tested
 
-- The proofs about a track's contents are for archives in memory. Reading the command line, the archive's file and a change's files is only tested, and so is writing what comes out.
+- The proofs about a track's contents are for archives in memory. Reading the command line, the archive's file and a change's files is only tested, and so is writing the tracks that come out.
 - Only tests show that times are recognized, that alignment finds the true offsets, ratios and scenes, and that archives are small. Speed and memory are only measured.
 - Only tests show that archives from earlier releases still open, which changes are refused, and that a changed archive is just what `pack` would make.
 - Only tests show that a backup has the old archive's bytes, and that the archive stays as it was if the backup fails.
@@ -92,4 +93,4 @@ These are the limits that can cost you data. NOTES.md has the lesser ones, and t
 | proofs/ | Lemmas, and the format as spec functions, which both encoders and decoders are proved to follow |
 | main.tests, scenes/, commands.tests | Tests of whole commands, on a simulated machine |
 
-To check a change, run `stet prove --thorough` and then `stet test --thorough --scripts`, which also runs the scripts in test/.
+To check a change, run `stet prove --thorough` and then `stet test --thorough --scripts`, which also runs the scripts in test/. If you reshape how an archive is saved, also run `slow/other_bytes.py`, which checks that saving other bytes still fails a proof.
